@@ -1,6 +1,7 @@
 // Short ways for tests to write their data.
 import time { Date }
 import ./deal { Amount, Deal }
+import ./pipeline { Pipeline }
 import ./quarter { Quarter }
 import ./stage { Stage }
 
@@ -18,4 +19,10 @@ pub fn a_deal(
   owner: Str = "Ana",
 ) -> Deal {
   Deal { id: name, name, owner, stage, amount, closes: day(closes) }
+}
+
+pub fn pipeline_of(deals: [Deal]) -> Pipeline {
+  var pipeline = Pipeline()
+  for deal in deals { pipeline.put(deal) }
+  pipeline
 }
