@@ -1,0 +1,109 @@
+// The forecast: which deals count, and what they add up to.
+import ./deal { Cents, Deal }
+import ./pipeline { Pipeline }
+import ./quarter { Quarter }
+import ./stage { Odds, Stage }
+
+// The part of the pipeline that a forecast is about. None stands for every quarter, or everyone.
+pub data Scope { quarter: Quarter? = none, owner: Text? = none }
+
+pub fn Scope.covers(self, deal: Deal) -> Bool {
+  (@quarter is none or @quarter == deal.quarter()) and (@owner is none or @owner == deal.owner)
+}
+
+pub fn Scope.counts(self, deal: Deal) -> Bool { deal.stage != :lost and @covers(deal) }
+
+// What one deal adds to this forecast.
+pub fn Scope.value_of(self, deal: Deal, odds: Odds) -> Cents {
+  if @counts(deal) { deal.weighted(odds) } else { 0 }
+}
+
+// Claims use this in place of `total`, since it can't overflow.
+pub spec fn worth(deals: [Deal], odds: Odds, scope: Scope) -> Int {
+  deals.sum(deal => scope.value_of(deal, odds))
+}
+
+pub fn total(pipeline: Pipeline, scope: Scope) -> Cents {
+  claim result == worth(pipeline.deals, pipeline.odds, scope)
+
+  pipeline.deals.sum(deal => scope.value_of(deal, pipeline.odds))
+}
+
+pub fn total_at(pipeline: Pipeline, scope: Scope, stage: Stage) -> Cents {
+  pipeline.deals.sum(deal => if deal.stage == stage {
+    scope.value_of(deal, pipeline.odds)
+  } else {
+    0
+  })
+}
+
+// What would come in if every open deal were won.
+pub fn best_case(pipeline: Pipeline, scope: Scope) -> Cents {
+  pipeline.deals.sum(deal => if scope.counts(deal) { deal.amount } else { 0 })
+}
+
+// The quarters that any deal counts in, from the earliest.
+pub fn quarters(pipeline: Pipeline) -> List<Quarter> {
+  claim every deal in pipeline.deals {
+    deal.stage == :lost or result.count(quarter => quarter == deal.quarter()) == 1
+  }
+
+  var found = List<Quarter>()
+  for at, deal in pipeline.deals {
+    invariant every done in pipeline.deals[..at] {
+      done.stage == :lost or found.has(done.quarter())
+    }
+
+    invariant every one: Quarter {
+      found.count(quarter => quarter == one) == if found.has(one) { 1 } else { 0 }
+    }
+
+    if deal.stage != :lost and not found.has(deal.quarter()) { found.push(deal.quarter()) }
+  }
+
+  found.sorted()
+}
+
+// A deal counts in the quarter of its closing date and in no other, and a lost deal counts in none.
+pub proof fn counts_in_one_quarter(deal: Deal, odds: Odds, quarter: Quarter) {
+  spec value = Scope { quarter }.value_of(deal, odds)
+  claim value == if quarter == Quarter.of(deal.closes) { deal.weighted(odds) } else { 0 }
+  claim every scope: Scope { deal.stage != :lost or scope.value_of(deal, odds) == 0 }
+}
+
+// No money is counted twice or left out when the forecast is split by quarter.
+pub proof fn quarters_add_up(pipeline: Pipeline, owner: Text?) {
+  claim worth_by_quarter(pipeline.deals, pipeline.odds, quarters(pipeline), owner)
+    == worth(pipeline.deals, pipeline.odds, Scope { owner })
+
+  deals_split(pipeline.deals, pipeline.odds, quarters(pipeline), owner)
+}
+
+spec fn worth_by_quarter(deals: [Deal], odds: Odds, listed: [Quarter], owner: Text?) -> Int {
+  listed.sum(quarter => worth(deals, odds, Scope { quarter, owner }))
+}
+
+proof fn deals_split(deals: [Deal], odds: Odds, listed: [Quarter], owner: Text?) {
+  require every deal in deals {
+    deal.stage == :lost or listed.count(quarter => quarter == deal.quarter()) == 1
+  }
+
+  claim worth_by_quarter(deals, odds, listed, owner) == worth(deals, odds, Scope { owner })
+
+  if deals.size > 0 {
+    deals_split(deals[1..], odds, listed, owner)
+    first_deal_splits(deals, odds, listed, owner)
+  }
+}
+
+// The first deal adds its value once for each time that its quarter is listed.
+proof fn first_deal_splits(deals: [Deal], odds: Odds, listed: [Quarter], owner: Text?) {
+  require deals.size > 0
+
+  spec times = listed.count(quarter => quarter == deals[0].quarter())
+  claim worth_by_quarter(deals, odds, listed, owner)
+    == worth_by_quarter(deals[1..], odds, listed, owner)
+      + times * Scope { owner }.value_of(deals[0], odds)
+
+  if listed.size > 0 { first_deal_splits(deals, odds, listed[1..], owner) }
+}
