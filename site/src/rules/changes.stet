@@ -1,0 +1,138 @@
+// Accounts for the difference between two forecasts, deal by deal.
+//
+// A deal may have changed in several ways at once. So it's taken from its earlier version to its
+// later one in steps that each change one thing, and a step is credited with what it does to the
+// deal's value. Each step starts where the last one ended, so rounding leaves nothing over.
+import ./deal { Cents, Deal }
+import ./forecast { Scope, worth }
+import ./pipeline { Pipeline }
+import ./stage { Odds, Stage }
+
+// The main reasons are always shown. The others are shown when they occur, since the changes
+// wouldn't add up without them.
+pub table Reason | label: Str     | is_main: Bool {
+  new            | "New"          | true
+  advanced       | "Advanced"     | true
+  moved_back     | "Moved back"   | false
+  resized        | "Resized"      | true
+  postponed      | "Postponed"    | true
+  pulled_in      | "Pulled in"    | false
+  won            | "Won"          | true
+  lost           | "Lost"         | true
+  reopened       | "Reopened"     | false
+  reassigned     | "Reassigned"   | false
+  odds_changed   | "Odds changed" | false
+  deleted        | "Deleted"      | false
+}
+
+// A deal as it stood at some point, with the odds of that time.
+pub data Version { deal: Deal, odds: Odds }
+
+fn Version.value(self, scope: Scope) -> Cents { scope.value_of(@deal, @odds) }
+
+// One step, and what it adds to the forecast. A new or deleted deal has only one version, which is
+// then both `was` and `now`.
+pub data Change { reason: Reason, was: Version, now: Version, cents: Cents }
+
+pub fn between(before: Pipeline, after: Pipeline, scope: Scope) -> List<Change> {
+  claim result.sum(change => change.cents)
+    == worth(after.deals, after.odds, scope) - worth(before.deals, before.odds, scope)
+  claim every change in result { is_believable(change) }
+
+  var changes = List<Change>()
+  var unmatched = by_id(before)
+  for at, deal in after.deals {
+    invariant changes.sum(change => change.cents) + worth(before.deals, before.odds, scope)
+      == worth(after.deals[..at], after.odds, scope) + worth(unmatched.values(), before.odds, scope)
+
+    now = Version { deal, odds: after.odds }
+    if unmatched.swap_remove(deal.id) is some(earlier) {
+      changes.append(edits(Version { deal: earlier, odds: before.odds }, now, scope))
+    } else if scope.counts(deal) {
+      changes.push(Change { reason: :new, was: now, now, cents: now.value(scope) })
+    }
+  }
+
+  for deal in unmatched.values() {
+    was = Version { deal, odds: before.odds }
+    if scope.counts(deal) {
+      changes.push(Change { reason: :deleted, was, now: was, cents: -was.value(scope) })
+    }
+  }
+
+  changes
+}
+
+// Nobody is told that winning a deal cost money or that losing one made some, or is given a reason
+// that the deal's own history contradicts.
+spec fn is_believable(change: Change) -> Bool {
+  (was, now) = (change.was.deal, change.now.deal)
+  match change.reason {
+    :new => change.cents >= 0
+    :deleted => change.cents <= 0
+    :won => change.cents >= 0 and was.stage != :won and now.stage == :won
+    :lost => change.cents <= 0 and was.stage != :lost and now.stage == :lost
+    :advanced => now.stage.is_open() and Int(now.stage) > Int(was.stage)
+    :moved_back => was.stage.is_open() and Int(now.stage) < Int(was.stage)
+    :reopened => now.stage.is_open() and not was.stage.is_open()
+    :resized => (now.amount > was.amount and change.cents >= 0)
+      or (now.amount < was.amount and change.cents <= 0)
+    :postponed => now.closes > was.closes
+    :pulled_in => now.closes < was.closes
+    :reassigned => now.owner != was.owner
+    :odds_changed => change.now.odds.at(now.stage) != change.was.odds.at(now.stage)
+  }
+}
+
+fn by_id(pipeline: Pipeline) -> Map<Text, Deal> {
+  claim result.values() == pipeline.deals
+
+  var deals = Map<Text, Deal>()
+  for at, deal in pipeline.deals {
+    invariant deals.values() == pipeline.deals[..at]
+    invariant every later in at..pipeline.deals.size { not deals.has(pipeline.deals[later].id) }
+
+    deals[deal.id] = deal
+  }
+
+  deals
+}
+
+// The order of the steps is owner, date, amount, stage and odds. So a deal that leaves a quarter
+// takes away just what that quarter had counted on, whatever else has happened to it.
+fn edits(was: Version, now: Version, scope: Scope) -> List<Change> {
+  claim result.sum(change => change.cents) == now.value(scope) - was.value(scope)
+  claim every change in result { is_believable(change) }
+
+  if now.deal.stage == :lost { return step(:lost, was, now, scope) }
+
+  renamed = Version { ..was, deal: Deal { ..was.deal, name: now.deal.name } }
+  reassigned = Version { ..was, deal: Deal { ..renamed.deal, owner: now.deal.owner } }
+  redated = Version { ..was, deal: Deal { ..reassigned.deal, closes: now.deal.closes } }
+  resized = Version { ..was, deal: Deal { ..redated.deal, amount: now.deal.amount } }
+  restaged = Version { ..was, deal: Deal { ..resized.deal, stage: now.deal.stage } }
+  date_reason = if now.deal.closes > was.deal.closes { Reason.postponed } else { :pulled_in }
+
+  var changes = step(:reassigned, renamed, reassigned, scope)
+  changes.append(step(date_reason, reassigned, redated, scope))
+  changes.append(step(:resized, redated, resized, scope))
+  changes.append(step(stage_reason(was.deal.stage, now.deal.stage), resized, restaged, scope))
+  if now.odds.at(now.deal.stage) != was.odds.at(now.deal.stage) {
+    changes.append(step(:odds_changed, restaged, now, scope))
+  }
+
+  changes
+}
+
+// A step is listed if it changes a deal that counts, even when it moves no money, as a postponement
+// within the quarter doesn't.
+fn step(reason: Reason, was: Version, now: Version, scope: Scope) -> List<Change> {
+  if was == now or not (scope.counts(was.deal) or scope.counts(now.deal)) { return [] }
+  [Change { reason, was, now, cents: now.value(scope) - was.value(scope) }]
+}
+
+fn stage_reason(was: Stage, now: Stage) -> Reason {
+  if now == :won { return :won }
+  if not was.is_open() { return :reopened }
+  if Int(now) > Int(was) { :advanced } else { :moved_back }
+}
