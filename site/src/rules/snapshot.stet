@@ -1,0 +1,20 @@
+// The pipeline as it stood at a review.
+import json { Json }
+import ./pipeline { Pipeline }
+
+// A snapshot has its own copy of the deals and the odds. No other file can write its fields, and
+// this one has no function that does.
+pub type Snapshot {
+  pub readonly id: Text,
+  pub readonly taken_at: Moment,
+  pub readonly note: Text,
+  pub readonly pipeline: Pipeline,
+}
+
+pub Snapshot is Json
+
+pub fn Snapshot.new(id: Str, taken_at: Moment, note: Str, pipeline: Pipeline) -> Snapshot {
+  claim identical(result.pipeline, pipeline)
+
+  Snapshot { id, taken_at, note, pipeline }
+}
