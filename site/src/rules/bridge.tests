@@ -1,4 +1,3 @@
-import ./deal { Deal }
 import ./examples { a_deal, pipeline_of, q1, q2 }
 import ./stage { Percent, Stage }
 

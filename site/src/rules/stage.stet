@@ -14,7 +14,7 @@ pub Stage is Json
 
 pub fn Stage.is_open(self) -> Bool { self is not (:won | :lost) }
 
-pub type Percent = Int where 0 <= it <= 100, "Odds are a whole number from 0 to 100."
+pub type Percent = Int where 0 <= it <= 100
 
 // Won and Lost have no field here, so their odds can't be edited.
 pub data Odds { lead: Percent, qualified: Percent, proposal: Percent, negotiation: Percent }

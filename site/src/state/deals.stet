@@ -1,0 +1,17 @@
+// The live pipeline, which is saved in the browser after each edit.
+import storage
+import ../rules/pipeline { Pipeline }
+import ../rules/stage { Percent, Stage }
+
+live store = storage.slot("pipeline", Pipeline(), area: :unsent)
+
+pub live pipeline = @store.value
+pub live was_never_saved = @store.found is none and not @store.is_unreadable
+
+pub fn move(id: Str, stage: Stage, before: Text?) {
+  @store.change(it => it.move(id, stage, before))
+}
+
+pub fn set_odds(stage: Stage, chance: Percent) { @store.change(it => it.set_odds(stage, chance)) }
+
+pub fn start_over(first: Pipeline) { @store.set(first) }

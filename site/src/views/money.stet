@@ -1,0 +1,13 @@
+// How the page writes money.
+import locale
+import ../rules/deal { Cents }
+
+type Dollars = Decimal(2)
+
+// Every weighted figure is written to the cent, so that what's on the screen adds up.
+pub fn exact(cents: Cents) -> Text { locale.money(Dollars.units(cents), "USD") }
+
+// A deal's amount, which leaves out ".00".
+pub fn plain(cents: Cents) -> Text {
+  if cents % 100 == 0 { locale.money(cents / 100, "USD", decimals: 0) } else { exact(cents) }
+}

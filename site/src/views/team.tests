@@ -1,0 +1,30 @@
+// The team that the page tests start with. Their clock starts on Monday, March 1, 2027.
+import json
+import test_tabs { BrowserTab, css, open_tab }
+import ../rules/deal { Deal }
+import ../rules/examples { a_deal, pipeline_of }
+
+pub fn open_with(deals: [Deal]) -> BrowserTab {
+  tab = open_tab("/")
+  tab.store(:unsent, "pipeline", json.encode(pipeline_of(deals)))
+  tab
+}
+
+// Q1 is forecast at 5,000.01 + 2,000 + 3,500 = $10,500.01, and Q2 at $6,000.
+pub fn open_team() -> BrowserTab {
+  open_with([
+    a_deal("Mill", :proposal, 10_000_01),
+    a_deal("Dock", :lead, 20_000_00, closes: "2027-03-31", owner: "Bo"),
+    a_deal("Farm", :won, 3_500_00, closes: "2027-02-10"),
+    a_deal("Mine", :lost, 50_000_00, owner: "Bo"),
+    a_deal("Quay", :negotiation, 8_000_00, closes: "2027-04-01", owner: "Bo"),
+  ])
+}
+
+pub fn lane(tab: BrowserTab, stage: Str) -> List<Text> {
+  tab.texts(css(".stage-{stage} .deal-name"))
+}
+
+pub fn drag_to(tab: BrowserTab, name: Str, stage: Str) {
+  tab.drag("Move {name}", css(".stage-{stage} ul"))
+}
