@@ -7,6 +7,9 @@ import ./stage { Odds, Stage }
 // All money is in whole cents, so no sum is ever rounded.
 pub type Cents = Int
 
+// This is only for reading and writing money as text.
+pub type Dollars = Decimal(2)
+
 // An amount is under a trillion dollars, which keeps totals far from overflowing.
 pub type Amount = Cents where 0 <= it < 100_000_000_000_000
 
@@ -27,3 +30,18 @@ pub fn Deal.weighted(self, odds: Odds) -> Amount {
 pub fn Deal.quarter(self) -> Quarter { Quarter.of(@closes) }
 
 pub fn Deal.is_overdue(self, today: Date) -> Bool { @stage.is_open() and @closes < today }
+
+// Takes just the fields that someone changed from `seen` to `edited`, so that a form which has been
+// open for a while doesn't undo what another tab has done.
+pub fn Deal.with_edits(self, seen: Deal, edited: Deal) -> Deal {
+  claim if self == seen { result == Deal { ..edited, id: @id } }
+  claim if edited == seen { result == self }
+
+  var deal = copy self
+  if edited.name != seen.name { deal.name = edited.name }
+  if edited.owner != seen.owner { deal.owner = edited.owner }
+  if edited.stage != seen.stage { deal.stage = edited.stage }
+  if edited.amount != seen.amount { deal.amount = edited.amount }
+  if edited.closes != seen.closes { deal.closes = edited.closes }
+  deal
+}

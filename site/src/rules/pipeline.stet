@@ -40,6 +40,15 @@ pub fn Pipeline.new() -> Pipeline { Pipeline { deals: [], odds: usual_odds } }
 
 pub fn Pipeline.find(self, id: Str) -> Deal? { @deals.first_where(deal => deal.id == id) }
 
+pub fn Pipeline.owners(self) -> List<Text> {
+  var owners = List<Text>()
+  for deal in @deals {
+    if not owners.has(deal.owner) { owners.push(deal.owner) }
+  }
+
+  owners.sorted()
+}
+
 fn Pipeline.position_of(self, id: Str) -> Size? { @deals.find_where(deal => deal.id == id) }
 
 // Replaces the deal that has this one's id, or else adds it at the end.

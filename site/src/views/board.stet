@@ -1,14 +1,23 @@
 // The board, with a column of cards for each stage.
+import icons { Icon }
+import page
 import extra/sortable
 import widgets/toasts
-import ../rules/deal { Cents }
+import ../rules/deal { Cents, Deal }
+import ../rules/quarter { Quarter }
+import ../state/calendar
+import ./deal_form { DealForm }
 import ../rules/forecast { Scope, total_at }
 import ../rules/stage { Percent, Stage }
 import ../state/deals
 import ./card { Card }
 import ./money
 
+data Editing { deal: Deal, is_new: Bool = false }
+
 pub view BoardScreen() {
+  var editing: Editing? = none
+
   live lists = Stage.all.map(stage => deals.pipeline.deals.filter(deal => deal.stage == stage))
   live board = sortable.board(
     @lists,
@@ -17,7 +26,12 @@ pub view BoardScreen() {
     on.move: deals.move(value.id, Stage.all[value.to.list], value.before),
   )
 
-  <header><h1>"Pipeline"</h1></header>
+  <header>
+    <h1>"Pipeline"</h1>
+    <button on.click={@editing = Editing { deal: blank_deal(), is_new: true }}>
+      <Icon name={icons.plus}/>"Add deal"
+    </button>
+  </header>
   <div class="board">
     for at, stage in Stage.all key stage {
       <div class="lane stage-{stage.name}">
@@ -27,11 +41,26 @@ pub view BoardScreen() {
           weighted={total_at(deals.pipeline, Scope {}, stage)}
         />
         <sortable.Column board={@board} index={at} label={stage.label} class="cards">
-          view row(deal) { <Card deal={deal}/> }
+          view row(deal) {
+            <Card deal={deal} on.open={@editing = Editing { deal }}/>
+          }
         </sortable.Column>
       </div>
     }
   </div>
+  if @editing is some(editing) {
+    <DealForm
+      key={editing.deal.id}
+      seen={editing.deal}
+      is_new={editing.is_new}
+      on.close={@editing = none}
+    />
+  }
+}
+
+fn blank_deal() -> Deal {
+  closes = Quarter.of(calendar.today).last_day()
+  Deal { id: page.uuid(), name: "", owner: "", stage: :lead, amount: 0, closes }
 }
 
 view LaneHeading(stage: Stage, count: Int, weighted: Cents) {

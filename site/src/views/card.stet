@@ -5,9 +5,10 @@ import ../rules/deal { Deal }
 import ../state/calendar
 import ./money
 
-pub view Card(deal: Deal) {
-  <div class="deal">
-    <strong class="deal-name">{deal.name}</strong>
+pub view Card(deal: Deal, on.open) {
+  // The whole card takes a click. The name is a button so that the keys can send one too.
+  <div class="deal" on.click={on.open()}>
+    <button class="plain deal-name" aria-label="Edit {deal.name}">{deal.name}</button>
     <p class="amount">{money.plain(deal.amount)}</p>
     <div class="details">
       <Avatar name={deal.owner} data-tip={deal.owner}/>

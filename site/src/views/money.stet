@@ -1,8 +1,6 @@
 // How the page writes money.
 import locale
-import ../rules/deal { Cents }
-
-type Dollars = Decimal(2)
+import ../rules/deal { Cents, Dollars }
 
 // Every weighted figure is written to the cent, so that what's on the screen adds up.
 pub fn exact(cents: Cents) -> Text { locale.money(Dollars.units(cents), "USD") }
@@ -11,3 +9,6 @@ pub fn exact(cents: Cents) -> Text { locale.money(Dollars.units(cents), "USD") }
 pub fn plain(cents: Cents) -> Text {
   if cents % 100 == 0 { locale.money(cents / 100, "USD", decimals: 0) } else { exact(cents) }
 }
+
+// An amount for a field, in a form that reads back whatever the person's language.
+pub fn to_edit(cents: Cents) -> Text { "{Dollars.units(cents)}".replace(".00", "") }

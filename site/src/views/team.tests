@@ -28,3 +28,17 @@ pub fn lane(tab: BrowserTab, stage: Str) -> List<Text> {
 pub fn drag_to(tab: BrowserTab, name: Str, stage: Str) {
   tab.drag("Move {name}", css(".stage-{stage} ul"))
 }
+
+pub fn edit_deal(tab: BrowserTab, name: Str, field: Str, text: Str) {
+  tab.click("Edit {name}")
+  tab.type(field, text)
+  tab.click("Save")
+}
+
+pub fn add_deal(tab: BrowserTab, name: Str, amount: Str, owner: Str) {
+  tab.click("Add deal")
+  tab.type("Salesperson", owner)
+  tab.type("Name", name)
+  tab.type("Amount in dollars", amount)
+  tab.click("Save")
+}

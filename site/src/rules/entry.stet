@@ -1,0 +1,42 @@
+// Makes sense of amounts and names as people type them.
+import unicode
+import ./deal { Amount, Dollars }
+
+// Reads an amount such as "12500", "$12,500.50", "45k" or "1.2m".
+pub fn read_amount(typed: Str) -> Amount? {
+  lowered = typed.trim().lower_ascii()
+  text = lowered.strip_prefix("$") else lowered
+  if text.strip_suffix("k") is some(thousands) {
+    return Amount.of((try read_cents(thousands)) * 1_000)
+  }
+
+  if text.strip_suffix("m") is some(millions) {
+    return Amount.of(try Int(try read_cents(millions)).checked_mul(1_000_000))
+  }
+
+  read_cents(text)
+}
+
+fn read_cents(text: Str) -> Amount? {
+  if not has_commas_in_place(text) { return none }
+  Amount.of((try Dollars.read(text.replace(",", ""))).units)
+}
+
+// A comma may only separate thousands, since "12,50" can mean twelve and a half.
+fn has_commas_in_place(text: Str) -> Bool {
+  (whole, fraction) = text.cut('.')
+  if fraction is some(digits) and digits.has(',') { return false }
+  (first, some(rest)) = whole.cut(',') else return true
+  1 <= first.size <= 3 and rest.split(',').all(group => group.size == 3)
+}
+
+pub fn tidy(name: Str) -> Text { unicode.trim(name).words().list().join(" ") }
+
+pub fn is_same_name(a: Str, b: Str) -> Bool {
+  unicode.name_key(tidy(a)) == unicode.name_key(tidy(b))
+}
+
+// Gives a name the spelling that it already has, so that "ana" doesn't become a second salesperson.
+pub fn spelled_as_known(typed: Str, known: [Text]) -> Text {
+  known.first_where(name => is_same_name(name, typed)) else tidy(typed)
+}

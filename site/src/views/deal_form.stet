@@ -1,0 +1,109 @@
+// The dialog for adding or editing a deal.
+import time { Date }
+import widgets/dialog
+import ../rules/deal { Deal }
+import ../rules/entry
+import ../rules/stage { Stage }
+import ../state/deals
+import ./money
+import ./owner_field { OwnerField }
+
+// `seen` is the deal as it was when the dialog opened.
+pub view DealForm(seen: Deal, is_new: Bool, on.close) {
+  var name = seen.name
+  var owner = seen.owner
+  var amount = if is_new { "" } else { money.to_edit(seen.amount) }
+  var closes: Date? = seen.closes
+  var stage = seen.stage
+  var was_submitted = false
+
+  live entered: Deal? = if entry.read_amount(@amount) is some(amount) and @closes is some(closes) {
+    Deal {
+      id: seen.id,
+      name: entry.tidy(@name),
+      owner: entry.spelled_as_known(@owner, deals.owners),
+      stage: @stage,
+      amount,
+      closes,
+    }
+  } else {
+    none
+  }
+
+  live problem: Text? = if @entered is some(deal) {
+    problem_with(deal)
+  } else if @closes is none {
+    "Choose a closing date."
+  } else {
+    "Write the amount as 12500, 12,500.50 or 12.5k."
+  }
+
+  fn save() {
+    @was_submitted = true
+    if @problem is none and @entered is some(deal) {
+      deals.save(seen, deal)
+      on.close()
+    }
+  }
+
+  fn delete() {
+    deals.remove(seen.id)
+    on.close()
+  }
+
+  // A stray click outside doesn't close an AlertDialog, so it can't lose what's been typed.
+  <dialog.AlertDialog aria-labelledby="deal-title" on.close={on.close()}>
+    <h2 id="deal-title">
+      if is_new { "New deal" } else { "Edit deal" }
+    </h2>
+    <form on.submit={save()}>
+      <label>"Name" <input autofocus autocomplete="off" value={edit @name}/></label>
+      <div class="pairs">
+        <label>"Amount in dollars" <input autocomplete="off" value={edit @amount}/></label>
+        <label>"Closing date" <input type="date" min="1900-01-01" value={edit @closes}/></label>
+        <OwnerField owner={edit @owner}/>
+        <label>
+          "Stage"
+          <select value={edit @stage}>
+            for choice in Stage.all { <option value={choice.name}>{choice.label}</option> }
+          </select>
+        </label>
+      </div>
+      <p class="effect">
+        if @entered is some(deal) {
+          {effect_of(deal)}
+        } else {
+          "Its weighted value will show here."
+        }
+      </p>
+      if @was_submitted and @problem is some(problem) {
+        <p class="alert danger" role="alert">{problem}</p>
+      }
+      <footer>
+        if not is_new {
+          <button type="button" class="ghost delete" on.click={delete()}>"Delete"</button>
+        }
+        <button type="button" on.click={on.close()}>"Cancel"</button>
+        <button class="primary">"Save"</button>
+      </footer>
+    </form>
+  </dialog.AlertDialog>
+}
+
+fn problem_with(deal: Deal) -> Text? {
+  if deal.name.is_empty() { return "Give the deal a name." }
+  if deal.owner.is_empty() { return "Say whose deal it is." }
+  if deals.pipeline.deals.any(
+    other => other.id != deal.id and entry.is_same_name(other.name, deal.name)
+  ) {
+    return "Another deal has that name."
+  }
+
+  none
+}
+
+fn effect_of(deal: Deal) -> Text {
+  if deal.stage == :lost { return "A lost deal counts in no quarter." }
+  odds = deals.pipeline.odds
+  "At {odds.at(deal.stage)}%, it counts for {money.exact(deal.weighted(odds))} in {deal.quarter().label()}."
+}
