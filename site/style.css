@@ -10,6 +10,29 @@ main.flow {
   max-width: 92rem;
 }
 
+/* These are the controls beside a screen's heading. */
+.tools {
+  display: flex;
+  flex-wrap: wrap;
+  align-items: center;
+  gap: 0.5rem;
+}
+
+.tools :is(input, select) {
+  width: auto;
+  max-width: 15rem;
+}
+
+.notice {
+  display: flex;
+  flex-wrap: wrap;
+  align-items: center;
+  gap: 0.1rem 0.75rem;
+  padding: 0.5rem 0.9rem;
+  border-radius: var(--radius);
+  background: var(--selected);
+}
+
 .avatar {
   width: 1.5rem;
   height: 1.5rem;

@@ -12,33 +12,43 @@ import ../rules/stage { Percent, Stage }
 import ../state/deals
 import ./card { Card }
 import ./money
+import ./pickers { ScopePickers }
+import ./summary { OverdueElsewhere, Summary }
+import ./deal_finder { DealFinder }
+import ./reminders
+import ../state/focus
 
 data Editing { deal: Deal, is_new: Bool = false }
 
 pub view BoardScreen() {
   var editing: Editing? = none
 
-  live lists = Stage.all.map(stage => deals.pipeline.deals.filter(deal => deal.stage == stage))
-  live board = sortable.board(
-    @lists,
-    deal => deal.id,
-    deal => deal.name,
-    on.move: deals.move(value.id, Stage.all[value.to.list], value.before),
-  )
+  live shown = deals.pipeline.deals.filter(deal => focus.scope.covers(deal))
+  live lists = Stage.all.map(stage => @shown.filter(deal => deal.stage == stage))
+  live board = sortable.board(@lists, deal => deal.id, deal => deal.name, on.move: drop(value))
 
   <header>
     <h1>"Pipeline"</h1>
-    <button on.click={@editing = Editing { deal: blank_deal(), is_new: true }}>
-      <Icon name={icons.plus}/>"Add deal"
-    </button>
+    <div class="tools">
+      <DealFinder on.find={@editing = Editing { deal: value }}/>
+      <ScopePickers/>
+      <button on.click={@editing = Editing { deal: blank_deal(), is_new: true }}>
+        <Icon name={icons.plus}/>"Add deal"
+      </button>
+    </div>
   </header>
+  <Summary/>
+  <OverdueElsewhere/>
+  if @shown.is_empty() {
+    <p class="notice">"There are no deals here yet. Add one, and drag it along as it advances."</p>
+  }
   <div class="board">
     for at, stage in Stage.all key stage {
       <div class="lane stage-{stage.name}">
         <LaneHeading
           stage={stage}
           count={@lists[at].size}
-          weighted={total_at(deals.pipeline, Scope {}, stage)}
+          weighted={total_at(deals.pipeline, focus.scope, stage)}
         />
         <sortable.Column board={@board} index={at} label={stage.label} class="cards">
           view row(deal) {
@@ -58,9 +68,23 @@ pub view BoardScreen() {
   }
 }
 
+fn drop(move: sortable.Move<Text>) {
+  stage = Stage.all[move.to.list]
+  deal = copy (deals.pipeline.find(move.id) else return)
+  deals.move(deal.id, stage, move.before)
+  if stage == :won and deal.stage != :won { reminders.offer_to_close_today(deal) }
+}
+
 fn blank_deal() -> Deal {
-  closes = Quarter.of(calendar.today).last_day()
-  Deal { id: page.uuid(), name: "", owner: "", stage: :lead, amount: 0, closes }
+  closes = (focus.scope.quarter else Quarter.of(calendar.today)).last_day()
+  Deal {
+    id: page.uuid(),
+    name: "",
+    owner: focus.scope.owner else "",
+    stage: :lead,
+    amount: 0,
+    closes,
+  }
 }
 
 view LaneHeading(stage: Stage, count: Int, weighted: Cents) {

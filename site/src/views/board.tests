@@ -1,5 +1,5 @@
 import test_tabs { css, open_tab }
-import ./team { drag_to, lane, open_team }
+import ./team { drag_to, edit_deal, lane, open_team, open_with }
 
 with test_tabs
 
@@ -7,6 +7,7 @@ test "a first visit shows the sample" { expect lane(open_tab("/"), "lost") == ["
 
 test "a dragged deal is weighted by its new stage, and stays there after a reload" {
   tab = open_team()
+  tab.type("Quarter", "All quarters")
   expect tab.texts(css(".lane-total"))
     == ["$2,000.00", "$0.00", "$5,000.01", "$6,000.00", "$3,500.00", "Not counted"]
   drag_to(tab, "Dock", "qualified")
@@ -39,4 +40,59 @@ test "a stage's odds can be edited, but only to a percentage" {
 
   expect tab.is_visible("Odds are a whole number from 0 to 100.")
   expect tab.texts(css(".stage-lead .lane-total")) == ["$3,000.00"]
+}
+
+test "the figures are for the chosen quarter and salesperson, and leave out what's lost" {
+  tab = open_team()
+  expect tab.texts(css(".stats dd")) == ["$10,500.01", "$3,500.00", "$33,500.01"]
+  tab.type("Whose deals", "Bo")
+  expect tab.texts(css(".stats dd")) == ["$2,000.00", "$0.00", "$20,000.00"]
+  expect tab.texts(css(".deal-name")) == ["Dock", "Mine"]
+  expect tab.texts(css(".lane .count")) == ["1", "0", "0", "0", "0", "1"]
+  expect tab.texts(css(".lane-total"))[..5] == ["$2,000.00", "$0.00", "$0.00", "$0.00", "$0.00"]
+  tab.type("Quarter", "Q2 2027")
+  expect tab.texts(css(".stats dd")) == ["$6,000.00", "$0.00", "$8,000.00"]
+}
+
+test "a deal that's postponed off the board says where it went" {
+  tab = open_team()
+  edit_deal(tab, "Mill", "Closing date", "2027-07-01")
+  expect lane(tab, "proposal").is_empty() and tab.is_visible("Mill is under Ana in Q3 2027.")
+  tab.click("Show it")
+  expect tab.value("Quarter") == "Q3 2027" and lane(tab, "proposal") == ["Mill"]
+}
+
+test "a deal that's won early can be counted today" {
+  tab = open_team()
+  tab.type("Quarter", "Q2 2027")
+  if each(true, false) {
+    drag_to(tab, "Quay", "won")
+  } else {
+    edit_deal(tab, "Quay", "Stage", "Won")
+  }
+
+  tab.click("Close it today")
+  tab.type("Quarter", "Q1 2027")
+  expect tab.texts(css(".stage-won .lane-total")) == ["$11,500.00"]
+}
+
+test "an open deal in a past quarter isn't forgotten" {
+  tab = open_team()
+  edit_deal(tab, "Mill", "Closing date", "2026-12-31")
+  expect tab.is_visible("1 open deal is overdue outside Q1 2027.")
+  tab.click("Show all quarters")
+  expect tab.texts(css(".deal .badge")) == ["Overdue"] and lane(tab, "proposal") == ["Mill"]
+}
+
+test "a deal is found whichever quarter it's in" {
+  tab = open_team()
+  tab.type("Find a deal", "qua")
+  tab.press("enter")
+  expect tab.value("Name") == "Quay"
+}
+
+test "an empty board says what to do" {
+  tab = open_with([])
+  tab.reload()
+  expect tab.has_text(css(".notice"), "There are no deals here yet.")
 }

@@ -6,6 +6,7 @@ import ../rules/entry
 import ../rules/stage { Stage }
 import ../state/deals
 import ./money
+import ./reminders
 import ./owner_field { OwnerField }
 
 // `seen` is the deal as it was when the dialog opened.
@@ -42,6 +43,11 @@ pub view DealForm(seen: Deal, is_new: Bool, on.close) {
     @was_submitted = true
     if @problem is none and @entered is some(deal) {
       deals.save(seen, deal)
+      reminders.say_if_out_of_sight(deal)
+      if deal.stage == :won and seen.stage != :won and deal.closes == seen.closes {
+        reminders.offer_to_close_today(deal)
+      }
+
       on.close()
     }
   }

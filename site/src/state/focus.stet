@@ -1,0 +1,31 @@
+// The quarter and the salesperson that the person is looking at, which every screen shares.
+import ../rules/forecast { Scope }
+import ../rules/quarter { Quarter }
+import ./calendar
+import ./deals
+
+pub var scope = this_quarter()
+
+// What's chosen is always on offer, even after its last deal has gone.
+pub live quarters = choices(
+  deals.pipeline.deals.map(deal => deal.quarter()) + [Quarter.of(calendar.today)],
+  @scope.quarter,
+)
+
+pub live owners = choices(deals.owners, @scope.owner)
+
+pub live period: Text = @scope.quarter?.label() else "All quarters"
+
+pub fn show(wanted: Scope) { @scope = wanted }
+
+pub fn show_quarter(quarter: Quarter?) { @scope.quarter = quarter }
+
+pub fn show_owner(owner: Text?) { @scope.owner = owner }
+
+fn this_quarter() -> Scope { Scope { quarter: Quarter.of(calendar.today) } }
+
+fn choices<T: Key + Ordered + Owned + Copy>(found: [T], chosen: T?) -> List<T> {
+  var distinct = Set.of(found)
+  if chosen is some(choice) { distinct.add(choice) }
+  distinct.keys().sorted()
+}

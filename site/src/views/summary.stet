@@ -1,0 +1,39 @@
+// The figures above the board.
+import ../rules/forecast { Scope, best_case, total, total_at }
+import ../state/calendar
+import ../state/deals
+import ../state/focus
+import ./money
+
+pub view Summary() {
+  live forecast = total(deals.pipeline, focus.scope)
+
+  <dl class="stats">
+    <div><dt>"Weighted forecast"</dt><dd>{money.exact(@forecast)}</dd></div>
+    <div>
+      <dt>"Already won"</dt><dd>{money.exact(total_at(deals.pipeline, focus.scope, :won))}</dd>
+    </div>
+    <div>
+      <dt>"If every open deal is won"</dt>
+      <dd>{money.exact(best_case(deals.pipeline, focus.scope))}</dd>
+    </div>
+  </dl>
+}
+
+// An open deal that's left in a past quarter isn't on this quarter's board, so it's easily
+// forgotten.
+pub view OverdueElsewhere() {
+  live any_quarter = Scope { owner: focus.scope.owner }
+  live count = deals.pipeline.deals.count(deal => {
+    deal.is_overdue(calendar.today) and @any_quarter.covers(deal) and not focus.scope.covers(deal)
+  })
+
+  if @count > 0 {
+    <p class="notice">
+      <span>
+        "{@count.with_noun("open deal is", "open deals are")} overdue outside {focus.period}."
+      </span>
+      <button class="link" on.click={focus.show_quarter(none)}>"Show all quarters"</button>
+    </p>
+  }
+}
