@@ -8,6 +8,7 @@ import ./rules/sample { Sample }
 import ./state/calendar
 import ./state/deals
 import ./views/board { BoardScreen }
+import ./views/undo_buttons { UndoButtons, hear_key }
 
 const config = site.Config { base: "./" }
 
@@ -16,9 +17,10 @@ task welcome {
 }
 
 view Page() {
-  <div class="shell">
+  <div class="shell" on.keydown={hear_key(event)}>
     <header>
       <span class="brand"><Icon name={icons.chart_no_axes_gantt}/>"Quartermaster"</span>
+      <div class="row"><UndoButtons/></div>
     </header>
     <main class="flow"><BoardScreen/></main>
     <toasts.ToastList/>

@@ -1,25 +1,55 @@
 // The live pipeline, which is saved in the browser after each edit.
 import storage
+import extra/undo { History }
 import ../rules/deal { Deal }
 import ../rules/pipeline { Pipeline }
 import ../rules/stage { Percent, Stage }
 
-live store = storage.slot("pipeline", Pipeline(), area: :unsent)
+const steps_to_undo = 100
+
+var history = History<Pipeline>.new(max_steps: steps_to_undo)
+
+// Undo would erase another tab's work, so that work ends this tab's history.
+live store =
+  storage.slot("pipeline", Pipeline(), area: :unsent, on.outside_change: @history.clear())
 
 pub live pipeline = @store.value
 pub live owners = @pipeline.owners()
 pub live was_never_saved = @store.found is none and not @store.is_unreadable
+pub live can_undo = @history.can_undo()
+pub live can_redo = @history.can_redo()
 
 pub fn save(seen: Deal, edited: Deal) {
-  @store.change(it => it.put((it.find(seen.id) else seen).with_edits(seen, edited)))
+  change(it => it.put((it.find(seen.id) else seen).with_edits(seen, edited)))
 }
 
-pub fn remove(id: Str) { @store.change(it => it.remove(id)) }
+pub fn remove(id: Str) { change(it => it.remove(id)) }
 
-pub fn move(id: Str, stage: Stage, before: Text?) {
-  @store.change(it => it.move(id, stage, before))
+pub fn move(id: Str, stage: Stage, before: Text?) { change(it => it.move(id, stage, before)) }
+
+pub fn set_odds(stage: Stage, chance: Percent) { change(it => it.set_odds(stage, chance)) }
+
+pub fn undo() {
+  var restored = copy @pipeline
+  if @history.undo(edit restored) { @store.set(restored) }
 }
 
-pub fn set_odds(stage: Stage, chance: Percent) { @store.change(it => it.set_odds(stage, chance)) }
+pub fn redo() {
+  var restored = copy @pipeline
+  if @history.redo(edit restored) { @store.set(restored) }
+}
 
-pub fn start_over(first: Pipeline) { @store.set(first) }
+pub fn start_over(first: Pipeline) {
+  @store.set(first)
+  @history.clear()
+}
+
+fn change(make_change: pure fn(edit Pipeline)) {
+  before = @store.change(it => {
+    untouched = copy it
+    make_change(edit it)
+    untouched
+  })
+
+  if before != @pipeline { @history.record(before) }
+}

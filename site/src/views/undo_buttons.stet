@@ -1,0 +1,42 @@
+// Undo and Redo, as buttons and as keys.
+import icons { Icon }
+import widgets/shortcuts { Command, Listener }
+import ../state/deals
+
+type Step = undo | redo
+
+const commands: List<Command<Step>> = [
+  Command { id: :undo, label: "Undo", keys: "mod+z" },
+  Command { id: :redo, label: "Redo", keys: "mod+shift+z" },
+]
+
+var listener = Listener()
+
+pub fn hear_key(key: KeyEvent) {
+  step = @listener.press(key, commands) else return
+  match step {
+    :undo => deals.undo()
+    :redo => deals.redo()
+  }
+}
+
+pub view UndoButtons() {
+  <button
+    class="ghost icon"
+    aria-label="Undo"
+    data-tip="Undo"
+    disabled={not deals.can_undo}
+    on.click={deals.undo()}
+  >
+    <Icon name={icons.undo_2}/>
+  </button>
+  <button
+    class="ghost icon"
+    aria-label="Redo"
+    data-tip="Redo"
+    disabled={not deals.can_redo}
+    on.click={deals.redo()}
+  >
+    <Icon name={icons.redo_2}/>
+  </button>
+}
