@@ -1,29 +1,42 @@
-// Quartermaster: a board of sales deals that forecasts the quarter, and says why the forecast
-// moved.
+// Quartermaster is a board of sales deals that forecasts the quarter, and says why that moved.
 import icons { Icon }
 import site
+import widgets/dialog
 import widgets/toasts
 import widgets/tooltips
-import ./rules/sample { Sample }
-import ./state/calendar
-import ./state/deals
+import ./state/reviews
+import ./state/workspace
 import ./views/board { BoardScreen }
+import ./views/snapshot_button { SnapshotButton }
 import ./views/undo_buttons { UndoButtons, hear_key }
 
 const config = site.Config { base: "./" }
 
-task welcome {
-  if deals.was_never_saved { deals.start_over(Sample(calendar.today).pipeline) }
-}
+// Whatever any handler does, a snapshot is only ever added, or deleted after the person says yes.
+claim never uses reviews.add except [reviews.take_snapshot, workspace.fill_with_sample]
+claim before reviews.delete(_) { dialog.confirm returned true }
 
 view Page() {
   <div class="shell" on.keydown={hear_key(event)}>
     <header>
       <span class="brand"><Icon name={icons.chart_no_axes_gantt}/>"Quartermaster"</span>
-      <div class="row"><UndoButtons/></div>
+      <div class="row"><UndoButtons/><SnapshotButton/></div>
     </header>
-    <main class="flow"><BoardScreen/></main>
+    <main class="flow">
+      if workspace.is_sample { <SampleNotice/> }
+      if not reviews.is_loading { <BoardScreen/> }
+    </main>
+    <dialog.ConfirmDialog/>
     <toasts.ToastList/>
     <tooltips.Tooltips/>
   </div>
+}
+
+view SampleNotice() {
+  <p class="notice">
+    <span>"This is a sample team. Drag a deal, then look under Changes."</span>
+    <button class="link" on.click={workspace.ask_to_start_empty()}>
+      "Start with my own deals"
+    </button>
+  </p>
 }

@@ -3,16 +3,20 @@ import ../rules/forecast { Scope }
 import ../rules/quarter { Quarter }
 import ./calendar
 import ./deals
+import ./reviews
 
 pub var scope = this_quarter()
 
+live past_quarters = reviews.snapshots.flat_map(snapshot => forecast.quarters(snapshot.pipeline))
+live past_owners = reviews.snapshots.flat_map(snapshot => snapshot.pipeline.owners())
+
 // What's chosen is always on offer, even after its last deal has gone.
 pub live quarters = choices(
-  deals.pipeline.deals.map(deal => deal.quarter()) + [Quarter.of(calendar.today)],
+  deals.pipeline.deals.map(deal => deal.quarter()) + @past_quarters + [Quarter.of(calendar.today)],
   @scope.quarter,
 )
 
-pub live owners = choices(deals.owners, @scope.owner)
+pub live owners = choices(deals.owners + @past_owners, @scope.owner)
 
 pub live period: Text = @scope.quarter?.label() else "All quarters"
 
@@ -21,6 +25,8 @@ pub fn show(wanted: Scope) { @scope = wanted }
 pub fn show_quarter(quarter: Quarter?) { @scope.quarter = quarter }
 
 pub fn show_owner(owner: Text?) { @scope.owner = owner }
+
+pub fn start_over() { @scope = this_quarter() }
 
 fn this_quarter() -> Scope { Scope { quarter: Quarter.of(calendar.today) } }
 

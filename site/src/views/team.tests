@@ -1,11 +1,13 @@
 // The team that the page tests start with. Their clock starts on Monday, March 1, 2027.
 import json
-import test_tabs { BrowserTab, css, open_tab }
+import test_tabs { BrowserTab, css, open_tab, wait }
 import ../rules/deal { Deal }
 import ../rules/examples { a_deal, pipeline_of }
 
 pub fn open_with(deals: [Deal]) -> BrowserTab {
   tab = open_tab("/")
+  tab.click("Start with my own deals")
+  tab.click("Erase everything")
   tab.store(:unsent, "pipeline", json.encode(pipeline_of(deals)))
   tab
 }
@@ -41,4 +43,12 @@ pub fn add_deal(tab: BrowserTab, name: Str, amount: Str, owner: Str) {
   tab.type("Name", name)
   tab.type("Amount in dollars", amount)
   tab.click("Save")
+}
+
+// Saves a snapshot, and then lets a day go by.
+pub fn review(tab: BrowserTab, note: Str = "") {
+  tab.click("Save snapshot")
+  tab.type("Note (optional)", note)
+  tab.click("Save")
+  wait(24h)
 }

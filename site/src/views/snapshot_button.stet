@@ -1,0 +1,42 @@
+// The button that saves a snapshot, and the dialog that it opens.
+import icons { Icon }
+import widgets/dialog
+import widgets/toasts
+import ../rules/entry
+import ../state/deals
+import ../state/reviews
+
+pub view SnapshotButton() {
+  var is_open = false
+
+  <button class="primary" aria-label="Save snapshot" on.click={@is_open = true}>
+    <Icon name={icons.camera}/>
+    <span class="wide-only">"Save snapshot"</span>
+  </button>
+  if @is_open { <SnapshotForm on.close={@is_open = false}/> }
+}
+
+view SnapshotForm(on.close) {
+  var note = ""
+
+  fn save() {
+    reviews.take_snapshot(entry.tidy(@note))
+    toasts.show("The snapshot is under Reviews.", kind: :success)
+    on.close()
+  }
+
+  <dialog.AlertDialog aria-labelledby="snapshot-title" on.close={on.close()}>
+    <h2 id="snapshot-title">"Save a snapshot"</h2>
+    <p>
+      "It keeps the whole team's {deals.pipeline.deals.size.with_noun("deal", "deals")} and the odds as they are now. "
+      "Later edits won't change it."
+    </p>
+    <form on.submit={save()}>
+      <label>"Note (optional)" <input autofocus autocomplete="off" value={edit @note}/></label>
+      <footer>
+        <button type="button" on.click={on.close()}>"Cancel"</button>
+        <button class="primary">"Save"</button>
+      </footer>
+    </form>
+  </dialog.AlertDialog>
+}
