@@ -46,3 +46,13 @@ main.flow {
 .stage-negotiation { --tone: light-dark(#3342ab, #b0baff) }
 .stage-won { --tone: var(--success-mark) }
 .stage-lost { --tone: var(--input) }
+
+.signed {
+  font-variant-numeric: tabular-nums;
+  white-space: nowrap;
+}
+
+dialog.snapshot {
+  width: 58rem;
+  max-width: calc(100vw - 2rem);
+}

@@ -1,5 +1,4 @@
 // Quartermaster is a board of sales deals that forecasts the quarter, and says why that moved.
-import icons { Icon }
 import site
 import widgets/dialog
 import widgets/toasts
@@ -7,8 +6,10 @@ import widgets/tooltips
 import ./state/reviews
 import ./state/workspace
 import ./views/board { BoardScreen }
-import ./views/snapshot_button { SnapshotButton }
-import ./views/undo_buttons { UndoButtons, hear_key }
+import ./views/top_bar { TopBar }
+import ./state/screen
+import ./views/reviews_screen { ReviewsScreen }
+import ./views/undo_buttons { hear_key }
 
 const config = site.Config { base: "./" }
 
@@ -18,13 +19,15 @@ claim before reviews.delete(_) { dialog.confirm returned true }
 
 view Page() {
   <div class="shell" on.keydown={hear_key(event)}>
-    <header>
-      <span class="brand"><Icon name={icons.chart_no_axes_gantt}/>"Quartermaster"</span>
-      <div class="row"><UndoButtons/><SnapshotButton/></div>
-    </header>
+    <TopBar/>
     <main class="flow">
       if workspace.is_sample { <SampleNotice/> }
-      if not reviews.is_loading { <BoardScreen/> }
+      if not reviews.is_loading {
+        match screen.current {
+          :board => <BoardScreen/>
+          :reviews => <ReviewsScreen/>
+        }
+      }
     </main>
     <dialog.ConfirmDialog/>
     <toasts.ToastList/>

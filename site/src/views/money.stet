@@ -12,3 +12,12 @@ pub fn plain(cents: Cents) -> Text {
 
 // An amount for a field, in a form that reads back whatever the person's language.
 pub fn to_edit(cents: Cents) -> Text { "{Dollars.units(cents)}".replace(".00", "") }
+
+pub fn signed(cents: Cents) -> Text {
+  sign = if cents > 0 { "+" } else if cents < 0 { "−" } else { "" }
+  "{sign}{exact(cents.abs())}"
+}
+
+pub view Signed(cents: Cents) {
+  <span class="signed" class.success={cents > 0} class.danger={cents < 0}>{signed(cents)}</span>
+}

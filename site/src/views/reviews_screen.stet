@@ -1,0 +1,95 @@
+// The saved snapshots, with the forecast that each one gave.
+import fields
+import icons { Icon }
+import locale
+import extra/data_table
+import widgets/dialog
+import ../rules/deal { Cents }
+import ../rules/forecast { Scope, total }
+import ../rules/snapshot { Snapshot }
+import ../state/focus
+import ../state/reviews
+import ./money { Signed }
+import ./pickers { ScopePickers }
+import ./snapshot_dialog { SnapshotDialog }
+
+// `change` is from the review before, so the first has none.
+data Row { id: Text, taken_at: Moment, note: Text, forecast: Cents, change: Cents? }
+Row is fields.Fields
+
+pub view ReviewsScreen() {
+  var open_id: Text? = none
+
+  live rows = rows_of(reviews.snapshots, focus.scope)
+  live columns = [
+    data_table.column("taken_at", "Saved"),
+    data_table.column("note", "Note", cell_class: "wrap"),
+    data_table.column("forecast", "Forecast"),
+    data_table.column("change", "Change"),
+    data_table.actions_column("Actions"),
+  ]
+  live table = data_table.table(@rows, row => row.id, @columns, default_sort: "-taken_at")
+
+  <header>
+    <h1>"Reviews"</h1>
+    <div class="tools"><ScopePickers/></div>
+  </header>
+  <data_table.Table
+    table={@table}
+    label="Snapshots"
+    class="snapshots"
+    empty="There are no snapshots yet. Save one at each review."
+  >
+    view cell(row, field) {
+      when = locale.date_time(row.taken_at)
+      match field {
+        "taken_at" => <button class="link" on.click={@open_id = row.id}>{when}</button>
+        "note" => "{row.note}"
+        "forecast" => "{money.exact(row.forecast)}"
+        "change" => if row.change is some(cents) { <Signed cents={cents}/> }
+        else => <button
+          class="ghost icon small"
+          aria-label="Delete {when}"
+          on.click={ask_to_delete(row.id, when)}
+        >
+          <Icon name={icons.trash_2}/>
+        </button>
+      }
+    }
+  </data_table.Table>
+  if @table.page_count > 1 { <data_table.Footer table={@table}/> }
+  if reviews.snapshots.first_where(snapshot => snapshot.id == @open_id) is some(snapshot) {
+    <SnapshotDialog snapshot={snapshot} on.close={@open_id = none}/>
+  }
+}
+
+fn rows_of(snapshots: [Snapshot], scope: Scope) -> List<Row> {
+  var rows = List<Row>()
+  for snapshot in snapshots {
+    forecast = total(snapshot.pipeline, scope)
+    change = rows.last().map(previous => forecast - previous.forecast)
+    rows.push(Row {
+      id: snapshot.id,
+      taken_at: snapshot.taken_at,
+      note: snapshot.note,
+      forecast,
+      change,
+    })
+  }
+
+  rows
+}
+
+action ask_to_delete(id: Text, when: Text) {
+  skip if running
+
+  question = "Delete the snapshot of {when}?"
+  if await dialog.confirm(
+    question,
+    detail: "This can't be undone.",
+    accept: "Delete",
+    is_destructive: true,
+  ) {
+    reviews.delete(id)
+  }
+}

@@ -1,0 +1,59 @@
+import test_tabs { css, open_tab }
+import ./team { edit_deal, open_team, review }
+
+with test_tabs
+
+test "each review has its forecast, and the change from the one before" {
+  tab = open_team()
+  review(tab, note: "First")
+  edit_deal(tab, "Dock", "Stage", "Lost")
+  review(tab)
+  tab.click("Reviews")
+  expect tab.texts(css("tbody tr"))
+    == ["Mar 2, 2027, 9:00 AM $8,500.01 −$2,000.00", "Mar 1, 2027, 9:00 AM First $10,500.01"]
+
+  tab.type("Quarter", "Q2 2027")
+  expect tab.texts(css("tbody tr"))[0] == "Mar 2, 2027, 9:00 AM $6,000.00 $0.00"
+}
+
+test "no edit, change of odds or Undo alters a snapshot" {
+  tab = open_team()
+  edit_deal(tab, "Dock", "Amount in dollars", "30k")
+  review(tab)
+  tab.click("Undo")
+  tab.type("Odds for Proposal", "90")
+  edit_deal(tab, "Mill", "Closing date", "2027-09-01")
+  tab.click("Edit Farm")
+  tab.click("Delete")
+  tab.click("Reviews")
+  if each(false, true) { tab.reload() }
+  tab.click("Mar 1, 2027, 9:00 AM")
+  expect tab.is_visible("The whole team's forecast for all quarters was $17,500.01.")
+  expect tab.texts(css("dialog tbody tr")) == [
+    "Quay Bo Negotiation, 75% Apr 1, 2027 $8,000.00 $6,000.00",
+    "Mill Ana Proposal, 50% Mar 15, 2027 $10,000.01 $5,000.01",
+    "Farm Ana Won, 100% Feb 10, 2027 $3,500.00 $3,500.00",
+    "Dock Bo Lead, 10% Mar 31, 2027 $30,000.00 $3,000.00",
+    "Mine Bo Lost, 0% Mar 15, 2027 $50,000.00 $0.00",
+  ]
+}
+
+test "two tabs keep each other's snapshots" {
+  tab = open_team()
+  other = open_tab("/?screen=reviews")
+  review(tab)
+  review(other)
+  expect other.count(css("tbody tr")) == 2
+}
+
+test "a snapshot is only deleted after a yes" {
+  tab = open_team()
+  review(tab)
+  tab.click("Reviews")
+  for answer in ["Cancel", "Delete"] {
+    tab.click("Delete Mar 1, 2027, 9:00 AM")
+    tab.click(answer)
+  }
+
+  expect tab.is_visible("There are no snapshots yet. Save one at each review.")
+}

@@ -1,0 +1,23 @@
+// The bar with the links to each screen. On a phone, the look moves those to the bottom.
+import icons { Icon }
+import ../state/screen { Screen }
+import ./snapshot_button { SnapshotButton }
+import ./undo_buttons { UndoButtons }
+
+pub view TopBar() {
+  <header>
+    <span class="brand"><Icon name={icons.chart_no_axes_gantt}/>"Quartermaster"</span>
+    <nav>
+      for link in Screen.all {
+        <a href={link.address()} aria-current={if link == screen.current { "page" }}>
+          match link {
+            :board => <Icon name={icons.square_kanban}/>
+            :reviews => <Icon name={icons.history}/>
+          }
+          {link.label}
+        </a>
+      }
+    </nav>
+    <div class="row"><UndoButtons/><SnapshotButton/></div>
+  </header>
+}
