@@ -8,6 +8,7 @@ import ./state/workspace
 import ./views/board { BoardScreen }
 import ./views/top_bar { TopBar }
 import ./state/screen
+import ./views/changes_screen { ChangesScreen }
 import ./views/reviews_screen { ReviewsScreen }
 import ./views/undo_buttons { hear_key }
 
@@ -25,6 +26,7 @@ view Page() {
       if not reviews.is_loading {
         match screen.current {
           :board => <BoardScreen/>
+          :changes => <ChangesScreen/>
           :reviews => <ReviewsScreen/>
         }
       }

@@ -4,6 +4,7 @@ import router
 
 pub table Screen | label: Str {
   board          | "Board"
+  changes        | "Changes"
   reviews        | "Reviews"
 }
 

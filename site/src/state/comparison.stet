@@ -1,0 +1,48 @@
+// The two points in time that are being compared.
+import locale
+import ../rules/bridge { Bridge }
+import ../rules/pipeline { Pipeline }
+import ../rules/snapshot { Snapshot }
+import ./deals
+import ./focus
+import ./reviews
+
+// These are snapshots' ids. A `to` of none stands for the live board.
+data Choice { from: Text, to: Text? }
+
+// These are positions among the snapshots, and the one after the last stands for the live board.
+pub data Span { from: Size, to: Size } where from < to
+
+var choice: Choice? = none
+
+pub live span: Span? =
+  chosen_span(@choice, reviews.snapshots) else usual_span(reviews.snapshots, deals.pipeline)
+
+pub fn choose(from: Str, to: Text?) { @choice = Choice { from, to } }
+
+pub fn pipeline_at(position: Size) -> Pipeline {
+  reviews.snapshots.get(position)?.pipeline else deals.pipeline
+}
+
+pub fn day_at(position: Size) -> Text {
+  snapshot = reviews.snapshots.get(position) else return "Now"
+  locale.moment_date(snapshot.taken_at, style: :month_and_day)
+}
+
+pub fn Span.bridge(self) -> Bridge { Bridge(pipeline_at(@from), pipeline_at(@to), focus.scope) }
+
+// A span always runs forward, so it ends at the live board if its end has gone or comes too early.
+fn chosen_span(wanted: Choice?, snapshots: [Snapshot]) -> Span? {
+  ids = try wanted
+  from = try snapshots.find_where(snapshot => snapshot.id == ids.from)
+  to = snapshots.find_where(snapshot => snapshot.id == ids.to) else snapshots.size
+  Span { from, to: if to > from { to } else { snapshots.size } }
+}
+
+// That's from the last review to now. Just after a review there's nothing to see there, so it's
+// then from the review before.
+fn usual_span(snapshots: [Snapshot], now: Pipeline) -> Span? {
+  last = try snapshots.last()
+  to = if snapshots.size > 1 and last.pipeline == now { snapshots.size - 1 } else { snapshots.size }
+  Span { from: to - 1, to }
+}

@@ -1,0 +1,87 @@
+// Says why the forecast moved between two reviews, or between a review and now.
+import icons { Icon }
+import locale
+import widgets/toasts
+import ../rules/snapshot { Snapshot }
+import ../state/comparison { Span }
+import ../state/focus
+import ../state/reviews
+import ./change_table { ChangeTable }
+import ./pickers { ScopePickers }
+import ./wording
+
+pub view ChangesScreen() {
+  <header>
+    <h1>"Why it moved"</h1>
+    <div class="tools">
+      if comparison.span is some(span) { <SpanPickers span={span}/> }
+      <ScopePickers/>
+    </div>
+  </header>
+  if comparison.span is some(span) {
+    <Account span={span}/>
+  } else {
+    <div class="empty">
+      <Icon name={icons.camera}/>
+      <h2>"There's nothing to compare yet"</h2>
+      <p>"Save a snapshot, and every change after it will be accounted for here."</p>
+    </div>
+  }
+}
+
+view SpanPickers(span: Span) {
+  live from: Text = reviews.snapshots.get(span.from)?.id else ""
+  live to: Text? = reviews.snapshots.get(span.to)?.id
+
+  <select aria-label="Compare from" value={@from} on.change={comparison.choose(value, @to)}>
+    for snapshot in reviews.snapshots key snapshot.id {
+      <option value={snapshot.id}>{name_of(snapshot)}</option>
+    }
+  </select>
+  <span class="muted wide-only">"to"</span>
+  <select aria-label="Compare to" value={@to} on.change={comparison.choose(@from, value)}>
+    for at, snapshot in reviews.snapshots if at > span.from key snapshot.id {
+      <option value={snapshot.id}>{name_of(snapshot)}</option>
+    }
+    <option value="">"Now"</option>
+  </select>
+}
+
+fn name_of(snapshot: Snapshot) -> Text {
+  when = locale.date_time(snapshot.taken_at)
+  if snapshot.note.is_empty() { when } else { "{when} · {snapshot.note}" }
+}
+
+view Account(span: Span) {
+  live bridge = span.bridge()
+  live from = comparison.day_at(span.from)
+  live to = comparison.day_at(span.to)
+
+  <div class="card stack">
+    <div class="row">
+      <h2 class="headline">{wording.headline(@bridge, focus.scope)}</h2>
+      <button
+        class="ghost end"
+        on.click={copy_text(wording.report(@bridge, focus.scope, @from, @to))}
+      >
+        <Icon name={icons.clipboard_copy}/>"Copy as text"
+      </button>
+    </div>
+  </div>
+  <div class="columns">
+    <section class="wide">
+      <h2>"Deal by deal"</h2>
+      <ChangeTable changes={@bridge.changes()}/>
+    </section>
+  </div>
+}
+
+action copy_text(text: Text) {
+  skip if running
+
+  if await Clipboard.write(text) {
+    toasts.show("Copied.", kind: :success)
+  } else {
+    toasts.show("This browser wouldn't copy it.", kind: :error)
+  }
+}

@@ -1,0 +1,101 @@
+import test_tabs { BrowserTab, css }
+import ./team { add_deal, edit_deal, open_team, review }
+
+with test_tabs
+
+// Q1 goes from $10,500.01 to 400 + 9,000 + 3,500 = $12,900, and Q2 from $6,000 to $2,000.
+fn after_a_busy_week() -> BrowserTab {
+  tab = open_team()
+  review(tab)
+  add_deal(tab, "Forge", "4k", "Cy")
+  edit_deal(tab, "Mill", "Amount in dollars", "12k")
+  edit_deal(tab, "Mill", "Stage", "Negotiation")
+  edit_deal(tab, "Dock", "Closing date", "2027-04-01")
+  tab.type("Quarter", "Q2 2027")
+  edit_deal(tab, "Quay", "Stage", "Lost")
+  tab.type("Quarter", "Q1 2027")
+  tab.click("Changes")
+  tab
+}
+
+fn headline(tab: BrowserTab) -> Text { tab.texts(css(".headline")).join("") }
+
+test "the listed changes add up to the difference, in each quarter" {
+  tab = after_a_busy_week()
+  expect headline(tab) == "The Q1 2027 forecast rose by $2,399.99 to $12,900.00"
+  expect tab.texts(css("tbody tr, .sum")) == [
+    "Forge Cy New $4,000 at Lead 10% +$400.00",
+    "Mill Ana Advanced Proposal 50% → Negotiation 75% +$3,000.00",
+    "Mill Ana Resized $10,000.01 → $12,000, at 50% +$999.99",
+    "Dock Bo Postponed Mar 31 → Apr 1, into Q2 2027 −$2,000.00",
+    "Sum of 4 changes +$2,399.99",
+  ]
+
+  tab.type("Quarter", "Q2 2027")
+  tab.type("Whose deals", "Bo")
+  expect headline(tab) == "Bo's Q2 2027 forecast fell by $4,000.00 to $2,000.00"
+  expect tab.texts(css("tbody tr, .sum")) == [
+    "Dock Bo Postponed Mar 31 → Apr 1, into Q2 2027 +$2,000.00",
+    "Quay Bo Lost Was $8,000 at Negotiation 75% −$6,000.00",
+    "Sum of 2 changes −$4,000.00",
+  ]
+}
+
+test "a win, new odds and a deletion are accounted for too" {
+  tab = open_team()
+  review(tab)
+  tab.type("Odds for Lead", "5")
+  edit_deal(tab, "Mill", "Stage", "Won")
+  tab.click("Edit Farm")
+  tab.click("Delete")
+  tab.click("Changes")
+  expect tab.texts(css("tbody tr, .sum")) == [
+    "Mill Ana Won Proposal 50% → Won 100% +$5,000.00",
+    "Dock Bo Odds changed Lead 10% → Lead 5% −$1,000.00",
+    "Farm Ana Deleted $3,500 at Won 100% −$3,500.00",
+    "Sum of 3 changes +$500.00",
+  ]
+}
+
+test "the account can be copied as text" {
+  tab = after_a_busy_week()
+  tab.type("Quarter", "Q2 2027")
+  tab.click("Copy as text")
+  expect tab.copied() == """
+    The Q2 2027 forecast fell by $4,000.00 to $2,000.00.
+
+    Mar 1: $6,000.00
+    Postponed: +$2,000.00
+      Dock: +$2,000.00 (Mar 31 → Apr 1, into Q2 2027)
+    Lost: −$6,000.00
+      Quay: −$6,000.00 (Was $8,000 at Negotiation 75%)
+    Now: $2,000.00
+    """
+}
+
+test "just after a review, it's compared with the one before, and any two can be chosen" {
+  tab = after_a_busy_week()
+  review(tab, note: "Second")
+  expect headline(tab) == "The Q1 2027 forecast rose by $2,399.99 to $12,900.00"
+  tab.click("Board")
+  edit_deal(tab, "Forge", "Stage", "Lost")
+  tab.click("Changes")
+  expect headline(tab) == "The Q1 2027 forecast fell by $400.00 to $12,500.00"
+  tab.type("Compare from", "Mar 1, 2027, 9:00 AM")
+  expect headline(tab) == "The Q1 2027 forecast rose by $1,999.99 to $12,500.00"
+  tab.type("Compare to", "Mar 2, 2027, 9:00 AM · Second")
+  expect headline(tab) == "The Q1 2027 forecast rose by $2,399.99 to $12,900.00"
+
+  // A start that isn't before the end moves the end to now.
+  tab.type("Compare from", "Mar 2, 2027, 9:00 AM · Second")
+  expect headline(tab) == "The Q1 2027 forecast fell by $400.00 to $12,500.00"
+}
+
+test "it says when there's no snapshot, and when nothing has changed" {
+  tab = open_team()
+  tab.click("Changes")
+  expect tab.is_visible("There's nothing to compare yet")
+  review(tab)
+  expect headline(tab) == "The Q1 2027 forecast held at $10,500.01"
+  expect tab.is_visible("Nothing changed.")
+}

@@ -1,0 +1,50 @@
+// Puts a comparison into words.
+import locale
+import ../rules/bridge { Bridge }
+import ../rules/changes { Change, Version }
+import ../rules/forecast { Scope }
+import ./money
+
+pub fn headline(bridge: Bridge, scope: Scope) -> Text {
+  whose = if scope.owner is some(owner) { "{owner}'s" } else { "The" }
+  subject = "{whose} {scope.quarter?.label() else "total"} forecast"
+  difference = bridge.difference()
+  if difference == 0 { return "{subject} held at {money.exact(bridge.end)}" }
+  verb = if difference > 0 { "rose" } else { "fell" }
+  "{subject} {verb} by {money.exact(difference.abs())} to {money.exact(bridge.end)}"
+}
+
+pub fn what_happened(change: Change) -> Text {
+  (was, now) = (change.was.deal, change.now.deal)
+  match change.reason {
+    :new | :deleted => "{money.plain(now.amount)} at {chance_of(change.now)}"
+    :lost => "Was {money.plain(was.amount)} at {chance_of(change.was)}"
+    :resized =>
+      "{money.plain(was.amount)} → {money.plain(now.amount)}, at {change.now.odds.at(now.stage)}%"
+    :reassigned => "{was.owner} → {now.owner}"
+    :postponed | :pulled_in => {
+      effect = if was.quarter() == now.quarter() { "still in" } else { "into" }
+      "{locale.date(was.closes, :month_and_day)} → {locale.date(now.closes, :month_and_day)}, {effect} {now.quarter().label()}"
+    }
+    :advanced | :moved_back | :won | :reopened | :odds_changed =>
+      "{chance_of(change.was)} → {chance_of(change.now)}"
+  }
+}
+
+fn chance_of(version: Version) -> Text {
+  "{version.deal.stage.label} {version.odds.at(version.deal.stage)}%"
+}
+
+// The whole account as plain text, to paste into a message.
+pub fn report(bridge: Bridge, scope: Scope, from: Str, to: Str) -> Text {
+  var lines: List<Text> = ["{headline(bridge, scope)}.", "", "{from}: {money.exact(bridge.start)}"]
+  for leg in bridge.legs {
+    if not leg.changes.is_empty() { lines.push("{leg.reason.label}: {money.signed(leg.cents)}") }
+    for change in leg.changes {
+      lines.push("  {change.now.deal.name}: {money.signed(change.cents)} ({what_happened(change)})")
+    }
+  }
+
+  lines.push("{to}: {money.exact(bridge.end)}")
+  lines.join("\n")
+}
