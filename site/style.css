@@ -6,8 +6,25 @@
   --radius: 10px;
 }
 
-main.flow {
-  max-width: 92rem;
+/* The board needs more width than the look gives a page, and the bar lines up with it. */
+@media (width >= 56rem) {
+  main.flow {
+    max-width: 92rem;
+    padding: 1.25rem 2rem 3rem;
+  }
+
+  .shell > header {
+    padding-inline: max(2rem, 50% - 44rem);
+  }
+}
+
+.notice + header {
+  margin-top: 1.25rem;
+}
+
+.headline {
+  flex: 1 1 18rem;
+  font-size: 1.35rem;
 }
 
 /* These are the controls beside a screen's heading. */
@@ -24,6 +41,7 @@ main.flow {
 }
 
 .notice {
+  max-width: none;
   display: flex;
   flex-wrap: wrap;
   align-items: center;
@@ -46,6 +64,11 @@ main.flow {
 .stage-negotiation { --tone: light-dark(#3342ab, #b0baff) }
 .stage-won { --tone: var(--success-mark) }
 .stage-lost { --tone: var(--input) }
+
+.caption {
+  color: var(--muted-foreground);
+  font-size: 0.8rem;
+}
 
 .signed {
   font-variant-numeric: tabular-nums;

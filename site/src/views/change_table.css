@@ -8,7 +8,8 @@ small {
 .sum {
   display: flex;
   justify-content: space-between;
-  margin: 0;
+  max-width: none;
+  margin: -1px 0 0;
   padding-top: 0.7rem;
   border-top: 3px double var(--input);
   font-weight: 600;

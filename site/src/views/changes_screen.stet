@@ -8,6 +8,8 @@ import ../state/focus
 import ../state/reviews
 import ./change_table { ChangeTable }
 import ./pickers { ScopePickers }
+import ./waterfall_chart { WaterfallChart }
+import ../rules/changes { Reason }
 import ./wording
 
 pub view ChangesScreen() {
@@ -53,7 +55,10 @@ fn name_of(snapshot: Snapshot) -> Text {
 }
 
 view Account(span: Span) {
+  var picked: Reason? = none
+
   live bridge = span.bridge()
+  live listed = @bridge.changes().filter(change => @picked is none or @picked == change.reason)
   live from = comparison.day_at(span.from)
   live to = comparison.day_at(span.to)
 
@@ -67,11 +72,19 @@ view Account(span: Span) {
         <Icon name={icons.clipboard_copy}/>"Copy as text"
       </button>
     </div>
+    <WaterfallChart bridge={@bridge} from={@from} to={@to} picked={edit @picked}/>
   </div>
   <div class="columns">
     <section class="wide">
-      <h2>"Deal by deal"</h2>
-      <ChangeTable changes={@bridge.changes()}/>
+      <header>
+        if @picked is some(reason) {
+          <h2>"Deal by deal: {reason.label}"</h2>
+          <button class="link" on.click={@picked = none}>"Show all"</button>
+        } else {
+          <h2>"Deal by deal"</h2>
+        }
+      </header>
+      <ChangeTable changes={@listed}/>
     </section>
   </div>
 }

@@ -99,3 +99,20 @@ test "it says when there's no snapshot, and when nothing has changed" {
   expect headline(tab) == "The Q1 2027 forecast held at $10,500.01"
   expect tab.is_visible("Nothing changed.")
 }
+
+test "the waterfall leads from one forecast to the other" {
+  tab = after_a_busy_week()
+  expect tab.texts(css(".step")) == [
+    "Mar 1 $10,500.01", "New +$400.00", "Advanced +$3,000.00", "Resized +$999.99",
+    "Postponed −$2,000.00", "Won $0.00", "Lost $0.00", "Now $12,900.00",
+  ]
+
+  // The axis runs from $8,000 to $14,900, so $12,900 is 71% of the way up.
+  expect tab.has_text(css(".caption"), "The axis starts at $8,000.")
+  expect tab.attribute(css(".loss .track"), "style") == "--from: 100%; --to: 71%;"
+
+  tab.click("Postponed −$2,000.00")
+  expect tab.texts(css("tbody .badge, .sum")) == ["Postponed", "Sum of 1 change −$2,000.00"]
+  tab.click("Show all")
+  expect tab.count(css("tbody .badge")) == 4
+}
