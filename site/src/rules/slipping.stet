@@ -1,6 +1,7 @@
 // Finds the deals whose closing date keeps being put off.
 import time { Date }
 import ./deal { Deal }
+import ./forecast { Scope }
 import ./pipeline { Pipeline }
 
 // One postponement is bad luck, and a second is a pattern.
@@ -16,6 +17,11 @@ pub fn Trail.slips(self) -> Int {
   }
 
   slips
+}
+
+// A deal that has slipped out of a quarter is still part of that quarter's story.
+pub fn Trail.touches(self, scope: Scope) -> Bool {
+  @dates.any(closes => scope.covers(Deal { ..@deal, closes }))
 }
 
 // `history` is the pipeline at each review, from the oldest. This returns the open deals in the

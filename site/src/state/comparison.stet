@@ -2,6 +2,7 @@
 import locale
 import ../rules/bridge { Bridge }
 import ../rules/pipeline { Pipeline }
+import ../rules/slipping { Trail }
 import ../rules/snapshot { Snapshot }
 import ./deals
 import ./focus
@@ -18,6 +19,8 @@ var choice: Choice? = none
 pub live span: Span? =
   chosen_span(@choice, reviews.snapshots) else usual_span(reviews.snapshots, deals.pipeline)
 
+pub live slipping_now = slipping_at(reviews.snapshots.size)
+
 pub fn choose(from: Str, to: Text?) { @choice = Choice { from, to } }
 
 pub fn pipeline_at(position: Size) -> Pipeline {
@@ -27,6 +30,11 @@ pub fn pipeline_at(position: Size) -> Pipeline {
 pub fn day_at(position: Size) -> Text {
   snapshot = reviews.snapshots.get(position) else return "Now"
   locale.moment_date(snapshot.taken_at, style: :month_and_day)
+}
+
+// The deals that were flagged at this position, going by all the reviews up to it.
+pub fn slipping_at(position: Size) -> List<Trail> {
+  slipping.flagged(List.filled_by(position + 1, at => pipeline_at(at)))
 }
 
 pub fn Span.bridge(self) -> Bridge { Bridge(pipeline_at(@from), pipeline_at(@to), focus.scope) }

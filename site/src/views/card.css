@@ -25,6 +25,6 @@
   font-size: 0.8rem;
 }
 
-.badge {
+.flags :global(.badge) {
   margin: 0.5rem 0.25rem 0 0;
 }

@@ -3,9 +3,13 @@ import avatar { Avatar }
 import locale
 import ../rules/deal { Deal }
 import ../state/calendar
+import ../state/comparison
 import ./money
+import ./slipping_list { SlipBadge }
 
 pub view Card(deal: Deal, on.open) {
+  live slips = comparison.slipping_now.first_where(trail => trail.deal.id == deal.id)?.slips()
+
   // The whole card takes a click. The name is a button so that the keys can send one too.
   <div class="deal" on.click={on.open()}>
     <button class="plain deal-name" aria-label="Edit {deal.name}">{deal.name}</button>
@@ -14,6 +18,9 @@ pub view Card(deal: Deal, on.open) {
       <Avatar name={deal.owner} data-tip={deal.owner}/>
       <span>{locale.date(deal.closes)}</span>
     </div>
-    if deal.is_overdue(calendar.today) { <span class="badge danger">"Overdue"</span> }
+    <div class="flags">
+      if deal.is_overdue(calendar.today) { <span class="badge danger">"Overdue"</span> }
+      if @slips is some(slips) { <SlipBadge slips={slips}/> }
+    </div>
   </div>
 }

@@ -10,6 +10,7 @@ import ./change_table { ChangeTable }
 import ./pickers { ScopePickers }
 import ./waterfall_chart { WaterfallChart }
 import ../rules/changes { Reason }
+import ./slipping_list { SlippingList }
 import ./wording
 
 pub view ChangesScreen() {
@@ -59,6 +60,7 @@ view Account(span: Span) {
 
   live bridge = span.bridge()
   live listed = @bridge.changes().filter(change => @picked is none or @picked == change.reason)
+  live slipping = comparison.slipping_at(span.to).filter(trail => trail.touches(focus.scope))
   live from = comparison.day_at(span.from)
   live to = comparison.day_at(span.to)
 
@@ -67,7 +69,7 @@ view Account(span: Span) {
       <h2 class="headline">{wording.headline(@bridge, focus.scope)}</h2>
       <button
         class="ghost end"
-        on.click={copy_text(wording.report(@bridge, focus.scope, @from, @to))}
+        on.click={copy_text(wording.report(@bridge, focus.scope, @from, @to, @slipping))}
       >
         <Icon name={icons.clipboard_copy}/>"Copy as text"
       </button>
@@ -85,6 +87,10 @@ view Account(span: Span) {
         }
       </header>
       <ChangeTable changes={@listed}/>
+    </section>
+    <section>
+      <h2>"Keeps slipping"</h2>
+      <SlippingList trails={@slipping}/>
     </section>
   </div>
 }

@@ -3,6 +3,7 @@ import locale
 import ../rules/bridge { Bridge }
 import ../rules/changes { Change, Version }
 import ../rules/forecast { Scope }
+import ../rules/slipping { Trail }
 import ./money
 
 pub fn headline(bridge: Bridge, scope: Scope) -> Text {
@@ -36,7 +37,7 @@ fn chance_of(version: Version) -> Text {
 }
 
 // The whole account as plain text, to paste into a message.
-pub fn report(bridge: Bridge, scope: Scope, from: Str, to: Str) -> Text {
+pub fn report(bridge: Bridge, scope: Scope, from: Str, to: Str, slipping: [Trail]) -> Text {
   var lines: List<Text> = ["{headline(bridge, scope)}.", "", "{from}: {money.exact(bridge.start)}"]
   for leg in bridge.legs {
     if not leg.changes.is_empty() { lines.push("{leg.reason.label}: {money.signed(leg.cents)}") }
@@ -46,5 +47,11 @@ pub fn report(bridge: Bridge, scope: Scope, from: Str, to: Str) -> Text {
   }
 
   lines.push("{to}: {money.exact(bridge.end)}")
+  if not slipping.is_empty() { lines.push("") }
+  for trail in slipping {
+    due = locale.date(trail.deal.closes)
+    lines.push("{trail.deal.name} has slipped {trail.slips()} times, and is now due {due}.")
+  }
+
   lines.join("\n")
 }
