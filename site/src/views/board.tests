@@ -1,5 +1,5 @@
 import test_tabs { css, open_tab }
-import ./team { drag_to, edit_deal, lane, open_team, open_with }
+import ./team { drag_to, edit_deal, lane, open_team, open_with, review }
 
 with test_tabs
 
@@ -95,4 +95,17 @@ test "an empty board says what to do" {
   tab = open_with([])
   tab.reload()
   expect tab.has_text(css(".notice"), "There are no deals here yet.")
+}
+
+test "the board says how far the forecast has moved since the last review, and links to why" {
+  tab = open_team()
+  review(tab)
+  edit_deal(tab, "Dock", "Stage", "Lost")
+  expect tab.texts(css(".stats dd"))[..2] == ["$8,500.01", "−$2,000.00"]
+  review(tab)
+  expect tab.texts(css(".stats dd"))[..2] == ["$8,500.01", "$0.00"]
+  tab.click("Why?")
+  expect tab.is_visible("The Q1 2027 forecast held at $8,500.01")
+  tab.back()
+  expect lane(tab, "lost") == ["Dock", "Mine"]
 }

@@ -3,13 +3,26 @@ import ../rules/forecast { Scope, best_case, total, total_at }
 import ../state/calendar
 import ../state/deals
 import ../state/focus
-import ./money
+import locale
+import ../state/comparison
+import ../state/reviews
+import ../state/screen { Screen }
+import ./money { Signed }
 
 pub view Summary() {
   live forecast = total(deals.pipeline, focus.scope)
 
   <dl class="stats">
     <div><dt>"Weighted forecast"</dt><dd>{money.exact(@forecast)}</dd></div>
+    if reviews.snapshots.last() is some(last) {
+      <div>
+        <dt>
+          "Since the review of {locale.moment_date(last.taken_at, style: :month_and_day)} · "
+          <a href={Screen.changes.address()} on.click={comparison.choose(last.id, none)}>"Why?"</a>
+        </dt>
+        <dd><Signed cents={@forecast - total(last.pipeline, focus.scope)}/></dd>
+      </div>
+    }
     <div>
       <dt>"Already won"</dt><dd>{money.exact(total_at(deals.pipeline, focus.scope, :won))}</dd>
     </div>
