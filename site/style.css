@@ -79,3 +79,15 @@ dialog.snapshot {
   width: 58rem;
   max-width: calc(100vw - 2rem);
 }
+
+tr:has(.team) :is(a, span) {
+  font-weight: 650;
+}
+
+a.drill:not(:hover, .muted) {
+  color: inherit;
+}
+
+a.drill:not(:hover) {
+  text-decoration: none;
+}

@@ -9,6 +9,7 @@ import ./views/board { BoardScreen }
 import ./views/top_bar { TopBar }
 import ./state/screen
 import ./views/changes_screen { ChangesScreen }
+import ./views/forecast_screen { ForecastScreen }
 import ./views/reviews_screen { ReviewsScreen }
 import ./views/undo_buttons { hear_key }
 
@@ -26,6 +27,7 @@ view Page() {
       if not reviews.is_loading {
         match screen.current {
           :board => <BoardScreen/>
+          :forecast => <ForecastScreen/>
           :changes => <ChangesScreen/>
           :reviews => <ReviewsScreen/>
         }

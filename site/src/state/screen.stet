@@ -4,6 +4,7 @@ import router
 
 pub table Screen | label: Str {
   board          | "Board"
+  forecast       | "Forecast"
   changes        | "Changes"
   reviews        | "Reviews"
 }

@@ -1,9 +1,9 @@
 // The figures above the board.
+import locale
 import ../rules/forecast { Scope, best_case, total, total_at }
 import ../state/calendar
 import ../state/deals
 import ../state/focus
-import locale
 import ../state/comparison
 import ../state/reviews
 import ../state/screen { Screen }

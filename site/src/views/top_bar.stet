@@ -12,6 +12,7 @@ pub view TopBar() {
         <a href={link.address()} aria-current={if link == screen.current { "page" }}>
           match link {
             :board => <Icon name={icons.square_kanban}/>
+            :forecast => <Icon name={icons.chart_column}/>
             :changes => <Icon name={icons.arrow_up_down}/>
             :reviews => <Icon name={icons.history}/>
           }

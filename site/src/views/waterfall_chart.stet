@@ -7,8 +7,15 @@ import ./money { Signed }
 pub view WaterfallChart(bridge: Bridge, from: Str, to: Str, edit picked: Reason?) {
   live chart = Waterfall(bridge)
 
-  <div class="waterfall" class.cut-off={@chart.floor > 0} role="group" aria-label="Changes by reason">
-    <div class="step total"><Step label={from} bar={@chart.start}>{money.exact(bridge.start)}</Step></div>
+  <div
+    class="waterfall"
+    class.cut-off={@chart.floor > 0}
+    role="group"
+    aria-label="Changes by reason"
+  >
+    <div class="step total">
+      <Step label={from} bar={@chart.start}>{money.exact(bridge.start)}</Step>
+    </div>
     for at, leg in bridge.legs key leg.reason {
       <button
         class="plain step"
@@ -30,7 +37,11 @@ pub view WaterfallChart(bridge: Bridge, from: Str, to: Str, edit picked: Reason?
 }
 
 view Step(label: Str, bar: Bar, children: view()) {
-  <span class="track" style.--from="{bar.from.round_to(1)}%" style.--to="{bar.to.round_to(1)}%"></span>
+  <span
+    class="track"
+    style.--from="{bar.from.round_to(1)}%"
+    style.--to="{bar.to.round_to(1)}%"
+  ></span>
   <span class="label">"{label} "</span>
   <span class="figure">children()</span>
 }

@@ -1,0 +1,76 @@
+// The weighted forecast for each quarter and salesperson.
+import fields
+import icons { Icon }
+import extra/data_table
+import ../rules/forecast { Scope, total }
+import ../rules/quarter { Quarter }
+import ../state/deals
+import ../state/focus
+import ../state/screen { Screen }
+import ./money
+import ./stage_chart { Column, StageChart }
+
+// The row with no owner is the whole team's.
+data Row { owner: Text? }
+Row is fields.Fields
+
+pub view ForecastScreen() {
+  live quarters = forecast.quarters(deals.pipeline)
+  live columns =
+    @quarters.map(quarter => Column(quarter.label(), deals.pipeline, Scope { quarter }))
+
+  <header><h1>"Forecast"</h1></header>
+  if @quarters.is_empty() {
+    <div class="empty">
+      <Icon name={icons.chart_column}/>
+      <h2>"There's nothing to forecast yet"</h2>
+      <p>"Add a deal on the board, and it will count in the quarter that it closes in."</p>
+    </div>
+  } else {
+    <StageChart columns={@columns} title="By quarter"/>
+    <section>
+      <h2>"By salesperson"</h2>
+      <TeamTable quarters={@quarters}/>
+      <p class="caption">"Pick a figure to see its deals on the board."</p>
+    </section>
+  }
+}
+
+view TeamTable(quarters: [Quarter]) {
+  live rows = deals.owners.map(owner => Row { owner }) + [Row { owner: none }]
+  live periods = quarters.map(quarter => quarter.label()) + ["All quarters"]
+  live columns = [data_table.column("owner", "Salesperson", sortable: false)]
+    + @periods.map(period => data_table.column(period, period, numeric: true, has_data: false))
+  live table = data_table.table(@rows, row => row.owner else "", @columns)
+
+  <data_table.Table table={@table} label="Forecast by salesperson" class="pin-first">
+    view cell(row, field) {
+      if field != "owner" {
+        <Figure
+          scope={Scope {
+            owner: row.owner,
+            quarter: quarters.first_where(quarter => quarter.label() == field),
+          }}
+        />
+      } else if row.owner is some(owner) {
+        "{owner}"
+      } else {
+        <span class="team">"Whole team"</span>
+      }
+    }
+  </data_table.Table>
+  if @table.page_count > 1 { <data_table.Footer table={@table}/> }
+}
+
+view Figure(scope: Scope) {
+  live cents = total(deals.pipeline, scope)
+
+  <a
+    class="drill"
+    class.muted={@cents == 0}
+    href={Screen.board.address()}
+    on.click={focus.show(scope)}
+  >
+    {money.exact(@cents)}
+  </a>
+}

@@ -1,0 +1,34 @@
+import test_tabs { css, in_row }
+import ./team { open_team, open_with }
+
+with test_tabs
+
+test "the forecast is totaled by quarter and salesperson" {
+  tab = open_team()
+  tab.click("Forecast")
+  expect tab.texts(css("tr")) == [
+    "Salesperson Q1 2027 Q2 2027 All quarters",
+    "Ana $8,500.01 $0.00 $8,500.01",
+    "Bo $2,000.00 $6,000.00 $8,000.00",
+    "Whole team $10,500.01 $6,000.00 $16,500.01",
+  ]
+
+  tab.click(in_row("Bo", "$6,000.00"))
+  expect tab.texts(css(".deal-name")) == ["Quay"] and tab.value("Whose deals") == "Bo"
+}
+
+test "each quarter's column is stacked by stage, to one scale" {
+  tab = open_team()
+  tab.click("Forecast")
+  expect tab.texts(css(".chart .column")) == ["$10,500.01 Q1 2027", "$6,000.00 Q2 2027"]
+  expect tab.count(css(".part")) == 4
+  expect tab.name_of(css(".part.stage-won")) == "Won: $3,500.00"
+  expect tab.attribute(css(".part.stage-won"), "style") == "height: 33.3%;"
+  expect tab.attribute(css(".part.stage-negotiation"), "style") == "height: 57.1%;"
+}
+
+test "with no deals, it says so" {
+  tab = open_with([])
+  tab.click("Forecast")
+  expect tab.is_visible("There's nothing to forecast yet")
+}

@@ -1,0 +1,53 @@
+.chart {
+  display: grid;
+  grid-auto-flow: column;
+  grid-auto-columns: 1fr;
+  overflow-x: auto;
+  font-size: 0.85rem;
+  text-align: center;
+}
+
+/* The tallest column fills the plot, so its total stands in the margin above. */
+.plot {
+  display: flex;
+  flex-direction: column;
+  align-items: center;
+  justify-content: flex-end;
+  height: 12rem;
+  margin: 1.75rem 0 0.4rem;
+  border-bottom: 1px solid var(--border);
+}
+
+strong {
+  padding: 0.2rem 0.35rem;
+  font-variant-numeric: tabular-nums;
+}
+
+.part {
+  flex: none;
+  width: min(64%, 8rem);
+  background: var(--tone);
+  box-shadow: 0 -1px var(--card);
+}
+
+.part:first-of-type {
+  border-radius: 4px 4px 0 0;
+}
+
+.legend {
+  display: flex;
+  flex-wrap: wrap;
+  gap: 0.2rem 0.9rem;
+  color: var(--muted-foreground);
+  font-size: 0.8rem;
+}
+
+.legend span::before {
+  content: "";
+  display: inline-block;
+  width: 0.65rem;
+  height: 0.65rem;
+  margin-inline-end: 0.35rem;
+  border-radius: 3px;
+  background: var(--tone);
+}

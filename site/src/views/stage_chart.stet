@@ -1,0 +1,49 @@
+// A chart with a column for each of several forecasts, stacked by stage.
+import ../rules/deal { Cents }
+import ../rules/forecast { Scope, total, total_at }
+import ../rules/pipeline { Pipeline }
+import ../rules/stage { Stage }
+import ./money
+
+const stacked: List<Stage> = Stage.all.filter(stage => stage != :lost)
+
+pub type Column { label: Text, total: Cents, parts: List<(Stage, Cents)> }
+
+pub fn Column.new(label: Str, pipeline: Pipeline, scope: Scope) -> Column {
+  parts = stacked.map(stage => (stage, total_at(pipeline, scope, stage)))
+  Column { label, total: total(pipeline, scope), parts }
+}
+
+pub view StageChart(columns: [Column], title: Str) {
+  live tallest = columns.map(column => column.total).max() else 0
+
+  <div class="card stack">
+    <div class="row">
+      <h2>{title}</h2>
+      <div class="legend end">
+        for stage in stacked { <span class="stage-{stage.name}">{stage.label}</span> }
+      </div>
+    </div>
+    <div class="chart">
+      for at, column in columns key at {
+        <div class="column">
+          <div class="plot">
+            <strong>"{money.exact(column.total)} "</strong>
+            for (stage, cents) in column.parts if cents > 0 key stage {
+              name = "{stage.label}: {money.exact(cents)}"
+              height = (100.0 * F64(cents) / F64(@tallest)).round_to(1)
+              <div
+                class="part stage-{stage.name}"
+                role="img"
+                aria-label={name}
+                data-tip={name}
+                style.height="{height}%"
+              ></div>
+            }
+          </div>
+          <span class="muted">{column.label}</span>
+        </div>
+      }
+    </div>
+  </div>
+}
