@@ -12,6 +12,11 @@ import ../state/reviews
 import ./money { Signed }
 import ./pickers { ScopePickers }
 import ./snapshot_dialog { SnapshotDialog }
+import ./stage_chart { Column, StageChart }
+import ../state/comparison
+
+// That's a quarter of weekly reviews.
+const most_charted = 12
 
 // `change` is from the review before, so the first has none.
 data Row { id: Text, taken_at: Moment, note: Text, forecast: Cents, change: Cents? }
@@ -34,6 +39,7 @@ pub view ReviewsScreen() {
     <h1>"Reviews"</h1>
     <div class="tools"><ScopePickers/></div>
   </header>
+  if not @rows.is_empty() { <Trend/> }
   <data_table.Table
     table={@table}
     label="Snapshots"
@@ -61,6 +67,16 @@ pub view ReviewsScreen() {
   if reviews.snapshots.first_where(snapshot => snapshot.id == @open_id) is some(snapshot) {
     <SnapshotDialog snapshot={snapshot} on.close={@open_id = none}/>
   }
+}
+
+view Trend() {
+  live count = min(reviews.snapshots.size, most_charted)
+  live columns = List.filled_by(@count + 1, at => {
+    position = reviews.snapshots.size - @count + at
+    Column(comparison.day_at(position), comparison.pipeline_at(position), focus.scope)
+  })
+
+  <StageChart columns={@columns} title="{focus.period}, as forecast at each review"/>
 }
 
 fn rows_of(snapshots: [Snapshot], scope: Scope) -> List<Row> {

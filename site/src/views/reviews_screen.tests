@@ -12,6 +12,8 @@ test "each review has its forecast, and the change from the one before" {
   expect tab.texts(css("tbody tr"))
     == ["Mar 2, 2027, 9:00 AM $8,500.01 −$2,000.00", "Mar 1, 2027, 9:00 AM First $10,500.01"]
 
+  expect tab.texts(css(".chart .column"))
+    == ["$10,500.01 Mar 1", "$8,500.01 Mar 2", "$8,500.01 Now"]
   tab.type("Quarter", "Q2 2027")
   expect tab.texts(css("tbody tr"))[0] == "Mar 2, 2027, 9:00 AM $6,000.00 $0.00"
 }
