@@ -3,6 +3,7 @@ import site
 import widgets/dialog
 import widgets/toasts
 import widgets/tooltips
+import ./state/deals
 import ./state/reviews
 import ./state/workspace
 import ./views/board { BoardScreen }
@@ -16,7 +17,7 @@ import ./views/undo_buttons { hear_key }
 const config = site.Config { base: "./" }
 
 // Whatever any handler does, a snapshot is only ever added, or deleted after the person says yes.
-claim never uses reviews.add except [reviews.take_snapshot, workspace.fill_with_sample]
+claim never uses reviews.add except [reviews.take_snapshot, workspace.fill_with]
 claim before reviews.delete(_) { dialog.confirm returned true }
 
 view Page() {
@@ -24,6 +25,7 @@ view Page() {
     <TopBar/>
     <main class="flow">
       if workspace.is_sample { <SampleNotice/> }
+      <DamageNotices/>
       if not reviews.is_loading {
         match screen.current {
           :board => <BoardScreen/>
@@ -42,8 +44,20 @@ view Page() {
 view SampleNotice() {
   <p class="notice">
     <span>"This is a sample team. Drag a deal, then look under Changes."</span>
-    <button class="link" on.click={workspace.ask_to_start_empty()}>
+    <button class="link" on.click={_ = await workspace.empty_if_sure()}>
       "Start with my own deals"
     </button>
   </p>
+}
+
+view DamageNotices() {
+  advice = "If you have a backup, restore it under Your data."
+
+  if deals.is_unreadable {
+    <p class="alert danger" role="alert">"Your saved deals couldn't be read. {advice}"</p>
+  }
+  if reviews.unreadable_count > 0 {
+    count = reviews.unreadable_count.with_noun("saved snapshot", "saved snapshots")
+    <p class="alert danger" role="alert">"{count} couldn't be read. {advice}"</p>
+  }
 }

@@ -10,6 +10,7 @@ live store = storage.records<Snapshot>("snapshots")
 // These are in order, from the oldest.
 pub live snapshots = @store.all.values().sorted_by(snapshot => snapshot.taken_at)
 pub live is_loading = @store.is_loading
+pub live unreadable_count = @store.unreadable.size
 
 pub fn take_snapshot(note: Str) {
   add(Snapshot(page.uuid(), Clock.now(), note, deals.pipeline))

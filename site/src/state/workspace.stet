@@ -1,4 +1,5 @@
 // Changes that replace the deals and the snapshots together.
+import json { Json }
 import locale
 import time { TimeOfDay }
 import widgets/dialog
@@ -13,18 +14,38 @@ import ./reviews
 const sample_prefix = "sample-"
 const review_time = TimeOfDay { hour: 9, minute: 0, second: 0, ms: 0 }
 
+pub data Backup { pipeline: Pipeline, snapshots: List<Snapshot> }
+Backup is Json { is_saved = true }
+
 pub live is_sample = reviews.snapshots.any(snapshot => snapshot.id.starts_with(sample_prefix))
 
 task welcome {
   run while not reviews.is_loading
 
-  if deals.was_never_saved and reviews.snapshots.is_empty() { fill_with_sample() }
+  if deals.was_never_saved and reviews.snapshots.is_empty() { fill_with(sample_backup()) }
 }
 
-pub action ask_to_start_empty() {
-  skip if running
+pub fn backup_text() -> Text {
+  json.encode(Backup { pipeline: deals.pipeline, snapshots: reviews.snapshots })
+}
 
-  _ = await erase_if_sure("Start with an empty board?", "Erase everything")
+pub fn read_backup(text: Str) -> Backup? { json.try_decode<Backup>(text) }
+
+// The next three ask first, and return whether the person agreed.
+pub fn empty_if_sure() -> Bool {
+  await erase_if_sure("Start with an empty board?", "Erase everything")
+}
+
+pub fn show_sample_if_sure() -> Bool {
+  if not await erase_if_sure("Load the sample?", "Replace everything") { return false }
+  fill_with(sample_backup())
+  true
+}
+
+pub fn restore_if_sure(backup: Backup) -> Bool {
+  if not await erase_if_sure("Restore this backup?", "Replace everything") { return false }
+  fill_with(backup)
+  true
 }
 
 fn erase_if_sure(question: Str, accept: Str) -> Bool {
@@ -41,10 +62,14 @@ fn erase_if_sure(question: Str, accept: Str) -> Bool {
   true
 }
 
-fn fill_with_sample() {
+fn fill_with(backup: Backup) {
+  deals.start_over(backup.pipeline)
+  for snapshot in backup.snapshots { reviews.add(snapshot) }
+}
+
+fn sample_backup() -> Backup {
   sample = Sample(calendar.today)
-  deals.start_over(sample.pipeline)
-  for review in sample.reviews { reviews.add(snapshot_of(review)) }
+  Backup { pipeline: sample.pipeline, snapshots: sample.reviews.map(review => snapshot_of(review)) }
 }
 
 fn snapshot_of(review: Review) -> Snapshot {

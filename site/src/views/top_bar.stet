@@ -1,6 +1,7 @@
 // The bar with the links to each screen. On a phone, the look moves those to the bottom.
 import icons { Icon }
 import ../state/screen { Screen }
+import ./data_dialog { DataButton }
 import ./snapshot_button { SnapshotButton }
 import ./undo_buttons { UndoButtons }
 
@@ -20,6 +21,6 @@ pub view TopBar() {
         </a>
       }
     </nav>
-    <div class="row"><UndoButtons/><SnapshotButton/></div>
+    <div class="row"><UndoButtons/><DataButton/><SnapshotButton/></div>
   </header>
 }

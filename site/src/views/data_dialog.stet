@@ -1,0 +1,74 @@
+// The dialog for getting data in and out of the browser.
+import browser
+import icons { Icon }
+import uploads { FileButton }
+import widgets/dialog
+import widgets/toasts
+import ../state/calendar
+import ../state/workspace
+
+pub view DataButton() {
+  var is_open = false
+
+  <button
+    class="ghost icon"
+    aria-label="Your data"
+    data-tip="Import, export and back up"
+    on.click={@is_open = true}
+  >
+    <Icon name={icons.folder_open}/>
+  </button>
+  if @is_open {
+    <dialog.Dialog aria-labelledby="data-title" on.close={@is_open = false}>
+      <div class="row">
+        <h2 id="data-title">"Your data"</h2>
+        <button class="end" on.click={@is_open = false}>"Close"</button>
+      </div>
+      <Backups on.done={@is_open = false}/>
+      <StartingOver on.done={@is_open = false}/>
+    </dialog.Dialog>
+  }
+}
+
+view Backups(on.done) {
+  action restore(file: File) {
+    skip if running
+
+    text = (await Files.read_text(file)) else ""
+    backup = workspace.read_backup(text) else {
+      toasts.show("That file isn't a backup that this page can read.", kind: :error)
+      return
+    }
+
+    if await workspace.restore_if_sure(backup) { await on.done() }
+  }
+
+  <div class="choice">
+    <h3>"Backup"</h3>
+    <p>"Your deals and snapshots are kept only in this browser. A backup has them all."</p>
+    <div class="row">
+      <button
+        on.click={Files.download(File([workspace.backup_text()], "pipeline-{calendar.today}.json"))}
+      >
+        "Download a backup"
+      </button>
+      <FileButton accept=".json" multiple={false} on.files={for file in value { restore(file) }}>
+        "Restore a backup"
+      </FileButton>
+    </div>
+  </div>
+}
+
+view StartingOver(on.done) {
+  <div class="choice">
+    <h3>"Start over"</h3>
+    <div class="row">
+      <button on.click={if await workspace.empty_if_sure() { await on.done() }}>
+        "Empty the board"
+      </button>
+      <button on.click={if await workspace.show_sample_if_sure() { await on.done() }}>
+        "Load the sample"
+      </button>
+    </div>
+  </div>
+}

@@ -1,0 +1,47 @@
+import test_tabs { BrowserTab, css }
+import ./team { edit_deal, lane, open_team, review }
+
+with test_tabs
+
+fn choose_file(tab: BrowserTab, extension: Str, contents: [u8]) {
+  tab.add_file("chosen{extension}", "text/plain", contents)
+  tab.type(css("input[accept='{extension}']"), "chosen{extension}")
+}
+
+test "a backup brings back the deals, the odds and the snapshots" {
+  tab = open_team()
+  review(tab, note: "Kept")
+  tab.type("Odds for Lead", "20")
+  tab.click("Your data")
+  tab.click("Download a backup")
+  if each(true, false) {
+    tab.click("Load the sample")
+    tab.click("Replace everything")
+    expect lane(tab, "lost") == ["Foxglove Pharma"] and tab.is_disabled("Undo")
+    tab.click("Your data")
+  }
+
+  choose_file(tab, ".json", tab.downloads()[0].body)
+  tab.click("Replace everything")
+  tab.visit("/?screen=reviews")
+  expect tab.texts(css(".chart .column")) == ["$10,500.01 Mar 1", "$12,500.01 Now"]
+}
+
+test "a file that isn't a backup erases nothing" {
+  tab = open_team()
+  tab.click("Your data")
+  choose_file(tab, ".json", `{}`)
+  expect tab.is_visible("That file isn't a backup that this page can read.")
+  tab.click("Close")
+  expect lane(tab, "lead") == ["Dock"]
+}
+
+test "saved data that can't be read is reported, and isn't replaced by the sample" {
+  tab = open_team()
+  tab.store(:unsent, "pipeline", "damaged")
+  tab.store_file("snapshots/first", "damaged".bytes)
+  tab.reload()
+  expect tab.has_text(css(".alert"), "Your saved deals couldn't be read.")
+  expect tab.has_text(css(".alert"), "1 saved snapshot couldn't be read.")
+  expect tab.stored(:unsent, "pipeline") == "damaged"
+}
