@@ -32,9 +32,9 @@ fn has_commas_in_place(text: Str) -> Bool {
 
 pub fn tidy(name: Str) -> Text { unicode.trim(name).words().list().join(" ") }
 
-pub fn is_same_name(a: Str, b: Str) -> Bool {
-  unicode.name_key(tidy(a)) == unicode.name_key(tidy(b))
-}
+pub fn name_key(name: Str) -> Text { unicode.name_key(tidy(name)) }
+
+pub fn is_same_name(a: Str, b: Str) -> Bool { name_key(a) == name_key(b) }
 
 // Gives a name the spelling that it already has, so that "ana" doesn't become a second salesperson.
 pub fn spelled_as_known(typed: Str, known: [Text]) -> Text {

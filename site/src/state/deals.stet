@@ -24,6 +24,13 @@ pub fn save(seen: Deal, edited: Deal) {
   change(it => it.put((it.find(seen.id) else seen).with_edits(seen, edited)))
 }
 
+// This is one step for Undo.
+pub fn put_all(deals: [Deal]) {
+  change(it => {
+    for deal in deals { it.put(deal) }
+  })
+}
+
 pub fn remove(id: Str) { change(it => it.remove(id)) }
 
 pub fn move(id: Str, stage: Stage, before: Text?) { change(it => it.move(id, stage, before)) }

@@ -1,11 +1,14 @@
 // The dialog for getting data in and out of the browser.
 import browser
 import icons { Icon }
+import locale
 import uploads { FileButton }
 import widgets/dialog
 import widgets/toasts
 import ../state/calendar
 import ../state/workspace
+import ./spreadsheet_buttons { SpreadsheetButtons }
+import ../rules/spreadsheet
 
 pub view DataButton() {
   var is_open = false
@@ -23,6 +26,14 @@ pub view DataButton() {
       <div class="row">
         <h2 id="data-title">"Your data"</h2>
         <button class="end" on.click={@is_open = false}>"Close"</button>
+      </div>
+      <div class="choice">
+        <h3>"Spreadsheet"</h3>
+        <p>
+          "The columns are {locale.list(spreadsheet.columns)}. "
+          "An import updates the deals that it names, adds new ones, and can be undone."
+        </p>
+        <SpreadsheetButtons on.done={@is_open = false}/>
       </div>
       <Backups on.done={@is_open = false}/>
       <StartingOver on.done={@is_open = false}/>

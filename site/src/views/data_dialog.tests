@@ -45,3 +45,20 @@ test "saved data that can't be read is reported, and isn't replaced by the sampl
   expect tab.has_text(css(".alert"), "1 saved snapshot couldn't be read.")
   expect tab.stored(:unsent, "pipeline") == "damaged"
 }
+
+test "an edited export is imported as one step, and its deals keep their history" {
+  tab = open_team()
+  review(tab)
+  tab.click("Changes")
+  tab.click("Your data")
+  tab.click("Export CSV")
+  edited =
+    tab.downloads()[0].text().replace("Dock,Bo,Lead", "Dock,Bo,Won") + "Forge,Cy,Lead,4k,2027-03-20"
+  choose_file(tab, ".csv", edited.replace("4k", "soon"))
+  expect tab.is_visible("Nothing was imported. Line 7: Write the amount as 12500.50.")
+  choose_file(tab, ".csv", edited)
+  expect tab.is_visible("Added 1 deal and updated 1.")
+  expect tab.texts(css("tbody .badge, .sum")) == ["New", "Won", "Sum of 2 changes +$18,400.00"]
+  tab.click("Undo")
+  expect tab.is_visible("Nothing changed.")
+}

@@ -1,0 +1,52 @@
+// Exports the deals as CSV, and imports them.
+import browser
+import page
+import uploads { FileButton }
+import widgets/toasts
+import ../rules/spreadsheet
+import ../state/calendar
+import ../state/deals
+
+pub view SpreadsheetButtons(on.done) {
+  var problem: Text? = none
+
+  action import_file(file: File) {
+    skip if running
+
+    @problem = if await Files.read_text(file) is some(text) {
+      import_text(text)
+    } else {
+      "Save the file as CSV in UTF-8."
+    }
+
+    if @problem is none { await on.done() }
+  }
+
+  <div class="row">
+    <button on.click={export_deals()}>"Export CSV"</button>
+    <FileButton accept=".csv" multiple={false} on.files={for file in value { import_file(file) }}>
+      "Import CSV"
+    </FileButton>
+  </div>
+  if @problem is some(problem) {
+    <p class="alert danger" role="alert">"Nothing was imported. {problem}"</p>
+  }
+}
+
+fn export_deals() {
+  Files.download(File([spreadsheet.write(deals.pipeline.deals)], "deals-{calendar.today}.csv"))
+}
+
+// Returns what's wrong with the text, or none if it has been imported.
+fn import_text(text: Str) -> Text? {
+  found = spreadsheet.read(text, deals.pipeline, page.uuid()) catch problem {
+    return "Line {problem.line}: {problem.reason}"
+  }
+
+  if found.is_empty() { return "The file has no deals." }
+  added = found.count(deal => deals.pipeline.find(deal.id) is none)
+  updated = found.count(deal => not deals.pipeline.deals.has(deal)) - added
+  deals.put_all(found)
+  toasts.show("Added {added.with_noun("deal", "deals")} and updated {updated}.", kind: :success)
+  none
+}
