@@ -9,6 +9,7 @@ import ../rules/forecast { Scope, total }
 import ../rules/snapshot { Snapshot }
 import ../state/focus
 import ../state/reviews
+import ../state/screen { Screen }
 import ./money { Signed }
 import ./pickers { ScopePickers }
 import ./snapshot_dialog { SnapshotDialog }
@@ -19,7 +20,15 @@ import ../state/comparison
 const most_charted = 12
 
 // `change` is from the review before, so the first has none.
-data Row { id: Text, taken_at: Moment, note: Text, forecast: Cents, change: Cents? }
+data Row {
+  id: Text,
+  taken_at: Moment,
+  note: Text,
+  forecast: Cents,
+  change: Cents?,
+  previous_id: Text?,
+}
+
 Row is fields.Fields
 
 pub view ReviewsScreen() {
@@ -52,7 +61,15 @@ pub view ReviewsScreen() {
         "taken_at" => <button class="link" on.click={@open_id = row.id}>{when}</button>
         "note" => "{row.note}"
         "forecast" => "{money.exact(row.forecast)}"
-        "change" => if row.change is some(cents) { <Signed cents={cents}/> }
+        "change" => if row.change is some(cents) and row.previous_id is some(previous_id) {
+          <span>
+            <Signed cents={cents}/>
+            " · "
+            <a href={Screen.changes.address()} on.click={comparison.choose(previous_id, row.id)}>
+              "Why?"
+            </a>
+          </span>
+        }
         else => <button
           class="ghost icon small"
           aria-label="Delete {when}"
@@ -90,6 +107,7 @@ fn rows_of(snapshots: [Snapshot], scope: Scope) -> List<Row> {
       note: snapshot.note,
       forecast,
       change,
+      previous_id: rows.last()?.id,
     })
   }
 

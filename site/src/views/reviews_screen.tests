@@ -1,4 +1,4 @@
-import test_tabs { css, open_tab }
+import test_tabs { css, in_row, open_tab }
 import ./team { edit_deal, open_team, review }
 
 with test_tabs
@@ -10,12 +10,12 @@ test "each review has its forecast, and the change from the one before" {
   review(tab)
   tab.click("Reviews")
   expect tab.texts(css("tbody tr"))
-    == ["Mar 2, 2027, 9:00 AM $8,500.01 −$2,000.00", "Mar 1, 2027, 9:00 AM First $10,500.01"]
+    == ["Mar 2, 2027, 9:00 AM $8,500.01 −$2,000.00 · Why?", "Mar 1, 2027, 9:00 AM First $10,500.01"]
 
   expect tab.texts(css(".chart .column"))
     == ["$10,500.01 Mar 1", "$8,500.01 Mar 2", "$8,500.01 Now"]
   tab.type("Quarter", "Q2 2027")
-  expect tab.texts(css("tbody tr"))[0] == "Mar 2, 2027, 9:00 AM $6,000.00 $0.00"
+  expect tab.texts(css("tbody tr"))[0] == "Mar 2, 2027, 9:00 AM $6,000.00 $0.00 · Why?"
 }
 
 test "no edit, change of odds or Undo alters a snapshot" {
@@ -58,4 +58,13 @@ test "a snapshot is only deleted after a yes" {
   }
 
   expect tab.is_visible("There are no snapshots yet. Save one at each review.")
+}
+
+test "a review's change links to its own account" {
+  tab = open_tab("/?screen=reviews")
+  tab.click(in_row("Lowered the odds for Qualified", "Why?"))
+
+  // The sample then had $338,500 of qualified deals, whose odds fell by 5%.
+  expect tab.texts(css(".loss")) == ["Odds changed −$16,925.00"]
+  expect tab.texts(css(".total .label")) == ["Feb 1", "Feb 8"]
 }
