@@ -18,6 +18,12 @@
   }
 }
 
+@media (width < 64rem) {
+  .if-room {
+    display: none;
+  }
+}
+
 .notice + header {
   margin-top: 1.25rem;
 }
@@ -38,6 +44,19 @@
 .tools :is(input, select) {
   width: auto;
   max-width: 15rem;
+}
+
+@media (width < 40rem) {
+  .tools {
+    display: grid;
+    grid-template-columns: repeat(2, minmax(0, 1fr));
+    width: 100%;
+  }
+
+  .tools :is(input, select, button) {
+    width: 100%;
+    max-width: none;
+  }
 }
 
 .notice {

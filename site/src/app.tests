@@ -1,4 +1,4 @@
-import test_tabs { css, open_tab }
+import test_tabs { css, open_blank_tab, open_tab, role }
 import ./views/team { review }
 
 with test_tabs
@@ -16,4 +16,21 @@ test "the sample is only erased after a yes, and then doesn't come back" {
   tab.click("Erase everything")
   tab.reload()
   expect tab.count(css(".deal")) == 0 and not tab.is_visible("Start with my own deals")
+}
+
+test "every screen fits a phone and a tablet" {
+  tab = open_blank_tab()
+  tab.add_touch_screen()
+  tab.resize(each(360, 820), 780)
+  tab.visit("/")
+  expect not tab.overflows_horizontally(css(".stats > div"))
+  for name in ["Board", "Forecast", "Changes", "Reviews"] {
+    tab.click(role(:link, name))
+    expect not tab.overflows_horizontally(css("html"))
+  }
+}
+
+test "random use doesn't break the page" {
+  set_time_limit(120s)
+  open_tab(each("/", "/?screen=changes")).run_random_steps(60)
 }

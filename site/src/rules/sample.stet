@@ -18,9 +18,9 @@ type Event =
   | review(weeks_ago: Int, note: Text)
 
 const amara = "Amara Okafor"
-const diego = "Diego Reyes"
+const diego = "Diego Santos"
 const mei = "Mei Tanaka"
-const tom = "Tom Lindqvist"
+const tom = "Tom Walsh"
 
 const story: List<Event> = [
   :add("Alder Health", amara, :proposal, 96_000, :soon(45)),

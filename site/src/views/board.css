@@ -1,7 +1,7 @@
 .board {
   position: relative;
   display: grid;
-  grid-template-columns: repeat(6, minmax(11.75rem, 1fr));
+  grid-template-columns: repeat(6, minmax(13.25em, 1fr));
   gap: 0.6rem;
   overflow-x: auto;
 }
@@ -30,12 +30,16 @@ h2 {
 
 .count,
 .odds,
-.lane-total {
+.worth {
   margin: 0;
   color: var(--muted-foreground);
   font-size: 0.8rem;
   font-weight: 400;
   font-variant-numeric: tabular-nums;
+}
+
+.worth {
+  grid-column: 1 / -1;
 }
 
 .odds {

@@ -30,8 +30,8 @@ pub view BoardScreen() {
   <header>
     <h1>"Pipeline"</h1>
     <div class="tools">
-      <DealFinder on.find={@editing = Editing { deal: value }}/>
       <ScopePickers/>
+      <div><DealFinder on.find={@editing = Editing { deal: value }}/></div>
       <button on.click={@editing = Editing { deal: blank_deal(), is_new: true }}>
         <Icon name={icons.plus}/>"Add deal"
       </button>
@@ -101,7 +101,7 @@ view LaneHeading(stage: Stage, count: Int, weighted: Cents) {
   <div class="lane-heading">
     <h2>"{stage.label} " <span class="count">"{count}"</span></h2>
     if stage.is_open() {
-      <label class="odds">
+      <label class="odds" data-tip="Chance of winning">
         <input
           inputmode="numeric"
           aria-label="Odds for {stage.label}"
@@ -113,8 +113,11 @@ view LaneHeading(stage: Stage, count: Int, weighted: Cents) {
     } else {
       <span class="odds">"{@chance}%"</span>
     }
-    <p class="lane-total">
-      if stage == :lost { "Not counted" } else { {money.exact(weighted)} }
+    <p class="worth">
+      <span class="lane-total">
+        if stage == :lost { "Not counted" } else { {money.exact(weighted)} }
+      </span>
+      if stage.is_open() { " weighted" }
     </p>
   </div>
 }

@@ -1,4 +1,5 @@
 .slipping {
+  display: block;
   padding: 0.9rem 1rem;
   border: 1px solid var(--border);
   border-radius: var(--radius);

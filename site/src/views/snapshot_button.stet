@@ -11,7 +11,7 @@ pub view SnapshotButton() {
 
   <button class="primary" aria-label="Save snapshot" on.click={@is_open = true}>
     <Icon name={icons.camera}/>
-    <span class="wide-only">"Save snapshot"</span>
+    <span class="if-room">"Save snapshot"</span>
   </button>
   if @is_open { <SnapshotForm on.close={@is_open = false}/> }
 }

@@ -1,8 +1,15 @@
+/* A chart that's too wide starts out scrolled to its latest columns. */
+.scroller {
+  display: flex;
+  flex-direction: row-reverse;
+  overflow-x: auto;
+}
+
 .chart {
+  flex: 1 0 auto;
   display: grid;
   grid-auto-flow: column;
   grid-auto-columns: 1fr;
-  overflow-x: auto;
   font-size: 0.85rem;
   text-align: center;
 }

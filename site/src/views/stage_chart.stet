@@ -24,26 +24,30 @@ pub view StageChart(columns: [Column], title: Str) {
         for stage in stacked { <span class="stage-{stage.name}">{stage.label}</span> }
       </div>
     </div>
-    <div class="chart">
-      for at, column in columns key at {
-        <div class="column">
-          <div class="plot">
-            <strong>"{money.exact(column.total)} "</strong>
-            for (stage, cents) in column.parts if cents > 0 key stage {
-              name = "{stage.label}: {money.exact(cents)}"
-              height = (100.0 * F64(cents) / F64(@tallest)).round_to(1)
-              <div
-                class="part stage-{stage.name}"
-                role="img"
-                aria-label={name}
-                data-tip={name}
-                style.height="{height}%"
-              ></div>
-            }
-          </div>
-          <span class="muted">{column.label}</span>
-        </div>
+    <div class="scroller">
+      <div class="chart">
+        for at, column in columns key at { <Stack column={column} tallest={@tallest}/> }
+      </div>
+    </div>
+  </div>
+}
+
+view Stack(column: Column, tallest: Cents) {
+  <div class="column">
+    <div class="plot">
+      <strong>"{money.exact(column.total)} "</strong>
+      for (stage, cents) in column.parts if cents > 0 key stage {
+        name = "{stage.label}: {money.exact(cents)}"
+        height = (100.0 * F64(cents) / F64(tallest)).round_to(1)
+        <div
+          class="part stage-{stage.name}"
+          role="img"
+          aria-label={name}
+          data-tip={name}
+          style.height="{height}%"
+        ></div>
       }
     </div>
+    <span class="muted">{column.label}</span>
   </div>
 }

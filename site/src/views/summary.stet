@@ -17,7 +17,7 @@ pub view Summary() {
     if reviews.snapshots.last() is some(last) {
       <div>
         <dt>
-          "Since the review of {locale.moment_date(last.taken_at, style: :month_and_day)} · "
+          "Since {locale.moment_date(last.taken_at, style: :month_and_day)} · "
           <a href={Screen.changes.address()} on.click={comparison.choose(last.id, none)}>"Why?"</a>
         </dt>
         <dd><Signed cents={@forecast - total(last.pipeline, focus.scope)}/></dd>

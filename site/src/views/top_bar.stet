@@ -7,7 +7,9 @@ import ./undo_buttons { UndoButtons }
 
 pub view TopBar() {
   <header>
-    <span class="brand"><Icon name={icons.chart_no_axes_gantt}/>"Quartermaster"</span>
+    <span class="brand">
+      <Icon name={icons.chart_no_axes_gantt}/><span class="if-room">"Quartermaster"</span>
+    </span>
     <nav>
       for link in Screen.all {
         <a href={link.address()} aria-current={if link == screen.current { "page" }}>
