@@ -25,9 +25,14 @@ task welcome {
   if deals.was_never_saved and reviews.snapshots.is_empty() { fill_with(sample_backup()) }
 }
 
-pub fn backup_text() -> Text {
-  json.encode(Backup { pipeline: deals.pipeline, snapshots: reviews.snapshots })
+pub fn Backup.contents(self) -> Text {
+  deal_count = @pipeline.deals.size.with_noun("deal", "deals")
+  "{deal_count} and {@snapshots.size.with_noun("snapshot", "snapshots")}"
 }
+
+fn everything() -> Backup { Backup { pipeline: deals.pipeline, snapshots: reviews.snapshots } }
+
+pub fn backup_text() -> Text { json.encode(everything()) }
 
 pub fn read_backup(text: Str) -> Backup? { json.try_decode<Backup>(text) }
 
@@ -49,9 +54,7 @@ pub fn restore_if_sure(backup: Backup) -> Bool {
 }
 
 fn erase_if_sure(question: Str, accept: Str) -> Bool {
-  deal_count = deals.pipeline.deals.size.with_noun("deal", "deals")
-  snapshot_count = reviews.snapshots.size.with_noun("snapshot", "snapshots")
-  detail = "This erases {deal_count} and {snapshot_count}, and can't be undone."
+  detail = "This erases {everything().contents()}, and can't be undone."
   if not await dialog.confirm(question, detail: detail, accept: accept, is_destructive: true) {
     return false
   }

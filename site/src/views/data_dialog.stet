@@ -6,7 +6,7 @@ import uploads { FileButton }
 import widgets/dialog
 import widgets/toasts
 import ../state/calendar
-import ../state/workspace
+import ../state/workspace { Backup }
 import ./spreadsheet_buttons { SpreadsheetButtons }
 import ../rules/spreadsheet
 
@@ -42,16 +42,17 @@ pub view DataButton() {
 }
 
 view Backups(on.done) {
-  action restore(file: File) {
-    skip if running
+  var opened: Backup? = none
 
-    text = (await Files.read_text(file)) else ""
-    backup = workspace.read_backup(text) else {
+  // The question is left to a button, since one that's asked after a slow read is declined as
+  // stale.
+  action open_backup(file: File) {
+    restart if running
+
+    @opened = workspace.read_backup((await Files.read_text(file)) else "")
+    if @opened is none {
       toasts.show("That file isn't a backup that this page can read.", kind: :error)
-      return
     }
-
-    if await workspace.restore_if_sure(backup) { await on.done() }
   }
 
   <div class="choice">
@@ -63,10 +64,22 @@ view Backups(on.done) {
       >
         "Download a backup"
       </button>
-      <FileButton accept=".json" multiple={false} on.files={for file in value { restore(file) }}>
-        "Restore a backup"
+      <FileButton
+        accept=".json"
+        multiple={false}
+        on.files={for file in value { open_backup(file) }}
+      >
+        "Open a backup"
       </FileButton>
     </div>
+    if @opened is some(backup) {
+      <button
+        class="primary"
+        on.click={if await workspace.restore_if_sure(backup) { await on.done() }}
+      >
+        "Restore {backup.contents()}"
+      </button>
+    }
   </div>
 }
 

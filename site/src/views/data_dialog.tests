@@ -22,6 +22,7 @@ test "a backup brings back the deals, the odds and the snapshots" {
   }
 
   choose_file(tab, ".json", tab.downloads()[0].body)
+  tab.click("Restore 5 deals and 1 snapshot")
   tab.click("Replace everything")
   tab.visit("/?screen=reviews")
   expect tab.texts(css(".chart .column")) == ["$10,500.01 Mar 1", "$12,500.01 Now"]
