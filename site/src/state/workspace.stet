@@ -30,7 +30,9 @@ pub fn Backup.contents(self) -> Text {
   "{deal_count} and {@snapshots.size.with_noun("snapshot", "snapshots")}"
 }
 
-fn everything() -> Backup { Backup { pipeline: deals.pipeline, snapshots: reviews.snapshots } }
+fn everything() -> Backup {
+  Backup { pipeline: deals.pipeline, snapshots: reviews.snapshots }
+}
 
 pub fn backup_text() -> Text { json.encode(everything()) }
 

@@ -76,6 +76,15 @@ test "a deal that's won early can be counted today" {
   expect tab.texts(css(".stage-won .lane-total")) == ["$11,500.00"]
 }
 
+test "a win that has been undone isn't closed today" {
+  tab = open_team()
+  tab.type("Quarter", "Q2 2027")
+  edit_deal(tab, "Quay", "Stage", "Won")
+  tab.click("Undo")
+  tab.click("Close it today")
+  expect lane(tab, "negotiation") == ["Quay"]
+}
+
 test "an open deal in a past quarter isn't forgotten" {
   tab = open_team()
   edit_deal(tab, "Mill", "Closing date", "2026-12-31")

@@ -1,6 +1,7 @@
 // The dialog for adding or editing a deal.
 import time { Date }
 import widgets/dialog
+import widgets/toasts
 import ../rules/deal { Deal }
 import ../rules/entry
 import ../rules/stage { Stage }
@@ -54,6 +55,7 @@ pub view DealForm(seen: Deal, is_new: Bool, on.close) {
 
   fn delete() {
     deals.remove(seen.id)
+    toasts.show("{seen.name} is deleted. Undo brings it back.")
     on.close()
   }
 

@@ -46,7 +46,17 @@ test "a deal can be deleted" {
   tab = open_team()
   tab.click("Edit Dock")
   tab.click("Delete")
-  expect lane(tab, "lead").is_empty()
+  expect lane(tab, "lead").is_empty() and tab.is_visible("Dock is deleted. Undo brings it back.")
+}
+
+test "a deal can be handed to a suggested salesperson" {
+  tab = open_team()
+  tab.click("Edit Dock")
+  tab.type("Salesperson", "an")
+  tab.click(css("dialog [role=option]", text: "Ana"))
+  tab.click("Save")
+  tab.type("Whose deals", "Ana")
+  expect lane(tab, "lead") == ["Dock"]
 }
 
 test "a click on a card opens it, and a drag doesn't" {
