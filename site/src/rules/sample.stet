@@ -20,7 +20,7 @@ type Event =
 const amara = "Amara Okafor"
 const diego = "Diego Santos"
 const mei = "Mei Tanaka"
-const tom = "Tom Walsh"
+const tom = "Tom Hale"
 
 const story: List<Event> = [
   :add("Alder Health", amara, :proposal, 96_000, :soon(45)),

@@ -1,4 +1,4 @@
-import test_tabs { css, open_tab }
+import test_tabs { css, open_tab, wait }
 import ./team { drag_to, edit_deal, lane, open_team, open_with, review }
 
 with test_tabs
@@ -117,4 +117,29 @@ test "the board says how far the forecast has moved since the last review, and l
   expect tab.is_visible("The Q1 2027 forecast held at $8,500.01")
   tab.back()
   expect lane(tab, "lost") == ["Dock", "Mine"]
+}
+
+test "a deal lands where it's dropped" {
+  tab = open_team()
+  tab.hover("Edit Mill")
+  tab.pointer_down()
+  for y in [20.0, 10.0] { tab.point_at(css(".stage-lead ul"), 60.0, y) }
+  tab.pointer_up()
+  expect lane(tab, "lead") == ["Mill", "Dock"]
+}
+
+test "a new deal starts in the quarter and with the salesperson that are showing" {
+  tab = open_team()
+  tab.type("Quarter", "Q2 2027")
+  tab.type("Whose deals", "Bo")
+  tab.click("Add deal")
+  expect tab.value("Closing date") == "2027-06-30" and tab.value("Salesperson") == "Bo"
+}
+
+test "a board that's left open overnight notices what's overdue" {
+  tab = open_team()
+  edit_deal(tab, "Mill", "Closing date", "2027-03-01")
+  expect not tab.is_visible("Overdue")
+  wait(16h)
+  expect tab.is_visible("Overdue")
 }

@@ -57,6 +57,24 @@ test "a win, new odds and a deletion are accounted for too" {
   ]
 }
 
+test "a salesperson's account covers the deals that changed hands" {
+  tab = open_team()
+  review(tab)
+  tab.type("Quarter", "All quarters")
+  edit_deal(tab, "Quay", "Closing date", "2027-03-30")
+  edit_deal(tab, "Mill", "Salesperson", "Bo")
+  edit_deal(tab, "Dock", "Salesperson", "Ana")
+  edit_deal(tab, "Dock", "Stage", "Lost")
+  tab.visit("/?screen=changes")
+  tab.type("Whose deals", "Bo")
+  expect tab.texts(css("tbody tr, .sum")) == [
+    "Quay Bo Pulled in Apr 1 → Mar 30, into Q1 2027 +$6,000.00",
+    "Dock Bo Lost Was $20,000 at Lead 10% −$2,000.00",
+    "Mill Bo Reassigned Ana → Bo +$5,000.01",
+    "Sum of 3 changes +$9,000.01",
+  ]
+}
+
 test "the account can be copied as text" {
   tab = after_a_busy_week()
   tab.type("Quarter", "Q2 2027")

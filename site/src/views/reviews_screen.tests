@@ -16,6 +16,7 @@ test "each review has its forecast, and the change from the one before" {
     == ["$10,500.01 Mar 1", "$8,500.01 Mar 2", "$8,500.01 Now"]
   tab.type("Quarter", "Q2 2027")
   expect tab.texts(css("tbody tr"))[0] == "Mar 2, 2027, 9:00 AM $6,000.00 $0.00 · Why?"
+  expect tab.texts(css(".chart .column"))[0] == "$6,000.00 Mar 1"
 }
 
 test "no edit, change of odds or Undo alters a snapshot" {
