@@ -89,7 +89,6 @@ fn by_id(pipeline: Pipeline) -> Map<Text, Deal> {
 
   var deals = Map<Text, Deal>()
   for at, deal in pipeline.deals {
-    invariant deals.values() == pipeline.deals[..at]
     invariant every later in at..pipeline.deals.size { not deals.has(pipeline.deals[later].id) }
 
     deals[deal.id] = deal

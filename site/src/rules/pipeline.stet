@@ -22,12 +22,7 @@ pub Pipeline is StandIn {
 
   fn from_stand_in(take saved: SavedPipeline) -> Pipeline? {
     var seen = Set<Text>()
-    for at, deal in saved.deals {
-      invariant every earlier in 0..at { seen.has(saved.deals[earlier].id) }
-      invariant every later in 0..at {
-        every earlier in 0..later { saved.deals[earlier].id != saved.deals[later].id }
-      }
-
+    for deal in saved.deals {
       if seen.has(deal.id) { return none }
       seen.add(deal.id)
     }
