@@ -7,6 +7,7 @@ import ./state/deals
 import ./state/reviews
 import ./state/workspace
 import ./views/board { BoardScreen }
+import ./views/snapshot_button
 import ./views/top_bar { TopBar }
 import ./state/screen
 import ./views/changes_screen { ChangesScreen }
@@ -16,7 +17,9 @@ import ./views/undo_buttons { hear_key }
 
 const config = site.Config { base: "./" }
 
-// Whatever any handler does, a snapshot is only ever added, or deleted after the person says yes.
+// No edit reaches the functions that write snapshots. One is added only by its own dialog, a backup
+// or the sample, and is deleted only after the person says yes.
+claim never uses reviews.take_snapshot except [snapshot_button.save_snapshot]
 claim never uses reviews.add except [reviews.take_snapshot, workspace.fill_with]
 claim before reviews.delete(_) { dialog.confirm returned true }
 

@@ -20,8 +20,7 @@ view SnapshotForm(on.close) {
   var note = ""
 
   fn save() {
-    reviews.take_snapshot(entry.tidy(@note))
-    toasts.show("The snapshot is under Reviews.", kind: :success)
+    save_snapshot(@note)
     on.close()
   }
 
@@ -39,4 +38,9 @@ view SnapshotForm(on.close) {
       </footer>
     </form>
   </dialog.AlertDialog>
+}
+
+fn save_snapshot(note: Str) {
+  reviews.take_snapshot(entry.tidy(note))
+  toasts.show("The snapshot is under Reviews.", kind: :success)
 }
