@@ -69,3 +69,19 @@ test "a review's change links to its own account" {
   expect tab.texts(css(".loss")) == ["Odds changed −$16,925.00"]
   expect tab.texts(css(".total .label")) == ["Feb 1", "Feb 8"]
 }
+
+test "reviews stay in the order that they were saved in" {
+  tab = open_tab("/?screen=reviews")
+  review(tab)
+  tab.reload()
+  expect tab.texts(css(".column .muted"))[5..] == ["Feb 22", "Mar 1", "Now"]
+}
+
+test "someone who has no deals left still has their past reviews" {
+  tab = open_team()
+  review(tab)
+  for name in ["Mill", "Farm"] { edit_deal(tab, name, "Salesperson", "Bo") }
+  tab.click("Reviews")
+  tab.type("Whose deals", "Ana")
+  expect tab.texts(css("tbody tr")) == ["Mar 1, 2027, 9:00 AM $8,500.01"]
+}
