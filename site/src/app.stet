@@ -5,14 +5,14 @@ import widgets/toasts
 import widgets/tooltips
 import ./state/deals
 import ./state/reviews
+import ./state/screen
 import ./state/workspace
 import ./views/board { BoardScreen }
-import ./views/snapshot_button
-import ./views/top_bar { TopBar }
-import ./state/screen
 import ./views/changes_screen { ChangesScreen }
 import ./views/forecast_screen { ForecastScreen }
 import ./views/reviews_screen { ReviewsScreen }
+import ./views/snapshot_button
+import ./views/top_bar { TopBar }
 import ./views/undo_buttons { hear_key }
 
 const config = site.Config { base: "./" }

@@ -4,19 +4,19 @@ import page
 import extra/sortable
 import widgets/toasts
 import ../rules/deal { Cents, Deal }
-import ../rules/quarter { Quarter }
-import ../state/calendar
-import ./deal_form { DealForm }
 import ../rules/forecast { Scope, total_at }
+import ../rules/quarter { Quarter }
 import ../rules/stage { Percent, Stage }
+import ../state/calendar
 import ../state/deals
+import ../state/focus
 import ./card { Card }
+import ./deal_finder { DealFinder }
+import ./deal_form { DealForm }
 import ./money
 import ./pickers { ScopePickers }
-import ./summary { OverdueElsewhere, Summary }
-import ./deal_finder { DealFinder }
 import ./reminders
-import ../state/focus
+import ./summary { OverdueElsewhere, Summary }
 
 data Editing { deal: Deal, is_new: Bool = false }
 

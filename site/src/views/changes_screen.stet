@@ -2,15 +2,15 @@
 import icons { Icon }
 import locale
 import widgets/toasts
+import ../rules/changes { Reason }
 import ../rules/snapshot { Snapshot }
 import ../state/comparison { Span }
 import ../state/focus
 import ../state/reviews
 import ./change_table { ChangeTable }
 import ./pickers { ScopePickers }
-import ./waterfall_chart { WaterfallChart }
-import ../rules/changes { Reason }
 import ./slipping_list { SlippingList }
+import ./waterfall_chart { WaterfallChart }
 import ./wording
 
 pub view ChangesScreen() {

@@ -5,10 +5,10 @@ import locale
 import uploads { FileButton }
 import widgets/dialog
 import widgets/toasts
+import ../rules/spreadsheet
 import ../state/calendar
 import ../state/workspace { Backup }
 import ./spreadsheet_buttons { SpreadsheetButtons }
-import ../rules/spreadsheet
 
 pub view DataButton() {
   var is_open = false

@@ -7,8 +7,8 @@ import ../rules/entry
 import ../rules/stage { Stage }
 import ../state/deals
 import ./money
-import ./reminders
 import ./owner_field { OwnerField }
+import ./reminders
 
 // `seen` is the deal as it was when the dialog opened.
 pub view DealForm(seen: Deal, is_new: Bool, on.close) {
@@ -101,9 +101,8 @@ pub view DealForm(seen: Deal, is_new: Bool, on.close) {
 fn problem_with(deal: Deal) -> Text? {
   if deal.name.is_empty() { return "Give the deal a name." }
   if deal.owner.is_empty() { return "Say whose deal it is." }
-  if deals.pipeline.deals.any(
-    other => other.id != deal.id and entry.is_same_name(other.name, deal.name)
-  ) {
+  others = deals.pipeline.deals.filter(other => other.id != deal.id)
+  if others.any(other => entry.is_same_name(other.name, deal.name)) {
     return "Another deal has that name."
   }
 
@@ -113,5 +112,6 @@ fn problem_with(deal: Deal) -> Text? {
 fn effect_of(deal: Deal) -> Text {
   if deal.stage == :lost { return "A lost deal counts in no quarter." }
   odds = deals.pipeline.odds
-  "At {odds.at(deal.stage)}%, it counts for {money.exact(deal.weighted(odds))} in {deal.quarter().label()}."
+  weighted = money.exact(deal.weighted(odds))
+  "At {odds.at(deal.stage)}%, it counts for {weighted} in {deal.quarter().label()}."
 }

@@ -7,6 +7,7 @@ import widgets/dialog
 import ../rules/deal { Cents }
 import ../rules/forecast { Scope, total }
 import ../rules/snapshot { Snapshot }
+import ../state/comparison
 import ../state/focus
 import ../state/reviews
 import ../state/screen { Screen }
@@ -14,7 +15,6 @@ import ./money { Signed }
 import ./pickers { ScopePickers }
 import ./snapshot_dialog { SnapshotDialog }
 import ./stage_chart { Column, StageChart }
-import ../state/comparison
 
 // That's a quarter of weekly reviews.
 const most_charted = 12

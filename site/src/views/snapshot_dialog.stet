@@ -41,7 +41,8 @@ pub view SnapshotDialog(snapshot: Snapshot, on.close) {
       <button class="end" on.click={on.close()}>"Close"</button>
     </div>
     <p>
-      "The whole team's forecast for all quarters was {money.exact(total(snapshot.pipeline, Scope {}))}."
+      "The whole team's forecast for all quarters was "
+      "{money.exact(total(snapshot.pipeline, Scope {}))}."
     </p>
     <data_table.Table table={@table} label="Deals in this snapshot" empty="There were no deals.">
       view cell(row, field) {

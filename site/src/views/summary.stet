@@ -2,9 +2,9 @@
 import locale
 import ../rules/forecast { Scope, best_case, total, total_at }
 import ../state/calendar
+import ../state/comparison
 import ../state/deals
 import ../state/focus
-import ../state/comparison
 import ../state/reviews
 import ../state/screen { Screen }
 import ./money { Signed }

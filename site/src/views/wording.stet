@@ -25,7 +25,8 @@ pub fn what_happened(change: Change) -> Text {
     :reassigned => "{was.owner} → {now.owner}"
     :postponed | :pulled_in => {
       effect = if was.quarter() == now.quarter() { "still in" } else { "into" }
-      "{locale.date(was.closes, :month_and_day)} → {locale.date(now.closes, :month_and_day)}, {effect} {now.quarter().label()}"
+      dates = [was, now].map(deal => locale.date(deal.closes, :month_and_day))
+      "{dates.join(" → ")}, {effect} {now.quarter().label()}"
     }
     :advanced | :moved_back | :won | :reopened | :odds_changed =>
       "{chance_of(change.was)} → {chance_of(change.now)}"
