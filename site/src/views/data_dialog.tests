@@ -1,12 +1,7 @@
-import test_tabs { BrowserTab, css }
-import ./team { edit_deal, lane, open_team, review }
+import test_tabs { css }
+import ./team { choose_file, lane, open_team, review }
 
 with test_tabs
-
-fn choose_file(tab: BrowserTab, extension: Str, contents: [u8]) {
-  tab.add_file("chosen{extension}", "text/plain", contents)
-  tab.type(css("input[accept='{extension}']"), "chosen{extension}")
-}
 
 test "a backup brings back the deals, the odds and the snapshots" {
   tab = open_team()

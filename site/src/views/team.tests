@@ -52,3 +52,8 @@ pub fn review(tab: BrowserTab, note: Str = "") {
   tab.click("Save")
   wait(24h)
 }
+
+pub fn choose_file(tab: BrowserTab, extension: Str, contents: [u8]) {
+  tab.add_file("chosen{extension}", "text/plain", contents)
+  tab.type(css("input[accept='{extension}']"), "chosen{extension}")
+}

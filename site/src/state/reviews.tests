@@ -1,0 +1,47 @@
+import test_tabs { BrowserTab, css, wait }
+import ../rules/stage { Stage }
+import ../views/team { add_deal, choose_file, edit_deal, lane, open_team }
+
+with test_tabs
+
+// People's browsers have snapshots under such keys, and in this form.
+const first_key = "snapshots/first"
+
+const first_text = `{"id":"first","taken_at":"2027-02-22T09:00:00.000Z","note":"Kept","pipeline":`
+  + `{"deals":[{"id":"Mill","name":"Mill","owner":"Ana","stage":"lead","amount":100000,`
+  + `"closes":"2027-03-15"}],"odds":{"lead":12,"qualified":25,"proposal":50,"negotiation":75}}}`
+
+fn open_with_a_snapshot() -> BrowserTab {
+  tab = open_team()
+  tab.store_file(first_key, first_text.bytes)
+  tab.reload()
+  tab
+}
+
+test "no kind of edit changes a byte of a stored snapshot, or adds one" {
+  tab = open_with_a_snapshot()
+  for stage in Stage.all[1..] {
+    tab.press_in("Move Dock", "space")
+    tab.press("right")
+    tab.press("space")
+    expect lane(tab, stage.name).has("Dock")
+  }
+
+  add_deal(tab, "Forge", "4k", "Cy")
+  for (field, text) in [
+    ("Amount in dollars", "1"), ("Salesperson", "Bo"), ("Closing date", "2027-03-20"),
+    ("Stage", "Won"), ("Stage", "Lost"), ("Name", "Old Mill"),
+  ] {
+    edit_deal(tab, "Mill", field, text)
+  }
+
+  tab.type("Odds for Lead", "90")
+  for control in ["Edit Old Mill", "Delete", "Undo", "Redo", "Your data"] { tab.click(control) }
+  choose_file(tab, ".csv", "Name,Salesperson,Stage,Amount,Closing date\nFarm,Bo,Lead,1,2027-03-02")
+  expect lane(tab, "lead") == ["Farm", "Forge"]
+
+  wait(1h)
+  expect tab.stored_file(first_key)?.text() == first_text
+  tab.click("Reviews")
+  expect tab.texts(css("tbody tr")) == ["Feb 22, 2027, 9:00 AM Kept $120.00"]
+}
