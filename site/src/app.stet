@@ -17,11 +17,16 @@ import ./views/undo_buttons { hear_key }
 
 const config = site.Config { base: "./" }
 
-// No edit reaches the functions that write snapshots. One is added only by its own dialog, a backup
-// or the sample, and is deleted only after the person says yes.
-claim never uses reviews.take_snapshot except [snapshot_button.save_snapshot]
-claim never uses reviews.add except [reviews.take_snapshot, workspace.fill_with]
-claim before reviews.delete(_) { dialog.confirm returned true }
+// Snapshots are the only files that the page stores. None is ever written over, and one is erased
+// only after the person says yes.
+claim before Storage.set_file(key, file) {
+  if file is none { dialog.confirm returned true } else { Storage.get_file(key) returned :missing }
+}
+
+// No edit reaches those files. One is added only by its own dialog, a backup or the sample.
+claim never uses Storage.set_file except [reviews.write_new, reviews.erase]
+claim never uses reviews.write_new except [snapshot_button.save_snapshot, workspace.fill_with]
+claim never uses reviews.erase except [reviews_screen.ask_to_delete, workspace.erase_if_sure]
 
 view Page() {
   <div class="shell" on.keydown={hear_key(event)}>
@@ -58,6 +63,9 @@ view DamageNotices() {
 
   if deals.is_unreadable {
     <p class="alert danger" role="alert">"Your saved deals couldn't be read. {advice}"</p>
+  }
+  if reviews.is_unavailable {
+    <p class="alert danger" role="alert">"This browser wouldn't open your saved snapshots."</p>
   }
   if reviews.unreadable_count > 0 {
     count = reviews.unreadable_count.with_noun("saved snapshot", "saved snapshots")

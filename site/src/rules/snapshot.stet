@@ -11,7 +11,7 @@ pub type Snapshot {
   pub readonly pipeline: Pipeline,
 }
 
-pub Snapshot is Json
+pub Snapshot is Json { is_saved = true }
 
 pub fn Snapshot.new(id: Str, taken_at: Moment, note: Str, pipeline: Pipeline) -> Snapshot {
   claim identical(result.pipeline, pipeline)

@@ -1,28 +1,86 @@
-// The saved snapshots. They're stored apart from the pipeline, so neither an edit nor Undo writes
-// to them.
+// The saved snapshots. Each is a file of its own, apart from the pipeline, and only those that are
+// on disk are shown.
+//
+// This uses Storage itself, and not storage.records, so that the claims in app.stet see every
+// write, and so that each write says whether it worked.
+import json
 import page
 import storage
 import ../rules/snapshot { Snapshot }
 import ./deals
 
-live store = storage.records<Snapshot>("snapshots")
+const folder = "snapshots/"
+
+// `snapshot` is none if the text can't be read as one.
+data Stored { text: Text?, snapshot: Snapshot? }
+
+var stored_by_id = Map<Text, Stored>()
+pub var is_loading = true
+pub var is_unavailable = false
 
 // These are in order, from the oldest.
-pub live snapshots = @store.all.values().sorted_by(snapshot => snapshot.taken_at)
-pub live is_loading = @store.is_loading
-pub live unreadable_count = @store.unreadable.size
+pub live snapshots = @stored_by_id.values()
+  .filter_map(stored => stored.snapshot)
+  .sorted_by(snapshot => snapshot.taken_at)
 
-pub fn take_snapshot(note: Str) {
-  add(Snapshot(page.uuid(), Clock.now(), note, deals.pipeline))
+pub live unreadable_count = @stored_by_id.size - @snapshots.size
+
+live other_tabs = storage.watch(folder, on.outside_change: read_all())
+
+task load { read_all() }
+
+// Returns whether the browser stored it.
+pub fn take_snapshot(note: Str) -> Bool {
+  await add(Snapshot(page.uuid(), Clock.now(), note, deals.pipeline))
 }
 
-// This never writes over a snapshot that's already saved.
-pub fn add(snapshot: Snapshot) {
-  if not @store.all.has(snapshot.id) { @store.set(snapshot.id, snapshot) }
+pub fn add(snapshot: Snapshot) -> Bool {
+  was_stored = await write_new(snapshot)
+  await catch_up()
+  was_stored
 }
 
-pub fn delete(id: Str) { @store.remove(id) }
+pub fn delete(id: Str) {
+  await erase(id)
+  await catch_up()
+}
 
 pub fn delete_all() {
-  for id in @store.all.keys() + @store.unreadable { delete(id) }
+  for id in @stored_by_id.keys() { await erase(id) }
+  await catch_up()
+}
+
+// This never writes over a file that's already there.
+fn write_new(snapshot: Snapshot) -> Bool {
+  key = "{folder}{snapshot.id}"
+  if await Storage.get_file(key) is not :missing { return false }
+  await Storage.set_file(key, Files.from_bytes(key, "application/json", json.encode(snapshot)))
+}
+
+// If the browser refuses, the snapshot stays in the list.
+fn erase(id: Str) { _ = await Storage.set_file("{folder}{id}", none) }
+
+fn catch_up() {
+  read_all()
+  await until not read_all.running
+}
+
+action read_all() {
+  restart if running
+
+  listed = await Storage.files(folder)
+  if listed is some(files) {
+    entries = await all_of(files, ((key, file)) => await read_one(key[folder.size..], file))
+    @stored_by_id = Map.of(entries, entry => entry)
+  }
+
+  @is_unavailable = listed is none
+  @is_loading = false
+}
+
+// Decoding is the slow part, so it's skipped for a file that hasn't changed.
+fn read_one(id: Str, file: File) -> (Text, Stored) {
+  text = await Files.read_text(file)
+  if @stored_by_id.get(id) is some(known) and known.text == text { return (id, known) }
+  (id, Stored { text, snapshot: json.try_decode<Snapshot>(text else "") })
 }

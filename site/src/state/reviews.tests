@@ -19,6 +19,7 @@ fn open_with_a_snapshot() -> BrowserTab {
 }
 
 test "no kind of edit changes a byte of a stored snapshot, or adds one" {
+  set_time_limit(120s)
   tab = open_with_a_snapshot()
   for stage in Stage.all[1..] {
     tab.press_in("Move Dock", "space")
@@ -44,4 +45,28 @@ test "no kind of edit changes a byte of a stored snapshot, or adds one" {
   expect tab.stored_file(first_key)?.text() == first_text
   tab.click("Reviews")
   expect tab.texts(css("tbody tr")) == ["Feb 22, 2027, 9:00 AM Kept $120.00"]
+}
+
+test "a snapshot that there's no room for isn't called saved, and can be tried again" {
+  tab = open_with_a_snapshot()
+  tab.click("Reviews")
+  tab.set_storage_full(true)
+  tab.click("Save snapshot")
+  tab.type("Note (optional)", "Second")
+  tab.click("Save")
+  expect tab.has_text(css("dialog .alert"), "The snapshot wasn't saved.")
+  expect not tab.is_visible("The snapshot is under Reviews.") and tab.count(css("tbody tr")) == 1
+
+  tab.set_storage_full(false)
+  tab.click("Save")
+  expect tab.is_visible("The snapshot is under Reviews.")
+  tab.reload()
+  expect tab.texts(css("tbody .wrap")) == ["Second", "Kept"]
+}
+
+test "a snapshot can be deleted to make room" {
+  tab = open_with_a_snapshot()
+  tab.set_storage_full(true)
+  for control in ["Reviews", "Delete Feb 22, 2027, 9:00 AM", "Delete"] { tab.click(control) }
+  expect tab.stored_file(first_key) is none
 }

@@ -22,7 +22,7 @@ pub live is_sample = reviews.snapshots.any(snapshot => snapshot.id.starts_with(s
 task welcome {
   run while not reviews.is_loading
 
-  if deals.was_never_saved and reviews.snapshots.is_empty() { fill_with(sample_backup()) }
+  if deals.was_never_saved and reviews.snapshots.is_empty() { await fill_with(sample_backup()) }
 }
 
 pub fn Backup.contents(self) -> Text {
@@ -45,13 +45,13 @@ pub fn empty_if_sure() -> Bool {
 
 pub fn show_sample_if_sure() -> Bool {
   if not await erase_if_sure("Load the sample?", "Replace everything") { return false }
-  fill_with(sample_backup())
+  await fill_with(sample_backup())
   true
 }
 
 pub fn restore_if_sure(backup: Backup) -> Bool {
   if not await erase_if_sure("Restore this backup?", "Replace everything") { return false }
-  fill_with(backup)
+  await fill_with(backup)
   true
 }
 
@@ -62,14 +62,14 @@ fn erase_if_sure(question: Str, accept: Str) -> Bool {
   }
 
   deals.start_over(Pipeline())
-  reviews.delete_all()
+  await reviews.delete_all()
   focus.start_over()
   true
 }
 
 fn fill_with(backup: Backup) {
   deals.start_over(backup.pipeline)
-  for snapshot in backup.snapshots { reviews.add(snapshot) }
+  for snapshot in backup.snapshots { _ = await reviews.add(snapshot) }
 }
 
 fn sample_backup() -> Backup {

@@ -18,10 +18,10 @@ pub view SnapshotButton() {
 
 view SnapshotForm(on.close) {
   var note = ""
+  var has_failed = false
 
   fn save() {
-    save_snapshot(@note)
-    on.close()
+    if await save_snapshot(@note) { await on.close() } else { @has_failed = true }
   }
 
   <dialog.AlertDialog aria-labelledby="snapshot-title" on.close={on.close()}>
@@ -30,8 +30,13 @@ view SnapshotForm(on.close) {
       "It keeps the whole team's {deals.pipeline.deals.size.with_noun("deal", "deals")} "
       "and the odds as they are now. Later edits won't change it."
     </p>
-    <form on.submit={save()}>
+    <form on.submit={await save()}>
       <label>"Note (optional)" <input autofocus autocomplete="off" value={edit @note}/></label>
+      if @has_failed {
+        <p class="alert danger" role="alert">
+          "The snapshot wasn't saved. This browser's storage is full or turned off."
+        </p>
+      }
       <footer>
         <button type="button" on.click={on.close()}>"Cancel"</button>
         <button class="primary">"Save"</button>
@@ -40,7 +45,8 @@ view SnapshotForm(on.close) {
   </dialog.AlertDialog>
 }
 
-fn save_snapshot(note: Str) {
-  reviews.take_snapshot(entry.tidy(note))
+fn save_snapshot(note: Str) -> Bool {
+  if not await reviews.take_snapshot(entry.tidy(note)) { return false }
   toasts.show("The snapshot is under Reviews.", kind: :success)
+  true
 }
