@@ -25,8 +25,14 @@ claim before Storage.set_file(key, file) {
 
 // No edit reaches those files. One is added only by its own dialog, a backup or the sample.
 claim never uses Storage.set_file except [reviews.write_new, reviews.erase]
-claim never uses reviews.write_new except [snapshot_button.save_snapshot, workspace.fill_with]
-claim never uses reviews.erase except [reviews_screen.ask_to_delete, workspace.erase_if_sure]
+
+claim never uses reviews.write_new except [
+  snapshot_button.save_snapshot,
+  workspace.replace_if_sure,
+  workspace.show_first_sample,
+]
+
+claim never uses reviews.erase except [reviews_screen.ask_to_delete, workspace.replace_if_sure]
 
 view Page() {
   <div class="shell" on.keydown={hear_key(event)}>

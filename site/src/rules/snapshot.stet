@@ -15,6 +15,13 @@ pub Snapshot is Json { is_saved = true }
 
 pub fn Snapshot.new(id: Str, taken_at: Moment, note: Str, pipeline: Pipeline) -> Snapshot {
   claim identical(result.pipeline, pipeline)
+  claim result.id == id and result.taken_at == taken_at and result.note == note
 
   Snapshot { id, taken_at, note, pipeline }
+}
+
+pub fn Snapshot.with_id(self, id: Str) -> Snapshot {
+  claim result.id == id and identical(Snapshot { ..result, id: @id }, self)
+
+  Snapshot { ..self, id }
 }

@@ -47,9 +47,17 @@ pub fn redo() {
   if @history.redo(edit restored) { @store.set(restored) }
 }
 
-pub fn start_over(first: Pipeline) {
+// Returns false, and leaves the deals as they were, if the browser won't store the new ones.
+pub fn start_over(first: Pipeline) -> Bool {
+  previous = @pipeline
   @store.set(first)
+  if @store.has_failed {
+    @store.set(previous)
+    return false
+  }
+
   @history.clear()
+  true
 }
 
 fn change(make_change: pure fn(edit Pipeline)) {

@@ -31,22 +31,40 @@ task load { read_all() }
 
 // Returns whether the browser stored it.
 pub fn take_snapshot(note: Str) -> Bool {
-  await add(Snapshot(page.uuid(), Clock.now(), note, deals.pipeline))
-}
-
-pub fn add(snapshot: Snapshot) -> Bool {
-  was_stored = await write_new(snapshot)
+  was_stored = await write_new(Snapshot(page.uuid(), Clock.now(), note, deals.pipeline))
   await catch_up()
   was_stored
 }
 
-pub fn delete(id: Str) {
-  await erase(id)
+// `other_ids` has what was stored before, and isn't among the snapshots that were to be added.
+pub data Addition { new_ids: List<Text>, other_ids: List<Text>, is_complete: Bool }
+
+// Stores those that aren't there already, and stops at the first that the browser refuses.
+pub fn add_all(incoming: [Snapshot]) -> Addition {
   await catch_up()
+  var others = copy @stored_by_id, new_ids = List<Text>(), is_complete = not @is_unavailable
+  for snapshot in incoming {
+    if others.get(snapshot.id)?.snapshot == snapshot {
+      _ = others.swap_remove(snapshot.id)
+      continue
+    }
+
+    // An id is only a key, so one that's in use can give way to another.
+    id = if others.has(snapshot.id) { "{snapshot.id}-{page.uuid()}" } else { snapshot.id }
+    if not await write_new(snapshot.with_id(id)) {
+      is_complete = false
+      break
+    }
+
+    new_ids.push(id)
+  }
+
+  await catch_up()
+  Addition { new_ids, other_ids: others.keys(), is_complete }
 }
 
-pub fn delete_all() {
-  for id in @stored_by_id.keys() { await erase(id) }
+pub fn delete(ids: [Text]) {
+  for id in ids { await erase(id) }
   await catch_up()
 }
 

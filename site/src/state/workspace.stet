@@ -3,6 +3,7 @@ import json { Json }
 import locale
 import time { TimeOfDay }
 import widgets/dialog
+import widgets/toasts
 import ../rules/pipeline { Pipeline }
 import ../rules/sample { Review, Sample }
 import ../rules/snapshot { Snapshot }
@@ -22,7 +23,7 @@ pub live is_sample = reviews.snapshots.any(snapshot => snapshot.id.starts_with(s
 task welcome {
   run while not reviews.is_loading
 
-  if deals.was_never_saved and reviews.snapshots.is_empty() { await fill_with(sample_backup()) }
+  if deals.was_never_saved and reviews.snapshots.is_empty() { await show_first_sample() }
 }
 
 pub fn Backup.contents(self) -> Text {
@@ -38,38 +39,43 @@ pub fn backup_text() -> Text { json.encode(everything()) }
 
 pub fn read_backup(text: Str) -> Backup? { json.try_decode<Backup>(text) }
 
-// The next three ask first, and return whether the person agreed.
+// The next three ask first, and return whether everything was replaced.
 pub fn empty_if_sure() -> Bool {
-  await erase_if_sure("Start with an empty board?", "Erase everything")
+  nothing = Backup { pipeline: Pipeline(), snapshots: [] }
+  await replace_if_sure(nothing, "Start with an empty board?", "Erase everything")
 }
 
 pub fn show_sample_if_sure() -> Bool {
-  if not await erase_if_sure("Load the sample?", "Replace everything") { return false }
-  await fill_with(sample_backup())
-  true
+  await replace_if_sure(sample_backup(), "Load the sample?", "Replace everything")
 }
 
 pub fn restore_if_sure(backup: Backup) -> Bool {
-  if not await erase_if_sure("Restore this backup?", "Replace everything") { return false }
-  await fill_with(backup)
-  true
+  await replace_if_sure(backup, "Restore this backup?", "Replace everything")
 }
 
-fn erase_if_sure(question: Str, accept: Str) -> Bool {
+// No old snapshot is erased until all that's new is stored. So if storage runs out, the way back
+// only takes deleting, which needs no room.
+fn replace_if_sure(backup: Backup, question: Str, accept: Str) -> Bool {
   detail = "This erases {everything().contents()}, and can't be undone."
   if not await dialog.confirm(question, detail: detail, accept: accept, is_destructive: true) {
     return false
   }
 
-  deals.start_over(Pipeline())
-  await reviews.delete_all()
+  addition = await reviews.add_all(backup.snapshots)
+  if not (addition.is_complete and deals.start_over(backup.pipeline)) {
+    await reviews.delete(addition.new_ids)
+    toasts.show("Nothing was replaced. This browser's storage is full or turned off.", kind: :error)
+    return false
+  }
+
   focus.start_over()
+  await reviews.delete(addition.other_ids)
   true
 }
 
-fn fill_with(backup: Backup) {
-  deals.start_over(backup.pipeline)
-  for snapshot in backup.snapshots { _ = await reviews.add(snapshot) }
+fn show_first_sample() {
+  sample = sample_backup()
+  if deals.start_over(sample.pipeline) { _ = await reviews.add_all(sample.snapshots) }
 }
 
 fn sample_backup() -> Backup {

@@ -124,6 +124,6 @@ action ask_to_delete(id: Text, when: Text) {
     accept: "Delete",
     is_destructive: true,
   ) {
-    await reviews.delete(id)
+    await reviews.delete([id])
   }
 }

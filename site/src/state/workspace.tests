@@ -1,0 +1,100 @@
+import test_tabs { BrowserTab, css, open_blank_tab, open_tab }
+import ../rules/examples { a_deal, day, pipeline_of }
+import ../views/team { choose_file, edit_deal, lane, open_team, review }
+
+with test_tabs
+
+const refusal = "Nothing was replaced. This browser's storage is full or turned off."
+
+// This is what `forecasts` gives after `open_reviewed`.
+const team_forecasts: List<Text> = ["$10,500.01 Mar 1", "$10,500.01 Now"]
+
+fn open_reviewed() -> BrowserTab {
+  tab = open_team()
+  review(tab)
+  tab.click("Reviews")
+  tab
+}
+
+fn forecasts(tab: BrowserTab) -> List<Text> { tab.texts(css(".chart .column")) }
+
+fn one_win(dollars: Int) -> Pipeline { pipeline_of([a_deal("Forge", :won, dollars * 100)]) }
+
+fn a_snapshot(id: Str, date: Str, dollars: Int) -> Snapshot {
+  Snapshot(id, day(date).start_of_day(), "", one_win(dollars))
+}
+
+fn restore(tab: BrowserTab, backup: Backup, answer: Str = "Replace everything") {
+  tab.click("Your data")
+  choose_file(tab, ".json", json.encode(backup))
+  tab.click("Restore {backup.contents()}")
+  tab.click(answer)
+}
+
+fn small_backup() -> Backup {
+  Backup { pipeline: one_win(9), snapshots: [a_snapshot("a", "2027-02-01", 1)] }
+}
+
+test "a restore replaces everything in every tab, but only after a yes" {
+  tab = open_reviewed()
+  other = open_tab("/?screen=reviews")
+  restore(tab, small_backup(), answer: "Cancel")
+  tab.reload()
+  expect forecasts(tab) == team_forecasts
+  restore(tab, small_backup())
+  expect not tab.is_visible(refusal)
+  expect [tab, other].all(shown => forecasts(shown) == ["$1.00 Feb 1", "$9.00 Now"])
+}
+
+test "a restore that there's no room for changes nothing" {
+  tab = open_reviewed()
+  tab.set_storage_full(true)
+  restore(tab, each(small_backup(), Backup { ..small_backup(), snapshots: [] }))
+  expect tab.is_visible(refusal) and forecasts(tab) == team_forecasts
+  tab.reload()
+  expect forecasts(tab) == team_forecasts
+}
+
+test "a restore is taken back if its snapshots fit and its deals don't" {
+  tab = open_reviewed()
+
+  // Asking for a size moves the test to Chromium, which only has about 5 MB for the deals.
+  _ = tab.bounding_box(css("main"))
+  huge = pipeline_of([a_deal("x".repeat(3_000_000), :won, 1)])
+  restore(tab, Backup { ..small_backup(), pipeline: huge })
+  expect tab.is_visible(refusal) and forecasts(tab) == team_forecasts
+  tab.reload()
+  expect forecasts(tab) == team_forecasts
+}
+
+test "a backup's snapshot takes the place of a different or damaged one that has its id" {
+  tab = open_reviewed()
+  tab.store_file(
+    "snapshots/a",
+    each(json.encode(a_snapshot("a", "2027-02-01", 5)), "damaged").bytes,
+  )
+  restore(tab, small_backup())
+  tab.reload()
+  expect forecasts(tab) == ["$1.00 Feb 1", "$9.00 Now"] and tab.count(css(".alert")) == 0
+}
+
+test "an edit that there's no room for is reported, and is saved with the next" {
+  tab = open_team()
+  tab.set_storage_full(true)
+  edit_deal(tab, "Dock", "Name", "Pier")
+  expect tab.has_text(css("body"), "Your changes couldn't be saved on this device.")
+  tab.set_storage_full(false)
+  edit_deal(tab, "Mill", "Stage", "Lead")
+  tab.reload()
+  expect lane(tab, "lead") == ["Mill", "Pier"]
+}
+
+test "a first visit with no room says so, and the sample comes once there is" {
+  tab = open_blank_tab()
+  tab.set_storage_full(true)
+  tab.visit("/?screen=reviews")
+  expect tab.has_text(css("body"), "Your changes couldn't be saved on this device.")
+  tab.set_storage_full(false)
+  tab.reload()
+  expect tab.count(css("tbody tr")) == 6
+}
