@@ -50,7 +50,8 @@ pub fn add_all(incoming: [Snapshot]) -> Addition {
     }
 
     // An id is only a key, so one that's in use can give way to another.
-    id = if others.has(snapshot.id) { "{snapshot.id}-{page.uuid()}" } else { snapshot.id }
+    is_in_use = @stored_by_id.has(snapshot.id) or new_ids.has(snapshot.id)
+    id = if is_in_use { "{snapshot.id}-{page.uuid()}" } else { snapshot.id }
     if not await write_new(snapshot.with_id(id)) {
       is_complete = false
       break

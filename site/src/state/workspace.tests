@@ -98,3 +98,20 @@ test "a first visit with no room says so, and the sample comes once there is" {
   tab.reload()
   expect tab.count(css("tbody tr")) == 6
 }
+
+test "every snapshot in a backup is restored, even if some share an id" {
+  tab = open_reviewed()
+  first = a_snapshot("a", "2027-02-01", 1)
+  backup = Backup {
+    pipeline: one_win(9),
+    snapshots: [first, a_snapshot("a", "2027-02-08", 2), first],
+  }
+
+  // The second time, the first of them is already stored.
+  for _ in 0..2 {
+    restore(tab, backup)
+    expect not tab.is_visible(refusal)
+    tab.reload()
+    expect forecasts(tab) == ["$1.00 Feb 1", "$1.00 Feb 1", "$2.00 Feb 8", "$9.00 Now"]
+  }
+}
