@@ -16,6 +16,7 @@ live store =
 pub live pipeline = @store.value
 pub live owners = @pipeline.owners()
 pub live is_unreadable = @store.is_unreadable
+pub live is_saved = not @store.has_failed
 pub live was_never_saved = @store.found is none and not @store.is_unreadable
 pub live can_undo = @history.can_undo()
 pub live can_redo = @history.can_redo()

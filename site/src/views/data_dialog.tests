@@ -58,3 +58,11 @@ test "an edited export is imported as one step, and its deals keep their history
   tab.click("Undo")
   expect tab.is_visible("Nothing changed.")
 }
+
+test "an import that there's no room for says that it isn't saved" {
+  tab = open_team()
+  tab.set_storage_full(true)
+  tab.click("Your data")
+  choose_file(tab, ".csv", "Name,Salesperson,Stage,Amount,Closing date\nForge,Cy,Lead,1,2027-03-20")
+  expect tab.has_text(css("body"), "Added 1 deal and updated 0, but that isn't saved")
+}

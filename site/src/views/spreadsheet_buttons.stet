@@ -47,6 +47,12 @@ fn import_text(text: Str) -> Text? {
   added = found.count(deal => deals.pipeline.find(deal.id) is none)
   updated = found.count(deal => not deals.pipeline.deals.has(deal)) - added
   deals.put_all(found)
-  toasts.show("Added {added.with_noun("deal", "deals")} and updated {updated}.", kind: :success)
+  summary = "Added {added.with_noun("deal", "deals")} and updated {updated}"
+  if deals.is_saved {
+    toasts.show("{summary}.", kind: :success)
+  } else {
+    toasts.show("{summary}, but that isn't saved, and a reload would lose it.", kind: :warning)
+  }
+
   none
 }
