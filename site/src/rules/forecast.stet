@@ -29,12 +29,29 @@ pub fn total(pipeline: Pipeline, scope: Scope) -> Cents {
   pipeline.deals.sum(deal => scope.value_of(deal, pipeline.odds))
 }
 
+pub spec fn worth_at(pipeline: Pipeline, scope: Scope, stage: Stage) -> Int {
+  worth(pipeline.deals.filter(deal => deal.stage == stage), pipeline.odds, scope)
+}
+
 pub fn total_at(pipeline: Pipeline, scope: Scope, stage: Stage) -> Cents {
+  claim result == worth_at(pipeline, scope, stage)
+
   pipeline.deals.sum(deal => if deal.stage == stage {
     scope.value_of(deal, pipeline.odds)
   } else {
     0
   })
+}
+
+pub const counted_stages: List<Stage> = [:lead, :qualified, :proposal, :negotiation, :won]
+
+// No money is counted twice or left out when the forecast is split by stage.
+pub fn totals_by_stage(pipeline: Pipeline, scope: Scope) -> List<(Stage, Cents)> {
+  claim result.map(part => part.0) == counted_stages
+  claim every part in result { part.1 == worth_at(pipeline, scope, part.0) }
+  claim result.sum(part => part.1) == worth(pipeline.deals, pipeline.odds, scope)
+
+  counted_stages.map(stage => (stage, total_at(pipeline, scope, stage)))
 }
 
 // What would come in if every open deal were won.
@@ -69,6 +86,21 @@ pub proof fn counts_in_one_quarter(deal: Deal, odds: Odds, quarter: Quarter) {
   spec value = Scope { quarter }.value_of(deal, odds)
   claim value == if quarter == Quarter.of(deal.closes) { deal.weighted(odds) } else { 0 }
   claim every scope: Scope { deal.stage != :lost or scope.value_of(deal, odds) == 0 }
+}
+
+// In any period, a deal counts for its own salesperson as it does for the team, and for nobody
+// else.
+pub proof fn counts_for_one_owner(deal: Deal, odds: Odds, quarter: Quarter?, owner: Text) {
+  spec value = Scope { quarter, owner }.value_of(deal, odds)
+  claim value == if owner == deal.owner { Scope { quarter }.value_of(deal, odds) } else { 0 }
+}
+
+// No money is counted twice or left out when the forecast is split by salesperson.
+pub proof fn owners_add_up(pipeline: Pipeline, quarter: Quarter?) {
+  claim worth_by_owner(pipeline.deals, pipeline.odds, pipeline.owners(), quarter)
+    == worth(pipeline.deals, pipeline.odds, Scope { quarter })
+
+  deals_split_by_owner(pipeline.deals, pipeline.odds, pipeline.owners(), quarter)
 }
 
 // No money is counted twice or left out when the forecast is split by quarter.
@@ -106,4 +138,32 @@ proof fn first_deal_splits(deals: [Deal], odds: Odds, listed: [Quarter], owner: 
       + times * Scope { owner }.value_of(deals[0], odds)
 
   if listed.size > 0 { first_deal_splits(deals, odds, listed[1..], owner) }
+}
+
+spec fn worth_by_owner(deals: [Deal], odds: Odds, listed: [Text], quarter: Quarter?) -> Int {
+  listed.sum(owner => worth(deals, odds, Scope { quarter, owner }))
+}
+
+proof fn deals_split_by_owner(deals: [Deal], odds: Odds, listed: [Text], quarter: Quarter?) {
+  require every deal in deals { listed.count(owner => owner == deal.owner) == 1 }
+  claim worth_by_owner(deals, odds, listed, quarter) == worth(deals, odds, Scope { quarter })
+
+  if deals.size > 0 {
+    deals_split_by_owner(deals[1..], odds, listed, quarter)
+    first_deal_splits_by_owner(deals, odds, listed, quarter)
+  }
+}
+
+// The first deal adds its value once for each time that its salesperson is listed.
+proof fn first_deal_splits_by_owner(deals: [Deal], odds: Odds, listed: [Text], quarter: Quarter?) {
+  require deals.size > 0
+
+  spec times = listed.count(owner => owner == deals[0].owner)
+  claim worth_by_owner(deals, odds, listed, quarter)
+    == worth_by_owner(deals[1..], odds, listed, quarter)
+      + times * Scope { quarter }.value_of(deals[0], odds)
+
+  if listed.size > 0 {
+    first_deal_splits_by_owner(deals, odds, listed[1..], quarter)
+  }
 }

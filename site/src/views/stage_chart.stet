@@ -1,17 +1,14 @@
 // A chart with a column for each of several forecasts, stacked by stage.
 import ../rules/deal { Cents }
-import ../rules/forecast { Scope, total, total_at }
+import ../rules/forecast { Scope, counted_stages, total, totals_by_stage }
 import ../rules/pipeline { Pipeline }
 import ../rules/stage { Stage }
 import ./money
 
-const stacked: List<Stage> = Stage.all.filter(stage => stage != :lost)
-
 pub type Column { label: Text, total: Cents, parts: List<(Stage, Cents)> }
 
 pub fn Column.new(label: Str, pipeline: Pipeline, scope: Scope) -> Column {
-  parts = stacked.map(stage => (stage, total_at(pipeline, scope, stage)))
-  Column { label, total: total(pipeline, scope), parts }
+  Column { label, total: total(pipeline, scope), parts: totals_by_stage(pipeline, scope) }
 }
 
 pub view StageChart(columns: [Column], title: Str) {
@@ -21,7 +18,7 @@ pub view StageChart(columns: [Column], title: Str) {
     <div class="row">
       <h2>{title}</h2>
       <div class="legend end">
-        for stage in stacked { <span class="stage-{stage.name}">{stage.label}</span> }
+        for stage in counted_stages { <span class="stage-{stage.name}">{stage.label}</span> }
       </div>
     </div>
     <div class="scroller">
