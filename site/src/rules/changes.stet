@@ -37,13 +37,25 @@ pub data Change { reason: Reason, was: Version, now: Version, cents: Cents }
 pub fn between(before: Pipeline, after: Pipeline, scope: Scope) -> List<Change> {
   claim result.sum(change => change.cents)
     == worth(after.deals, after.odds, scope) - worth(before.deals, before.odds, scope)
+  claim every id: Text {
+    listed_for(id, result)
+      == worth_of(id, after.deals, after.odds, scope)
+        - worth_of(id, before.deals, before.odds, scope)
+  }
+
   claim every change in result { is_believable(change) }
 
   var changes = List<Change>()
   var unmatched = by_id(before)
   for at, deal in after.deals {
+    invariant every id, earlier in unmatched { earlier.id == id }
     invariant changes.sum(change => change.cents) + worth(before.deals, before.odds, scope)
       == worth(after.deals[..at], after.odds, scope) + worth(unmatched.values(), before.odds, scope)
+    invariant every id: Text {
+      listed_for(id, changes) + worth_of(id, before.deals, before.odds, scope)
+        == worth_of(id, after.deals[..at], after.odds, scope)
+          + worth_of(id, unmatched.values(), before.odds, scope)
+    }
 
     now = Version { deal, odds: after.odds }
     if unmatched.swap_remove(deal.id) is some(earlier) {
@@ -53,7 +65,16 @@ pub fn between(before: Pipeline, after: Pipeline, scope: Scope) -> List<Change> 
     }
   }
 
-  for deal in unmatched.values() {
+  deleted = unmatched.values()
+  spec kept = changes
+  for at, deal in deleted {
+    invariant changes.sum(change => change.cents)
+      == kept.sum(change => change.cents) - worth(deleted[..at], before.odds, scope)
+    invariant every id: Text {
+      listed_for(id, changes)
+        == listed_for(id, kept) - worth_of(id, deleted[..at], before.odds, scope)
+    }
+
     was = Version { deal, odds: before.odds }
     if scope.counts(deal) {
       changes.push(Change { reason: :deleted, was, now: was, cents: -was.value(scope) })
@@ -63,9 +84,19 @@ pub fn between(before: Pipeline, after: Pipeline, scope: Scope) -> List<Change> 
   changes
 }
 
+// What the lines of the deal with this id add up to.
+pub spec fn listed_for(id: Str, changes: [Change]) -> Int {
+  changes.sum(change => if change.now.deal.id == id { change.cents } else { 0 })
+}
+
+// What the deal with this id adds to a forecast, which is nothing if there's no such deal.
+pub spec fn worth_of(id: Str, deals: [Deal], odds: Odds, scope: Scope) -> Int {
+  deals.sum(deal => if deal.id == id { scope.value_of(deal, odds) } else { 0 })
+}
+
 // Nobody is told that winning a deal cost money or that losing one made some, or is given a reason
 // that the deal's own history contradicts.
-spec fn is_believable(change: Change) -> Bool {
+pub spec fn is_believable(change: Change) -> Bool {
   (was, now) = (change.was.deal, change.now.deal)
   match change.reason {
     :new => change.cents >= 0
@@ -86,6 +117,7 @@ spec fn is_believable(change: Change) -> Bool {
 
 fn by_id(pipeline: Pipeline) -> Map<Text, Deal> {
   claim result.values() == pipeline.deals
+  claim every id, deal in result { deal.id == id }
 
   var deals = Map<Text, Deal>()
   for at, deal in pipeline.deals {
@@ -100,8 +132,14 @@ fn by_id(pipeline: Pipeline) -> Map<Text, Deal> {
 // The order of the steps is owner, date, amount, stage and odds. So a deal that leaves a quarter
 // takes away just what that quarter had counted on, whatever else has happened to it.
 fn edits(was: Version, now: Version, scope: Scope) -> List<Change> {
+  proved require was.deal.id == now.deal.id
   claim result.sum(change => change.cents) == now.value(scope) - was.value(scope)
   claim every change in result { is_believable(change) }
+  claim every change in result { change.now.deal.id == now.deal.id }
+  claim every id: Text {
+    listed_for(id, result)
+      == if id == now.deal.id { now.value(scope) - was.value(scope) } else { 0 }
+  }
 
   if now.deal.stage == :lost { return step(:lost, was, now, scope) }
 
