@@ -1,5 +1,6 @@
 import test_tabs { BrowserTab, css }
-import ./team { add_deal, edit_deal, open_team, review }
+import ../rules/examples { a_deal }
+import ./team { add_deal, edit_deal, open_team, open_with, review }
 
 with test_tabs
 
@@ -133,4 +134,17 @@ test "the waterfall leads from one forecast to the other" {
   expect tab.texts(css("tbody .badge, .sum")) == ["Postponed", "Sum of 1 change −$2,000.00"]
   tab.click("Show all")
   expect tab.count(css("tbody .badge")) == 4
+}
+
+test "a list that runs to a second page still adds up to the difference" {
+  tab = open_with(List.filled_by(30, at => a_deal("Deal {at}", :lead, 100_00)))
+  review(tab)
+  tab.type("Odds for Lead", "11")
+  tab.click("Changes")
+  tab.type("Quarter", "All quarters")
+  expect headline(tab) == "The total forecast rose by $30.00 to $330.00"
+  on_first_page = tab.texts(css("tbody .signed"))
+  tab.click("Next page")
+  expect on_first_page + tab.texts(css("tbody .signed")) == List.filled(30, "+$1.00")
+  expect tab.texts(css(".sum")) == ["Sum of 30 changes +$30.00"]
 }
