@@ -55,6 +55,16 @@ test "a restore that there's no room for changes nothing" {
   expect forecasts(tab) == team_forecasts
 }
 
+test "a restore erases nothing if its deals need no room and its snapshots do" {
+  tab = open_reviewed()
+  same_deals = json.decode<Pipeline>(tab.stored(:unsent, "pipeline") else "")
+  tab.set_storage_full(true)
+  restore(tab, Backup { ..small_backup(), pipeline: same_deals })
+  expect tab.is_visible(refusal)
+  tab.reload()
+  expect forecasts(tab) == team_forecasts
+}
+
 test "a restore is taken back if its snapshots fit and its deals don't" {
   tab = open_reviewed()
 
