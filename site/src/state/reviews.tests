@@ -1,4 +1,5 @@
-import test_tabs { BrowserTab, css, wait }
+import tasks
+import test_tabs { BrowserTab, css, open_tab, wait }
 import ../rules/stage { Stage }
 import ../views/team { add_deal, choose_file, edit_deal, lane, open_team }
 
@@ -69,4 +70,19 @@ test "a snapshot can be deleted to make room" {
   tab.set_storage_full(true)
   for control in ["Reviews", "Delete Feb 22, 2027, 9:00 AM", "Delete"] { tab.click(control) }
   expect tab.stored_file(first_key) is none
+}
+
+test "tabs that save and delete at the same time end up with the same snapshots" {
+  tabs = [open_with_a_snapshot(), open_tab("/"), open_tab("/")]
+  for tab in tabs { tab.click("Reviews") }
+  tabs[0].click("Delete Feb 22, 2027, 9:00 AM")
+  for at in 1..3 {
+    tabs[at].click("Save snapshot")
+    tabs[at].type("Note (optional)", "Tab {at}")
+  }
+
+  _ = tasks.map([0, 1, 2], at => tabs[at].click(if at == 0 { "Delete" } else { "Save" }))
+  for tab in tabs {
+    expect tab.texts(css("tbody .wrap")).sorted() == ["Tab 1", "Tab 2"]
+  }
 }

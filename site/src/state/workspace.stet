@@ -18,6 +18,7 @@ const review_time = TimeOfDay { hour: 9, minute: 0, second: 0, ms: 0 }
 pub data Backup { pipeline: Pipeline, snapshots: List<Snapshot> }
 Backup is Json { is_saved = true }
 
+pub var is_replacing = false
 pub live is_sample = reviews.snapshots.any(snapshot => snapshot.id.starts_with(sample_prefix))
 
 task welcome {
@@ -60,6 +61,11 @@ fn replace_if_sure(backup: Backup, question: Str, accept: Str) -> Bool {
   if not await dialog.confirm(question, detail: detail, accept: accept, is_destructive: true) {
     return false
   }
+
+  // A large backup takes a moment to store, and two at once could erase each other's snapshots.
+  await until not @is_replacing
+  @is_replacing = true
+  on_exit(() => @is_replacing = false)
 
   addition = await reviews.add_all(backup.snapshots)
   if not (addition.is_complete and deals.start_over(backup.pipeline)) {

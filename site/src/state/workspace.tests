@@ -55,6 +55,15 @@ test "a restore that there's no room for changes nothing" {
   expect forecasts(tab) == team_forecasts
 }
 
+test "a restore that was refused can be tried again" {
+  tab = open_reviewed()
+  tab.set_storage_full(true)
+  restore(tab, small_backup())
+  tab.set_storage_full(false)
+  for control in ["Restore 1 deal and 1 snapshot", "Replace everything"] { tab.click(control) }
+  expect forecasts(tab) == ["$1.00 Feb 1", "$9.00 Now"]
+}
+
 test "a restore erases nothing if its deals need no room and its snapshots do" {
   tab = open_reviewed()
   same_deals = json.decode<Pipeline>(tab.stored(:unsent, "pipeline") else "")

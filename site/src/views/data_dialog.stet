@@ -37,6 +37,9 @@ pub view DataButton() {
       </div>
       <Backups on.done={@is_open = false}/>
       <StartingOver on.done={@is_open = false}/>
+      if workspace.is_replacing {
+        <p class="notice" role="status">"Saving. Keep this page open."</p>
+      }
     </dialog.Dialog>
   }
 }
