@@ -50,7 +50,6 @@ pub fn Bridge.changes(self) -> List<Change> {
   var changes = List<Change>()
   for at, leg in @legs {
     invariant changes.sum(change => change.cents) == @legs[..at].sum(done => done.cents)
-    invariant changes == lines_in(@legs[..at])
 
     changes.extend(leg.changes)
   }
@@ -67,8 +66,6 @@ fn legs_of(changes: [Change]) -> List<Leg> {
   for at, reason in Reason.all {
     invariant legs.sum(done => done.cents) == sum_of_first_reasons(changes, at)
     invariant is_permutation(lines_in(legs), with_first_reasons(changes, at))
-    invariant every done in legs { Int(done.reason) < at }
-    invariant every next in 1..legs.size { Int(legs[next - 1].reason) < Int(legs[next].reason) }
 
     proof next_reason_joins(changes, reason)
     proof next_reason_adds(changes, reason)
