@@ -19,13 +19,33 @@ A first visit shows a sample team with six weeks of reviews. "Start with my own 
 
 ## The rules that it keeps
 
-**The listed changes add up to the difference between two forecasts, to the cent.** This is proved for any two pipelines, for one quarter or all, and for one salesperson or all. The subtotals by reason are proved to add up too, and so is that a win or a new deal never lowers the forecast, and a loss or a deletion never raises it. That each change goes to the right deal, and how a deal's difference is shared among its reasons, are only tested.
+No proof covers what a screen draws. So that each screen passes the right deals to these rules, and shows their answers, is only tested. A proof is about a call that returns, and totals are checked for overflow at run time.
 
-**A deal counts in only one quarter, and a lost deal counts in none.** It's proved that a deal counts in the quarter of its closing date and no other, that a lost one adds nothing anywhere, that no two deals in a pipeline share an id, and that the quarters add up to the whole. A weighted value is proved to be the amount times the odds, to the nearest cent.
+**The listed changes add up to the difference between two forecasts, to the cent.**
 
-**Editing a deal or a stage's odds never alters a saved snapshot.** A snapshot is proved to hold an exact copy of the deals and the odds that it's given, and its fields are read-only. The compiler checks that the function that stores one is only reached by saving a snapshot, restoring a backup or loading the sample. It's proved, under Stet's experimental model of a page, that the function that deletes one only runs after a yes. That a snapshot comes back unchanged from the browser's storage is only tested.
+- Proved, for any two pipelines, for one quarter or all, and for one salesperson or all: the lines add up to the difference, and each deal's lines add up to that deal's own difference. Each line is under its own reason, just once, and the subtotals add up too. A win or a new deal never lowers the forecast, and a loss or a deletion never raises it.
+- Only tested: how a deal's difference is shared among its reasons, which is compared with a plain model, and which lines of $0.00 are listed.
 
-Everything else is only tested: what the screens and charts show, which deals are flagged as slipping, dragging, Undo, using two tabs, and reading amounts, CSV and backups.
+**A deal counts in only one quarter, and a lost deal counts in none.**
+
+- Proved: a deal counts in the quarter of its closing date and for its own salesperson, and for no other. A lost one adds nothing anywhere. The quarters add up to the whole, and so do the salespeople and the stages. A weighted value is the amount times the odds, to the nearest cent.
+- Proved: no two deals in a pipeline share an id. Putting, moving or removing a deal changes no other deal and no odds, and makes no other deal appear. Setting a stage's odds changes no deal and no other stage.
+- Checked at run time: saved deals are refused as they're read if two share an id, or an amount or the odds are out of range. The check of ids is proved to refuse just the lists that repeat one, and to leave the others as they are.
+- Only tested: that each control makes the edit that it should, and where a moved deal lands.
+
+**Editing a deal or a stage's odds never alters a saved snapshot.**
+
+- Proved: a snapshot holds an exact copy of the deals and the odds that it's given.
+- Proved, under Stet's experimental model of a page: a snapshot's file is only written under a key that has been found empty, and only erased after the person has said yes to a question. Another tab could still write between that look and the write, if both restore a backup at the same moment.
+- Checked by the compiler, for every handler and task: only saving a snapshot, restoring a backup, loading the sample or emptying the board can reach the code that stores a file. Only those last three and a snapshot's Delete button can reach the code that erases one.
+- Only tested: that the snapshot is taken of the board as it stands, that the right one is erased, and that the snapshots which the page shows are the stored ones. The claims cover the files, and not the copy of them that state/reviews.stet keeps in memory.
+
+**The deals that keep slipping are flagged.**
+
+- Proved: given a run of reviews, a deal is flagged just when it's open in the last one and its date has moved later at two or more of them. It's flagged once, with the right number of slips.
+- Only tested: which reviews make up that run, the dates that are shown, the order of the list, and the quarters that a flagged deal is listed in.
+
+Everything else is only tested, too: the charts, dragging, Undo, using several tabs, a full storage, and reading amounts, CSV and backups. No test covers a browser that refuses to read or erase a file, or a tab that's closed during a restore.
 
 ## What the brief left open
 
@@ -37,6 +57,9 @@ Everything else is only tested: what the screens and charts show, which deals ar
 - Winning a deal doesn't change its date. If that's in another quarter, the page offers to close it today.
 - The form refuses a name that another deal has, since an import matches deals by name. An import deletes nothing, and takes nothing from a file that has a bad row. Its dates are written as 2027-03-31.
 - Undo covers the last 100 edits to deals and odds, until a reload or another tab's edit. It doesn't cover snapshots.
+- If the browser's storage is full, a snapshot isn't saved, and its dialog says so. An edit or an import stays on the screen with a warning, and is saved with the next edit that fits.
+- A restore stores the backup before it erases any snapshot, so it needs room for both sets. If that isn't there, it says so and changes nothing. Closing the tab midway can leave some of both sets, and restoring again mends that.
+- Every snapshot in a backup is restored. One whose id is already in use gets a new id.
 
 ## The code
 
@@ -44,4 +67,4 @@ Everything else is only tested: what the screens and charts show, which deals ar
 - site/src/state has what's saved, and what's being looked at.
 - site/src/views has the screens, each beside its styles and page tests.
 
-It uses Stet's look, sortable, data_table, undo, dialog, toasts, tooltips, shortcuts, combobox, uploads, avatar and icons. Two parts that might fit were left out. The screens are links and not widgets/tabs, so that Back works. The data commands are in a dialog and not widgets/menus, since they need explanations and room for errors. This copy of Stet has no part for charts, so those are plain markup and CSS.
+It uses Stet's look, sortable, data_table, undo, dialog, toasts, tooltips, shortcuts, combobox, uploads, avatar and icons. Two parts that might fit were left out. The screens are links and not widgets/tabs, so that Back works. The data commands are in a dialog and not widgets/menus, since they need explanations and room for errors. Snapshots are kept with Storage and not storage.records, since no claim can limit who writes through that. This copy of Stet has no part for charts, so those are plain markup and CSS.
