@@ -6,6 +6,7 @@ import widgets/tooltips
 import ./state/deals
 import ./state/reviews
 import ./state/screen
+import ./state/shelf { BrowserShelf, Shelf }
 import ./state/workspace
 import ./views/board { BoardScreen }
 import ./views/changes_screen { ChangesScreen }
@@ -16,6 +17,8 @@ import ./views/top_bar { TopBar }
 import ./views/undo_buttons { hear_key }
 
 const config = site.Config { base: "./" }
+
+with Shelf = BrowserShelf {}
 
 // Snapshots are the only files that the page stores. None is ever written over, and one is erased
 // only after the person says yes.

@@ -1,15 +1,11 @@
 // The saved snapshots. Each is a file of its own, apart from the pipeline, and only those that are
 // on disk are shown.
-//
-// This uses Storage itself, and not storage.records, so that the claims in app.stet see every
-// write, and so that each write says whether it worked.
 import json
 import page
 import storage
 import ../rules/snapshot { Snapshot }
 import ./deals
-
-const folder = "snapshots/"
+import ./shelf { Entry, Shelf }
 
 // `snapshot` is none if the text can't be read as one.
 data Stored { text: Text?, snapshot: Snapshot? }
@@ -25,7 +21,7 @@ pub live snapshots = @stored_by_id.values()
 
 pub live unreadable_count = @stored_by_id.size - @snapshots.size
 
-live other_tabs = storage.watch(folder, on.outside_change: read_all())
+live other_tabs = storage.watch(shelf.folder, on.outside_change: read_all())
 
 task load { read_all() }
 
@@ -69,15 +65,12 @@ pub fn delete(ids: [Text]) {
   await catch_up()
 }
 
-// This never writes over a file that's already there.
 fn write_new(snapshot: Snapshot) -> Bool {
-  key = "{folder}{snapshot.id}"
-  if await Storage.get_file(key) is not :missing { return false }
-  await Storage.set_file(key, Files.from_bytes(key, "application/json", json.encode(snapshot)))
+  await Shelf.add(snapshot.id, json.encode(snapshot)) is :done
 }
 
 // If the browser refuses, the snapshot stays in the list.
-fn erase(id: Str) { _ = await Storage.set_file("{folder}{id}", none) }
+fn erase(id: Str) { _ = await Shelf.erase(id) }
 
 fn catch_up() {
   read_all()
@@ -87,19 +80,17 @@ fn catch_up() {
 action read_all() {
   restart if running
 
-  listed = await Storage.files(folder)
-  if listed is some(files) {
-    entries = await all_of(files, ((key, file)) => await read_one(key[folder.size..], file))
-    @stored_by_id = Map.of(entries, entry => entry)
+  answer = await Shelf.list()
+  if answer is :listed(entries) {
+    @stored_by_id = Map.of(entries, entry => (entry.id, decoded(entry)))
   }
 
-  @is_unavailable = listed is none
+  @is_unavailable = answer is not :listed(_)
   @is_loading = false
 }
 
 // Decoding is the slow part, so it's skipped for a file that hasn't changed.
-fn read_one(id: Str, file: File) -> (Text, Stored) {
-  text = await Files.read_text(file)
-  if @stored_by_id.get(id) is some(known) and known.text == text { return (id, known) }
-  (id, Stored { text, snapshot: json.try_decode<Snapshot>(text else "") })
+fn decoded(entry: Entry) -> Stored {
+  if @stored_by_id.get(entry.id) is some(known) and known.text == entry.text { return known }
+  Stored { text: entry.text, snapshot: json.try_decode<Snapshot>(entry.text else "") }
 }

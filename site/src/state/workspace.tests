@@ -1,6 +1,8 @@
 import test_tabs { BrowserTab, css, open_blank_tab, open_tab }
 import ../rules/examples { a_deal, day, pipeline_of }
 import ../views/team { choose_file, edit_deal, lane, open_team, review }
+import ./fake_shelf { FakeShelf }
+import ./shelf { Shelf }
 
 with test_tabs
 
@@ -133,4 +135,11 @@ test "every snapshot in a backup is restored, even if some share an id" {
     tab.reload()
     expect forecasts(tab) == ["$1.00 Feb 1", "$1.00 Feb 1", "$2.00 Feb 8", "$9.00 Now"]
   }
+}
+
+test "a restore changes nothing if the browser won't list what's there" with Shelf = FakeShelf {} {
+  tab = open_reviewed()
+  Shelf.list.answer_next(:refused)
+  restore(tab, small_backup())
+  expect tab.is_visible(refusal) and forecasts(tab) == team_forecasts
 }
