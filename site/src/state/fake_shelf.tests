@@ -1,6 +1,7 @@
 // A shelf that every tab in a test shares. Each write takes a second, so that something else can
 // happen meanwhile. The tabs don't hear of each other's writes to it.
 import sim
+import tasks
 import ./shelf { Entry, Shelf }
 
 const write_ms = 1_000
@@ -22,4 +23,13 @@ pub FakeShelf is Shelf {
     _ = @texts.swap_remove(id)
     :done
   }
+}
+
+// Takes the second step this long after the first has begun.
+pub fn overlap(first: fn(), gap: Duration, second: fn()) {
+  _ = tasks.map([true, false], is_first => {
+    if is_first { return first() }
+    _ = tasks.sleep(gap)
+    second()
+  })
 }

@@ -1,7 +1,7 @@
-import test_tabs { BrowserTab, css, open_blank_tab, open_tab }
+import test_tabs { BrowserTab, becomes_true, css, open_blank_tab, open_tab }
 import ../rules/examples { a_deal, day, pipeline_of }
 import ../views/team { choose_file, edit_deal, lane, open_team, review }
-import ./fake_shelf { FakeShelf }
+import ./fake_shelf { FakeShelf, overlap }
 import ./shelf { Shelf }
 
 with test_tabs
@@ -26,10 +26,14 @@ fn a_snapshot(id: Str, date: Str, dollars: Int) -> Snapshot {
   Snapshot(id, day(date).start_of_day(), "", one_win(dollars))
 }
 
-fn restore(tab: BrowserTab, backup: Backup, answer: Str = "Replace everything") {
+fn ask_to_restore(tab: BrowserTab, backup: Backup) {
   tab.click("Your data")
   choose_file(tab, ".json", json.encode(backup))
   tab.click("Restore {backup.contents()}")
+}
+
+fn restore(tab: BrowserTab, backup: Backup, answer: Str = "Replace everything") {
+  ask_to_restore(tab, backup)
   tab.click(answer)
 }
 
@@ -142,4 +146,25 @@ test "a restore changes nothing if the browser won't list what's there" with She
   Shelf.list.answer_next(:refused)
   restore(tab, small_backup())
   expect tab.is_visible(refusal) and forecasts(tab) == team_forecasts
+}
+
+// Returns the forecasts that are left when both tabs have finished.
+fn restore_in_two_tabs(stored: Backup, first: Backup, gap: Duration, second: Backup) -> List<Text> {
+  (tab, other) = (open_tab("/?screen=reviews"), open_tab("/"))
+  restore(tab, stored)
+  ask_to_restore(tab, first)
+  ask_to_restore(other, second)
+  overlap(() => tab.click("Replace everything"), gap, () => other.click("Replace everything"))
+  for shown in [tab, other] {
+    expect becomes_true(1m, () => shown.count(css("dialog")) == 0)
+  }
+
+  tab.reload()
+  forecasts(tab)
+}
+
+test "two tabs that restore at once don't erase each other's snapshots" with Shelf = FakeShelf {} {
+  another = Backup { pipeline: one_win(8), snapshots: [a_snapshot("b", "2027-02-08", 2)] }
+  expect restore_in_two_tabs(small_backup(), another, 500ms, small_backup())
+    == ["$1.00 Feb 1", "$9.00 Now"]
 }
