@@ -168,3 +168,20 @@ test "two tabs that restore at once don't erase each other's snapshots" with She
   expect restore_in_two_tabs(small_backup(), another, 500ms, small_backup())
     == ["$1.00 Feb 1", "$9.00 Now"]
 }
+
+// It has a snapshot for each of these days of February.
+fn february_backup(days: [Int]) -> Backup {
+  Backup {
+    pipeline: one_win(days.sum()),
+    snapshots: days.map(nth => a_snapshot("{nth}", "2027-02-0{nth}", nth)),
+  }
+}
+
+test "however two restores overlap, just the later one is left" with Shelf = FakeShelf {} {
+  set_time_limit(120s)
+  first = february_backup(each(List<Int>(), [2, 3]))
+  days: List<Int> = each([1, 2], [2, 3])
+  gap = each(500ms, 1500ms)
+  expect restore_in_two_tabs(february_backup([1, 2]), first, gap, february_backup(days))
+    == days.map(nth => "${nth}.00 Feb {nth}") + ["${days.sum()}.00 Now"]
+}
