@@ -7,6 +7,7 @@ import ./state/deals
 import ./state/reviews
 import ./state/screen
 import ./state/shelf { BrowserShelf, Shelf }
+import ./state/tab_lock
 import ./state/workspace
 import ./views/board { BoardScreen }
 import ./views/changes_screen { ChangesScreen }
@@ -27,7 +28,8 @@ claim before Storage.set_file(key, file) {
 }
 
 // No edit reaches those files. One is added only by its own dialog, a backup or the sample.
-claim never uses Storage.set_file except [reviews.write_new, reviews.erase]
+// The lock stores nothing, but Stet counts the browser's locks as storage.
+claim never uses Storage.set_file except [reviews.write_new, reviews.erase, tab_lock.request]
 
 claim never uses reviews.write_new except [
   snapshot_button.save_snapshot,

@@ -11,6 +11,7 @@ import ./calendar
 import ./deals
 import ./focus
 import ./reviews
+import ./tab_lock
 
 const sample_prefix = "sample-"
 const review_time = TimeOfDay { hour: 9, minute: 0, second: 0, ms: 0 }
@@ -63,9 +64,12 @@ fn replace_if_sure(backup: Backup, question: Str, accept: Str) -> Bool {
   }
 
   // A large backup takes a moment to store, and two at once could erase each other's snapshots.
+  // So this waits for any that's under way, first in this tab and then in the others.
   await until not @is_replacing
   @is_replacing = true
   on_exit(() => @is_replacing = false)
+  await tab_lock.acquire()
+  on_exit(() => tab_lock.release())
 
   addition = await reviews.add_all(backup.snapshots)
   if not (addition.is_complete and deals.start_over(backup.pipeline)) {
