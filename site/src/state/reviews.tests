@@ -1,7 +1,8 @@
 import tasks
 import test_tabs { BrowserTab, css, open_tab, wait }
 import ../rules/stage { Stage }
-import ../views/team { add_deal, choose_file, edit_deal, lane, open_team }
+import ../views/team { add_deal, choose_file, edit_deal, lane, open_team, review }
+import ./fake_shelf { FakeShelf }
 
 with test_tabs
 
@@ -85,4 +86,13 @@ test "tabs that save and delete at the same time end up with the same snapshots"
   for tab in tabs {
     expect tab.texts(css("tbody .wrap")).sorted() == ["Tab 1", "Tab 2"]
   }
+}
+
+test "a snapshot that the browser won't erase is reported" with Shelf = FakeShelf {} {
+  tab = open_team()
+  review(tab)
+  Shelf.erase.answer_next(:refused)
+  for control in ["Reviews", "Delete Mar 1, 2027, 9:00 AM", "Delete"] { tab.click(control) }
+  expect tab.count(css("tbody tr")) == 1
+  expect tab.is_visible("This browser wouldn't erase 1 snapshot. Try again under Reviews.")
 }

@@ -185,3 +185,11 @@ test "however two restores overlap, just the later one is left" with Shelf = Fak
   expect restore_in_two_tabs(february_backup([1, 2]), first, gap, february_backup(days))
     == days.map(nth => "${nth}.00 Feb {nth}") + ["${days.sum()}.00 Now"]
 }
+
+test "a restore says so if an old snapshot is left among the new" with Shelf = FakeShelf {} {
+  tab = open_reviewed()
+  Shelf.erase.answer_next(:refused)
+  restore(tab, small_backup())
+  expect forecasts(tab) == ["$1.00 Feb 1", "$10,500.01 Mar 1", "$9.00 Now"]
+  expect tab.is_visible("This browser wouldn't erase 1 snapshot. Try again under Reviews.")
+}
