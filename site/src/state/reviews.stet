@@ -3,6 +3,7 @@
 import json
 import page
 import storage
+import widgets/toasts
 import ../rules/snapshot { Snapshot }
 import ./deals
 import ./shelf { Entry, Shelf }
@@ -61,6 +62,9 @@ pub fn add_all(incoming: [Snapshot]) -> Addition {
 }
 
 pub fn delete(ids: [Text]) {
+  // The person is told of any that's left.
+  claim after Shelf.erase(_) returned :refused { toasts.show called }
+
   for id in ids { await erase(id) }
   await catch_up()
 }
