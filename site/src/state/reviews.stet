@@ -65,16 +65,23 @@ pub fn delete(ids: [Text]) {
   // The person is told of any that's left.
   claim after Shelf.erase(_) returned :refused { toasts.show called }
 
-  for id in ids { await erase(id) }
+  var refused = 0
+  for id in ids {
+    if not await erase(id) { refused += 1 }
+  }
+
   await catch_up()
+  if refused > 0 {
+    count = refused.with_noun("snapshot", "snapshots")
+    toasts.show("This browser wouldn't erase {count}. Try again under Reviews.", kind: :error)
+  }
 }
 
 fn write_new(snapshot: Snapshot) -> Bool {
   await Shelf.add(snapshot.id, json.encode(snapshot)) is :done
 }
 
-// If the browser refuses, the snapshot stays in the list.
-fn erase(id: Str) { _ = await Shelf.erase(id) }
+fn erase(id: Str) -> Bool { await Shelf.erase(id) is :done }
 
 fn catch_up() {
   read_all()
