@@ -22,6 +22,8 @@ fn forecasts(tab: BrowserTab) -> List<Text> { tab.texts(css(".chart .column")) }
 
 fn one_win(dollars: Int) -> Pipeline { pipeline_of([a_deal("Forge", :won, dollars * 100)]) }
 
+fn too_large() -> Pipeline { pipeline_of([a_deal("x".repeat(3_000_000), :won, 1)]) }
+
 fn a_snapshot(id: Str, date: Str, dollars: Int) -> Snapshot {
   Snapshot(id, day(date).start_of_day(), "", one_win(dollars))
 }
@@ -85,8 +87,7 @@ test "a restore is taken back if its snapshots fit and its deals don't" {
 
   // Asking for a size moves the test to Chromium, which only has about 5 MB for the deals.
   _ = tab.bounding_box(css("main"))
-  huge = pipeline_of([a_deal("x".repeat(3_000_000), :won, 1)])
-  restore(tab, Backup { ..small_backup(), pipeline: huge })
+  restore(tab, Backup { ..small_backup(), pipeline: too_large() })
   expect tab.is_visible(refusal) and forecasts(tab) == team_forecasts
   tab.reload()
   expect forecasts(tab) == team_forecasts
@@ -192,4 +193,13 @@ test "a restore says so if an old snapshot is left among the new" with Shelf = F
   restore(tab, small_backup())
   expect forecasts(tab) == ["$1.00 Feb 1", "$10,500.01 Mar 1", "$9.00 Now"]
   expect tab.is_visible("This browser wouldn't erase 1 snapshot. Try again under Reviews.")
+}
+
+test "a restore that's refused leaves even unreadable deals as they were" {
+  tab = open_team()
+  _ = tab.bounding_box(css("main"))  // This moves the test to Chromium, for its limit.
+  tab.store(:unsent, "pipeline", "damaged")
+  tab.reload()
+  restore(tab, Backup { pipeline: too_large(), snapshots: [] })
+  expect tab.is_visible(refusal) and tab.stored(:unsent, "pipeline") == "damaged"
 }

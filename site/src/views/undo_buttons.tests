@@ -29,3 +29,14 @@ test "Undo can't erase another tab's work" {
   edit_deal(open_tab("/"), "Mill", "Name", "Forge")
   expect lane(tab, "proposal") == ["Forge"] and tab.is_disabled("Undo")
 }
+
+test "undoing an edit that there was no room for doesn't erase another tab's work" {
+  tab = open_team()
+  tab.set_storage_full(true)
+  edit_deal(tab, "Dock", "Name", "Pier")
+  tab.set_storage_full(false)
+  other = open_tab("/")
+  edit_deal(other, "Mill", "Name", "Forge")
+  tab.click("Undo")
+  expect lane(other, "proposal") == ["Forge"]
+}
