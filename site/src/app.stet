@@ -39,6 +39,9 @@ claim never uses reviews.write_new except [
 
 claim never uses reviews.erase except [reviews_screen.ask_to_delete, workspace.replace_if_sure]
 
+// Starting over replaces every deal, with no Undo. So no edit reaches that either.
+claim never uses deals.start_over except [workspace.replace_if_sure, workspace.show_first_sample]
+
 view Page() {
   <div class="shell" on.keydown={hear_key(event)}>
     <TopBar/>
