@@ -1,17 +1,18 @@
 // The live pipeline, which is saved in the browser after each edit.
+import json
 import storage
 import extra/undo { History }
 import ../rules/deal { Deal }
 import ../rules/pipeline { Pipeline }
 import ../rules/stage { Percent, Stage }
 
+const slot_key = "pipeline"
 const steps_to_undo = 100
 
 var history = History<Pipeline>.new(max_steps: steps_to_undo)
 
 // Undo would erase another tab's work, so that work ends this tab's history.
-live store =
-  storage.slot("pipeline", Pipeline(), area: :unsent, on.outside_change: @history.clear())
+live store = storage.slot(slot_key, Pipeline(), area: :unsent, on.outside_change: @history.clear())
 
 pub live pipeline = @store.value
 pub live owners = @pipeline.owners()
@@ -40,23 +41,25 @@ pub fn set_odds(stage: Stage, chance: Percent) { change(it => it.set_odds(stage,
 
 pub fn undo() {
   var restored = copy @pipeline
-  if @history.undo(edit restored) { @store.set(restored) }
+  if @history.undo(edit restored) { return_to(restored) }
 }
 
 pub fn redo() {
   var restored = copy @pipeline
-  if @history.redo(edit restored) { @store.set(restored) }
+  if @history.redo(edit restored) { return_to(restored) }
+}
+
+// A tab can miss another's work, as when it's frozen, so this checks that nothing has changed.
+fn return_to(restored: Pipeline) {
+  seen = @pipeline
+  @store.change(it => if it == seen { it = copy restored })
 }
 
 // Returns false, and leaves the deals as they were, if the browser won't store the new ones.
 pub fn start_over(first: Pipeline) -> Bool {
-  previous = @pipeline
+  // The slot would keep a value that doesn't fit, so it only gets one that's already stored.
+  if not Storage.set(:unsent, slot_key, json.encode(first)) { return false }
   @store.set(first)
-  if @store.has_failed {
-    @store.set(previous)
-    return false
-  }
-
   @history.clear()
   true
 }

@@ -85,7 +85,11 @@ fn replace_if_sure(backup: Backup, question: Str, accept: Str) -> Bool {
 
 fn show_first_sample() {
   sample = sample_backup()
-  if deals.start_over(sample.pipeline) { _ = await reviews.add_all(sample.snapshots) }
+  if deals.start_over(sample.pipeline) {
+    _ = await reviews.add_all(sample.snapshots)
+  } else {
+    toasts.show("Nothing can be saved. This browser's storage is full or turned off.", kind: :error)
+  }
 }
 
 fn sample_backup() -> Backup {

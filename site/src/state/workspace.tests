@@ -119,7 +119,7 @@ test "a first visit with no room says so, and the sample comes once there is" {
   tab = open_blank_tab()
   tab.set_storage_full(true)
   tab.visit("/?screen=reviews")
-  expect tab.has_text(css("body"), "Your changes couldn't be saved on this device.")
+  expect tab.is_visible("Nothing can be saved. This browser's storage is full or turned off.")
   tab.set_storage_full(false)
   tab.reload()
   expect tab.count(css("tbody tr")) == 6
