@@ -1,5 +1,7 @@
 import test_tabs { BrowserTab }
-import ../views/team { edit_deal, open_team }
+import ../views/team { edit_deal, open_team, review }
+import ./fake_shelf { FakeShelf, overlap }
+import ./shelf { Shelf }
 
 with test_tabs
 
@@ -14,4 +16,49 @@ test "an edit that there was no room for isn't lost without a question" {
   edit_deal(tab, "Dock", "Amount in dollars", "1m")
   tab.click("Forecast")
   expect asks_at_a_reload(tab)
+}
+
+test "whatever has been entered in a form isn't lost without a question" {
+  tab = open_team()
+  (button, field, text) = each(
+    ("Add deal", "Name", "Forge"),
+    ("Edit Dock", "Amount in dollars", "1"),
+    ("Edit Dock", "Closing date", "2027-03-20"),
+    ("Edit Dock", "Salesperson", "Cy"),
+    ("Edit Dock", "Stage", "Won"),
+    ("Save snapshot", "Note (optional)", "For the board"),
+  )
+  tab.click(button)
+  tab.type(field, text)
+  expect asks_at_a_reload(tab)
+}
+
+test "Back asks too, since it closes a deal's form" {
+  tab = open_team()
+  for control in ["Forecast", "Board", "Edit Dock"] { tab.click(control) }
+  tab.type("Name", "Pier")
+  tab.back()
+  expect tab.browser_messages() == ["Leave without saving this deal?"]
+  expect tab.value("Name") == "Pier"
+}
+
+test "no save is cut short without a question" with Shelf = FakeShelf {} {
+  tab = open_team()
+  (controls, last): (List<Text>, Text) =
+    each((["Save snapshot"], "Save"), (["Your data", "Load the sample"], "Replace everything"))
+  for control in controls { tab.click(control) }
+  overlap(() => tab.click(last), 500ms, () => tab.reload())
+  expect tab.browser_messages() == ["Leave site?"]
+}
+
+test "nothing is asked once everything is saved" {
+  tab = open_team()
+  for is_full in [true, false] {
+    tab.set_storage_full(is_full)
+    edit_deal(tab, "Dock", "Amount in dollars", if is_full { "1m" } else { "2m" })
+  }
+
+  review(tab)
+  tab.click(each("Edit Dock", "Add deal"))
+  expect not asks_at_a_reload(tab)
 }
