@@ -5,6 +5,7 @@ import extra/undo { History }
 import ../rules/deal { Deal }
 import ../rules/pipeline { Pipeline }
 import ../rules/stage { Percent, Stage }
+import ./closing
 
 const slot_key = "pipeline"
 const steps_to_undo = 100
@@ -21,6 +22,12 @@ pub live is_saved = not @store.has_failed
 pub live was_never_saved = @store.found is none and not @store.is_unreadable
 pub live can_undo = @history.can_undo()
 pub live can_redo = @history.can_redo()
+
+task guard_unsaved_edits {
+  run while not @is_saved
+
+  await closing.ask_first()
+}
 
 pub fn save(seen: Deal, edited: Deal) {
   change(it => it.put((it.find(seen.id) else seen).with_edits(seen, edited)))

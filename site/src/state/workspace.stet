@@ -8,6 +8,7 @@ import ../rules/pipeline { Pipeline }
 import ../rules/sample { Review, Sample }
 import ../rules/snapshot { Snapshot }
 import ./calendar
+import ./closing
 import ./deals
 import ./focus
 import ./reviews
@@ -26,6 +27,12 @@ task welcome {
   run while not reviews.is_loading
 
   if deals.was_never_saved and reviews.snapshots.is_empty() { await show_first_sample() }
+}
+
+task guard_replacement {
+  run while @is_replacing
+
+  await closing.ask_first()
 }
 
 pub fn Backup.contents(self) -> Text {

@@ -1,4 +1,5 @@
 // The dialog for adding or editing a deal.
+import router
 import time { Date }
 import widgets/dialog
 import widgets/toasts
@@ -12,9 +13,11 @@ import ./reminders
 
 // `seen` is the deal as it was when the dialog opened.
 pub view DealForm(seen: Deal, is_new: Bool, on.close) {
+  live seen_amount = if is_new { "" } else { money.to_edit(seen.amount) }
+
   var name = seen.name
   var owner = seen.owner
-  var amount = if is_new { "" } else { money.to_edit(seen.amount) }
+  var amount = @seen_amount
   var closes: Date? = seen.closes
   var stage = seen.stage
   var was_submitted = false
@@ -38,6 +41,13 @@ pub view DealForm(seen: Deal, is_new: Bool, on.close) {
     "Choose a closing date."
   } else {
     "Write the amount as 12500, 12,500.50 or 12.5k."
+  }
+
+  task guard_entries {
+    run while (@name, @owner, @amount, @closes, @stage)
+      != (seen.name, seen.owner, @seen_amount, some(seen.closes), seen.stage)
+
+    await router.ask_before_leaving("Leave without saving this deal?")
   }
 
   fn save() {

@@ -3,6 +3,7 @@ import icons { Icon }
 import widgets/dialog
 import widgets/toasts
 import ../rules/entry
+import ../state/closing
 import ../state/deals
 import ../state/reviews
 
@@ -19,6 +20,8 @@ pub view SnapshotButton() {
 view SnapshotForm(on.close) {
   var note = ""
   var has_failed = false
+
+  task guard_snapshot { await closing.ask_first() }
 
   fn save() {
     if await save_snapshot(@note) { await on.close() } else { @has_failed = true }
