@@ -66,3 +66,10 @@ test "an import that there's no room for says that it isn't saved" {
   choose_file(tab, ".csv", "Name,Salesperson,Stage,Amount,Closing date\nForge,Cy,Lead,1,2027-03-20")
   expect tab.has_text(css("body"), "Added 1 deal and updated 0, but that isn't saved")
 }
+
+test "the question before erasing counts a snapshot that couldn't be read" {
+  tab = open_team()
+  tab.store_file("snapshots/first", "damaged".bytes)
+  for control in ["Your data", "Empty the board"] { tab.click(control) }
+  expect tab.has_text(css("dialog"), "It also erases 1 snapshot that couldn't be read.")
+}
