@@ -1,4 +1,6 @@
-import test_tabs { css }
+import test_tabs { BrowserTab, css }
+import ../state/fake_shelf { FakeShelf }
+import ../state/shelf { Entry, Shelf }
 import ./team { choose_file, lane, open_team, review }
 
 with test_tabs
@@ -72,4 +74,37 @@ test "the question before erasing counts a snapshot that couldn't be read" {
   tab.store_file("snapshots/first", "damaged".bytes)
   for control in ["Your data", "Empty the board"] { tab.click(control) }
   expect tab.has_text(css("dialog"), "It also erases 1 snapshot that couldn't be read.")
+}
+
+type SavedPart = deals | one_snapshot | all_snapshots
+
+// Returns the page's words for what will be unreadable after a reload.
+fn spoil(tab: BrowserTab, part: SavedPart) -> Text {
+  match part {
+    :deals => {
+      tab.store(:unsent, "pipeline", "damaged")
+      "the deals"
+    }
+    :one_snapshot => {
+      Shelf.list.answer_next(:listed([Entry { id: "first", text: none }]))
+      "1 snapshot"
+    }
+    :all_snapshots => {
+      Shelf.list.answer_next(:refused)
+      "the snapshots"
+    }
+  }
+}
+
+test "whatever can't be read is named before it's left out or erased" with Shelf = FakeShelf {} {
+  tab = open_team()
+  tab.click("Your data")
+  expect tab.has_text(css("dialog"), "A backup has them all.")
+  spoiled = spoil(tab, each(SavedPart.all))
+  tab.reload()
+  tab.click("Your data")
+  expect not tab.has_text(css("dialog"), "A backup has them all.")
+  expect tab.is_visible("A backup leaves out {spoiled} that couldn't be read.")
+  tab.click(each("Empty the board", "Load the sample"))
+  expect tab.has_text(css("dialog"), "It also erases {spoiled} that couldn't be read.")
 }
