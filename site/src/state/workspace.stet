@@ -23,6 +23,19 @@ Backup is Json { is_saved = true }
 pub var is_replacing = false
 pub live is_sample = reviews.snapshots.any(snapshot => snapshot.id.starts_with(sample_prefix))
 
+// Names what's stored and isn't shown, if there's any.
+pub live unreadable: Text? = {
+  var parts = List<Text>()
+  if deals.is_unreadable { parts.push("the deals") }
+  if reviews.is_loading or reviews.is_unavailable {
+    parts.push("the snapshots")
+  } else if reviews.unreadable_count > 0 {
+    parts.push(reviews.unreadable_count.with_noun("snapshot", "snapshots"))
+  }
+
+  if parts.is_empty() { none } else { "{parts.join(" and ")} that couldn't be read" }
+}
+
 task welcome {
   run while not reviews.is_loading
 
@@ -65,7 +78,8 @@ pub fn restore_if_sure(backup: Backup) -> Bool {
 // No old snapshot is erased until all that's new is stored. So if storage runs out, the way back
 // only takes deleting, which needs no room.
 fn replace_if_sure(backup: Backup, question: Str, accept: Str) -> Bool {
-  detail = "This erases {everything().contents()}, and can't be undone."
+  var detail = "This erases {everything().contents()}, and can't be undone."
+  if @unreadable is some(unreadable) { detail.add(" It also erases {unreadable}.") }
   if not await dialog.confirm(question, detail: detail, accept: accept, is_destructive: true) {
     return false
   }

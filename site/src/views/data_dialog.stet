@@ -60,7 +60,11 @@ view Backups(on.done) {
 
   <div class="choice">
     <h3>"Backup"</h3>
-    <p>"Your deals and snapshots are kept only in this browser. A backup has them all."</p>
+    if workspace.unreadable is some(unreadable) {
+      <p class="alert danger">"A backup leaves out {unreadable}."</p>
+    } else {
+      <p>"Your deals and snapshots are kept only in this browser. A backup has them all."</p>
+    }
     <div class="row">
       <button
         on.click={Files.download(File([workspace.backup_text()], "pipeline-{calendar.today}.json"))}
