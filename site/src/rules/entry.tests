@@ -14,6 +14,10 @@ test "an amount that's unclear or out of range is refused" {
   }
 }
 
+test "a point that may separate thousands isn't taken for a decimal point" {
+  expect read_amount("250.000") is none
+}
+
 test "no text makes the reader panic" (typed: Text) { _ = read_amount(typed) }
 
 test "a known name keeps its spelling" {
