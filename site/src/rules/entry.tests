@@ -18,6 +18,21 @@ test "a point that may separate thousands isn't taken for a decimal point" {
   expect read_amount("250.000") is none
 }
 
+type ZeroCount = Int where 0 <= it <= 8
+
+test "an amount in any country's style is read as itself, or else refused" (
+  digits: u16,
+  zeros: ZeroCount,
+) {
+  cents = Int(digits) * 10.pow(zeros)
+  for (separator, point) in [(",", "."), ("", "."), (".", ","), ("", ","), (" ", ","), ("'", ".")] {
+    fraction = if cents % 100 == 0 { "" } else { "{point}{(cents % 100).zero_pad(2)}" }
+    typed = (cents / 100).with_commas().replace(",", separator) + fraction
+    is_american = point == "." and separator != "'"
+    expect read_amount(typed) == cents or (read_amount(typed) is none and not is_american)
+  }
+}
+
 test "no text makes the reader panic" (typed: Text) { _ = read_amount(typed) }
 
 test "a known name keeps its spelling" {
