@@ -18,7 +18,7 @@ pub fn read_amount(typed: Str) -> Amount? {
 }
 
 fn read_cents(text: Str) -> Amount? {
-  if not has_commas_in_place(text) { return none }
+  if not has_commas_in_place(text) or has_doubtful_point(text) { return none }
   Amount.of((try Dollars.read(text.replace(",", ""))).units)
 }
 
@@ -28,6 +28,12 @@ fn has_commas_in_place(text: Str) -> Bool {
   if fraction is some(digits) and digits.has(',') { return false }
   (first, some(rest)) = whole.cut(',') else return true
   1 <= first.size <= 3 and rest.split(',').all(group => group.size == 3)
+}
+
+// "250.000" can mean a quarter of a million.
+fn has_doubtful_point(text: Str) -> Bool {
+  (whole, fraction) = text.cut('.')
+  whole.size <= 3 and fraction?.size == 3
 }
 
 pub fn tidy(name: Str) -> Text { unicode.trim(name).words().list().join(" ") }

@@ -16,6 +16,7 @@ test "an amount that's unclear or out of range is refused" {
 
 test "a point that may separate thousands isn't taken for a decimal point" {
   expect read_amount("250.000") is none
+  expect read_amount(each("12500.000", "12500.0000")) == 12_500_00
 }
 
 type ZeroCount = Int where 0 <= it <= 8
