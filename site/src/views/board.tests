@@ -76,6 +76,17 @@ test "a deal that's won early can be counted today" {
   expect tab.texts(css(".stage-won .lane-total")) == ["$11,500.00"]
 }
 
+test "a deal that's closed today gets today's date, even just after midnight" {
+  tab = open_team()
+  wait(7m)
+  tab.reload()
+  wait(14h + 55m)  // It's now 12:02 AM, and the page last looked at the clock at 11:57 PM.
+  tab.type("Quarter", "All quarters")
+  edit_deal(tab, "Quay", "Stage", "Won")
+  for control in ["Close it today", "Edit Quay"] { tab.click(control) }
+  expect tab.value("Closing date") == "2027-03-02"
+}
+
 test "a win that has been undone isn't closed today" {
   tab = open_team()
   tab.type("Quarter", "Q2 2027")
