@@ -2,13 +2,17 @@
 import locale
 import time { Date }
 
-pub var today = day_of(Clock.now())
+// This can be ten minutes behind, so a date that's to be saved comes from `read_clock`.
+pub var today = read_clock()
 
-pub fn day_of(moment: Moment) -> Date { locale.local_date(moment) else time.date(moment) }
+pub fn read_clock() -> Date {
+  now = Clock.now()
+  locale.local_date(now) else time.date(now)
+}
 
 task keep_up {
   loop {
     await sleep(10m)
-    @today = day_of(Clock.now())
+    @today = read_clock()
   }
 }
