@@ -148,3 +148,11 @@ test "a list that runs to a second page still adds up to the difference" {
   expect on_first_page + tab.texts(css("tbody .signed")) == List.filled(30, "+$1.00")
   expect tab.texts(css(".sum")) == ["Sum of 30 changes +$30.00"]
 }
+
+test "a reason that has no deals doesn't say that nothing changed" {
+  tab = after_a_busy_week()
+  tab.click("New +$400.00")
+  tab.type("Quarter", "Q2 2027")
+  expect not tab.is_visible("Nothing changed.")
+  expect tab.is_visible("No change has this reason.")
+}
