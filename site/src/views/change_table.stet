@@ -9,7 +9,7 @@ import ./wording
 data Row { id: Text, name: Text, owner: Text, reason: Reason, story: Text, cents: Cents }
 Row is fields.Fields
 
-pub view ChangeTable(changes: [Change]) {
+pub view ChangeTable(changes: [Change], empty: Str) {
   live rows = changes.map(change => row_of(change))
   live columns = [
     data_table.column("name", "Deal", cell_class: "wrap"),
@@ -19,7 +19,7 @@ pub view ChangeTable(changes: [Change]) {
   ]
   live table = data_table.table(@rows, row => row.id, @columns)
 
-  <data_table.Table table={@table} label="Changes by deal" empty="Nothing changed.">
+  <data_table.Table table={@table} label="Changes by deal" empty={empty}>
     view cell(row, field) {
       match field {
         "name" => <div>"{row.name} " <small>{row.owner}</small></div>

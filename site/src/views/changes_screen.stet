@@ -86,7 +86,10 @@ view Account(span: Span) {
           <h2>"Deal by deal"</h2>
         }
       </header>
-      <ChangeTable changes={@listed}/>
+      <ChangeTable
+        changes={@listed}
+        empty={if @picked is none { "Nothing changed." } else { "No change has this reason." }}
+      />
     </section>
     <section>
       <h2>"Keeps slipping"</h2>
