@@ -1,4 +1,4 @@
-import test_tabs { css, in_row, open_tab }
+import test_tabs { css, in_row, open_tab, wait }
 import ./team { edit_deal, open_team, review }
 
 with test_tabs
@@ -84,4 +84,14 @@ test "someone who has no deals left still has their past reviews" {
   tab.click("Reviews")
   tab.type("Whose deals", "Ana")
   expect tab.texts(css("tbody tr")) == ["Mar 1, 2027, 9:00 AM $8,500.01"]
+}
+
+test "the keys can find a past review's total for each stage" {
+  tab = open_team()
+  review(tab)
+  edit_deal(tab, "Dock", "Stage", "Lost")
+  tab.click("Reviews")
+  tab.press_in("Whose deals", "tab")
+  wait(1s)
+  expect tab.is_visible("Lead: $2,000.00 · Proposal: $5,000.01 · Won: $3,500.00")
 }
