@@ -30,6 +30,13 @@ test "every screen fits a phone and a tablet" {
   }
 }
 
+// A card's tooltip only names its salesperson, which the keys find by opening the deal.
+test "the keys can reach every other tooltip, on every screen" {
+  tab = open_tab("/?screen={each(screen.Screen.all).name}")
+  expect tab.count(css("[data-tip]")) > 0
+  expect tab.count(css("[data-tip]:not(button, label, [tabindex='0'], .deal .details *)")) == 0
+}
+
 test "random use doesn't break the page" {
   set_time_limit(120s)
   open_tab(each("/", "/?screen=changes")).run_random_steps(60)
