@@ -14,6 +14,11 @@
   text-align: center;
 }
 
+/* The scroller would cut off a focus ring that's drawn outside. */
+.column {
+  outline-offset: -2px;
+}
+
 /* The tallest column fills the plot, so its total stands in the margin above. */
 .plot {
   display: flex;

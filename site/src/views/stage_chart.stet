@@ -29,18 +29,20 @@ pub view StageChart(columns: [Column], title: Str) {
   </div>
 }
 
+// A column has one tooltip for all its parts, so that it's one stop for the Tab key.
 view Stack(column: Column, tallest: Cents) {
-  <div class="column">
+  live parts = column.parts.filter(((_, cents)) => cents > 0)
+  live tip = @parts.map(((stage, cents)) => name_of(stage, cents)).join(" · ")
+
+  <div class="column" role="group" aria-label={column.label} tabindex="0" data-tip={if not @parts.is_empty() { @tip }}>
     <div class="plot">
       <strong>"{money.exact(column.total)} "</strong>
-      for (stage, cents) in column.parts if cents > 0 key stage {
-        name = "{stage.label}: {money.exact(cents)}"
+      for (stage, cents) in @parts key stage {
         height = (100.0 * F64(cents) / F64(tallest)).round_to(1)
         <div
           class="part stage-{stage.name}"
           role="img"
-          aria-label={name}
-          data-tip={name}
+          aria-label={name_of(stage, cents)}
           style.height="{height}%"
         ></div>
       }
@@ -48,3 +50,5 @@ view Stack(column: Column, tallest: Cents) {
     <span class="muted">{column.label}</span>
   </div>
 }
+
+fn name_of(stage: Stage, cents: Cents) -> Text { "{stage.label}: {money.exact(cents)}" }
