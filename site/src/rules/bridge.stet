@@ -1,6 +1,6 @@
 // A bridge leads from one forecast to another, with a leg for each reason that it moved. It has
 // every figure that the page shows about a comparison.
-import ./changes { Change, Reason, between, is_believable, listed_for, worth_of }
+import ./changes { Change, Reason, between, is_believable, is_borne_out, listed_for, worth_of }
 import ./deal { Cents }
 import ./forecast { Scope, total, worth }
 import ./pipeline { Pipeline }
@@ -28,6 +28,7 @@ pub fn Bridge.new(before: Pipeline, after: Pipeline, scope: Scope) -> Bridge {
   // The legs have just the changes of `between`, so what's proved of those is true of what's shown.
   claim is_permutation(lines_in(result.legs), between(before, after, scope))
   claim every change in lines_in(result.legs) { is_believable(change) }
+  claim every change in lines_in(result.legs) { is_borne_out(change, before, after) }
   claim every id: Text {
     listed_for(id, lines_in(result.legs))
       == worth_of(id, after.deals, after.odds, scope)

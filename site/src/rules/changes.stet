@@ -44,11 +44,18 @@ pub fn between(before: Pipeline, after: Pipeline, scope: Scope) -> List<Change> 
   }
 
   claim every change in result { is_believable(change) }
+  claim every change in result { is_borne_out(change, before, after) }
 
   var changes = List<Change>()
   var unmatched = by_id(before)
   for at, deal in after.deals {
-    invariant every id, earlier in unmatched { earlier.id == id }
+    invariant every id, earlier in unmatched { earlier.id == id and before.deals.has(earlier) }
+    invariant every done in after.deals[..at] { not unmatched.has(done.id) }
+    invariant every earlier in before.deals {
+      unmatched.has(earlier.id) or any done in 0..at { after.deals[done].id == earlier.id }
+    }
+
+    invariant every change in changes { is_borne_out(change, before, after) }
     invariant changes.sum(change => change.cents) + worth(before.deals, before.odds, scope)
       == worth(after.deals[..at], after.odds, scope) + worth(unmatched.values(), before.odds, scope)
     invariant every id: Text {
@@ -68,6 +75,7 @@ pub fn between(before: Pipeline, after: Pipeline, scope: Scope) -> List<Change> 
   deleted = unmatched.values()
   spec kept = changes
   for at, deal in deleted {
+    invariant every change in changes { is_borne_out(change, before, after) }
     invariant changes.sum(change => change.cents)
       == kept.sum(change => change.cents) - worth(deleted[..at], before.odds, scope)
     invariant every id: Text {
@@ -95,7 +103,7 @@ pub spec fn worth_of(id: Str, deals: [Deal], odds: Odds, scope: Scope) -> Int {
 }
 
 // Nobody is told that winning a deal cost money or that losing one made some, or is given a reason
-// that the deal's own history contradicts.
+// that the line's own `was` and `now` contradict.
 pub spec fn is_believable(change: Change) -> Bool {
   (was, now) = (change.was.deal, change.now.deal)
   match change.reason {
@@ -113,6 +121,32 @@ pub spec fn is_believable(change: Change) -> Bool {
     :reassigned => now.owner != was.owner
     :odds_changed => change.now.odds.at(now.stage) != change.was.odds.at(now.stage)
   }
+}
+
+// Nobody is told of something that didn't happen. This goes by the two pipelines, since a line
+// could make up its `was` and `now`.
+pub spec fn is_borne_out(change: Change, before: Pipeline, after: Pipeline) -> Bool {
+  id = change.now.deal.id
+  was_there = before.deals.any(deal => deal.id == id)
+  is_there = after.deals.any(deal => deal.id == id)
+  match change.reason {
+    :new => is_there and not was_there
+    :deleted => was_there and not is_there
+    else => any was in before.deals {
+      was.id == id and any now in after.deals {
+        now.id == id
+          and happened(
+            change.reason,
+            Version { deal: was, odds: before.odds },
+            Version { deal: now, odds: after.odds },
+          )
+      }
+    }
+  }
+}
+
+spec fn happened(reason: Reason, was: Version, now: Version) -> Bool {
+  reason is not (:new | :deleted) and is_believable(Change { reason, was, now, cents: 0 })
 }
 
 fn by_id(pipeline: Pipeline) -> Map<Text, Deal> {
@@ -135,6 +169,7 @@ fn edits(was: Version, now: Version, scope: Scope) -> List<Change> {
   proved require was.deal.id == now.deal.id
   claim result.sum(change => change.cents) == now.value(scope) - was.value(scope)
   claim every change in result { is_believable(change) }
+  claim every change in result { happened(change.reason, was, now) }
   claim every change in result { change.now.deal.id == now.deal.id }
   claim every id: Text {
     listed_for(id, result)

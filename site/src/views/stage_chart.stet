@@ -34,7 +34,13 @@ view Stack(column: Column, tallest: Cents) {
   live parts = column.parts.filter(((_, cents)) => cents > 0)
   live tip = @parts.map(((stage, cents)) => name_of(stage, cents)).join(" · ")
 
-  <div class="column" role="group" aria-label={column.label} tabindex="0" data-tip={if not @parts.is_empty() { @tip }}>
+  <div
+    class="column"
+    role="group"
+    aria-label={column.label}
+    tabindex="0"
+    data-tip={if not @parts.is_empty() { @tip }}
+  >
     <div class="plot">
       <strong>"{money.exact(column.total)} "</strong>
       for (stage, cents) in @parts key stage {
