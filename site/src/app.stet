@@ -3,6 +3,7 @@ import site
 import widgets/dialog
 import widgets/toasts
 import widgets/tooltips
+import ./rules/snapshot { Snapshot }
 import ./state/deals
 import ./state/reviews
 import ./state/screen
@@ -38,6 +39,9 @@ claim never uses reviews.write_new except [
 ]
 
 claim never uses reviews.erase except [reviews_screen.ask_to_delete, workspace.replace_if_sure]
+
+// Nor can an edit build a snapshot to show in place of a stored one.
+claim never uses Snapshot.new except [reviews.take_snapshot, workspace.sample_backup]
 
 // Starting over replaces every deal, with no Undo. So no edit reaches that either.
 claim never uses deals.start_over except [workspace.replace_if_sure, workspace.show_first_sample]

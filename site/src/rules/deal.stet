@@ -36,6 +36,11 @@ pub fn Deal.is_overdue(self, today: Date) -> Bool { @stage.is_open() and @closes
 pub fn Deal.with_edits(self, seen: Deal, edited: Deal) -> Deal {
   claim if self == seen { result == Deal { ..edited, id: @id } }
   claim if edited == seen { result == self }
+  claim is_merged(result.name, @name, seen.name, edited.name)
+    and is_merged(result.owner, @owner, seen.owner, edited.owner)
+    and is_merged(result.stage, @stage, seen.stage, edited.stage)
+    and is_merged(result.amount, @amount, seen.amount, edited.amount)
+    and is_merged(result.closes, @closes, seen.closes, edited.closes)
 
   var deal = copy self
   if edited.name != seen.name { deal.name = edited.name }
@@ -44,4 +49,9 @@ pub fn Deal.with_edits(self, seen: Deal, edited: Deal) -> Deal {
   if edited.amount != seen.amount { deal.amount = edited.amount }
   if edited.closes != seen.closes { deal.closes = edited.closes }
   deal
+}
+
+// A field has what was entered for it, or else its latest value.
+spec fn is_merged<T: Equal>(merged: T, latest: T, seen: T, edited: T) -> Bool {
+  if edited == seen { merged == latest } else { merged == edited }
 }
