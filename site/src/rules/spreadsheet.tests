@@ -9,6 +9,12 @@ test "exported deals read back as they were, and a spreadsheet can't run their n
   expect read(write(pipeline.deals), pipeline, "new") == pipeline.deals
 }
 
+test "any deal that the form could save reads back from an export" (typed: Deal) {
+  deal = Deal { ..typed, name: entry.tidy(typed.name), owner: entry.tidy(typed.owner) }
+  if deal.name.is_empty() or deal.owner.is_empty() { return }
+  expect read(write([deal]), pipeline_of([deal]), "new") == [deal]
+}
+
 test "rows are matched by name, whatever the columns' order, case or separator" {
   text = "stage; NAME ;Amount;Notes;Closing date;Salesperson\nWON;mill;$1,200;;2027-03-15;ana\n;;;;;\nLead;Dock;5k;;2027-03-15;Bo"
   expect read(text, pipeline_of([a_deal("Mill", :lead, 1)]), "new") == [
