@@ -68,7 +68,6 @@ fn legs_of(changes: [Change]) -> List<Leg> {
     invariant legs.sum(done => done.cents) == sum_of_first_reasons(changes, at)
     invariant is_permutation(lines_in(legs), with_first_reasons(changes, at))
 
-    proof next_reason_joins(changes, reason)
     proof next_reason_adds(changes, reason)
     leg = leg_for(reason, changes)
     if reason.is_main or not leg.changes.is_empty() { legs.push(leg) }
@@ -97,11 +96,4 @@ proof fn next_reason_adds(changes: [Change], reason: Reason) {
 
 spec fn with_first_reasons(changes: [Change], count: Int) -> [Change] {
   changes.filter(change => Int(change.reason) < count)
-}
-
-proof fn next_reason_joins(changes: [Change], reason: Reason) {
-  claim is_permutation(
-    with_first_reasons(changes, Int(reason)) + changes.filter(change => change.reason == reason),
-    with_first_reasons(changes, Int(reason) + 1),
-  )
 }

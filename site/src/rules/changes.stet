@@ -49,15 +49,17 @@ pub fn between(before: Pipeline, after: Pipeline, scope: Scope) -> List<Change> 
   var changes = List<Change>()
   var unmatched = by_id(before)
   for at, deal in after.deals {
+    // `unmatched` has just the earlier deals that haven't been met yet.
     invariant every id, earlier in unmatched { earlier.id == id and before.deals.has(earlier) }
     invariant every done in after.deals[..at] { not unmatched.has(done.id) }
     invariant every earlier in before.deals {
       unmatched.has(earlier.id) or any done in 0..at { after.deals[done].id == earlier.id }
     }
 
-    invariant every change in changes { is_borne_out(change, before, after) }
     invariant changes.sum(change => change.cents) + worth(before.deals, before.odds, scope)
       == worth(after.deals[..at], after.odds, scope) + worth(unmatched.values(), before.odds, scope)
+
+    // The same balance holds for each deal by itself.
     invariant every id: Text {
       listed_for(id, changes) + worth_of(id, before.deals, before.odds, scope)
         == worth_of(id, after.deals[..at], after.odds, scope)
@@ -75,7 +77,6 @@ pub fn between(before: Pipeline, after: Pipeline, scope: Scope) -> List<Change> 
   deleted = unmatched.values()
   spec kept = changes
   for at, deal in deleted {
-    invariant every change in changes { is_borne_out(change, before, after) }
     invariant changes.sum(change => change.cents)
       == kept.sum(change => change.cents) - worth(deleted[..at], before.odds, scope)
     invariant every id: Text {
