@@ -7,6 +7,17 @@ A board of sales deals that forecasts the quarter, and accounts for every change
     stet prove          # proves the claims
     stet release        # writes the site to site/dist, for any folder of a static host
 
+## Questions for the owner
+
+The brief doesn't settle these. Each says what the page does today, and then the alternative.
+
+1. **Should an import match deals by an id?** It matches by name. So a deal that's renamed in the sheet is added again and counts twice, and so is one that Excel changes, as it does 007 to 7. The export could have an id column.
+2. **Should a salesperson be renamable?** The first spelling stays, so correcting "mcadam" to "McAdam" does nothing. Any other correction counts as a reassignment. A rename would have to show old snapshots under the new name.
+3. **Should leaving the sample keep the deals that were added to it?** They're counted along with the sample's, and "Start with my own deals" erases both, after a question. It could erase only the sample's.
+4. **Should a deal that's added and closed between two reviews be under Won or Lost?** A won one is under New, and a lost one isn't listed, so Won can be less than what was won that week. Each could have two lines.
+5. **Should an edit be refused while the saved deals are unreadable?** It starts from an empty board, and the unreadable text is set aside where the page doesn't offer it. The page could offer it as a download first.
+6. **Should reviews be numbered?** They're in order of the device's clock, so one that's saved while that's wrong stays out of order, which affects the slips. Numbers would change what's saved.
+
 ## Using it
 
 A first visit shows a sample team with six weeks of reviews. "Start with my own deals" clears it.
@@ -23,21 +34,21 @@ No proof covers what a screen draws. So that each screen passes the right deals 
 
 **The listed changes add up to the difference between two forecasts, to the cent.**
 
-- Proved, for any two pipelines, for one quarter or all, and for one salesperson or all: the lines add up to the difference, and each deal's lines add up to that deal's own difference. Each line is under its own reason, just once, and the subtotals add up too. A win or a new deal never lowers the forecast, and a loss or a deletion never raises it.
+- Proved, for any two pipelines, for one quarter or all, and for one salesperson or all: the lines add up to the difference, and each deal's lines add up to that deal's own difference. Each line is under its own reason, just once, and the subtotals add up too. A win or a new deal never lowers the forecast, and a loss or a deletion never raises it. A line's reason is something that happened to its deal between the two.
 - Only tested: how a deal's difference is shared among its reasons, which is compared with a plain model, and which lines of $0.00 are listed.
 
 **A deal counts in only one quarter, and a lost deal counts in none.**
 
-- Proved: a deal counts in the quarter of its closing date and for its own salesperson, and for no other. A lost one adds nothing anywhere. The quarters add up to the whole, and so do the salespeople and the stages. A weighted value is the amount times the odds, to the nearest cent.
-- Proved: no two deals in a pipeline share an id. Putting, moving or removing a deal changes no other deal and no odds, and makes no other deal appear. Setting a stage's odds changes no deal and no other stage.
+- Proved: a deal counts in the quarter of its closing date and for its own salesperson, and for no other. A lost one adds nothing to any weighted total. The quarters add up to the whole, and so do the salespeople and the stages. A weighted value is the amount times the odds, to the nearest cent.
+- Proved: no two deals in a pipeline share an id. Putting, moving or removing a deal changes no other deal and no odds, and makes no other deal appear. Setting a stage's odds changes no deal and no other stage. A form changes just the fields that were edited in it.
 - Checked at run time: saved deals are refused as they're read if two share an id, or an amount or the odds are out of range. The check of ids is proved to refuse just the lists that repeat one, and to leave the others as they are.
-- Only tested: that each control makes the edit that it should, and where a moved deal lands.
+- Only tested: that each control makes the edit that it should, where a moved deal lands, and the figure for "If every open deal is won".
 
 **Editing a deal or a stage's odds never alters a saved snapshot.**
 
 - Proved: a snapshot holds an exact copy of the deals and the odds that it's given.
-- Proved, under Stet's experimental model of a page: a snapshot's file is only written under a key that has been found empty, and only erased after the person has said yes to a question. Another tab could still write between that look and the write, if both restore a backup at the same moment.
-- Checked by the compiler, for every handler and task: only saving a snapshot, restoring a backup, loading the sample or emptying the board can reach the code that stores a file. Only those last three and a snapshot's Delete button can reach the code that erases one.
+- Proved, under Stet's experimental model of a page: a snapshot's file is only written under a key that has been found empty, and only erased after the person has said yes to a question. That's about one tab. That tabs take turns to restore is only tested.
+- Checked by the compiler, for every handler and task: only saving a snapshot, restoring a backup, loading the sample or emptying the board can reach the code that stores a file. Only those last three and a snapshot's Delete button can reach the code that erases one. The one exception is the request for the browser's lock, which Stet counts as storage. No edit can reach `Snapshot.new`, or `start_over`, which replaces all the deals.
 - Only tested: that the snapshot is taken of the board as it stands, that the right one is erased, and that the snapshots which the page shows are the stored ones. The claims cover the files, and not the copy of them that state/reviews.stet keeps in memory.
 
 **The deals that keep slipping are flagged.**
@@ -45,7 +56,9 @@ No proof covers what a screen draws. So that each screen passes the right deals 
 - Proved: given a run of reviews, a deal is flagged just when it's open in the last one and its date has moved later at two or more of them. It's flagged once, with the right number of slips.
 - Only tested: which reviews make up that run, the dates that are shown, the order of the list, and the quarters that a flagged deal is listed in.
 
-Everything else is only tested, too: the charts, dragging, Undo, using several tabs, a full storage, and reading amounts, CSV and backups. No test covers a browser that refuses to read or erase a file, or a tab that's closed during a restore.
+It's also proved that a notice is shown if the browser refuses to erase a snapshot.
+
+Everything else is only tested: the charts, dragging, Undo, using several tabs, a full storage, the questions before erasing or leaving, and reading amounts, CSV and backups. A slow or refused read or erase is tested with a fake in place of the browser's files.
 
 ## What the brief left open
 
@@ -56,9 +69,12 @@ Everything else is only tested, too: the charts, dragging, Undo, using several t
 - A slip is a closing date that's later than at the review before, and the live board counts as the latest review. An open deal is flagged at its second slip, counting all the reviews up to the end of the comparison.
 - Winning a deal doesn't change its date. If that's in another quarter, the page offers to close it today.
 - The form refuses a name that another deal has, since an import matches deals by name. An import deletes nothing, and takes nothing from a file that has a bad row. Its dates are written as 2027-03-31.
+- An amount that could be two numbers, such as 12,50 or 250.000, is refused.
 - Undo covers the last 100 edits to deals and odds, until a reload or another tab's edit. It doesn't cover snapshots.
-- If the browser's storage is full, a snapshot isn't saved, and its dialog says so. An edit or an import stays on the screen with a warning, and is saved with the next edit that fits.
-- A restore stores the backup before it erases any snapshot, so it needs room for both sets. If that isn't there, it says so and changes nothing. Closing the tab midway can leave some of both sets, and restoring again mends that.
+- If the browser's storage is full, a snapshot isn't saved, and its dialog says so. An edit or an import stays on the screen with a warning, and is saved with the next edit that fits. But if another tab has saved meanwhile, this one saves no more edits until it's reloaded, so export its deals first.
+- The browser asks before a tab is closed on an unsaved edit, a changed form, the snapshot dialog or a restore.
+- A backup leaves out whatever can't be read, and a restore erases it. The page says so beforehand.
+- A restore stores the backup before it erases any snapshot, so it needs room for both sets. If that isn't there, it says so and changes nothing. Closing the tab midway can leave some of both sets, and restoring again mends that. Tabs take turns, by a lock that browsers only have on https or localhost, so don't serve the page over plain http.
 - Every snapshot in a backup is restored. One whose id is already in use gets a new id.
 
 ## The code
