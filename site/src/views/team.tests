@@ -23,6 +23,16 @@ pub fn open_team() -> BrowserTab {
   ])
 }
 
+// Q1 is forecast at 40,000 + 1,000 = $41,000, and there's one snapshot of that.
+pub fn open_acme_and_dock() -> BrowserTab {
+  tab = open_with([
+    Deal { ..a_deal("Acme", :proposal, 80_000_00), id: "a1" },
+    Deal { ..a_deal("Dock", :lead, 10_000_00, closes: "2027-03-20", owner: "Bo"), id: "d2" },
+  ])
+  for control in ["Save snapshot", "Save"] { tab.click(control) }
+  tab
+}
+
 pub fn lane(tab: BrowserTab, stage: Str) -> List<Text> {
   tab.texts(css(".stage-{stage} .deal-name"))
 }
@@ -56,4 +66,9 @@ pub fn review(tab: BrowserTab, note: Str = "") {
 pub fn choose_file(tab: BrowserTab, extension: Str, contents: [u8]) {
   tab.add_file("chosen{extension}", "text/plain", contents)
   tab.type(css("input[accept='{extension}']"), "chosen{extension}")
+}
+
+pub fn import_sheet(tab: BrowserTab, text: Str) {
+  tab.click("Your data")
+  choose_file(tab, ".csv", text)
 }

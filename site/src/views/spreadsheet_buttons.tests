@@ -1,0 +1,66 @@
+import test_tabs { BrowserTab, css }
+import ./team { import_sheet, lane, open_acme_and_dock }
+
+with test_tabs
+
+const heading = "Name,Salesperson,Stage,Amount,Closing date"
+
+fn open_changes() -> BrowserTab {
+  tab = open_acme_and_dock()
+  tab.click("Changes")
+  tab
+}
+
+fn exported(tab: BrowserTab) -> Text {
+  for control in ["Your data", "Export CSV", "Close"] { tab.click(control) }
+  tab.downloads().last()?.text() else panic("nothing was exported")
+}
+
+fn expect_refusal(tab: BrowserTab, sheet: Str, problem: Str) {
+  saved = tab.stored(:unsent, "pipeline")
+  import_sheet(tab, sheet)
+  expect tab.texts(css("dialog .alert")) == ["Nothing was imported. {problem}"]
+  tab.click("Close")
+  expect tab.stored(:unsent, "pipeline") == saved and tab.is_visible("Nothing changed.")
+}
+
+test "a deal that's renamed in a sheet keeps its history, and counts once" {
+  tab = open_changes()
+  import_sheet(tab, exported(tab).replace("Acme", "Acme renewal").replace("80000.00", "90000"))
+  expect tab.texts(css(".headline")) == ["The Q1 2027 forecast rose by $5,000.00 to $46,000.00"]
+  expect tab.is_visible("Added 0 deals and updated 1.")
+  expect tab.texts(css("tbody tr"))
+    == ["Acme renewal Ana Resized $80,000 → $90,000, at 50% +$5,000.00"]
+  expect tab.texts(css(".step.total")) == ["Mar 1 $41,000.00", "Now $46,000.00"]
+  for control in ["Undo", "Board"] { tab.click(control) }
+  expect lane(tab, "proposal") == ["Acme"]
+  expect tab.texts(css(".stage-proposal .amount")) == ["$80,000"]
+}
+
+test "two deals can swap names, but one can't take a name that the other keeps" {
+  tab = open_changes()
+  sheet = exported(tab)
+  just_acme = sheet.lines()[..2].join("\n")
+  expect_refusal(tab, just_acme.replace("Acme", "dock"), "Line 2: Another deal has that name.")
+  import_sheet(tab, sheet.replace("Acme,Ana", "Dock,Ana").replace("Dock,Bo", "Acme,Bo"))
+  expect tab.is_visible("Added 0 deals and updated 2.") and tab.is_visible("Nothing changed.")
+  tab.click("Board")
+  expect lane(tab, "proposal") == ["Dock"] and lane(tab, "lead") == ["Acme"]
+}
+
+test "a new row can have a renamed deal's old name, but not its Id" {
+  tab = open_changes()
+  sheet = exported(tab).replace("Acme", "Acme 2026") + "Acme,Ana,Lead,5000,2027-03-30,"
+  expect_refusal(tab, "{sheet}a1", "Line 4: An earlier line is for the same deal.")
+  import_sheet(tab, sheet)
+  expect tab.is_visible("Added 1 deal and updated 1.")
+  expect tab.texts(css("tbody tr")) == ["Acme Ana New $5,000 at Lead 10% +$500.00"]
+}
+
+test "a row with no Id, or an unknown one, is matched by name" {
+  tab = open_changes()
+  row = "Acme,Ana,Negotiation,80000,2027-03-15"
+  import_sheet(tab, each("{heading}\n{row}", "{heading},Id\n{row},zzz"))
+  expect tab.texts(css("tbody tr"))
+    == ["Acme Ana Advanced Proposal 50% → Negotiation 75% +$20,000.00"]
+}
