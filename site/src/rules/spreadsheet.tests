@@ -36,3 +36,55 @@ test "a bad row is refused with its line" {
 
   expect read("Name\nMill", Pipeline(), "new") fails Problem { line: 1, .. }
 }
+
+// A backup can bring any id, and two spellings of one salesperson.
+test "an export with new names changes just the names" (drawn: List<(Deal, Bool)>, shift: u8) {
+  board = pipeline_of(drawn.map(((deal, is_capital)) => {
+    Deal { ..deal, owner: if is_capital { "Ana" } else { "ana" } }
+  }))
+
+  count = board.deals.size
+  named = List.filled_by(count, at => Deal { ..board.deals[at], name: "Deal {at}" })
+
+  // Each deal gets its own name, another's, or the one that's spare.
+  renamed =
+    List.filled_by(count, at => Deal { ..named[at], name: "Deal {(at + shift) % (count + 1)}" })
+  expect read(write(renamed), pipeline_of(named), "new") == renamed
+}
+
+data Label { name: Text, id: Text }
+
+// A plain model of README.md's rules for matching. It gives each row's id, or none for a refusal.
+fn plain_ids(rows: [Label], board: [Label]) -> List<Text>? {
+  unpicked = board.filter(deal => rows.all(row => row.id != deal.id))
+  var ids = List<Text>()
+  for at, row in rows {
+    by_id = board.first_where(deal => deal.id == row.id)
+    by_name = unpicked.first_where(deal => deal.name == row.name)
+    ids.push(by_id?.id else by_name?.id else "new-{at + 2}")
+  }
+
+  names = (rows + board.filter(deal => not ids.has(deal.id))).map(label => label.name)
+  if Set.of(ids).size < ids.size or Set.of(names).size < names.size { return none }
+  ids
+}
+
+test "every sheet of up to three rows is matched as a plain model matches it" {
+  board = [Label { name: "mill", id: "m" }, Label { name: "dock", id: "d" }]
+  pipeline = pipeline_of(board.map(deal => Deal { ..a_deal(deal.name, :lead, 1), id: deal.id }))
+  choices =
+    ["mill", "dock", "farm"].flat_map(name => ["m", "d", "", "zzz"].map(id => Label { name, id }))
+  var sheets: List<List<Label>> = [[]]
+  for _ in 0..3 {
+    sheets = sheets.flat_map(rows => choices.map(row => rows + [row]))
+    for rows in sheets {
+      lines = rows.map(row => "{row.id},{row.name.upper_ascii()},Bo,Won,1,2027-03-15")
+      text = "Id,{heading}{lines.join("\n")}"
+      if plain_ids(rows, board) is some(ids) {
+        expect read(text, pipeline, "new").map(deal => deal.id) == ids
+      } else {
+        expect read(text, pipeline, "new") fails Problem { .. }
+      }
+    }
+  }
+}
