@@ -11,7 +11,6 @@ A board of sales deals that forecasts the quarter, and accounts for every change
 
 The brief doesn't settle these. Each says what the page does today, and then the alternative.
 
-1. **Should an import match deals by an id?** It matches by name. So a deal that's renamed in the sheet is added again and counts twice, and so is one that Excel changes, as it does 007 to 7. The export could have an id column.
 2. **Should a salesperson be renamable?** The first spelling stays, so correcting "mcadam" to "McAdam" does nothing. Any other correction counts as a reassignment. A rename would have to show old snapshots under the new name.
 3. **Should leaving the sample keep the deals that were added to it?** They're counted along with the sample's, and "Start with my own deals" erases both, after a question. It could erase only the sample's.
 4. **Should a deal that's added and closed between two reviews be under Won or Lost?** A won one is under New, and a lost one isn't listed, so Won can be less than what was won that week. Each could have two lines.
@@ -68,7 +67,9 @@ Everything else is only tested: the charts, dragging, Undo, using several tabs, 
 - A postponement within a quarter is listed at $0.00.
 - A slip is a closing date that's later than at the review before, and the live board counts as the latest review. An open deal is flagged at its second slip, counting all the reviews up to the end of the comparison.
 - Winning a deal doesn't change its date. If that's in another quarter, the page offers to close it today.
-- The form refuses a name that another deal has, since an import matches deals by name. An import deletes nothing, and takes nothing from a file that has a bad row. Its dates are written as 2027-03-31.
+- An export's last column is Id, which an import doesn't need. A row with the Id of a deal on the board updates that deal, name included, and the deal keeps its history. Any other row is matched by name among the deals that no Id in the file picks. Failing that it's new, and the page gives it an id.
+- An import is refused, with the line, if two rows pick one deal, or if a row would end up with another deal's name. Swapping two names is fine. The form refuses another deal's name too.
+- An import deletes nothing, and takes nothing from a file that has a bad row. Its dates are written as 2027-03-31.
 - An amount that could be two numbers, such as 12,50 or 250.000, is refused.
 - Undo covers the last 100 edits to deals and odds, until a reload or another tab's edit. It doesn't cover snapshots.
 - If the browser's storage is full, a snapshot isn't saved, and its dialog says so. An edit or an import stays on the screen with a warning, and is saved with the next edit that fits. But if another tab has saved meanwhile, this one saves no more edits until it's reloaded, so export its deals first.

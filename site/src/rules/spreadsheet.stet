@@ -8,11 +8,17 @@ import ./stage { Stage }
 
 pub const columns: List<Text> = ["Name", "Salesperson", "Stage", "Amount", "Closing date"]
 
+// An export ends with this column, and an import can do without it.
+const id_column = "Id"
+
 pub data Problem { line: Int, reason: Text }
+
+// `deal` is as it's written, with a new id. `picked` is the deal that the row updates, if any.
+data Row { line: Int, id_cell: Text, deal: Deal, picked: Deal? = none }
 
 pub fn write(deals: [Deal]) -> Text {
   var sheet = csv.Writer.for_people(',')
-  sheet.write_row(columns)
+  sheet.write_row(columns + [id_column])
   for deal in deals {
     sheet.write_row([
       deal.name,
@@ -20,6 +26,7 @@ pub fn write(deals: [Deal]) -> Text {
       deal.stage.label,
       "{Dollars.units(deal.amount)}",
       "{deal.closes}",
+      id_cell_of(deal),
     ])
   }
 
@@ -27,39 +34,95 @@ pub fn write(deals: [Deal]) -> Text {
   "\u{feff}{sheet.take_text()}"
 }
 
-// Reads every row, or fails at the first bad one. A row that names a deal in the pipeline gets that
-// deal's id, so that it keeps its history. The others get ids that begin with `batch`.
+// A backup can bring any id, so one that a trimmed cell would lose or confuse is put in brackets.
+fn id_cell_of(deal: Deal) -> Text {
+  id = deal.id
+  if id.is_empty() or id != id.trim() or id.starts_with("[") { "[{id}]" } else { id }
+}
+
+// Reads every row, or fails at a bad one. A row that picks a deal in the pipeline gets that deal's
+// id, so that it keeps its history. The others get ids that begin with `batch`.
 pub fn read(text: Str, pipeline: Pipeline, batch: Str) -> List<Deal> {
-  read_rows(text, pipeline, batch) catch csv.ParseError(error) {
+  var rows = read_rows(text, batch) catch csv.ParseError(error) {
     fail Problem { line: error.line, reason: "It isn't a valid row of CSV." }
+  }
+
+  pick_deals(edit rows, pipeline.deals)
+  refuse_clashes(rows, pipeline.deals)
+  deals_of(rows, pipeline.owners())
+}
+
+// Ids come first, so that a renamed deal's old name is free for any other row.
+fn pick_deals(edit rows: List<Row>, board: [Deal]) {
+  id_cells = Set.of(rows.map(row => row.id_cell))
+  unpicked = board.filter(deal => not id_cells.has(id_cell_of(deal)))
+  by_id = Map.of(board, deal => (id_cell_of(deal), deal))
+  by_name = Map.of(unpicked, deal => (entry.name_key(deal.name), deal))
+  for edit row in rows {
+    row.picked = by_id.get(row.id_cell) else by_name.get(entry.name_key(row.deal.name))
   }
 }
 
-fn read_rows(text: Str, pipeline: Pipeline, batch: Str) -> List<Deal> {
-  known_ids = Map.of(pipeline.deals, deal => (entry.name_key(deal.name), deal.id))
-  var owners = pipeline.owners()
-  var found = Map<Text, Deal>()
+fn refuse_clashes(rows: [Row], board: [Deal]) {
+  var picked_ids = Set<Text>()
+  for row in rows {
+    if row.picked is some(deal) and not picked_ids.add(deal.id) {
+      fail Problem { line: row.line, reason: "An earlier line is for the same deal." }
+    }
+  }
+
+  untouched = board.filter(deal => not picked_ids.has(deal.id))
+  var names = Set.of(untouched.map(deal => entry.name_key(deal.name)))
+
+  // The row to blame is one that takes a name, and not one that keeps its own.
+  for row in rows.sorted_by(row => row.has_new_name()) {
+    if not names.add(entry.name_key(row.deal.name)) {
+      fail Problem { line: row.line, reason: "Another deal has that name." }
+    }
+  }
+}
+
+fn Row.has_new_name(self) -> Bool {
+  not (@picked is some(was) and entry.is_same_name(was.name, @deal.name))
+}
+
+fn deals_of(rows: [Row], take owners: List<Text>) -> List<Deal> {
+  var deals = List<Deal>()
+  for row in rows {
+    // An unedited cell reassigns nothing, even if the board has that name in two spellings.
+    owner = if row.picked is some(was) and entry.tidy(was.owner) == row.deal.owner {
+      was.owner
+    } else {
+      entry.spelled_as_known(row.deal.owner, owners)
+    }
+
+    if not owners.has(owner) { owners.push(owner) }
+    deals.push(Deal { ..row.deal, id: row.picked?.id else row.deal.id, owner })
+  }
+
+  deals
+}
+
+fn read_rows(text: Str, batch: Str) -> List<Row> {
+  var rows = List<Row>()
   var reader = csv.named_reader(text, csv.guess_separator(text))
   reader.rename_columns(name => name.trim().lower_ascii())
   while reader.next() {
     if reader.row.all(cell => cell.is_blank()) { continue }
-    key = entry.name_key(cell_in(reader, "Name"))
-    if found.has(key) {
-      fail Problem { line: reader.line, reason: "An earlier line has the same name." }
-    }
-
-    deal = read_deal(reader, known_ids.get(key) else "{batch}-{reader.line}", owners)
-    if not owners.has(deal.owner) { owners.push(deal.owner) }
-    found[key] = deal
+    rows.push(Row {
+      line: reader.line,
+      id_cell: csv.unescape_formula(reader.get(id_column.lower_ascii()) else "").trim(),
+      deal: read_deal(reader, "{batch}-{reader.line}"),
+    })
   }
 
-  found.values()
+  rows
 }
 
-fn read_deal(reader: csv.Reader, id: Str, owners: [Text]) -> Deal {
+fn read_deal(reader: csv.Reader, id: Str) -> Deal {
   line = reader.line
   name = cell_in(reader, "Name")
-  owner = entry.spelled_as_known(cell_in(reader, "Salesperson"), owners)
+  owner = cell_in(reader, "Salesperson")
   stage = Stage.from_name(cell_in(reader, "Stage").lower_ascii())
     else fail Problem { line, reason: "The stage isn't one of the board's." }
   amount = entry.read_amount(cell_in(reader, "Amount"))

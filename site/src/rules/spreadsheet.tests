@@ -52,6 +52,21 @@ test "an export with new names changes just the names" (drawn: List<(Deal, Bool)
   expect read(write(renamed), pipeline_of(named), "new") == renamed
 }
 
+test "ids that a cell could blur are told apart" {
+  ids = ["", " ", "[]", "a", " a", "[ a]", "A", "a  b", "a b", "=a", "'=a"]
+  board = List.filled_by(ids.size, at => Deal { ..a_deal("Deal {at}", :lead, 1), id: ids[at] })
+  renamed = board.map(deal => Deal { ..deal, name: "New {deal.name}" })
+  expect read(write(renamed), pipeline_of(board), "new") == renamed
+}
+
+test "a clash of names is blamed on the row that was renamed" {
+  board = [a_deal("Mill", :lead, 1), a_deal("Dock", :lead, 1)]
+  for at in 0..2 {
+    sheet = write(board).replace("{board[at].name},Ana", "{board[1 - at].name},Ana")
+    expect read(sheet, pipeline_of(board), "new") fails Problem { line, .. } and line == at + 2
+  }
+}
+
 data Label { name: Text, id: Text }
 
 // A plain model of README.md's rules for matching. It gives each row's id, or none for a refusal.

@@ -31,7 +31,8 @@ pub view DataButton() {
         <h3>"Spreadsheet"</h3>
         <p>
           "The columns are {locale.list(spreadsheet.columns)}. "
-          "An import updates the deals that it names, adds new ones, and can be undone."
+          "An export also has Id. Keep that to rename a deal, and leave it blank for a new one. "
+          "An import updates deals by Id or else by name, adds new ones, and can be undone."
         </p>
         <SpreadsheetButtons on.done={@is_open = false}/>
       </div>

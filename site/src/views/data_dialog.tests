@@ -50,8 +50,8 @@ test "an edited export is imported as one step, and its deals keep their history
   tab.click("Changes")
   tab.click("Your data")
   tab.click("Export CSV")
-  edited =
-    tab.downloads()[0].text().replace("Dock,Bo,Lead", "Dock,Bo,Won") + "Forge,Cy,Lead,4k,2027-03-20"
+  edited = tab.downloads()[0].text().replace("Dock,Bo,Lead", "Dock,Bo,Won")
+    + "Forge,Cy,Lead,4k,2027-03-20,"
   choose_file(tab, ".csv", edited.replace("4k", "soon"))
   expect tab.is_visible("Nothing was imported. Line 7: Write the amount as 12500.50.")
   choose_file(tab, ".csv", edited)
