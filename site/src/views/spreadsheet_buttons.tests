@@ -64,3 +64,15 @@ test "a row with no Id, or an unknown one, is matched by name" {
   expect tab.texts(css("tbody tr"))
     == ["Acme Ana Advanced Proposal 50% → Negotiation 75% +$20,000.00"]
 }
+
+test "an import refuses a date before 1900" {
+  tab = open_changes()
+  sheet = "{heading}\nAcme,Ana,Negotiation,80000,"
+  for date in ["0027-03-15", "1899-12-31"] {
+    expect_refusal(tab, "{sheet}{date}", "Line 2: The closing date is before 1900-01-01.")
+  }
+
+  import_sheet(tab, "{sheet}1900-01-01")
+  expect tab.texts(css("tbody tr"))
+    == ["Acme Ana Pulled in Mar 15 → Jan 1, into Q1 1900 −$40,000.00"]
+}
