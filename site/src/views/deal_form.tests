@@ -1,5 +1,6 @@
 import test_tabs { css, open_tab, role }
-import ./team { add_deal, drag_to, edit_deal, lane, open_team }
+import ../rules/examples { a_deal }
+import ./team { add_deal, drag_to, edit_deal, import_sheet, lane, open_team, open_with, review }
 
 with test_tabs
 
@@ -74,4 +75,32 @@ test "two tabs that edit one deal keep each other's fields" {
   tab.type("Amount in dollars", "100")
   tab.click("Save")
   expect tab.texts(css(".stage-qualified .amount")) == ["$100"]
+}
+
+test "the form and an import each take just the dates from 1900 on" {
+  set_time_limit(120s)
+  tab = open_team()
+  tab.type("Quarter", "All quarters")
+  way = each("form", "import")
+  for date in ["0001-01-01", "0202-06-30", "1899-12-31", "1900-01-01", "9999-12-31"] {
+    if way == "form" {
+      edit_deal(tab, "Dock", "Closing date", date)
+    } else {
+      import_sheet(tab, "Name,Salesperson,Stage,Amount,Closing date\nDock,Bo,Lead,1,{date}")
+    }
+
+    is_allowed = date >= "1900"
+    expect tab.stored(:unsent, "pipeline")?.contains(date) == is_allowed
+    if not is_allowed {
+      tab.click(if way == "form" { "Cancel" } else { "Close" })
+    }
+  }
+}
+
+test "a deal and a snapshot that were saved with an earlier date still open" {
+  tab = open_with([a_deal("Acme", :proposal, 80_000_00, closes: "0027-03-15")])
+  review(tab)
+  tab.visit("/?screen=reviews")
+  tab.type("Quarter", "Q1 27")
+  expect tab.texts(css(".chart .column")) == ["$40,000.00 Mar 1", "$40,000.00 Now"]
 }
