@@ -70,6 +70,7 @@ Everything else is only tested: the charts, dragging, Undo, using several tabs, 
 - An export's last column is Id, which an import doesn't need. A row with the Id of a deal on the board updates that deal, name included, and the deal keeps its history. Any other row is matched by name among the deals that no Id in the file picks. Failing that it's new, and the page gives it an id.
 - An import is refused, with the line, if two rows pick one deal, or if a row would end up with another deal's name. Swapping two names is fine. The form refuses another deal's name too.
 - An import deletes nothing, and takes nothing from a file that has a bad row. Its dates are written as 2027-03-31.
+- The form and an import refuse a closing date before 1900-01-01. Saved data with such a date still opens.
 - An amount that could be two numbers, such as 12,50 or 250.000, is refused.
 - Undo covers the last 100 edits to deals and odds, until a reload or another tab's edit. It doesn't cover snapshots.
 - If the browser's storage is full, a snapshot isn't saved, and its dialog says so. An edit or an import stays on the screen with a warning, and is saved with the next edit that fits. But if another tab has saved meanwhile, this one saves no more edits until it's reloaded, so export its deals first.

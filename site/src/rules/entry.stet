@@ -1,6 +1,10 @@
-// Makes sense of amounts and names as people type them.
+// Makes sense of amounts, names and dates as people type them.
+import time { Date }
 import unicode
 import ./deal { Amount, Dollars }
+
+// An earlier closing date is a slip in typing. A saved deal may still have one.
+pub const earliest_date = Date { year: 1900, month: 1, day: 1 }
 
 // Reads an amount such as "12500", "$12,500.50", "45k" or "1.2m".
 pub fn read_amount(typed: Str) -> Amount? {

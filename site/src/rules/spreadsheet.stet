@@ -129,6 +129,10 @@ fn read_deal(reader: csv.Reader, id: Str) -> Deal {
     else fail Problem { line, reason: "Write the amount as 12500.50." }
   closes = Date.parse(cell_in(reader, "Closing date"))
     else fail Problem { line, reason: "Write the closing date as 2027-03-31." }
+  if closes < entry.earliest_date {
+    fail Problem { line, reason: "The closing date is before {entry.earliest_date}." }
+  }
+
   Deal { id, name, owner, stage, amount, closes }
 }
 

@@ -1,4 +1,4 @@
-import ./examples { a_deal, pipeline_of }
+import ./examples { a_deal, day, pipeline_of }
 
 const heading = "Name,Salesperson,Stage,Amount,Closing date\n"
 
@@ -12,7 +12,11 @@ test "exported deals read back as they were, and a spreadsheet can't run their n
 test "any deal that the form could save reads back from an export" (typed: Deal) {
   deal = Deal { ..typed, name: entry.tidy(typed.name), owner: entry.tidy(typed.owner) }
   if deal.name.is_empty() or deal.owner.is_empty() { return }
-  expect read(write([deal]), pipeline_of([deal]), "new") == [deal]
+  if deal.closes.year < 1900 {
+    expect read(write([deal]), pipeline_of([deal]), "new") fails Problem { line: 2, .. }
+  } else {
+    expect read(write([deal]), pipeline_of([deal]), "new") == [deal]
+  }
 }
 
 test "rows are matched by name, whatever the columns' order, case or separator" {
@@ -40,7 +44,8 @@ test "a bad row is refused with its line" {
 // A backup can bring any id, and two spellings of one salesperson.
 test "an export with new names changes just the names" (drawn: List<(Deal, Bool)>, shift: u8) {
   board = pipeline_of(drawn.map(((deal, is_capital)) => {
-    Deal { ..deal, owner: if is_capital { "Ana" } else { "ana" } }
+    closes = max(deal.closes, day("1900-01-01"))
+    Deal { ..deal, closes, owner: if is_capital { "Ana" } else { "ana" } }
   }))
 
   count = board.deals.size

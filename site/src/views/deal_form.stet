@@ -78,7 +78,9 @@ pub view DealForm(seen: Deal, is_new: Bool, on.close) {
       <label>"Name" <input autofocus autocomplete="off" value={edit @name}/></label>
       <div class="pairs">
         <label>"Amount in dollars" <input autocomplete="off" value={edit @amount}/></label>
-        <label>"Closing date" <input type="date" min="1900-01-01" value={edit @closes}/></label>
+        <label>
+          "Closing date" <input type="date" min="{entry.earliest_date}" value={edit @closes}/>
+        </label>
         <OwnerField owner={edit @owner}/>
         <label>
           "Stage"
