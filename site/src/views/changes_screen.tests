@@ -1,6 +1,6 @@
 import test_tabs { BrowserTab, css }
 import ../rules/examples { a_deal }
-import ./team { add_deal, edit_deal, open_team, open_with, review }
+import ./team { add_deal, edit_deal, open_acme_and_dock, open_team, open_with, review }
 
 with test_tabs
 
@@ -155,4 +155,35 @@ test "a reason that has no deals doesn't say that nothing changed" {
   tab.type("Quarter", "Q2 2027")
   expect not tab.is_visible("Nothing changed.")
   expect tab.is_visible("No change has this reason.")
+}
+
+test "a deal that's added and closed between two reviews is under Won or Lost" {
+  set_time_limit(120s)
+  tab = open_acme_and_dock()
+  for (name, stage, amount, date) in [
+    ("Birch", "Won", "30000", "2027-03-01"), ("Cedar", "Lost", "20000", "2027-03-20"),
+  ] {
+    add_deal(tab, name, amount, "Bo")
+    edit_deal(tab, name, "Closing date", date)
+    edit_deal(tab, name, "Stage", stage)
+  }
+
+  for control in ["Changes", "Copy as text"] { tab.click(control) }
+  expect tab.texts(css("tbody tr, .sum")) == [
+    "Birch Bo Won New deal of $30,000 +$30,000.00",
+    "Cedar Bo Lost New deal of $20,000 $0.00",
+    "Sum of 2 changes +$30,000.00",
+  ]
+  expect tab.copied() == """
+    The Q1 2027 forecast rose by $30,000.00 to $71,000.00.
+
+    Mar 1: $41,000.00
+    Won: +$30,000.00
+      Birch: +$30,000.00 (New deal of $30,000)
+    Lost: $0.00
+      Cedar: $0.00 (New deal of $20,000)
+    Now: $71,000.00
+    """
+  tab.type("Whose deals", "Ana")
+  expect tab.is_visible("Nothing changed.")
 }
