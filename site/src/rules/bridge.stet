@@ -1,6 +1,9 @@
 // A bridge leads from one forecast to another, with a leg for each reason that it moved. It has
 // every figure that the page shows about a comparison.
-import ./changes { Change, Reason, between, is_believable, is_borne_out, listed_for, worth_of }
+import ./changes {
+  Change, Reason, between, is_believable, is_borne_out, listed_for, newly_closed, outcomes_listed,
+  worth_of,
+}
 import ./deal { Cents }
 import ./forecast { Scope, total, worth }
 import ./pipeline { Pipeline }
@@ -33,6 +36,12 @@ pub fn Bridge.new(before: Pipeline, after: Pipeline, scope: Scope) -> Bridge {
     listed_for(id, lines_in(result.legs))
       == worth_of(id, after.deals, after.odds, scope)
         - worth_of(id, before.deals, before.odds, scope)
+  }
+
+  claim if scope == Scope {} {
+    every id: Text {
+      outcomes_listed(id, lines_in(result.legs)) == newly_closed(id, before.deals, after.deals)
+    }
   }
 
   Bridge {

@@ -53,8 +53,8 @@ fn plain_lines(id: Str, before: Pipeline, after: Pipeline, scope: Scope) -> List
   start = before.find(id).map(deal => plain_value(deal, before.odds, scope)) else 0
   now = after.find(id) else return [(:deleted, -start)]
   end = plain_value(now, after.odds, scope)
-  was = before.find(id) else return [(:new, end)]
   if now.stage == :lost { return [(:lost, -start)] }
+  was = before.find(id) else return [(if now.stage == :won { :won } else { :new }, end)]
 
   levels = [
     Deal { ..was, owner: now.owner },

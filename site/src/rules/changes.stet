@@ -45,6 +45,9 @@ pub fn between(before: Pipeline, after: Pipeline, scope: Scope) -> List<Change> 
 
   claim every change in result { is_believable(change) }
   claim every change in result { is_borne_out(change, before, after) }
+  claim if scope == Scope {} {
+    every id: Text { outcomes_listed(id, result) == newly_closed(id, before.deals, after.deals) }
+  }
 
   var changes = List<Change>()
   var unmatched = by_id(before)
@@ -103,12 +106,25 @@ pub spec fn worth_of(id: Str, deals: [Deal], odds: Odds, scope: Scope) -> Int {
   deals.sum(deal => if deal.id == id { scope.value_of(deal, odds) } else { 0 })
 }
 
+// How many lines the deal with this id has under Won and Lost.
+pub spec fn outcomes_listed(id: Str, changes: [Change]) -> Int {
+  changes.count(change => change.now.deal.id == id and change.reason is (:won | :lost))
+}
+
+// This is 1 if the deal with this id is won or lost and wasn't so before, and otherwise 0.
+pub spec fn newly_closed(id: Str, before: [Deal], after: [Deal]) -> Int {
+  after.count(now => {
+    now.id == id and now.stage is (:won | :lost)
+      and not before.any(was => was.id == id and was.stage == now.stage)
+  })
+}
+
 // Nobody is told that winning a deal cost money or that losing one made some, or is given a reason
 // that the line's own `was` and `now` contradict.
 pub spec fn is_believable(change: Change) -> Bool {
   (was, now) = (change.was.deal, change.now.deal)
   match change.reason {
-    :new => change.cents >= 0
+    :new => change.cents >= 0 and now.stage.is_open()
     :deleted => change.cents <= 0
     :won => change.cents >= 0 and was.stage != :won and now.stage == :won
     :lost => change.cents <= 0 and was.stage != :lost and now.stage == :lost

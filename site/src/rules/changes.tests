@@ -1,4 +1,5 @@
 import ./examples { a_deal, pipeline_of, q1, q2 }
+import ./quarter { Quarter }
 
 const mill = a_deal("Mill", :proposal, 1_000_00)
 
@@ -44,6 +45,19 @@ test "a lost deal has one line, whatever else was edited" {
   expect listed([mill], [lost], scope: Scope { quarter: q2 }).is_empty()
   expect listed([Deal { ..mill, stage: :lost }], [lost], scope: Scope {}).is_empty()
   expect listed([], [lost], scope: Scope {}).is_empty()
+}
+
+test "a new deal has one line, and only for its own quarter and salesperson" {
+  (stage, reason, cents): (Stage, Reason, Cents) =
+    each((:lead, :new, 100_00), (:won, :won, 1_000_00), (:lost, :lost, 0))
+  quarter: Quarter? = each(none, q1, q2)
+  owner: Text? = each(none, "Ana", "Bo")
+  lines = listed([], [Deal { ..mill, stage }], scope: Scope { quarter, owner })
+  if quarter == q2 or owner == "Bo" {
+    expect lines.is_empty()
+  } else {
+    expect lines == [(reason, cents)]
+  }
 }
 
 test "a reassigned deal moves from one salesperson's forecast to the other's" {
