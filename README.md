@@ -13,7 +13,6 @@ The brief doesn't settle these. Each says what the page does today, and then the
 
 2. **Should a salesperson be renamable?** The first spelling stays, so correcting "mcadam" to "McAdam" does nothing. Any other correction counts as a reassignment. A rename would have to show old snapshots under the new name.
 3. **Should leaving the sample keep the deals that were added to it?** They're counted along with the sample's, and "Start with my own deals" erases both, after a question. It could erase only the sample's.
-4. **Should a deal that's added and closed between two reviews be under Won or Lost?** A won one is under New, and a lost one isn't listed, so Won can be less than what was won that week. Each could have two lines.
 5. **Should an edit be refused while the saved deals are unreadable?** It starts from an empty board, and the unreadable text is set aside where the page doesn't offer it. The page could offer it as a download first.
 6. **Should reviews be numbered?** They're in order of the device's clock, so one that's saved while that's wrong stays out of order, which affects the slips. Numbers would change what's saved.
 
@@ -63,7 +62,8 @@ Everything else is only tested: the charts, dragging, Undo, using several tabs, 
 
 - Quarters are calendar quarters, and money is in US dollars, under a trillion for a deal. The stages are fixed. Odds are whole percentages, and a won deal counts in full. Each deal is rounded by itself, with half a cent going up.
 - The brief's six reasons can't explain every difference. So there are six more, shown when they occur: moved back, pulled in, reopened, reassigned, odds changed and deleted.
-- A deal that changed in several ways gets a line for each, worked out in this order: salesperson, date, amount, stage, odds. So one that leaves a quarter takes its old value with it, and its other changes show in the new quarter. A lost deal has one line, and so does a new one, even if it's already won.
+- A deal that changed in several ways gets a line for each, worked out in this order: salesperson, date, amount, stage, odds. So one that leaves a quarter takes its old value with it, and its other changes show in the new quarter. A lost deal has one line, and so does a new one.
+- A deal that's missing from the earlier side and closed in the later is under Won for its whole amount, or under Lost for $0.00. Its line says that it's new, and gives its amount. It's listed only for its own quarter and salesperson, or for all. New has just open deals.
 - A postponement within a quarter is listed at $0.00.
 - A slip is a closing date that's later than at the review before, and the live board counts as the latest review. An open deal is flagged at its second slip, counting all the reviews up to the end of the comparison.
 - Winning a deal doesn't change its date. If that's in another quarter, the page offers to close it today.

@@ -31,8 +31,8 @@ pub data Version { deal: Deal, odds: Odds }
 fn Version.value(self, scope: Scope) -> Cents { scope.value_of(@deal, @odds) }
 
 // One step, and what it adds to the forecast. A new or deleted deal has only one version, which is
-// then both `was` and `now`.
-pub data Change { reason: Reason, was: Version, now: Version, cents: Cents }
+// then both `was` and `now`. A new deal that's already closed is under Won or Lost.
+pub data Change { reason: Reason, was: Version, now: Version, cents: Cents, is_new: Bool = false }
 
 pub fn between(before: Pipeline, after: Pipeline, scope: Scope) -> List<Change> {
   claim result.sum(change => change.cents)
@@ -46,7 +46,9 @@ pub fn between(before: Pipeline, after: Pipeline, scope: Scope) -> List<Change> 
   claim every change in result { is_believable(change) }
   claim every change in result { is_borne_out(change, before, after) }
   claim if scope == Scope {} {
-    every id: Text { outcomes_listed(id, result) == newly_closed(id, before.deals, after.deals) }
+    every id: Text {
+      outcomes_listed(id, result) == newly_closed(id, before.deals, after.deals)
+    }
   }
 
   var changes = List<Change>()
@@ -69,11 +71,18 @@ pub fn between(before: Pipeline, after: Pipeline, scope: Scope) -> List<Change> 
           + worth_of(id, unmatched.values(), before.odds, scope)
     }
 
+    invariant if scope == Scope {} {
+      every id: Text {
+        outcomes_listed(id, changes) == newly_closed(id, before.deals, after.deals[..at])
+      }
+    }
+
     now = Version { deal, odds: after.odds }
     if unmatched.swap_remove(deal.id) is some(earlier) {
       changes.append(edits(Version { deal: earlier, odds: before.odds }, now, scope))
-    } else if scope.counts(deal) {
-      changes.push(Change { reason: :new, was: now, now, cents: now.value(scope) })
+    } else if scope.covers(deal) {
+      reason = reason_if_new(deal.stage)
+      changes.push(Change { reason, was: now, now, cents: now.value(scope), is_new: true })
     }
   }
 
@@ -86,6 +95,8 @@ pub fn between(before: Pipeline, after: Pipeline, scope: Scope) -> List<Change> 
       listed_for(id, changes)
         == listed_for(id, kept) - worth_of(id, deleted[..at], before.odds, scope)
     }
+
+    invariant every id: Text { outcomes_listed(id, changes) == outcomes_listed(id, kept) }
 
     was = Version { deal, odds: before.odds }
     if scope.counts(deal) {
@@ -114,7 +125,8 @@ pub spec fn outcomes_listed(id: Str, changes: [Change]) -> Int {
 // This is 1 if the deal with this id is won or lost and wasn't so before, and otherwise 0.
 pub spec fn newly_closed(id: Str, before: [Deal], after: [Deal]) -> Int {
   after.count(now => {
-    now.id == id and now.stage is (:won | :lost)
+    now.id == id
+      and now.stage is (:won | :lost)
       and not before.any(was => was.id == id and was.stage == now.stage)
   })
 }
@@ -126,6 +138,8 @@ pub spec fn is_believable(change: Change) -> Bool {
   match change.reason {
     :new => change.cents >= 0 and now.stage.is_open()
     :deleted => change.cents <= 0
+    :won if change.is_new => change.cents == now.amount and now.stage == :won
+    :lost if change.is_new => change.cents == 0 and now.stage == :lost
     :won => change.cents >= 0 and was.stage != :won and now.stage == :won
     :lost => change.cents <= 0 and was.stage != :lost and now.stage == :lost
     :advanced => now.stage.is_open() and Int(now.stage) > Int(was.stage)
@@ -147,7 +161,8 @@ pub spec fn is_borne_out(change: Change, before: Pipeline, after: Pipeline) -> B
   was_there = before.deals.any(deal => deal.id == id)
   is_there = after.deals.any(deal => deal.id == id)
   match change.reason {
-    :new => is_there and not was_there
+    :new | :won | :lost if change.is_new => after.deals.has(change.now.deal) and not was_there
+    _ if change.is_new => false
     :deleted => was_there and not is_there
     else => any was in before.deals {
       was.id == id and any now in after.deals {
@@ -193,6 +208,13 @@ fn edits(was: Version, now: Version, scope: Scope) -> List<Change> {
       == if id == now.deal.id { now.value(scope) - was.value(scope) } else { 0 }
   }
 
+  spec has_closed = now.deal.stage is (:won | :lost) and now.deal.stage != was.deal.stage
+  claim if scope == Scope {} {
+    every id: Text {
+      outcomes_listed(id, result) == if id == now.deal.id and has_closed { 1 } else { 0 }
+    }
+  }
+
   if now.deal.stage == :lost { return step(:lost, was, now, scope) }
 
   renamed = Version { ..was, deal: Deal { ..was.deal, name: now.deal.name } }
@@ -218,6 +240,12 @@ fn edits(was: Version, now: Version, scope: Scope) -> List<Change> {
 fn step(reason: Reason, was: Version, now: Version, scope: Scope) -> List<Change> {
   if was == now or not (scope.counts(was.deal) or scope.counts(now.deal)) { return [] }
   [Change { reason, was, now, cents: now.value(scope) - was.value(scope) }]
+}
+
+table reason_if_new(stage: Stage) -> Reason {
+  :won  => :won
+  :lost => :lost
+  else  => :new
 }
 
 fn stage_reason(was: Stage, now: Stage) -> Reason {

@@ -44,7 +44,7 @@ test "a lost deal has one line, whatever else was edited" {
   expect listed([mill], [lost]) == [(:lost, -500_00)]
   expect listed([mill], [lost], scope: Scope { quarter: q2 }).is_empty()
   expect listed([Deal { ..mill, stage: :lost }], [lost], scope: Scope {}).is_empty()
-  expect listed([], [lost], scope: Scope {}).is_empty()
+  expect listed([], [lost], scope: Scope {}) == [(:lost, 0)]
 }
 
 test "a new deal has one line, and only for its own quarter and salesperson" {

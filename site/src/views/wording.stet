@@ -19,6 +19,7 @@ pub fn what_happened(change: Change) -> Text {
   (was, now) = (change.was.deal, change.now.deal)
   match change.reason {
     :new | :deleted => "{money.plain(now.amount)} at {chance_of(change.now)}"
+    :won | :lost if change.is_new => "New deal of {money.plain(now.amount)}"
     :lost => "Was {money.plain(was.amount)} at {chance_of(change.was)}"
     :resized =>
       "{money.plain(was.amount)} → {money.plain(now.amount)}, at {change.now.odds.at(now.stage)}%"
