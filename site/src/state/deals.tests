@@ -1,5 +1,5 @@
-import test_tabs { BrowserTab }
-import ../views/team { choose_file, edit_deal, open_team }
+import test_tabs { BrowserTab, css }
+import ../views/team { add_deal, choose_file, edit_deal, lane, open_acme_and_dock, open_team }
 
 with test_tabs
 
@@ -31,4 +31,22 @@ test "no kind of edit erases another tab's work that this one hasn't heard of" {
   tab.store(:unsent, "pipeline", saved.replace("Mill", "Forge"), is_heard: false)
   make_edit(tab, each(Edit.all))
   expect tab.stored(:unsent, "pipeline")?.contains("Forge") == true
+}
+
+const warning = "Your saved deals couldn't be read."
+
+test "an edit doesn't hide that the saved deals are unreadable" {
+  tab = open_acme_and_dock()
+  tab.store(:unsent, "pipeline", "damaged")
+  tab.reload()
+  make_edit(tab, :odds)
+  tab.reload()
+  expect tab.has_text(css("main .alert"), warning) and tab.value("Odds for Lead") == "10"
+  tab.click("Download the unreadable text")
+  expect tab.downloads()[0].text() == "damaged"
+
+  for control in ["Your data", "Empty the board", "Erase everything"] { tab.click(control) }
+  expect not tab.has_text(css("main"), warning)
+  add_deal(tab, "Forge", "1k", "Bo")
+  expect lane(tab, "lead") == ["Forge"]
 }
