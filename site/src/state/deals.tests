@@ -1,15 +1,22 @@
 import test_tabs { BrowserTab, css }
-import ../views/team { add_deal, choose_file, edit_deal, lane, open_acme_and_dock, open_team }
+import ../views/team {
+  add_deal, choose_file, edit_deal, lane, open_acme_and_dock, open_team, open_with,
+}
 
 with test_tabs
 
-type Edit = undo | redo | form | odds | deletion | spreadsheet
+type Edit = undo | redo | form | addition | move | odds | deletion | spreadsheet
 
 fn make_edit(tab: BrowserTab, kind: Edit) {
   match kind {
     :undo => tab.press("ctrl+z")
     :redo => tab.press("ctrl+shift+z")
     :form => edit_deal(tab, "Farm", "Amount in dollars", "1")
+    :addition => add_deal(tab, "Pier", "1k", "Bo")
+    :move => {
+      tab.press_in("Move Dock", "space")
+      for key in ["right", "space"] { tab.press(key) }
+    }
     :odds => {
       tab.type("Odds for Lead", "15")
       tab.press("enter")
@@ -49,4 +56,79 @@ test "an edit doesn't hide that the saved deals are unreadable" {
   expect not tab.has_text(css("main"), warning)
   add_deal(tab, "Forge", "1k", "Bo")
   expect lane(tab, "lead") == ["Forge"]
+}
+
+fn expect_refusal(tab: BrowserTab) {
+  expect tab.stored(:unsent, "pipeline") == "damaged"
+  expect tab.has_text(css("body"), "That can't be done while your saved deals are unreadable.")
+  expect tab.has_text(css("main .alert"), warning)
+
+  // Nothing else speaks as if it had been done.
+  expect tab.count(css("[data-kind]:not([data-kind=error])")) == 0
+}
+
+test "every kind of edit is refused, even if the tab hasn't heard that the deals are unreadable" {
+  set_time_limit(120s)
+  tab = open_team()
+  for amount in ["1k", "2k"] { edit_deal(tab, "Dock", "Amount in dollars", amount) }
+  tab.click("Undo")
+  tab.store(:unsent, "pipeline", "damaged", is_heard: false)
+  make_edit(tab, each(Edit.all))
+  expect_refusal(tab)
+}
+
+test "every edit that an empty board offers is refused, if the page opens on unreadable deals" {
+  tab = open_acme_and_dock()
+  tab.store(:unsent, "pipeline", "damaged")
+  tab.reload()
+  make_edit(tab, each(:addition, :odds, :spreadsheet))
+  expect_refusal(tab)
+}
+
+test "no snapshot is saved while the deals are unreadable" {
+  tab = open_acme_and_dock()
+  tab.click("Reviews")
+  tab.store(:unsent, "pipeline", "damaged", is_heard: false)
+  if each(true, false) { tab.reload() }
+  for control in ["Save snapshot", "Save"] { tab.click(control) }
+  expect tab.count(css("tbody tr")) == 1
+  expect_refusal(tab)
+}
+
+test "neither Undo on an empty board nor an edit that had no room replaces unreadable deals" {
+  tab = open_with([])
+  tab.set_storage_full(each(false, true))
+  add_deal(tab, "Farm", "1k", "Bo")
+  last = each(Edit.undo, :odds)
+  if last == :undo { make_edit(tab, :deletion) }
+  tab.set_storage_full(false)
+  tab.store(:unsent, "pipeline", "damaged", is_heard: false)
+  make_edit(tab, last)
+  expect tab.stored(:unsent, "pipeline") == "damaged"
+}
+
+test "the unreadable text is downloaded exactly as it's stored" {
+  tab = open_team()
+  for at, text in ["", " \u{feff}Zoë\r\n\u{0}\n", `{"deals":[{"id":"a\n`, "null"] {
+    tab.store(:unsent, "pipeline", text)
+    tab.click("Download the unreadable text")
+    expect tab.downloads()[at].body == text.bytes
+  }
+}
+
+test "a restore, the sample or emptying the board ends the refusals, but only after a yes" {
+  tab = open_team()
+  for control in ["Your data", "Download a backup"] { tab.click(control) }
+  tab.store(:unsent, "pipeline", "damaged")
+  choose_file(tab, ".json", tab.downloads()[0].body)
+  (button, yes) = each(
+    ("Restore 5 deals and 0 snapshots", "Replace everything"),
+    ("Load the sample", "Replace everything"),
+    ("Empty the board", "Erase everything"),
+  )
+  for control in [button, "Cancel"] { tab.click(control) }
+  expect tab.stored(:unsent, "pipeline") == "damaged"
+  for control in [button, yes] { tab.click(control) }
+  make_edit(tab, :odds)
+  expect tab.value("Odds for Lead") == "15" and not tab.has_text(css("main"), warning)
 }
