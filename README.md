@@ -13,7 +13,6 @@ The brief doesn't settle these. Each says what the page does today, and then the
 
 2. **Should a salesperson be renamable?** The first spelling stays, so correcting "mcadam" to "McAdam" does nothing. Any other correction counts as a reassignment. A rename would have to show old snapshots under the new name.
 3. **Should leaving the sample keep the deals that were added to it?** They're counted along with the sample's, and "Start with my own deals" erases both, after a question. It could erase only the sample's.
-5. **Should an edit be refused while the saved deals are unreadable?** It starts from an empty board, and the unreadable text is set aside where the page doesn't offer it. The page could offer it as a download first.
 6. **Should reviews be numbered?** They're in order of the device's clock, so one that's saved while that's wrong stays out of order, which affects the slips. Numbers would change what's saved.
 
 ## Using it
@@ -73,8 +72,9 @@ Everything else is only tested: the charts, dragging, Undo, using several tabs, 
 - The form and an import refuse a closing date before 1900-01-01. Saved data with such a date still opens.
 - An amount that could be two numbers, such as 12,50 or 250.000, is refused.
 - Undo covers the last 100 edits to deals and odds, until a reload or another tab's edit. It doesn't cover snapshots.
-- If the browser's storage is full, a snapshot isn't saved, and its dialog says so. An edit or an import stays on the screen with a warning, and is saved with the next edit that fits. But if another tab has saved meanwhile, this one saves no more edits until it's reloaded, so export its deals first.
+- If the browser's storage is full, a snapshot isn't saved, and its dialog says so. An edit or an import stays on the screen with a warning, and is saved with the next edit that fits. But if another tab has saved meanwhile, this one saves no more edits until it's reloaded, so export its deals first. Until then it also doesn't notice that the saved deals have become unreadable, though it leaves them as they are.
 - The browser asks before a tab is closed on an unsaved edit, a changed form, the snapshot dialog or a restore.
+- While the saved deals are unreadable, edits, imports and new snapshots are refused, and the page says why. The warning offers the unreadable text as a download, exactly as it's stored. Restoring a backup, loading the sample or emptying the board ends this, after the usual question.
 - A backup leaves out whatever can't be read, and a restore erases it. The page says so beforehand.
 - A restore stores the backup before it erases any snapshot, so it needs room for both sets. If that isn't there, it says so and changes nothing. Closing the tab midway can leave some of both sets, and restoring again mends that. Tabs take turns, by a lock that browsers only have on https or localhost, so don't serve the page over plain http.
 - Every snapshot in a backup is restored. One whose id is already in use gets a new id.

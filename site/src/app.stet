@@ -1,4 +1,5 @@
 // Quartermaster is a board of sales deals that forecasts the quarter, and says why that moved.
+import browser
 import site
 import widgets/dialog
 import widgets/toasts
@@ -77,16 +78,25 @@ view SampleNotice() {
 }
 
 view DamageNotices() {
-  advice = "If you have a backup, restore it under Your data."
-
   if deals.is_unreadable {
-    <p class="alert danger" role="alert">"Your saved deals couldn't be read. {advice}"</p>
+    <p class="alert danger" role="alert">
+      "Your saved deals couldn't be read. Edits, imports and new snapshots are refused until you "
+      "restore a backup, load the sample or empty the board, under Your data. "
+      <button class="link" on.click={download_unreadable()}>"Download the unreadable text"</button>
+    </p>
   }
   if reviews.is_unavailable {
     <p class="alert danger" role="alert">"This browser wouldn't open your saved snapshots."</p>
   }
   if reviews.unreadable_count > 0 {
     count = reviews.unreadable_count.with_noun("saved snapshot", "saved snapshots")
-    <p class="alert danger" role="alert">"{count} couldn't be read. {advice}"</p>
+    <p class="alert danger" role="alert">
+      "{count} couldn't be read. If you have a backup, restore it under Your data."
+    </p>
   }
+}
+
+fn download_unreadable() {
+  text = deals.stored_text() else return
+  Files.download(File([text], "unreadable-deals.txt"))
 }

@@ -2,6 +2,7 @@
 import json
 import storage
 import extra/undo { History }
+import widgets/toasts
 import ../rules/deal { Deal }
 import ../rules/pipeline { Pipeline }
 import ../rules/stage { Percent, Stage }
@@ -9,6 +10,8 @@ import ./closing
 
 const slot_key = "pipeline"
 const steps_to_undo = 100
+
+pub const refusal = "That can't be done while your saved deals are unreadable."
 
 var history = History<Pipeline>.new(max_steps: steps_to_undo)
 
@@ -29,22 +32,33 @@ task guard_unsaved_edits {
   await closing.ask_first()
 }
 
-pub fn save(seen: Deal, edited: Deal) {
+// This looks at storage again, since a tab can miss a write, as when it's frozen.
+pub fn is_readable_now() -> Bool {
+  @store.read_again()
+  not @store.is_unreadable
+}
+
+pub fn stored_text() -> Text? { Storage.get(:unsent, slot_key) }
+
+// While the saved deals are unreadable, an edit says so, changes nothing and returns false.
+pub fn save(seen: Deal, edited: Deal) -> Bool {
   change(it => it.put((it.find(seen.id) else seen).with_edits(seen, edited)))
 }
 
 // This is one step for Undo.
-pub fn put_all(deals: [Deal]) {
+pub fn put_all(deals: [Deal]) -> Bool {
   change(it => {
     for deal in deals { it.put(deal) }
   })
 }
 
-pub fn remove(id: Str) { change(it => it.remove(id)) }
+pub fn remove(id: Str) -> Bool { change(it => it.remove(id)) }
 
-pub fn move(id: Str, stage: Stage, before: Text?) { change(it => it.move(id, stage, before)) }
+pub fn move(id: Str, stage: Stage, before: Text?) -> Bool {
+  change(it => it.move(id, stage, before))
+}
 
-pub fn set_odds(stage: Stage, chance: Percent) { change(it => it.set_odds(stage, chance)) }
+pub fn set_odds(stage: Stage, chance: Percent) -> Bool { change(it => it.set_odds(stage, chance)) }
 
 pub fn undo() {
   var restored = copy @pipeline
@@ -59,7 +73,7 @@ pub fn redo() {
 // A tab can miss another's work, as when it's frozen, so this checks that nothing has changed.
 fn return_to(restored: Pipeline) {
   seen = @pipeline
-  @store.change(it => if it == seen { it = copy restored })
+  _ = write(it => if it == seen { it = copy restored })
 }
 
 // Returns false, and leaves the deals as they were, if the browser won't store the new ones.
@@ -71,12 +85,22 @@ pub fn start_over(first: Pipeline) -> Bool {
   true
 }
 
-fn change(make_change: pure fn(edit Pipeline)) {
-  before = @store.change(it => {
+fn change(make_change: pure fn(edit Pipeline)) -> Bool {
+  before = write(make_change) else return false
+  if before != @pipeline { @history.record(before) }
+  true
+}
+
+// Returns the deals as they were, or none if the change is refused.
+fn write(make_change: pure fn(edit Pipeline)) -> Pipeline? {
+  if not is_readable_now() {
+    toasts.show(refusal, kind: :error)
+    return none
+  }
+
+  @store.change(it => {
     untouched = copy it
     make_change(edit it)
     untouched
   })
-
-  if before != @pipeline { @history.record(before) }
 }

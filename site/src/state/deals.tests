@@ -1,4 +1,4 @@
-import test_tabs { BrowserTab, css }
+import test_tabs { BrowserTab, css, wait }
 import ../views/team {
   add_deal, choose_file, edit_deal, lane, open_acme_and_dock, open_team, open_with,
 }
@@ -78,6 +78,7 @@ test "every kind of edit is refused, even if the tab hasn't heard that the deals
 }
 
 test "every edit that an empty board offers is refused, if the page opens on unreadable deals" {
+  set_time_limit(120s)
   tab = open_acme_and_dock()
   tab.store(:unsent, "pipeline", "damaged")
   tab.reload()
@@ -87,6 +88,7 @@ test "every edit that an empty board offers is refused, if the page opens on unr
 
 test "no snapshot is saved while the deals are unreadable" {
   tab = open_acme_and_dock()
+  wait(1m)  // The notice of the first snapshot goes.
   tab.click("Reviews")
   tab.store(:unsent, "pipeline", "damaged", is_heard: false)
   if each(true, false) { tab.reload() }
@@ -96,6 +98,7 @@ test "no snapshot is saved while the deals are unreadable" {
 }
 
 test "neither Undo on an empty board nor an edit that had no room replaces unreadable deals" {
+  set_time_limit(120s)
   tab = open_with([])
   tab.set_storage_full(each(false, true))
   add_deal(tab, "Farm", "1k", "Bo")

@@ -26,8 +26,9 @@ live other_tabs = storage.watch(shelf.folder, on.outside_change: read_all())
 
 task load { read_all() }
 
-// Returns whether the browser stored it.
+// Returns whether it was stored. There's nothing to take one of while the deals are unreadable.
 pub fn take_snapshot(note: Str) -> Bool {
+  if not deals.is_readable_now() { return false }
   was_stored = await write_new(Snapshot(page.uuid(), Clock.now(), note, deals.pipeline))
   await catch_up()
   was_stored

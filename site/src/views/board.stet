@@ -71,7 +71,7 @@ pub view BoardScreen() {
 fn drop(move: sortable.Move<Text>) {
   stage = Stage.all[move.to.list]
   deal = copy (deals.pipeline.find(move.id) else return)
-  deals.move(deal.id, stage, move.before)
+  if not deals.move(deal.id, stage, move.before) { return }
   if stage == :won and deal.stage != :won { reminders.offer_to_close_today(deal) }
 }
 
@@ -92,7 +92,7 @@ view LaneHeading(stage: Stage, count: Int, weighted: Cents) {
 
   fn enter_odds(typed: Str) {
     if typed.replace("%", "").trim().to_int() is some(number) and Percent.of(number) is some(odds) {
-      deals.set_odds(stage, odds)
+      _ = deals.set_odds(stage, odds)
     } else {
       toasts.show("Odds are a whole number from 0 to 100.", kind: :warning)
     }

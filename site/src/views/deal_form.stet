@@ -53,7 +53,7 @@ pub view DealForm(seen: Deal, is_new: Bool, on.close) {
   fn save() {
     @was_submitted = true
     if @problem is none and @entered is some(deal) {
-      deals.save(seen, deal)
+      if not deals.save(seen, deal) { return }
       reminders.say_if_out_of_sight(deal)
       if deal.stage == :won and seen.stage != :won and deal.closes == seen.closes {
         reminders.offer_to_close_today(deal)
@@ -64,7 +64,7 @@ pub view DealForm(seen: Deal, is_new: Bool, on.close) {
   }
 
   fn delete() {
-    deals.remove(seen.id)
+    if not deals.remove(seen.id) { return }
     toasts.show("{seen.name} is deleted. Undo brings it back.")
     on.close()
   }

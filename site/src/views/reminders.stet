@@ -16,7 +16,7 @@ pub action offer_to_close_today(deal: Deal) {
   if await toasts.show_with_button(text, "Close it today")
       and deals.pipeline.find(deal.id) is some(latest)
       and latest.stage == :won {
-    deals.save(latest, Deal { ..latest, closes: calendar.read_clock() })
+    _ = deals.save(latest, Deal { ..latest, closes: calendar.read_clock() })
   }
 }
 

@@ -19,12 +19,14 @@ pub view SnapshotButton() {
 
 view SnapshotForm(on.close) {
   var note = ""
-  var has_failed = false
+  var problem: Text? = none
 
   task guard_snapshot { await closing.ask_first() }
 
   fn save() {
-    if await save_snapshot(@note) { await on.close() } else { @has_failed = true }
+    if await save_snapshot(@note) { return await on.close() }
+    @problem =
+      if deals.is_unreadable { deals.refusal } else { "This browser's storage is full or turned off." }
   }
 
   <dialog.AlertDialog aria-labelledby="snapshot-title" on.close={on.close()}>
@@ -35,10 +37,8 @@ view SnapshotForm(on.close) {
     </p>
     <form on.submit={await save()}>
       <label>"Note (optional)" <input autofocus autocomplete="off" value={edit @note}/></label>
-      if @has_failed {
-        <p class="alert danger" role="alert">
-          "The snapshot wasn't saved. This browser's storage is full or turned off."
-        </p>
+      if @problem is some(problem) {
+        <p class="alert danger" role="alert">"The snapshot wasn't saved. {problem}"</p>
       }
       <footer>
         <button type="button" on.click={on.close()}>"Cancel"</button>

@@ -39,6 +39,7 @@ fn export_deals() {
 
 // Returns what's wrong with the text, or none if it has been imported.
 fn import_text(text: Str) -> Text? {
+  if not deals.is_readable_now() { return deals.refusal }
   found = spreadsheet.read(text, deals.pipeline, page.uuid()) catch problem {
     return "Line {problem.line}: {problem.reason}"
   }
@@ -46,7 +47,7 @@ fn import_text(text: Str) -> Text? {
   if found.is_empty() { return "The file has no deals." }
   added = found.count(deal => deals.pipeline.find(deal.id) is none)
   updated = found.count(deal => not deals.pipeline.deals.has(deal)) - added
-  deals.put_all(found)
+  if not deals.put_all(found) { return deals.refusal }
   summary = "Added {added.with_noun("deal", "deals")} and updated {updated}"
   if deals.is_saved {
     toasts.show("{summary}.", kind: :success)
