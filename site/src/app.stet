@@ -47,6 +47,22 @@ claim never uses Snapshot.new except [reviews.take_snapshot, workspace.sample_ba
 // Starting over replaces every deal, with no Undo. So no edit reaches that either.
 claim never uses deals.start_over except [workspace.replace_if_sure, workspace.show_first_sample]
 
+// Unreadable deals are only replaced after a yes. An edit is only saved after they're found
+// readable, and the first sample after it's found that there are none.
+claim before deals.change_stored(_) { deals.is_readable_now returned true }
+
+claim before deals.start_over(_) {
+  dialog.confirm returned true or deals.stored_text returned none
+}
+
+claim never uses Storage.set except [
+  deals.change_stored,
+  deals.start_over,
+  reviews.write_new,
+  reviews.erase,
+  tab_lock.request,
+]
+
 view Page() {
   <div class="shell" on.keydown={hear_key(event)}>
     <TopBar/>

@@ -22,7 +22,6 @@ pub live pipeline = @store.value
 pub live owners = @pipeline.owners()
 pub live is_unreadable = @store.is_unreadable
 pub live is_saved = not @store.has_failed
-pub live was_never_saved = @store.found is none and not @store.is_unreadable
 pub live can_undo = @history.can_undo()
 pub live can_redo = @history.can_redo()
 
@@ -98,6 +97,11 @@ fn write(make_change: pure fn(edit Pipeline)) -> Pipeline? {
     return none
   }
 
+  change_stored(make_change)
+}
+
+// This is a function of its own so that the claims in app.stet can name it.
+fn change_stored(make_change: pure fn(edit Pipeline)) -> Pipeline {
   @store.change(it => {
     untouched = copy it
     make_change(edit it)

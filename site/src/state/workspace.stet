@@ -39,7 +39,7 @@ pub live unreadable: Text? = {
 task welcome {
   run while not reviews.is_loading
 
-  if deals.was_never_saved and reviews.snapshots.is_empty() { await show_first_sample() }
+  if deals.stored_text() is none and reviews.snapshots.is_empty() { await show_first_sample() }
 }
 
 task guard_replacement {

@@ -25,8 +25,11 @@ view SnapshotForm(on.close) {
 
   fn save() {
     if await save_snapshot(@note) { return await on.close() }
-    @problem =
-      if deals.is_unreadable { deals.refusal } else { "This browser's storage is full or turned off." }
+    @problem = if deals.is_unreadable {
+      deals.refusal
+    } else {
+      "This browser's storage is full or turned off."
+    }
   }
 
   <dialog.AlertDialog aria-labelledby="snapshot-title" on.close={on.close()}>
