@@ -46,7 +46,8 @@ No proof covers what a screen draws. So that each screen passes the right deals 
 - Proved: a snapshot holds an exact copy of the deals and the odds that it's given.
 - Proved, under Stet's experimental model of a page: a snapshot's file is only written under a key that has been found empty, and only erased after the person has said yes to a question. That's about one tab. That tabs take turns to restore is only tested.
 - Checked by the compiler, for every handler and task: only saving a snapshot, restoring a backup, loading the sample or emptying the board can reach the code that stores a file. Only those last three and a snapshot's Delete button can reach the code that erases one. The one exception is the request for the browser's lock, which Stet counts as storage. No edit can reach `Snapshot.new`, or `start_over`, which replaces all the deals.
-- Only tested: that the snapshot is taken of the board as it stands, that the right one is erased, and that the snapshots which the page shows are the stored ones. The claims cover the files, and not the copy of them that state/reviews.stet keeps in memory.
+- Proved: reading a file gives the snapshot that its text holds, even if the page had another in memory under that id.
+- Only tested: that the snapshot is taken of the board as it stands, that the right one is erased, and that the page reads every file again after each change and shows what it has read.
 
 **The deals that keep slipping are flagged.**
 

@@ -9,7 +9,8 @@ import ./deals
 import ./shelf { Entry, Shelf }
 
 // `snapshot` is none if the text can't be read as one.
-data Stored { text: Text?, snapshot: Snapshot? }
+type Stored { text: Text?, snapshot: Snapshot? }
+  claim @snapshot == json.try_decode<Snapshot>(@text else "")
 
 var stored_by_id = Map<Text, Stored>()
 pub var is_loading = true
@@ -94,7 +95,7 @@ action read_all() {
 
   answer = await Shelf.list()
   if answer is :listed(entries) {
-    @stored_by_id = Map.of(entries, entry => (entry.id, decoded(entry)))
+    @stored_by_id = Map.of(entries, entry => (entry.id, decoded(entry, @stored_by_id)))
   }
 
   @is_unavailable = answer is not :listed(_)
@@ -102,7 +103,9 @@ action read_all() {
 }
 
 // Decoding is the slow part, so it's skipped for a file that hasn't changed.
-fn decoded(entry: Entry) -> Stored {
-  if @stored_by_id.get(entry.id) is some(known) and known.text == entry.text { return known }
+fn decoded(entry: Entry, earlier: Map<Text, Stored>) -> Stored {
+  claim result.text == entry.text
+
+  if earlier.get(entry.id) is some(known) and known.text == entry.text { return known }
   Stored { text: entry.text, snapshot: json.try_decode<Snapshot>(entry.text else "") }
 }

@@ -1,7 +1,8 @@
 import tasks
 import test_tabs { BrowserTab, css, open_tab, wait }
+import ../rules/examples { a_deal, day, pipeline_of }
 import ../rules/stage { Stage }
-import ../views/team { add_deal, choose_file, edit_deal, lane, open_team, review }
+import ../views/team { add_deal, choose_file, edit_deal, lane, open_team, open_with, review }
 import ./fake_shelf { FakeShelf }
 
 with test_tabs
@@ -95,4 +96,24 @@ test "a snapshot that the browser won't erase is reported" with Shelf = FakeShel
   for control in ["Reviews", "Delete Mar 1, 2027, 9:00 AM", "Delete"] { tab.click(control) }
   expect tab.count(css("tbody tr")) == 1
   expect tab.is_visible("This browser wouldn't erase 1 snapshot. Try again under Reviews.")
+}
+
+fn text_with_acme_at(dollars: Int) -> Text {
+  board = [a_deal("Acme", :proposal, dollars * 100), a_deal("Dock", :lead, 10_000_00)]
+  json.encode(Snapshot("first", day("2027-03-01").start_of_day(), "", pipeline_of(board)))
+}
+
+test "a review shows whatever another tab has left under its id, with no reload" {
+  tab = open_with([])
+  tab.click("Reviews")
+  versions: List<(Text, List<Text>)> = [
+    (text_with_acme_at(80_000), ["Mar 1, 2027, 12:00 AM $41,000.00"]),
+    (text_with_acme_at(60_000), ["Mar 1, 2027, 12:00 AM $31,000.00"]),
+    ("damaged", []),
+    (first_text, ["Feb 22, 2027, 9:00 AM Kept $120.00"]),
+  ]
+  for (text, rows) in versions {
+    tab.store_file(first_key, text.bytes)
+    expect tab.texts(css("tbody tr:has(button)")) == rows
+  }
 }
