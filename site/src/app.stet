@@ -9,7 +9,7 @@ import ./state/deals
 import ./state/reviews
 import ./state/screen
 import ./state/shelf { BrowserShelf, Shelf }
-import ./state/tab_lock
+import ./state/tab_lock { BrowserLockChoice, LockChoice }
 import ./state/workspace
 import ./views/board { BoardScreen }
 import ./views/changes_screen { ChangesScreen }
@@ -22,6 +22,7 @@ import ./views/undo_buttons { hear_key }
 const config = site.Config { base: "./" }
 
 with Shelf = BrowserShelf {}
+with LockChoice = BrowserLockChoice {}
 
 // Snapshots are the only files that the page stores. None is ever written over, and one is erased
 // only after the person says yes.

@@ -1,8 +1,9 @@
 import test_tabs { BrowserTab, becomes_true, css, open_blank_tab, open_tab }
 import ../rules/examples { a_deal, day, pipeline_of }
-import ../views/team { choose_file, edit_deal, lane, open_team, review }
+import ../views/team { choose_file, edit_deal, lane, open_acme_and_dock, open_team, review }
 import ./fake_shelf { FakeShelf, overlap }
 import ./shelf { Shelf }
+import ./tab_lock { LockChoice }
 
 with test_tabs
 
@@ -202,4 +203,37 @@ test "a restore that's refused leaves even unreadable deals as they were" {
   tab.reload()
   restore(tab, Backup { pipeline: too_large(), snapshots: [] })
   expect tab.is_visible(refusal) and tab.stored(:unsent, "pipeline") == "damaged"
+}
+
+data FixedLock { choice: Text? }
+
+FixedLock is LockChoice {
+  fn name(self) -> Text? { @choice }
+}
+
+fn expect_to_empty_and_restore(tab: BrowserTab) {
+  for control in [
+    "Reviews", "Your data", "Download a backup", "Empty the board", "Erase everything",
+  ] {
+    tab.click(control)
+  }
+
+  expect tab.count(css("dialog")) == 0 and forecasts(tab).is_empty()
+  expect tab.stored(:unsent, "pipeline") == json.encode(Pipeline())
+  restore(tab, json.decode<Backup>(tab.downloads()[0].text()))
+  expect tab.count(css("dialog")) == 0
+  expect forecasts(tab) == ["$41,000.00 Mar 1", "$41,000.00 Now"]
+}
+
+test "emptying and restoring finish with no lock" with LockChoice = FixedLock { choice: none } {
+  expect_to_empty_and_restore(open_acme_and_dock())
+}
+
+// A real browser refuses any lock whose name begins with a hyphen, but the simulated one doesn't.
+test "emptying and restoring finish if the lock is refused"
+    with LockChoice = FixedLock { choice: "-reserved" } {
+  set_time_limit(120s)
+  tab = open_acme_and_dock()
+  _ = tab.bounding_box(css("main"))  // This moves the test to Chromium.
+  expect_to_empty_and_restore(tab)
 }
