@@ -7,14 +7,6 @@ A board of sales deals that forecasts the quarter, and accounts for every change
     stet prove          # proves the claims
     stet release        # writes the site to site/dist, for any folder of a static host
 
-## Questions for the owner
-
-The brief doesn't settle these. Each says what the page does today, and then the alternative.
-
-2. **Should a salesperson be renamable?** The first spelling stays, so correcting "mcadam" to "McAdam" does nothing. Any other correction counts as a reassignment. A rename would have to show old snapshots under the new name.
-3. **Should leaving the sample keep the deals that were added to it?** They're counted along with the sample's, and "Start with my own deals" erases both, after a question. It could erase only the sample's.
-6. **Should reviews be numbered?** They're in order of the device's clock, so one that's saved while that's wrong stays out of order, which affects the slips. Numbers would change what's saved.
-
 ## Using it
 
 A first visit shows a sample team with six weeks of reviews. "Start with my own deals" clears it.
@@ -32,7 +24,8 @@ No proof covers what a screen draws. So that each screen passes the right deals 
 **The listed changes add up to the difference between two forecasts, to the cent.**
 
 - Proved, for any two pipelines, for one quarter or all, and for one salesperson or all: the lines add up to the difference, and each deal's lines add up to that deal's own difference. Each line is under its own reason, just once, and the subtotals add up too. A win or a new deal never lowers the forecast, and a loss or a deletion never raises it. A line's reason is something that happened to its deal between the two.
-- Only tested: how a deal's difference is shared among its reasons, which is compared with a plain model, and which lines of $0.00 are listed.
+- Proved, for the whole team and all quarters: every deal that's newly won or lost has just one line under Won or Lost, and no other deal has any. In any view, New has only open deals, and a line for a new deal that's won or lost is for its whole amount or $0.00.
+- Only tested: how a deal's difference is shared among its reasons, which is compared with a plain model, and which other lines of $0.00 are listed.
 
 **A deal counts in only one quarter, and a lost deal counts in none.**
 
@@ -49,6 +42,15 @@ No proof covers what a screen draws. So that each screen passes the right deals 
 - Proved: reading a file gives the snapshot that its text holds, even if the page had another in memory under that id.
 - Only tested: that the snapshot is taken of the board as it stands, that the right one is erased, and that the page reads every file again after each change and shows what it has read.
 
+**Unreadable deals are never replaced without a yes.**
+
+- Proved, under that same model: an edit is only saved after the saved deals have been found readable. They're only replaced as a whole after a yes, or after it's been found that none are stored. The compiler checks that there's no other route to storage, apart from those for snapshots and the lock.
+- Only tested: finding whether they're readable, refusing a snapshot, saying why, and the download.
+
+**Importing a fresh export, with only its names changed, never adds a deal or moves a forecast.**
+
+- Only tested, on generated boards. The matching of rows to deals is also compared with a plain model.
+
 **The deals that keep slipping are flagged.**
 
 - Proved: given a run of reviews, a deal is flagged just when it's open in the last one and its date has moved later at two or more of them. It's flagged once, with the right number of slips.
@@ -56,7 +58,7 @@ No proof covers what a screen draws. So that each screen passes the right deals 
 
 It's also proved that a notice is shown if the browser refuses to erase a snapshot.
 
-Everything else is only tested: the charts, dragging, Undo, using several tabs, a full storage, the questions before erasing or leaving, and reading amounts, CSV and backups. A slow or refused read or erase is tested with a fake in place of the browser's files.
+Everything else is only tested: the charts, dragging, Undo, using several tabs, a full storage, the questions before erasing or leaving, and reading amounts, CSV and backups. A slow or refused read or erase is tested with a fake in place of the browser's files. A missing lock is tested with a fake too, and a refused one in Chromium.
 
 ## What the brief left open
 
@@ -70,15 +72,18 @@ Everything else is only tested: the charts, dragging, Undo, using several tabs, 
 - An export's last column is Id, which an import doesn't need. A row with the Id of a deal on the board updates that deal, name included, and the deal keeps its history. Any other row is matched by name among the deals that no Id in the file picks. Failing that it's new, and the page gives it an id.
 - An import is refused, with the line, if two rows pick one deal, or if a row would end up with another deal's name. Swapping two names is fine. The form refuses another deal's name too.
 - An import deletes nothing, and takes nothing from a file that has a bad row. Its dates are written as 2027-03-31.
-- The form and an import refuse a closing date before 1900-01-01. Saved data with such a date still opens.
+- The form and an import refuse a closing date before 1900-01-01. Saved data with such a date still opens, but its export can't be imported until that date is corrected.
+- A salesperson can't be renamed. The first spelling stays, so correcting "mcadam" to "McAdam" does nothing, and any other correction is a reassignment.
+- Deals that are added to the sample count along with it, and "Start with my own deals" erases them too, after a question.
+- Reviews are in order of the device's clock. One that's saved while that's wrong stays out of order, which affects the slips.
 - An amount that could be two numbers, such as 12,50 or 250.000, is refused.
 - Undo covers the last 100 edits to deals and odds, until a reload or another tab's edit. It doesn't cover snapshots.
 - If the browser's storage is full, a snapshot isn't saved, and its dialog says so. An edit or an import stays on the screen with a warning, and is saved with the next edit that fits. But if another tab has saved meanwhile, this one saves no more edits until it's reloaded, so export its deals first. Until then it also doesn't notice that the saved deals have become unreadable, though it leaves them as they are.
 - The browser asks before a tab is closed on an unsaved edit, a changed form, the snapshot dialog or a restore.
 - While the saved deals are unreadable, edits, imports and new snapshots are refused, and the page says why. The warning offers the unreadable text as a download, exactly as it's stored. Restoring a backup, loading the sample or emptying the board ends this, after the usual question.
 - A backup leaves out whatever can't be read, and a restore erases it. The page says so beforehand.
-- A restore stores the backup before it erases any snapshot, so it needs room for both sets. If that isn't there, it says so and changes nothing. Closing the tab midway can leave some of both sets, and restoring again mends that. Tabs take turns, by a lock that browsers only have on https or localhost, so don't serve the page over plain http.
-- Every snapshot in a backup is restored. One whose id is already in use gets a new id.
+- A restore stores the backup before it erases any snapshot, so it needs room for both sets. If that isn't there, it says so and changes nothing. Closing the tab midway can leave some of both sets, and restoring again mends that. Tabs take turns, by a lock that browsers only have on https or localhost, so don't serve the page over plain http. Where the browser has no lock, or refuses it, restoring and emptying go ahead without one, and two tabs that do so at once can erase each other's snapshots.
+- Every snapshot in a backup is restored. One whose id is already in use gets a new id. A backup's names aren't checked, so one that's edited by hand can have a blank salesperson.
 
 ## The code
 
