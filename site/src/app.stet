@@ -97,9 +97,13 @@ view SampleNotice() {
 view DamageNotices() {
   if deals.is_unreadable {
     <p class="alert danger" role="alert">
-      "Your saved deals couldn't be read. Edits, imports and new snapshots are refused until you "
-      "restore a backup, load the sample or empty the board, under Your data. "
-      <button class="link" on.click={download_unreadable()}>"Download the unreadable text"</button>
+      <span>
+        "Your saved deals couldn't be read. Edits, imports and new snapshots are refused until you "
+        "restore a backup, load the sample or empty the board, under Your data. "
+        <button class="link" on.click={download_unreadable()}>
+          "Download the unreadable text"
+        </button>
+      </span>
     </p>
   }
   if reviews.is_unavailable {

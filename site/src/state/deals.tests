@@ -49,6 +49,7 @@ test "an edit doesn't hide that the saved deals are unreadable" {
   make_edit(tab, :odds)
   tab.reload()
   expect tab.has_text(css("main .alert"), warning) and tab.value("Odds for Lead") == "10"
+  expect not tab.has_text(css("main"), "There are no deals here yet.")
   tab.click("Download the unreadable text")
   expect tab.downloads()[0].text() == "damaged"
 

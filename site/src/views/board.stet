@@ -39,7 +39,7 @@ pub view BoardScreen() {
   </header>
   <Summary/>
   <OverdueElsewhere/>
-  if @shown.is_empty() {
+  if @shown.is_empty() and not deals.is_unreadable {
     <p class="notice">"There are no deals here yet. Add one, and drag it along as it advances."</p>
   }
   <div class="board">
