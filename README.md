@@ -60,6 +60,25 @@ It's also proved that a notice is shown if the browser refuses to erase a snapsh
 
 Everything else is only tested: the charts, dragging, Undo, using several tabs, a full storage, the questions before erasing or leaving, and reading amounts, CSV and backups. A slow or refused read or erase is tested with a fake in place of the browser's files. A missing lock is tested with a fake too, and a refused one in Chromium.
 
+## Quotas
+
+- A quota belongs to one salesperson and one quarter. Its amount is read as a deal's is. Blank clears it, and $0 is a real one. The team's is the sum of its people's, or none if nobody has one, and everyone's deals count toward it.
+- The quarter pickers offer today's quarter, the next four, and any that has a deal or a quota, on the board or in a snapshot.
+- Someone who has only a quota is a salesperson like any other, in the pickers, the form's suggestions and Forecast's table. A name keeps its first spelling for as long as the board has a deal or a quota under it.
+- "Copy from the quarter before" fills in just the missing quotas, as one step for Undo.
+- Changing a quota is an edit like any other. So just after a review it makes Changes start from that review, as any edit does. Snapshots and backups carry quotas, and older ones have none. The CSV has none.
+- Quotas has a row for everyone with a quota or a deal that counts in the quarter, whichever salesperson is chosen elsewhere. The team's row is on every page, there and on Forecast.
+- The gap is the forecast less the quota. Attainment is won ÷ quota, rounded down to a whole percent, and a $0 quota has none. Coverage is the open deals' full amounts ÷ what's left to win, rounded down to a tenth, or "Made" once the won deals reach the quota.
+- Quota figures are for one quarter. With "All quarters" chosen, Board, Changes and Reviews show none, and Quotas shows today's quarter. An opened snapshot always lists all its quotas, as it does its deals.
+- Forecast marks the team's quota in each quarter that has one, even if that has no deals.
+- "Against quota", under Changes, has a row for each salesperson in view whose forecast or quota differs. Going from no quota to $0 is a difference. A row's effect is the change in forecast less the change in quota, where a missing quota counts as $0. If either side has no quota in view there are no effects, and if neither has, there's no section.
+
+These must always hold:
+
+- When both sides have a quota, the rows' effects add up to the difference between the two gaps, to the cent.
+- Changing a quota never moves a forecast, a deal's line in Changes or a saved snapshot.
+- No edit to deals or odds, and no import, changes a quota.
+
 ## What the brief left open
 
 - Quarters are calendar quarters, and money is in US dollars, under a trillion for a deal. The stages are fixed. Odds are whole percentages, and a won deal counts in full. Each deal is rounded by itself, with half a cent going up.
@@ -77,7 +96,7 @@ Everything else is only tested: the charts, dragging, Undo, using several tabs, 
 - Deals that are added to the sample count along with it, and "Start with my own deals" erases them too, after a question.
 - Reviews are in order of the device's clock. One that's saved while that's wrong stays out of order, which affects the slips.
 - An amount that could be two numbers, such as 12,50 or 250.000, is refused.
-- Undo covers the last 100 edits to deals and odds, until a reload or another tab's edit. It doesn't cover snapshots.
+- Undo covers the last 100 edits to deals, odds and quotas, until a reload or another tab's edit. It doesn't cover snapshots.
 - If the browser's storage is full, a snapshot isn't saved, and its dialog says so. An edit or an import stays on the screen with a warning, and is saved with the next edit that fits. But if another tab has saved meanwhile, this one saves no more edits until it's reloaded, so export its deals first. Until then it also doesn't notice that the saved deals have become unreadable, though it leaves them as they are.
 - The browser asks before a tab is closed on an unsaved edit, a changed form, the snapshot dialog or a restore.
 - While the saved deals are unreadable, edits, imports and new snapshots are refused, and the page says why. The warning offers the unreadable text as a download, exactly as it's stored. Restoring a backup, loading the sample or emptying the board ends this, after the usual question.
