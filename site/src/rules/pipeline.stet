@@ -1,10 +1,17 @@
-// The deals on the board, in their order, together with the odds that weigh them. It has all that a
-// forecast depends on, so a copy of it gives the same forecast for good.
+// The deals on the board, in their order, together with the odds that weigh them and the quotas
+// that they're held against. A copy of it gives the same forecast, and the same gap to quota, for
+// good.
 import json { Json }
-import ./deal { Deal }
+import ./deal { Amount, Deal }
+import ./quarter { Quarter }
+import ./quota { Quotas, Seat }
 import ./stage { Odds, Percent, Stage, usual_odds }
 
-pub type Pipeline { pub readonly deals: List<Deal>, pub readonly odds: Odds }
+pub type Pipeline {
+  pub readonly deals: List<Deal>,
+  pub readonly odds: Odds,
+  pub readonly quotas: Quotas,
+}
   // No deal is on the board twice, so none can be counted twice.
   claim every later in 0..@deals.size {
     every earlier in 0..later { @deals[earlier].id != @deals[later].id }
@@ -12,21 +19,23 @@ pub type Pipeline { pub readonly deals: List<Deal>, pub readonly odds: Odds }
 
 pub Pipeline is Json
 
-pub data SavedPipeline { deals: List<Deal>, odds: Odds }
+// What was saved before there were quotas has none.
+pub data SavedPipeline { deals: List<Deal>, odds: Odds, quotas: Quotas = Map() }
 
 // Every snapshot is read as the page opens, so this tests the claim above in a single pass.
 pub Pipeline is StandIn {
   rejection = "must not have a deal twice"
 
   fn stand_in(self) -> SavedPipeline {
-    claim result.deals == @deals and result.odds == @odds
+    claim result.deals == @deals and result.odds == @odds and result.quotas == @quotas
 
-    SavedPipeline { deals: @deals, odds: @odds }
+    SavedPipeline { deals: @deals, odds: @odds, quotas: @quotas }
   }
 
   fn from_stand_in(take saved: SavedPipeline) -> Pipeline? {
     claim (result is not none) == saved.deals.all_distinct(deal => deal.id)
     claim if result is some(found) { found.deals == saved.deals and found.odds == saved.odds }
+    claim if result is some(found) { found.quotas == saved.quotas }
 
     var seen = Set<Text>()
     for at, deal in saved.deals {
@@ -38,11 +47,11 @@ pub Pipeline is StandIn {
       seen.add(deal.id)
     }
 
-    Pipeline { deals: saved.deals, odds: saved.odds }
+    Pipeline { deals: saved.deals, odds: saved.odds, quotas: saved.quotas }
   }
 }
 
-pub fn Pipeline.new() -> Pipeline { Pipeline { deals: [], odds: usual_odds } }
+pub fn Pipeline.new() -> Pipeline { Pipeline { deals: [], odds: usual_odds, quotas: Map() } }
 
 pub fn Pipeline.find(self, id: Str) -> Deal? {
   claim (result is none) == every deal in @deals { deal.id != id }
@@ -51,21 +60,32 @@ pub fn Pipeline.find(self, id: Str) -> Deal? {
   @deals.first_where(deal => deal.id == id)
 }
 
+// Everyone who has a deal or a quota.
 pub fn Pipeline.owners(self) -> List<Text> {
   claim every deal in @deals { result.count(owner => owner == deal.owner) == 1 }
-  claim every owner in result { @deals.any(deal => deal.owner == owner) }
-
-  var owners = List<Text>()
-  for at, deal in @deals {
-    invariant every done in @deals[..at] { owners.has(done.owner) }
-    invariant every name: Text {
-      owners.count(owner => owner == name) == if owners.has(name) { 1 } else { 0 }
-    }
-
-    if not owners.has(deal.owner) { owners.push(deal.owner) }
+  claim every seat, _ in @quotas { result.count(owner => owner == seat.owner) == 1 }
+  claim every owner in result {
+    @deals.any(deal => deal.owner == owner) or @quotas.any((seat, _) => seat.owner == owner)
   }
 
-  owners.sorted()
+  once_each(@deals.map(deal => deal.owner) + @quotas.keys().map(seat => seat.owner)).sorted()
+}
+
+pub fn once_each(names: [Text]) -> List<Text> {
+  claim every name: Text {
+    result.count(found => found == name) == if names.has(name) { 1 } else { 0 }
+  }
+
+  var kept = List<Text>()
+  for at, next in names {
+    invariant every name: Text {
+      kept.count(found => found == name) == if names[..at].has(name) { 1 } else { 0 }
+    }
+
+    if not kept.has(next) { kept.push(next) }
+  }
+
+  kept
 }
 
 fn Pipeline.position_of(self, id: Str) -> Size? { @deals.find_where(deal => deal.id == id) }
@@ -75,7 +95,7 @@ spec fn Pipeline.without(self, id: Str) -> [Deal] { @deals.filter(deal => deal.i
 
 // Replaces the deal that has this one's id, or else adds it at the end.
 pub fn Pipeline.put(edit self, deal: Deal) {
-  claim @deals.has(deal) and @odds == old @odds
+  claim @deals.has(deal) and @odds == old @odds and @quotas == old @quotas
   claim every other in old @deals { other.id == deal.id or @deals.has(other) }
   claim every at, was in old @deals {
     @deals[at] == if was.id == deal.id { deal } else { was }
@@ -89,14 +109,14 @@ pub fn Pipeline.put(edit self, deal: Deal) {
 pub fn Pipeline.remove(edit self, id: Str) {
   claim every deal in @deals { deal.id != id }
   claim every other in old @deals { other.id == id or @deals.has(other) }
-  claim @deals == (old self).without(id) and @odds == old @odds
+  claim @deals == (old self).without(id) and @odds == old @odds and @quotas == old @quotas
 
   if @position_of(id) is some(at) { _ = @deals.remove(at) }
 }
 
 // Puts a deal in a stage, just ahead of the deal `before`, or last if there's no such deal.
 pub fn Pipeline.move(edit self, id: Str, stage: Stage, before: Text?) {
-  claim @deals.size == old @deals.size and @odds == old @odds
+  claim @deals.size == old @deals.size and @odds == old @odds and @quotas == old @quotas
   claim @without(id) == (old self).without(id)
   claim every deal in old @deals {
     @deals.has(if deal.id == id { Deal { ..deal, stage } } else { deal })
@@ -113,9 +133,37 @@ pub fn Pipeline.move(edit self, id: Str, stage: Stage, before: Text?) {
 }
 
 pub fn Pipeline.set_odds(edit self, stage: Stage, chance: Percent) {
-  claim @deals == old @deals
+  claim @deals == old @deals and @quotas == old @quotas
   claim if stage.is_open() { @odds.at(stage) == chance } else { @odds == old @odds }
   claim every other: Stage { other == stage or @odds.at(other) == (old @odds).at(other) }
 
   @odds.set(stage, chance)
+}
+
+// An amount of none clears the quota.
+pub fn Pipeline.set_quota(edit self, seat: Seat, amount: Amount?) {
+  claim @deals == old @deals and @odds == old @odds
+  claim every asked: Seat {
+    @quotas.get(asked) == if asked == seat { amount } else { (old @quotas).get(asked) }
+  }
+
+  if amount is some(cents) { @quotas[seat] = cents } else { @quotas.swap_remove(seat) }
+}
+
+// Fills in the quotas that `to` is missing.
+pub fn Pipeline.copy_quotas(edit self, from: Quarter, to: Quarter) {
+  claim @deals == old @deals and @odds == old @odds
+  claim every seat: Seat {
+    @quotas.get(seat)
+      == if seat.quarter == to and not (old @quotas).has(seat) {
+        (old @quotas).get(Seat { ..seat, quarter: from })
+      } else {
+        (old @quotas).get(seat)
+      }
+  }
+
+  for seat, amount in @quotas.filter((seat, _) => seat.quarter == from) {
+    copied = Seat { ..seat, quarter: to }
+    if not @quotas.has(copied) { @quotas[copied] = amount }
+  }
 }
