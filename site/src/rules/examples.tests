@@ -3,6 +3,7 @@ import time { Date }
 import ./deal { Amount, Deal }
 import ./pipeline { Pipeline }
 import ./quarter { Quarter }
+import ./quota { Seat }
 import ./stage { Stage }
 
 pub const q1 = Quarter { year: 2027, number: 1 }
@@ -25,4 +26,28 @@ pub fn pipeline_of(deals: [Deal]) -> Pipeline {
   var pipeline = Pipeline()
   for deal in deals { pipeline.put(deal) }
   pipeline
+}
+
+pub fn with_quotas(
+  take pipeline: Pipeline,
+  quarter: Quarter,
+  quotas: [(Str, Amount?)],
+) -> Pipeline {
+  for (owner, amount) in quotas { pipeline.set_quota(Seat { owner, quarter }, amount) }
+  pipeline
+}
+
+// In Q1, Ana is forecast at 40,000 + 30,000 and Bo at $1,000. In Q2, Bo is at $15,000.
+pub fn five_deals() -> List<Deal> {
+  [
+    a_deal("Acme", :proposal, 80_000_00),
+    a_deal("Birch", :won, 30_000_00, closes: "2027-02-10"),
+    a_deal("Dock", :lead, 10_000_00, closes: "2027-03-20", owner: "Bo"),
+    a_deal("Elm", :lost, 50_000_00, closes: "2027-03-10", owner: "Bo"),
+    a_deal("Fir", :negotiation, 20_000_00, closes: "2027-04-05", owner: "Bo"),
+  ]
+}
+
+pub fn five_deals_and_quotas() -> Pipeline {
+  with_quotas(pipeline_of(five_deals()), q1, [("Ana", 100_000_00), ("Bo", 20_000_00)])
 }
