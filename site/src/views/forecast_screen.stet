@@ -9,6 +9,7 @@ import ../state/focus
 import ../state/screen { Screen }
 import ./money
 import ./stage_chart { Column, StageChart }
+import ./team_table { Name, TeamTable }
 
 // The row with no owner is the whole team's.
 data Row { owner: Text? }
@@ -30,20 +31,20 @@ pub view ForecastScreen() {
     <StageChart columns={@columns} title="By quarter"/>
     <section>
       <h2>"By salesperson"</h2>
-      <TeamTable quarters={@quarters}/>
+      <BySalesperson quarters={@quarters}/>
       <p class="caption">"Pick a figure to see its deals on the board."</p>
     </section>
   }
 }
 
-view TeamTable(quarters: [Quarter]) {
-  live rows = deals.owners.map(owner => Row { owner }) + [Row { owner: none }]
+view BySalesperson(quarters: [Quarter]) {
+  live rows = deals.owners.map(owner => Row { owner })
   live periods = quarters.map(quarter => quarter.label()) + ["All quarters"]
   live columns = [data_table.column("owner", "Salesperson", sortable: false)]
     + @periods.map(period => data_table.column(period, period, numeric: true, has_data: false))
   live table = data_table.table(@rows, row => row.owner else "", @columns)
 
-  <data_table.Table table={@table} label="Forecast by salesperson" class="pin-first">
+  <TeamTable table={@table} team={Row { owner: none }} label="Forecast by salesperson">
     view cell(row, field) {
       if field != "owner" {
         <Figure
@@ -52,14 +53,11 @@ view TeamTable(quarters: [Quarter]) {
             quarter: quarters.first_where(quarter => quarter.label() == field),
           }}
         />
-      } else if row.owner is some(owner) {
-        "{owner}"
       } else {
-        <span class="team">"Whole team"</span>
+        <Name owner={row.owner}/>
       }
     }
-  </data_table.Table>
-  if @table.page_count > 1 { <data_table.Footer table={@table}/> }
+  </TeamTable>
 }
 
 view Figure(scope: Scope) {

@@ -1,4 +1,5 @@
 import test_tabs { css, in_row }
+import ../rules/examples { a_deal }
 import ./team { open_team, open_with }
 
 with test_tabs
@@ -31,4 +32,12 @@ test "with no deals, it says so" {
   tab = open_with([])
   tab.click("Forecast")
   expect tab.is_visible("There's nothing to forecast yet")
+}
+
+test "the whole team's row is on every page" {
+  tab = open_with(List.filled_by(30, at => a_deal("{at}", :lead, 1_000_00, owner: "Rep {at}")))
+  tab.click("Forecast")
+  expect tab.texts(css("tbody tr"))[25..] == ["Whole team $3,000.00 $3,000.00"]
+  tab.click("Next page")
+  expect tab.texts(css("tbody tr"))[5..] == ["Whole team $3,000.00 $3,000.00"]
 }
