@@ -14,6 +14,7 @@ import ./state/workspace
 import ./views/board { BoardScreen }
 import ./views/changes_screen { ChangesScreen }
 import ./views/forecast_screen { ForecastScreen }
+import ./views/quotas_screen { QuotasScreen }
 import ./views/reviews_screen { ReviewsScreen }
 import ./views/snapshot_button
 import ./views/top_bar { TopBar }
@@ -74,6 +75,7 @@ view Page() {
         match screen.current {
           :board => <BoardScreen/>
           :forecast => <ForecastScreen/>
+          :quotas => <QuotasScreen/>
           :changes => <ChangesScreen/>
           :reviews => <ReviewsScreen/>
         }

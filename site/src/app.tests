@@ -24,7 +24,7 @@ test "every screen fits a phone and a tablet" {
   tab.resize(each(360, 820), 780)
   tab.visit("/")
   expect not tab.overflows_horizontally(css(".stats > div"))
-  for name in ["Board", "Forecast", "Changes", "Reviews"] {
+  for name in ["Board", "Forecast", "Quotas", "Changes", "Reviews"] {
     tab.click(role(:link, name))
     expect not tab.overflows_horizontally(css("html"))
   }

@@ -88,6 +88,10 @@ pub fn once_each(names: [Text]) -> List<Text> {
   kept
 }
 
+pub fn Pipeline.quota_quarters(self) -> List<Quarter> {
+  Set.of(@quotas.keys().map(seat => seat.quarter)).keys()
+}
+
 fn Pipeline.position_of(self, id: Str) -> Size? { @deals.find_where(deal => deal.id == id) }
 
 // All the other deals, in their order.

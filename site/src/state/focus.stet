@@ -5,14 +5,26 @@ import ./calendar
 import ./deals
 import ./reviews
 
+const quarters_ahead = 4
+
 pub var scope = this_quarter()
 
-live past_quarters = reviews.snapshots.flat_map(snapshot => forecast.quarters(snapshot.pipeline))
+live coming_quarters = List
+  .filled_by(quarters_ahead + 1, count => Quarter.of(calendar.today).plus(count))
+  .filter_map(quarter => quarter)
+
+live past_quarters = reviews.snapshots.flat_map(snapshot => {
+  forecast.quarters(snapshot.pipeline) + snapshot.pipeline.quota_quarters()
+})
+
 live past_owners = reviews.snapshots.flat_map(snapshot => snapshot.pipeline.owners())
 
 // What's chosen is always on offer, even after its last deal has gone.
 pub live quarters = choices(
-  deals.pipeline.deals.map(deal => deal.quarter()) + @past_quarters + [Quarter.of(calendar.today)],
+  deals.pipeline.deals.map(deal => deal.quarter())
+    + deals.pipeline.quota_quarters()
+    + @past_quarters
+    + @coming_quarters,
   @scope.quarter,
 )
 

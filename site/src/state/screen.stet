@@ -5,6 +5,7 @@ import router
 pub table Screen | label: Str {
   board          | "Board"
   forecast       | "Forecast"
+  quotas         | "Quotas"
   changes        | "Changes"
   reviews        | "Reviews"
 }

@@ -1,7 +1,7 @@
 // The selects that choose a quarter and a salesperson.
 import ../state/focus
 
-pub view ScopePickers() {
+pub view QuarterPicker() {
   <select
     aria-label="Quarter"
     value={focus.period}
@@ -12,6 +12,10 @@ pub view ScopePickers() {
     }
     <option value="All quarters">"All quarters"</option>
   </select>
+}
+
+pub view ScopePickers() {
+  <QuarterPicker/>
   <select aria-label="Whose deals" value={focus.scope.owner} on.change={focus.show_owner(value)}>
     <option value="">"Whole team"</option>
     for owner in focus.owners { <option value={owner}>{owner}</option> }

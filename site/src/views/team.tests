@@ -3,12 +3,15 @@ import json
 import test_tabs { BrowserTab, css, open_tab, wait }
 import ../rules/deal { Deal }
 import ../rules/examples { a_deal, pipeline_of }
+import ../rules/pipeline { Pipeline }
 
-pub fn open_with(deals: [Deal]) -> BrowserTab {
+pub fn open_with(deals: [Deal]) -> BrowserTab { open_pipeline(pipeline_of(deals)) }
+
+pub fn open_pipeline(pipeline: Pipeline) -> BrowserTab {
   tab = open_tab("/")
   tab.click("Start with my own deals")
   tab.click("Erase everything")
-  tab.store(:unsent, "pipeline", json.encode(pipeline_of(deals)))
+  tab.store(:unsent, "pipeline", json.encode(pipeline))
   tab
 }
 

@@ -16,6 +16,7 @@ pub view TopBar() {
           match link {
             :board => <Icon name={icons.square_kanban}/>
             :forecast => <Icon name={icons.chart_column}/>
+            :quotas => <Icon name={icons.target}/>
             :changes => <Icon name={icons.arrow_up_down}/>
             :reviews => <Icon name={icons.history}/>
           }

@@ -1,0 +1,101 @@
+// Where each salesperson and the team stand against a quarter's quotas.
+import fields
+import icons { Icon }
+import locale
+import extra/data_table
+import ../rules/forecast { Scope }
+import ../rules/quarter { Quarter }
+import ../rules/standing { Standing, people_in }
+import ../state/calendar
+import ../state/deals
+import ../state/focus
+import ./gap { Gap }
+import ./money
+import ./pickers { QuarterPicker }
+import ./team_table { Name, TeamTable }
+
+// The row with no owner is the whole team's.
+data Row { owner: Text?, standing: Standing }
+Row is fields.Fields
+
+pub view QuotasScreen() {
+  live quarter = focus.scope.quarter else Quarter.of(calendar.today)
+  live people = people_in([deals.pipeline], Scope { quarter: @quarter })
+
+  <header>
+    <h1>"Quotas for {@quarter.label()}"</h1>
+    <div class="tools">
+      <QuarterPicker/>
+    </div>
+  </header>
+  if focus.scope.quarter is none {
+    <p class="notice">"Quotas are always for one quarter, so this is today's."</p>
+  }
+  if @people.is_empty() {
+    <div class="empty">
+      <Icon name={icons.target}/>
+      <h2>"Nobody has a quota or a deal in {@quarter.label()}"</h2>
+    </div>
+  } else {
+    <Standings quarter={@quarter} people={@people}/>
+  }
+}
+
+view Standings(quarter: Quarter, people: [Text]) {
+  live rows = people.map(owner => row_of(owner, quarter))
+  live team = row_of(none, quarter)
+  live short = @rows.filter(row => row.standing.gap is some(cents) and cents < 0)
+  live columns = [
+    data_table.column("owner", "Salesperson", sortable: false),
+    figure("quota", "Quota"),
+    figure("won", "Won"),
+    figure("attainment", "Attainment"),
+    figure("forecast", "Forecast"),
+    figure("gap", "Gap", cell_class: "card-top"),
+    figure("coverage", "Coverage"),
+  ]
+  live table = data_table.table(@rows, row => row.owner else "", @columns)
+
+  if @team.standing.gap is some(cents) {
+    <div class="card verdict">
+      <h2>"Whole team: " <Gap cents={cents}/></h2>
+      <p>{who_is_short(@short.filter_map(row => row.owner))}</p>
+    </div>
+  }
+  <TeamTable table={@table} team={@team} label="Quotas by salesperson">
+    view cell(row, field) {
+      standing = row.standing
+      match field {
+        "owner" => <Name owner={row.owner}/>
+        "quota" => <span>{standing.quota.map(cents => money.exact(cents)) else gap.no_quota}</span>
+        "won" => <span>{money.exact(standing.won)}</span>
+        "attainment" => if standing.attainment() is some(percent) { <span>"{percent}%"</span> }
+        "forecast" => <span>{money.exact(standing.forecast)}</span>
+        "gap" => if standing.gap is some(cents) { <Gap cents={cents}/> }
+        else => match standing.coverage() {
+          none => {}
+          some(:made) => <span class="badge success">"Made"</span>
+          some(:tenths(tenths)) => <span>"{tenths / 10}.{tenths % 10}×"</span>
+        }
+      }
+    }
+  </TeamTable>
+  <p class="caption">
+    "Attainment is won ÷ quota, and the gap is the forecast against the quota. "
+    "Coverage is the open deals' full amounts ÷ what's left to win."
+  </p>
+}
+
+fn row_of(owner: Text?, quarter: Quarter) -> Row {
+  Row { owner, standing: Standing(deals.pipeline, Scope { quarter, owner }) }
+}
+
+fn figure(field: Str, label: Str, cell_class: HtmlName? = none) -> data_table.Column {
+  data_table.column(field, label, numeric: true, cell_class: cell_class, has_data: false)
+}
+
+// This names those on later pages of the table too.
+fn who_is_short(names: [Text]) -> Text {
+  if names.is_empty() { return "Nobody is short." }
+  "{locale.list(names)} {if names.size == 1 { "is" } else { "are" }} short."
+}

@@ -1,0 +1,56 @@
+import json
+import test_tabs { BrowserTab, css }
+import ../rules/examples { a_deal, five_deals_and_quotas, pipeline_of, q1, with_quotas }
+import ../rules/pipeline { Pipeline }
+import ./team { open_pipeline, review }
+
+with test_tabs
+
+fn rows(tab: BrowserTab) -> List<Text> { tab.texts(css("tbody tr")) }
+
+const first_rows: List<Text> = [
+  "Ana $100,000.00 $30,000.00 30% $70,000.00 $30,000.00 short 1.1×",
+  "Bo $20,000.00 $0.00 0% $1,000.00 $19,000.00 short 0.5×",
+  "Whole team $120,000.00 $30,000.00 25% $71,000.00 $49,000.00 short 1.0×",
+]
+
+test "everyone's standing is given for one quarter, whichever salesperson is chosen" {
+  tab = open_pipeline(five_deals_and_quotas())
+  tab.type("Whose deals", "Bo")
+  tab.click("Quotas")
+  expect rows(tab) == first_rows
+  expect tab.texts(css(".verdict > *")) == ["Whole team: $49,000.00 short", "Ana and Bo are short."]
+
+  tab.type("Quarter", "Q2 2027")
+  expect rows(tab) == ["Bo No quota $0.00 $15,000.00", "Whole team No quota $0.00 $15,000.00"]
+  expect tab.count(css(".verdict")) == 0
+  tab.type("Quarter", "All quarters")
+  expect tab.is_visible("Quotas for Q1 2027") and rows(tab) == first_rows
+  tab.type("Quarter", "Q1 2028")
+  expect tab.is_visible("Nobody has a quota or a deal in Q1 2028")
+}
+
+test "the next four quarters are on offer, and any with a quota, even in a snapshot" {
+  tab = open_pipeline(with_quotas(Pipeline(), Quarter { year: 2025, number: 3 }, [("Cy", 0)]))
+  review(tab)
+  later = with_quotas(Pipeline(), Quarter { year: 2030, number: 4 }, [("Di", 1)])
+  tab.store(:unsent, "pipeline", json.encode(later))
+  expect tab.texts(css("select option")) == [
+    "Q3 2025", "Q1 2027", "Q2 2027", "Q3 2027", "Q4 2027", "Q1 2028", "Q4 2030", "All quarters",
+    "Whole team", "Cy", "Di",
+  ]
+}
+
+test "the whole team's row is on every page" {
+  names = List.filled_by(30, at => "Rep {at + 1}")
+  leads = pipeline_of(names.map(name => a_deal(name, :lead, 1_000_00, owner: name)))
+  tab = open_pipeline(with_quotas(leads, q1, names.map(name => (name[..], some(1_000_00)))))
+  tab.click("Quotas")
+  people = names.map(name => "{name} $1,000.00 $0.00 0% $100.00 $900.00 short 1.0×")
+  team = "Whole team $30,000.00 $0.00 0% $3,000.00 $27,000.00 short 1.0×"
+  expect rows(tab) == people[..25] + [team]
+  tab.click("Next page")
+  expect rows(tab) == people[25..] + [team]
+  tab.click("Forecast")
+  expect rows(tab).last() == "Whole team $3,000.00 $3,000.00"
+}
