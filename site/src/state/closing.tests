@@ -1,4 +1,4 @@
-import test_tabs { BrowserTab }
+import test_tabs { BrowserTab, css }
 import ../views/team { edit_deal, open_team, review }
 import ./fake_shelf { FakeShelf, overlap }
 import ./shelf { Shelf }
@@ -30,6 +30,20 @@ test "whatever has been entered in a form isn't lost without a question" {
   )
   tab.click(button)
   tab.type(field, text)
+  expect asks_at_a_reload(tab)
+}
+
+test "a changed quota isn't lost without a question, in its form or for want of room" {
+  tab = open_team()
+  for control in ["Quotas", "Edit Bo's quota"] { tab.click(control) }
+  tab.type("Amount in dollars", "1k")
+  if each(false, true) {
+    tab.set_storage_full(true)
+    tab.click("Save")
+    expect tab.texts(css("tbody button")) == ["No quota", "$1,000.00"]
+    expect tab.has_text(css("body"), "Your changes couldn't be saved on this device.")
+  }
+
   expect asks_at_a_reload(tab)
 }
 

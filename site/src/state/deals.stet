@@ -3,8 +3,11 @@ import json
 import storage
 import extra/undo { History }
 import widgets/toasts
-import ../rules/deal { Deal }
+import ../rules/deal { Amount, Deal }
+import ../rules/entry
 import ../rules/pipeline { Pipeline }
+import ../rules/quarter { Quarter }
+import ../rules/quota { Seat }
 import ../rules/stage { Percent, Stage }
 import ./closing
 
@@ -58,6 +61,16 @@ pub fn move(id: Str, stage: Stage, before: Text?) -> Bool {
 }
 
 pub fn set_odds(stage: Stage, chance: Percent) -> Bool { change(it => it.set_odds(stage, chance)) }
+
+// An amount of none clears the quota.
+pub fn set_quota(name: Str, quarter: Quarter, amount: Amount?) -> Bool {
+  change(it => {
+    // A backup can bring two spellings of one name, and each has its own quota.
+    known = it.owners()
+    owner: Text = if known.has(name) { name } else { entry.spelled_as_known(name, known) }
+    it.set_quota(Seat { owner, quarter }, amount)
+  })
+}
 
 pub fn undo() {
   var restored = copy @pipeline

@@ -1,11 +1,11 @@
 import test_tabs { BrowserTab, css, wait }
 import ../views/team {
-  add_deal, choose_file, edit_deal, lane, open_acme_and_dock, open_team, open_with,
+  add_deal, add_quota, choose_file, edit_deal, lane, open_acme_and_dock, open_team, open_with,
 }
 
 with test_tabs
 
-type Edit = undo | redo | form | addition | move | odds | deletion | spreadsheet
+type Edit = undo | redo | form | addition | move | odds | deletion | spreadsheet | quota
 
 fn make_edit(tab: BrowserTab, kind: Edit) {
   match kind {
@@ -25,6 +25,10 @@ fn make_edit(tab: BrowserTab, kind: Edit) {
     :spreadsheet => {
       tab.click("Your data")
       choose_file(tab, ".csv", "Name,Salesperson,Stage,Amount,Closing date\nA,Bo,Won,1,2027-03-02")
+    }
+    :quota => {
+      tab.click("Quotas")
+      add_quota(tab, "Bo", "1k")
     }
   }
 }
@@ -83,7 +87,7 @@ test "every edit that an empty board offers is refused, if the page opens on unr
   tab = open_acme_and_dock()
   tab.store(:unsent, "pipeline", "damaged")
   tab.reload()
-  make_edit(tab, each(:addition, :odds, :spreadsheet))
+  make_edit(tab, each(:addition, :odds, :spreadsheet, :quota))
   expect_refusal(tab)
 }
 

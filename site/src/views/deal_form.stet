@@ -40,7 +40,7 @@ pub view DealForm(seen: Deal, is_new: Bool, on.close) {
   } else if @closes is none {
     "Choose a closing date."
   } else {
-    "Write the amount as 12500, 12,500.50 or 12.5k."
+    money.how_to_write
   }
 
   task guard_entries {

@@ -2,6 +2,8 @@
 import locale
 import ../rules/deal { Cents, Dollars }
 
+pub const how_to_write = "Write the amount as 12500, 12,500.50 or 12.5k."
+
 // Every weighted figure is written to the cent, so that what's on the screen adds up.
 pub fn exact(cents: Cents) -> Text { locale.money(Dollars.units(cents), "USD") }
 

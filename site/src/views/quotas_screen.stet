@@ -12,6 +12,7 @@ import ../state/focus
 import ./gap { Gap }
 import ./money
 import ./pickers { QuarterPicker }
+import ./quota_form { Draft, QuotaForm }
 import ./team_table { Name, TeamTable }
 
 // The row with no owner is the whole team's.
@@ -19,6 +20,8 @@ data Row { owner: Text?, standing: Standing }
 Row is fields.Fields
 
 pub view QuotasScreen() {
+  var draft: Draft? = none
+
   live quarter = focus.scope.quarter else Quarter.of(calendar.today)
   live people = people_in([deals.pipeline], Scope { quarter: @quarter })
 
@@ -26,6 +29,9 @@ pub view QuotasScreen() {
     <h1>"Quotas for {@quarter.label()}"</h1>
     <div class="tools">
       <QuarterPicker/>
+      <button on.click={@draft = Draft { quarter: @quarter }}>
+        <Icon name={icons.plus}/>"Set a quota"
+      </button>
     </div>
   </header>
   if focus.scope.quarter is none {
@@ -35,13 +41,15 @@ pub view QuotasScreen() {
     <div class="empty">
       <Icon name={icons.target}/>
       <h2>"Nobody has a quota or a deal in {@quarter.label()}"</h2>
+      <p>"Anyone can be given a quota, even before their first deal."</p>
     </div>
   } else {
-    <Standings quarter={@quarter} people={@people}/>
+    <Standings quarter={@quarter} people={@people} on.pick={@draft = value}/>
   }
+  if @draft is some(draft) { <QuotaForm draft={draft} on.close={@draft = none}/> }
 }
 
-view Standings(quarter: Quarter, people: [Text]) {
+view Standings(quarter: Quarter, people: [Text], on.pick: Draft) {
   live rows = people.map(owner => row_of(owner, quarter))
   live team = row_of(none, quarter)
   live short = @rows.filter(row => row.standing.gap is some(cents) and cents < 0)
@@ -65,9 +73,20 @@ view Standings(quarter: Quarter, people: [Text]) {
   <TeamTable table={@table} team={@team} label="Quotas by salesperson">
     view cell(row, field) {
       standing = row.standing
+      quota = standing.quota.map(cents => money.exact(cents)) else gap.no_quota
       match field {
         "owner" => <Name owner={row.owner}/>
-        "quota" => <span>{standing.quota.map(cents => money.exact(cents)) else gap.no_quota}</span>
+        "quota" => if row.owner is some(owner) {
+          <button
+            class="link"
+            aria-label="Edit {owner}'s quota"
+            on.click={on.pick(Draft { quarter, owner, seen: standing.quota })}
+          >
+            {quota}
+          </button>
+        } else {
+          <span>{quota}</span>
+        }
         "won" => <span>{money.exact(standing.won)}</span>
         "attainment" => if standing.attainment() is some(percent) { <span>"{percent}%"</span> }
         "forecast" => <span>{money.exact(standing.forecast)}</span>
@@ -81,8 +100,8 @@ view Standings(quarter: Quarter, people: [Text]) {
     }
   </TeamTable>
   <p class="caption">
-    "Attainment is won ÷ quota, and the gap is the forecast against the quota. "
-    "Coverage is the open deals' full amounts ÷ what's left to win."
+    "Pick a quota to change it. Attainment is won ÷ quota, the gap is the forecast against the "
+    "quota, and coverage is the open deals' full amounts ÷ what's left to win."
   </p>
 }
 

@@ -1,12 +1,10 @@
 import json
-import test_tabs { BrowserTab, css }
+import test_tabs { css }
 import ../rules/examples { a_deal, five_deals_and_quotas, pipeline_of, q1, with_quotas }
 import ../rules/pipeline { Pipeline }
-import ./team { open_pipeline, review }
+import ./team { open_pipeline, review, rows }
 
 with test_tabs
-
-fn rows(tab: BrowserTab) -> List<Text> { tab.texts(css("tbody tr")) }
 
 const first_rows: List<Text> = [
   "Ana $100,000.00 $30,000.00 30% $70,000.00 $30,000.00 short 1.1×",

@@ -58,6 +58,21 @@ pub fn add_deal(tab: BrowserTab, name: Str, amount: Str, owner: Str) {
   tab.click("Save")
 }
 
+pub fn edit_quota(tab: BrowserTab, owner: Str, amount: Str) {
+  tab.click("Edit {owner}'s quota")
+  tab.type("Amount in dollars", amount)
+  tab.click("Save")
+}
+
+pub fn add_quota(tab: BrowserTab, owner: Str, amount: Str) {
+  tab.click("Set a quota")
+  tab.type("Salesperson", owner)
+  tab.type("Amount in dollars", amount)
+  tab.click("Save")
+}
+
+pub fn rows(tab: BrowserTab) -> List<Text> { tab.texts(css("tbody tr")) }
+
 // Saves a snapshot, and then lets a day go by.
 pub fn review(tab: BrowserTab, note: Str = "") {
   tab.click("Save snapshot")
