@@ -72,6 +72,12 @@ pub fn set_quota(name: Str, quarter: Quarter, amount: Amount?) -> Bool {
   })
 }
 
+// This is one step for Undo. It returns how many were copied, or none if it's refused.
+pub fn copy_quotas(from: Quarter, to: Quarter) -> Int? {
+  before = try change_with_undo(it => it.copy_quotas(from, to))
+  @pipeline.quotas.size - before.quotas.size
+}
+
 pub fn undo() {
   var restored = copy @pipeline
   if @history.undo(edit restored) { return_to(restored) }
@@ -97,13 +103,15 @@ pub fn start_over(first: Pipeline) -> Bool {
   true
 }
 
-fn change(make_change: pure fn(edit Pipeline)) -> Bool {
-  before = write(make_change) else return false
+fn change(make_change: pure fn(edit Pipeline)) -> Bool { change_with_undo(make_change) is not none }
+
+// This and `write` return the deals as they were, or none if the change is refused.
+fn change_with_undo(make_change: pure fn(edit Pipeline)) -> Pipeline? {
+  before = try write(make_change)
   if before != @pipeline { @history.record(before) }
-  true
+  before
 }
 
-// Returns the deals as they were, or none if the change is refused.
 fn write(make_change: pure fn(edit Pipeline)) -> Pipeline? {
   if not is_readable_now() {
     toasts.show(refusal, kind: :error)

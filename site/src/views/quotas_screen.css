@@ -7,3 +7,8 @@
   margin-bottom: 0.25rem;
   font-size: 1.35rem;
 }
+
+/* On a phone the tools are in two columns, and this one needs both. */
+.copy {
+  grid-column: 1 / -1;
+}

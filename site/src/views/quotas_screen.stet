@@ -3,6 +3,7 @@ import fields
 import icons { Icon }
 import locale
 import extra/data_table
+import widgets/toasts
 import ../rules/forecast { Scope }
 import ../rules/quarter { Quarter }
 import ../rules/standing { Standing, people_in }
@@ -32,6 +33,11 @@ pub view QuotasScreen() {
       <button on.click={@draft = Draft { quarter: @quarter }}>
         <Icon name={icons.plus}/>"Set a quota"
       </button>
+      if @quarter.plus(-1) is some(before) {
+        <button class="ghost copy" on.click={copy_quotas(before, @quarter)}>
+          <Icon name={icons.copy_plus}/>"Copy from the quarter before"
+        </button>
+      }
     </div>
   </header>
   if focus.scope.quarter is none {
@@ -47,6 +53,12 @@ pub view QuotasScreen() {
     <Standings quarter={@quarter} people={@people} on.pick={@draft = value}/>
   }
   if @draft is some(draft) { <QuotaForm draft={draft} on.close={@draft = none}/> }
+}
+
+fn copy_quotas(from: Quarter, to: Quarter) {
+  if deals.copy_quotas(from, to) == 0 {
+    toasts.show("{from.label()} has no quota that {to.label()} is missing.")
+  }
 }
 
 view Standings(quarter: Quarter, people: [Text], on.pick: Draft) {

@@ -1,8 +1,8 @@
 import json
-import test_tabs { css }
+import test_tabs { css, open_tab }
 import ../rules/examples { a_deal, five_deals_and_quotas, pipeline_of, q1, with_quotas }
 import ../rules/pipeline { Pipeline }
-import ./team { open_pipeline, review, rows }
+import ./team { edit_quota, open_pipeline, review, rows }
 
 with test_tabs
 
@@ -51,4 +51,42 @@ test "the whole team's row is on every page" {
   expect rows(tab) == people[25..] + [team]
   tab.click("Forecast")
   expect rows(tab).last() == "Whole team $3,000.00 $3,000.00"
+}
+
+test "copying from the quarter before fills in the missing quotas, as one step for Undo" {
+  tab = open_pipeline(five_deals_and_quotas())
+  tab.click("Quotas")
+  tab.type("Quarter", "Q2 2027")
+  edit_quota(tab, "Bo", "40k")
+  for _ in 0..2 { tab.click("Copy from the quarter before") }
+  expect tab.is_visible("Q1 2027 has no quota that Q2 2027 is missing.")
+  expect tab.texts(css("tbody button")) == ["$100,000.00", "$40,000.00"]
+  expect tab.is_visible("Whole team: $125,000.00 short")
+  other = open_tab("/?screen=quotas")
+  expect rows(other) == first_rows
+
+  tab.click("Undo")
+  expect tab.texts(css("tbody button")) == ["$40,000.00"]
+  expect tab.is_visible("Whole team: $25,000.00 short") and rows(other) == first_rows
+}
+
+test "a first quarter copies from the year before, and one Undo takes back all of them" {
+  last_year = Quarter { year: 2026, number: 4 }
+  tab = open_pipeline(with_quotas(Pipeline(), last_year, [("Cy", 0), ("Di", 5_00)]))
+  tab.click("Quotas")
+  tab.type("Quarter", "All quarters")
+  tab.click("Copy from the quarter before")
+  expect tab.texts(css("tbody button")) == ["$0.00", "$5.00"]
+  tab.click("Undo")
+  expect rows(tab).is_empty() and tab.is_disabled("Undo")
+}
+
+test "copying is refused while the saved deals are unreadable" {
+  tab = open_pipeline(five_deals_and_quotas())
+  tab.click("Quotas")
+  tab.type("Quarter", "Q2 2027")
+  tab.store(:unsent, "pipeline", "damaged", is_heard: false)
+  tab.click("Copy from the quarter before")
+  expect tab.count(css("[data-kind]:not([data-kind=error])")) == 0
+  expect tab.is_visible(deals.refusal) and tab.stored(:unsent, "pipeline") == "damaged"
 }
