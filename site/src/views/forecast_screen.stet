@@ -4,6 +4,7 @@ import icons { Icon }
 import extra/data_table
 import ../rules/forecast { Scope, total }
 import ../rules/quarter { Quarter }
+import ../rules/standing { quota_of }
 import ../state/deals
 import ../state/focus
 import ../state/screen { Screen }
@@ -16,9 +17,12 @@ data Row { owner: Text? }
 Row is fields.Fields
 
 pub view ForecastScreen() {
-  live quarters = forecast.quarters(deals.pipeline)
-  live columns =
-    @quarters.map(quarter => Column(quarter.label(), deals.pipeline, Scope { quarter }))
+  live quarters =
+    Set.of(forecast.quarters(deals.pipeline) + deals.pipeline.quota_quarters()).keys().sorted()
+  live columns = @quarters.map(quarter => {
+    scope = Scope { quarter }
+    Column(quarter.label(), deals.pipeline, scope, quota: quota_of(deals.pipeline, scope))
+  })
 
   <header><h1>"Forecast"</h1></header>
   if @quarters.is_empty() {

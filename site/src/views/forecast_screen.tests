@@ -1,6 +1,7 @@
 import test_tabs { css, in_row }
-import ../rules/examples { a_deal }
-import ./team { open_team, open_with }
+import ../rules/examples { a_deal, five_deals_and_quotas, q1, with_quotas }
+import ../rules/pipeline { Pipeline }
+import ./team { open_pipeline, open_team, open_with }
 
 with test_tabs
 
@@ -40,4 +41,26 @@ test "the whole team's row is on every page" {
   expect tab.texts(css("tbody tr"))[25..] == ["Whole team $3,000.00 $3,000.00"]
   tab.click("Next page")
   expect tab.texts(css("tbody tr"))[5..] == ["Whole team $3,000.00 $3,000.00"]
+}
+
+test "the chart marks the team's quota to the same scale, even in a quarter with no deals" {
+  q3 = Quarter { year: 2027, number: 3 }
+  tab = open_pipeline(with_quotas(five_deals_and_quotas(), q3, [("Cy", 30_000_00)]))
+  tab.click("Forecast")
+  expect tab.texts(css(".chart .column")) == [
+    "$71,000.00 Q1 2027 Quota $120,000.00",
+    "$15,000.00 Q2 2027",
+    "$0.00 Q3 2027 Quota $30,000.00",
+  ]
+  expect tab.count(css(".mark")) == 2
+  expect tab.attribute(css("[aria-label='Q1 2027'] .mark"), "style") == "bottom: 100%;"
+  expect tab.attribute(css("[aria-label='Q3 2027'] .mark"), "style") == "bottom: 25%;"
+  expect tab.attribute(css(".part.stage-won"), "style") == "height: 25%;"
+}
+
+test "a quota of $0 is marked, even with nothing else to draw" {
+  tab = open_pipeline(with_quotas(Pipeline(), q1, [("Cy", 0)]))
+  tab.click("Forecast")
+  expect tab.attribute(css(".mark"), "style") == "bottom: 0%;"
+  expect tab.texts(css("tbody tr")) == ["Cy $0.00 $0.00", "Whole team $0.00 $0.00"]
 }

@@ -21,6 +21,7 @@
 
 /* The tallest column fills the plot, so its total stands in the margin above. */
 .plot {
+  position: relative;
   display: flex;
   flex-direction: column;
   align-items: center;
@@ -30,8 +31,12 @@
   border-bottom: 1px solid var(--border);
 }
 
+/* A total hides any quota's mark that would strike through it. */
 strong {
-  padding: 0.2rem 0.35rem;
+  z-index: 1;
+  margin-block: 0.2rem;
+  padding-inline: 0.35rem;
+  background: var(--card);
   font-variant-numeric: tabular-nums;
 }
 
@@ -44,6 +49,17 @@ strong {
 
 .part:first-of-type {
   border-radius: 4px 4px 0 0;
+}
+
+.mark {
+  position: absolute;
+  width: min(90%, 12rem);
+  border-top: 2px dashed var(--foreground);
+}
+
+small {
+  display: block;
+  padding-inline: 0.35rem;
 }
 
 .legend {
@@ -62,4 +78,12 @@ strong {
   margin-inline-end: 0.35rem;
   border-radius: 3px;
   background: var(--tone);
+}
+
+.legend .quota::before {
+  width: 1rem;
+  height: 0.2rem;
+  border-top: 2px dashed var(--foreground);
+  border-radius: 0;
+  background: none;
 }

@@ -5,20 +5,23 @@ import ../rules/pipeline { Pipeline }
 import ../rules/stage { Stage }
 import ./money
 
-pub type Column { label: Text, total: Cents, parts: List<(Stage, Cents)> }
+pub type Column { label: Text, total: Cents, parts: List<(Stage, Cents)>, quota: Cents? }
 
-pub fn Column.new(label: Str, pipeline: Pipeline, scope: Scope) -> Column {
-  Column { label, total: total(pipeline, scope), parts: totals_by_stage(pipeline, scope) }
+pub fn Column.new(label: Str, pipeline: Pipeline, scope: Scope, quota: Cents? = none) -> Column {
+  Column { label, total: total(pipeline, scope), parts: totals_by_stage(pipeline, scope), quota }
 }
 
 pub view StageChart(columns: [Column], title: Str) {
-  live tallest = columns.map(column => column.total).max() else 0
+  live tallest = columns.map(column => max(column.total, column.quota else 0)).max() else 0
 
   <div class="card stack">
     <div class="row">
       <h2>{title}</h2>
       <div class="legend end">
         for stage in counted_stages { <span class="stage-{stage.name}">{stage.label}</span> }
+        if columns.any(column => column.quota is not none) {
+          <span class="quota">"Team quota"</span>
+        }
       </div>
     </div>
     <div class="scroller">
@@ -44,17 +47,25 @@ view Stack(column: Column, tallest: Cents) {
     <div class="plot">
       <strong>"{money.exact(column.total)} "</strong>
       for (stage, cents) in @parts key stage {
-        height = (100.0 * F64(cents) / F64(tallest)).round_to(1)
         <div
           class="part stage-{stage.name}"
           role="img"
           aria-label={name_of(stage, cents)}
-          style.height="{height}%"
+          style.height="{height_of(cents, tallest)}%"
         ></div>
+      }
+      if column.quota is some(quota) {
+        <div class="mark" style.bottom="{height_of(quota, tallest)}%"></div>
       }
     </div>
     <span class="muted">{column.label}</span>
+    if column.quota is some(quota) { <small>" Quota {money.exact(quota)}"</small> }
   </div>
+}
+
+// A quota of $0 may be all that there is to draw.
+fn height_of(cents: Cents, tallest: Cents) -> F64 {
+  if cents == 0 { 0.0 } else { (100.0 * F64(cents) / F64(tallest)).round_to(1) }
 }
 
 fn name_of(stage: Stage, cents: Cents) -> Text { "{stage.label}: {money.exact(cents)}" }

@@ -1,12 +1,14 @@
 // The figures above the board.
 import locale
 import ../rules/forecast { Scope, best_case, total, total_at }
+import ../rules/standing { gap_of, quota_of }
 import ../state/calendar
 import ../state/comparison
 import ../state/deals
 import ../state/focus
 import ../state/reviews
 import ../state/screen { Screen }
+import ./gap { Gap }
 import ./money { Signed }
 
 pub view Summary() {
@@ -30,6 +32,10 @@ pub view Summary() {
       <dt>"If every open deal is won"</dt>
       <dd>{money.exact(best_case(deals.pipeline, focus.scope))}</dd>
     </div>
+    if quota_of(deals.pipeline, focus.scope) is some(quota) {
+      <div><dt>"Quota"</dt><dd>{money.exact(quota)}</dd></div>
+      <div><dt>"Gap to quota"</dt><dd><Gap cents={gap_of(deals.pipeline, focus.scope)}/></dd></div>
+    }
   </dl>
 }
 
