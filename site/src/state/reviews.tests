@@ -47,7 +47,7 @@ test "no kind of edit changes a byte of a stored snapshot, or adds one" {
   wait(1h)
   expect tab.stored_file(first_key)?.text() == first_text
   tab.click("Reviews")
-  expect tab.texts(css("tbody tr")) == ["Feb 22, 2027, 9:00 AM Kept $120.00"]
+  expect tab.texts(css("tbody tr")) == ["Feb 22, 2027, 9:00 AM Kept $120.00 No quota"]
 }
 
 test "a snapshot that there's no room for isn't called saved, and can be tried again" {
@@ -107,10 +107,10 @@ test "a review shows whatever another tab has left under its id, with no reload"
   tab = open_with([])
   tab.click("Reviews")
   versions: List<(Text, List<Text>)> = [
-    (text_with_acme_at(80_000), ["Mar 1, 2027, 12:00 AM $41,000.00"]),
-    (text_with_acme_at(60_000), ["Mar 1, 2027, 12:00 AM $31,000.00"]),
+    (text_with_acme_at(80_000), ["Mar 1, 2027, 12:00 AM $41,000.00 No quota"]),
+    (text_with_acme_at(60_000), ["Mar 1, 2027, 12:00 AM $31,000.00 No quota"]),
     ("damaged", []),
-    (first_text, ["Feb 22, 2027, 9:00 AM Kept $120.00"]),
+    (first_text, ["Feb 22, 2027, 9:00 AM Kept $120.00 No quota"]),
   ]
   for (text, rows) in versions {
     tab.store_file(first_key, text.bytes)

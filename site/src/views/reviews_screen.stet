@@ -7,10 +7,12 @@ import widgets/dialog
 import ../rules/deal { Cents }
 import ../rules/forecast { Scope, total }
 import ../rules/snapshot { Snapshot }
+import ../rules/standing { gap_of }
 import ../state/comparison
 import ../state/focus
 import ../state/reviews
 import ../state/screen { Screen }
+import ./gap { Gap }
 import ./money { Signed }
 import ./pickers { ScopePickers }
 import ./snapshot_dialog { SnapshotDialog }
@@ -26,6 +28,7 @@ data Row {
   note: Text,
   forecast: Cents,
   change: Cents?,
+  gap: Cents?,
   previous_id: Text?,
 }
 
@@ -40,8 +43,9 @@ pub view ReviewsScreen() {
     data_table.column("note", "Note", cell_class: "wrap"),
     data_table.column("forecast", "Forecast"),
     data_table.column("change", "Change"),
+    data_table.column("gap", "Gap to quota"),
     data_table.actions_column("Actions"),
-  ]
+  ].filter(column => column.field != "gap" or focus.scope.quarter is not none)
   live table = data_table.table(@rows, row => row.id, @columns, default_sort: "-taken_at")
 
   <header>
@@ -70,6 +74,7 @@ pub view ReviewsScreen() {
             </a>
           </span>
         }
+        "gap" => <Gap cents={row.gap}/>
         else => <button
           class="ghost icon small"
           aria-label="Delete {when}"
@@ -107,6 +112,7 @@ fn rows_of(snapshots: [Snapshot], scope: Scope) -> List<Row> {
       note: snapshot.note,
       forecast,
       change,
+      gap: gap_of(snapshot.pipeline, scope),
       previous_id: rows.last()?.id,
     })
   }

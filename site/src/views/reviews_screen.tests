@@ -1,5 +1,5 @@
 import test_tabs { css, in_row, open_tab, wait }
-import ./team { edit_deal, open_team, review }
+import ./team { edit_deal, edit_quota, open_team, open_with_quotas, review, rows }
 
 with test_tabs
 
@@ -9,13 +9,15 @@ test "each review has its forecast, and the change from the one before" {
   edit_deal(tab, "Dock", "Stage", "Lost")
   review(tab)
   tab.click("Reviews")
-  expect tab.texts(css("tbody tr"))
-    == ["Mar 2, 2027, 9:00 AM $8,500.01 −$2,000.00 · Why?", "Mar 1, 2027, 9:00 AM First $10,500.01"]
+  expect tab.texts(css("tbody tr")) == [
+    "Mar 2, 2027, 9:00 AM $8,500.01 −$2,000.00 · Why? No quota",
+    "Mar 1, 2027, 9:00 AM First $10,500.01 No quota",
+  ]
 
   expect tab.texts(css(".chart .column"))
     == ["$10,500.01 Mar 1", "$8,500.01 Mar 2", "$8,500.01 Now"]
   tab.type("Quarter", "Q2 2027")
-  expect tab.texts(css("tbody tr"))[0] == "Mar 2, 2027, 9:00 AM $6,000.00 $0.00 · Why?"
+  expect tab.texts(css("tbody tr"))[0] == "Mar 2, 2027, 9:00 AM $6,000.00 $0.00 · Why? No quota"
   expect tab.texts(css(".chart .column"))[0] == "$6,000.00 Mar 1"
 }
 
@@ -83,7 +85,7 @@ test "someone who has no deals left still has their past reviews" {
   for name in ["Mill", "Farm"] { edit_deal(tab, name, "Salesperson", "Bo") }
   tab.click("Reviews")
   tab.type("Whose deals", "Ana")
-  expect tab.texts(css("tbody tr")) == ["Mar 1, 2027, 9:00 AM $8,500.01"]
+  expect tab.texts(css("tbody tr")) == ["Mar 1, 2027, 9:00 AM $8,500.01 No quota"]
 }
 
 test "the keys can find a past review's total for each stage" {
@@ -94,4 +96,22 @@ test "the keys can find a past review's total for each stage" {
   tab.press_in("Whose deals", "tab")
   wait(1s)
   expect tab.is_visible("Lead: $2,000.00 · Proposal: $5,000.01 · Won: $3,500.00")
+}
+
+test "each review's gap is by its own quotas, which it lists, whatever has changed since" {
+  tab = open_with_quotas()
+  edit_deal(tab, "Acme", "Salesperson", "Bo")
+  tab.click("Quotas")
+  edit_quota(tab, "Ana", "60k")
+  tab.click("Reviews")
+  if each(false, true) { tab.reload() }
+  expect tab.texts(css("tbody .gap")) == ["$49,000.00 short", "No quota"]
+  tab.type("Whose deals", "Ana")
+  expect tab.texts(css("tbody .gap")) == ["$30,000.00 short", "No quota"]
+  tab.type("Quarter", "All quarters")
+  expect rows(tab)
+    == ["Mar 2, 2027, 9:00 AM $70,000.00 $0.00 · Why?", "Mar 1, 2027, 9:00 AM $70,000.00"]
+
+  tab.click("Mar 2, 2027, 9:00 AM")
+  expect tab.texts(css(".quotas tbody tr")) == ["Ana Q1 2027 $100,000.00", "Bo Q1 2027 $20,000.00"]
 }

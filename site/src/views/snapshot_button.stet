@@ -35,8 +35,8 @@ view SnapshotForm(on.close) {
   <dialog.AlertDialog aria-labelledby="snapshot-title" on.close={on.close()}>
     <h2 id="snapshot-title">"Save a snapshot"</h2>
     <p>
-      "It keeps the whole team's {deals.pipeline.deals.size.with_noun("deal", "deals")} "
-      "and the odds as they are now. Later edits won't change it."
+      "It keeps the whole team's {deals.pipeline.deals.size.with_noun("deal", "deals")}, "
+      "the odds and the quotas as they are now. Later edits won't change it."
     </p>
     <form on.submit={await save()}>
       <label>"Note (optional)" <input autofocus autocomplete="off" value={edit @note}/></label>

@@ -6,6 +6,8 @@ import extra/data_table
 import widgets/dialog
 import ../rules/deal { Cents, Deal }
 import ../rules/forecast { Scope, total }
+import ../rules/quarter { Quarter }
+import ../rules/quota { Quotas }
 import ../rules/snapshot { Snapshot }
 import ../rules/stage { Odds, Stage }
 import ./money
@@ -56,10 +58,46 @@ pub view SnapshotDialog(snapshot: Snapshot, on.close) {
       }
     </data_table.Table>
     if @table.page_count > 1 { <data_table.Footer table={@table} label="Pages of deals"/> }
+    if not snapshot.pipeline.quotas.is_empty() { <QuotaList quotas={snapshot.pipeline.quotas}/> }
   </dialog.Dialog>
 }
 
 fn row_of(deal: Deal, odds: Odds) -> Row {
   Deal { id, name, owner, stage, amount, closes } = deal
   Row { id, name, owner, stage, closes, amount, weighted: deal.weighted(odds) }
+}
+
+data QuotaRow { owner: Text, last_day: Date, amount: Cents }
+QuotaRow is fields.Fields
+
+view QuotaList(quotas: Quotas) {
+  live rows = quotas.map((seat, amount) => {
+    QuotaRow { owner: seat.owner, last_day: seat.quarter.last_day(), amount }
+  })
+
+  live columns = [
+    data_table.column("owner", "Salesperson"),
+    data_table.column("last_day", "Quarter"),
+    data_table.column("amount", "Quota"),
+  ]
+  live table = data_table.table(
+    @rows,
+    row => "{row.last_day} {row.owner}",
+    @columns,
+    default_sort: "-last_day,owner",
+  )
+
+  <h3>"Quotas"</h3>
+  <data_table.Table table={@table} label="Quotas in this snapshot" class="quotas">
+    view cell(row, field) {
+      match field {
+        "owner" => "{row.owner}"
+        "last_day" => "{Quarter.of(row.last_day).label()}"
+        else => "{money.exact(row.amount)}"
+      }
+    }
+  </data_table.Table>
+  if @table.page_count > 1 {
+    <data_table.Footer table={@table} label="Pages of quotas"/>
+  }
 }

@@ -2,7 +2,7 @@
 import json
 import test_tabs { BrowserTab, css, open_tab, wait }
 import ../rules/deal { Deal }
-import ../rules/examples { a_deal, pipeline_of }
+import ../rules/examples { a_deal, five_deals, five_deals_and_quotas, pipeline_of }
 import ../rules/pipeline { Pipeline }
 
 pub fn open_with(deals: [Deal]) -> BrowserTab { open_pipeline(pipeline_of(deals)) }
@@ -33,6 +33,15 @@ pub fn open_acme_and_dock() -> BrowserTab {
     Deal { ..a_deal("Dock", :lead, 10_000_00, closes: "2027-03-20", owner: "Bo"), id: "d2" },
   ])
   for control in ["Save snapshot", "Save"] { tab.click(control) }
+  tab
+}
+
+// There's a snapshot from March 1 with no quotas, and one from March 2 with Ana's and Bo's for Q1.
+pub fn open_with_quotas() -> BrowserTab {
+  tab = open_with(five_deals())
+  review(tab)
+  tab.store(:unsent, "pipeline", json.encode(five_deals_and_quotas()))
+  review(tab)
   tab
 }
 
