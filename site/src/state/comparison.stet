@@ -1,6 +1,7 @@
 // The two points in time that are being compared.
 import locale
 import ../rules/bridge { Bridge }
+import ../rules/gap_bridge { GapBridge }
 import ../rules/pipeline { Pipeline }
 import ../rules/slipping { Trail }
 import ../rules/snapshot { Snapshot }
@@ -38,6 +39,10 @@ pub fn slipping_at(position: Size) -> List<Trail> {
 }
 
 pub fn Span.bridge(self) -> Bridge { Bridge(pipeline_at(@from), pipeline_at(@to), focus.scope) }
+
+pub fn Span.gap_bridge(self) -> GapBridge? {
+  GapBridge.between(pipeline_at(@from), pipeline_at(@to), focus.scope)
+}
 
 // A span always runs forward, so it ends at the live board if its end has gone or comes too early.
 fn chosen_span(wanted: Choice?, snapshots: [Snapshot]) -> Span? {

@@ -7,6 +7,7 @@ import ../rules/snapshot { Snapshot }
 import ../state/comparison { Span }
 import ../state/focus
 import ../state/reviews
+import ./against_quota { AgainstQuota }
 import ./change_table { ChangeTable }
 import ./pickers { ScopePickers }
 import ./slipping_list { SlippingList }
@@ -59,17 +60,25 @@ view Account(span: Span) {
   var picked: Reason? = none
 
   live bridge = span.bridge()
+  live gaps = span.gap_bridge()
   live listed = @bridge.changes().filter(change => @picked is none or @picked == change.reason)
   live slipping = comparison.slipping_at(span.to).filter(trail => trail.touches(focus.scope))
   live from = comparison.day_at(span.from)
   live to = comparison.day_at(span.to)
+  live if_empty = if @picked is not none {
+    "No change has this reason."
+  } else if @gaps is some(gaps) and not gaps.lines.is_empty() {
+    "No deal changed."
+  } else {
+    "Nothing changed."
+  }
 
   <div class="card stack">
     <div class="row">
       <h2 class="headline">{wording.headline(@bridge, focus.scope)}</h2>
       <button
         class="ghost end"
-        on.click={copy_text(wording.report(@bridge, focus.scope, @from, @to, @slipping))}
+        on.click={copy_text(wording.report(@bridge, @gaps, focus.scope, @from, @to, @slipping))}
       >
         <Icon name={icons.clipboard_copy}/>"Copy as text"
       </button>
@@ -86,16 +95,14 @@ view Account(span: Span) {
           <h2>"Deal by deal"</h2>
         }
       </header>
-      <ChangeTable
-        changes={@listed}
-        empty={if @picked is none { "Nothing changed." } else { "No change has this reason." }}
-      />
+      <ChangeTable changes={@listed} empty={@if_empty}/>
     </section>
     <section>
       <h2>"Keeps slipping"</h2>
       <SlippingList trails={@slipping}/>
     </section>
   </div>
+  if @gaps is some(gaps) { <AgainstQuota bridge={gaps} from={@from} to={@to}/> }
 }
 
 action copy_text(text: Text) {

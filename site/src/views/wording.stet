@@ -3,7 +3,9 @@ import locale
 import ../rules/bridge { Bridge }
 import ../rules/changes { Change, Version }
 import ../rules/forecast { Scope }
+import ../rules/gap_bridge { GapBridge, Line }
 import ../rules/slipping { Trail }
+import ./gap
 import ./money
 
 pub fn headline(bridge: Bridge, scope: Scope) -> Text {
@@ -38,8 +40,25 @@ fn chance_of(version: Version) -> Text {
   "{version.deal.stage.label} {version.odds.at(version.deal.stage)}%"
 }
 
+pub fn quota_change(line: Line) -> Text {
+  if line.old_quota == line.new_quota {
+    return line.new_quota.map(cents => "{money.plain(cents)} (unchanged)") else "None"
+  }
+
+  [line.old_quota, line.new_quota]
+    .map(quota => quota.map(cents => money.plain(cents)) else "None")
+    .join(" → ")
+}
+
 // The whole account as plain text, to paste into a message.
-pub fn report(bridge: Bridge, scope: Scope, from: Str, to: Str, slipping: [Trail]) -> Text {
+pub fn report(
+  bridge: Bridge,
+  gaps: GapBridge?,
+  scope: Scope,
+  from: Str,
+  to: Str,
+  slipping: [Trail],
+) -> Text {
   var lines: List<Text> = ["{headline(bridge, scope)}.", "", "{from}: {money.exact(bridge.start)}"]
   for leg in bridge.legs {
     if not leg.changes.is_empty() { lines.push("{leg.reason.label}: {money.signed(leg.cents)}") }
@@ -49,6 +68,7 @@ pub fn report(bridge: Bridge, scope: Scope, from: Str, to: Str, slipping: [Trail
   }
 
   lines.push("{to}: {money.exact(bridge.end)}")
+  if gaps is some(known) { lines.append(against_quota(known, from, to)) }
   if not slipping.is_empty() { lines.push("") }
   for trail in slipping {
     due = locale.date(trail.deal.closes)
@@ -56,4 +76,16 @@ pub fn report(bridge: Bridge, scope: Scope, from: Str, to: Str, slipping: [Trail
   }
 
   lines.join("\n")
+}
+
+fn against_quota(gaps: GapBridge, from: Str, to: Str) -> List<Text> {
+  var lines: List<Text> = ["", "Against quota", "{from}: {gap.text(gaps.start)}"]
+  for line in gaps.lines {
+    forecast = money.signed(line.forecast_change)
+    quota = quota_change(line).lower_ascii()
+    effect = line.effect.map(cents => ", effect {money.signed(cents)}") else ""
+    lines.push("  {line.owner}: forecast {forecast}, quota {quota}{effect}")
+  }
+
+  lines + ["{to}: {gap.text(gaps.end)}"]
 }
