@@ -8,7 +8,7 @@ test "the sample is only erased after a yes, and then doesn't come back" {
   review(tab)
   tab.reload()
   tab.click("Start with my own deals")
-  expect tab.is_visible("This erases 18 deals and 7 snapshots, and can't be undone.")
+  expect tab.is_visible("This erases 18 deals, 4 quotas and 7 snapshots, and can't be undone.")
   tab.click("Cancel")
   tab.type("Quarter", "All quarters")
   expect tab.count(css(".deal")) == 18

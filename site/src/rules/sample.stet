@@ -4,6 +4,7 @@ import time { Date }
 import ./deal { Deal }
 import ./pipeline { Pipeline }
 import ./quarter { Quarter }
+import ./quota { Seat }
 import ./stage { Percent, Stage }
 
 // `soon` is a share of the way from today to the end of this quarter.
@@ -15,6 +16,7 @@ type Event =
   | resize(name: Text, dollars: Int)
   | redate(name: Text, closes: When)
   | set_odds(Stage, Percent)
+  | set_quota(owner: Text, dollars: Int)
   | review(weeks_ago: Int, note: Text)
 
 const amara = "Amara Okafor"
@@ -33,6 +35,10 @@ const story: List<Event> = [
   :add("Harbor Credit Union", mei, :proposal, 41_250, :days_ago(11)),
   :add("Ironwood Timber", diego, :lead, 150_000, :from_quarter_end(50)),
   :add("Juniper Foods", mei, :qualified, 33_000, :soon(30)),
+  :set_quota(amara, 120_000),
+  :set_quota(diego, 110_000),
+  :set_quota(mei, 80_000),
+  :set_quota(tom, 90_000),
   :review(5, "First review"),
   :add("Kestrel Air", amara, :lead, 210_000, :from_quarter_end(75)),
   :move("Evergreen Schools", :proposal),
@@ -66,6 +72,7 @@ const story: List<Event> = [
   :redate("Granite Insurance", :from_quarter_end(0)),
   :add("Pinecrest Dental", diego, :lead, 22_750, :soon(75)),
   :add("Quill Publishing", mei, :qualified, 56_000, :soon(65)),
+  :set_quota(tom, 75_000),
 ]
 
 pub data Review { day: Date, note: Text, pipeline: Pipeline }
@@ -91,6 +98,8 @@ fn Sample.play(edit self, event: Event, today: Date) {
     :resize(name, dollars) => @pipeline.put(Deal { ..@deal(name), amount: dollars * 100 })
     :redate(name, when) => @pipeline.put(Deal { ..@deal(name), closes: when.date(today) })
     :set_odds(stage, chance) => @pipeline.set_odds(stage, chance)
+    :set_quota(owner, dollars) =>
+      @pipeline.set_quota(Seat { owner, quarter: Quarter.of(today) }, dollars * 100)
     :review(weeks_ago, note) => {
       last_monday = shifted(today, -1).monday()
       @reviews.push(Review { day: shifted(last_monday, -7 * weeks_ago), note, pipeline: @pipeline })

@@ -49,8 +49,12 @@ task guard_replacement {
 }
 
 pub fn Backup.contents(self) -> Text {
-  deal_count = @pipeline.deals.size.with_noun("deal", "deals")
-  "{deal_count} and {@snapshots.size.with_noun("snapshot", "snapshots")}"
+  var board = @pipeline.deals.size.with_noun("deal", "deals")
+  if not @pipeline.quotas.is_empty() {
+    board.add(", {@pipeline.quotas.size.with_noun("quota", "quotas")}")
+  }
+
+  "{board} and {@snapshots.size.with_noun("snapshot", "snapshots")}"
 }
 
 fn everything() -> Backup {

@@ -64,7 +64,9 @@ view Backups(on.done) {
     if workspace.unreadable is some(unreadable) {
       <p class="alert danger">"A backup leaves out {unreadable}."</p>
     } else {
-      <p>"Your deals and snapshots are kept only in this browser. A backup has them all."</p>
+      <p>
+        "Your deals, quotas and snapshots are kept only in this browser. A backup has them all."
+      </p>
     }
     <div class="row">
       <button

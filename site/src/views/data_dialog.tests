@@ -1,7 +1,7 @@
 import test_tabs { BrowserTab, css }
 import ../state/fake_shelf { FakeShelf }
 import ../state/shelf { Entry, Shelf }
-import ./team { choose_file, lane, open_team, review }
+import ./team { choose_file, lane, open_team, open_with_quotas, review, rows }
 
 with test_tabs
 
@@ -23,6 +23,42 @@ test "a backup brings back the deals, the odds and the snapshots" {
   tab.click("Replace everything")
   tab.visit("/?screen=reviews")
   expect tab.texts(css(".chart .column")) == ["$10,500.01 Mar 1", "$12,500.01 Now"]
+}
+
+test "emptying the board clears the quotas, and a backup brings them back" {
+  set_time_limit(120s)
+  tab = open_with_quotas()
+  tab.click("Quotas")
+  standings = rows(tab)
+  expect standings[0].starts_with("Ana $100,000.00")
+  for control in ["Your data", "Download a backup", "Empty the board", "Erase everything"] {
+    tab.click(control)
+  }
+
+  expect tab.is_visible("Nobody has a quota or a deal in Q1 2027")
+  tab.click("Your data")
+  choose_file(tab, ".json", tab.downloads()[0].body)
+  for control in ["Restore 5 deals, 2 quotas and 2 snapshots", "Replace everything"] {
+    tab.click(control)
+  }
+
+  expect rows(tab) == standings
+  for control in ["Reviews", "Mar 2, 2027, 9:00 AM"] { tab.click(control) }
+  expect tab.texts(css(".quotas tbody tr")) == ["Ana Q1 2027 $100,000.00", "Bo Q1 2027 $20,000.00"]
+}
+
+test "a backup from before quotas restores with none, and with the forecasts that it had" {
+  acme = `{"id":"a","name":"Acme","owner":"Ana","stage":"proposal","amount":8000000,"closes":"2027-03-15"}`
+  older =
+    `{"deals":[` + acme + `],"odds":{"lead":10,"qualified":25,"proposal":50,"negotiation":75}}`
+  snapshot = `{"id":"s","taken_at":"2027-02-22T09:00:00Z","note":"","pipeline":` + older + "}"
+  tab = open_with_quotas()
+  for control in ["Quotas", "Your data"] { tab.click(control) }
+  choose_file(tab, ".json", `{"pipeline":` + older + `,"snapshots":[` + snapshot + "]}")
+  for control in ["Restore 1 deal and 1 snapshot", "Replace everything"] { tab.click(control) }
+  expect rows(tab) == ["Ana No quota $0.00 $40,000.00", "Whole team No quota $0.00 $40,000.00"]
+  tab.click("Reviews")
+  expect rows(tab) == ["Feb 22, 2027, 9:00 AM $40,000.00 No quota"]
 }
 
 test "a file that isn't a backup erases nothing" {
