@@ -24,6 +24,13 @@
   }
 }
 
+/* A tablet's bar has no room for five links with their icons. */
+@media (48rem < width < 72rem) {
+  .shell > header nav svg {
+    display: none;
+  }
+}
+
 .notice + header {
   margin-top: 1.25rem;
 }

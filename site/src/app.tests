@@ -19,14 +19,18 @@ test "the sample is only erased after a yes, and then doesn't come back" {
 }
 
 test "every screen fits a phone and a tablet" {
+  set_time_limit(120s)
   tab = open_blank_tab()
   tab.add_touch_screen()
-  tab.resize(each(360, 820), 780)
+  tab.resize(each(360, 820, 1024), 780)
   tab.visit("/")
   expect not tab.overflows_horizontally(css(".stats > div"))
   for name in ["Board", "Forecast", "Quotas", "Changes", "Reviews"] {
     tab.click(role(:link, name))
     expect not tab.overflows_horizontally(css("html"))
+
+    // A chart that's too wide would start out scrolled away from this quarter, and from its quota.
+    if name == "Forecast" { expect tab.bounding_box(css(".mark")).x > 0.0 }
   }
 }
 

@@ -20,10 +20,10 @@ pub view AgainstQuota(bridge: GapBridge, from: Str, to: Str) {
 
   live has_effects = @rows.any(row => row.effect is not none)
   live columns = [
-    data_table.column("owner", "Salesperson"),
-    data_table.column("forecast", "Forecast"),
+    data_table.column("owner", "Salesperson", sortable: false),
+    data_table.column("forecast", "Change in forecast", sortable: false),
     data_table.column("quota", "Quota", sortable: false, numeric: true),
-    data_table.column("effect", "Effect", cell_class: "card-top"),
+    data_table.column("effect", "Effect", sortable: false, cell_class: "card-top"),
   ].filter(column => column.field != "effect" or @has_effects)
   live table = data_table.table(@rows, row => row.owner, @columns)
 

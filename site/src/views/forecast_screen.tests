@@ -53,14 +53,14 @@ test "the chart marks the team's quota to the same scale, even in a quarter with
     "$0.00 Q3 2027 Quota $30,000.00",
   ]
   expect tab.count(css(".mark")) == 2
-  expect tab.attribute(css("[aria-label='Q1 2027'] .mark"), "style") == "bottom: 100%;"
-  expect tab.attribute(css("[aria-label='Q3 2027'] .mark"), "style") == "bottom: 25%;"
+  expect tab.attribute(css("[aria-label='Q1 2027'] .mark"), "style") == "height: 100%;"
+  expect tab.attribute(css("[aria-label='Q3 2027'] .mark"), "style") == "height: 25%;"
   expect tab.attribute(css(".part.stage-won"), "style") == "height: 25%;"
 }
 
 test "a quota of $0 is marked, even with nothing else to draw" {
   tab = open_pipeline(with_quotas(Pipeline(), q1, [("Cy", 0)]))
   tab.click("Forecast")
-  expect tab.attribute(css(".mark"), "style") == "bottom: 0%;"
+  expect tab.attribute(css(".mark"), "style") == "height: 0%;"
   expect tab.texts(css("tbody tr")) == ["Cy $0.00 $0.00", "Whole team $0.00 $0.00"]
 }

@@ -22,6 +22,7 @@
 /* The tallest column fills the plot, so its total stands in the margin above. */
 .plot {
   position: relative;
+  isolation: isolate;
   display: flex;
   flex-direction: column;
   align-items: center;
@@ -34,8 +35,7 @@
 /* A total hides any quota's mark that would strike through it. */
 strong {
   z-index: 1;
-  margin-block: 0.2rem;
-  padding-inline: 0.35rem;
+  margin: 0.2rem 0.35rem;
   background: var(--card);
   font-variant-numeric: tabular-nums;
 }
@@ -51,10 +51,13 @@ strong {
   border-radius: 4px 4px 0 0;
 }
 
+/* A quota is an outline for the column to fill, so its sides show even behind a total. */
 .mark {
   position: absolute;
-  width: min(90%, 12rem);
-  border-top: 2px dashed var(--foreground);
+  bottom: 0;
+  width: min(94%, 10rem);
+  border: 2px dashed var(--muted-foreground);
+  border-bottom: none;
 }
 
 small {
@@ -81,9 +84,8 @@ small {
 }
 
 .legend .quota::before {
-  width: 1rem;
-  height: 0.2rem;
-  border-top: 2px dashed var(--foreground);
+  box-sizing: border-box;
+  border: 1px dashed var(--muted-foreground);
   border-radius: 0;
   background: none;
 }

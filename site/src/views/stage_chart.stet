@@ -55,11 +55,13 @@ view Stack(column: Column, tallest: Cents) {
         ></div>
       }
       if column.quota is some(quota) {
-        <div class="mark" style.bottom="{height_of(quota, tallest)}%"></div>
+        <div class="mark" style.height="{height_of(quota, tallest)}%"></div>
       }
     </div>
     <span class="muted">{column.label}</span>
-    if column.quota is some(quota) { <small>" Quota {money.exact(quota)}"</small> }
+    if column.quota is some(quota) {
+      <small>" Quota "</small><small>{money.exact(quota)}</small>
+    }
   </div>
 }
 
