@@ -2,7 +2,7 @@
 import ./deal { Cents }
 import ./forecast { Scope, total, worth }
 import ./pipeline { Pipeline }
-import ./standing { gap_of, people_in, quota_of }
+import ./standing { gap_of, is_in_view, people_in, quota_of, quota_sum, takes_part }
 
 pub data Line {
   owner: Text,
@@ -52,24 +52,65 @@ pub fn GapBridge.between(before: Pipeline, after: Pipeline, scope: Scope) -> Gap
 
   (start, end) = (gap_of(before, scope), gap_of(after, scope))
   if start is none and end is none { return none }
-  has_effects = start is not none and end is not none
+  people = people_in([before, after], scope)
+  proof people_add_up(before, scope, people)
+  proof people_add_up(after, scope, people)
+  lines = lines_for(people, before, after, scope, start is not none and end is not none)
+  GapBridge { start, lines, end }
+}
+
+fn lines_for(
+  people: [Text],
+  before: Pipeline,
+  after: Pipeline,
+  scope: Scope,
+  has_effects: Bool,
+) -> List<Line> {
+  claim every line in result { (line.effect is not none) == has_effects }
+  claim every line in result {
+    is_accurate(line, before, after, Scope { ..scope, owner: line.owner })
+  }
+
+  claim if has_effects {
+    result.sum(line => line.effect else 0)
+      == gaps_of(people, after, scope) - gaps_of(people, before, scope)
+  }
+
+  claim every name: Text {
+    result.count(line => line.owner == name)
+      == if has_moved(before, after, Scope { ..scope, owner: name }) {
+        people.count(one => one == name)
+      } else {
+        0
+      }
+  }
+
   var lines = List<Line>()
-  for owner in people_in([before, after], scope) {
+  for at, owner in people {
+    invariant if has_effects {
+      lines.sum(line => line.effect else 0)
+        == gaps_of(people[..at], after, scope) - gaps_of(people[..at], before, scope)
+    }
+
+    invariant every name: Text {
+      lines.count(line => line.owner == name)
+        == if has_moved(before, after, Scope { ..scope, owner: name }) {
+          people[..at].count(one => one == name)
+        } else {
+          0
+        }
+    }
+
     theirs = Scope { ..scope, owner }
     forecast_change = total(after, theirs) - total(before, theirs)
     (old_quota, new_quota) = (quota_of(before, theirs), quota_of(after, theirs))
     if forecast_change == 0 and old_quota == new_quota { continue }
-    effect = forecast_change - ((new_quota else 0) - (old_quota else 0))
-    lines.push(Line {
-      owner,
-      forecast_change,
-      old_quota,
-      new_quota,
-      effect: if has_effects { effect } else { none },
-    })
+    quota_change = (new_quota else 0) - (old_quota else 0)
+    effect: Cents? = if has_effects { forecast_change - quota_change } else { none }
+    lines.push(Line { owner, forecast_change, old_quota, new_quota, effect })
   }
 
-  GapBridge { start, lines, end }
+  lines
 }
 
 spec fn has_moved(before: Pipeline, after: Pipeline, scope: Scope) -> Bool {
@@ -85,4 +126,58 @@ spec fn is_accurate(line: Line, before: Pipeline, after: Pipeline, scope: Scope)
     and if line.effect is some(effect) {
       effect == rise - (line.new_quota else 0) + (line.old_quota else 0)
     }
+}
+
+// These people's gaps together, with a missing quota as $0.
+spec fn gaps_of(people: [Text], pipeline: Pipeline, scope: Scope) -> Int {
+  people.sum(owner => worth(pipeline.deals, pipeline.odds, Scope { ..scope, owner }))
+    - people.sum(owner => quota_sum(pipeline.quotas, Scope { ..scope, owner }))
+}
+
+// No money is counted twice or left out when a gap is split by salesperson.
+proof fn people_add_up(pipeline: Pipeline, scope: Scope, people: [Text]) {
+  require every name: Text {
+    if scope.owner is some(owner) and owner != name { people.count(one => one == name) == 0 }
+  }
+
+  require every name: Text {
+    if takes_part(name, pipeline, scope) { people.count(one => one == name) == 1 }
+  }
+
+  claim gaps_of(people, pipeline, scope)
+    == worth(pipeline.deals, pipeline.odds, scope) - quota_sum(pipeline.quotas, scope)
+
+  each_time_listed(pipeline, scope, people)
+  sum_same(
+    pipeline.deals,
+    deal => people.count(one => one == deal.owner)
+      * Scope { ..scope, owner: none }.value_of(deal, pipeline.odds),
+    deal => scope.value_of(deal, pipeline.odds),
+  )
+  sum_same(
+    pipeline.quotas.entry_list(),
+    entry => if entry.key.quarter == scope.quarter {
+      people.count(one => one == entry.key.owner) * entry.value
+    } else {
+      0
+    },
+    entry => if is_in_view(entry.key, scope) { entry.value } else { 0 },
+  )
+}
+
+// A deal or a quota counts once for each time that its salesperson is listed.
+proof fn each_time_listed(pipeline: Pipeline, scope: Scope, people: [Text]) {
+  claim people.sum(owner => worth(pipeline.deals, pipeline.odds, Scope { ..scope, owner }))
+    == pipeline.deals.sum(
+      deal => people.count(one => one == deal.owner)
+        * Scope { ..scope, owner: none }.value_of(deal, pipeline.odds)
+    )
+  claim people.sum(owner => quota_sum(pipeline.quotas, Scope { ..scope, owner }))
+    == pipeline.quotas.entry_list().sum(entry => if entry.key.quarter == scope.quarter {
+      people.count(one => one == entry.key.owner) * entry.value
+    } else {
+      0
+    })
+
+  if people.size > 0 { each_time_listed(pipeline, scope, people[1..]) }
 }

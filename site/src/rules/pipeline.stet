@@ -166,8 +166,19 @@ pub fn Pipeline.copy_quotas(edit self, from: Quarter, to: Quarter) {
       }
   }
 
-  for seat, amount in @quotas.filter((seat, _) => seat.quarter == from) {
+  earlier = copy @quotas
+  for seat, amount in earlier {
+    invariant every asked: Seat {
+      source = Seat { ..asked, quarter: from }
+      @quotas.get(asked)
+        == if asked.quarter == to and not earlier.has(asked) and not _rest.has(source) {
+          earlier.get(source)
+        } else {
+          earlier.get(asked)
+        }
+    }
+
     copied = Seat { ..seat, quarter: to }
-    if not @quotas.has(copied) { @quotas[copied] = amount }
+    if seat.quarter == from and not earlier.has(copied) { @quotas[copied] = amount }
   }
 }
