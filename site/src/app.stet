@@ -4,6 +4,7 @@ import site
 import widgets/dialog
 import widgets/toasts
 import widgets/tooltips
+import ./rules/pipeline { Pipeline }
 import ./rules/snapshot { Snapshot }
 import ./state/deals
 import ./state/reviews
@@ -14,6 +15,7 @@ import ./state/workspace
 import ./views/board { BoardScreen }
 import ./views/changes_screen { ChangesScreen }
 import ./views/forecast_screen { ForecastScreen }
+import ./views/quota_form
 import ./views/quotas_screen { QuotasScreen }
 import ./views/reviews_screen { ReviewsScreen }
 import ./views/snapshot_button
@@ -48,6 +50,10 @@ claim never uses Snapshot.new except [reviews.take_snapshot, workspace.sample_ba
 
 // Starting over replaces every deal, with no Undo. So no edit reaches that either.
 claim never uses deals.start_over except [workspace.replace_if_sure, workspace.show_first_sample]
+
+// No edit to deals or odds, and no import, reaches the code that changes a quota.
+claim never uses Pipeline.set_quota except [quota_form.save_quota, workspace.sample_backup]
+claim never uses Pipeline.copy_quotas except [quotas_screen.copy_quotas]
 
 // Unreadable deals are only replaced after a yes. An edit is only saved after they're found
 // readable, and the first sample after it's found that there are none.

@@ -38,10 +38,7 @@ pub view QuotaForm(draft: Draft, on.close) {
 
     // An amount that wasn't edited mustn't undo what another tab has done meanwhile.
     is_untouched = draft.owner is not none and @amount == @seen_amount
-    owner = draft.owner else @name
-    if is_untouched or deals.set_quota(owner, draft.quarter, entry.read_amount(@amount)) {
-      on.close()
-    }
+    if is_untouched or save_quota(draft, @name, @amount) { on.close() }
   }
 
   <dialog.AlertDialog aria-labelledby="quota-title" on.close={on.close()}>
@@ -65,4 +62,9 @@ pub view QuotaForm(draft: Draft, on.close) {
       </footer>
     </form>
   </dialog.AlertDialog>
+}
+
+// This is a function of its own so that a claim in app.stet can name it.
+fn save_quota(draft: Draft, name: Str, amount: Str) -> Bool {
+  deals.set_quota(draft.owner else name, draft.quarter, entry.read_amount(amount))
 }
