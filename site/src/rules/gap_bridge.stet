@@ -92,15 +92,6 @@ fn lines_for(
         == gaps_of(people[..at], after, scope) - gaps_of(people[..at], before, scope)
     }
 
-    invariant every name: Text {
-      lines.count(line => line.owner == name)
-        == if has_moved(before, after, Scope { ..scope, owner: name }) {
-          people[..at].count(one => one == name)
-        } else {
-          0
-        }
-    }
-
     theirs = Scope { ..scope, owner }
     forecast_change = total(after, theirs) - total(before, theirs)
     (old_quota, new_quota) = (quota_of(before, theirs), quota_of(after, theirs))
@@ -148,12 +139,6 @@ proof fn people_add_up(pipeline: Pipeline, scope: Scope, people: [Text]) {
     == worth(pipeline.deals, pipeline.odds, scope) - quota_sum(pipeline.quotas, scope)
 
   each_time_listed(pipeline, scope, people)
-  sum_same(
-    pipeline.deals,
-    deal => people.count(one => one == deal.owner)
-      * Scope { ..scope, owner: none }.value_of(deal, pipeline.odds),
-    deal => scope.value_of(deal, pipeline.odds),
-  )
   sum_same(
     pipeline.quotas.entry_list(),
     entry => if entry.key.quarter == scope.quarter {

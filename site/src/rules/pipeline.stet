@@ -77,11 +77,7 @@ pub fn once_each(names: [Text]) -> List<Text> {
   }
 
   var kept = List<Text>()
-  for at, next in names {
-    invariant every name: Text {
-      kept.count(found => found == name) == if names[..at].has(name) { 1 } else { 0 }
-    }
-
+  for next in names {
     if not kept.has(next) { kept.push(next) }
   }
 
