@@ -43,5 +43,5 @@ test "the keys can reach every other tooltip, on every screen" {
 
 test "random use doesn't break the page" {
   set_time_limit(120s)
-  open_tab(each("/", "/?screen=changes")).run_random_steps(60)
+  open_tab(each("/", "/?screen=quotas", "/?screen=changes")).run_random_steps(60)
 }

@@ -43,14 +43,14 @@ pub view QuotasScreen() {
   if focus.scope.quarter is none {
     <p class="notice">"Quotas are always for one quarter, so this is today's."</p>
   }
-  if @people.is_empty() {
+  if not @people.is_empty() {
+    <Standings quarter={@quarter} people={@people} on.pick={@draft = value}/>
+  } else if not deals.is_unreadable {
     <div class="empty">
       <Icon name={icons.target}/>
       <h2>"Nobody has a quota or a deal in {@quarter.label()}"</h2>
       <p>"Anyone can be given a quota, even before their first deal."</p>
     </div>
-  } else {
-    <Standings quarter={@quarter} people={@people} on.pick={@draft = value}/>
   }
   if @draft is some(draft) { <QuotaForm draft={draft} on.close={@draft = none}/> }
 }

@@ -89,4 +89,6 @@ test "copying is refused while the saved deals are unreadable" {
   tab.click("Copy from the quarter before")
   expect tab.count(css("[data-kind]:not([data-kind=error])")) == 0
   expect tab.is_visible(deals.refusal) and tab.stored(:unsent, "pipeline") == "damaged"
+  tab.reload()
+  expect not tab.has_text(css("main"), "Nobody has a quota")
 }
