@@ -13,8 +13,9 @@ A first visit shows a sample team with six weeks of reviews. "Start with my own 
 
 - **Board.** Drag deals through the stages, or press Space on a card's handle and use the arrows. Click a deal to edit it. Each stage's odds are at the top of its column. Ctrl+Z undoes an edit.
 - **Forecast** has the weighted totals by quarter and salesperson.
+- **Quotas** says who's short in a quarter, and by how much. Pick a quota to change it, or use "Set a quota" for someone who has no row. The Board, Forecast and Reviews show the quota or the gap too.
 - **Save snapshot** at each review. **Reviews** lists the snapshots and charts them.
-- **Changes** compares two snapshots, or one with the live board. It has a waterfall, a line for each change, and the deals that keep slipping. "Copy as text" gives all of that for an email.
+- **Changes** compares two snapshots, or one with the live board. It has a waterfall, a line for each change, the deals that keep slipping, and how the gap to quota moved. "Copy as text" gives all of that for an email.
 - The folder button imports and exports deals as CSV, and makes and restores backups. Everything is kept only in the browser, so download a backup now and then.
 
 ## The rules that it keeps
@@ -36,7 +37,7 @@ No proof covers what a screen draws. So that each screen passes the right deals 
 
 **Editing a deal or a stage's odds never alters a saved snapshot.**
 
-- Proved: a snapshot holds an exact copy of the deals and the odds that it's given.
+- Proved: a snapshot holds an exact copy of the deals, the odds and the quotas that it's given.
 - Proved, under Stet's experimental model of a page: a snapshot's file is only written under a key that has been found empty, and only erased after the person has said yes to a question. That's about one tab. That tabs take turns to restore is only tested.
 - Checked by the compiler, for every handler and task: only saving a snapshot, restoring a backup, loading the sample or emptying the board can reach the code that stores a file. Only those last three and a snapshot's Delete button can reach the code that erases one. The one exception is the request for the browser's lock, which Stet counts as storage. No edit can reach `Snapshot.new`, or `start_over`, which replaces all the deals.
 - Proved: reading a file gives the snapshot that its text holds, even if the page had another in memory under that id.
@@ -56,6 +57,23 @@ No proof covers what a screen draws. So that each screen passes the right deals 
 - Proved: given a run of reviews, a deal is flagged just when it's open in the last one and its date has moved later at two or more of them. It's flagged once, with the right number of slips.
 - Only tested: which reviews make up that run, the dates that are shown, the order of the list, and the quarters that a flagged deal is listed in.
 
+**When both sides have a quota, the rows' effects add up to the difference between the two gaps, to the cent.**
+
+- Proved, for any two pipelines, for the team or one salesperson: the effects lead from the earlier gap to the later. There's one row for each person in view whose forecast or quota differs, and none for anyone else. Each has that person's own change in forecast, old and new quota, and effect. The rows have effects just when both sides have a quota, and there's an account just when either has.
+- Proved: the team's quota is the sum of that quarter's quotas, or none if there are none, and "All quarters" has none. A gap is the forecast less the quota. Won and the open amounts are the sums of those deals, and attainment and coverage are rounded down. Nobody reaches 100% or Made with a cent left to win, or 1.0× if winning every open deal would leave them short. The people listed for a quarter are just those with a quota or a deal that counts, once each.
+- Only tested: the order of the names, the wording, the list of who's short, the chart's mark, and which quarters are on offer.
+
+**Changing a quota never moves a forecast, a deal's line in Changes or a saved snapshot.**
+
+- Proved: setting or clearing a quota changes just that one, and copying fills in just the missing ones. Neither changes a deal or the odds, and a forecast, and the sum of each deal's lines, depend on nothing else. What's said above about snapshots covers these edits too.
+- Only tested, on generated boards: that each of a deal's lines is the same with any quotas as with none.
+
+**No edit to deals or odds, and no import, changes a quota.**
+
+- Proved: putting, moving or removing a deal, or setting the odds, leaves the quotas as they were.
+- Checked by the compiler, for every handler and task: only the quota's form, the copy button and the sample can reach the code that sets or copies a quota.
+- Only tested: that Undo, a backup and a reload bring back the right quotas, and that a name keeps its spelling.
+
 It's also proved that a notice is shown if the browser refuses to erase a snapshot.
 
 Everything else is only tested: the charts, dragging, Undo, using several tabs, a full storage, the questions before erasing or leaving, and reading amounts, CSV and backups. A slow or refused read or erase is tested with a fake in place of the browser's files. A missing lock is tested with a fake too, and a refused one in Chromium.
@@ -67,17 +85,12 @@ Everything else is only tested: the charts, dragging, Undo, using several tabs, 
 - Someone who has only a quota is a salesperson like any other, in the pickers, the form's suggestions and Forecast's table. A name keeps its first spelling for as long as the board has a deal or a quota under it.
 - "Copy from the quarter before" fills in just the missing quotas, as one step for Undo.
 - Changing a quota is an edit like any other. So just after a review it makes Changes start from that review, as any edit does. Snapshots and backups carry quotas, and older ones have none. The CSV has none.
+- A tab that's still running the page from before quotas drops them at its next edit, so reload open tabs after updating.
 - Quotas has a row for everyone with a quota or a deal that counts in the quarter, whichever salesperson is chosen elsewhere. The team's row is on every page, there and on Forecast.
 - The gap is the forecast less the quota. Attainment is won ÷ quota, rounded down to a whole percent, and a $0 quota has none. Coverage is the open deals' full amounts ÷ what's left to win, rounded down to a tenth, or "Made" once the won deals reach the quota.
 - Quota figures are for one quarter. With "All quarters" chosen, Board, Changes and Reviews show none, and Quotas shows today's quarter. An opened snapshot always lists all its quotas, as it does its deals.
 - Forecast marks the team's quota in each quarter that has one, even if that has no deals.
 - "Against quota", under Changes, has a row for each salesperson in view whose forecast or quota differs. Going from no quota to $0 is a difference. A row's effect is the change in forecast less the change in quota, where a missing quota counts as $0. If either side has no quota in view there are no effects, and if neither has, there's no section.
-
-These must always hold:
-
-- When both sides have a quota, the rows' effects add up to the difference between the two gaps, to the cent.
-- Changing a quota never moves a forecast, a deal's line in Changes or a saved snapshot.
-- No edit to deals or odds, and no import, changes a quota.
 
 ## What the brief left open
 
@@ -106,7 +119,7 @@ These must always hold:
 
 ## The code
 
-- site/src/rules has plain types and functions, with their claims. Start at changes.stet.
+- site/src/rules has plain types and functions, with their claims. Start at changes.stet, or at standing.stet for quotas.
 - site/src/state has what's saved, and what's being looked at.
 - site/src/views has the screens, each beside its styles and page tests.
 
