@@ -82,15 +82,29 @@ Everything else is only tested: the charts, dragging, Undo, using several tabs, 
 
 - A quota belongs to one salesperson and one quarter. Its amount is read as a deal's is. Blank clears it, and $0 is a real one. The team's is the sum of its people's, or none if nobody has one, and everyone's deals count toward it.
 - The quarter pickers offer today's quarter, the next four, and any that has a deal or a quota, on the board or in a snapshot.
-- Someone who has only a quota is a salesperson like any other, in the pickers, the form's suggestions and Forecast's table. A name keeps its first spelling for as long as the board has a deal or a quota under it.
+- Someone who has only a quota is a salesperson like any other, in the pickers, the form's suggestions and Forecast's table.
 - "Copy from the quarter before" fills in just the missing quotas, as one step for Undo.
 - Changing a quota is an edit like any other. So just after a review it makes Changes start from that review, as any edit does. Snapshots and backups carry quotas, and older ones have none. The CSV has none.
 - A tab that's still running the page from before quotas drops them at its next edit, so reload open tabs after updating.
 - Quotas has a row for everyone with a quota or a deal that counts in the quarter, whichever salesperson is chosen elsewhere. The team's row is on every page, there and on Forecast.
 - The gap is the forecast less the quota. Attainment is won ÷ quota, rounded down to a whole percent, and a $0 quota has none. Coverage is the open deals' full amounts ÷ what's left to win, rounded down to a tenth, or "Made" once the won deals reach the quota.
 - Quota figures are for one quarter. With "All quarters" chosen, Board, Changes and Reviews show none, and Quotas shows today's quarter. An opened snapshot always lists all its quotas, as it does its deals.
-- Forecast marks the team's quota in each quarter that has one, even if that has no deals.
+- Forecast marks the team's quota in each quarter that has one, even if that has no deals. A chart with any such mark has its forecasts under the columns, away from the lines.
+- If Forecast's chart is too wide, it opens on today's quarter. If that has no column, it opens on the next that has, or else on the last.
 - "Against quota", under Changes, has a row for each salesperson in view whose forecast or quota differs. Going from no quota to $0 is a difference. A row's effect is the change in forecast less the change in quota, where a missing quota counts as $0. If either side has no quota in view there are no effects, and if neither has, there's no section.
+
+## Salespeople's names
+
+- A rename changes nobody's forecast, quota or gap, nor the team's. Alone, it never gives a line in Changes or a row in "Against quota".
+- Each row on Forecast and Quotas can rename its salesperson. The new name goes on all their deals, won and lost too, and on their quotas in every quarter.
+- It's the same person. "Whose deals" offers them once and keeps them chosen, and their past figures on the Board, Changes and Reviews follow them. That holds through Undo and Redo, even if a snapshot was saved in between, and in other tabs, even in a form that's open.
+- A rename alters no saved snapshot. An opened one has the names that it was saved with, and says who has been renamed since.
+- Spaces are tidied, and changing just the capitals is fine. A blank name is refused, and so is the name of anyone else under "Whose deals", whatever its capitals. So a rename never merges two people.
+- The old name is then free. Typed or imported later, even from an older export, it's a new salesperson.
+- If Undo or Redo gives someone a name that another person has in a snapshot, that other person is shown as "Bo (2)", so that the two stay apart.
+- A rename is one step for Undo, and an edit like any other. So just after a review it makes Changes start from that review. Backups carry renames. While the saved deals are unreadable, people have the names of the last snapshot.
+- Anyone under "Whose deals" keeps their spelling when it's typed or imported, even with no deal or quota left. If older data has one name in two spellings, those are two people, and each is reached by typing theirs exactly.
+- Forecast, Quotas and the pickers order names without regard to capitals or accents, with "Rep 2" before "Rep 10".
 
 ## What the brief left open
 
@@ -105,11 +119,10 @@ Everything else is only tested: the charts, dragging, Undo, using several tabs, 
 - An import is refused, with the line, if two rows pick one deal, or if a row would end up with another deal's name. Swapping two names is fine. The form refuses another deal's name too.
 - An import deletes nothing, and takes nothing from a file that has a bad row. Its dates are written as 2027-03-31.
 - The form and an import refuse a closing date before 1900-01-01. Saved data with such a date still opens, but its export can't be imported until that date is corrected.
-- A salesperson can't be renamed. The first spelling stays, so correcting "mcadam" to "McAdam" does nothing, and any other correction is a reassignment.
 - Deals that are added to the sample count along with it, and "Start with my own deals" erases them too, after a question.
 - Reviews are in order of the device's clock. One that's saved while that's wrong stays out of order, which affects the slips.
 - An amount that could be two numbers, such as 12,50 or 250.000, is refused.
-- Undo covers the last 100 edits to deals, odds and quotas, until a reload or another tab's edit. It doesn't cover snapshots.
+- Undo covers the last 100 edits to deals, odds, quotas and names, until a reload or another tab's edit. It doesn't cover snapshots.
 - If the browser's storage is full, a snapshot isn't saved, and its dialog says so. An edit or an import stays on the screen with a warning, and is saved with the next edit that fits. But if another tab has saved meanwhile, this one saves no more edits until it's reloaded, so export its deals first. Until then it also doesn't notice that the saved deals have become unreadable, though it leaves them as they are.
 - The browser asks before a tab is closed on an unsaved edit, a changed form, the snapshot dialog or a restore.
 - While the saved deals are unreadable, edits, imports and new snapshots are refused, and the page says why. The warning offers the unreadable text as a download, exactly as it's stored. Restoring a backup, loading the sample or emptying the board ends this, after the usual question.
