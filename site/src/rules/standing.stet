@@ -1,7 +1,7 @@
 // Where a salesperson or the team stands against a quarter's quota.
-import extra/text_order
 import ./deal { Cents }
 import ./forecast { Scope, best_case, total, total_at, worth, worth_at }
+import ./names { in_order }
 import ./pipeline { Pipeline, once_each }
 import ./quota { Quotas, Seat }
 
@@ -107,8 +107,7 @@ pub fn people_in(pipelines: [Pipeline], scope: Scope) -> List<Text> {
       == if pipelines.any(pipeline => takes_part(name, pipeline, scope)) { 1 } else { 0 }
   }
 
-  once_each(pipelines.flat_map(pipeline => names_in(pipeline, scope)))
-    .sorted_by(name => text_order.sort_key(name))
+  in_order(once_each(pipelines.flat_map(pipeline => names_in(pipeline, scope))))
 }
 
 pub spec fn takes_part(name: Str, pipeline: Pipeline, scope: Scope) -> Bool {

@@ -5,6 +5,7 @@ import extra/undo { History }
 import widgets/toasts
 import ../rules/deal { Amount, Deal }
 import ../rules/entry
+import ../rules/names { in_order }
 import ../rules/pipeline { Pipeline }
 import ../rules/quarter { Quarter }
 import ../rules/quota { Seat }
@@ -22,7 +23,7 @@ var history = History<Pipeline>.new(max_steps: steps_to_undo)
 live store = storage.slot(slot_key, Pipeline(), area: :unsent, on.outside_change: @history.clear())
 
 pub live pipeline = @store.value
-pub live owners = @pipeline.owners()
+pub live owners = in_order(@pipeline.owners())
 pub live is_unreadable = @store.is_unreadable
 pub live is_saved = not @store.has_failed
 pub live can_undo = @history.can_undo()

@@ -1,5 +1,6 @@
 // The quarter and the salesperson that the person is looking at, which every screen shares.
 import ../rules/forecast { Scope }
+import ../rules/names { in_order }
 import ../rules/quarter { Quarter }
 import ./calendar
 import ./deals
@@ -28,7 +29,7 @@ pub live quarters = choices(
   @scope.quarter,
 )
 
-pub live owners = choices(deals.owners + @past_owners, @scope.owner)
+pub live owners = in_order(choices(deals.owners + @past_owners, @scope.owner))
 
 pub live period: Text = @scope.quarter?.label() else "All quarters"
 

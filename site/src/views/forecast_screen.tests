@@ -64,3 +64,17 @@ test "a quota of $0 is marked, even with nothing else to draw" {
   expect tab.attribute(css(".mark"), "style") == "height: 0%;"
   expect tab.texts(css("tbody tr")) == ["Cy $0.00 $0.00", "Whole team $0.00 $0.00"]
 }
+
+test "Forecast and the pickers order names as Quotas does" {
+  ordered: List<Text> = ["Bo", "bo", "de Vries", "Élise", "Rep 2", "Rep 10", "Zoe"]
+  tab = open_with(ordered.reversed().map(name => a_deal(name, :lead, 1, owner: name)))
+  expect tab.texts(css("[aria-label='Whose deals'] option"))[1..] == ordered
+  tab.click("Add deal")
+  tab.press_in("Salesperson", "down")
+  expect tab.texts(css("dialog [role=option]")) == ordered
+  tab.click("Cancel")
+  for screen in ["Forecast", "Quotas"] {
+    tab.click(screen)
+    expect tab.texts(css("tbody tr > :first-child")) == ordered + ["Whole team"]
+  }
+}
