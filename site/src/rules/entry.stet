@@ -47,6 +47,10 @@ pub fn name_key(name: Str) -> Text { unicode.name_key(tidy(name)) }
 pub fn is_same_name(a: Str, b: Str) -> Bool { name_key(a) == name_key(b) }
 
 // Gives a name the spelling that it already has, so that "ana" doesn't become a second salesperson.
+// Older data can have one name in two spellings, so an exact match comes first.
 pub fn spelled_as_known(typed: Str, known: [Text]) -> Text {
-  known.first_where(name => is_same_name(name, typed)) else tidy(typed)
+  if known.has(typed) { return typed }
+  tidied = tidy(typed)
+  if known.has(tidied) { return tidied }
+  known.first_where(name => is_same_name(name, typed)) else tidied
 }

@@ -39,4 +39,6 @@ test "no text makes the reader panic" (typed: Text) { _ = read_amount(typed) }
 test "a known name keeps its spelling" {
   expect spelled_as_known(" ÉLISE  roy ", ["Bo", "Élise Roy"]) == "Élise Roy"
   expect spelled_as_known(" Cy ", ["Bo"]) == "Cy"
+  expect ["Cy", " cy ", "CY"].map(typed => spelled_as_known(typed, ["Cy", "cy"]))
+    == ["Cy", "cy", "Cy"]
 }

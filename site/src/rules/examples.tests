@@ -51,3 +51,8 @@ pub fn five_deals() -> List<Deal> {
 pub fn five_deals_and_quotas() -> Pipeline {
   with_quotas(pipeline_of(five_deals()), q1, [("Ana", 100_000_00), ("Bo", 20_000_00)])
 }
+
+// Ana is $30,000 short in Q1. Bo is $19,000 short in Q1, and $25,000 in Q2.
+pub fn two_quarters_of_quotas() -> Pipeline {
+  with_quotas(five_deals_and_quotas(), q2, [("Bo", 40_000_00)])
+}

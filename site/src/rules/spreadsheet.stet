@@ -41,15 +41,16 @@ fn id_cell_of(deal: Deal) -> Text {
 }
 
 // Reads every row, or fails at a bad one. A row that picks a deal in the pipeline gets that deal's
-// id, so that it keeps its history. The others get ids that begin with `batch`.
-pub fn read(text: Str, pipeline: Pipeline, batch: Str) -> List<Deal> {
+// id, so that it keeps its history. The others get ids that begin with `batch`. The names in
+// `listed` keep their spelling, as the pipeline's do.
+pub fn read(text: Str, pipeline: Pipeline, batch: Str, listed: [Text] = []) -> List<Deal> {
   var rows = read_rows(text, batch) catch csv.ParseError(error) {
     fail Problem { line: error.line, reason: "It isn't a valid row of CSV." }
   }
 
   pick_deals(edit rows, pipeline.deals)
   refuse_clashes(rows, pipeline.deals)
-  deals_of(rows, pipeline.owners())
+  deals_of(rows, pipeline.owners() + listed)
 }
 
 // Ids come first, so that a renamed deal's old name is free for any other row.

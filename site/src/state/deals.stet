@@ -4,7 +4,6 @@ import storage
 import extra/undo { History }
 import widgets/toasts
 import ../rules/deal { Amount, Deal }
-import ../rules/entry
 import ../rules/names { in_order }
 import ../rules/pipeline { Pipeline }
 import ../rules/quarter { Quarter }
@@ -35,9 +34,11 @@ task guard_unsaved_edits {
   await closing.ask_first()
 }
 
-// This looks at storage again, since a tab can miss a write, as when it's frozen.
+// A tab can miss a write, as when it's frozen. So call this before judging what's been typed.
+pub fn read_again() { @store.read_again() }
+
 pub fn is_readable_now() -> Bool {
-  @store.read_again()
+  read_again()
   not @store.is_unreadable
 }
 
@@ -64,13 +65,8 @@ pub fn move(id: Str, stage: Stage, before: Text?) -> Bool {
 pub fn set_odds(stage: Stage, chance: Percent) -> Bool { change(it => it.set_odds(stage, chance)) }
 
 // An amount of none clears the quota.
-pub fn set_quota(name: Str, quarter: Quarter, amount: Amount?) -> Bool {
-  change(it => {
-    // A backup can bring two spellings of one name, and each has its own quota.
-    known = it.owners()
-    owner: Text = if known.has(name) { name } else { entry.spelled_as_known(name, known) }
-    it.set_quota(Seat { owner, quarter }, amount)
-  })
+pub fn set_quota(owner: Str, quarter: Quarter, amount: Amount?) -> Bool {
+  change(it => it.set_quota(Seat { owner, quarter }, amount))
 }
 
 // This is one step for Undo. It returns how many were copied, or none if it's refused.

@@ -1,4 +1,5 @@
 // The quarter and the salesperson that the person is looking at, which every screen shares.
+import ../rules/entry
 import ../rules/forecast { Scope }
 import ../rules/names { in_order }
 import ../rules/quarter { Quarter }
@@ -32,6 +33,9 @@ pub live quarters = choices(
 pub live owners = in_order(choices(deals.owners + @past_owners, @scope.owner))
 
 pub live period: Text = @scope.quarter?.label() else "All quarters"
+
+// Anyone on offer keeps their spelling. If a name has two, the one on the board comes first.
+pub fn spelled(typed: Str) -> Text { entry.spelled_as_known(typed, deals.owners + @owners) }
 
 pub fn show(wanted: Scope) { @scope = wanted }
 

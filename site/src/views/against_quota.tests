@@ -1,5 +1,6 @@
 import test_tabs { BrowserTab, css }
-import ./team { edit_deal, edit_quota, open_with_quotas }
+import ../rules/examples { two_quarters_of_quotas }
+import ./team { add_quota, edit_deal, edit_quota, open_pipeline, open_with_quotas, review }
 
 with test_tabs
 
@@ -79,4 +80,16 @@ test "there's a section only if a side has a quota in view" {
     tab.click("Copy as text")
     expect account(tab).is_empty() and tab.copied()?.contains("quota") == false
   }
+}
+
+test "someone whose only quota is cleared and set again has one row" {
+  tab = open_pipeline(two_quarters_of_quotas())
+  tab.click("Quotas")
+  add_quota(tab, "Cy", "15k")
+  review(tab)
+  edit_quota(tab, "Cy", "")
+  add_quota(tab, "cy", "20k")
+  tab.click("Changes")
+  expect account(tab)
+    == ["Mar 1 $64,000.00 short", "Cy $0.00 $15,000 → $20,000 −$5,000.00", "Now $69,000.00 short"]
 }

@@ -7,6 +7,7 @@ import ../rules/deal { Deal }
 import ../rules/entry
 import ../rules/stage { Stage }
 import ../state/deals
+import ../state/focus
 import ./money
 import ./owner_field { OwnerField }
 import ./reminders
@@ -26,7 +27,7 @@ pub view DealForm(seen: Deal, is_new: Bool, on.close) {
     Deal {
       id: seen.id,
       name: entry.tidy(@name),
-      owner: entry.spelled_as_known(@owner, deals.owners),
+      owner: focus.spelled(@owner),
       stage: @stage,
       amount,
       closes,
@@ -52,6 +53,7 @@ pub view DealForm(seen: Deal, is_new: Bool, on.close) {
 
   fn save() {
     @was_submitted = true
+    deals.read_again()
     if @problem is none and @entered is some(deal) {
       if not deals.save(seen, deal) { return }
       reminders.say_if_out_of_sight(deal)

@@ -1,6 +1,8 @@
 import test_tabs { css, open_tab, role }
 import ../rules/examples { a_deal }
-import ./team { add_deal, drag_to, edit_deal, import_sheet, lane, open_team, open_with, review }
+import ./team {
+  add_deal, drag_to, edit_deal, import_sheet, lane, open_team, open_with, people, review,
+}
 
 with test_tabs
 
@@ -103,4 +105,25 @@ test "a deal and a snapshot that were saved with an earlier date still open" {
   tab.visit("/?screen=reviews")
   tab.type("Quarter", "Q1 27")
   expect tab.texts(css(".chart .column")) == ["$40,000.00 Mar 1", "$40,000.00 Now"]
+}
+
+test "someone with nothing left keeps their spelling, if they're in a snapshot or still chosen" {
+  set_time_limit(120s)
+  tab = open_with([a_deal("Mill", :lead, 1, owner: "McAdam")])
+  if each(true, false) { review(tab) } else { tab.type("Whose deals", "McAdam") }
+  for control in ["Edit Mill", "Delete"] { tab.click(control) }
+  if each(true, false) {
+    add_deal(tab, "Gum", "1k", "mcadam")
+  } else {
+    import_sheet(tab, "Name,Salesperson,Stage,Amount,Closing date\nGum,mcadam,Lead,1,2027-03-25")
+  }
+
+  expect people(tab) == ["McAdam"] and lane(tab, "lead") == ["Gum"]
+}
+
+test "editing a deal doesn't hand it to someone who has the other spelling of its name" {
+  tab = open_with([a_deal("Mill", :lead, 1, owner: "Cy"), a_deal("Dock", :lead, 1, owner: "cy")])
+  edit_deal(tab, "Dock", "Amount in dollars", "2")
+  tab.type("Whose deals", "cy")
+  expect lane(tab, "lead") == ["Dock"]
 }

@@ -5,6 +5,7 @@ import ../rules/deal { Cents }
 import ../rules/entry
 import ../rules/quarter { Quarter }
 import ../state/deals
+import ../state/focus
 import ./money
 import ./owner_field { OwnerField }
 
@@ -66,5 +67,6 @@ pub view QuotaForm(draft: Draft, on.close) {
 
 // This is a function of its own so that a claim in app.stet can name it.
 fn save_quota(draft: Draft, name: Str, amount: Str) -> Bool {
-  deals.set_quota(draft.owner else name, draft.quarter, entry.read_amount(amount))
+  deals.read_again()
+  deals.set_quota(draft.owner else focus.spelled(name), draft.quarter, entry.read_amount(amount))
 }

@@ -1,3 +1,4 @@
+import json
 import test_tabs { BrowserTab, css, open_tab }
 import ../rules/examples { five_deals_and_quotas, q1, with_quotas }
 import ./team { add_deal, add_quota, edit_quota, import_sheet, open_pipeline, rows }
@@ -93,4 +94,12 @@ test "two tabs keep each other's quotas, and a form that wasn't edited changes n
   }
 
   expect other.is_disabled("Undo")
+}
+
+test "a name keeps the spelling that another tab gave it, even if this one hasn't heard" {
+  tab = open_quotas()
+  with_cy = with_quotas(five_deals_and_quotas(), q1, [("Cy", 1)])
+  tab.store(:unsent, "pipeline", json.encode(with_cy), is_heard: false)
+  add_quota(tab, "cy", "2k")
+  expect rows(tab).size == 4 and rows(tab)[2].starts_with("Cy $2,000.00")
 }

@@ -6,6 +6,7 @@ import widgets/toasts
 import ../rules/spreadsheet
 import ../state/calendar
 import ../state/deals
+import ../state/focus
 
 pub view SpreadsheetButtons(on.done) {
   var problem: Text? = none
@@ -40,7 +41,7 @@ fn export_deals() {
 // Returns what's wrong with the text, or none if it has been imported.
 fn import_text(text: Str) -> Text? {
   if not deals.is_readable_now() { return deals.refusal }
-  found = spreadsheet.read(text, deals.pipeline, page.uuid()) catch problem {
+  found = spreadsheet.read(text, deals.pipeline, page.uuid(), listed: focus.owners) catch problem {
     return "Line {problem.line}: {problem.reason}"
   }
 

@@ -80,6 +80,11 @@ pub fn add_quota(tab: BrowserTab, owner: Str, amount: Str) {
   tab.click("Save")
 }
 
+// Those on offer under "Whose deals", after the whole team.
+pub fn people(tab: BrowserTab) -> List<Text> {
+  tab.texts(css("[aria-label='Whose deals'] option"))[1..]
+}
+
 pub fn rows(tab: BrowserTab) -> List<Text> { tab.texts(css("tbody tr")) }
 
 // Saves a snapshot, and then lets a day go by.
