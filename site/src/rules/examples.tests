@@ -37,6 +37,11 @@ pub fn with_quotas(
   pipeline
 }
 
+pub fn renamed(take pipeline: Pipeline, from: Str, to: Str) -> Pipeline {
+  pipeline.rename(from, to, [])
+  pipeline
+}
+
 // In Q1, Ana is forecast at 40,000 + 30,000 and Bo at $1,000. In Q2, Bo is at $15,000.
 pub fn five_deals() -> List<Deal> {
   [

@@ -1,5 +1,76 @@
-// Salespeople's names.
+// Salespeople's names, and who has each.
+//
+// Deals and quotas go by name, and a snapshot keeps the names that it was saved with. So each
+// pipeline has a Naming, which says who its names stand for. Every name stands for just one person,
+// who may not have turned up yet, and every person has just one name. A name can therefore be
+// carried from any pipeline to any other, even across an Undo, and two people are never merged.
+import json { Json }
 import extra/text_order
+import ./entry
+
+// A person's id is the name that they'd have if nobody had been renamed.
+pub data Person { id: Text }
+
+// Two people exchange their names.
+pub data Swap { one: Text, other: Text }
+pub Swap is Json
+
+fn Swap.apply(self, name: Str) -> Text {
+  if name == @one { @other } else if name == @other { @one } else { name }
+}
+
+// The swaps are in order, from the oldest.
+pub data Naming { swaps: List<Swap> = [] }
+pub Naming is Json
+
+pub fn Naming.name_of(self, person: Person) -> Text {
+  var name = person.id
+  for swap in @swaps { name = swap.apply(name) }
+  name
+}
+
+pub fn Naming.person_called(self, name: Str) -> Person {
+  var id: Text = name
+  for _, swap in reverse @swaps { id = swap.apply(id) }
+  Person { id }
+}
+
+// What the person who has this name here is called there.
+pub fn Naming.carry(self, name: Str, there: Naming) -> Text { there.name_of(@person_called(name)) }
+
+// `to` mustn't be anyone's on `listed`. Whoever it stood for steps aside, and `from` goes to
+// someone new. Each of those two has a spare name while the name isn't theirs, which only shows if
+// Undo or Redo takes the board across this rename while a snapshot has them.
+pub fn Naming.with_rename(self, from: Str, to: Str, listed: [Text]) -> Naming {
+  taken = listed + [from, to] + @swaps.flat_map(swap => [swap.one, swap.other])
+  aside = spare_name(to, taken)
+  newcomer = spare_name(from, taken + [aside])
+  Naming {
+    swaps: @swaps + [
+      Swap { one: to, other: aside },
+      Swap { one: from, other: to },
+      Swap { one: from, other: newcomer },
+    ],
+  }
+}
+
+fn spare_name(name: Str, taken: [Text]) -> Text {
+  var number = 2
+  loop {
+    spare = "{name} ({number})"
+    if not taken.has(spare) { return spare }
+    number += 1
+  }
+}
+
+pub type Refusal = blank | taken(by: Text)
+
+// Why `from` can't be renamed to `to`, if there's a reason. Keeping a name is always fine.
+pub fn refusal(from: Str, to: Str, listed: [Text]) -> Refusal? {
+  if to == from { return none }
+  if to.is_empty() { return :blank }
+  :taken(try listed.first_where(name => name != from and entry.is_same_name(name, to)))
+}
 
 // The order of every list of people. Names that differ only in capitals or accents have the same
 // key, so the name itself settles those.

@@ -3,6 +3,7 @@
 // good.
 import json { Json }
 import ./deal { Amount, Deal }
+import ./names { Naming }
 import ./quarter { Quarter }
 import ./quota { Quotas, Seat }
 import ./stage { Odds, Percent, Stage, usual_odds }
@@ -11,6 +12,7 @@ pub type Pipeline {
   pub readonly deals: List<Deal>,
   pub readonly odds: Odds,
   pub readonly quotas: Quotas,
+  pub readonly naming: Naming,
 }
   // No deal is on the board twice, so none can be counted twice.
   claim every later in 0..@deals.size {
@@ -19,8 +21,13 @@ pub type Pipeline {
 
 pub Pipeline is Json
 
-// What was saved before there were quotas has none.
-pub data SavedPipeline { deals: List<Deal>, odds: Odds, quotas: Quotas = Map() }
+// What was saved before there were quotas, or renames, has none.
+pub data SavedPipeline {
+  deals: List<Deal>,
+  odds: Odds,
+  quotas: Quotas = Map(),
+  naming: Naming = Naming {},
+}
 
 // Every snapshot is read as the page opens, so this tests the claim above in a single pass.
 pub Pipeline is StandIn {
@@ -28,14 +35,17 @@ pub Pipeline is StandIn {
 
   fn stand_in(self) -> SavedPipeline {
     claim result.deals == @deals and result.odds == @odds and result.quotas == @quotas
+    claim result.naming == @naming
 
-    SavedPipeline { deals: @deals, odds: @odds, quotas: @quotas }
+    SavedPipeline { deals: @deals, odds: @odds, quotas: @quotas, naming: @naming }
   }
 
   fn from_stand_in(take saved: SavedPipeline) -> Pipeline? {
     claim (result is not none) == saved.deals.all_distinct(deal => deal.id)
     claim if result is some(found) { found.deals == saved.deals and found.odds == saved.odds }
-    claim if result is some(found) { found.quotas == saved.quotas }
+    claim if result is some(found) {
+      found.quotas == saved.quotas and found.naming == saved.naming
+    }
 
     var seen = Set<Text>()
     for at, deal in saved.deals {
@@ -47,11 +57,13 @@ pub Pipeline is StandIn {
       seen.add(deal.id)
     }
 
-    Pipeline { deals: saved.deals, odds: saved.odds, quotas: saved.quotas }
+    Pipeline { deals: saved.deals, odds: saved.odds, quotas: saved.quotas, naming: saved.naming }
   }
 }
 
-pub fn Pipeline.new() -> Pipeline { Pipeline { deals: [], odds: usual_odds, quotas: Map() } }
+pub fn Pipeline.new() -> Pipeline {
+  Pipeline { deals: [], odds: usual_odds, quotas: Map(), naming: Naming {} }
+}
 
 pub fn Pipeline.find(self, id: Str) -> Deal? {
   claim (result is none) == every deal in @deals { deal.id != id }
@@ -177,4 +189,23 @@ pub fn Pipeline.copy_quotas(edit self, from: Quarter, to: Quarter) {
     copied = Seat { ..seat, quarter: to }
     if seat.quarter == from and not earlier.has(copied) { @quotas[copied] = amount }
   }
+}
+
+// The same deals and quotas, under the names that their people have in `naming`.
+pub fn Pipeline.under(self, naming: Naming) -> Pipeline {
+  if naming == @naming { return self }
+  deals = @deals.map(deal => Deal { ..deal, owner: @naming.carry(deal.owner, naming) })
+  quotas = Map.of(@quotas.entry_list(), entry => {
+    (Seat { ..entry.key, owner: @naming.carry(entry.key.owner, naming) }, entry.value)
+  })
+
+  Pipeline { deals, odds: @odds, quotas, naming }
+}
+
+// `listed` has the people who are known apart from this pipeline. A name that's refused changes
+// nothing.
+pub fn Pipeline.rename(edit self, from: Str, to: Str, listed: [Text]) {
+  everyone = @owners() + listed
+  if to == from or names.refusal(from, to, everyone) is not none { return }
+  self = @under(@naming.with_rename(from, to, everyone))
 }

@@ -1,4 +1,4 @@
-import ./examples { a_deal, pipeline_of, q1, q2 }
+import ./examples { a_deal, pipeline_of, q1, q2, renamed, two_quarters_of_quotas }
 
 fn three_leads() -> Pipeline {
   pipeline_of([a_deal("A", :lead, 1), a_deal("B", :lead, 2), a_deal("C", :lead, 3)])
@@ -75,5 +75,65 @@ test "quotas read back, and text from before there were any has none" {
   expect json.try_decode<Pipeline>(saved) == pipeline
   for (good, bad) in [("700", "-700"), (`"number":1`, `"number":5`), ("Bo", "Ana")] {
     expect json.try_decode<Pipeline>(saved.replace(good, bad)) is none
+  }
+}
+
+test "a new name goes on all of a person's deals and quotas, and nothing else changes" {
+  before = two_quarters_of_quotas()
+  after = renamed(before, "Bo", "Abe")
+  expect after.deals
+    == before.deals[..2] + before.deals[2..].map(deal => Deal { ..deal, owner: "Abe" })
+  expect after.quotas.into_list()
+    == [(seat("Ana", q1), 100_000_00), (seat("Abe", q1), 20_000_00), (seat("Abe", q2), 40_000_00)]
+  expect before.under(after.naming) == after and after.under(before.naming) == before
+  expect json.try_decode<Pipeline>(json.encode(after)) == after
+}
+
+test "a name that's blank, unchanged or anyone else's changes nothing" {
+  var pipeline = two_quarters_of_quotas()
+  pipeline.rename("Ana", each("", "Ana", "Bo", "bO", "CY"), ["Cy"])
+  expect pipeline == two_quarters_of_quotas()
+}
+
+test "someone who's given an old name is another person, even after the rename is undone" {
+  before = pipeline_of([a_deal("A", :lead, 1, owner: "Bo")])
+  var after = renamed(before, "Bo", "Abe")
+  after.put(a_deal("B", :lead, 1, owner: "Bo"))
+  expect before.under(after.naming).owners() == ["Abe"]
+  expect after.under(before.naming).deals.map(deal => deal.owner) == ["Bo", "Bo (2)"]
+}
+
+type Name = ana | bo | cy
+type Step = add(Name) | remove_first | rename(Name, Name) | review | undo | redo
+
+// No deal is reassigned here. So a deal has one name wherever it's shown, and two deals that were
+// once two people's are never one person's.
+test "through any renames, Undo and Redo, nobody is split in two or merged" (steps: List<Step>) {
+  var boards = List.filled(1, Pipeline()), current = 0, reviews = List<Pipeline>()
+  var were_together = Map<(Text, Text), Bool>()
+  for at, step in steps {
+    var board = copy boards[current]
+    shown = board.deals + reviews.flat_map(review => review.under(board.naming).deals)
+    for one in shown {
+      for other in shown {
+        are_together = one.owner == other.owner
+        expect are_together or one.id != other.id
+        expect were_together.get_or_insert((one.id, other.id), are_together) == are_together
+      }
+    }
+
+    match step {
+      :add(name) => board.put(a_deal("{at}", :lead, 1, owner: name.name))
+      :remove_first => if board.deals.first()?.id is some(id) { board.remove(id) }
+      :rename(from, to) => board.rename(from.name, to.name, shown.map(deal => deal.owner))
+      :review => reviews.push(board)
+      :undo => current = max(current - 1, 0)
+      :redo => current = min(current + 1, boards.size - 1)
+    }
+
+    if step is not (:undo | :redo) and board != boards[current] {
+      current += 1
+      boards = boards[..current] + [board]
+    }
   }
 }
