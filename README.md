@@ -102,7 +102,7 @@ Everything else is only tested: the charts, dragging, Undo, using several tabs, 
 - Spaces are tidied, and changing just the capitals is fine. A blank name is refused, and so is the name of anyone else under "Whose deals", whatever its capitals. So a rename never merges two people.
 - The old name is then free. Typed or imported later, even from an older export, it's a new salesperson.
 - If Undo or Redo gives someone a name that another person has in a snapshot, that other person is shown as "Bo (2)", so that the two stay apart.
-- A rename is one step for Undo, and an edit like any other. So just after a review it makes Changes start from that review. Backups carry renames. While the saved deals are unreadable, people have the names of the last snapshot.
+- A rename is one step for Undo, and an edit like any other. So just after a review it makes Changes start from that review. Backups carry renames. If the page opens on unreadable deals, people have the names of the last snapshot.
 - Anyone under "Whose deals" keeps their spelling when it's typed or imported, even with no deal or quota left. If older data has one name in two spellings, those are two people, and each is reached by typing theirs exactly.
 - Forecast, Quotas and the pickers order names without regard to capitals or accents, with "Rep 2" before "Rep 10".
 

@@ -7,6 +7,7 @@ import ../rules/slipping { Trail }
 import ../rules/snapshot { Snapshot }
 import ./deals
 import ./focus
+import ./people
 import ./reviews
 
 // These are snapshots' ids. A `to` of none stands for the live board.
@@ -25,7 +26,7 @@ pub live slipping_now = slipping_at(reviews.snapshots.size)
 pub fn choose(from: Str, to: Text?) { @choice = Choice { from, to } }
 
 pub fn pipeline_at(position: Size) -> Pipeline {
-  reviews.snapshots.get(position)?.pipeline else deals.pipeline
+  people.past_pipelines.get(position) else deals.pipeline
 }
 
 pub fn day_at(position: Size) -> Text {

@@ -1,15 +1,22 @@
 // The quarter and the salesperson that the person is looking at, which every screen shares.
 import ../rules/entry
 import ../rules/forecast { Scope }
-import ../rules/names { in_order }
+import ../rules/names { Person, in_order }
 import ../rules/quarter { Quarter }
 import ./calendar
 import ./deals
+import ./people
 import ./reviews
 
 const quarters_ahead = 4
 
-pub var scope = this_quarter()
+var chosen_quarter: Quarter? = Quarter.of(calendar.today)
+
+// This isn't a name, so the choice lasts through a rename or its Undo, in any tab.
+var chosen_person: Person? = none
+
+pub live scope =
+  Scope { quarter: @chosen_quarter, owner: @chosen_person.map(person => people.name_of(person)) }
 
 live coming_quarters = List
   .filled_by(quarters_ahead + 1, count => Quarter.of(calendar.today).plus(count))
@@ -19,7 +26,7 @@ live past_quarters = reviews.snapshots.flat_map(snapshot => {
   forecast.quarters(snapshot.pipeline) + snapshot.pipeline.quota_quarters()
 })
 
-live past_owners = reviews.snapshots.flat_map(snapshot => snapshot.pipeline.owners())
+live past_owners = people.past_pipelines.flat_map(pipeline => pipeline.owners())
 
 // What's chosen is always on offer, even after its last deal has gone.
 pub live quarters = choices(
@@ -37,15 +44,16 @@ pub live period: Text = @scope.quarter?.label() else "All quarters"
 // Anyone on offer keeps their spelling. If a name has two, the one on the board comes first.
 pub fn spelled(typed: Str) -> Text { entry.spelled_as_known(typed, deals.owners + @owners) }
 
-pub fn show(wanted: Scope) { @scope = wanted }
+pub fn show(wanted: Scope) {
+  show_quarter(wanted.quarter)
+  show_owner(wanted.owner)
+}
 
-pub fn show_quarter(quarter: Quarter?) { @scope.quarter = quarter }
+pub fn show_quarter(quarter: Quarter?) { @chosen_quarter = quarter }
 
-pub fn show_owner(owner: Text?) { @scope.owner = owner }
+pub fn show_owner(owner: Text?) { @chosen_person = owner.map(name => people.called(name)) }
 
-pub fn start_over() { @scope = this_quarter() }
-
-fn this_quarter() -> Scope { Scope { quarter: Quarter.of(calendar.today) } }
+pub fn start_over() { show(Scope { quarter: Quarter.of(calendar.today) }) }
 
 fn choices<T: Key + Ordered + Owned + Copy>(found: [T], chosen: T?) -> List<T> {
   var distinct = Set.of(found)

@@ -11,6 +11,7 @@ import ./calendar
 import ./closing
 import ./deals
 import ./focus
+import ./people
 import ./reviews
 import ./tab_lock
 
@@ -57,8 +58,9 @@ pub fn Backup.contents(self) -> Text {
   "{board} and {@snapshots.size.with_noun("snapshot", "snapshots")}"
 }
 
+// A board that can't be read is backed up as an empty one, which keeps the names that are shown.
 fn everything() -> Backup {
-  Backup { pipeline: deals.pipeline, snapshots: reviews.snapshots }
+  Backup { pipeline: deals.pipeline.under(people.naming), snapshots: reviews.snapshots }
 }
 
 pub fn backup_text() -> Text { json.encode(everything()) }

@@ -1,7 +1,7 @@
 import test_tabs { css, open_tab, role }
 import ../rules/examples { a_deal }
 import ./team {
-  add_deal, drag_to, edit_deal, import_sheet, lane, open_team, open_with, people, review,
+  add_deal, drag_to, edit_deal, import_sheet, lane, open_team, on_offer, open_with, review,
 }
 
 with test_tabs
@@ -118,7 +118,7 @@ test "someone with nothing left keeps their spelling, if they're in a snapshot o
     import_sheet(tab, "Name,Salesperson,Stage,Amount,Closing date\nGum,mcadam,Lead,1,2027-03-25")
   }
 
-  expect people(tab) == ["McAdam"] and lane(tab, "lead") == ["Gum"]
+  expect on_offer(tab) == ["McAdam"] and lane(tab, "lead") == ["Gum"]
 }
 
 test "editing a deal doesn't hand it to someone who has the other spelling of its name" {

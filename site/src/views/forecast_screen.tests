@@ -1,7 +1,7 @@
 import test_tabs { css, in_row }
 import ../rules/examples { a_deal, five_deals_and_quotas, q1, with_quotas }
 import ../rules/pipeline { Pipeline }
-import ./team { open_pipeline, open_team, open_with, people }
+import ./team { open_pipeline, open_team, on_offer, open_with }
 
 with test_tabs
 
@@ -68,7 +68,7 @@ test "a quota of $0 is marked, even with nothing else to draw" {
 test "Forecast and the pickers order names as Quotas does" {
   ordered: List<Text> = ["Bo", "bo", "de Vries", "Élise", "Rep 2", "Rep 10", "Zoe"]
   tab = open_with(ordered.reversed().map(name => a_deal(name, :lead, 1, owner: name)))
-  expect people(tab) == ordered
+  expect on_offer(tab) == ordered
   tab.click("Add deal")
   tab.press_in("Salesperson", "down")
   expect tab.texts(css("dialog [role=option]")) == ordered

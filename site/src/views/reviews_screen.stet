@@ -6,10 +6,10 @@ import extra/data_table
 import widgets/dialog
 import ../rules/deal { Cents }
 import ../rules/forecast { Scope, total }
-import ../rules/snapshot { Snapshot }
 import ../rules/standing { gap_of }
 import ../state/comparison
 import ../state/focus
+import ../state/people
 import ../state/reviews
 import ../state/screen { Screen }
 import ./gap { Gap }
@@ -37,7 +37,7 @@ Row is fields.Fields
 pub view ReviewsScreen() {
   var open_id: Text? = none
 
-  live rows = rows_of(reviews.snapshots, focus.scope)
+  live rows = rows_of(focus.scope)
   live columns = [
     data_table.column("taken_at", "Saved"),
     data_table.column("note", "Note", cell_class: "wrap"),
@@ -101,10 +101,11 @@ view Trend() {
   <StageChart columns={@columns} title="{focus.period}, as forecast at each review"/>
 }
 
-fn rows_of(snapshots: [Snapshot], scope: Scope) -> List<Row> {
+fn rows_of(scope: Scope) -> List<Row> {
   var rows = List<Row>()
-  for snapshot in snapshots {
-    forecast = total(snapshot.pipeline, scope)
+  for at, snapshot in reviews.snapshots {
+    pipeline = people.past_pipelines[at]
+    forecast = total(pipeline, scope)
     change = rows.last().map(previous => forecast - previous.forecast)
     rows.push(Row {
       id: snapshot.id,
@@ -112,7 +113,7 @@ fn rows_of(snapshots: [Snapshot], scope: Scope) -> List<Row> {
       note: snapshot.note,
       forecast,
       change,
-      gap: gap_of(snapshot.pipeline, scope),
+      gap: gap_of(pipeline, scope),
       previous_id: rows.last()?.id,
     })
   }

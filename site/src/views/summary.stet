@@ -6,6 +6,7 @@ import ../state/calendar
 import ../state/comparison
 import ../state/deals
 import ../state/focus
+import ../state/people
 import ../state/reviews
 import ../state/screen { Screen }
 import ./gap { Gap }
@@ -16,13 +17,13 @@ pub view Summary() {
 
   <dl class="stats">
     <div><dt>"Weighted forecast"</dt><dd>{money.exact(@forecast)}</dd></div>
-    if reviews.snapshots.last() is some(last) {
+    if reviews.snapshots.last() is some(last) and people.past_pipelines.last() is some(then) {
       <div>
         <dt>
           "Since {locale.moment_date(last.taken_at, style: :month_and_day)} · "
           <a href={Screen.changes.address()} on.click={comparison.choose(last.id, none)}>"Why?"</a>
         </dt>
-        <dd><Signed cents={@forecast - total(last.pipeline, focus.scope)}/></dd>
+        <dd><Signed cents={@forecast - total(then, focus.scope)}/></dd>
       </div>
     }
     <div>

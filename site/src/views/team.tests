@@ -81,7 +81,7 @@ pub fn add_quota(tab: BrowserTab, owner: Str, amount: Str) {
 }
 
 // Those on offer under "Whose deals", after the whole team.
-pub fn people(tab: BrowserTab) -> List<Text> {
+pub fn on_offer(tab: BrowserTab) -> List<Text> {
   tab.texts(css("[aria-label='Whose deals'] option"))[1..]
 }
 
