@@ -17,6 +17,7 @@ import ./views/changes_screen { ChangesScreen }
 import ./views/forecast_screen { ForecastScreen }
 import ./views/quota_form
 import ./views/quotas_screen { QuotasScreen }
+import ./views/rename_form
 import ./views/reviews_screen { ReviewsScreen }
 import ./views/snapshot_button
 import ./views/top_bar { TopBar }
@@ -54,6 +55,7 @@ claim never uses deals.start_over except [workspace.replace_if_sure, workspace.s
 // No edit to deals or odds, and no import, reaches the code that changes a quota.
 claim never uses Pipeline.set_quota except [quota_form.save_quota, workspace.sample_backup]
 claim never uses Pipeline.copy_quotas except [quotas_screen.copy_quotas]
+claim never uses Pipeline.rename except [rename_form.save_name]
 
 // Unreadable deals are only replaced after a yes. An edit is only saved after they're found
 // readable, and the first sample after it's found that there are none.

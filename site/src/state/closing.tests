@@ -40,7 +40,7 @@ test "a changed quota isn't lost without a question, in its form or for want of 
   if each(false, true) {
     tab.set_storage_full(true)
     tab.click("Save")
-    expect tab.texts(css("tbody button")) == ["No quota", "$1,000.00"]
+    expect tab.texts(css("tbody button.link")) == ["No quota", "$1,000.00"]
     expect tab.has_text(css("body"), "Your changes couldn't be saved on this device.")
   }
 

@@ -4,7 +4,7 @@ import storage
 import extra/undo { History }
 import widgets/toasts
 import ../rules/deal { Amount, Deal }
-import ../rules/names { in_order }
+import ../rules/names { Person, in_order }
 import ../rules/pipeline { Pipeline }
 import ../rules/quarter { Quarter }
 import ../rules/quota { Seat }
@@ -73,6 +73,11 @@ pub fn set_quota(owner: Str, quarter: Quarter, amount: Amount?) -> Bool {
 pub fn copy_quotas(from: Quarter, to: Quarter) -> Int? {
   before = try change_with_undo(it => it.copy_quotas(from, to))
   @pipeline.quotas.size - before.quotas.size
+}
+
+// This is one step for Undo. `listed` has everyone whose name is taken.
+pub fn rename(person: Person, to: Str, listed: [Text]) -> Bool {
+  change(it => it.rename(it.naming.name_of(person), to, listed))
 }
 
 pub fn undo() {

@@ -3,14 +3,16 @@ import fields
 import icons { Icon }
 import extra/data_table
 import ../rules/forecast { Scope, total }
+import ../rules/names { Person }
 import ../rules/quarter { Quarter }
 import ../rules/standing { quota_of }
 import ../state/deals
 import ../state/focus
 import ../state/screen { Screen }
 import ./money
+import ./rename_form { RenameForm }
 import ./stage_chart { Column, StageChart }
-import ./team_table { Name, TeamTable }
+import ./team_table { Name, TeamTable, row_id }
 
 // The row with no owner is the whole team's.
 data Row { owner: Text? }
@@ -42,11 +44,13 @@ pub view ForecastScreen() {
 }
 
 view BySalesperson(quarters: [Quarter]) {
+  var renaming: Person? = none
+
   live rows = deals.owners.map(owner => Row { owner })
   live periods = quarters.map(quarter => quarter.label()) + ["All quarters"]
   live columns = [data_table.column("owner", "Salesperson", sortable: false)]
     + @periods.map(period => data_table.column(period, period, numeric: true, has_data: false))
-  live table = data_table.table(@rows, row => row.owner else "", @columns)
+  live table = data_table.table(@rows, row => row_id(row.owner), @columns)
 
   <TeamTable table={@table} team={Row { owner: none }} label="Forecast by salesperson">
     view cell(row, field) {
@@ -58,10 +62,13 @@ view BySalesperson(quarters: [Quarter]) {
           }}
         />
       } else {
-        <Name owner={row.owner}/>
+        <Name owner={row.owner} on.rename={@renaming = value}/>
       }
     }
   </TeamTable>
+  if @renaming is some(person) {
+    <RenameForm person={person} on.close={@renaming = none}/>
+  }
 }
 
 view Figure(scope: Scope) {

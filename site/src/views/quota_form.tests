@@ -90,7 +90,7 @@ test "two tabs keep each other's quotas, and a form that wasn't edited changes n
   tab.type("Amount in dollars", "2k")
   tab.click("Save")
   for shown in [tab, other] {
-    expect shown.texts(css("tbody button")) == ["$1,000.00", "$2,000.00", "$3,000.00"]
+    expect shown.texts(css("tbody button.link")) == ["$1,000.00", "$2,000.00", "$3,000.00"]
   }
 
   expect other.is_disabled("Undo")

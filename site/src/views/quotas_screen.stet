@@ -5,6 +5,7 @@ import locale
 import extra/data_table
 import widgets/toasts
 import ../rules/forecast { Scope }
+import ../rules/names { Person }
 import ../rules/quarter { Quarter }
 import ../rules/standing { Standing, people_in }
 import ../state/calendar
@@ -14,7 +15,8 @@ import ./gap { Gap }
 import ./money
 import ./pickers { QuarterPicker }
 import ./quota_form { Draft, QuotaForm }
-import ./team_table { Name, TeamTable }
+import ./rename_form { RenameForm }
+import ./team_table { Name, TeamTable, row_id }
 
 // The row with no owner is the whole team's.
 data Row { owner: Text?, standing: Standing }
@@ -62,6 +64,8 @@ fn copy_quotas(from: Quarter, to: Quarter) {
 }
 
 view Standings(quarter: Quarter, people: [Text], on.pick: Draft) {
+  var renaming: Person? = none
+
   live rows = people.map(owner => row_of(owner, quarter))
   live team = row_of(none, quarter)
   live short = @rows.filter(row => row.standing.gap is some(cents) and cents < 0)
@@ -74,7 +78,7 @@ view Standings(quarter: Quarter, people: [Text], on.pick: Draft) {
     figure("gap", "Gap", cell_class: "card-top"),
     figure("coverage", "Coverage"),
   ]
-  live table = data_table.table(@rows, row => row.owner else "", @columns)
+  live table = data_table.table(@rows, row => row_id(row.owner), @columns)
 
   if @team.standing.gap is some(cents) {
     <div class="card verdict">
@@ -87,7 +91,7 @@ view Standings(quarter: Quarter, people: [Text], on.pick: Draft) {
       standing = row.standing
       quota = standing.quota.map(cents => money.exact(cents)) else gap.no_quota
       match field {
-        "owner" => <Name owner={row.owner}/>
+        "owner" => <Name owner={row.owner} on.rename={@renaming = value}/>
         "quota" => if row.owner is some(owner) {
           <button
             class="link"
@@ -115,6 +119,9 @@ view Standings(quarter: Quarter, people: [Text], on.pick: Draft) {
     "Pick a quota to change it. Attainment is won ÷ quota, the gap is the forecast against the "
     "quota, and coverage is the open deals' full amounts ÷ what's left to win."
   </p>
+  if @renaming is some(person) {
+    <RenameForm person={person} on.close={@renaming = none}/>
+  }
 }
 
 fn row_of(owner: Text?, quarter: Quarter) -> Row {

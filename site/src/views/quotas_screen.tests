@@ -60,13 +60,13 @@ test "copying from the quarter before fills in the missing quotas, as one step f
   edit_quota(tab, "Bo", "40k")
   for _ in 0..2 { tab.click("Copy from the quarter before") }
   expect tab.is_visible("Q1 2027 has no quota that Q2 2027 is missing.")
-  expect tab.texts(css("tbody button")) == ["$100,000.00", "$40,000.00"]
+  expect tab.texts(css("tbody button.link")) == ["$100,000.00", "$40,000.00"]
   expect tab.is_visible("Whole team: $125,000.00 short")
   other = open_tab("/?screen=quotas")
   expect rows(other) == first_rows
 
   tab.click("Undo")
-  expect tab.texts(css("tbody button")) == ["$40,000.00"]
+  expect tab.texts(css("tbody button.link")) == ["$40,000.00"]
   expect tab.is_visible("Whole team: $25,000.00 short") and rows(other) == first_rows
 }
 
@@ -76,7 +76,7 @@ test "a first quarter copies from the year before, and one Undo takes back all o
   tab.click("Quotas")
   tab.type("Quarter", "All quarters")
   tab.click("Copy from the quarter before")
-  expect tab.texts(css("tbody button")) == ["$0.00", "$5.00"]
+  expect tab.texts(css("tbody button.link")) == ["$0.00", "$5.00"]
   tab.click("Undo")
   expect rows(tab).is_empty() and tab.is_disabled("Undo")
 }

@@ -80,6 +80,12 @@ pub fn add_quota(tab: BrowserTab, owner: Str, amount: Str) {
   tab.click("Save")
 }
 
+pub fn rename(tab: BrowserTab, from: Str, to: Str) {
+  tab.click("Rename {from}")
+  tab.type("Name", to)
+  tab.click("Save")
+}
+
 // Those on offer under "Whose deals", after the whole team.
 pub fn on_offer(tab: BrowserTab) -> List<Text> {
   tab.texts(css("[aria-label='Whose deals'] option"))[1..]

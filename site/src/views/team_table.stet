@@ -1,6 +1,9 @@
 // A table with a row for each salesperson, and the whole team's row at the foot of every page.
 import fields
+import icons { Icon }
 import extra/data_table
+import ../rules/names { Person }
+import ../state/people
 
 pub view TeamTable<T: fields.Fields + Owned + Copy>(
   table: data_table.table<T>,
@@ -26,7 +29,19 @@ pub view TeamTable<T: fields.Fields + Owned + Copy>(
   if table.page_count > 1 { <data_table.Footer table={table}/> }
 }
 
+// A row that keeps its id through a rename keeps the focus too.
+pub fn row_id(owner: Text?) -> Text { owner.map(name => people.called(name).id) else "" }
+
 // None stands for the whole team.
-pub view Name(owner: Text?) {
-  if owner is some(name) { {name} } else { <span class="team">"Whole team"</span> }
+pub view Name(owner: Text?, on.rename: Person) {
+  if owner is some(name) {
+    <span class="person">
+      {name}
+      <button class="ghost icon small" aria-label="Rename {name}" data-tip="Rename" on.click={on.rename(people.called(name))}>
+        <Icon name={icons.pencil}/>
+      </button>
+    </span>
+  } else {
+    <span class="team">"Whole team"</span>
+  }
 }

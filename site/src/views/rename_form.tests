@@ -1,0 +1,135 @@
+import test_tabs { BrowserTab, css }
+import ../rules/examples { two_quarters_of_quotas }
+import ./team {
+  add_deal, add_quota, choose_file, drag_to, edit_quota, import_sheet, on_offer, open_pipeline,
+  rename, review, rows,
+}
+
+with test_tabs
+
+fn open_quotas() -> BrowserTab {
+  tab = open_pipeline(two_quarters_of_quotas())
+  tab.click("Quotas")
+  tab
+}
+
+fn listed(tab: BrowserTab) -> List<Text> { tab.texts(css("tbody .person")) }
+
+// Each person's gap on Quotas, and then the team's.
+fn gaps(tab: BrowserTab) -> List<Text> { tab.texts(css("tbody .gap")) }
+
+test "a new name goes on every deal and quota, as one step for Undo" {
+  set_time_limit(120s)
+  tab = open_quotas()
+  before = tab.stored(:unsent, "pipeline")
+  rename(tab, "Bo", "  Abe Stone ")
+  expect tab.is_focused("Rename Abe Stone")
+  expect listed(tab) == ["Abe Stone", "Ana"]
+  expect gaps(tab) == ["$19,000.00 short", "$30,000.00 short", "$49,000.00 short"]
+  tab.type("Quarter", "Q2 2027")
+  expect listed(tab) == ["Abe Stone"] and gaps(tab) == ["$25,000.00 short", "$25,000.00 short"]
+  for control in ["Your data", "Export CSV", "Close", "Board"] { tab.click(control) }
+  expect tab.downloads()[0].text().lines()[3..] == [
+    "Dock,Abe Stone,Lead,10000.00,2027-03-20,Dock",
+    "Elm,Abe Stone,Lost,50000.00,2027-03-10,Elm",
+    "Fir,Abe Stone,Negotiation,20000.00,2027-04-05,Fir",
+  ]
+  expect on_offer(tab) == ["Abe Stone", "Ana"]
+
+  tab.click("Undo")
+  expect tab.stored(:unsent, "pipeline") == before and on_offer(tab) == ["Ana", "Bo"]
+  tab.click("Redo")
+  tab.reload()
+  expect on_offer(tab) == ["Abe Stone", "Ana"]
+}
+
+test "a blank name or another's is refused, and new capitals are kept" {
+  set_time_limit(120s)
+  tab = open_quotas()
+  before = tab.stored(:unsent, "pipeline")
+  for (typed, reason) in [
+    (" ", "Give the salesperson a name."),
+    ("bo", "Another salesperson is called Bo."),
+  ] {
+    rename(tab, "Ana", typed)
+    expect tab.texts(css("dialog .alert")) == [reason]
+    tab.click("Cancel")
+  }
+
+  for typed in ["Ana", " Ana "] { rename(tab, "Ana", typed) }
+  expect tab.stored(:unsent, "pipeline") == before and tab.is_disabled("Undo")
+  rename(tab, "Ana", "ANA")
+  tab.click("Board")
+  add_deal(tab, "Gum", "10k", "ana")
+  tab.click("Quotas")
+  expect listed(tab) == ["ANA", "Bo"] and gaps(tab)[0] == "$29,000.00 short"
+}
+
+test "the name of someone who's only in a snapshot is refused too" {
+  tab = open_quotas()
+  add_quota(tab, "Cy", "15k")
+  review(tab)
+  edit_quota(tab, "Cy", "")
+  rename(tab, "Bo", "CY")
+  expect tab.is_visible("Another salesperson is called Cy.")
+}
+
+test "someone who's renamed on Forecast stays chosen, through Undo too" {
+  tab = open_pipeline(two_quarters_of_quotas())
+  tab.type("Whose deals", "Bo")
+  tab.click("Forecast")
+  rename(tab, "Bo", "Abe")
+  tab.click("Board")
+  expect tab.value("Whose deals") == "Abe" and tab.texts(css(".deal-name")) == ["Dock", "Elm"]
+  expect tab.texts(css(".stats dd"))
+    == ["$1,000.00", "$0.00", "$10,000.00", "$20,000.00", "$19,000.00 short"]
+  tab.click("Undo")
+  expect tab.value("Whose deals") == "Bo" and on_offer(tab) == ["Ana", "Bo"]
+}
+
+test "the old name is free for a new salesperson" {
+  tab = open_quotas()
+  rename(tab, "Bo", "Abe")
+  import_sheet(tab, "Name,Salesperson,Stage,Amount,Closing date\nGum,bo,Qualified,8000,2027-03-25")
+  expect listed(tab) == ["Abe", "Ana", "bo"] and rows(tab)[2] == "bo No quota $0.00 $2,000.00"
+  expect gaps(tab) == ["$19,000.00 short", "$30,000.00 short", "$47,000.00 short"]
+}
+
+test "new names are put in order, and later edits leave their quotas alone" {
+  set_time_limit(120s)
+  tab = open_quotas()
+  rename(tab, "Ana", "de Vries")
+  rename(tab, "Bo", "Zoe")
+  tab.click("Forecast")
+  expect listed(tab) == ["de Vries", "Zoe"]
+  tab.click("Board")
+  expect on_offer(tab) == ["de Vries", "Zoe"]
+  drag_to(tab, "Dock", "qualified")
+  tab.type("Odds for Proposal", "60")
+  tab.press("enter")
+  tab.click("Quotas")
+  expect rows(tab)[..2] == [
+    "de Vries $100,000.00 $30,000.00 30% $78,000.00 $22,000.00 short 1.1×",
+    "Zoe $20,000.00 $0.00 0% $2,500.00 $17,500.00 short 0.5×",
+  ]
+}
+
+test "someone with only a quota is renamed, and a backup keeps that" {
+  set_time_limit(120s)
+  tab = open_quotas()
+  add_quota(tab, "Cy", "15k")
+  if each(false, true) { review(tab) }
+  rename(tab, "Cy", "Cyrus")
+  for control in [
+    "Your data", "Download a backup", "Empty the board", "Erase everything", "Your data",
+  ] {
+    tab.click(control)
+  }
+
+  choose_file(tab, ".json", tab.downloads()[0].body)
+  tab.click(css("dialog button.primary"))
+  tab.click("Replace everything")
+  expect listed(tab)[2] == "Cyrus" and gaps(tab)[2..] == ["$15,000.00 short", "$64,000.00 short"]
+  tab.click("Board")
+  expect on_offer(tab) == ["Ana", "Bo", "Cyrus"]
+}
