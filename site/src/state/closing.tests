@@ -47,6 +47,20 @@ test "a changed quota isn't lost without a question, in its form or for want of 
   expect asks_at_a_reload(tab)
 }
 
+test "a new name isn't lost without a question, in its form or for want of room" {
+  tab = open_team()
+  for control in ["Forecast", "Rename Bo"] { tab.click(control) }
+  tab.type("Name", "Abe")
+  if each(false, true) {
+    tab.set_storage_full(true)
+    tab.click("Save")
+    expect tab.texts(css(".person")) == ["Abe", "Ana"]
+    expect tab.has_text(css("body"), "Your changes couldn't be saved on this device.")
+  }
+
+  expect asks_at_a_reload(tab)
+}
+
 test "Back asks too, since it closes a deal's form" {
   tab = open_team()
   for control in ["Forecast", "Board", "Edit Dock"] { tab.click(control) }

@@ -65,8 +65,8 @@ pub fn move(id: Str, stage: Stage, before: Text?) -> Bool {
 pub fn set_odds(stage: Stage, chance: Percent) -> Bool { change(it => it.set_odds(stage, chance)) }
 
 // An amount of none clears the quota.
-pub fn set_quota(owner: Str, quarter: Quarter, amount: Amount?) -> Bool {
-  change(it => it.set_quota(Seat { owner, quarter }, amount))
+pub fn set_quota(person: Person, quarter: Quarter, amount: Amount?) -> Bool {
+  change(it => it.set_quota(Seat { owner: it.naming.name_of(person), quarter }, amount))
 }
 
 // This is one step for Undo. It returns how many were copied, or none if it's refused.

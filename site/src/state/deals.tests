@@ -5,7 +5,7 @@ import ../views/team {
 
 with test_tabs
 
-type Edit = undo | redo | form | addition | move | odds | deletion | spreadsheet | quota
+type Edit = undo | redo | form | addition | move | odds | deletion | spreadsheet | quota | name
 
 fn make_edit(tab: BrowserTab, kind: Edit) {
   match kind {
@@ -29,6 +29,10 @@ fn make_edit(tab: BrowserTab, kind: Edit) {
     :quota => {
       tab.click("Quotas")
       add_quota(tab, "Bo", "1k")
+    }
+    :name => {
+      tab.click("Forecast")
+      team.rename(tab, "Bo", "Abe")
     }
   }
 }

@@ -8,6 +8,7 @@ import ../rules/entry
 import ../rules/stage { Stage }
 import ../state/deals
 import ../state/focus
+import ../state/people
 import ./money
 import ./owner_field { OwnerField }
 import ./reminders
@@ -23,11 +24,15 @@ pub view DealForm(seen: Deal, is_new: Bool, on.close) {
   var stage = seen.stage
   var was_submitted = false
 
+  // Another tab may rename this salesperson while the dialog is open.
+  var seen_person = people.called(seen.owner)
+  live seen_owner = people.name_of(@seen_person)
+
   live entered: Deal? = if entry.read_amount(@amount) is some(amount) and @closes is some(closes) {
     Deal {
       id: seen.id,
       name: entry.tidy(@name),
-      owner: focus.spelled(@owner),
+      owner: if @owner == seen.owner { @seen_owner } else { focus.spelled(@owner) },
       stage: @stage,
       amount,
       closes,
@@ -55,7 +60,7 @@ pub view DealForm(seen: Deal, is_new: Bool, on.close) {
     @was_submitted = true
     deals.read_again()
     if @problem is none and @entered is some(deal) {
-      if not deals.save(seen, deal) { return }
+      if not deals.save(Deal { ..seen, owner: @seen_owner }, deal) { return }
       reminders.say_if_out_of_sight(deal)
       if deal.stage == :won and seen.stage != :won and deal.closes == seen.closes {
         reminders.offer_to_close_today(deal)

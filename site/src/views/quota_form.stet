@@ -3,14 +3,16 @@ import router
 import widgets/dialog
 import ../rules/deal { Cents }
 import ../rules/entry
+import ../rules/names { Person }
 import ../rules/quarter { Quarter }
 import ../state/deals
 import ../state/focus
+import ../state/people
 import ./money
 import ./owner_field { OwnerField }
 
 // `seen` is the quota as it was when the dialog opened. With no owner, the dialog asks for one.
-pub data Draft { quarter: Quarter, owner: Text? = none, seen: Cents? = none }
+pub data Draft { quarter: Quarter, owner: Person? = none, seen: Cents? = none }
 
 pub view QuotaForm(draft: Draft, on.close) {
   live seen_amount = draft.seen.map(cents => money.to_edit(cents)) else ""
@@ -44,7 +46,7 @@ pub view QuotaForm(draft: Draft, on.close) {
 
   <dialog.AlertDialog aria-labelledby="quota-title" on.close={on.close()}>
     <h2 id="quota-title">
-      if draft.owner is some(owner) { "{owner}'s quota" } else { "A quota" }
+      if draft.owner is some(owner) { "{people.name_of(owner)}'s quota" } else { "A quota" }
       " for {draft.quarter.label()}"
     </h2>
     <form on.submit={save()}>
@@ -68,5 +70,6 @@ pub view QuotaForm(draft: Draft, on.close) {
 // This is a function of its own so that a claim in app.stet can name it.
 fn save_quota(draft: Draft, name: Str, amount: Str) -> Bool {
   deals.read_again()
-  deals.set_quota(draft.owner else focus.spelled(name), draft.quarter, entry.read_amount(amount))
+  owner = draft.owner else people.called(focus.spelled(name))
+  deals.set_quota(owner, draft.quarter, entry.read_amount(amount))
 }

@@ -11,6 +11,7 @@ import ../rules/standing { Standing, people_in }
 import ../state/calendar
 import ../state/deals
 import ../state/focus
+import ../state/people
 import ./gap { Gap }
 import ./money
 import ./pickers { QuarterPicker }
@@ -26,7 +27,7 @@ pub view QuotasScreen() {
   var draft: Draft? = none
 
   live quarter = focus.scope.quarter else Quarter.of(calendar.today)
-  live people = people_in([deals.pipeline], Scope { quarter: @quarter })
+  live owners = people_in([deals.pipeline], Scope { quarter: @quarter })
 
   <header>
     <h1>"Quotas for {@quarter.label()}"</h1>
@@ -45,8 +46,8 @@ pub view QuotasScreen() {
   if focus.scope.quarter is none {
     <p class="notice">"Quotas are always for one quarter, so this is today's."</p>
   }
-  if not @people.is_empty() {
-    <Standings quarter={@quarter} people={@people} on.pick={@draft = value}/>
+  if not @owners.is_empty() {
+    <Standings quarter={@quarter} owners={@owners} on.pick={@draft = value}/>
   } else if not deals.is_unreadable {
     <div class="empty">
       <Icon name={icons.target}/>
@@ -63,10 +64,10 @@ fn copy_quotas(from: Quarter, to: Quarter) {
   }
 }
 
-view Standings(quarter: Quarter, people: [Text], on.pick: Draft) {
+view Standings(quarter: Quarter, owners: [Text], on.pick: Draft) {
   var renaming: Person? = none
 
-  live rows = people.map(owner => row_of(owner, quarter))
+  live rows = owners.map(owner => row_of(owner, quarter))
   live team = row_of(none, quarter)
   live short = @rows.filter(row => row.standing.gap is some(cents) and cents < 0)
   live columns = [
@@ -96,7 +97,7 @@ view Standings(quarter: Quarter, people: [Text], on.pick: Draft) {
           <button
             class="link"
             aria-label="Edit {owner}'s quota"
-            on.click={on.pick(Draft { quarter, owner, seen: standing.quota })}
+            on.click={on.pick(Draft { quarter, owner: people.called(owner), seen: standing.quota })}
           >
             {quota}
           </button>

@@ -1,5 +1,6 @@
-import test_tabs { BrowserTab, css }
-import ../rules/examples { two_quarters_of_quotas }
+import json
+import test_tabs { BrowserTab, css, open_tab }
+import ../rules/examples { q1, renamed, two_quarters_of_quotas, with_quotas }
 import ./team {
   add_deal, add_quota, choose_file, drag_to, edit_quota, import_sheet, on_offer, open_pipeline,
   rename, review, rows,
@@ -132,4 +133,48 @@ test "someone with only a quota is renamed, and a backup keeps that" {
   expect listed(tab)[2] == "Cyrus" and gaps(tab)[2..] == ["$15,000.00 short", "$64,000.00 short"]
   tab.click("Board")
   expect on_offer(tab) == ["Ana", "Bo", "Cyrus"]
+}
+
+// This happens in another tab.
+fn rename_bo_to_abe(tab: BrowserTab, is_heard: Bool) {
+  text = json.encode(renamed(two_quarters_of_quotas(), "Bo", "Abe"))
+  tab.store(:unsent, "pipeline", text, is_heard: is_heard)
+}
+
+test "a form that's open while another tab renames its salesperson goes on being about them" {
+  set_time_limit(120s)
+  tab = open_pipeline(two_quarters_of_quotas())
+  tab.type("Whose deals", "Bo")
+  (screen, button, name, gap) = each(
+    ("Board", "Edit Dock", "Dock", "$17,000.00 short"),
+    ("Board", "Add deal", "Gum", "$16,000.00 short"),
+    ("Quotas", "Edit Bo's quota", "", "$29,000.00 short"),
+  )
+  for control in [screen, button] { tab.click(control) }
+  if name != "" { tab.type("Name", name) }
+  tab.type("Amount in dollars", "30k")
+  rename_bo_to_abe(tab, each(true, false))
+  for control in ["Save", "Quotas"] { tab.click(control) }
+  expect listed(tab) == ["Abe", "Ana"] and gaps(tab)[0] == gap
+}
+
+test "when two tabs rename one person, the later name stays, unless it wasn't edited" {
+  set_time_limit(120s)
+  tab = open_quotas()
+  (typed, kept) = each(("Al", "Al"), ("Bo", "Abe"))
+  other = open_tab("/?screen=forecast")
+  tab.click("Rename Bo")
+  rename(other, "Bo", "Abe")
+  tab.type("Name", typed)
+  tab.click("Save")
+  expect [tab, other].all(shown => listed(shown) == [kept, "Ana"])
+}
+
+test "a name that another tab has just given out is refused, even if this one hasn't heard" {
+  tab = open_quotas()
+  with_cy = json.encode(with_quotas(two_quarters_of_quotas(), q1, [("Cy", 1)]))
+  tab.store(:unsent, "pipeline", with_cy, is_heard: false)
+  rename(tab, "Bo", "Cy")
+  expect tab.is_visible("Another salesperson is called Cy.")
+  expect tab.stored(:unsent, "pipeline") == with_cy
 }
