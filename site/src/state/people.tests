@@ -1,7 +1,10 @@
 import json
 import test_tabs { BrowserTab, css }
 import ../rules/examples { renamed, two_quarters_of_quotas }
-import ../views/team { choose_file, edit_deal, on_offer, open_pipeline, review, rows }
+import ../views/team {
+  add_deal, choose_file, edit_deal, on_offer, open_pipeline, rename, review, rows,
+}
+import ./workspace
 
 with test_tabs
 
@@ -55,4 +58,73 @@ test "a page that opens on unreadable deals has the last snapshot's names, and s
   choose_file(tab, ".json", tab.downloads()[0].body)
   for control in ["Restore 0 deals and 2 snapshots", "Replace everything"] { tab.click(control) }
   expect on_offer(tab) == ["Abe", "Ana"]
+}
+
+// There's a snapshot that has Bo, who's then renamed to Abe in this tab.
+fn open_and_rename() -> BrowserTab {
+  tab = open_pipeline(two_quarters_of_quotas())
+  review(tab)
+  tab.click("Forecast")
+  rename(tab, "Bo", "Abe")
+  tab
+}
+
+fn expect_no_change(tab: BrowserTab) {
+  tab.click("Changes")
+  expect tab.is_visible("Nothing changed.") and tab.is_visible("No forecast or quota changed.")
+}
+
+test "a rename alone is no change, even if it's undone after a snapshot" {
+  set_time_limit(120s)
+  tab = open_and_rename()
+  expect_no_change(tab)
+  review(tab)
+  expect_no_change(tab)
+  tab.click("Undo")
+  expect_no_change(tab)
+  tab.reload()
+  expect on_offer(tab) == ["Ana", "Bo"]
+  tab.type("Whose deals", "Bo")
+  tab.click("Reviews")
+  expect tab.texts(css("tbody .gap")) == ["$19,000.00 short", "$19,000.00 short"]
+}
+
+test "two people can exchange names, and each keeps their own past" {
+  set_time_limit(120s)
+  tab = open_and_rename()
+  rename(tab, "Ana", "Bo")
+  rename(tab, "Abe", "Ana")
+  expect_no_change(tab)
+  tab.type("Whose deals", "Bo")
+  tab.click("Reviews")
+  expect rows(tab) == ["Mar 1, 2027, 9:00 AM $70,000.00 $30,000.00 short"]
+}
+
+test "a newcomer with an old name has none of its past, and isn't merged in by Undo" {
+  set_time_limit(120s)
+  tab = open_and_rename()
+  tab.click("Board")
+  add_deal(tab, "Gum", "8k", "Bo")
+  review(tab)
+  tab.type("Whose deals", "Bo")
+  tab.click("Reviews")
+  newcomers: List<Text> = ["$0.00 Mar 1", "$800.00 Mar 2"]
+  expect tab.texts(css(".chart .column"))[..2] == newcomers
+  for _ in 0..2 { tab.click("Undo") }
+  expect on_offer(tab) == ["Ana", "Bo", "Bo (2)"] and tab.value("Whose deals") == "Bo (2)"
+  expect tab.texts(css(".chart .column"))[..2] == newcomers
+}
+
+test "a snapshot keeps the names that it was saved with, and says who has been renamed" {
+  set_time_limit(120s)
+  tab = open_and_rename()
+  review(tab)
+  for control in ["Reviews", "Mar 1, 2027, 9:00 AM"] { tab.click(control) }
+  expect tab.texts(css("dialog .notice")) == ["These are the names of that day. Bo is now Abe."]
+  expect tab.texts(css(".quotas tbody tr"))[0] == "Bo Q2 2027 $40,000.00"
+  for control in ["Close", "Mar 2, 2027, 9:00 AM"] { tab.click(control) }
+  expect tab.count(css("dialog .notice")) == 0
+  for control in ["Close", "Your data", "Download a backup"] { tab.click(control) }
+  backup = json.decode<workspace.Backup>(tab.downloads()[0].text())
+  expect backup.snapshots[0].pipeline == two_quarters_of_quotas()
 }

@@ -6,10 +6,13 @@ import extra/data_table
 import widgets/dialog
 import ../rules/deal { Cents, Deal }
 import ../rules/forecast { Scope, total }
+import ../rules/names { in_order }
+import ../rules/pipeline { Pipeline }
 import ../rules/quarter { Quarter }
 import ../rules/quota { Quotas }
 import ../rules/snapshot { Snapshot }
 import ../rules/stage { Odds, Stage }
+import ../state/people
 import ./money
 
 data Row {
@@ -27,6 +30,7 @@ Row is fields.Fields
 pub view SnapshotDialog(snapshot: Snapshot, on.close) {
   live odds = snapshot.pipeline.odds
   live rows = snapshot.pipeline.deals.map(deal => row_of(deal, @odds))
+  live renames = renames_since(snapshot.pipeline)
   live columns = [
     data_table.column("name", "Deal", cell_class: "wrap"),
     data_table.column("owner", "Salesperson"),
@@ -46,6 +50,9 @@ pub view SnapshotDialog(snapshot: Snapshot, on.close) {
       "The whole team's forecast for all quarters was "
       "{money.exact(total(snapshot.pipeline, Scope {}))}."
     </p>
+    if not @renames.is_empty() {
+      <p class="notice">"These are the names of that day. {locale.list(@renames)}."</p>
+    }
     <data_table.Table table={@table} label="Deals in this snapshot" empty="There were no deals.">
       view cell(row, field) {
         match field {
@@ -60,6 +67,13 @@ pub view SnapshotDialog(snapshot: Snapshot, on.close) {
     if @table.page_count > 1 { <data_table.Footer table={@table} label="Pages of deals"/> }
     if not snapshot.pipeline.quotas.is_empty() { <QuotaList quotas={snapshot.pipeline.quotas}/> }
   </dialog.Dialog>
+}
+
+fn renames_since(pipeline: Pipeline) -> List<Text> {
+  in_order(pipeline.owners()).filter_map(was => {
+    now = pipeline.naming.carry(was, people.naming)
+    if now == was { none } else { "{was} is now {now}" }
+  })
 }
 
 fn row_of(deal: Deal, odds: Odds) -> Row {
