@@ -1,4 +1,5 @@
-import test_tabs { css, in_row }
+import json
+import test_tabs { BrowserTab, css, in_row, open_tab }
 import ../rules/examples { a_deal, five_deals_and_quotas, q1, with_quotas }
 import ../rules/pipeline { Pipeline }
 import ./team { open_pipeline, open_team, on_offer, open_with }
@@ -76,5 +77,32 @@ test "Forecast and the pickers order names as Quotas does" {
   for screen in ["Forecast", "Quotas"] {
     tab.click(screen)
     expect tab.texts(css("tbody tr > :first-child")) == ordered + ["Whole team"]
+  }
+}
+
+fn expect_figure_clear_of_line(tab: BrowserTab) {
+  figure = tab.bounding_box(css("[aria-label='Q1 2027'] strong"))
+  mark = tab.bounding_box(css("[aria-label='Q1 2027'] .mark"))
+  expect figure.y >= mark.y + mark.height + 8.0
+}
+
+test "the sample's forecast is clear of its quota's line" {
+  set_time_limit(120s)
+  tab = open_tab("/?screen=forecast")
+  expect tab.texts(css("[aria-label='Q1 2027'] strong")) == ["$354,275.00"]
+  for width in [390, 1360] {
+    tab.resize(width, 800)
+    expect_figure_clear_of_line(tab)
+  }
+}
+
+test "a forecast is clear of the line, whether the quota is below it, on it or above it" {
+  set_time_limit(120s)
+  tab = open_with([])
+  tab.click("Forecast")
+  for dollars in [0, 70_000, 71_000, 75_000, 9_000_000] {
+    pipeline = with_quotas(five_deals_and_quotas(), q1, [("Ana", dollars * 100), ("Bo", 0)])
+    tab.store(:unsent, "pipeline", json.encode(pipeline))
+    expect_figure_clear_of_line(tab)
   }
 }

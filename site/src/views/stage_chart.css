@@ -22,7 +22,6 @@
 /* The tallest column fills the plot, so its total stands in the margin above. */
 .plot {
   position: relative;
-  isolation: isolate;
   display: flex;
   flex-direction: column;
   align-items: center;
@@ -32,12 +31,14 @@
   border-bottom: 1px solid var(--border);
 }
 
-/* A total hides any quota's mark that would strike through it. */
 strong {
-  z-index: 1;
+  display: block;
   margin: 0.2rem 0.35rem;
-  background: var(--card);
   font-variant-numeric: tabular-nums;
+}
+
+.plot + strong {
+  margin-block: 0.6rem 0;
 }
 
 .part {
@@ -51,7 +52,7 @@ strong {
   border-radius: 4px 4px 0 0;
 }
 
-/* A quota is an outline for the column to fill, so its sides show even behind a total. */
+/* A quota is an outline for the column to fill. */
 .mark {
   position: absolute;
   bottom: 0;

@@ -13,29 +13,34 @@ pub fn Column.new(label: Str, pipeline: Pipeline, scope: Scope, quota: Cents? = 
 
 pub view StageChart(columns: [Column], title: Str) {
   live tallest = columns.map(column => max(column.total, column.quota else 0)).max() else 0
+  live has_quotas = columns.any(column => column.quota is not none)
 
   <div class="card stack">
     <div class="row">
       <h2>{title}</h2>
       <div class="legend end">
         for stage in counted_stages { <span class="stage-{stage.name}">{stage.label}</span> }
-        if columns.any(column => column.quota is not none) {
+        if @has_quotas {
           <span class="quota">"Team quota"</span>
         }
       </div>
     </div>
     <div class="scroller">
       <div class="chart">
-        for at, column in columns key at { <Stack column={column} tallest={@tallest}/> }
+        for at, column in columns key at { <Stack column={column} tallest={@tallest} has_quotas={@has_quotas}/> }
       </div>
     </div>
   </div>
 }
 
 // A column has one tooltip for all its parts, so that it's one stop for the Tab key.
-view Stack(column: Column, tallest: Cents) {
+//
+// A total that's near a quota's line reads as the quota. So if the chart has any such line, its
+// totals go under the columns.
+view Stack(column: Column, tallest: Cents, has_quotas: Bool) {
   live parts = column.parts.filter(((_, cents)) => cents > 0)
   live tip = @parts.map(((stage, cents)) => name_of(stage, cents)).join(" · ")
+  live figure = "{money.exact(column.total)} "
 
   <div
     class="column"
@@ -45,7 +50,7 @@ view Stack(column: Column, tallest: Cents) {
     data-tip={if not @parts.is_empty() { @tip }}
   >
     <div class="plot">
-      <strong>"{money.exact(column.total)} "</strong>
+      if not has_quotas { <strong>{@figure}</strong> }
       for (stage, cents) in @parts key stage {
         <div
           class="part stage-{stage.name}"
@@ -58,6 +63,7 @@ view Stack(column: Column, tallest: Cents) {
         <div class="mark" style.height="{height_of(quota, tallest)}%"></div>
       }
     </div>
+    if has_quotas { <strong>{@figure}</strong> }
     <span class="muted">{column.label}</span>
     if column.quota is some(quota) {
       <small>" Quota "</small><small>{money.exact(quota)}</small>
