@@ -6,6 +6,7 @@ import ../rules/forecast { Scope, total }
 import ../rules/names { Person }
 import ../rules/quarter { Quarter }
 import ../rules/standing { quota_of }
+import ../state/calendar
 import ../state/deals
 import ../state/focus
 import ../state/screen { Screen }
@@ -26,6 +27,9 @@ pub view ForecastScreen() {
     Column(quarter.label(), deals.pipeline, scope, quota: quota_of(deals.pipeline, scope))
   })
 
+  // Today's quarter may have no column, and then the next one that has stands in for it.
+  live current = @quarters.find_where(quarter => quarter >= Quarter.of(calendar.today))
+
   <header><h1>"Forecast"</h1></header>
   if @quarters.is_empty() {
     <div class="empty">
@@ -34,7 +38,7 @@ pub view ForecastScreen() {
       <p>"Add a deal on the board, and it will count in the quarter that it closes in."</p>
     </div>
   } else {
-    <StageChart columns={@columns} title="By quarter"/>
+    <StageChart key={@quarters} columns={@columns} title="By quarter" opens_on={@current}/>
     <section>
       <h2>"By salesperson"</h2>
       <BySalesperson quarters={@quarters}/>

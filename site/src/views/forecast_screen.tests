@@ -1,6 +1,6 @@
 import json
 import test_tabs { BrowserTab, css, in_row, open_tab }
-import ../rules/examples { a_deal, five_deals_and_quotas, q1, with_quotas }
+import ../rules/examples { a_deal, five_deals_and_quotas, q1, two_quarters_of_quotas, with_quotas }
 import ../rules/pipeline { Pipeline }
 import ./team { open_pipeline, open_team, on_offer, open_with }
 
@@ -104,5 +104,38 @@ test "a forecast is clear of the line, whether the quota is below it, on it or a
     pipeline = with_quotas(five_deals_and_quotas(), q1, [("Ana", dollars * 100), ("Bo", 0)])
     tab.store(:unsent, "pipeline", json.encode(pipeline))
     expect_figure_clear_of_line(tab)
+  }
+}
+
+// Ana also has a quota in each of these quarters, which are counted from today's.
+fn with_quotas_in(take pipeline: Pipeline, counts: [Int]) -> Pipeline {
+  for count in counts {
+    quarter = q1.plus(count) else panic("that's in the calendar")
+    pipeline = with_quotas(pipeline, quarter, [("Ana", 100_000_00)])
+  }
+
+  pipeline
+}
+
+test "on a phone, the chart opens on today's quarter, or else on the nearest after or before it" {
+  set_time_limit(120s)
+  tab = open_with([])
+  tab.resize(390, 800)
+  for (pipeline, label) in [
+    (with_quotas_in(two_quarters_of_quotas(), [1, 2, 3, 4]), "Q1 2027"),
+    (with_quotas_in(two_quarters_of_quotas(), [-4, -3, -2, -1, 1, 2, 3, 4]), "Q1 2027"),
+    (with_quotas_in(Pipeline(), [-4, -3, -2, -1, 2, 3, 4, 5]), "Q3 2027"),
+    (with_quotas_in(Pipeline(), [-6, -5, -4, -3, -2]), "Q3 2026"),
+  ] {
+    tab.click("Board")
+    tab.store(:unsent, "pipeline", json.encode(pipeline))
+    tab.click("Forecast")
+    for _ in 0..2 {
+      frame = tab.bounding_box(css(".scroller"))
+      column = tab.bounding_box(css("[aria-label='{label}']"))
+      expect tab.bounding_box(css(".chart")).width > frame.width
+      expect frame.x <= column.x and column.x + column.width <= frame.x + frame.width
+      tab.reload()
+    }
   }
 }

@@ -5,8 +5,10 @@
   overflow-x: auto;
 }
 
+/* A browser scrolls by whole pixels, so without the padding it could stop short of an end. */
 .chart {
   flex: 1 0 auto;
+  padding-inline: 1px;
   display: grid;
   grid-auto-flow: column;
   grid-auto-columns: 1fr;

@@ -1,4 +1,5 @@
 // A chart with a column for each of several forecasts, stacked by stage.
+import browser
 import ../rules/deal { Cents }
 import ../rules/forecast { Scope, counted_stages, total, totals_by_stage }
 import ../rules/pipeline { Pipeline }
@@ -11,7 +12,8 @@ pub fn Column.new(label: Str, pipeline: Pipeline, scope: Scope, quota: Cents? = 
   Column { label, total: total(pipeline, scope), parts: totals_by_stage(pipeline, scope), quota }
 }
 
-pub view StageChart(columns: [Column], title: Str) {
+// A chart that's too wide opens on the column at `opens_on`, or else on the last.
+pub view StageChart(columns: [Column], title: Str, opens_on: Size? = none) {
   live tallest = columns.map(column => max(column.total, column.quota else 0)).max() else 0
   live has_quotas = columns.any(column => column.quota is not none)
 
@@ -25,12 +27,19 @@ pub view StageChart(columns: [Column], title: Str) {
         }
       </div>
     </div>
-    <div class="scroller">
+    <div class="scroller" on.mount={if opens_on is some(at) { scroll_to(element, at) }}>
       <div class="chart">
         for at, column in columns key at { <Stack column={column} tallest={@tallest} has_quotas={@has_quotas}/> }
       </div>
     </div>
   </div>
+}
+
+// Unlike Window.scroll_into_view, this never moves the page up or down.
+fn scroll_to(scroller: HTMLElement, at: Size) {
+  column = scroller.query_selector(".column:nth-child({at + 1})") else return
+  offset = column.get_bounding_client_rect().left - scroller.get_bounding_client_rect().left
+  scroller.scroll_left = (scroller.scroll_left + offset).floor()
 }
 
 // A column has one tooltip for all its parts, so that it's one stop for the Tab key.
