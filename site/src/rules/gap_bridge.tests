@@ -1,5 +1,5 @@
 import ./bridge { Bridge }
-import ./examples { a_deal, five_deals_and_quotas, pipeline_of, q1, q2, with_quotas }
+import ./examples { a_deal, five_deals_and_quotas, pipeline_of, q1, q2, renamed, with_quotas }
 import ./quota { Seat }
 import ./stage { Percent, Stage }
 
@@ -85,4 +85,27 @@ test "quotas make no difference to a deal's lines" (was: Side, now: Side, only: 
     expect Bridge(was.pipeline(), now.pipeline(), scope)
       == Bridge(bare_was.pipeline(), bare_now.pipeline(), scope)
   }
+}
+
+test "among other changes, a rename adds no line or row, and takes none away" (
+  was: Side,
+  now: Side,
+  only: Person?,
+) {
+  (before, after) = (was.pipeline(), now.pipeline())
+
+  // The new name is in the same place in the order as the old.
+  renamed_after = renamed(after, "bo", "bob")
+  renamed_before = before.under(renamed_after.naming)
+  scope = Scope { quarter: q1, owner: only?.name }
+  renamed_scope = Scope { ..scope, owner: scope.owner?.replace("bo", "bob") }
+  expect effects(Bridge(renamed_before, renamed_after, renamed_scope))
+    == effects(Bridge(before, after, scope))
+  expect GapBridge.between(renamed_before, renamed_after, renamed_scope)?.lines
+    == GapBridge.between(before, after, scope)?.lines
+      .map(line => { Line { ..line, owner: line.owner.replace("bo", "bob") } })
+}
+
+fn effects(bridge: Bridge) -> List<Text> {
+  bridge.changes().map(change => "{change.now.deal.id} {change.reason.name} {change.cents}")
 }

@@ -24,24 +24,56 @@ pub data Naming { swaps: List<Swap> = [] }
 pub Naming is Json
 
 pub fn Naming.name_of(self, person: Person) -> Text {
+  claim result == after_swaps(@swaps, person.id)
+
   var name = person.id
-  for swap in @swaps { name = swap.apply(name) }
+  for at, swap in @swaps {
+    invariant name == after_swaps(@swaps[..at], person.id)
+
+    name = swap.apply(name)
+  }
+
   name
 }
 
 pub fn Naming.person_called(self, name: Str) -> Person {
+  claim every person: Person {
+    (person == result) == (after_swaps(@swaps, person.id) == name)
+  }
+
   var id: Text = name
-  for _, swap in reverse @swaps { id = swap.apply(id) }
+  for at, swap in reverse @swaps {
+    invariant every first: Text {
+      (after_swaps(@swaps[..at], first) == id) == (after_swaps(@swaps, first) == name)
+    }
+
+    id = swap.apply(id)
+  }
+
   Person { id }
 }
 
+spec fn after_swaps(swaps: [Swap], name: Text) -> Text {
+  last = swaps.last() else return name
+  before = after_swaps(swaps[..swaps.size - 1], name)
+  if before == last.one { last.other } else if before == last.other { last.one } else { before }
+}
+
 // What the person who has this name here is called there.
-pub fn Naming.carry(self, name: Str, there: Naming) -> Text { there.name_of(@person_called(name)) }
+pub fn Naming.carry(self, name: Str, there: Naming) -> Text {
+  claim there.person_called(result) == @person_called(name)
+
+  there.name_of(@person_called(name))
+}
 
 // `to` mustn't be anyone's on `listed`. Whoever it stood for steps aside, and `from` goes to
 // someone new. Each of those two has a spare name while the name isn't theirs, which only shows if
 // Undo or Redo takes the board across this rename while a snapshot has them.
 pub fn Naming.with_rename(self, from: Str, to: Str, listed: [Text]) -> Naming {
+  proved require to != from and not listed.has(to)
+  claim @carry(from, result) == to
+  claim every name in listed { name == from or @carry(name, result) == name }
+
   taken = listed + [from, to] + @swaps.flat_map(swap => [swap.one, swap.other])
   aside = spare_name(to, taken)
   newcomer = spare_name(from, taken + [aside])
@@ -55,6 +87,8 @@ pub fn Naming.with_rename(self, from: Str, to: Str, listed: [Text]) -> Naming {
 }
 
 fn spare_name(name: Str, taken: [Text]) -> Text {
+  claim not taken.has(result)
+
   var number = 2
   loop {
     spare = "{name} ({number})"
@@ -67,6 +101,9 @@ pub type Refusal = blank | taken(by: Text)
 
 // Why `from` can't be renamed to `to`, if there's a reason. Keeping a name is always fine.
 pub fn refusal(from: Str, to: Str, listed: [Text]) -> Refusal? {
+  spec is_anothers = listed.any(name => name != from and entry.is_same_name(name, to))
+  claim (result is none) == (to == from or not (to.is_empty() or is_anothers))
+
   if to == from { return none }
   if to.is_empty() { return :blank }
   :taken(try listed.first_where(name => name != from and entry.is_same_name(name, to)))

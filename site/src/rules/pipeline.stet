@@ -3,6 +3,7 @@
 // good.
 import json { Json }
 import ./deal { Amount, Deal }
+import ./entry
 import ./names { Naming }
 import ./quarter { Quarter }
 import ./quota { Quotas, Seat }
@@ -108,6 +109,7 @@ spec fn Pipeline.without(self, id: Str) -> [Deal] { @deals.filter(deal => deal.i
 // Replaces the deal that has this one's id, or else adds it at the end.
 pub fn Pipeline.put(edit self, deal: Deal) {
   claim @deals.has(deal) and @odds == old @odds and @quotas == old @quotas
+  claim @naming == old @naming
   claim every other in old @deals { other.id == deal.id or @deals.has(other) }
   claim every at, was in old @deals {
     @deals[at] == if was.id == deal.id { deal } else { was }
@@ -122,6 +124,7 @@ pub fn Pipeline.remove(edit self, id: Str) {
   claim every deal in @deals { deal.id != id }
   claim every other in old @deals { other.id == id or @deals.has(other) }
   claim @deals == (old self).without(id) and @odds == old @odds and @quotas == old @quotas
+  claim @naming == old @naming
 
   if @position_of(id) is some(at) { _ = @deals.remove(at) }
 }
@@ -129,7 +132,7 @@ pub fn Pipeline.remove(edit self, id: Str) {
 // Puts a deal in a stage, just ahead of the deal `before`, or last if there's no such deal.
 pub fn Pipeline.move(edit self, id: Str, stage: Stage, before: Text?) {
   claim @deals.size == old @deals.size and @odds == old @odds and @quotas == old @quotas
-  claim @without(id) == (old self).without(id)
+  claim @without(id) == (old self).without(id) and @naming == old @naming
   claim every deal in old @deals {
     @deals.has(if deal.id == id { Deal { ..deal, stage } } else { deal })
   }
@@ -145,7 +148,7 @@ pub fn Pipeline.move(edit self, id: Str, stage: Stage, before: Text?) {
 }
 
 pub fn Pipeline.set_odds(edit self, stage: Stage, chance: Percent) {
-  claim @deals == old @deals and @quotas == old @quotas
+  claim @deals == old @deals and @quotas == old @quotas and @naming == old @naming
   claim if stage.is_open() { @odds.at(stage) == chance } else { @odds == old @odds }
   claim every other: Stage { other == stage or @odds.at(other) == (old @odds).at(other) }
 
@@ -154,7 +157,7 @@ pub fn Pipeline.set_odds(edit self, stage: Stage, chance: Percent) {
 
 // An amount of none clears the quota.
 pub fn Pipeline.set_quota(edit self, seat: Seat, amount: Amount?) {
-  claim @deals == old @deals and @odds == old @odds
+  claim @deals == old @deals and @odds == old @odds and @naming == old @naming
   claim every asked: Seat {
     @quotas.get(asked) == if asked == seat { amount } else { (old @quotas).get(asked) }
   }
@@ -164,7 +167,7 @@ pub fn Pipeline.set_quota(edit self, seat: Seat, amount: Amount?) {
 
 // Fills in the quotas that `to` is missing.
 pub fn Pipeline.copy_quotas(edit self, from: Quarter, to: Quarter) {
-  claim @deals == old @deals and @odds == old @odds
+  claim @deals == old @deals and @odds == old @odds and @naming == old @naming
   claim every seat: Seat {
     @quotas.get(seat)
       == if seat.quarter == to and not (old @quotas).has(seat) {
@@ -193,11 +196,31 @@ pub fn Pipeline.copy_quotas(edit self, from: Quarter, to: Quarter) {
 
 // The same deals and quotas, under the names that their people have in `naming`.
 pub fn Pipeline.under(self, naming: Naming) -> Pipeline {
+  claim if naming == @naming { identical(result, self) }
+  claim result.naming == naming and result.odds == @odds
+  claim result.deals
+    == @deals.map(deal => Deal { ..deal, owner: @naming.carry(deal.owner, naming) })
+  claim result.quotas.size == @quotas.size
+  claim every at, was in @quotas.entry_list() {
+    now = result.quotas.entry_list()[at]
+    now.value == was.value
+      and now.key == Seat { ..was.key, owner: @naming.carry(was.key.owner, naming) }
+  }
+
   if naming == @naming { return self }
   deals = @deals.map(deal => Deal { ..deal, owner: @naming.carry(deal.owner, naming) })
-  quotas = Map.of(@quotas.entry_list(), entry => {
-    (Seat { ..entry.key, owner: @naming.carry(entry.key.owner, naming) }, entry.value)
-  })
+  entries = @quotas.entry_list()
+  var quotas: Quotas = Map()
+  for at, quota in entries {
+    invariant quotas.size == at
+    invariant every done in 0..at {
+      (was, now) = (entries[done], quotas.entry_list()[done])
+      now.value == was.value
+        and now.key == Seat { ..was.key, owner: @naming.carry(was.key.owner, naming) }
+    }
+
+    quotas[Seat { ..quota.key, owner: @naming.carry(quota.key.owner, naming) }] = quota.value
+  }
 
   Pipeline { deals, odds: @odds, quotas, naming }
 }
@@ -205,6 +228,18 @@ pub fn Pipeline.under(self, naming: Naming) -> Pipeline {
 // `listed` has the people who are known apart from this pipeline. A name that's refused changes
 // nothing.
 pub fn Pipeline.rename(edit self, from: Str, to: Str, listed: [Text]) {
+  spec is_refused = to.is_empty()
+    or ((old self).owners() + listed).any(name => name != from and entry.is_same_name(name, to))
+  claim if to == from or is_refused { identical(self, old self) }
+  claim identical(self, (old self).under(@naming))
+
+  // That one person has the new name, and everyone else keeps theirs.
+  claim if not is_refused {
+    every name in (old self).owners() + listed + [from] {
+      (old @naming).carry(name, @naming) == if name == from { to } else { name }
+    }
+  }
+
   everyone = @owners() + listed
   if to == from or names.refusal(from, to, everyone) is not none { return }
   self = @under(@naming.with_rename(from, to, everyone))

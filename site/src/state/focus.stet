@@ -15,8 +15,10 @@ var chosen_quarter: Quarter? = Quarter.of(calendar.today)
 // This isn't a name, so the choice lasts through a rename or its Undo, in any tab.
 var chosen_person: Person? = none
 
-pub live scope =
-  Scope { quarter: @chosen_quarter, owner: @chosen_person.map(person => people.name_of(person)) }
+pub live scope = Scope {
+  quarter: @chosen_quarter,
+  owner: @chosen_person.map(person => people.name_of(person)),
+}
 
 live coming_quarters = List
   .filled_by(quarters_ahead + 1, count => Quarter.of(calendar.today).plus(count))

@@ -29,7 +29,9 @@ pub view StageChart(columns: [Column], title: Str, opens_on: Size? = none) {
     </div>
     <div class="scroller" on.mount={if opens_on is some(at) { scroll_to(element, at) }}>
       <div class="chart">
-        for at, column in columns key at { <Stack column={column} tallest={@tallest} has_quotas={@has_quotas}/> }
+        for at, column in columns key at {
+          <Stack column={column} tallest={@tallest} has_quotas={@has_quotas}/>
+        }
       </div>
     </div>
   </div>

@@ -37,7 +37,12 @@ pub view Name(owner: Text?, on.rename: Person) {
   if owner is some(name) {
     <span class="person">
       {name}
-      <button class="ghost icon small" aria-label="Rename {name}" data-tip="Rename" on.click={on.rename(people.called(name))}>
+      <button
+        class="ghost icon small"
+        aria-label="Rename {name}"
+        data-tip="Rename"
+        on.click={on.rename(people.called(name))}
+      >
         <Icon name={icons.pencil}/>
       </button>
     </span>
