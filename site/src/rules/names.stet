@@ -27,11 +27,7 @@ pub fn Naming.name_of(self, person: Person) -> Text {
   claim result == after_swaps(@swaps, person.id)
 
   var name = person.id
-  for at, swap in @swaps {
-    invariant name == after_swaps(@swaps[..at], person.id)
-
-    name = swap.apply(name)
-  }
+  for swap in @swaps { name = swap.apply(name) }
 
   name
 }
@@ -42,13 +38,7 @@ pub fn Naming.person_called(self, name: Str) -> Person {
   }
 
   var id: Text = name
-  for at, swap in reverse @swaps {
-    invariant every first: Text {
-      (after_swaps(@swaps[..at], first) == id) == (after_swaps(@swaps, first) == name)
-    }
-
-    id = swap.apply(id)
-  }
+  for swap in reverse @swaps { id = swap.apply(id) }
 
   Person { id }
 }

@@ -33,17 +33,7 @@ pub proof fn nothing_is_listed(
   claim between(before, after, scope).is_empty()
   claim if GapBridge.between(before, after, scope) is some(bridge) { bridge.lines.is_empty() }
 
-  goes_straight(board, earlier, today)
-  goes_straight(board, later, today)
   alike_have_no_lines(before, after, scope)
-}
-
-// The names that a pipeline had on the way leave no trace.
-proof fn goes_straight(board: Pipeline, passing: Naming, today: Naming) {
-  spec roundabout = board.under(passing).under(today)
-  spec straight = board.under(today)
-  claim roundabout.deals == straight.deals and roundabout.odds == straight.odds
-  claim roundabout.quotas.entry_list() == straight.quotas.entry_list()
 }
 
 proof fn alike_have_no_lines(before: Pipeline, after: Pipeline, scope: Scope) {
