@@ -14,6 +14,7 @@ A first visit shows a sample team with six weeks of reviews. "Start with my own 
 - **Board.** Drag deals through the stages, or press Space on a card's handle and use the arrows. Click a deal to edit it. Each stage's odds are at the top of its column. Ctrl+Z undoes an edit.
 - **Forecast** has the weighted totals by quarter and salesperson.
 - **Quotas** says who's short in a quarter, and by how much. Pick a quota to change it, or use "Set a quota" for someone who has no row. The Board, Forecast and Reviews show the quota or the gap too.
+- The pencil beside a name, on Forecast or Quotas, renames that salesperson.
 - **Save snapshot** at each review. **Reviews** lists the snapshots and charts them.
 - **Changes** compares two snapshots, or one with the live board. It has a waterfall, a line for each change, the deals that keep slipping, and how the gap to quota moved. "Copy as text" gives all of that for an email.
 - The folder button imports and exports deals as CSV, and makes and restores backups. Everything is kept only in the browser, so download a backup now and then.
@@ -37,7 +38,7 @@ No proof covers what a screen draws. So that each screen passes the right deals 
 
 **Editing a deal or a stage's odds never alters a saved snapshot.**
 
-- Proved: a snapshot holds an exact copy of the deals, the odds and the quotas that it's given.
+- Proved: a snapshot holds an exact copy of the deals, the odds, the quotas and the names that it's given.
 - Proved, under Stet's experimental model of a page: a snapshot's file is only written under a key that has been found empty, and only erased after the person has said yes to a question. That's about one tab. That tabs take turns to restore is only tested.
 - Checked by the compiler, for every handler and task: only saving a snapshot, restoring a backup, loading the sample or emptying the board can reach the code that stores a file. Only those last three and a snapshot's Delete button can reach the code that erases one. The one exception is the request for the browser's lock, which Stet counts as storage. No edit can reach `Snapshot.new`, or `start_over`, which replaces all the deals.
 - Proved: reading a file gives the snapshot that its text holds, even if the page had another in memory under that id.
@@ -71,8 +72,19 @@ No proof covers what a screen draws. So that each screen passes the right deals 
 **No edit to deals or odds, and no import, changes a quota.**
 
 - Proved: putting, moving or removing a deal, or setting the odds, leaves the quotas as they were.
-- Checked by the compiler, for every handler and task: only the quota's form, the copy button and the sample can reach the code that sets or copies a quota.
+- Checked by the compiler, for every handler and task: only the quota's form, the copy button and the sample can reach the code that sets or copies a quota, and only the rename form can reach the code that renames.
 - Only tested: that Undo, a backup and a reload bring back the right quotas, and that a name keeps its spelling.
+
+**A rename changes nobody's forecast, quota or gap, nor the team's.**
+
+- Proved: a rename gives that one person the new name, on every deal and quota of theirs. Everyone else on the board, or on the list of people that it's given, keeps their name, and nothing else about a deal, a quota or the odds changes. It's refused just when the name is empty or matches another's, and then it changes nothing.
+- Proved, for one quarter or all, and for each person and the team: the forecast, the quota and the gap are the same after a rename, and the same when a snapshot is shown under today's names. Each name stands for one person and each person has one name, so nobody is merged or split. No other edit to a pipeline changes who a name stands for.
+- Only tested: tidying spaces, which names match, that the list is that of "Whose deals", that the chosen person and an open form follow a rename, and Undo, other tabs and backups.
+
+**A rename alone never gives a line in Changes, or a row in "Against quota".**
+
+- Proved: two copies of a board that differ only by renames, made or undone, give no line and no row in any view, once both are under the same names.
+- Only tested: that each screen puts the snapshots under today's names, and, on generated boards, that a rename among other changes adds no line or row and takes none away.
 
 It's also proved that a notice is shown if the browser refuses to erase a snapshot.
 
@@ -95,7 +107,6 @@ Everything else is only tested: the charts, dragging, Undo, using several tabs, 
 
 ## Salespeople's names
 
-- A rename changes nobody's forecast, quota or gap, nor the team's. Alone, it never gives a line in Changes or a row in "Against quota".
 - Each row on Forecast and Quotas can rename its salesperson. The new name goes on all their deals, won and lost too, and on their quotas in every quarter.
 - It's the same person. "Whose deals" offers them once and keeps them chosen, and their past figures on the Board, Changes and Reviews follow them. That holds through Undo and Redo, even if a snapshot was saved in between, and in other tabs, even in a form that's open.
 - A rename alters no saved snapshot. An opened one has the names that it was saved with, and says who has been renamed since.
@@ -103,6 +114,7 @@ Everything else is only tested: the charts, dragging, Undo, using several tabs, 
 - The old name is then free. Typed or imported later, even from an older export, it's a new salesperson.
 - If Undo or Redo gives someone a name that another person has in a snapshot, that other person is shown as "Bo (2)", so that the two stay apart.
 - A rename is one step for Undo, and an edit like any other. So just after a review it makes Changes start from that review. Backups carry renames. If the page opens on unreadable deals, people have the names of the last snapshot.
+- A tab that's still running the page from before renames forgets them at its next edit, and Changes then shows them as reassignments. So reload open tabs after updating.
 - Anyone under "Whose deals" keeps their spelling when it's typed or imported, even with no deal or quota left. If older data has one name in two spellings, those are two people, and each is reached by typing theirs exactly.
 - Forecast, Quotas and the pickers order names without regard to capitals or accents, with "Rep 2" before "Rep 10".
 
@@ -132,7 +144,7 @@ Everything else is only tested: the charts, dragging, Undo, using several tabs, 
 
 ## The code
 
-- site/src/rules has plain types and functions, with their claims. Start at changes.stet, or at standing.stet for quotas.
+- site/src/rules has plain types and functions, with their claims. Start at changes.stet, at standing.stet for quotas, or at names.stet for renames.
 - site/src/state has what's saved, and what's being looked at.
 - site/src/views has the screens, each beside its styles and page tests.
 
