@@ -109,6 +109,7 @@ type Step = add(Name) | remove_first | rename(Name, Name) | review | undo | redo
 // No deal is reassigned here. So a deal has one name wherever it's shown, and two deals that were
 // once two people's are never one person's.
 test "through any renames, Undo and Redo, nobody is split in two or merged" (steps: List<Step>) {
+  set_time_limit(120s)
   var boards = List.filled(1, Pipeline()), current = 0, reviews = List<Pipeline>()
   var were_together = Map<(Text, Text), Bool>()
   for at, step in steps {

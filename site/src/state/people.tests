@@ -118,6 +118,9 @@ test "a newcomer with an old name has none of its past, and isn't merged in by U
 test "a snapshot keeps the names that it was saved with, and says who has been renamed" {
   set_time_limit(120s)
   tab = open_and_rename()
+
+  // On Forecast the pointer would be left on a tooltip, which makes the day's wait slow.
+  tab.click("Changes")
   review(tab)
   for control in ["Reviews", "Mar 1, 2027, 9:00 AM"] { tab.click(control) }
   expect tab.texts(css("dialog .notice")) == ["These are the names of that day. Bo is now Abe."]
