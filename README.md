@@ -21,74 +21,84 @@ A first visit shows a sample team with six weeks of reviews. "Start with my own 
 
 ## The rules that it keeps
 
-No proof covers what a screen draws. So that each screen passes the right deals to these rules, and shows their answers, is only tested. A proof is about a call that returns, and totals are checked for overflow at run time.
+These limits hold for every rule below.
+
+- The proofs are about the sums and the edits, and not about the screens. That each control makes the right edit, and that each screen picks the right deals and shows the right answers, is only tested.
+- How a typed or imported name is matched to a salesperson or a deal is only tested. The proofs take two spellings as two people, even if they look alike.
+- A total that's too large to hold gives an error, and never a wrong figure. That's checked as the page runs.
+- The proofs about storing and erasing are about one tab, and rest on Stet's experimental model of a page.
 
 **The listed changes add up to the difference between two forecasts, to the cent.**
 
-- Proved, for any two pipelines, for one quarter or all, and for one salesperson or all: the lines add up to the difference, and each deal's lines add up to that deal's own difference. Each line is under its own reason, just once, and the subtotals add up too. A win or a new deal never lowers the forecast, and a loss or a deletion never raises it. A line's reason is something that happened to its deal between the two.
-- Proved, for the whole team and all quarters: every deal that's newly won or lost has just one line under Won or Lost, and no other deal has any. In any view, New has only open deals, and a line for a new deal that's won or lost is for its whole amount or $0.00.
-- Only tested: how a deal's difference is shared among its reasons, which is compared with a plain model, and which other lines of $0.00 are listed.
+- Proved, for one quarter or all, and for one salesperson or all: the lines add up to the difference, and so do the subtotals. Each deal's lines add up to that deal's own difference.
+- Proved: each line is listed once, under a reason that really happened to its deal. A line under Won or New is never negative, and one under Lost or Deleted is never positive. New has only open deals. A deal that arrives already won is listed at its whole amount, and one that arrives lost at $0.00.
+- Proved, but only for the whole team and all quarters: each deal that's newly won or lost has just one line under Won or Lost, and no other deal has any.
+- Only tested: how the difference is shared among the reasons when a deal changed in several ways, the details under "What happened", and which other lines of $0.00 are listed.
 
 **A deal counts in only one quarter, and a lost deal counts in none.**
 
 - Proved: a deal counts in the quarter of its closing date and for its own salesperson, and for no other. A lost one adds nothing to any weighted total. The quarters add up to the whole, and so do the salespeople and the stages. A weighted value is the amount times the odds, to the nearest cent.
-- Proved: no two deals in a pipeline share an id. Putting, moving or removing a deal changes no other deal and no odds, and makes no other deal appear. Setting a stage's odds changes no deal and no other stage. A form changes just the fields that were edited in it.
-- Checked at run time: saved deals are refused as they're read if two share an id, or an amount or the odds are out of range. The check of ids is proved to refuse just the lists that repeat one, and to leave the others as they are.
-- Only tested: that each control makes the edit that it should, where a moved deal lands, and the figure for "If every open deal is won".
+- Proved: no two deals on the board share an id. That doesn't stop one sale from being entered twice, under two names.
+- Proved: saving, moving or deleting a deal changes no other deal and no odds, and adds no other deal. Setting a stage's odds changes no deal and no other stage.
+- Proved: when an edit to a deal is merged with another tab's, the edited fields are taken and the rest are left alone. Working out which fields were edited is only tested.
+- Checked as the page runs: saved deals are refused if two share an id, or if an amount or the odds are out of range.
+- Only tested: where a moved deal lands, and the figure for "If every open deal is won".
 
 **Editing a deal or a stage's odds never alters a saved snapshot.**
 
-- Proved: a snapshot holds an exact copy of the deals, the odds, the quotas and the names that it's given.
-- Proved, under Stet's experimental model of a page: a snapshot's file is only written under a key that has been found empty, and only erased after the person has said yes to a question. That's about one tab. That tabs take turns to restore is only tested.
-- Checked by the compiler, for every handler and task: only saving a snapshot, restoring a backup, loading the sample or emptying the board can reach the code that stores a file. Only those last three and a snapshot's Delete button can reach the code that erases one. The one exception is the request for the browser's lock, which Stet counts as storage. No edit can reach `Snapshot.new`, or `start_over`, which replaces all the deals.
-- Proved: reading a file gives the snapshot that its text holds, even if the page had another in memory under that id.
-- Only tested: that the snapshot is taken of the board as it stands, that the right one is erased, and that the page reads every file again after each change and shows what it has read.
+- Proved: a new snapshot is an exact copy of the deals, odds, quotas and names that it's made from. A saved one is never written over, and is only erased after you've said yes to a question.
+- Checked by the compiler: no edit can make, store or erase a snapshot. Only "Save snapshot", restoring a backup, loading the sample and emptying the board can store one. Only those last three and a snapshot's Delete button can erase one.
+- Only tested: that a snapshot is made from the board as it stands, that it's read back and shown as it was saved, that the right one is erased, and that tabs take turns to restore.
 
 **Unreadable deals are never replaced without a yes.**
 
-- Proved, under that same model: an edit is only saved after the saved deals have been found readable. They're only replaced as a whole after a yes, or after it's been found that none are stored. The compiler checks that there's no other route to storage, apart from those for snapshots and the lock.
-- Only tested: finding whether they're readable, refusing a snapshot, saying why, and the download.
+- Proved: an edit is only saved after a check has found the saved deals readable. Restoring, emptying and loading the sample only replace them after a yes, or after a check has found none stored.
+- Checked by the compiler: apart from those, only the code for snapshots and for taking turns between tabs can write to storage.
+- Only tested: those two checks themselves, refusing a snapshot, saying why, and the download.
 
-**Importing a fresh export, with only its names changed, never adds a deal or moves a forecast.**
+**Importing a fresh export, with only the deals' names changed, never adds a deal or moves a forecast.**
 
-- Only tested, on generated boards. The matching of rows to deals is also compared with a plain model.
+- Only tested.
 
 **The deals that keep slipping are flagged.**
 
-- Proved: given a run of reviews, a deal is flagged just when it's open in the last one and its date has moved later at two or more of them. It's flagged once, with the right number of slips.
+- Proved: over a run of reviews, a deal is flagged if it's open in the last one and its date has moved later at two or more of them, and otherwise it isn't. It's flagged once, with the right number of slips.
 - Only tested: which reviews make up that run, the dates that are shown, the order of the list, and the quarters that a flagged deal is listed in.
 
-**When both sides have a quota, the rows' effects add up to the difference between the two gaps, to the cent.**
+**In "Against quota", when both sides have a quota, the rows' effects add up to the change in the gap, to the cent.**
 
-- Proved, for any two pipelines, for the team or one salesperson: the effects lead from the earlier gap to the later. There's one row for each person in view whose forecast or quota differs, and none for anyone else. Each has that person's own change in forecast, old and new quota, and effect. The rows have effects just when both sides have a quota, and there's an account just when either has.
-- Proved: the team's quota is the sum of that quarter's quotas, or none if there are none, and "All quarters" has none. A gap is the forecast less the quota. Won and the open amounts are the sums of those deals, and attainment and coverage are rounded down. Nobody reaches 100% or Made with a cent left to win, or 1.0× if winning every open deal would leave them short. The people listed for a quarter are just those with a quota or a deal that counts, once each.
+- Proved, for the team or one salesperson: the effects lead from the earlier gap to the later. There's one row for each person in view whose forecast or quota differs, and none for anyone else. Each row has that person's own figures.
+- Proved: the section is there if either side has a quota, and has effects only if both do.
+- Proved: the team's quota is the sum of that quarter's quotas, or none if there are none. "All quarters" has none. A gap is the forecast less the quota.
+- Proved: Quotas lists just those with a quota or a deal that counts, once each. Their won and open amounts are the sums of their deals, and attainment and coverage are rounded down. So nobody reaches 100% or Made with a cent left to win, or 1.0× if winning every open deal would leave them short.
 - Only tested: the order of the names, the wording, the list of who's short, the chart's mark, and which quarters are on offer.
 
 **Changing a quota never moves a forecast, a deal's line in Changes or a saved snapshot.**
 
-- Proved: setting or clearing a quota changes just that one, and copying fills in just the missing ones. Neither changes a deal or the odds, and a forecast, and the sum of each deal's lines, depend on nothing else. What's said above about snapshots covers these edits too.
-- Only tested, on generated boards: that each of a deal's lines is the same with any quotas as with none.
+- Proved: setting or clearing a quota changes just that one, and copying fills in just the missing ones. Neither changes a deal or the odds. So neither moves a forecast, or the sum of a deal's lines. Snapshots are as safe from these edits as from any other.
+- Only tested: that each of a deal's lines stays the same, as well as their sum.
 
 **No edit to deals or odds, and no import, changes a quota.**
 
-- Proved: putting, moving or removing a deal, or setting the odds, leaves the quotas as they were.
-- Checked by the compiler, for every handler and task: only the quota's form, the copy button and the sample can reach the code that sets or copies a quota, and only the rename form can reach the code that renames.
-- Only tested: that Undo, a backup and a reload bring back the right quotas, and that a name keeps its spelling.
+- Proved: saving, moving or deleting a deal, or setting the odds, leaves the quotas as they were.
+- Checked by the compiler: only the quota's form, the copy button and the sample can use the code that sets or copies a quota. Only the rename form can use the code that renames.
+- Only tested: that an import leaves the quotas alone, and that Undo, a backup and a reload bring back the right quotas.
 
 **A rename changes nobody's forecast, quota or gap, nor the team's.**
 
-- Proved: a rename gives that one person the new name, on every deal and quota of theirs. Everyone else on the board, or on the list of people that it's given, keeps their name, and nothing else about a deal, a quota or the odds changes. It's refused just when the name is empty or matches another's, and then it changes nothing.
-- Proved, for one quarter or all, and for each person and the team: the forecast, the quota and the gap are the same after a rename, and the same when a snapshot is shown under today's names. Each name stands for one person and each person has one name, so nobody is merged or split. No other edit to a pipeline changes who a name stands for.
-- Only tested: tidying spaces, which names match, that the list is that of "Whose deals", that the chosen person and an open form follow a rename, and Undo, other tabs and backups.
+- Proved: a rename gives that one person the new name, on every deal and quota of theirs. Everyone else keeps their name, and nothing else about a deal, a quota or the odds changes. A name that's empty or matches another's is refused and changes nothing, and any other is accepted.
+- Proved, for one quarter or all, and for each person and the team: the forecast, the quota and the gap are the same after a rename. So are a snapshot's, when it's shown under today's names. The rename itself never merges two people or splits one.
+- Only tested: that "everyone else" includes those who are only in a snapshot, that the chosen person follows a rename, and Undo, other tabs and backups.
+- A form follows a rename only for the salesperson that it opened with, and that's only tested. One who was typed or picked in it isn't followed (REVIEWS.md, bug 2).
 
 **A rename alone never gives a line in Changes, or a row in "Against quota".**
 
-- Proved: two copies of a board that differ only by renames, made or undone, give no line and no row in any view, once both are under the same names.
-- Only tested: that each screen puts the snapshots under today's names, and, on generated boards, that a rename among other changes adds no line or row and takes none away.
+- Proved: two copies of a board that differ only by renames, made or undone, give no line and no row in any view, once both are under today's names.
+- Only tested: that each screen puts the snapshots under today's names, and that a rename among other changes adds no line or row and takes none away.
 
-It's also proved that a notice is shown if the browser refuses to erase a snapshot.
+It's also proved that you get a notice if erasing a snapshot is reported as refused.
 
-Everything else is only tested: the charts, dragging, Undo, using several tabs, a full storage, the questions before erasing or leaving, and reading amounts, CSV and backups. A slow or refused read or erase is tested with a fake in place of the browser's files. A missing lock is tested with a fake too, and a refused one in Chromium.
+Everything else is only tested: the charts, dragging, Undo, using several tabs, a full storage, the questions before erasing or leaving, and reading amounts, CSV and backups. A browser that's slow, that refuses to read or erase snapshots, or that has no lock for tabs to take turns by, is only tested with a stand-in.
 
 ## Quotas
 
