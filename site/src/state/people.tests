@@ -1,8 +1,12 @@
 import json
 import test_tabs { BrowserTab, css }
-import ../rules/examples { renamed, two_quarters_of_quotas }
+import ../rules/deal { Deal }
+import ../rules/examples {
+  day, five_deals, pipeline_of, q1, renamed, two_quarters_of_quotas, with_quotas,
+}
+import ../rules/snapshot { Snapshot }
 import ../views/team {
-  add_deal, choose_file, edit_deal, on_offer, open_pipeline, rename, review, rows,
+  add_deal, choose_file, edit_deal, gaps, on_offer, open_pipeline, open_with, rename, review, rows,
 }
 import ./workspace
 
@@ -130,4 +134,36 @@ test "a snapshot keeps the names that it was saved with, and says who has been r
   for control in ["Close", "Your data", "Download a backup"] { tab.click(control) }
   backup = json.decode<workspace.Backup>(tab.downloads()[0].text())
   expect backup.snapshots[0].pipeline == two_quarters_of_quotas()
+}
+
+test "two people who were saved apart stay apart, though their names now match" {
+  set_time_limit(120s)
+  (one, other): (Text, Text) = ("Bo Lee", "Bo\u{a0}Lee")
+  theirs =
+    five_deals().map(deal => Deal { ..deal, owner: if deal.owner == "Ana" { one } else { other } })
+  board = with_quotas(pipeline_of(theirs), q1, [(one, 100_000_00), (other, 20_000_00)])
+  snapshot = Snapshot("a", day("2027-03-01").start_of_day(), "", board)
+  tab = open_with([])
+  for control in ["Quotas", "Your data"] { tab.click(control) }
+  choose_file(tab, ".json", json.encode(workspace.Backup {
+    pipeline: board,
+    snapshots: [snapshot],
+  }))
+
+  for control in ["Restore 5 deals, 2 quotas and 1 snapshot", "Replace everything"] {
+    tab.click(control)
+  }
+
+  expect gaps(tab) == ["$30,000.00 short", "$19,000.00 short", "$49,000.00 short"]
+  expect_no_change(tab)
+
+  tab.click("Board")
+  edit_deal(tab, "Dock", "Amount in dollars", "20k")
+  tab.click("Quotas")
+  expect gaps(tab)[..2] == ["$30,000.00 short", "$18,000.00 short"]
+  tab.click(css("tbody tr:nth-child(2) .person button"))
+  tab.type("Name", "Abe")
+  tab.click("Save")
+  expect tab.texts(css(".person")) == ["Abe", "Bo Lee"]
+  expect gaps(tab)[..2] == ["$18,000.00 short", "$30,000.00 short"]
 }

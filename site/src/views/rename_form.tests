@@ -2,8 +2,8 @@ import json
 import test_tabs { BrowserTab, css, open_tab }
 import ../rules/examples { q1, renamed, two_quarters_of_quotas, with_quotas }
 import ./team {
-  add_deal, add_quota, choose_file, drag_to, edit_quota, import_sheet, on_offer, open_pipeline,
-  rename, review, rows,
+  add_deal, add_quota, choose_file, drag_to, edit_quota, gaps, import_sheet, on_offer,
+  open_five_reviewed, open_pipeline, rename, review, rows,
 }
 
 with test_tabs
@@ -15,9 +15,6 @@ fn open_quotas() -> BrowserTab {
 }
 
 fn listed(tab: BrowserTab) -> List<Text> { tab.texts(css("tbody .person")) }
-
-// Each person's gap on Quotas, and then the team's.
-fn gaps(tab: BrowserTab) -> List<Text> { tab.texts(css("tbody .gap")) }
 
 test "a new name goes on every deal and quota, as one step for Undo" {
   set_time_limit(120s)
@@ -177,4 +174,24 @@ test "a name that another tab has just given out is refused, even if this one ha
   rename(tab, "Bo", "Cy")
   expect tab.is_visible("Another salesperson is called Cy.")
   expect tab.stored(:unsent, "pipeline") == with_cy
+}
+
+test "another spelling of someone's name is that person in an import, and is taken in a rename" {
+  set_time_limit(120s)
+  tab = open_five_reviewed()
+  (name, other) =
+    each(("Bo Lee", "Bo\u{a0}Lee"), ("Bo Lee", "Bo Lee\u{200b}"), ("Ali Yılmaz", "ALİ YILMAZ"))
+  tab.click("Quotas")
+  rename(tab, "Bo", name)
+  import_sheet(tab, "Name,Salesperson,Stage,Amount,Closing date\nGum,{other},Won,40000,2027-03-25")
+  expect listed(tab).filter(shown => shown != "Ana") == [name]
+  expect gaps(tab).sorted() == ["$21,000.00 over", "$30,000.00 short", "$9,000.00 short"]
+  rename(tab, "Ana", other)
+  expect tab.texts(css("dialog .alert")) == ["Another salesperson is called {name}."]
+}
+
+test "a name with nothing visible is refused as blank" {
+  tab = open_quotas()
+  rename(tab, "Ana", "\u{200b}")
+  expect tab.texts(css("dialog .alert")) == ["Give the salesperson a name."]
 }

@@ -1,5 +1,5 @@
 import test_tabs { BrowserTab, css }
-import ./team { import_sheet, lane, open_acme_and_dock }
+import ./team { import_sheet, lane, open_acme_and_dock, open_five_reviewed }
 
 with test_tabs
 
@@ -75,4 +75,25 @@ test "an import refuses a date before 1900" {
   import_sheet(tab, "{sheet}1900-01-01")
   expect tab.texts(css("tbody tr"))
     == ["Acme Ana Pulled in Mar 15 → Jan 1, into Q1 1900 −$40,000.00"]
+}
+
+test "a deal that's imported again under another spelling counts once, unless an accent differs" {
+  set_time_limit(120s)
+  tab = open_five_reviewed()
+  tab.click("Changes")
+  (first, second, added, forecast) = each(
+    ("Gum Ltd", "Gum\u{a0}Ltd", 1, "$40,000.00 to $111,000.00"),
+    ("Macy's", "Macy’s", 1, "$40,000.00 to $111,000.00"),
+    ("Işık Ltd", "IŞIK LTD", 1, "$40,000.00 to $111,000.00"),
+    ("Cafe", "Café", 2, "$80,000.00 to $151,000.00"),
+  )
+  for name in [first, second] {
+    import_sheet(tab, "{heading}\n{name},Bo,Won,40000,2027-03-25")
+  }
+
+  expect tab.texts(css(".headline")) == ["The Q1 2027 forecast rose by {forecast}"]
+  expect tab.texts(css(".wide tbody .signed")) == List.filled(added, "+$40,000.00")
+  tab.click("Board")
+  tab.type("Quarter", "All quarters")
+  expect tab.count(css(".deal")) == 5 + added
 }

@@ -45,6 +45,18 @@ pub fn open_with_quotas() -> BrowserTab {
   tab
 }
 
+// Q1 is forecast at $71,000 against quotas of $120,000, and there's one snapshot of that.
+pub fn open_five_reviewed() -> BrowserTab {
+  tab = open_pipeline(five_deals_and_quotas())
+  for control in ["Save snapshot", "Save"] { tab.click(control) }
+  tab
+}
+
+pub fn board_forecast(tab: BrowserTab) -> Text { tab.texts(css(".stats dd"))[0] }
+
+// Each person's gap on Quotas, and then the team's.
+pub fn gaps(tab: BrowserTab) -> List<Text> { tab.texts(css("tbody .gap")) }
+
 pub fn lane(tab: BrowserTab, stage: Str) -> List<Text> {
   tab.texts(css(".stage-{stage} .deal-name"))
 }
