@@ -42,3 +42,19 @@ test "a known name keeps its spelling" {
   expect ["Cy", " cy ", "CY"].map(typed => spelled_as_known(typed, ["Cy", "cy"]))
     == ["Cy", "cy", "Cy"]
 }
+
+test "every space is an ordinary one, no invisible character counts, and nor do any capitals" {
+  set_time_limit(120s)
+  for code in 0..=0x10ffff {
+    char = Char.of(code) else continue
+    if char.is_space() {
+      expect tidy("{char}Bo{char}{char}Lee{char}") == "Bo Lee"
+    } else if unicode.is_default_ignorable(char) or unicode.category(char) == :control {
+      expect is_same_name("{char} B{char}o {char} Lee{char}", "Bo Lee")
+      expect tidy("{char} {char}") == ""
+    } else if unicode.is_lower(char) or unicode.is_upper(char) {
+      expect is_same_name("{char}", unicode.upper("{char}"))
+      expect is_same_name("{char}", unicode.lower("{char}"))
+    }
+  }
+}
