@@ -60,6 +60,10 @@ These limits hold for every rule below.
 
 - Only tested.
 
+**Capitals, invisible characters, or another kind of space or apostrophe never make a second deal or salesperson.**
+
+- Only tested: in the forms, the import and a rename, on generated spellings, and on every space, invisible character and cased letter in Unicode. "Matching names" below has the limits.
+
 **The deals that keep slipping are flagged.**
 
 - Proved: over a run of reviews, a deal is flagged if it's open in the last one and its date has moved later at two or more of them, and otherwise it isn't. It's flagged once, with the right number of slips.
@@ -115,17 +119,25 @@ Everything else is only tested: the charts, dragging, Undo, using several tabs, 
 - If Forecast's chart is too wide, it opens on today's quarter. If that has no column, it opens on the next that has, or else on the last.
 - "Against quota", under Changes, has a row for each salesperson in view whose forecast or quota differs. Going from no quota to $0 is a difference. A row's effect is the change in forecast less the change in quota, where a missing quota counts as $0. If either side has no quota in view there are no effects, and if neither has, there's no section.
 
+## Matching names
+
+- Wherever a deal's or a salesperson's name is typed or imported, every kind of space is taken as an ordinary one, and a name with nothing visible is blank.
+- Two names match if they differ only in capitals, in invisible characters, or in straight and curly apostrophes. The letters i, I, ı and İ count as one. Other accents still count, so "Cafe" and "Café" are two names. "Find a deal" and the form's suggestions ignore accents too.
+- Other look-alikes are different names. A Cyrillic "А" in place of a Latin "A" makes a second deal or salesperson, and so does another kind of dash.
+- Deals and people that are already saved apart stay apart, even if their names match. Each can be edited, exported, imported again and renamed, and is reached by typing its own spelling exactly. A row with no Id that could mean either of two deals is refused. A row that changes only the spaces in its deal's name or salesperson changes neither.
+- If a name with nothing visible is already saved, its export can't be imported until that name is corrected.
+
 ## Salespeople's names
 
 - Each row on Forecast and Quotas can rename its salesperson. The new name goes on all their deals, won and lost too, and on their quotas in every quarter.
 - It's the same person. "Whose deals" offers them once and keeps them chosen, and their past figures on the Board, Changes and Reviews follow them. That holds through Undo and Redo, even if a snapshot was saved in between, and in other tabs, even in a form that's open.
 - A rename alters no saved snapshot. An opened one has the names that it was saved with, and says who has been renamed since.
-- Spaces are tidied, and changing just the capitals is fine. A blank name is refused, and so is the name of anyone else under "Whose deals", whatever its capitals. So a rename never merges two people.
+- Spaces are tidied, and changing just the capitals is fine. A blank name is refused, and so is the name of anyone else under "Whose deals", in any spelling that matches. So a rename never merges two people.
 - The old name is then free. Typed or imported later, even from an older export, it's a new salesperson.
 - If Undo or Redo gives someone a name that another person has in a snapshot, that other person is shown as "Bo (2)", so that the two stay apart.
 - A rename is one step for Undo, and an edit like any other. So just after a review it makes Changes start from that review. Backups carry renames. If the page opens on unreadable deals, people have the names of the last snapshot.
 - A tab that's still running the page from before renames forgets them at its next edit, and Changes then shows them as reassignments. So reload open tabs after updating.
-- Anyone under "Whose deals" keeps their spelling when it's typed or imported, even with no deal or quota left. If older data has one name in two spellings, those are two people, and each is reached by typing theirs exactly.
+- Anyone under "Whose deals" keeps their spelling when it's typed or imported, even with no deal or quota left.
 - Forecast, Quotas and the pickers order names without regard to capitals or accents, with "Rep 2" before "Rep 10".
 
 ## What the brief left open

@@ -58,3 +58,16 @@ test "every space is an ordinary one, no invisible character counts, and nor do 
     }
   }
 }
+
+test "a blank name is nobody's, even if someone was saved with nothing visible" {
+  expect spelled_as_known(each("", " ", "\u{200b}"), ["\u{200b}"]) == ""
+}
+
+test "a name keeps the invisible characters within its words" {
+  expect tidy("\u{feff}می\u{200c}نا \u{200b} Lee") == "می\u{200c}نا Lee"
+}
+
+test "capitals don't lead from one of two people who were saved apart to the other" {
+  known: List<Text> = ["O'Neil", "O’Neil"]
+  expect known.map(name => spelled_as_known(name.upper_ascii(), known)) == known
+}

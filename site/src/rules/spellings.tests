@@ -54,6 +54,7 @@ fn expect_matching(saved: Str, typed: Str, is_same: Bool) {
   expect (imported.owner == saved) == is_same
   expect (entry.spelled_as_known(typed, [saved]) == saved) == is_same
   expect (names.refusal("Ana", entry.tidy(typed), [saved]) == Refusal.taken(saved)) == is_same
+  expect entry.search(board.deals, typed, deal => "The {deal.name} Co").size == 1 or not is_same
 }
 
 test "no spelling makes a second deal or salesperson" (signs: Signs) {

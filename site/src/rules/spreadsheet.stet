@@ -13,8 +13,17 @@ const id_column = "Id"
 
 pub data Problem { line: Int, reason: Text }
 
-// `deal` is as it's written, with a new id. `picked` is the deal that the row updates, if any.
-data Row { line: Int, id_cell: Text, deal: Deal, picked: Deal? = none }
+// `deal` is as it's written, but tidied and with a new id. The cells aren't tidied, since older
+// data can have names that differ only in their spaces. `picked` is the deal that the row updates,
+// if any.
+data Row {
+  line: Int,
+  id_cell: Text,
+  name_cell: Text,
+  owner_cell: Text,
+  deal: Deal,
+  picked: Deal? = none,
+}
 
 pub fn write(deals: [Deal]) -> Text {
   var sheet = csv.Writer.for_people(',')
@@ -58,9 +67,12 @@ fn pick_deals(edit rows: List<Row>, board: [Deal]) {
   id_cells = Set.of(rows.map(row => row.id_cell))
   unpicked = board.filter(deal => not id_cells.has(id_cell_of(deal)))
   by_id = Map.of(board, deal => (id_cell_of(deal), deal))
+  by_spelling = Map.of(unpicked, deal => (deal.name, deal))
   by_name = Map.of(unpicked, deal => (entry.name_key(deal.name), deal))
   for edit row in rows {
-    row.picked = by_id.get(row.id_cell) else by_name.get(entry.name_key(row.deal.name))
+    row.picked = by_id.get(row.id_cell)
+      else by_spelling.get(row.name_cell)
+      else by_name.get(entry.name_key(row.deal.name))
   }
 }
 
@@ -72,33 +84,47 @@ fn refuse_clashes(rows: [Row], board: [Deal]) {
     }
   }
 
-  untouched = board.filter(deal => not picked_ids.has(deal.id))
-  var names = Set.of(untouched.map(deal => entry.name_key(deal.name)))
+  // Deals that were saved apart can keep their names, even if those match.
+  untouched = board.filter(deal => not picked_ids.has(deal.id)).map(deal => deal.name)
+  kept = untouched + rows.filter_map(row => row.unedited_name())
+  var names = Set.of(kept.map(name => entry.name_key(name)))
 
-  // The row to blame is one that takes a name, and not one that keeps its own.
-  for row in rows.sorted_by(row => row.has_new_name()) {
+  // The row to blame is one that takes a name, and not one that respells its own.
+  for row in rows.filter(row => row.unedited_name() is none).sorted_by(row => row.has_new_name()) {
     if not names.add(entry.name_key(row.deal.name)) {
       fail Problem { line: row.line, reason: "Another deal has that name." }
     }
   }
 }
 
+fn Row.unedited_name(self) -> Text? {
+  name = try @picked?.name
+  if entry.tidy(name) == @deal.name { name } else { none }
+}
+
 fn Row.has_new_name(self) -> Bool {
   not (@picked is some(was) and entry.is_same_name(was.name, @deal.name))
 }
 
-fn deals_of(rows: [Row], take owners: List<Text>) -> List<Deal> {
+fn deals_of(rows: [Row], owners: [Text]) -> List<Deal> {
+  var spellings = Map<Text, List<Text>>()
+  for owner in owners {
+    spellings.get_or_insert(entry.name_key(owner), []).push(owner)
+  }
+
   var deals = List<Deal>()
   for row in rows {
+    known = spellings.get_or_insert(entry.name_key(row.deal.owner), [row.deal.owner])
+
     // An unedited cell reassigns nothing, even if the board has that name in two spellings.
     owner = if row.picked is some(was) and entry.tidy(was.owner) == row.deal.owner {
       was.owner
     } else {
-      entry.spelled_as_known(row.deal.owner, owners)
+      entry.spelled_as_known(row.owner_cell, known)
     }
 
-    if not owners.has(owner) { owners.push(owner) }
-    deals.push(Deal { ..row.deal, id: row.picked?.id else row.deal.id, owner })
+    name = row.unedited_name() else row.deal.name
+    deals.push(Deal { ..row.deal, id: row.picked?.id else row.deal.id, name, owner })
   }
 
   deals
@@ -112,7 +138,9 @@ fn read_rows(text: Str, batch: Str) -> List<Row> {
     if reader.row.all(cell => cell.is_blank()) { continue }
     rows.push(Row {
       line: reader.line,
-      id_cell: csv.unescape_formula(reader.get(id_column.lower_ascii()) else "").trim(),
+      id_cell: untidied_cell(reader, id_column),
+      name_cell: untidied_cell(reader, "Name"),
+      owner_cell: untidied_cell(reader, "Salesperson"),
       deal: read_deal(reader, "{batch}-{reader.line}"),
     })
   }
@@ -135,6 +163,10 @@ fn read_deal(reader: csv.Reader, id: Str) -> Deal {
   }
 
   Deal { id, name, owner, stage, amount, closes }
+}
+
+fn untidied_cell(reader: csv.Reader, column: Str) -> Text {
+  csv.unescape_formula(reader.get(column.lower_ascii()) else "").trim()
 }
 
 fn cell_in(reader: csv.Reader, column: Str) -> Text {

@@ -108,3 +108,20 @@ test "every sheet of up to three rows is matched as a plain model matches it" {
     }
   }
 }
+
+test "with no Id, each of two names that were saved apart is reached by its own spelling" {
+  board = ["Gum Ltd", "Gum\u{a0}Ltd"].map(name => a_deal(name, :lead, 1, owner: name))
+  for deal in board {
+    rows = "{deal.name},{deal.owner},Lead,0.01,2027-03-15\nPier,{deal.owner},Lead,1,2027-03-15"
+    found = read("{heading}{rows}", pipeline_of(board), "new")
+    expect found[0] == deal and found[1].owner == deal.owner
+  }
+
+  either = "{heading}GUM LTD,Bo,Lead,1,2027-03-15"
+  expect read(either, pipeline_of(board), "new") fails Problem { line: 2, .. }
+}
+
+test "a new salesperson has the spelling of their first row" {
+  text = "{heading}Mill,Cy\u{a0}Lee,Lead,1,2027-03-15\nDock,CY LEE,Lead,1,2027-03-15"
+  expect read(text, Pipeline(), "new").map(deal => deal.owner) == ["Cy Lee", "Cy Lee"]
+}

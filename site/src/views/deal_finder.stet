@@ -1,7 +1,7 @@
 // A search field that finds a deal in any quarter.
-import text_search
 import widgets/combobox { Combobox }
 import ../rules/deal { Deal }
+import ../rules/entry
 import ../state/deals
 
 const most_listed = 12
@@ -9,7 +9,7 @@ const most_listed = 12
 pub view DealFinder(on.find: Deal) {
   var typed = ""
 
-  live matches = deals.pipeline.deals.filter(deal => text_search.contains(deal.name, @typed.trim()))
+  live matches = entry.search(deals.pipeline.deals, @typed, deal => deal.name)
 
   fn pick(deal: Deal) {
     @typed = ""

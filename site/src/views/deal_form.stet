@@ -31,7 +31,7 @@ pub view DealForm(seen: Deal, is_new: Bool, on.close) {
   live entered: Deal? = if entry.read_amount(@amount) is some(amount) and @closes is some(closes) {
     Deal {
       id: seen.id,
-      name: entry.tidy(@name),
+      name: if @name == seen.name { seen.name } else { entry.tidy(@name) },
       owner: if @owner == seen.owner { @seen_owner } else { focus.spelled(@owner) },
       stage: @stage,
       amount,
@@ -120,8 +120,11 @@ pub view DealForm(seen: Deal, is_new: Bool, on.close) {
 fn problem_with(deal: Deal) -> Text? {
   if deal.name.is_empty() { return "Give the deal a name." }
   if deal.owner.is_empty() { return "Say whose deal it is." }
-  others = deals.pipeline.deals.filter(other => other.id != deal.id)
-  if others.any(other => entry.is_same_name(other.name, deal.name)) {
+
+  // Deals that were saved apart can keep their names, even if those match.
+  if deals.pipeline.find(deal.id)?.name == deal.name { return none }
+  key = entry.name_key(deal.name)
+  if deals.pipeline.deals.any(other => other.id != deal.id and entry.name_key(other.name) == key) {
     return "Another deal has that name."
   }
 

@@ -127,3 +127,36 @@ test "editing a deal doesn't hand it to someone who has the other spelling of it
   tab.type("Whose deals", "cy")
   expect lane(tab, "lead") == ["Dock"]
 }
+
+test "the search and both of the form's names match any spelling" {
+  tab = open_with([a_deal("Macy’s Ltd", :lead, 1, owner: "Al O'Neil")])
+  tab.type("Find a deal", "macy's\u{a0}l")
+  expect tab.texts(css("[role=option]")) == ["Macy’s Ltd Q1 2027"]
+  for key in ["escape", "escape"] { tab.press(key) }
+  tab.click("Add deal")
+  tab.type("Salesperson", "al\u{a0}o’neil")
+  expect tab.texts(css("dialog [role=option]")) == ["Al O'Neil"]
+  tab.type("Amount in dollars", "1k")
+  for (name, problem) in [
+    ("MACY'S\u{a0}LTD", "Another deal has that name."),
+    ("\u{200b}", "Give the deal a name."),
+  ] {
+    tab.type("Name", name)
+    tab.click("Save")
+    expect tab.texts(css("dialog .alert")) == [problem]
+  }
+
+  tab.type("Name", "Gum")
+  tab.click("Save")
+  expect lane(tab, "lead") == ["Macy’s Ltd", "Gum"] and on_offer(tab) == ["Al O'Neil"]
+}
+
+test "a deal that was saved apart from one whose name matches can be edited, and keeps its name" {
+  tab = open_with([a_deal("Gum Ltd", :lead, 1), a_deal("Gum\u{a0}Ltd", :won, 1)])
+  tab.click(css(".stage-won .deal-name"))
+  tab.type("Amount in dollars", "2k")
+  tab.click("Save")
+  expect tab.texts(css(".amount")) == ["$0.01", "$2,000"]
+  tab.click(css(".stage-won .deal-name"))
+  expect tab.value("Name") == "Gum\u{a0}Ltd"
+}

@@ -1,12 +1,11 @@
 // A field for a salesperson's name, which suggests the team's and accepts a new one.
-import text_search
 import widgets/combobox { Combobox }
+import ../rules/entry
 import ../state/deals
 
 pub view OwnerField(edit owner: Text) {
   // With a whole name in the field, the only reason to open the list is to pick someone else.
-  live suggested =
-    deals.owners.filter(name => deals.owners.has(@owner) or text_search.contains(name, @owner))
+  live suggested = if deals.owners.has(@owner) { deals.owners } else { entry.search(deals.owners, @owner, name => name) }
 
   <label>
     "Salesperson"
