@@ -1,6 +1,10 @@
-import test_tabs { BrowserTab, css, wait }
+import json
+import test_tabs { BrowserTab, css, open_tab, role, wait }
+import ./screen { Screen }
+import ./workspace { Backup }
 import ../views/team {
-  add_deal, add_quota, choose_file, edit_deal, lane, open_acme_and_dock, open_team, open_with,
+  add_deal, add_quota, board_forecast, choose_file, drag_to, edit_deal, enter_odds, lane,
+  open_acme_and_dock, open_five_reviewed, open_team, open_with,
 }
 
 with test_tabs
@@ -17,10 +21,7 @@ fn make_edit(tab: BrowserTab, kind: Edit) {
       tab.press_in("Move Dock", "space")
       for key in ["right", "space"] { tab.press(key) }
     }
-    :odds => {
-      tab.type("Odds for Lead", "15")
-      tab.press("enter")
-    }
+    :odds => enter_odds(tab, "Lead", "15")
     :deletion => for control in ["Edit Farm", "Delete"] { tab.click(control) }
     :spreadsheet => {
       tab.click("Your data")
@@ -143,4 +144,51 @@ test "a restore, the sample or emptying the board ends the refusals, but only af
   for control in [button, yes] { tab.click(control) }
   make_edit(tab, :odds)
   expect tab.value("Odds for Lead") == "15" and not tab.has_text(css("main"), warning)
+}
+
+const unsaved = "Your changes couldn't be saved on this device. "
+  + "A reload would lose your edits. A backup keeps them, so download one under Your data."
+
+const until_reload = "{unsaved} This tab can't save again until it's reloaded."
+
+fn notices(tab: BrowserTab) -> List<Text> { tab.texts(css("main .alert")) }
+
+test "every screen says that edits are unsaved until they're saved, and a backup has them" {
+  set_time_limit(120s)
+  tab = open_five_reviewed()
+  wait(1m)
+  tab.set_storage_full(true)
+  drag_to(tab, "Dock", "qualified")
+  while tab.count(role(:button, "Dismiss")) > 0 { tab.click("Dismiss") }
+  drag_to(tab, "Acme", "won")
+  expect board_forecast(tab) == "$112,500.00"
+  for shown in Screen.all.reversed() {
+    tab.click(role(:link, shown.label))
+    expect notices(tab) == [unsaved] and tab.count(css("main .alert button")) == 0
+  }
+
+  for control in ["Your data", "Download a backup", "Close"] { tab.click(control) }
+  backed_up = json.decode<Backup>(tab.downloads()[0].text()).pipeline
+  expect backed_up.find("Dock")?.stage == Stage.qualified
+    and backed_up.find("Acme")?.stage == Stage.won
+
+  tab.set_storage_full(false)
+  enter_odds(tab, "Qualified", "30")
+  expect notices(tab).is_empty()
+  tab.reload()
+  expect board_forecast(tab) == "$113,000.00"
+}
+
+test "a tab that can't save until it's reloaded says so" {
+  set_time_limit(120s)
+  tab = open_five_reviewed()
+  tab.set_storage_full(true)
+  drag_to(tab, "Dock", "qualified")
+  tab.set_storage_full(false)
+  other = open_tab("/")
+  enter_odds(other, "Proposal", "60")
+  drag_to(tab, "Acme", "won")
+  expect notices(tab) == [until_reload] and notices(other).is_empty()
+  tab.reload()
+  expect notices(tab).is_empty() and board_forecast(tab) == "$79,000.00"
 }

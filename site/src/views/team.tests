@@ -65,6 +65,11 @@ pub fn drag_to(tab: BrowserTab, name: Str, stage: Str) {
   tab.drag("Move {name}", css(".stage-{stage} ul"))
 }
 
+pub fn enter_odds(tab: BrowserTab, stage: Str, odds: Str) {
+  tab.type("Odds for {stage}", odds)
+  tab.press("enter")
+}
+
 pub fn edit_deal(tab: BrowserTab, name: Str, field: Str, text: Str) {
   tab.click("Edit {name}")
   tab.type(field, text)
