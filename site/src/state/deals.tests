@@ -1,5 +1,6 @@
 import json
 import test_tabs { BrowserTab, css, open_tab, role, wait }
+import ../rules/examples { five_deals_and_quotas }
 import ./screen { Screen }
 import ./workspace { Backup }
 import ../views/team {
@@ -153,13 +154,17 @@ const until_reload = "{unsaved} This tab can't save again until it's reloaded."
 
 fn notices(tab: BrowserTab) -> List<Text> { tab.texts(css("main .alert")) }
 
+fn dismiss_all(tab: BrowserTab) {
+  while tab.count(role(:button, "Dismiss")) > 0 { tab.click("Dismiss") }
+}
+
 test "every screen says that edits are unsaved until they're saved, and a backup has them" {
   set_time_limit(120s)
   tab = open_five_reviewed()
   wait(1m)
   tab.set_storage_full(true)
   drag_to(tab, "Dock", "qualified")
-  while tab.count(role(:button, "Dismiss")) > 0 { tab.click("Dismiss") }
+  dismiss_all(tab)
   drag_to(tab, "Acme", "won")
   expect board_forecast(tab) == "$112,500.00"
   for shown in Screen.all.reversed() {
@@ -191,4 +196,69 @@ test "a tab that can't save until it's reloaded says so" {
   expect notices(tab) == [until_reload] and notices(other).is_empty()
   tab.reload()
   expect notices(tab).is_empty() and board_forecast(tab) == "$79,000.00"
+}
+
+test "every kind of edit that there's no room for brings the notice" {
+  set_time_limit(120s)
+  tab = open_team()
+  for amount in ["1k", "2k"] { edit_deal(tab, "Dock", "Amount in dollars", amount) }
+  tab.click("Undo")
+  expect notices(tab).is_empty()
+  tab.set_storage_full(true)
+  make_edit(tab, each(Edit.all))
+  expect notices(tab) == [unsaved]
+}
+
+type Event = odds(has_room: Bool) | undo(has_room: Bool) | other_tab(is_heard: Bool) | reload
+type Events = List<Event> where it.size <= 8
+
+fn stored_board(tab: BrowserTab) -> Pipeline {
+  json.decode<Pipeline>(tab.stored(:unsent, "pipeline") else "")
+}
+
+// This tab edits Lead's odds, and the other edits Proposal's.
+test "whatever happens, the notice is there just while something's unsaved, and is true" (
+  events: Events,
+) {
+  set_time_limit(120s)
+  tab = open_tab("/")
+  tab.store(:unsent, "pipeline", json.encode(five_deals_and_quotas()))
+  var is_stranded = false
+  for at, event in events {
+    was_saved = notices(tab).is_empty()
+    match event {
+      :odds(has_room) => {
+        tab.set_storage_full(not has_room)
+        enter_odds(tab, "Lead", "{20 + at}")
+        expect (stored_board(tab).odds.lead == 20 + at) == (has_room and not is_stranded)
+      }
+      :undo(has_room) => {
+        tab.set_storage_full(not has_room)
+        if tab.is_enabled("Undo") { tab.click("Undo") }
+      }
+      :other_tab(is_heard) => {
+        var board = stored_board(tab)
+        board.set_odds(:proposal, 60 + at)
+        tab.set_storage_full(false)
+        tab.store(:unsent, "pipeline", json.encode(board), is_heard: is_heard)
+        is_stranded = not was_saved
+
+        // A tab that hasn't heard finds out at its next edit.
+        if not is_heard { enter_odds(tab, "Lead", "{20 + at}") }
+      }
+      :reload => {
+        tab.reload()
+        is_stranded = false
+      }
+    }
+
+    dismiss_all(tab)
+    if is_stranded {
+      expect notices(tab) == [until_reload]
+    } else if tab.value("Odds for Lead") == "{stored_board(tab).odds.lead}" {
+      expect notices(tab).is_empty()
+    } else {
+      expect notices(tab) == [unsaved]
+    }
+  }
 }

@@ -5,7 +5,11 @@ import ../state/deals
 
 pub view OwnerField(edit owner: Text) {
   // With a whole name in the field, the only reason to open the list is to pick someone else.
-  live suggested = if deals.owners.has(@owner) { deals.owners } else { entry.search(deals.owners, @owner, name => name) }
+  live suggested = if deals.owners.has(@owner) {
+    deals.owners
+  } else {
+    entry.search(deals.owners, @owner, name => name)
+  }
 
   <label>
     "Salesperson"
