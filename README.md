@@ -64,6 +64,10 @@ These limits hold for every rule below.
 
 - Only tested: in the forms, the import and a rename, on generated spellings, and on every space, invisible character and cased letter in Unicode. "Matching names" below has the limits.
 
+**An edit that isn't saved never looks saved.**
+
+- Only tested: with every kind of edit, and with generated runs of edits, Undo, a full storage, another tab's saves and reloads.
+
 **The deals that keep slipping are flagged.**
 
 - Proved: over a run of reviews, a deal is flagged if it's open in the last one and its date has moved later at two or more of them, and otherwise it isn't. It's flagged once, with the right number of slips.
@@ -157,7 +161,8 @@ Everything else is only tested: the charts, dragging, Undo, using several tabs, 
 - Reviews are in order of the device's clock. One that's saved while that's wrong stays out of order, which affects the slips.
 - An amount that could be two numbers, such as 12,50 or 250.000, is refused.
 - Undo covers the last 100 edits to deals, odds, quotas and names, until a reload or another tab's edit. It doesn't cover snapshots.
-- If the browser's storage is full, a snapshot isn't saved, and its dialog says so. An edit or an import stays on the screen with a warning, and is saved with the next edit that fits. But if another tab has saved meanwhile, this one saves no more edits until it's reloaded, so export its deals first. Until then it also doesn't notice that the saved deals have become unreadable, though it leaves them as they are.
+- If the browser's storage is full, a snapshot isn't saved, and its dialog says so. An edit or an import stays on the screen, and is saved with the next edit that fits. Until then every screen has a notice that can't be dismissed. Download a backup before you reload, and not an export, which has no quotas.
+- If another tab saves while this one has unsaved edits, this one can't save again until it's reloaded, and its notice says so. Its backup has its own edits and not the other tab's. Until it's reloaded it also doesn't notice that the saved deals have become unreadable, though it leaves them as they are.
 - The browser asks before a tab is closed on an unsaved edit, a changed form, the snapshot dialog or a restore.
 - While the saved deals are unreadable, edits, imports and new snapshots are refused, and the page says why. The warning offers the unreadable text as a download, exactly as it's stored. Restoring a backup, loading the sample or emptying the board ends this, after the usual question.
 - A backup leaves out whatever can't be read, and a restore erases it. The page says so beforehand.

@@ -77,6 +77,7 @@ view Page() {
   <div class="shell" on.keydown={hear_key(event)}>
     <TopBar/>
     <main class="flow">
+      if not deals.is_saved { <UnsavedNotice/> }
       if workspace.is_sample { <SampleNotice/> }
       <DamageNotices/>
       if not reviews.is_loading {
@@ -101,6 +102,16 @@ view SampleNotice() {
     <button class="link" on.click={_ = await workspace.empty_if_sure()}>
       "Start with my own deals"
     </button>
+  </p>
+}
+
+view UnsavedNotice() {
+  <p class="alert danger unsaved" role="alert">
+    <span>
+      "Your changes couldn't be saved on this device. A reload would lose your edits. "
+      "A backup keeps them, so download one under Your data."
+      if deals.is_stranded { <strong>" This tab can't save again until it's reloaded."</strong> }
+    </span>
   </p>
 }
 

@@ -19,7 +19,23 @@ pub const refusal = "That can't be done while your saved deals are unreadable."
 var history = History<Pipeline>.new(max_steps: steps_to_undo)
 
 // Undo would erase another tab's work, so that work ends this tab's history.
-live store = storage.slot(slot_key, Pipeline(), area: :unsent, on.outside_change: @history.clear())
+// The page has a notice of its own for a save that fails, since the slot's can be dismissed.
+live store = storage.slot(
+  slot_key,
+  Pipeline(),
+  area: :unsent,
+  shows_notice: false,
+  on.outside_change: @history.clear(),
+)
+
+// This is the stored text that the unsaved edits were made to, while there are any.
+var edited_text: Text? = none
+
+// Whether this tab can't save again until it's reloaded.
+pub live is_stranded = not @is_saved and @is_overtaken
+var is_overtaken = false
+
+live other_tabs = storage.watch(slot_key, on.outside_change: check_if_overtaken())
 
 pub live pipeline = @store.value
 pub live owners = in_order(@pipeline.owners())
@@ -120,7 +136,22 @@ fn write(make_change: pure fn(edit Pipeline)) -> Pipeline? {
     return none
   }
 
-  change_stored(make_change)
+  if @is_saved { @edited_text = stored_text() }
+  before = change_stored(make_change)
+  check_if_overtaken()
+  before
+}
+
+// The slot won't save over what another tab has stored since the unsaved edits began, nor over
+// fields that a later version of the page has added. It doesn't say why a save failed.
+fn check_if_overtaken() {
+  if @is_saved { return }
+  text = stored_text()
+  @is_overtaken = text != @edited_text or (text is some(known) and has_unknown_fields(known))
+}
+
+fn has_unknown_fields(text: Str) -> Bool {
+  json.try_decode<Pipeline>(text) is some(known) and json.encode(known).size < text.size
 }
 
 // This is a function of its own so that the claims in app.stet can name it.

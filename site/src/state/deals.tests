@@ -223,42 +223,84 @@ test "whatever happens, the notice is there just while something's unsaved, and 
   set_time_limit(120s)
   tab = open_tab("/")
   tab.store(:unsent, "pipeline", json.encode(five_deals_and_quotas()))
-  var is_stranded = false
+  var needs_reload = false
   for at, event in events {
     was_saved = notices(tab).is_empty()
     match event {
       :odds(has_room) => {
         tab.set_storage_full(not has_room)
         enter_odds(tab, "Lead", "{20 + at}")
-        expect (stored_board(tab).odds.lead == 20 + at) == (has_room and not is_stranded)
+        expect (stored_board(tab).odds.lead == 20 + at) == (has_room and not needs_reload)
       }
       :undo(has_room) => {
         tab.set_storage_full(not has_room)
         if tab.is_enabled("Undo") { tab.click("Undo") }
+
+        // Once every unsaved edit is undone, the tab catches up with the other.
+        if tab.value("Odds for Lead") == "{stored_board(tab).odds.lead}" { needs_reload = false }
       }
       :other_tab(is_heard) => {
         var board = stored_board(tab)
         board.set_odds(:proposal, 60 + at)
         tab.set_storage_full(false)
         tab.store(:unsent, "pipeline", json.encode(board), is_heard: is_heard)
-        is_stranded = not was_saved
+        needs_reload = not was_saved
 
         // A tab that hasn't heard finds out at its next edit.
         if not is_heard { enter_odds(tab, "Lead", "{20 + at}") }
       }
       :reload => {
         tab.reload()
-        is_stranded = false
+        needs_reload = false
       }
     }
 
     dismiss_all(tab)
-    if is_stranded {
+    if needs_reload {
       expect notices(tab) == [until_reload]
     } else if tab.value("Odds for Lead") == "{stored_board(tab).odds.lead}" {
       expect notices(tab).is_empty()
+      expect tab.value("Odds for Proposal") == "{stored_board(tab).odds.proposal}"
     } else {
       expect notices(tab) == [unsaved]
     }
   }
+}
+
+test "the notice stays in sight when the board is scrolled" {
+  set_time_limit(120s)
+  tab = open_team()
+  tab.resize(each(390, 1280), 500)
+  tab.set_storage_full(true)
+  make_edit(tab, :odds)
+  tab.scroll_by(css(".stage-lead ul"), 0.0, 2000.0)
+  wait(1s)
+  (bar, notice) = (tab.bounding_box(css(".shell > header")), tab.bounding_box(css(".unsaved")))
+  expect tab.bounding_box(css("h1")).y < 0.0 and notice.y >= bar.y + bar.height
+}
+
+// A test has only one version of the page, so a full storage stands in for the slot's refusal.
+test "a failed save over a later version's fields calls for a reload, and over an older one's doesn't" {
+  tab = open_team()
+  saved = tab.stored(:unsent, "pipeline") else panic("the team was saved")
+  (quotas, notice) = each((`,"quotas":[],"later":1`, until_reload), ("", unsaved))
+  expect saved.contains(`,"quotas":[]`)
+  tab.store(:unsent, "pipeline", saved.replace(`,"quotas":[]`, quotas))
+  tab.set_storage_full(true)
+  make_edit(tab, :odds)
+  expect notices(tab) == [notice]
+}
+
+test "a tab whose unsaved edits are all taken back catches up, and can save again" {
+  tab = open_team()
+  tab.set_storage_full(true)
+  make_edit(tab, :odds)
+  tab.set_storage_full(false)
+  enter_odds(open_tab("/"), "Proposal", "60")
+  expect notices(tab) == [until_reload]
+  if each(true, false) { tab.click("Undo") } else { enter_odds(tab, "Lead", "10") }
+  expect notices(tab).is_empty() and tab.value("Odds for Proposal") == "60"
+  expect tab.is_disabled("Undo") and tab.is_disabled("Redo")
+  make_edit(tab, :odds)
+  expect stored_board(tab).odds.lead == 15
 }
