@@ -1,5 +1,7 @@
-import test_tabs { open_tab }
-import ./team { edit_deal, lane, open_team }
+import test_tabs { css, open_tab }
+import ./team {
+  board_forecast, edit_deal, enter_odds, lane, on_offer, open_five_reviewed, open_team, rename,
+}
 
 with test_tabs
 
@@ -39,4 +41,38 @@ test "undoing an edit that there was no room for doesn't erase another tab's wor
   edit_deal(other, "Mill", "Name", "Forge")
   tab.click("Undo")
   expect lane(other, "proposal") == ["Forge"]
+}
+
+test "the keys undo odds that have just been entered, and only the typing of those that haven't" {
+  set_time_limit(120s)
+  tab = open_five_reviewed()
+  _ = tab.bounding_box(css("main"))  // This moves the test to Chromium, which has its own Undo.
+  tab.click("Forecast")
+  rename(tab, "Bo", "Abe")
+  tab.click("Board")
+  enter_odds(tab, "Proposal", "60")
+  tab.press("ctrl+z")
+  expect tab.value("Odds for Proposal") == "50" and board_forecast(tab) == "$71,000.00"
+  expect on_offer(tab) == ["Abe", "Ana"]
+  tab.press("ctrl+shift+z")
+  expect tab.value("Odds for Proposal") == "60" and board_forecast(tab) == "$79,000.00"
+
+  tab.click("Changes")
+  expect tab.texts(css(".wide tbody tr"))
+    == ["Acme Ana Odds changed Proposal 50% → Proposal 60% +$8,000.00"]
+  expect tab.texts(css(".against-quota tbody tr"))
+    == ["Ana +$8,000.00 $100,000 (unchanged) +$8,000.00"]
+
+  tab.click("Board")
+  tab.type("Odds for Proposal", "70")
+  tab.press("ctrl+z")
+  expect tab.value("Odds for Proposal") == "60" and board_forecast(tab) == "$79,000.00"
+}
+
+test "the browser's Undo in another field doesn't bring back the old odds" {
+  tab = open_five_reviewed()
+  _ = tab.bounding_box(css("main"))  // This moves the test to Chromium.
+  enter_odds(tab, "Proposal", "60")
+  tab.press_in("Find a deal", "ctrl+z")
+  expect tab.value("Odds for Proposal") == "60" and board_forecast(tab) == "$79,000.00"
 }
