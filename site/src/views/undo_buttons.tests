@@ -1,4 +1,6 @@
+import json
 import test_tabs { css, open_tab }
+import ../rules/examples { a_deal, pipeline_of }
 import ./team {
   board_forecast, edit_deal, enter_odds, lane, on_offer, open_five_reviewed, open_team, rename,
 }
@@ -75,4 +77,52 @@ test "the browser's Undo in another field doesn't bring back the old odds" {
   enter_odds(tab, "Proposal", "60")
   tab.press_in("Find a deal", "ctrl+z")
   expect tab.value("Odds for Proposal") == "60" and board_forecast(tab) == "$79,000.00"
+}
+
+type Keystroke = digits | mistake | enter | leave | undo | redo
+type Keystrokes = List<Keystroke> where it.size <= 12
+
+// The board has one lead of $100, so its forecast in dollars is the odds that are in force.
+test "whatever keys are pressed, the field has what's being typed or else the odds in force" (
+  keys: Keystrokes,
+) {
+  set_time_limit(120s)
+  field = "Odds for Lead"
+  tab = open_tab("/")
+  tab.store(:unsent, "pipeline", json.encode(pipeline_of([a_deal("Mill", :lead, 100_00)])))
+  var entered: List<Int> = [10], current = 0, typed: Int? = none, is_taken_back = false
+  for at, key in keys {
+    match key {
+      :digits | :mistake => {
+        number = if key == :digits { 20 + at } else { 101 }
+        tab.type(field, "{number}")
+        typed = number
+        is_taken_back = false
+      }
+      :enter | :leave => {
+        if key == :enter { tab.press_in(field, "enter") } else { tab.focus("Add deal") }
+        if typed is some(number) and number <= 100 and not is_taken_back {
+          current += 1
+          entered = entered[..current] + [number]
+        }
+
+        typed = none
+      }
+      :undo => {
+        tab.press_in(field, "ctrl+z")
+        if typed is none { current = max(current - 1, 0) } else { is_taken_back = true }
+      }
+      :redo => {
+        tab.press_in(field, "ctrl+shift+z")
+        if typed is none {
+          current = min(current + 1, entered.size - 1)
+        } else {
+          is_taken_back = false
+        }
+      }
+    }
+
+    shown = if typed is some(number) and not is_taken_back { number } else { entered[current] }
+    expect board_forecast(tab) == "${entered[current]}.00" and tab.value(field) == "{shown}"
+  }
 }
