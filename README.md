@@ -161,6 +161,7 @@ Everything else is only tested: the charts, dragging, Undo, using several tabs, 
 - Reviews are in order of the device's clock. One that's saved while that's wrong stays out of order, which affects the slips.
 - An amount that could be two numbers, such as 12,50 or 250.000, is refused.
 - Undo covers the last 100 edits to deals, odds, quotas and names, until a reload or another tab's edit. It doesn't cover snapshots.
+- Odds are entered by Enter, or by leaving their field. Until then, the keys for Undo and Redo take back and restore just the typing. After that they do what the buttons do, even in the field.
 - If the browser's storage is full, a snapshot isn't saved, and its dialog says so. An edit or an import stays on the screen, and is saved with the next edit that fits. Until then every screen has a notice that can't be dismissed. Download a backup before you reload, and not an export, which has no quotas.
 - If another tab saves while this one has unsaved edits, this one can't save again until it's reloaded, and its notice says so. Its backup has its own edits and not the other tab's. Until it's reloaded it also doesn't notice that the saved deals have become unreadable, though it leaves them as they are.
 - The browser asks before a tab is closed on an unsaved edit, a changed form, the snapshot dialog or a restore.

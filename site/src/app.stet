@@ -110,7 +110,9 @@ view UnsavedNotice() {
     <span>
       "Your changes couldn't be saved on this device. A reload would lose your edits. "
       "A backup keeps them, so download one under Your data."
-      if deals.is_stranded { <strong>" This tab can't save again until it's reloaded."</strong> }
+      if deals.is_stranded {
+        <strong>" This tab can't save again until it's reloaded."</strong>
+      }
     </span>
   </p>
 }

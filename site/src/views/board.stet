@@ -2,11 +2,10 @@
 import icons { Icon }
 import page
 import extra/sortable
-import widgets/toasts
 import ../rules/deal { Cents, Deal }
 import ../rules/forecast { Scope, total_at }
 import ../rules/quarter { Quarter }
-import ../rules/stage { Percent, Stage }
+import ../rules/stage { Stage }
 import ../state/calendar
 import ../state/deals
 import ../state/focus
@@ -14,6 +13,7 @@ import ./card { Card }
 import ./deal_finder { DealFinder }
 import ./deal_form { DealForm }
 import ./money
+import ./odds_field { OddsField }
 import ./pickers { ScopePickers }
 import ./reminders
 import ./summary { OverdueElsewhere, Summary }
@@ -90,25 +90,11 @@ fn blank_deal() -> Deal {
 view LaneHeading(stage: Stage, count: Int, weighted: Cents) {
   live chance = deals.pipeline.odds.at(stage)
 
-  fn enter_odds(typed: Str) {
-    if typed.replace("%", "").trim().to_int() is some(number) and Percent.of(number) is some(odds) {
-      _ = deals.set_odds(stage, odds)
-    } else {
-      toasts.show("Odds are a whole number from 0 to 100.", kind: :warning)
-    }
-  }
-
   <div class="lane-heading">
     <h2>"{stage.label} " <span class="count">"{count}"</span></h2>
     if stage.is_open() {
       <label class="odds" data-tip="Chance of winning">
-        <input
-          inputmode="numeric"
-          aria-label="Odds for {stage.label}"
-          value="{@chance}"
-          on.change={enter_odds(value)}
-        />
-        "%"
+        <OddsField stage={stage} chance={@chance}/>"%"
       </label>
     } else {
       <span class="odds">"{@chance}%"</span>

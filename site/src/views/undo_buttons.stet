@@ -3,7 +3,7 @@ import icons { Icon }
 import widgets/shortcuts { Command, Listener }
 import ../state/deals
 
-type Step = undo | redo
+pub type Step = undo | redo
 
 const commands: List<Command<Step>> = [
   Command { id: :undo, label: "Undo", keys: "mod+z" },
@@ -13,7 +13,16 @@ const commands: List<Command<Step>> = [
 var listener = Listener()
 
 pub fn hear_key(key: KeyEvent) {
-  step = @listener.press(key, commands) else return
+  if @listener.press(key, commands) is some(step) { take_step(step) }
+}
+
+// `hear_key` leaves a field its keys. This is for one that wants them, in place of the browser's
+// Undo.
+pub fn step_in_field(key: KeyEvent) -> Step? {
+  @listener.press(KeyEvent { ..key, in_text_field: false }, commands)
+}
+
+pub fn take_step(step: Step) {
   match step {
     :undo => deals.undo()
     :redo => deals.redo()
