@@ -5,7 +5,7 @@ import ./screen { Screen }
 import ./workspace { Backup }
 import ../views/team {
   add_deal, add_quota, board_forecast, choose_file, drag_to, edit_deal, enter_odds, lane,
-  open_acme_and_dock, open_five_reviewed, open_team, open_with,
+  open_acme_and_dock, open_five_reviewed, open_pipeline, open_team, open_with,
 }
 
 with test_tabs
@@ -303,4 +303,70 @@ test "a tab whose unsaved edits are all taken back catches up, and can save agai
   expect tab.is_disabled("Undo") and tab.is_disabled("Redo")
   make_edit(tab, :odds)
   expect stored_board(tab).odds.lead == 15
+}
+
+fn damage_and_reload(tab: BrowserTab) {
+  tab.store(:unsent, "pipeline", "damaged")
+  tab.reload()
+}
+
+test "a page that opens on unreadable deals gives no figures for them, and still has the snapshots" {
+  set_time_limit(120s)
+  tab = open_five_reviewed()
+  drag_to(tab, "Acme", "won")
+  wait(1m)
+  for control in ["Save snapshot", "Save"] { tab.click(control) }
+  damage_and_reload(tab)
+  for name in ["Board", "Forecast", "Quotas"] {
+    tab.click(role(:link, name))
+    expect tab.has_text(css("main .alert"), warning)
+    expect not tab.screen().chars.any(char => char.is_digit())
+  }
+
+  tab.click(role(:link, "Reviews"))
+  expect tab.texts(css(".chart .column")) == ["$71,000.00 Mar 1", "$111,000.00 Mar 1"]
+  tab.click(role(:link, "Changes"))
+  expect not tab.has_text(css("main"), "Now")
+  expect ["from", "to"].map(end => tab.texts(css("[aria-label='Compare {end}'] option")))
+    == [["Mar 1, 2027, 9:00 AM"], ["Mar 1, 2027, 9:01 AM"]]
+  tab.click("Copy as text")
+  expect tab.copied()?.starts_with("The Q1 2027 forecast rose by $40,000.00 to $111,000.00.")
+    == true
+
+  for control in ["Your data", "Export CSV"] { tab.click(control) }
+  expect tab.has_text(
+    css("dialog .alert"),
+    "Nothing was exported. Your saved deals couldn't be read.",
+  )
+  expect tab.downloads().is_empty()
+}
+
+test "with unreadable deals, one snapshot has nothing to be compared with" {
+  tab = open_five_reviewed()
+  damage_and_reload(tab)
+  tab.click(role(:link, "Changes"))
+  expect tab.is_visible("There's nothing to compare yet") and not tab.screen().contains("$")
+}
+
+test "no dialog counts the deals that the page couldn't read" {
+  tab = open_five_reviewed()
+  damage_and_reload(tab)
+  tab.click("Save snapshot")
+  expect tab.has_text(css("dialog"), "It keeps the whole team's deals, the odds")
+  for control in ["Cancel", "Your data", "Empty the board"] { tab.click(control) }
+  expect tab.is_visible(
+    "This erases 1 snapshot, and can't be undone. It also erases the deals that couldn't be read."
+  )
+}
+
+test "a tab that had read the deals before they were damaged still shows and exports them" {
+  (board, forecast) = each((five_deals_and_quotas(), "$71,000.00"), (Pipeline(), "$0.00"))
+  tab = open_pipeline(board)
+  for control in ["Save snapshot", "Save"] { tab.click(control) }
+  tab.store(:unsent, "pipeline", "damaged")
+  expect tab.has_text(css("main .alert"), warning) and board_forecast(tab) == forecast
+  tab.click("Reviews")
+  expect tab.texts(css(".chart .column")) == ["{forecast} Mar 1", "{forecast} Now"]
+  for control in ["Your data", "Export CSV"] { tab.click(control) }
+  expect tab.downloads()[0].text().lines().size == 1 + board.deals.size
 }
