@@ -37,8 +37,11 @@ var is_overtaken = false
 
 live other_tabs = storage.watch(slot_key, on.outside_change: check_if_overtaken())
 
-pub live pipeline = @store.value
-pub live owners = in_order(@pipeline.owners())
+// It's none if the page has only found unreadable deals. The slot then has an empty board in their
+// place, which mustn't leave this file.
+pub live pipeline: Pipeline? = if @store.is_unreadable { @store.found } else { @store.value }
+
+pub live owners = in_order(@store.value.owners())
 pub live is_unreadable = @store.is_unreadable
 pub live is_saved = not @store.has_failed
 pub live can_undo = @history.can_undo()
@@ -88,7 +91,7 @@ pub fn set_quota(person: Person, quarter: Quarter, amount: Amount?) -> Bool {
 // This is one step for Undo. It returns how many were copied, or none if it's refused.
 pub fn copy_quotas(from: Quarter, to: Quarter) -> Int? {
   before = try change_with_undo(it => it.copy_quotas(from, to))
-  @pipeline.quotas.size - before.quotas.size
+  @store.value.quotas.size - before.quotas.size
 }
 
 // This is one step for Undo. `listed` has everyone whose name is taken.
@@ -97,18 +100,18 @@ pub fn rename(person: Person, to: Str, listed: [Text]) -> Bool {
 }
 
 pub fn undo() {
-  var restored = copy @pipeline
+  var restored = copy @store.value
   if @history.undo(edit restored) { return_to(restored) }
 }
 
 pub fn redo() {
-  var restored = copy @pipeline
+  var restored = copy @store.value
   if @history.redo(edit restored) { return_to(restored) }
 }
 
 // A tab can miss another's work, as when it's frozen, so this checks that nothing has changed.
 fn return_to(restored: Pipeline) {
-  seen = @pipeline
+  seen = @store.value
   _ = write(it => if it == seen { it = copy restored })
 }
 
@@ -126,7 +129,7 @@ fn change(make_change: pure fn(edit Pipeline)) -> Bool { change_with_undo(make_c
 // This and `write` return the deals as they were, or none if the change is refused.
 fn change_with_undo(make_change: pure fn(edit Pipeline)) -> Pipeline? {
   before = try write(make_change)
-  if before != @pipeline { @history.record(before) }
+  if before != @store.value { @history.record(before) }
   before
 }
 
