@@ -68,6 +68,11 @@ These limits hold for every rule below.
 
 - Only tested: with every kind of edit, and with generated runs of edits, Undo, a full storage, another tab's saves and reloads.
 
+**No screen or copied text gives a figure for deals that the page never read.**
+
+- Checked by the compiler: code can't use the live deals without handling the case that they weren't read.
+- Only tested: telling when that is, and what each screen, dialog and the export then do.
+
 **The deals that keep slipping are flagged.**
 
 - Proved: over a run of reviews, a deal is flagged if it's open in the last one and its date has moved later at two or more of them, and otherwise it isn't. It's flagged once, with the right number of slips.
@@ -166,6 +171,7 @@ Everything else is only tested: the charts, dragging, Undo, using several tabs, 
 - If another tab saves while this one has unsaved edits, this one can't save again until it's reloaded, and its notice says so. Its backup has its own edits and not the other tab's. Until it's reloaded it also doesn't notice that the saved deals have become unreadable, though it leaves them as they are.
 - The browser asks before a tab is closed on an unsaved edit, a changed form, the snapshot dialog or a restore.
 - While the saved deals are unreadable, edits, imports and new snapshots are refused, and the page says why. The warning offers the unreadable text as a download, exactly as it's stored. Restoring a backup, loading the sample or emptying the board ends this, after the usual question.
+- If the page opens on unreadable deals, Board, Forecast and Quotas have that warning and no figures, and an export is refused. Changes and Reviews leave out "Now", and still show, compare and copy the snapshots. A tab that had read the deals before they were damaged goes on showing and exporting them.
 - A backup leaves out whatever can't be read, and a restore erases it. The page says so beforehand.
 - A restore stores the backup before it erases any snapshot, so it needs room for both sets. If that isn't there, it says so and changes nothing. Closing the tab midway can leave some of both sets, and restoring again mends that. Tabs take turns, by a lock that browsers only have on https or localhost, so don't serve the page over plain http. Where the browser has no lock, or refuses it, restoring and emptying go ahead without one, and two tabs that do so at once can erase each other's snapshots.
 - Every snapshot in a backup is restored. One whose id is already in use gets a new id. A backup's names aren't checked, so one that's edited by hand can have a blank salesperson.

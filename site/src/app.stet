@@ -82,9 +82,10 @@ view Page() {
       <DamageNotices/>
       if not reviews.is_loading {
         match screen.current {
-          :board => <BoardScreen/>
-          :forecast => <ForecastScreen/>
-          :quotas => <QuotasScreen/>
+          :board if deals.pipeline is some(pipeline) => <BoardScreen pipeline={pipeline}/>
+          :forecast if deals.pipeline is some(pipeline) => <ForecastScreen pipeline={pipeline}/>
+          :quotas if deals.pipeline is some(pipeline) => <QuotasScreen pipeline={pipeline}/>
+          :board | :forecast | :quotas => <NoFigures/>
           :changes => <ChangesScreen/>
           :reviews => <ReviewsScreen/>
         }
@@ -138,6 +139,14 @@ view DamageNotices() {
       "{count} couldn't be read. If you have a backup, restore it under Your data."
     </p>
   }
+}
+
+view NoFigures() {
+  <header><h1>{screen.current.label}</h1></header>
+  <div class="empty">
+    <h2>"There are no figures to show"</h2>
+    <p>"They come from your saved deals. Any snapshots are still under Changes and Reviews."</p>
+  </div>
 }
 
 fn download_unreadable() {

@@ -18,15 +18,24 @@ pub data Span { from: Size, to: Size } where from < to
 
 var choice: Choice? = none
 
-pub live span: Span? =
-  chosen_span(@choice, reviews.snapshots) else usual_span(reviews.snapshots, deals.pipeline)
+// There's a position for each snapshot, and one for the live board if the page has read it.
+pub live position_count = reviews.snapshots.size + if deals.pipeline is none { 0 } else { 1 }
 
-pub live slipping_now = slipping_at(reviews.snapshots.size)
+pub live span: Span? = chosen_span(@choice, reviews.snapshots, @position_count)
+  else usual_span(reviews.snapshots, deals.pipeline)
+
+pub live slipping_now: List<Trail> = if deals.pipeline is none {
+  []
+} else {
+  slipping_at(reviews.snapshots.size)
+}
 
 pub fn choose(from: Str, to: Text?) { @choice = Choice { from, to } }
 
 pub fn pipeline_at(position: Size) -> Pipeline {
-  people.past_pipelines.get(position) else deals.pipeline
+  people.past_pipelines.get(position)
+    else deals.pipeline
+    else panic("unread deals have no position")
 }
 
 pub fn day_at(position: Size) -> Text {
@@ -45,18 +54,22 @@ pub fn Span.gap_bridge(self) -> GapBridge? {
   GapBridge.between(pipeline_at(@from), pipeline_at(@to), focus.scope)
 }
 
-// A span always runs forward, so it ends at the live board if its end has gone or comes too early.
-fn chosen_span(wanted: Choice?, snapshots: [Snapshot]) -> Span? {
+// A span always runs forward, so it ends at the last position if its end has gone or comes too
+// early.
+fn chosen_span(wanted: Choice?, snapshots: [Snapshot], count: Size) -> Span? {
   ids = try wanted
   from = try snapshots.find_where(snapshot => snapshot.id == ids.from)
-  to = snapshots.find_where(snapshot => snapshot.id == ids.to) else snapshots.size
-  Span { from, to: if to > from { to } else { snapshots.size } }
+  last = count - 1
+  if from == last { return none }
+  to = snapshots.find_where(snapshot => snapshot.id == ids.to) else last
+  Span { from, to: if to > from { to } else { last } }
 }
 
 // That's from the last review to now. Just after a review there's nothing to see there, so it's
-// then from the review before.
-fn usual_span(snapshots: [Snapshot], now: Pipeline) -> Span? {
+// then from the review before, as it is if the live board is unknown.
+fn usual_span(snapshots: [Snapshot], now: Pipeline?) -> Span? {
   last = try snapshots.last()
-  to = if snapshots.size > 1 and last.pipeline == now { snapshots.size - 1 } else { snapshots.size }
-  Span { from: to - 1, to }
+  ends_at_last = now is none or (snapshots.size > 1 and last.pipeline == now)
+  to = if ends_at_last { snapshots.size - 1 } else { snapshots.size }
+  if to == 0 { none } else { Span { from: to - 1, to } }
 }

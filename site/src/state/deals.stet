@@ -41,7 +41,7 @@ live other_tabs = storage.watch(slot_key, on.outside_change: check_if_overtaken(
 // place, which mustn't leave this file.
 pub live pipeline: Pipeline? = if @store.is_unreadable { @store.found } else { @store.value }
 
-pub live owners = in_order(@store.value.owners())
+pub live owners = in_order(@pipeline?.owners() else [])
 pub live is_unreadable = @store.is_unreadable
 pub live is_saved = not @store.has_failed
 pub live can_undo = @history.can_undo()
@@ -60,6 +60,8 @@ pub fn is_readable_now() -> Bool {
   read_again()
   not @store.is_unreadable
 }
+
+pub fn find(id: Str) -> Deal? { (try @pipeline).find(id) }
 
 pub fn stored_text() -> Text? { Storage.get(:unsent, slot_key) }
 

@@ -1,6 +1,7 @@
 import json
 import test_tabs { BrowserTab, css, open_tab, role, wait }
 import ../rules/examples { five_deals_and_quotas }
+import ../rules/snapshot { Snapshot }
 import ./screen { Screen }
 import ./workspace { Backup }
 import ../views/team {
@@ -56,9 +57,9 @@ test "an edit doesn't hide that the saved deals are unreadable" {
   tab = open_acme_and_dock()
   tab.store(:unsent, "pipeline", "damaged")
   tab.reload()
-  make_edit(tab, :odds)
+  make_edit(tab, :spreadsheet)
   tab.reload()
-  expect tab.has_text(css("main .alert"), warning) and tab.value("Odds for Lead") == "10"
+  expect tab.has_text(css("main .alert"), warning)
   expect not tab.has_text(css("main"), "There are no deals here yet.")
   tab.click("Download the unreadable text")
   expect tab.downloads()[0].text() == "damaged"
@@ -88,12 +89,17 @@ test "every kind of edit is refused, even if the tab hasn't heard that the deals
   expect_refusal(tab)
 }
 
-test "every edit that an empty board offers is refused, if the page opens on unreadable deals" {
+test "an import is the only edit on offer, and is refused, if the page opens on unreadable deals" {
   set_time_limit(120s)
   tab = open_acme_and_dock()
   tab.store(:unsent, "pipeline", "damaged")
   tab.reload()
-  make_edit(tab, each(:addition, :odds, :spreadsheet, :quota))
+  for name in ["Board", "Forecast", "Quotas"] {
+    tab.click(role(:link, name))
+    expect tab.texts(css("main :is(button, input, select)")) == ["Download the unreadable text"]
+  }
+
+  make_edit(tab, :spreadsheet)
   expect_refusal(tab)
 }
 
@@ -369,4 +375,30 @@ test "a tab that had read the deals before they were damaged still shows and exp
   expect tab.texts(css(".chart .column")) == ["{forecast} Mar 1", "{forecast} Now"]
   for control in ["Your data", "Export CSV"] { tab.click(control) }
   expect tab.downloads()[0].text().lines().size == 1 + board.deals.size
+}
+
+test "with unreadable deals, the screens follow another tab that deletes snapshots or mends the deals" {
+  set_time_limit(120s)
+  tab = open_pipeline(five_deals_and_quotas())
+  for day in 1..=3 {
+    snapshot =
+      Snapshot("{day}", examples.day("2027-02-0{day}").start_of_day(), "", stored_board(tab))
+    tab.store_file("snapshots/{day}", json.encode(snapshot).bytes)
+  }
+
+  damage_and_reload(tab)
+  tab.click(role(:link, "Changes"))
+  chart = open_tab("/?screen=reviews")
+  expect tab.texts(css(".step.total")) == ["Feb 2 $71,000.00", "Feb 3 $71,000.00"]
+  tab.type("Compare from", "Feb 1, 2027, 12:00 AM")
+  expect tab.texts(css(".step.total")) == ["Feb 1 $71,000.00", "Feb 3 $71,000.00"]
+  chart.click("Delete Feb 3, 2027, 12:00 AM")
+  chart.click("Delete")
+  expect tab.texts(css(".step.total")) == ["Feb 1 $71,000.00", "Feb 2 $71,000.00"]
+  chart.click("Delete Feb 2, 2027, 12:00 AM")
+  chart.click("Delete")
+  expect tab.is_visible("There's nothing to compare yet")
+  expect chart.texts(css(".chart .column")) == ["$71,000.00 Feb 1"]
+  tab.store(:unsent, "pipeline", json.encode(five_deals_and_quotas()))
+  expect tab.texts(css(".step.total")) == ["Feb 1 $71,000.00", "Now $71,000.00"]
 }

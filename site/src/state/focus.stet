@@ -24,6 +24,12 @@ live coming_quarters = List
   .filled_by(quarters_ahead + 1, count => Quarter.of(calendar.today).plus(count))
   .filter_map(quarter => quarter)
 
+live board_quarters: List<Quarter> = if deals.pipeline is some(pipeline) {
+  pipeline.deals.map(deal => deal.quarter()) + pipeline.quota_quarters()
+} else {
+  []
+}
+
 live past_quarters = reviews.snapshots.flat_map(snapshot => {
   forecast.quarters(snapshot.pipeline) + snapshot.pipeline.quota_quarters()
 })
@@ -31,13 +37,7 @@ live past_quarters = reviews.snapshots.flat_map(snapshot => {
 live past_owners = people.past_pipelines.flat_map(pipeline => pipeline.owners())
 
 // What's chosen is always on offer, even after its last deal has gone.
-pub live quarters = choices(
-  deals.pipeline.deals.map(deal => deal.quarter())
-    + deals.pipeline.quota_quarters()
-    + @past_quarters
-    + @coming_quarters,
-  @scope.quarter,
-)
+pub live quarters = choices(@board_quarters + @past_quarters + @coming_quarters, @scope.quarter)
 
 pub live owners = in_order(choices(deals.owners + @past_owners, @scope.owner))
 

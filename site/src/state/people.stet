@@ -1,17 +1,12 @@
 // What each salesperson is called today, and the past reviews under those names.
-import ../rules/names { Person }
-import ../rules/pipeline { Pipeline }
+import ../rules/names { Naming, Person }
 import ./deals
 import ./reviews
 
-live has_no_board = deals.is_unreadable and deals.pipeline == Pipeline()
-
 // If the page opened on unreadable deals, the last snapshot has the latest names that are known.
-pub live naming = if @has_no_board and reviews.snapshots.last() is some(last) {
-  last.pipeline.naming
-} else {
-  deals.pipeline.naming
-}
+pub live naming = deals.pipeline?.naming
+  else reviews.snapshots.last()?.pipeline.naming
+  else Naming {}
 
 // There's one for each snapshot, in the same order. These are copies to show, and are never saved.
 pub live past_pipelines = reviews.snapshots.map(snapshot => snapshot.pipeline.under(@naming))

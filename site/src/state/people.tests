@@ -56,7 +56,7 @@ test "a page that opens on unreadable deals has the last snapshot's names, and s
   tab = open_renamed()
   review(tab)
   tab.store(:unsent, "pipeline", "damaged")
-  tab.reload()
+  tab.visit("/?screen=reviews")
   expect on_offer(tab) == ["Abe", "Ana"]
   for control in ["Your data", "Download a backup"] { tab.click(control) }
   choose_file(tab, ".json", tab.downloads()[0].body)

@@ -60,7 +60,10 @@ pub fn Backup.contents(self) -> Text {
 
 // A board that can't be read is backed up as an empty one, which keeps the names that are shown.
 fn everything() -> Backup {
-  Backup { pipeline: deals.pipeline.under(people.naming), snapshots: reviews.snapshots }
+  Backup {
+    pipeline: (deals.pipeline else Pipeline()).under(people.naming),
+    snapshots: reviews.snapshots,
+  }
 }
 
 pub fn backup_text() -> Text { json.encode(everything()) }
@@ -84,7 +87,13 @@ pub fn restore_if_sure(backup: Backup) -> Bool {
 // No old snapshot is erased until all that's new is stored. So if storage runs out, the way back
 // only takes deleting, which needs no room.
 fn replace_if_sure(backup: Backup, question: Str, accept: Str) -> Bool {
-  var detail = "This erases {everything().contents()}, and can't be undone."
+  shown = if deals.pipeline is none {
+    reviews.snapshots.size.with_noun("snapshot", "snapshots")
+  } else {
+    everything().contents()
+  }
+
+  var detail = "This erases {shown}, and can't be undone."
   if @unreadable is some(unreadable) { detail.add(" It also erases {unreadable}.") }
   if not await dialog.confirm(question, detail: detail, accept: accept, is_destructive: true) {
     return false

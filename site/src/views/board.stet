@@ -4,8 +4,9 @@ import page
 import extra/sortable
 import ../rules/deal { Cents, Deal }
 import ../rules/forecast { Scope, total_at }
+import ../rules/pipeline { Pipeline }
 import ../rules/quarter { Quarter }
-import ../rules/stage { Stage }
+import ../rules/stage { Percent, Stage }
 import ../state/calendar
 import ../state/deals
 import ../state/focus
@@ -20,10 +21,10 @@ import ./summary { OverdueElsewhere, Summary }
 
 data Editing { deal: Deal, is_new: Bool = false }
 
-pub view BoardScreen() {
+pub view BoardScreen(pipeline: Pipeline) {
   var editing: Editing? = none
 
-  live shown = deals.pipeline.deals.filter(deal => focus.scope.covers(deal))
+  live shown = pipeline.deals.filter(deal => focus.scope.covers(deal))
   live lists = Stage.all.map(stage => @shown.filter(deal => deal.stage == stage))
   live board = sortable.board(@lists, deal => deal.id, deal => deal.name, on.move: drop(value))
 
@@ -31,14 +32,14 @@ pub view BoardScreen() {
     <h1>"Pipeline"</h1>
     <div class="tools">
       <ScopePickers/>
-      <div><DealFinder on.find={@editing = Editing { deal: value }}/></div>
+      <div><DealFinder deals={pipeline.deals} on.find={@editing = Editing { deal: value }}/></div>
       <button on.click={@editing = Editing { deal: blank_deal(), is_new: true }}>
         <Icon name={icons.plus}/>"Add deal"
       </button>
     </div>
   </header>
-  <Summary/>
-  <OverdueElsewhere/>
+  <Summary pipeline={pipeline}/>
+  <OverdueElsewhere pipeline={pipeline}/>
   if @shown.is_empty() and not deals.is_unreadable {
     <p class="notice">"There are no deals here yet. Add one, and drag it along as it advances."</p>
   }
@@ -47,8 +48,9 @@ pub view BoardScreen() {
       <div class="lane stage-{stage.name}">
         <LaneHeading
           stage={stage}
+          chance={pipeline.odds.at(stage)}
           count={@lists[at].size}
-          weighted={total_at(deals.pipeline, focus.scope, stage)}
+          weighted={total_at(pipeline, focus.scope, stage)}
         />
         <sortable.Column board={@board} index={at} label={stage.label} class="cards">
           view row(deal) {
@@ -62,6 +64,7 @@ pub view BoardScreen() {
     <DealForm
       key={editing.deal.id}
       seen={editing.deal}
+      odds={pipeline.odds}
       is_new={editing.is_new}
       on.close={@editing = none}
     />
@@ -70,7 +73,7 @@ pub view BoardScreen() {
 
 fn drop(move: sortable.Move<Text>) {
   stage = Stage.all[move.to.list]
-  deal = copy (deals.pipeline.find(move.id) else return)
+  deal = copy (deals.find(move.id) else return)
   if not deals.move(deal.id, stage, move.before) { return }
   if stage == :won and deal.stage != :won { reminders.offer_to_close_today(deal) }
 }
@@ -87,17 +90,15 @@ fn blank_deal() -> Deal {
   }
 }
 
-view LaneHeading(stage: Stage, count: Int, weighted: Cents) {
-  live chance = deals.pipeline.odds.at(stage)
-
+view LaneHeading(stage: Stage, chance: Percent, count: Int, weighted: Cents) {
   <div class="lane-heading">
     <h2>"{stage.label} " <span class="count">"{count}"</span></h2>
     if stage.is_open() {
       <label class="odds" data-tip="Chance of winning">
-        <OddsField stage={stage} chance={@chance}/>"%"
+        <OddsField stage={stage} chance={chance}/>"%"
       </label>
     } else {
-      <span class="odds">"{@chance}%"</span>
+      <span class="odds">"{chance}%"</span>
     }
     <p class="worth">
       <span class="lane-total">

@@ -5,6 +5,7 @@ import widgets/toasts
 import ../rules/changes { Reason }
 import ../rules/snapshot { Snapshot }
 import ../state/comparison { Span }
+import ../state/deals
 import ../state/focus
 import ../state/reviews
 import ./against_quota { AgainstQuota }
@@ -28,7 +29,11 @@ pub view ChangesScreen() {
     <div class="empty">
       <Icon name={icons.camera}/>
       <h2>"There's nothing to compare yet"</h2>
-      <p>"Save a snapshot, and every change after it will be accounted for here."</p>
+      if deals.pipeline is none {
+        <p>"Without your saved deals, it takes two snapshots."</p>
+      } else {
+        <p>"Save a snapshot, and every change after it will be accounted for here."</p>
+      }
     </div>
   }
 }
@@ -38,7 +43,7 @@ view SpanPickers(span: Span) {
   live to: Text? = reviews.snapshots.get(span.to)?.id
 
   <select aria-label="Compare from" value={@from} on.change={comparison.choose(value, @to)}>
-    for snapshot in reviews.snapshots key snapshot.id {
+    for at, snapshot in reviews.snapshots if at + 1 < comparison.position_count key snapshot.id {
       <option value={snapshot.id}>{name_of(snapshot)}</option>
     }
   </select>
@@ -47,7 +52,7 @@ view SpanPickers(span: Span) {
     for at, snapshot in reviews.snapshots if at > span.from key snapshot.id {
       <option value={snapshot.id}>{name_of(snapshot)}</option>
     }
-    <option value="">"Now"</option>
+    if deals.pipeline is not none { <option value="">"Now"</option> }
   </select>
 }
 

@@ -2,14 +2,13 @@
 import widgets/combobox { Combobox }
 import ../rules/deal { Deal }
 import ../rules/entry
-import ../state/deals
 
 const most_listed = 12
 
-pub view DealFinder(on.find: Deal) {
+pub view DealFinder(deals: [Deal], on.find: Deal) {
   var typed = ""
 
-  live matches = entry.search(deals.pipeline.deals, @typed, deal => deal.name)
+  live matches = entry.search(deals, @typed, deal => deal.name)
 
   fn pick(deal: Deal) {
     @typed = ""

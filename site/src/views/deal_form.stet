@@ -5,7 +5,7 @@ import widgets/dialog
 import widgets/toasts
 import ../rules/deal { Deal }
 import ../rules/entry
-import ../rules/stage { Stage }
+import ../rules/stage { Odds, Stage }
 import ../state/deals
 import ../state/focus
 import ../state/people
@@ -14,7 +14,7 @@ import ./owner_field { OwnerField }
 import ./reminders
 
 // `seen` is the deal as it was when the dialog opened.
-pub view DealForm(seen: Deal, is_new: Bool, on.close) {
+pub view DealForm(seen: Deal, odds: Odds, is_new: Bool, on.close) {
   live seen_amount = if is_new { "" } else { money.to_edit(seen.amount) }
 
   var name = seen.name
@@ -98,7 +98,7 @@ pub view DealForm(seen: Deal, is_new: Bool, on.close) {
       </div>
       <p class="effect">
         if @entered is some(deal) {
-          {effect_of(deal)}
+          {effect_of(deal, odds)}
         } else {
           "Its weighted value will show here."
         }
@@ -120,20 +120,20 @@ pub view DealForm(seen: Deal, is_new: Bool, on.close) {
 fn problem_with(deal: Deal) -> Text? {
   if deal.name.is_empty() { return "Give the deal a name." }
   if deal.owner.is_empty() { return "Say whose deal it is." }
+  pipeline = deals.pipeline else return deals.refusal
 
   // Deals that were saved apart can keep their names, even if those match.
-  if deals.pipeline.find(deal.id)?.name == deal.name { return none }
+  if pipeline.find(deal.id)?.name == deal.name { return none }
   key = entry.name_key(deal.name)
-  if deals.pipeline.deals.any(other => other.id != deal.id and entry.name_key(other.name) == key) {
+  if pipeline.deals.any(other => other.id != deal.id and entry.name_key(other.name) == key) {
     return "Another deal has that name."
   }
 
   none
 }
 
-fn effect_of(deal: Deal) -> Text {
+fn effect_of(deal: Deal, odds: Odds) -> Text {
   if deal.stage == :lost { return "A lost deal counts in no quarter." }
-  odds = deals.pipeline.odds
   weighted = money.exact(deal.weighted(odds))
   "At {odds.at(deal.stage)}%, it counts for {weighted} in {deal.quarter().label()}."
 }

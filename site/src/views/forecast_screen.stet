@@ -4,6 +4,7 @@ import icons { Icon }
 import extra/data_table
 import ../rules/forecast { Scope, total }
 import ../rules/names { Person }
+import ../rules/pipeline { Pipeline }
 import ../rules/quarter { Quarter }
 import ../rules/standing { quota_of }
 import ../state/calendar
@@ -19,12 +20,11 @@ import ./team_table { Name, TeamTable, row_id }
 data Row { owner: Text? }
 Row is fields.Fields
 
-pub view ForecastScreen() {
-  live quarters =
-    Set.of(forecast.quarters(deals.pipeline) + deals.pipeline.quota_quarters()).keys().sorted()
+pub view ForecastScreen(pipeline: Pipeline) {
+  live quarters = Set.of(forecast.quarters(pipeline) + pipeline.quota_quarters()).keys().sorted()
   live columns = @quarters.map(quarter => {
     scope = Scope { quarter }
-    Column(quarter.label(), deals.pipeline, scope, quota: quota_of(deals.pipeline, scope))
+    Column(quarter.label(), pipeline, scope, quota: quota_of(pipeline, scope))
   })
 
   // Today's quarter may have no column, and then the next one that has stands in for it.
@@ -41,13 +41,13 @@ pub view ForecastScreen() {
     <StageChart key={@quarters} columns={@columns} title="By quarter" opens_on={@current}/>
     <section>
       <h2>"By salesperson"</h2>
-      <BySalesperson quarters={@quarters}/>
+      <BySalesperson pipeline={pipeline} quarters={@quarters}/>
       <p class="caption">"Pick a figure to see its deals on the board."</p>
     </section>
   }
 }
 
-view BySalesperson(quarters: [Quarter]) {
+view BySalesperson(pipeline: Pipeline, quarters: [Quarter]) {
   var renaming: Person? = none
 
   live rows = deals.owners.map(owner => Row { owner })
@@ -60,6 +60,7 @@ view BySalesperson(quarters: [Quarter]) {
     view cell(row, field) {
       if field != "owner" {
         <Figure
+          pipeline={pipeline}
           scope={Scope {
             owner: row.owner,
             quarter: quarters.first_where(quarter => quarter.label() == field),
@@ -75,8 +76,8 @@ view BySalesperson(quarters: [Quarter]) {
   }
 }
 
-view Figure(scope: Scope) {
-  live cents = total(deals.pipeline, scope)
+view Figure(pipeline: Pipeline, scope: Scope) {
+  live cents = total(pipeline, scope)
 
   <a
     class="drill"

@@ -6,6 +6,7 @@ import extra/data_table
 import widgets/toasts
 import ../rules/forecast { Scope }
 import ../rules/names { Person }
+import ../rules/pipeline { Pipeline }
 import ../rules/quarter { Quarter }
 import ../rules/standing { Standing, people_in }
 import ../state/calendar
@@ -23,11 +24,11 @@ import ./team_table { Name, TeamTable, row_id }
 data Row { owner: Text?, standing: Standing }
 Row is fields.Fields
 
-pub view QuotasScreen() {
+pub view QuotasScreen(pipeline: Pipeline) {
   var draft: Draft? = none
 
   live quarter = focus.scope.quarter else Quarter.of(calendar.today)
-  live owners = people_in([deals.pipeline], Scope { quarter: @quarter })
+  live owners = people_in([pipeline], Scope { quarter: @quarter })
 
   <header>
     <h1>"Quotas for {@quarter.label()}"</h1>
@@ -47,7 +48,7 @@ pub view QuotasScreen() {
     <p class="notice">"Quotas are always for one quarter, so this is today's."</p>
   }
   if not @owners.is_empty() {
-    <Standings quarter={@quarter} owners={@owners} on.pick={@draft = value}/>
+    <Standings pipeline={pipeline} quarter={@quarter} owners={@owners} on.pick={@draft = value}/>
   } else if not deals.is_unreadable {
     <div class="empty">
       <Icon name={icons.target}/>
@@ -64,11 +65,11 @@ fn copy_quotas(from: Quarter, to: Quarter) {
   }
 }
 
-view Standings(quarter: Quarter, owners: [Text], on.pick: Draft) {
+view Standings(pipeline: Pipeline, quarter: Quarter, owners: [Text], on.pick: Draft) {
   var renaming: Person? = none
 
-  live rows = owners.map(owner => row_of(owner, quarter))
-  live team = row_of(none, quarter)
+  live rows = owners.map(owner => row_of(pipeline, owner, quarter))
+  live team = row_of(pipeline, none, quarter)
   live short = @rows.filter(row => row.standing.gap is some(cents) and cents < 0)
   live columns = [
     data_table.column("owner", "Salesperson", sortable: false),
@@ -125,8 +126,8 @@ view Standings(quarter: Quarter, owners: [Text], on.pick: Draft) {
   }
 }
 
-fn row_of(owner: Text?, quarter: Quarter) -> Row {
-  Row { owner, standing: Standing(deals.pipeline, Scope { quarter, owner }) }
+fn row_of(pipeline: Pipeline, owner: Text?, quarter: Quarter) -> Row {
+  Row { owner, standing: Standing(pipeline, Scope { quarter, owner }) }
 }
 
 fn figure(field: Str, label: Str, cell_class: HtmlName? = none) -> data_table.Column {

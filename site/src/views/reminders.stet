@@ -14,7 +14,7 @@ pub action offer_to_close_today(deal: Deal) {
   if deal.quarter() == Quarter.of(calendar.read_clock()) { return }
   text = "{deal.name} is won, and its closing date puts it in {deal.quarter().label()}."
   if await toasts.show_with_button(text, "Close it today")
-      and deals.pipeline.find(deal.id) is some(latest)
+      and deals.find(deal.id) is some(latest)
       and latest.stage == :won {
     _ = deals.save(latest, Deal { ..latest, closes: calendar.read_clock() })
   }

@@ -92,9 +92,9 @@ pub view ReviewsScreen() {
 }
 
 view Trend() {
-  live count = min(reviews.snapshots.size, most_charted)
-  live columns = List.filled_by(@count + 1, at => {
-    position = reviews.snapshots.size - @count + at
+  live first = max(reviews.snapshots.size - most_charted, 0)
+  live columns = List.filled_by(comparison.position_count - @first, at => {
+    position = @first + at
     Column(comparison.day_at(position), comparison.pipeline_at(position), focus.scope)
   })
 

@@ -21,6 +21,8 @@ view SnapshotForm(on.close) {
   var note = ""
   var problem: Text? = none
 
+  live kept = deals.pipeline?.deals.size.with_noun("deal", "deals") else "deals"
+
   task guard_snapshot { await closing.ask_first() }
 
   fn save() {
@@ -35,7 +37,7 @@ view SnapshotForm(on.close) {
   <dialog.AlertDialog aria-labelledby="snapshot-title" on.close={on.close()}>
     <h2 id="snapshot-title">"Save a snapshot"</h2>
     <p>
-      "It keeps the whole team's {deals.pipeline.deals.size.with_noun("deal", "deals")}, "
+      "It keeps the whole team's {@kept}, "
       "the odds and the quotas as they are now. Later edits won't change it."
     </p>
     <form on.submit={await save()}>

@@ -14,13 +14,22 @@ pub view SpreadsheetButtons(on.done) {
   action import_file(file: File) {
     skip if running
 
-    @problem = if await Files.read_text(file) is some(text) {
+    reason: Text? = if await Files.read_text(file) is some(text) {
       import_text(text)
     } else {
       "Save the file as CSV in UTF-8."
     }
 
+    @problem = reason.map(sentence => "Nothing was imported. {sentence}")
     if @problem is none { await on.done() }
+  }
+
+  fn export_deals() {
+    if deals.pipeline is some(pipeline) {
+      Files.download(File([spreadsheet.write(pipeline.deals)], "deals-{calendar.today}.csv"))
+    } else {
+      @problem = "Nothing was exported. Your saved deals couldn't be read."
+    }
   }
 
   <div class="row">
@@ -30,24 +39,21 @@ pub view SpreadsheetButtons(on.done) {
     </FileButton>
   </div>
   if @problem is some(problem) {
-    <p class="alert danger" role="alert">"Nothing was imported. {problem}"</p>
+    <p class="alert danger" role="alert">{problem}</p>
   }
-}
-
-fn export_deals() {
-  Files.download(File([spreadsheet.write(deals.pipeline.deals)], "deals-{calendar.today}.csv"))
 }
 
 // Returns what's wrong with the text, or none if it has been imported.
 fn import_text(text: Str) -> Text? {
   if not deals.is_readable_now() { return deals.refusal }
-  found = spreadsheet.read(text, deals.pipeline, page.uuid(), listed: focus.owners) catch problem {
+  pipeline = deals.pipeline else return deals.refusal
+  found = spreadsheet.read(text, pipeline, page.uuid(), listed: focus.owners) catch problem {
     return "Line {problem.line}: {problem.reason}"
   }
 
   if found.is_empty() { return "The file has no deals." }
-  added = found.count(deal => deals.pipeline.find(deal.id) is none)
-  updated = found.count(deal => not deals.pipeline.deals.has(deal)) - added
+  added = found.count(deal => pipeline.find(deal.id) is none)
+  updated = found.count(deal => not pipeline.deals.has(deal)) - added
   if not deals.put_all(found) { return deals.refusal }
   summary = "Added {added.with_noun("deal", "deals")} and updated {updated}"
   if deals.is_saved {

@@ -1,10 +1,10 @@
 // The figures above the board.
 import locale
 import ../rules/forecast { Scope, best_case, total, total_at }
+import ../rules/pipeline { Pipeline }
 import ../rules/standing { gap_of, quota_of }
 import ../state/calendar
 import ../state/comparison
-import ../state/deals
 import ../state/focus
 import ../state/people
 import ../state/reviews
@@ -12,8 +12,8 @@ import ../state/screen { Screen }
 import ./gap { Gap }
 import ./money { Signed }
 
-pub view Summary() {
-  live forecast = total(deals.pipeline, focus.scope)
+pub view Summary(pipeline: Pipeline) {
+  live forecast = total(pipeline, focus.scope)
 
   <dl class="stats">
     <div><dt>"Weighted forecast"</dt><dd>{money.exact(@forecast)}</dd></div>
@@ -27,24 +27,24 @@ pub view Summary() {
       </div>
     }
     <div>
-      <dt>"Already won"</dt><dd>{money.exact(total_at(deals.pipeline, focus.scope, :won))}</dd>
+      <dt>"Already won"</dt><dd>{money.exact(total_at(pipeline, focus.scope, :won))}</dd>
     </div>
     <div>
       <dt>"If every open deal is won"</dt>
-      <dd>{money.exact(best_case(deals.pipeline, focus.scope))}</dd>
+      <dd>{money.exact(best_case(pipeline, focus.scope))}</dd>
     </div>
-    if quota_of(deals.pipeline, focus.scope) is some(quota) {
+    if quota_of(pipeline, focus.scope) is some(quota) {
       <div><dt>"Quota"</dt><dd>{money.exact(quota)}</dd></div>
-      <div><dt>"Gap to quota"</dt><dd><Gap cents={gap_of(deals.pipeline, focus.scope)}/></dd></div>
+      <div><dt>"Gap to quota"</dt><dd><Gap cents={gap_of(pipeline, focus.scope)}/></dd></div>
     }
   </dl>
 }
 
 // An open deal that's left in a past quarter isn't on this quarter's board, so it's easily
 // forgotten.
-pub view OverdueElsewhere() {
+pub view OverdueElsewhere(pipeline: Pipeline) {
   live any_quarter = Scope { owner: focus.scope.owner }
-  live count = deals.pipeline.deals.count(deal => {
+  live count = pipeline.deals.count(deal => {
     deal.is_overdue(calendar.today) and @any_quarter.covers(deal) and not focus.scope.covers(deal)
   })
 
