@@ -19,6 +19,12 @@ test "a point that may separate thousands isn't taken for a decimal point" {
   expect read_amount(each("12500.000", "12500.0000")) == 12_500_00
 }
 
+test "a comma is refused in millions, or after a leading zero" {
+  expect read_amount(each("0,750m", "1,250m", "1,250.5M", "$0,500", "+0,500", "01,250k")) is none
+  expect read_amount("0.75m") == 750_000_00 and read_amount("1,250") == 1_250_00
+  expect read_amount("1,250k") == 1_250_000_00 and read_amount("10,000") == 10_000_00
+}
+
 type ZeroCount = Int where 0 <= it <= 8
 
 test "an amount in any country's style is read as itself, or else refused" (

@@ -1,7 +1,7 @@
 import json
 import test_tabs { BrowserTab, css, open_tab }
 import ../rules/examples { five_deals_and_quotas, q1, with_quotas }
-import ./team { add_deal, add_quota, edit_quota, import_sheet, open_pipeline, rows }
+import ./team { add_deal, add_quota, edit_deal, edit_quota, import_sheet, open_pipeline, rows }
 
 with test_tabs
 
@@ -102,4 +102,21 @@ test "a name keeps the spelling that another tab gave it, even if this one hasn'
   tab.store(:unsent, "pipeline", json.encode(with_cy), is_heard: false)
   add_quota(tab, "cy", "2k")
   expect rows(tab).size == 4 and rows(tab)[2].starts_with("Cy $2,000.00")
+}
+
+test "what may be a decimal comma is refused in a deal, a quota and an import" {
+  set_time_limit(120s)
+  tab = open_pipeline(five_deals_and_quotas())
+  saved = tab.stored(:unsent, "pipeline")
+  typed = each("0,750m", "1,250m", "$0,500")
+  refused: List<Text> = ["Write the amount as 12500, 12,500.50 or 12.5k."]
+  edit_deal(tab, "Dock", "Amount in dollars", typed)
+  expect tab.texts(css("dialog .alert")) == refused
+  for control in ["Cancel", "Quotas"] { tab.click(control) }
+  edit_quota(tab, "Bo", typed)
+  expect tab.texts(css("dialog .alert")) == refused
+  tab.click("Cancel")
+  import_sheet(tab, "Name;Salesperson;Stage;Amount;Closing date\nGum;Bo;Won;{typed};2027-03-25")
+  expect tab.is_visible("Nothing was imported. Line 2: Write the amount as 12500.50.")
+  expect tab.stored(:unsent, "pipeline") == saved
 }
