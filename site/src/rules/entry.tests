@@ -40,6 +40,27 @@ test "an amount in any country's style is read as itself, or else refused" (
   }
 }
 
+type Whole = Int where 0 <= it <= 1_500
+type Thousandths = Int where 0 <= it <= 999
+
+// "1,250" and "1,250k" can't be told from an American's thousands, and are read as those.
+test "an amount with a decimal comma is read as itself, or else refused" (
+  whole: Whole,
+  fraction: Thousandths,
+) {
+  for (unit, dollars) in [("", 1), ("k", 1_000), ("m", 1_000_000), ("M", 1_000_000)] {
+    for places in 1..=3 {
+      digits = fraction.zero_pad(3)[..places]
+      if places == 3 and 1 <= whole <= 999 and dollars < 1_000_000 { continue }
+      thousandths = whole * 1_000 + fraction - fraction % 10.pow(3 - places)
+      for sign in ["", "$", " $", "+"] {
+        cents = read_amount("{sign}{whole},{digits}{unit}") else continue
+        expect cents * 10 == thousandths * dollars
+      }
+    }
+  }
+}
+
 test "no text makes the reader panic" (typed: Text) { _ = read_amount(typed) }
 
 test "a known name keeps its spelling" {
