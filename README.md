@@ -164,7 +164,7 @@ Everything else is only tested: the charts, dragging, Undo, using several tabs, 
 - The form and an import refuse a closing date before 1900-01-01. Saved data with such a date still opens, but its export can't be imported until that date is corrected.
 - Deals that are added to the sample count along with it, and "Start with my own deals" erases them too, after a question.
 - Reviews are in order of the device's clock. One that's saved while that's wrong stays out of order, which affects the slips.
-- An amount that could be two numbers, such as 12,50 or 250.000, is refused.
+- An amount that could be two numbers, such as 12,50 or 250.000, is refused. So is a comma in an amount that ends in m, or whose first digit is 0. 1,250 and 1,250k are read as thousands.
 - Undo covers the last 100 edits to deals, odds, quotas and names, until a reload or another tab's edit. It doesn't cover snapshots.
 - Odds are entered by Enter, or by leaving their field. Until then, the keys for Undo and Redo take back and restore just the typing. After that they do what the buttons do, even in the field.
 - If the browser's storage is full, a snapshot isn't saved, and its dialog says so. An edit or an import stays on the screen, and is saved with the next edit that fits. Until then every screen has a notice that can't be dismissed. Download a backup before you reload, and not an export, which has no quotas.

@@ -20,6 +20,8 @@ pub fn read_amount(typed: Str) -> Amount? {
   }
 
   if text.strip_suffix("m") is some(millions) {
+    // "1,250m" can mean one and a quarter million.
+    if millions.has(',') { return none }
     return Amount.of(try Int(try read_cents(millions)).checked_mul(1_000_000))
   }
 
@@ -31,11 +33,13 @@ fn read_cents(text: Str) -> Amount? {
   Amount.of((try Dollars.read(text.replace(",", ""))).units)
 }
 
-// A comma may only separate thousands, since "12,50" can mean twelve and a half.
+// A comma may only separate thousands, since "12,50" can mean twelve and a half. So "0,500" has
+// none to separate.
 fn has_commas_in_place(text: Str) -> Bool {
   (whole, fraction) = text.cut('.')
   if fraction is some(digits) and digits.has(',') { return false }
   (first, some(rest)) = whole.cut(',') else return true
+  if text.bytes.first_where(byte => byte.is_digit()) == '0' { return false }
   1 <= first.size <= 3 and rest.split(',').all(group => group.size == 3)
 }
 

@@ -54,8 +54,12 @@ test "an amount with a decimal comma is read as itself, or else refused" (
       if places == 3 and 1 <= whole <= 999 and dollars < 1_000_000 { continue }
       thousandths = whole * 1_000 + fraction - fraction % 10.pow(3 - places)
       for sign in ["", "$", " $", "+"] {
-        cents = read_amount("{sign}{whole},{digits}{unit}") else continue
-        expect cents * 10 == thousandths * dollars
+        mills = read_amount("{sign}{whole},{digits}{unit}").map(cents => Int(cents) * 10)
+        expect mills is none or mills == thousandths * dollars
+      }
+
+      if places < 3 {
+        expect read_amount("{whole}.{digits}{unit}") == thousandths * dollars / 10
       }
     }
   }
