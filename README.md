@@ -19,6 +19,14 @@ A first visit shows a sample team with six weeks of reviews. "Start with my own 
 - **Changes** compares two snapshots, or one with the live board. It has a waterfall, a line for each change, the deals that keep slipping, and how the gap to quota moved. "Copy as text" gives all of that for an email.
 - The folder button imports and exports deals as CSV, and makes and restores backups. Everything is kept only in the browser, so download a backup now and then.
 
+## Take care
+
+- Importing an older export overwrites the edits made since, and brings a deleted deal back without its history.
+- A card that's dropped off the board still moves, even to Won or Lost.
+- Two copies of the site on one host share one board, even in different folders. Emptying one empties both.
+- A salesperson whom you pick or type in an open form isn't followed through another tab's rename. Saving the form makes a new salesperson with the old name.
+- If the page says that your changes couldn't be saved, download a backup before you reload. An export has no quotas.
+
 ## The rules that it keeps
 
 These limits hold for every rule below.
@@ -102,7 +110,7 @@ These limits hold for every rule below.
 - Proved: a rename gives that one person the new name, on every deal and quota of theirs. Everyone else keeps their name, and nothing else about a deal, a quota or the odds changes. A name that's empty or matches another's is refused and changes nothing, and any other is accepted.
 - Proved, for one quarter or all, and for each person and the team: the forecast, the quota and the gap are the same after a rename. So are a snapshot's, when it's shown under today's names. The rename itself never merges two people or splits one.
 - Only tested: that "everyone else" includes those who are only in a snapshot, that the chosen person follows a rename, and Undo, other tabs and backups.
-- A form follows a rename only for the salesperson that it opened with, and that's only tested. One who was typed or picked in it isn't followed (REVIEWS.md, bug 2).
+- A form follows a rename only for the salesperson that it opened with, and that's only tested. One who was typed or picked in it isn't followed.
 
 **A rename alone never gives a line in Changes, or a row in "Against quota".**
 
@@ -139,7 +147,7 @@ Everything else is only tested: the charts, dragging, Undo, using several tabs, 
 ## Salespeople's names
 
 - Each row on Forecast and Quotas can rename its salesperson. The new name goes on all their deals, won and lost too, and on their quotas in every quarter.
-- It's the same person. "Whose deals" offers them once and keeps them chosen, and their past figures on the Board, Changes and Reviews follow them. That holds through Undo and Redo, even if a snapshot was saved in between, and in other tabs, even in a form that's open.
+- It's the same person. "Whose deals" offers them once and keeps them chosen, and their past figures on the Board, Changes and Reviews follow them. That holds through Undo and Redo, even if a snapshot was saved in between, and in other tabs, even in a form that was opened on them.
 - A rename alters no saved snapshot. An opened one has the names that it was saved with, and says who has been renamed since.
 - Spaces are tidied, and changing just the capitals is fine. A blank name is refused, and so is the name of anyone else under "Whose deals", in any spelling that matches. So a rename never merges two people.
 - The old name is then free. Typed or imported later, even from an older export, it's a new salesperson.
@@ -167,8 +175,8 @@ Everything else is only tested: the charts, dragging, Undo, using several tabs, 
 - An amount that could be two numbers, such as 12,50 or 250.000, is refused. So is a comma in an amount that ends in m, or whose first digit is 0. 1,250 and 1,250k are read as thousands.
 - Undo covers the last 100 edits to deals, odds, quotas and names, until a reload or another tab's edit. It doesn't cover snapshots.
 - Odds are entered by Enter, or by leaving their field. Until then, the keys for Undo and Redo take back and restore just the typing. After that they do what the buttons do, even in the field.
-- If the browser's storage is full, a snapshot isn't saved, and its dialog says so. An edit or an import stays on the screen, and is saved with the next edit that fits. Until then every screen has a notice that can't be dismissed. Download a backup before you reload, and not an export, which has no quotas.
-- If another tab saves while this one has unsaved edits, this one can't save again until it's reloaded, and its notice says so. Its backup has its own edits and not the other tab's. Until it's reloaded it also doesn't notice that the saved deals have become unreadable, though it leaves them as they are.
+- If the browser's storage is full, a snapshot isn't saved, and its dialog says so. An edit or an import stays on the screen, and is saved with the next edit that fits. Until then every screen has a notice that can't be dismissed. A backup keeps those edits.
+- If another tab saves while this one has unsaved edits, this one can't save again until it's reloaded, and its notice says so. That can also happen to a tab that was left open while the page was updated. Its backup has its own edits and not the other tab's. Until it's reloaded it also doesn't notice that the saved deals have become unreadable, though it leaves them as they are.
 - The browser asks before a tab is closed on an unsaved edit, a changed form, the snapshot dialog or a restore.
 - While the saved deals are unreadable, edits, imports and new snapshots are refused, and the page says why. The warning offers the unreadable text as a download, exactly as it's stored. Restoring a backup, loading the sample or emptying the board ends this, after the usual question.
 - If the page opens on unreadable deals, Board, Forecast and Quotas have that warning and no figures, and an export is refused. Changes and Reviews leave out "Now", and still show, compare and copy the snapshots. A tab that had read the deals before they were damaged goes on showing and exporting them.

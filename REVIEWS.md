@@ -1,5 +1,7 @@
 # Reviews
 
+Each review describes the page as it was then. Since these two, their bugs have been fixed, apart from the salesperson who's picked in an open form. So have three of their gaps: curly apostrophes, the dismissed warning of a full storage, and unreadable deals that were reported as deleted.
+
 ## 2027-01-08, at d910de1
 
 Two bugs were found. Neither breaks the three rules in SPEC.md, or the two that TICKET.md says must hold.
