@@ -70,7 +70,7 @@ These limits hold for every rule below.
 
 **Capitals, invisible characters, or another kind of space or apostrophe never make a second deal or salesperson.**
 
-- Only tested: in the forms, the import and a rename, on generated spellings, and on every space, invisible character and cased letter in Unicode. "Matching names" below has the limits.
+- Only tested: the forms on examples, the import and a rename on generated spellings too, and the matching itself on every space, invisible character and cased letter in Unicode. "Matching names" below has the limits.
 
 **An edit that isn't saved never looks saved.**
 
@@ -78,7 +78,7 @@ These limits hold for every rule below.
 
 **No screen or copied text gives a figure for deals that the page never read.**
 
-- Checked by the compiler: code can't use the live deals without handling the case that they weren't read.
+- Checked by the compiler: a screen can't get the live deals without handling the case that they weren't read.
 - Only tested: telling when that is, and what each screen, dialog and the export then do.
 
 **The deals that keep slipping are flagged.**
@@ -182,11 +182,11 @@ Everything else is only tested: the charts, dragging, Undo, using several tabs, 
 - If the page opens on unreadable deals, Board, Forecast and Quotas have that warning and no figures, and an export is refused. Changes and Reviews leave out "Now", and still show, compare and copy the snapshots. A tab that had read the deals before they were damaged goes on showing and exporting them.
 - A backup leaves out whatever can't be read, and a restore erases it. The page says so beforehand.
 - A restore stores the backup before it erases any snapshot, so it needs room for both sets. If that isn't there, it says so and changes nothing. Closing the tab midway can leave some of both sets, and restoring again mends that. Tabs take turns, by a lock that browsers only have on https or localhost, so don't serve the page over plain http. Where the browser has no lock, or refuses it, restoring and emptying go ahead without one, and two tabs that do so at once can erase each other's snapshots.
-- Every snapshot in a backup is restored. One whose id is already in use gets a new id. A backup's names aren't checked, so one that's edited by hand can have a blank salesperson.
+- Every snapshot in a backup is restored. One whose id is already in use gets a new id. A backup's names aren't checked, so one that's edited by hand can have a blank salesperson, or two deals with exactly one name. A row with that name and no Id updates the later of them.
 
 ## The code
 
-- site/src/rules has plain types and functions, with their claims. Start at changes.stet, at standing.stet for quotas, or at names.stet for renames.
+- site/src/rules has plain types and functions, with their claims. Start at changes.stet, at standing.stet for quotas, at names.stet for renames, or at entry.stet for how names are matched.
 - site/src/state has what's saved, and what's being looked at.
 - site/src/views has the screens, each beside its styles and page tests.
 
