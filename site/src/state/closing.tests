@@ -1,5 +1,5 @@
 import test_tabs { BrowserTab, css }
-import ../views/team { edit_deal, open_team, review }
+import ../views/team { edit_deal, open_five_reviewed, open_team, review }
 import ./fake_shelf { FakeShelf, overlap }
 import ./shelf { Shelf }
 
@@ -68,6 +68,25 @@ test "Back asks too, since it closes a deal's form" {
   tab.back()
   expect tab.browser_messages() == ["Leave without saving this deal?"]
   expect tab.value("Name") == "Pier"
+}
+
+test "Back asks about a changed quota or name, and not about a form with nothing typed" {
+  tab = open_five_reviewed()
+  for control in ["Quotas", "Edit Bo's quota"] { tab.click(control) }
+  tab.type("Amount in dollars", "25k")
+  tab.back()
+  expect tab.browser_messages() == ["Leave without saving this quota?"]
+  expect tab.value("Amount in dollars") == "25k"
+
+  for control in ["Cancel", "Rename Bo"] { tab.click(control) }
+  tab.type("Name", "Abe")
+  tab.back()
+  expect tab.browser_messages()[1..] == ["Leave without saving this name?"]
+  expect tab.value("Name") == "Abe"
+
+  for control in ["Cancel", "Rename Bo"] { tab.click(control) }
+  tab.back()
+  expect tab.browser_messages().size == 2 and tab.texts(css("h1")) == ["Pipeline"]
 }
 
 test "no save is cut short without a question" with Shelf = FakeShelf {} {

@@ -402,3 +402,20 @@ test "with unreadable deals, the screens follow another tab that deletes snapsho
   tab.store(:unsent, "pipeline", json.encode(five_deals_and_quotas()))
   expect tab.texts(css(".step.total")) == ["Feb 1 $71,000.00", "Now $71,000.00"]
 }
+
+test "once its deals are damaged, a tab doesn't call a quarter empty, and still counts and backs them up" {
+  tab = open_five_reviewed()
+  tab.type("Quarter", "Q3 2027")
+  expect tab.has_text(css("main"), "There are no deals here yet.")
+  tab.store(:unsent, "pipeline", "damaged")
+  expect not tab.has_text(css("main"), "There are no deals here yet.")
+  expect tab.has_text(css("main .alert"), warning)
+
+  for control in ["Your data", "Empty the board"] { tab.click(control) }
+  expect tab.is_visible(
+    "This erases 5 deals, 2 quotas and 1 snapshot, and can't be undone. "
+      + "It also erases the deals that couldn't be read."
+  )
+  for control in ["Cancel", "Download a backup"] { tab.click(control) }
+  expect json.decode<Backup>(tab.downloads()[0].text()).pipeline == five_deals_and_quotas()
+}

@@ -104,13 +104,6 @@ test "an open deal in a past quarter isn't forgotten" {
   expect tab.texts(css(".deal .badge")) == ["Overdue"] and lane(tab, "proposal") == ["Mill"]
 }
 
-test "a deal is found whichever quarter it's in" {
-  tab = open_team()
-  tab.type("Find a deal", "qua")
-  tab.press("enter")
-  expect tab.value("Name") == "Quay"
-}
-
 test "an empty board says what to do" {
   tab = open_with([])
   tab.reload()

@@ -1,6 +1,9 @@
 import test_tabs { BrowserTab, css }
 import ../rules/examples { a_deal }
-import ./team { add_deal, edit_deal, open_acme_and_dock, open_team, open_with, review }
+import ./team {
+  add_deal, drag_to, edit_deal, open_acme_and_dock, open_five_reviewed, open_team, open_with,
+  review,
+}
 
 with test_tabs
 
@@ -186,4 +189,25 @@ test "a deal that's added and closed between two reviews is under Won or Lost" {
     """
   tab.type("Whose deals", "Ana")
   expect tab.is_visible("Nothing changed.")
+}
+
+test "a deal that's dragged back is under Moved back, or under Reopened if it was closed" {
+  set_time_limit(120s)
+  tab = open_five_reviewed()
+  for (name, stage) in [("Acme", "lead"), ("Birch", "negotiation"), ("Elm", "qualified")] {
+    drag_to(tab, name, stage)
+  }
+
+  for control in ["Changes", "Copy as text"] { tab.click(control) }
+  expect (tab.copied() else "").starts_with("""
+    The Q1 2027 forecast fell by $27,000.00 to $44,000.00.
+
+    Mar 1: $71,000.00
+    Moved back: −$32,000.00
+      Acme: −$32,000.00 (Proposal 50% → Lead 10%)
+    Reopened: +$5,000.00
+      Elm: +$12,500.00 (Lost 0% → Qualified 25%)
+      Birch: −$7,500.00 (Won 100% → Negotiation 75%)
+    Now: $44,000.00
+    """)
 }

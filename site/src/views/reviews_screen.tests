@@ -1,5 +1,11 @@
+import json
 import test_tabs { css, in_row, open_tab, wait }
-import ./team { edit_deal, edit_quota, open_team, open_with_quotas, review, rows }
+import ../rules/examples { day, five_deals_and_quotas }
+import ../rules/snapshot { Snapshot }
+import ../state/workspace { Backup }
+import ./team {
+  choose_file, edit_deal, edit_quota, open_five_reviewed, open_team, open_with_quotas, review, rows,
+}
 
 with test_tabs
 
@@ -114,4 +120,23 @@ test "each review's gap is by its own quotas, which it lists, whatever has chang
 
   tab.click("Mar 2, 2027, 9:00 AM")
   expect tab.texts(css(".quotas tbody tr")) == ["Ana Q1 2027 $100,000.00", "Bo Q1 2027 $20,000.00"]
+}
+
+test "every review is listed, and the last 12 are charted" {
+  tab = open_five_reviewed()
+  pipeline = five_deals_and_quotas()
+  snapshots = List.filled_by(14, at => {
+    Snapshot("{at}", day("2027-02-{(at + 1).zero_pad(2)}").start_of_day(), "", pipeline)
+  })
+
+  for control in ["Reviews", "Your data"] { tab.click(control) }
+  choose_file(tab, ".json", json.encode(Backup { pipeline, snapshots }))
+  for control in ["Restore 5 deals, 2 quotas and 14 snapshots", "Replace everything"] {
+    tab.click(control)
+  }
+
+  expect tab.texts(css("tbody button.link"))
+    == List.filled_by(14, at => "Feb {14 - at}, 2027, 12:00 AM")
+  expect tab.texts(css(".chart .column"))
+    == List.filled_by(12, at => "$71,000.00 Feb {at + 3}") + ["$71,000.00 Now"]
 }

@@ -16,7 +16,7 @@ fn exported(tab: BrowserTab) -> Text {
   tab.downloads().last()?.text() else panic("nothing was exported")
 }
 
-fn expect_refusal(tab: BrowserTab, sheet: Str, problem: Str) {
+fn expect_refusal(tab: BrowserTab, sheet: [u8], problem: Str) {
   saved = tab.stored(:unsent, "pipeline")
   import_sheet(tab, sheet)
   expect tab.texts(css("dialog .alert")) == ["Nothing was imported. {problem}"]
@@ -96,4 +96,22 @@ test "a deal that's imported again under another spelling counts once, unless an
   tab.click("Board")
   tab.type("Quarter", "All quarters")
   expect tab.count(css(".deal")) == 5 + added
+}
+
+test "a file that can't be imported changes nothing, and is refused for its first fault" {
+  set_time_limit(120s)
+  tab = open_five_reviewed()
+  tab.click("Changes")
+  expect_refusal(tab, heading, "The file has no deals.")
+  no_stage = "{heading.replace("Stage,", "")}\nGum,Bo,1,2027-03-25"
+  expect_refusal(tab, no_stage, "Line 1: There's no Stage column.")
+  for (row, problem) in [
+    (",Bo,Maybe,1,2027-03-25", "Name is blank."),
+    ("Gum,Bo,Maybe,soon,2027-03-25", "The stage isn't one of the board's."),
+    ("Gum,\u{a0},Lead,1,2027-03-25", "Salesperson is blank."),
+  ] {
+    expect_refusal(tab, "{heading}\n{row}", "Line 2: {problem}")
+  }
+
+  expect_refusal(tab, [78, 97, 233, 10], "Save the file as CSV in UTF-8.")
 }

@@ -123,7 +123,7 @@ pub fn choose_file(tab: BrowserTab, extension: Str, contents: [u8]) {
   tab.type(css("input[accept='{extension}']"), "chosen{extension}")
 }
 
-pub fn import_sheet(tab: BrowserTab, text: Str) {
+pub fn import_sheet(tab: BrowserTab, text: [u8]) {
   tab.click("Your data")
   choose_file(tab, ".csv", text)
 }

@@ -126,3 +126,13 @@ test "whatever keys are pressed, the field has what's being typed or else the od
     expect board_forecast(tab) == "${entered[current]}.00" and tab.value(field) == "{shown}"
   }
 }
+
+test "Undo covers the last 100 edits" {
+  set_time_limit(120s)
+  tab = open_five_reviewed()
+  for odds in 0..=100 { enter_odds(tab, "Lead", "{odds}") }
+  expect board_forecast(tab) == "$80,000.00"
+  for _ in 0..100 { tab.click("Undo") }
+  expect tab.value("Odds for Lead") == "0" and board_forecast(tab) == "$70,000.00"
+  expect tab.is_disabled("Undo")
+}

@@ -1,0 +1,23 @@
+import test_tabs { css }
+import ./team { import_sheet, open_five_reviewed, open_team }
+
+with test_tabs
+
+test "a deal is found whichever quarter it's in" {
+  tab = open_team()
+  tab.type("Find a deal", "qua")
+  tab.press("enter")
+  expect tab.value("Name") == "Quay"
+}
+
+test "the search ignores accents, lists the first 12 matches, and says when there are none" {
+  tab = open_five_reviewed()
+  names = List.filled_by(13, at => "Café {at + 1}")
+  rows = names.map(name => "{name},Bo,Lead,1,2027-03-25")
+  import_sheet(tab, "Name,Salesperson,Stage,Amount,Closing date\n{rows.join("\n")}")
+  expect tab.is_visible("Added 13 deals and updated 0.")
+  tab.type("Find a deal", "cafe")
+  expect tab.texts(css("[role=option]")) == names[..12].map(name => "{name} Q1 2027")
+  tab.type("Find a deal", "zzz")
+  expect tab.is_visible("No deal has that name.")
+}
