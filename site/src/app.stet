@@ -59,14 +59,14 @@ claim never uses Pipeline.rename except [rename_form.save_name]
 
 // Unreadable deals are only replaced after a yes. An edit is only saved after they're found
 // readable, and the first sample after it's found that there are none.
-claim before deals.change_stored(_) { deals.is_readable_now returned true }
+claim before deals.write(_) { deals.usable_now returned some(_) }
 
 claim before deals.start_over(_) {
   dialog.confirm returned true or deals.stored_text returned none
 }
 
 claim never uses Storage.set except [
-  deals.change_stored,
+  deals.write,
   deals.start_over,
   reviews.write_new,
   reviews.erase,
@@ -77,14 +77,14 @@ view Page() {
   <div class="shell" on.keydown={hear_key(event)}>
     <TopBar/>
     <main class="flow">
-      if not deals.is_saved { <UnsavedNotice/> }
+      if deals.saving != :saved { <UnsavedNotice/> }
       if workspace.is_sample { <SampleNotice/> }
       <DamageNotices/>
       if not reviews.is_loading {
         match screen.current {
-          :board if deals.pipeline is some(pipeline) => <BoardScreen pipeline={pipeline}/>
-          :forecast if deals.pipeline is some(pipeline) => <ForecastScreen pipeline={pipeline}/>
-          :quotas if deals.pipeline is some(pipeline) => <QuotasScreen pipeline={pipeline}/>
+          :board if deals.shown is some(pipeline) => <BoardScreen pipeline={pipeline}/>
+          :forecast if deals.shown is some(pipeline) => <ForecastScreen pipeline={pipeline}/>
+          :quotas if deals.shown is some(pipeline) => <QuotasScreen pipeline={pipeline}/>
           :board | :forecast | :quotas => <NoFigures/>
           :changes => <ChangesScreen/>
           :reviews => <ReviewsScreen/>
@@ -111,7 +111,7 @@ view UnsavedNotice() {
     <span>
       "Your changes couldn't be saved on this device. A reload would lose your edits. "
       "A backup keeps them, so download one under Your data."
-      if deals.is_stranded {
+      if deals.saving == :stranded {
         <strong>" This tab can't save again until it's reloaded."</strong>
       }
     </span>

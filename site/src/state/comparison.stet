@@ -19,12 +19,12 @@ pub data Span { from: Size, to: Size } where from < to
 var choice: Choice? = none
 
 // There's a position for each snapshot, and one for the live board if the page has read it.
-pub live position_count = reviews.snapshots.size + if deals.pipeline is none { 0 } else { 1 }
+pub live position_count = reviews.snapshots.size + if deals.shown is none { 0 } else { 1 }
 
 pub live span: Span? = chosen_span(@choice, reviews.snapshots, @position_count)
-  else usual_span(reviews.snapshots, deals.pipeline)
+  else usual_span(reviews.snapshots, deals.shown)
 
-pub live slipping_now: List<Trail> = if deals.pipeline is none {
+pub live slipping_now: List<Trail> = if deals.shown is none {
   []
 } else {
   slipping_at(reviews.snapshots.size)
@@ -33,9 +33,7 @@ pub live slipping_now: List<Trail> = if deals.pipeline is none {
 pub fn choose(from: Str, to: Text?) { @choice = Choice { from, to } }
 
 pub fn pipeline_at(position: Size) -> Pipeline {
-  people.past_pipelines.get(position)
-    else deals.pipeline
-    else panic("unread deals have no position")
+  people.past_pipelines.get(position) else deals.shown else panic("unread deals have no position")
 }
 
 pub fn day_at(position: Size) -> Text {

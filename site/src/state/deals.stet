@@ -1,22 +1,21 @@
-// The live pipeline, which is saved in the browser after each edit.
+// The live pipeline as the browser stores it, and what can be wrong with that.
+//
+// The stored text may be unreadable. What to ask about that depends on the purpose:
+// - To show, export or back up the deals, use `shown`.
+// - To change them or take a snapshot, start with `usable_now`.
+// - To warn the person, use `is_unreadable`.
 import json
 import storage
-import extra/undo { History }
 import widgets/toasts
-import ../rules/deal { Amount, Deal }
-import ../rules/names { Person, in_order }
+import ../rules/deal { Deal }
+import ../rules/names { in_order }
 import ../rules/pipeline { Pipeline }
-import ../rules/quarter { Quarter }
-import ../rules/quota { Seat }
-import ../rules/stage { Percent, Stage }
 import ./closing
+import ./history
 
 const slot_key = "pipeline"
-const steps_to_undo = 100
 
 pub const refusal = "That can't be done while your saved deals are unreadable."
-
-var history = History<Pipeline>.new(max_steps: steps_to_undo)
 
 // Undo would erase another tab's work, so that work ends this tab's history.
 // The page has a notice of its own for a save that fails, since the slot's can be dismissed.
@@ -25,30 +24,37 @@ live store = storage.slot(
   Pipeline(),
   area: :unsent,
   shows_notice: false,
-  on.outside_change: @history.clear(),
+  on.outside_change: history.clear(),
 )
 
-// This is the stored text that the unsaved edits were made to, while there are any.
-var edited_text: Text? = none
+// A tab keeps the deals that it has read, even if they're damaged later. So this is only none if it
+// never read any. The slot then has an empty board in their place, which mustn't leave this file.
+pub live shown: Pipeline? = if @store.is_unreadable { @store.found } else { @store.value }
 
-// Whether this tab can't save again until it's reloaded.
-pub live is_stranded = not @is_saved and @is_overtaken
-var is_overtaken = false
-
-live other_tabs = storage.watch(slot_key, on.outside_change: check_if_overtaken())
-
-// It's none if the page has only found unreadable deals. The slot then has an empty board in their
-// place, which mustn't leave this file.
-pub live pipeline: Pipeline? = if @store.is_unreadable { @store.found } else { @store.value }
-
-pub live owners = in_order(@pipeline?.owners() else [])
+pub live owners = in_order(@shown?.owners() else [])
 pub live is_unreadable = @store.is_unreadable
-pub live is_saved = not @store.has_failed
-pub live can_undo = @history.can_undo()
-pub live can_redo = @history.can_redo()
+
+// Edits that are `unsaved` are saved with the next one that fits. A tab that's `stranded` can't
+// save again until it's reloaded.
+pub type Saving = saved | unsaved | stranded
+
+pub live saving: Saving = if not @store.has_failed {
+  :saved
+} else if @unsaved_over.would_lose_work() {
+  :stranded
+} else {
+  :unsaved
+}
+
+// The text that was stored when the unsaved edits began, and the text that's stored now.
+data StoredTexts { at_first: Text? = none, now: Text? = none }
+
+var unsaved_over = StoredTexts {}
+
+live other_tabs = storage.watch(slot_key, on.outside_change: note_stored_text())
 
 task guard_unsaved_edits {
-  run while not @is_saved
+  run while @saving != :saved
 
   await closing.ask_first()
 }
@@ -56,65 +62,38 @@ task guard_unsaved_edits {
 // A tab can miss a write, as when it's frozen. So call this before judging what's been typed.
 pub fn read_again() { @store.read_again() }
 
-pub fn is_readable_now() -> Bool {
+// The latest deals, or none while the stored ones are unreadable, even if some are shown.
+pub fn usable_now() -> Pipeline? {
   read_again()
-  not @store.is_unreadable
+  if @is_unreadable { none } else { @store.value }
 }
 
-pub fn find(id: Str) -> Deal? { (try @pipeline).find(id) }
+pub fn find(id: Str) -> Deal? { (try @shown).find(id) }
 
 pub fn stored_text() -> Text? { Storage.get(:unsent, slot_key) }
 
-// While the saved deals are unreadable, an edit says so, changes nothing and returns false.
-pub fn save(seen: Deal, edited: Deal) -> Bool {
-  change(it => it.put((it.find(seen.id) else seen).with_edits(seen, edited)))
+// Returns the deals as they were. If they're unreadable, it says so, changes nothing and returns
+// none.
+pub fn change(make_change: pure fn(edit Pipeline)) -> Pipeline? {
+  if usable_now() is none {
+    toasts.show(refusal, kind: :error)
+    return none
+  }
+
+  write(make_change)
 }
 
-// This is one step for Undo.
-pub fn put_all(deals: [Deal]) -> Bool {
-  change(it => {
-    for deal in deals { it.put(deal) }
+// The claims in app.stet say when this may be called.
+fn write(make_change: pure fn(edit Pipeline)) -> Pipeline {
+  if @saving == :saved { @unsaved_over.at_first = stored_text() }
+  before = @store.change(it => {
+    untouched = copy it
+    make_change(edit it)
+    untouched
   })
-}
 
-pub fn remove(id: Str) -> Bool { change(it => it.remove(id)) }
-
-pub fn move(id: Str, stage: Stage, before: Text?) -> Bool {
-  change(it => it.move(id, stage, before))
-}
-
-pub fn set_odds(stage: Stage, chance: Percent) -> Bool { change(it => it.set_odds(stage, chance)) }
-
-// An amount of none clears the quota.
-pub fn set_quota(person: Person, quarter: Quarter, amount: Amount?) -> Bool {
-  change(it => it.set_quota(Seat { owner: it.naming.name_of(person), quarter }, amount))
-}
-
-// This is one step for Undo. It returns how many were copied, or none if it's refused.
-pub fn copy_quotas(from: Quarter, to: Quarter) -> Int? {
-  before = try change_with_undo(it => it.copy_quotas(from, to))
-  @store.value.quotas.size - before.quotas.size
-}
-
-// This is one step for Undo. `listed` has everyone whose name is taken.
-pub fn rename(person: Person, to: Str, listed: [Text]) -> Bool {
-  change(it => it.rename(it.naming.name_of(person), to, listed))
-}
-
-pub fn undo() {
-  var restored = copy @store.value
-  if @history.undo(edit restored) { return_to(restored) }
-}
-
-pub fn redo() {
-  var restored = copy @store.value
-  if @history.redo(edit restored) { return_to(restored) }
-}
-
-// A tab can miss another's work, as when it's frozen, so this checks that nothing has changed.
-fn return_to(restored: Pipeline) {
-  seen = @store.value
-  _ = write(it => if it == seen { it = copy restored })
+  note_stored_text()
+  before
 }
 
 // Returns false, and leaves the deals as they were, if the browser won't store the new ones.
@@ -122,48 +101,23 @@ pub fn start_over(first: Pipeline) -> Bool {
   // The slot would keep a value that doesn't fit, so it only gets one that's already stored.
   if not Storage.set(:unsent, slot_key, json.encode(first)) { return false }
   @store.set(first)
-  @history.clear()
+  history.clear()
   true
 }
 
-fn change(make_change: pure fn(edit Pipeline)) -> Bool { change_with_undo(make_change) is not none }
-
-// This and `write` return the deals as they were, or none if the change is refused.
-fn change_with_undo(make_change: pure fn(edit Pipeline)) -> Pipeline? {
-  before = try write(make_change)
-  if before != @store.value { @history.record(before) }
-  before
+fn note_stored_text() {
+  if @store.has_failed { @unsaved_over.now = stored_text() }
 }
 
-fn write(make_change: pure fn(edit Pipeline)) -> Pipeline? {
-  if not is_readable_now() {
-    toasts.show(refusal, kind: :error)
-    return none
-  }
-
-  if @is_saved { @edited_text = stored_text() }
-  before = change_stored(make_change)
-  check_if_overtaken()
-  before
+// The slot doesn't say why a save failed. It won't save over what another tab has stored since the
+// unsaved edits began, nor over fields that a later version of the page has added.
+fn StoredTexts.would_lose_work(self) -> Bool {
+  @now != @at_first or (@now is some(text) and has_unknown_fields(text))
 }
 
-// The slot won't save over what another tab has stored since the unsaved edits began, nor over
-// fields that a later version of the page has added. It doesn't say why a save failed.
-fn check_if_overtaken() {
-  if @is_saved { return }
-  text = stored_text()
-  @is_overtaken = text != @edited_text or (text is some(known) and has_unknown_fields(known))
-}
-
+// Every version of the page writes a value in the same way, with no spare spaces, and reading skips
+// the fields that this one doesn't know. So a later version's text comes back shorter. An earlier
+// version's comes back longer, with the fields that it lacked, which is why `!=` won't do.
 fn has_unknown_fields(text: Str) -> Bool {
   json.try_decode<Pipeline>(text) is some(known) and json.encode(known).size < text.size
-}
-
-// This is a function of its own so that the claims in app.stet can name it.
-fn change_stored(make_change: pure fn(edit Pipeline)) -> Pipeline {
-  @store.change(it => {
-    untouched = copy it
-    make_change(edit it)
-    untouched
-  })
 }

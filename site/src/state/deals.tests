@@ -2,6 +2,7 @@ import json
 import test_tabs { BrowserTab, css, open_tab, role, wait }
 import ../rules/examples { five_deals_and_quotas }
 import ../rules/snapshot { Snapshot }
+import ../rules/stage { Stage }
 import ./screen { Screen }
 import ./workspace { Backup }
 import ../views/team {

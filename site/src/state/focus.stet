@@ -24,7 +24,7 @@ live coming_quarters = List
   .filled_by(quarters_ahead + 1, count => Quarter.of(calendar.today).plus(count))
   .filter_map(quarter => quarter)
 
-live board_quarters: List<Quarter> = if deals.pipeline is some(pipeline) {
+live board_quarters: List<Quarter> = if deals.shown is some(pipeline) {
   pipeline.deals.map(deal => deal.quarter()) + pipeline.quota_quarters()
 } else {
   []

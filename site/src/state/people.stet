@@ -4,9 +4,7 @@ import ./deals
 import ./reviews
 
 // If the page opened on unreadable deals, the last snapshot has the latest names that are known.
-pub live naming = deals.pipeline?.naming
-  else reviews.snapshots.last()?.pipeline.naming
-  else Naming {}
+pub live naming = deals.shown?.naming else reviews.snapshots.last()?.pipeline.naming else Naming {}
 
 // There's one for each snapshot, in the same order. These are copies to show, and are never saved.
 pub live past_pipelines = reviews.snapshots.map(snapshot => snapshot.pipeline.under(@naming))

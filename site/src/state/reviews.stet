@@ -29,8 +29,7 @@ task load { read_all() }
 
 // Returns whether it was stored. There's nothing to take one of while the deals are unreadable.
 pub fn take_snapshot(note: Str) -> Bool {
-  if not deals.is_readable_now() { return false }
-  pipeline = deals.pipeline else return false
+  pipeline = deals.usable_now() else return false
   was_stored = await write_new(Snapshot(page.uuid(), Clock.now(), note, pipeline))
   await catch_up()
   was_stored

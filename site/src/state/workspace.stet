@@ -61,7 +61,7 @@ pub fn Backup.contents(self) -> Text {
 // A board that can't be read is backed up as an empty one, which keeps the names that are shown.
 fn everything() -> Backup {
   Backup {
-    pipeline: (deals.pipeline else Pipeline()).under(people.naming),
+    pipeline: (deals.shown else Pipeline()).under(people.naming),
     snapshots: reviews.snapshots,
   }
 }
@@ -87,7 +87,7 @@ pub fn restore_if_sure(backup: Backup) -> Bool {
 // No old snapshot is erased until all that's new is stored. So if storage runs out, the way back
 // only takes deleting, which needs no room.
 fn replace_if_sure(backup: Backup, question: Str, accept: Str) -> Bool {
-  shown = if deals.pipeline is none {
+  shown = if deals.shown is none {
     reviews.snapshots.size.with_noun("snapshot", "snapshots")
   } else {
     everything().contents()

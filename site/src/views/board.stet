@@ -9,6 +9,7 @@ import ../rules/quarter { Quarter }
 import ../rules/stage { Percent, Stage }
 import ../state/calendar
 import ../state/deals
+import ../state/edits
 import ../state/focus
 import ./card { Card }
 import ./deal_finder { DealFinder }
@@ -74,7 +75,7 @@ pub view BoardScreen(pipeline: Pipeline) {
 fn drop(move: sortable.Move<Text>) {
   stage = Stage.all[move.to.list]
   deal = copy (deals.find(move.id) else return)
-  if not deals.move(deal.id, stage, move.before) { return }
+  if edits.move(deal.id, stage, move.before) == :refused { return }
   if stage == :won and deal.stage != :won { reminders.offer_to_close_today(deal) }
 }
 

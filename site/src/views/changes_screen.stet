@@ -29,7 +29,7 @@ pub view ChangesScreen() {
     <div class="empty">
       <Icon name={icons.camera}/>
       <h2>"There's nothing to compare yet"</h2>
-      if deals.pipeline is none {
+      if deals.shown is none {
         <p>"Without your saved deals, it takes two snapshots."</p>
       } else {
         <p>"Save a snapshot, and every change after it will be accounted for here."</p>
@@ -52,7 +52,7 @@ view SpanPickers(span: Span) {
     for at, snapshot in reviews.snapshots if at > span.from key snapshot.id {
       <option value={snapshot.id}>{name_of(snapshot)}</option>
     }
-    if deals.pipeline is not none { <option value="">"Now"</option> }
+    if deals.shown is not none { <option value="">"Now"</option> }
   </select>
 }
 

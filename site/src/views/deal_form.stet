@@ -7,6 +7,7 @@ import ../rules/deal { Deal }
 import ../rules/entry
 import ../rules/stage { Odds, Stage }
 import ../state/deals
+import ../state/edits
 import ../state/focus
 import ../state/people
 import ./money
@@ -60,7 +61,7 @@ pub view DealForm(seen: Deal, odds: Odds, is_new: Bool, on.close) {
     @was_submitted = true
     deals.read_again()
     if @problem is none and @entered is some(deal) {
-      if not deals.save(Deal { ..seen, owner: @seen_owner }, deal) { return }
+      if edits.save(Deal { ..seen, owner: @seen_owner }, deal) == :refused { return }
       reminders.say_if_out_of_sight(deal)
       if deal.stage == :won and seen.stage != :won and deal.closes == seen.closes {
         reminders.offer_to_close_today(deal)
@@ -71,7 +72,7 @@ pub view DealForm(seen: Deal, odds: Odds, is_new: Bool, on.close) {
   }
 
   fn delete() {
-    if not deals.remove(seen.id) { return }
+    if edits.remove(seen.id) == :refused { return }
     toasts.show("{seen.name} is deleted. Undo brings it back.")
     on.close()
   }
@@ -120,7 +121,7 @@ pub view DealForm(seen: Deal, odds: Odds, is_new: Bool, on.close) {
 fn problem_with(deal: Deal) -> Text? {
   if deal.name.is_empty() { return "Give the deal a name." }
   if deal.owner.is_empty() { return "Say whose deal it is." }
-  pipeline = deals.pipeline else return deals.refusal
+  pipeline = deals.shown else return deals.refusal
 
   // Deals that were saved apart can keep their names, even if those match.
   if pipeline.find(deal.id)?.name == deal.name { return none }

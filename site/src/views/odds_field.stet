@@ -2,7 +2,7 @@
 import browser
 import widgets/toasts
 import ../rules/stage { Percent, Stage }
-import ../state/deals
+import ../state/edits
 import ./undo_buttons { step_in_field, take_step }
 
 data Typing { text: Text, is_undone: Bool = false }
@@ -43,7 +43,7 @@ pub view OddsField(stage: Stage, chance: Percent) {
 
 fn enter_odds(stage: Stage, typed: Str) {
   if typed.replace("%", "").trim().to_int() is some(number) and Percent.of(number) is some(odds) {
-    _ = deals.set_odds(stage, odds)
+    _ = edits.set_odds(stage, odds)
   } else {
     toasts.show("Odds are a whole number from 0 to 100.", kind: :warning)
   }

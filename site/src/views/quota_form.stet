@@ -6,6 +6,7 @@ import ../rules/entry
 import ../rules/names { Person }
 import ../rules/quarter { Quarter }
 import ../state/deals
+import ../state/edits
 import ../state/focus
 import ../state/people
 import ./money
@@ -71,5 +72,5 @@ pub view QuotaForm(draft: Draft, on.close) {
 fn save_quota(draft: Draft, name: Str, amount: Str) -> Bool {
   deals.read_again()
   owner = draft.owner else people.called(focus.spelled(name))
-  deals.set_quota(owner, draft.quarter, entry.read_amount(amount))
+  edits.set_quota(owner, draft.quarter, entry.read_amount(amount)) != :refused
 }

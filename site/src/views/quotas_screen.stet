@@ -11,6 +11,7 @@ import ../rules/quarter { Quarter }
 import ../rules/standing { Standing, people_in }
 import ../state/calendar
 import ../state/deals
+import ../state/edits
 import ../state/focus
 import ../state/people
 import ./gap { Gap }
@@ -60,7 +61,7 @@ pub view QuotasScreen(pipeline: Pipeline) {
 }
 
 fn copy_quotas(from: Quarter, to: Quarter) {
-  if deals.copy_quotas(from, to) == 0 {
+  if edits.copy_quotas(from, to) == :unchanged {
     toasts.show("{from.label()} has no quota that {to.label()} is missing.")
   }
 }

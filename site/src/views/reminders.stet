@@ -5,6 +5,7 @@ import ../rules/forecast { Scope }
 import ../rules/quarter { Quarter }
 import ../state/calendar
 import ../state/deals
+import ../state/edits
 import ../state/focus
 
 // A deal that's won early or late would go on counting in the quarter that it was expected in.
@@ -16,7 +17,7 @@ pub action offer_to_close_today(deal: Deal) {
   if await toasts.show_with_button(text, "Close it today")
       and deals.find(deal.id) is some(latest)
       and latest.stage == :won {
-    _ = deals.save(latest, Deal { ..latest, closes: calendar.read_clock() })
+    _ = edits.save(latest, Deal { ..latest, closes: calendar.read_clock() })
   }
 }
 

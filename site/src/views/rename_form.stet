@@ -4,6 +4,7 @@ import widgets/dialog
 import ../rules/entry
 import ../rules/names { Person }
 import ../state/deals
+import ../state/edits
 import ../state/focus
 import ../state/people
 
@@ -51,5 +52,5 @@ pub view RenameForm(person: Person, on.close) {
 
 // This is a function of its own so that a claim in app.stet can name it.
 fn save_name(person: Person, typed: Str) -> Bool {
-  deals.rename(person, entry.tidy(typed), focus.owners)
+  edits.rename(person, entry.tidy(typed), focus.owners) != :refused
 }

@@ -21,7 +21,7 @@ view SnapshotForm(on.close) {
   var note = ""
   var problem: Text? = none
 
-  live kept = deals.pipeline?.deals.size.with_noun("deal", "deals") else "deals"
+  live kept = deals.shown?.deals.size.with_noun("deal", "deals") else "deals"
 
   task guard_snapshot { await closing.ask_first() }
 

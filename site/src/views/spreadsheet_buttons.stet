@@ -6,6 +6,7 @@ import widgets/toasts
 import ../rules/spreadsheet
 import ../state/calendar
 import ../state/deals
+import ../state/edits
 import ../state/focus
 
 pub view SpreadsheetButtons(on.done) {
@@ -25,7 +26,7 @@ pub view SpreadsheetButtons(on.done) {
   }
 
   fn export_deals() {
-    if deals.pipeline is some(pipeline) {
+    if deals.shown is some(pipeline) {
       Files.download(File([spreadsheet.write(pipeline.deals)], "deals-{calendar.today}.csv"))
     } else {
       @problem = "Nothing was exported. Your saved deals couldn't be read."
@@ -45,8 +46,7 @@ pub view SpreadsheetButtons(on.done) {
 
 // Returns what's wrong with the text, or none if it has been imported.
 fn import_text(text: Str) -> Text? {
-  if not deals.is_readable_now() { return deals.refusal }
-  pipeline = deals.pipeline else return deals.refusal
+  pipeline = deals.usable_now() else return deals.refusal
   found = spreadsheet.read(text, pipeline, page.uuid(), listed: focus.owners) catch problem {
     return "Line {problem.line}: {problem.reason}"
   }
@@ -54,9 +54,9 @@ fn import_text(text: Str) -> Text? {
   if found.is_empty() { return "The file has no deals." }
   added = found.count(deal => pipeline.find(deal.id) is none)
   updated = found.count(deal => not pipeline.deals.has(deal)) - added
-  if not deals.put_all(found) { return deals.refusal }
+  if edits.put_all(found) == :refused { return deals.refusal }
   summary = "Added {added.with_noun("deal", "deals")} and updated {updated}"
-  if deals.is_saved {
+  if deals.saving == :saved {
     toasts.show("{summary}.", kind: :success)
   } else {
     toasts.show("{summary}, but that isn't saved, and a reload would lose it.", kind: :warning)

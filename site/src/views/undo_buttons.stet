@@ -1,7 +1,7 @@
 // Undo and Redo, as buttons and as keys.
 import icons { Icon }
 import widgets/shortcuts { Command, Listener }
-import ../state/deals
+import ../state/history
 
 pub type Step = undo | redo
 
@@ -24,8 +24,8 @@ pub fn step_in_field(key: KeyEvent) -> Step? {
 
 pub fn take_step(step: Step) {
   match step {
-    :undo => deals.undo()
-    :redo => deals.redo()
+    :undo => history.undo()
+    :redo => history.redo()
   }
 }
 
@@ -34,8 +34,8 @@ pub view UndoButtons() {
     class="ghost icon"
     aria-label="Undo"
     data-tip="Undo"
-    disabled={not deals.can_undo}
-    on.click={deals.undo()}
+    disabled={not history.can_undo}
+    on.click={history.undo()}
   >
     <Icon name={icons.undo_2}/>
   </button>
@@ -43,8 +43,8 @@ pub view UndoButtons() {
     class="ghost icon"
     aria-label="Redo"
     data-tip="Redo"
-    disabled={not deals.can_redo}
-    on.click={deals.redo()}
+    disabled={not history.can_redo}
+    on.click={history.redo()}
   >
     <Icon name={icons.redo_2}/>
   </button>
