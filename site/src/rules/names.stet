@@ -1,102 +1,88 @@
-// Salespeople's names, and who has each.
-//
-// Deals and quotas go by name, and a snapshot keeps the names that it was saved with. So each
-// pipeline has a Naming, which says who its names stand for. Every name stands for just one person,
-// who may not have turned up yet, and every person has just one name. A name can therefore be
-// carried from any pipeline to any other, even across an Undo, and two people are never merged.
-import json { Json }
+// The names of deals and salespeople: how they're tidied, when two are the same, and their order.
+import text_search
+import unicode
 import extra/text_order
-import ./entry
 
-// A person's id is the name that they'd have if nobody had been renamed.
-pub data Person { id: Text }
+// Unicode counts this as a symbol, but it shows as a space.
+const braille_blank: Char = '\u{2800}'
+const dot_above: Char = '\u{307}'
 
-// Two people exchange their names.
-pub data Swap { one: Text, other: Text }
-pub Swap is Json
-
-fn Swap.apply(self, name: Str) -> Text {
-  if name == @one { @other } else if name == @other { @one } else { name }
+// Every run of spaces, of any kind, becomes one ordinary space. Invisible characters stay within a
+// word, since some scripts need them, but a name with nothing visible comes out empty.
+pub fn tidy(name: Str) -> Text {
+  words = unicode.split_where(name, char => char.is_space() or char == braille_blank)
+  unicode.trim(words.filter(word => has_visible(word)).join(" "))
 }
 
-// The swaps are in order, from the oldest.
-pub data Naming { swaps: List<Swap> = [] }
-pub Naming is Json
-
-pub fn Naming.name_of(self, person: Person) -> Text {
-  claim result == after_swaps(@swaps, person.id)
-
-  var name = person.id
-  for swap in @swaps { name = swap.apply(name) }
-
-  name
-}
-
-pub fn Naming.person_called(self, name: Str) -> Person {
-  claim every person: Person {
-    (person == result) == (after_swaps(@swaps, person.id) == name)
+fn has_visible(word: Str) -> Bool {
+  for char in word.chars {
+    if not is_invisible(char) { return true }
   }
 
-  var id: Text = name
-  for swap in reverse @swaps { id = swap.apply(id) }
-
-  Person { id }
+  false
 }
 
-spec fn after_swaps(swaps: [Swap], name: Text) -> Text {
-  last = swaps.last() else return name
-  before = after_swaps(swaps[..swaps.size - 1], name)
-  if before == last.one { last.other } else if before == last.other { last.one } else { before }
+fn is_invisible(char: Char) -> Bool {
+  unicode.is_default_ignorable(char) or unicode.category(char) == :control
 }
 
-// What the person who has this name here is called there.
-pub fn Naming.carry(self, name: Str, there: Naming) -> Text {
-  claim there.person_called(result) == @person_called(name)
-
-  there.name_of(@person_called(name))
-}
-
-// `to` mustn't be anyone's on `listed`. Whoever it stood for steps aside, and `from` goes to
-// someone new. Each of those two has a spare name while the name isn't theirs, which only shows if
-// Undo or Redo takes the board across this rename while a snapshot has them.
-pub fn Naming.with_rename(self, from: Str, to: Str, listed: [Text]) -> Naming {
-  proved require to != from and not listed.has(to)
-  claim @carry(from, result) == to
-  claim every name in listed { name == from or @carry(name, result) == name }
-
-  taken = listed + [from, to] + @swaps.flat_map(swap => [swap.one, swap.other])
-  aside = spare_name(to, taken)
-  newcomer = spare_name(from, taken + [aside])
-  Naming {
-    swaps: @swaps + [
-      Swap { one: to, other: aside },
-      Swap { one: from, other: to },
-      Swap { one: from, other: newcomer },
-    ],
+// Names match if they have the same key. It leaves out capitals, invisible characters, the kind of
+// space or apostrophe, and the dot of an i, which Turkish capitals keep and others don't.
+pub fn name_key(name: Str) -> Text {
+  var visible = ""
+  for char in tidy(name).chars {
+    if not is_invisible(char) { visible.push_char(char) }
   }
+
+  var key = "", is_on_i = false
+  for char in unicode.nfd(unicode.name_key(visible)).chars {
+    if unicode.mark_category(char) is none { is_on_i = char is 'i' | 'ı' }
+    if not (is_on_i and char == dot_above) { key.push_char(plain_form(char)) }
+  }
+
+  unicode.nfc(key)
 }
 
-fn spare_name(name: Str, taken: [Text]) -> Text {
-  claim not taken.has(result)
+table plain_form(char: Char) -> Char {
+  'ı'  => 'i'
+  '’' or '‘' or '\u{201b}' or '\u{2bc}' or '\u{ff07}' => '\''
+  else => char
+}
 
-  var number = 2
-  loop {
-    spare = "{name} ({number})"
-    if not taken.has(spare) { return spare }
-    number += 1
-  }
+pub fn is_same_name(a: Str, b: Str) -> Bool { name_key(a) == name_key(b) }
+
+// Those that have what's typed in their name. Unlike a match, a search ignores accents too.
+pub fn search<T: Owned + Copy>(items: [T], typed: Str, name_of: fn(T) -> Text) -> List<T> {
+  key = name_key(typed)
+  items.filter(item => key.is_empty() or text_search.contains(name_key(name_of(item)), key))
+}
+
+// Gives a name the spelling that it already has, so that "ana" doesn't become a second salesperson.
+// Older data can have one name in two spellings, so the closest comes first. It can have a blank
+// one too, which a field that's left blank mustn't pick.
+pub fn spelled_as_known(typed: Str, known: [Text]) -> Text {
+  tidied = tidy(typed)
+  if tidied.is_empty() { return tidied }
+  if known.has(typed) { return typed }
+  if known.has(tidied) { return tidied }
+  key = name_key(typed)
+  matching = known.filter(name => name_key(name) == key)
+  matching.first_where(name => unicode.equals_no_case(name, typed))
+    else matching.first()
+    else tidied
 }
 
 pub type Refusal = blank | taken(by: Text)
 
-// Why `from` can't be renamed to `to`, if there's a reason. Keeping a name is always fine.
+// Why the salesperson `from` can't be renamed to `to`, if there's a reason. Keeping a name is
+// always fine.
 pub fn refusal(from: Str, to: Str, listed: [Text]) -> Refusal? {
-  spec is_anothers = listed.any(name => name != from and entry.is_same_name(name, to))
+  spec is_anothers = listed.any(name => name != from and is_same_name(name, to))
   claim (result is none) == (to == from or not (to.is_empty() or is_anothers))
 
   if to == from { return none }
   if to.is_empty() { return :blank }
-  :taken(try listed.first_where(name => name != from and entry.is_same_name(name, to)))
+  :taken(try listed.first_where(name => name != from and is_same_name(name, to)))
 }
 
 // The order of every list of people. Names that differ only in capitals or accents have the same

@@ -3,8 +3,8 @@
 // good.
 import json { Json }
 import ./deal { Amount, Deal }
-import ./entry
-import ./names { Naming }
+import ./names
+import ./naming { Naming }
 import ./quarter { Quarter }
 import ./quota { Quotas, Seat }
 import ./stage { Odds, Percent, Stage, usual_odds }
@@ -229,7 +229,7 @@ pub fn Pipeline.under(self, naming: Naming) -> Pipeline {
 // nothing.
 pub fn Pipeline.rename(edit self, from: Str, to: Str, listed: [Text]) {
   spec is_refused = to.is_empty()
-    or ((old self).owners() + listed).any(name => name != from and entry.is_same_name(name, to))
+    or ((old self).owners() + listed).any(name => name != from and names.is_same_name(name, to))
   claim if to == from or is_refused { identical(self, old self) }
   claim identical(self, (old self).under(@naming))
 

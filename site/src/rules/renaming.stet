@@ -3,7 +3,7 @@
 import ./changes { Change, between, is_borne_out }
 import ./forecast { Scope, worth }
 import ./gap_bridge { GapBridge }
-import ./names { Naming }
+import ./naming { Naming }
 import ./pipeline { Pipeline }
 import ./standing { gap_of, quota_of }
 

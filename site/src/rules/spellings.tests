@@ -1,7 +1,6 @@
 // However a name is spelled, it's one deal or salesperson wherever it's matched. Any other name is
 // another.
 import ./deal { Deal }
-import ./entry
 import ./examples { a_deal, pipeline_of }
 import ./names { Refusal }
 import ./spreadsheet
@@ -52,9 +51,9 @@ fn expect_matching(saved: Str, typed: Str, is_same: Bool) {
   imported = spreadsheet.read(sheet, board, "new")[0]
   expect (imported.id == saved) == is_same
   expect (imported.owner == saved) == is_same
-  expect (entry.spelled_as_known(typed, [saved]) == saved) == is_same
-  expect (names.refusal("Ana", entry.tidy(typed), [saved]) == Refusal.taken(saved)) == is_same
-  expect entry.search(board.deals, typed, deal => "The {deal.name} Co").size == 1 or not is_same
+  expect (names.spelled_as_known(typed, [saved]) == saved) == is_same
+  expect (names.refusal("Ana", names.tidy(typed), [saved]) == Refusal.taken(saved)) == is_same
+  expect names.search(board.deals, typed, deal => "The {deal.name} Co").size == 1 or not is_same
 }
 
 test "no spelling makes a second deal or salesperson" (signs: Signs) {

@@ -3,6 +3,7 @@ import csv
 import time { Date }
 import ./deal { Deal, Dollars }
 import ./entry
+import ./names
 import ./pipeline { Pipeline }
 import ./stage { Stage }
 
@@ -68,11 +69,11 @@ fn pick_deals(edit rows: List<Row>, board: [Deal]) {
   unpicked = board.filter(deal => not id_cells.has(id_cell_of(deal)))
   by_id = Map.of(board, deal => (id_cell_of(deal), deal))
   by_spelling = Map.of(unpicked, deal => (deal.name, deal))
-  by_name = Map.of(unpicked, deal => (entry.name_key(deal.name), deal))
+  by_name = Map.of(unpicked, deal => (names.name_key(deal.name), deal))
   for edit row in rows {
     row.picked = by_id.get(row.id_cell)
       else by_spelling.get(row.name_cell)
-      else by_name.get(entry.name_key(row.deal.name))
+      else by_name.get(names.name_key(row.deal.name))
   }
 }
 
@@ -87,11 +88,11 @@ fn refuse_clashes(rows: [Row], board: [Deal]) {
   // Deals that were saved apart can keep their names, even if those match.
   untouched = board.filter(deal => not picked_ids.has(deal.id)).map(deal => deal.name)
   kept = untouched + rows.filter_map(row => row.unedited_name())
-  var names = Set.of(kept.map(name => entry.name_key(name)))
+  var taken = Set.of(kept.map(name => names.name_key(name)))
 
   // The row to blame is one that takes a name, and not one that respells its own.
   for row in rows.filter(row => row.unedited_name() is none).sorted_by(row => row.has_new_name()) {
-    if not names.add(entry.name_key(row.deal.name)) {
+    if not taken.add(names.name_key(row.deal.name)) {
       fail Problem { line: row.line, reason: "Another deal has that name." }
     }
   }
@@ -99,28 +100,28 @@ fn refuse_clashes(rows: [Row], board: [Deal]) {
 
 fn Row.unedited_name(self) -> Text? {
   name = try @picked?.name
-  if entry.tidy(name) == @deal.name { name } else { none }
+  if names.tidy(name) == @deal.name { name } else { none }
 }
 
 fn Row.has_new_name(self) -> Bool {
-  not (@picked is some(was) and entry.is_same_name(was.name, @deal.name))
+  not (@picked is some(was) and names.is_same_name(was.name, @deal.name))
 }
 
 fn deals_of(rows: [Row], owners: [Text]) -> List<Deal> {
   var spellings = Map<Text, List<Text>>()
   for owner in owners {
-    spellings.get_or_insert(entry.name_key(owner), []).push(owner)
+    spellings.get_or_insert(names.name_key(owner), []).push(owner)
   }
 
   var deals = List<Deal>()
   for row in rows {
-    known = spellings.get_or_insert(entry.name_key(row.deal.owner), [row.deal.owner])
+    known = spellings.get_or_insert(names.name_key(row.deal.owner), [row.deal.owner])
 
     // An unedited cell reassigns nothing, even if the board has that name in two spellings.
-    owner = if row.picked is some(was) and entry.tidy(was.owner) == row.deal.owner {
+    owner = if row.picked is some(was) and names.tidy(was.owner) == row.deal.owner {
       was.owner
     } else {
-      entry.spelled_as_known(row.owner_cell, known)
+      names.spelled_as_known(row.owner_cell, known)
     }
 
     name = row.unedited_name() else row.deal.name
@@ -172,7 +173,7 @@ fn untidied_cell(reader: csv.Reader, column: Str) -> Text {
 fn cell_in(reader: csv.Reader, column: Str) -> Text {
   written = reader.get(column.lower_ascii())
     else fail Problem { line: 1, reason: "There's no {column} column." }
-  cell = entry.tidy(csv.unescape_formula(written))
+  cell = names.tidy(csv.unescape_formula(written))
   if cell.is_empty() {
     fail Problem { line: reader.line, reason: "{column} is blank." }
   }

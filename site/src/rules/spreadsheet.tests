@@ -10,7 +10,7 @@ test "exported deals read back as they were, and a spreadsheet can't run their n
 }
 
 test "any deal that the form could save reads back from an export" (typed: Deal) {
-  deal = Deal { ..typed, name: entry.tidy(typed.name), owner: entry.tidy(typed.owner) }
+  deal = Deal { ..typed, name: names.tidy(typed.name), owner: names.tidy(typed.owner) }
   if deal.name.is_empty() or deal.owner.is_empty() { return }
   if deal.closes.year < 1900 {
     expect read(write([deal]), pipeline_of([deal]), "new") fails Problem { line: 2, .. }

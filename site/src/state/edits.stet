@@ -1,6 +1,6 @@
 // The edits that a person can make to the live pipeline. Each is one step for Undo.
 import ../rules/deal { Amount, Deal }
-import ../rules/names { Person }
+import ../rules/naming { Person }
 import ../rules/pipeline { Pipeline }
 import ../rules/quarter { Quarter }
 import ../rules/quota { Seat }

@@ -1,7 +1,7 @@
 // The quarter and the salesperson that the person is looking at, which every screen shares.
-import ../rules/entry
 import ../rules/forecast { Scope }
-import ../rules/names { Person, in_order }
+import ../rules/names { in_order }
+import ../rules/naming { Person }
 import ../rules/quarter { Quarter }
 import ./calendar
 import ./deals
@@ -44,7 +44,7 @@ pub live owners = in_order(choices(deals.owners + @past_owners, @scope.owner))
 pub live period: Text = @scope.quarter?.label() else "All quarters"
 
 // Anyone on offer keeps their spelling. If a name has two, the one on the board comes first.
-pub fn spelled(typed: Str) -> Text { entry.spelled_as_known(typed, deals.owners + @owners) }
+pub fn spelled(typed: Str) -> Text { names.spelled_as_known(typed, deals.owners + @owners) }
 
 pub fn show(wanted: Scope) {
   show_quarter(wanted.quarter)

@@ -1,5 +1,5 @@
 // What each salesperson is called today, and the past reviews under those names.
-import ../rules/names { Naming, Person }
+import ../rules/naming { Naming, Person }
 import ./deals
 import ./reviews
 

@@ -1,14 +1,14 @@
 // A search field that finds a deal in any quarter.
 import widgets/combobox { Combobox }
 import ../rules/deal { Deal }
-import ../rules/entry
+import ../rules/names
 
 const most_listed = 12
 
 pub view DealFinder(deals: [Deal], on.find: Deal) {
   var typed = ""
 
-  live matches = entry.search(deals, @typed, deal => deal.name)
+  live matches = names.search(deals, @typed, deal => deal.name)
 
   fn pick(deal: Deal) {
     @typed = ""

@@ -5,6 +5,7 @@ import widgets/dialog
 import widgets/toasts
 import ../rules/deal { Deal }
 import ../rules/entry
+import ../rules/names
 import ../rules/stage { Odds, Stage }
 import ../state/deals
 import ../state/edits
@@ -32,7 +33,7 @@ pub view DealForm(seen: Deal, odds: Odds, is_new: Bool, on.close) {
   live entered: Deal? = if entry.read_amount(@amount) is some(amount) and @closes is some(closes) {
     Deal {
       id: seen.id,
-      name: if @name == seen.name { seen.name } else { entry.tidy(@name) },
+      name: if @name == seen.name { seen.name } else { names.tidy(@name) },
       owner: if @owner == seen.owner { @seen_owner } else { focus.spelled(@owner) },
       stage: @stage,
       amount,
@@ -125,8 +126,8 @@ fn problem_with(deal: Deal) -> Text? {
 
   // Deals that were saved apart can keep their names, even if those match.
   if pipeline.find(deal.id)?.name == deal.name { return none }
-  key = entry.name_key(deal.name)
-  if pipeline.deals.any(other => other.id != deal.id and entry.name_key(other.name) == key) {
+  key = names.name_key(deal.name)
+  if pipeline.deals.any(other => other.id != deal.id and names.name_key(other.name) == key) {
     return "Another deal has that name."
   }
 

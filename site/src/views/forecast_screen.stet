@@ -3,7 +3,7 @@ import fields
 import icons { Icon }
 import extra/data_table
 import ../rules/forecast { Scope, total }
-import ../rules/names { Person }
+import ../rules/naming { Person }
 import ../rules/pipeline { Pipeline }
 import ../rules/quarter { Quarter }
 import ../rules/standing { quota_of }

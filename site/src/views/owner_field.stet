@@ -1,6 +1,6 @@
 // A field for a salesperson's name, which suggests the team's and accepts a new one.
 import widgets/combobox { Combobox }
-import ../rules/entry
+import ../rules/names
 import ../state/deals
 
 pub view OwnerField(edit owner: Text) {
@@ -8,7 +8,7 @@ pub view OwnerField(edit owner: Text) {
   live suggested = if deals.owners.has(@owner) {
     deals.owners
   } else {
-    entry.search(deals.owners, @owner, name => name)
+    names.search(deals.owners, @owner, name => name)
   }
 
   <label>

@@ -3,7 +3,8 @@ import router
 import widgets/dialog
 import ../rules/deal { Cents }
 import ../rules/entry
-import ../rules/names { Person }
+import ../rules/names
+import ../rules/naming { Person }
 import ../rules/quarter { Quarter }
 import ../state/deals
 import ../state/edits
@@ -22,7 +23,7 @@ pub view QuotaForm(draft: Draft, on.close) {
   var amount = @seen_amount
   var was_submitted = false
 
-  live problem: Text? = if draft.owner is none and entry.tidy(@name).is_empty() {
+  live problem: Text? = if draft.owner is none and names.tidy(@name).is_empty() {
     "Say whose quota it is."
   } else if not @amount.is_blank() and entry.read_amount(@amount) is none {
     money.how_to_write

@@ -5,7 +5,7 @@ import locale
 import extra/data_table
 import widgets/toasts
 import ../rules/forecast { Scope }
-import ../rules/names { Person }
+import ../rules/naming { Person }
 import ../rules/pipeline { Pipeline }
 import ../rules/quarter { Quarter }
 import ../rules/standing { Standing, people_in }

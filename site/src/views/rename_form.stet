@@ -1,8 +1,8 @@
 // The dialog for renaming a salesperson.
 import router
 import widgets/dialog
-import ../rules/entry
-import ../rules/names { Person }
+import ../rules/names
+import ../rules/naming { Person }
 import ../state/deals
 import ../state/edits
 import ../state/focus
@@ -13,7 +13,7 @@ pub view RenameForm(person: Person, on.close) {
   var typed = people.name_of(person)
   var was_submitted = false
 
-  live refusal = names.refusal(people.name_of(person), entry.tidy(@typed), focus.owners)
+  live refusal = names.refusal(people.name_of(person), names.tidy(@typed), focus.owners)
 
   task guard_entries {
     run while @typed != @seen
@@ -52,5 +52,5 @@ pub view RenameForm(person: Person, on.close) {
 
 // This is a function of its own so that a claim in app.stet can name it.
 fn save_name(person: Person, typed: Str) -> Bool {
-  edits.rename(person, entry.tidy(typed), focus.owners) != :refused
+  edits.rename(person, names.tidy(typed), focus.owners) != :refused
 }

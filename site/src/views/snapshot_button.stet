@@ -2,7 +2,7 @@
 import icons { Icon }
 import widgets/dialog
 import widgets/toasts
-import ../rules/entry
+import ../rules/names
 import ../state/closing
 import ../state/deals
 import ../state/reviews
@@ -54,7 +54,7 @@ view SnapshotForm(on.close) {
 }
 
 fn save_snapshot(note: Str) -> Bool {
-  if not await reviews.take_snapshot(entry.tidy(note)) { return false }
+  if not await reviews.take_snapshot(names.tidy(note)) { return false }
   toasts.show("The snapshot is under Reviews.", kind: :success)
   true
 }

@@ -2,7 +2,7 @@
 import fields
 import icons { Icon }
 import extra/data_table
-import ../rules/names { Person }
+import ../rules/naming { Person }
 import ../state/people
 
 pub view TeamTable<T: fields.Fields + Owned + Copy>(
