@@ -10,17 +10,20 @@ const dot_above: Char = '\u{307}'
 // Every run of spaces, of any kind, becomes one ordinary space. Invisible characters stay within a
 // word, since some scripts need them, but a name with nothing visible comes out empty.
 pub fn tidy(name: Str) -> Text {
-  words = unicode.split_where(name, char => char.is_space() or char == braille_blank)
-  unicode.trim(words.filter(word => has_visible(word)).join(" "))
+  words = unicode.split_where(name, char => is_space(char))
+  unicode.trim(words.filter(word => not is_blank(word)).join(" "))
 }
 
-fn has_visible(word: Str) -> Bool {
-  for char in word.chars {
-    if not is_invisible(char) { return true }
+// Whether there's nothing to see.
+pub fn is_blank(name: Str) -> Bool {
+  for char in name.chars {
+    if not (is_space(char) or is_invisible(char)) { return false }
   }
 
-  false
+  true
 }
+
+fn is_space(char: Char) -> Bool { char.is_space() or char == braille_blank }
 
 fn is_invisible(char: Char) -> Bool {
   unicode.is_default_ignorable(char) or unicode.category(char) == :control
@@ -70,6 +73,22 @@ pub fn spelled_as_known(typed: Str, known: [Text]) -> Text {
   matching.first_where(name => unicode.equals_no_case(name, typed))
     else matching.first()
     else tidied
+}
+
+// The known spellings of each name, for matching many names without searching them all.
+pub type Roster { by_key: Map<Text, List<Text>> }
+
+pub fn Roster.new(known: [Text]) -> Roster {
+  var by_key = Map<Text, List<Text>>()
+  for name in known { by_key.get_or_insert(name_key(name), []).push(name) }
+  Roster { by_key }
+}
+
+// Gives a name its known spelling. A new one keeps this spelling from now on.
+pub fn Roster.enroll(edit self, typed: Str) -> Text {
+  edit known = @by_key.get_or_insert(name_key(typed), [])
+  if known.is_empty() { known.push(tidy(typed)) }
+  spelled_as_known(typed, known)
 }
 
 pub type Refusal = blank | taken(by: Text)

@@ -10,10 +10,10 @@ test "every space is an ordinary one, no invisible character counts, and nor do 
   for code in 0..=0x10ffff {
     char = Char.of(code) else continue
     if char.is_space() {
-      expect tidy("{char}Bo{char}{char}Lee{char}") == "Bo Lee"
+      expect tidy("{char}Bo{char}{char}Lee{char}") == "Bo Lee" and is_blank("{char}")
     } else if unicode.is_default_ignorable(char) or unicode.category(char) == :control {
       expect is_same_name("{char} B{char}o {char} Lee{char}", "Bo Lee")
-      expect tidy("{char} {char}") == ""
+      expect tidy("{char} {char}") == "" and is_blank("{char} {char}")
     } else if unicode.is_lower(char) or unicode.is_upper(char) {
       expect is_same_name("{char}", unicode.upper("{char}"))
       expect is_same_name("{char}", unicode.lower("{char}"))

@@ -2,8 +2,9 @@
 import csv
 import time { Date }
 import ./deal { Deal, Dollars }
+import ./deal_names { kept_by_cell }
 import ./entry
-import ./names
+import ./names { Roster }
 import ./pipeline { Pipeline }
 import ./stage { Stage }
 
@@ -14,17 +15,9 @@ const id_column = "Id"
 
 pub data Problem { line: Int, reason: Text }
 
-// `deal` is as it's written, but tidied and with a new id. The cells aren't tidied, since older
-// data can have names that differ only in their spaces. `picked` is the deal that the row updates,
-// if any.
-data Row {
-  line: Int,
-  id_cell: Text,
-  name_cell: Text,
-  owner_cell: Text,
-  deal: Deal,
-  picked: Deal? = none,
-}
+// `written` has a new id, and its names aren't tidied yet, since the saved ones may differ only in
+// their spaces. `picked` is the deal that the row updates, if any.
+data Row { line: Int, id_cell: Text, written: Deal, picked: Deal? = none }
 
 pub fn write(deals: [Deal]) -> Text {
   var sheet = csv.Writer.for_people(',')
@@ -59,8 +52,12 @@ pub fn read(text: Str, pipeline: Pipeline, batch: Str, listed: [Text] = []) -> L
   }
 
   pick_deals(edit rows, pipeline.deals)
-  refuse_clashes(rows, pipeline.deals)
-  deals_of(rows, pipeline.owners() + listed)
+  deals = deals_of(rows, pipeline.owners() + listed)
+  if deal_names.find_clash(deals, pipeline.deals) is some(at) {
+    fail Problem { line: rows[at].line, reason: deal_names.clash }
+  }
+
+  deals
 }
 
 // Ids come first, so that a renamed deal's old name is free for any other row.
@@ -70,62 +67,27 @@ fn pick_deals(edit rows: List<Row>, board: [Deal]) {
   by_id = Map.of(board, deal => (id_cell_of(deal), deal))
   by_spelling = Map.of(unpicked, deal => (deal.name, deal))
   by_name = Map.of(unpicked, deal => (names.name_key(deal.name), deal))
+  var picked_ids = Set<Text>()
   for edit row in rows {
     row.picked = by_id.get(row.id_cell)
-      else by_spelling.get(row.name_cell)
-      else by_name.get(names.name_key(row.deal.name))
-  }
-}
-
-fn refuse_clashes(rows: [Row], board: [Deal]) {
-  var picked_ids = Set<Text>()
-  for row in rows {
+      else by_spelling.get(row.written.name)
+      else by_name.get(names.name_key(row.written.name))
     if row.picked is some(deal) and not picked_ids.add(deal.id) {
       fail Problem { line: row.line, reason: "An earlier line is for the same deal." }
     }
   }
-
-  // Deals that were saved apart can keep their names, even if those match.
-  untouched = board.filter(deal => not picked_ids.has(deal.id)).map(deal => deal.name)
-  kept = untouched + rows.filter_map(row => row.unedited_name())
-  var taken = Set.of(kept.map(name => names.name_key(name)))
-
-  // The row to blame is one that takes a name, and not one that respells its own.
-  for row in rows.filter(row => row.unedited_name() is none).sorted_by(row => row.has_new_name()) {
-    if not taken.add(names.name_key(row.deal.name)) {
-      fail Problem { line: row.line, reason: "Another deal has that name." }
-    }
-  }
-}
-
-fn Row.unedited_name(self) -> Text? {
-  name = try @picked?.name
-  if names.tidy(name) == @deal.name { name } else { none }
-}
-
-fn Row.has_new_name(self) -> Bool {
-  not (@picked is some(was) and names.is_same_name(was.name, @deal.name))
 }
 
 fn deals_of(rows: [Row], owners: [Text]) -> List<Deal> {
-  var spellings = Map<Text, List<Text>>()
-  for owner in owners {
-    spellings.get_or_insert(names.name_key(owner), []).push(owner)
-  }
-
-  var deals = List<Deal>()
+  var roster = Roster(owners), deals = List<Deal>()
   for row in rows {
-    known = spellings.get_or_insert(names.name_key(row.deal.owner), [row.deal.owner])
-
-    // An unedited cell reassigns nothing, even if the board has that name in two spellings.
-    owner = if row.picked is some(was) and names.tidy(was.owner) == row.deal.owner {
-      was.owner
-    } else {
-      names.spelled_as_known(row.owner_cell, known)
-    }
-
-    name = row.unedited_name() else row.deal.name
-    deals.push(Deal { ..row.deal, id: row.picked?.id else row.deal.id, name, owner })
+    Row { written, picked, .. } = row
+    deals.push(Deal {
+      ..written,
+      id: picked?.id else written.id,
+      name: kept_by_cell(written.name, picked?.name) else names.tidy(written.name),
+      owner: kept_by_cell(written.owner, picked?.owner) else roster.enroll(written.owner),
+    })
   }
 
   deals
@@ -139,10 +101,8 @@ fn read_rows(text: Str, batch: Str) -> List<Row> {
     if reader.row.all(cell => cell.is_blank()) { continue }
     rows.push(Row {
       line: reader.line,
-      id_cell: untidied_cell(reader, id_column),
-      name_cell: untidied_cell(reader, "Name"),
-      owner_cell: untidied_cell(reader, "Salesperson"),
-      deal: read_deal(reader, "{batch}-{reader.line}"),
+      id_cell: cell_in(reader, id_column) else "",
+      written: read_deal(reader, "{batch}-{reader.line}"),
     })
   }
 
@@ -151,13 +111,13 @@ fn read_rows(text: Str, batch: Str) -> List<Row> {
 
 fn read_deal(reader: csv.Reader, id: Str) -> Deal {
   line = reader.line
-  name = cell_in(reader, "Name")
-  owner = cell_in(reader, "Salesperson")
-  stage = Stage.from_name(cell_in(reader, "Stage").lower_ascii())
+  name = required(reader, "Name")
+  owner = required(reader, "Salesperson")
+  stage = Stage.from_name(names.tidy(required(reader, "Stage")).lower_ascii())
     else fail Problem { line, reason: "The stage isn't one of the board's." }
-  amount = entry.read_amount(cell_in(reader, "Amount"))
+  amount = entry.read_amount(names.tidy(required(reader, "Amount")))
     else fail Problem { line, reason: "Write the amount as 12500.50." }
-  closes = Date.parse(cell_in(reader, "Closing date"))
+  closes = Date.parse(names.tidy(required(reader, "Closing date")))
     else fail Problem { line, reason: "Write the closing date as 2027-03-31." }
   if closes < entry.earliest_date {
     fail Problem { line, reason: "The closing date is before {entry.earliest_date}." }
@@ -166,17 +126,17 @@ fn read_deal(reader: csv.Reader, id: Str) -> Deal {
   Deal { id, name, owner, stage, amount, closes }
 }
 
-fn untidied_cell(reader: csv.Reader, column: Str) -> Text {
-  csv.unescape_formula(reader.get(column.lower_ascii()) else "").trim()
-}
-
-fn cell_in(reader: csv.Reader, column: Str) -> Text {
-  written = reader.get(column.lower_ascii())
+fn required(reader: csv.Reader, column: Str) -> Text {
+  cell = cell_in(reader, column)
     else fail Problem { line: 1, reason: "There's no {column} column." }
-  cell = names.tidy(csv.unescape_formula(written))
-  if cell.is_empty() {
+  if names.is_blank(cell) {
     fail Problem { line: reader.line, reason: "{column} is blank." }
   }
 
   cell
+}
+
+// This is none if there's no such column.
+fn cell_in(reader: csv.Reader, column: Str) -> Text? {
+  csv.unescape_formula(try reader.get(column.lower_ascii())).trim()
 }

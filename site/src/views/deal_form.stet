@@ -4,8 +4,8 @@ import time { Date }
 import widgets/dialog
 import widgets/toasts
 import ../rules/deal { Deal }
+import ../rules/deal_names
 import ../rules/entry
-import ../rules/names
 import ../rules/stage { Odds, Stage }
 import ../state/deals
 import ../state/edits
@@ -33,7 +33,7 @@ pub view DealForm(seen: Deal, odds: Odds, is_new: Bool, on.close) {
   live entered: Deal? = if entry.read_amount(@amount) is some(amount) and @closes is some(closes) {
     Deal {
       id: seen.id,
-      name: if @name == seen.name { seen.name } else { names.tidy(@name) },
+      name: deal_names.from_field(@name, seen.name),
       owner: if @owner == seen.owner { @seen_owner } else { focus.spelled(@owner) },
       stage: @stage,
       amount,
@@ -123,15 +123,7 @@ fn problem_with(deal: Deal) -> Text? {
   if deal.name.is_empty() { return "Give the deal a name." }
   if deal.owner.is_empty() { return "Say whose deal it is." }
   pipeline = deals.shown else return deals.refusal
-
-  // Deals that were saved apart can keep their names, even if those match.
-  if pipeline.find(deal.id)?.name == deal.name { return none }
-  key = names.name_key(deal.name)
-  if pipeline.deals.any(other => other.id != deal.id and names.name_key(other.name) == key) {
-    return "Another deal has that name."
-  }
-
-  none
+  if deal_names.find_clash([deal], pipeline.deals) is none { none } else { deal_names.clash }
 }
 
 fn effect_of(deal: Deal, odds: Odds) -> Text {

@@ -23,7 +23,7 @@ pub view QuotaForm(draft: Draft, on.close) {
   var amount = @seen_amount
   var was_submitted = false
 
-  live problem: Text? = if draft.owner is none and names.tidy(@name).is_empty() {
+  live problem: Text? = if draft.owner is none and names.is_blank(@name) {
     "Say whose quota it is."
   } else if not @amount.is_blank() and entry.read_amount(@amount) is none {
     money.how_to_write
