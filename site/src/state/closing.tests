@@ -1,5 +1,6 @@
 import test_tabs { BrowserTab, css }
-import ../views/team { edit_deal, open_five_reviewed, open_team, review }
+import ../rules/examples { five_deals, five_deals_and_quotas }
+import ../views/team { edit_deal, open_board, open_reviewed, review }
 import ./fake_shelf { FakeShelf, overlap }
 import ./shelf { Shelf }
 
@@ -11,7 +12,7 @@ fn asks_at_a_reload(tab: BrowserTab) -> Bool {
 }
 
 test "an edit that there was no room for isn't lost without a question" {
-  tab = open_team()
+  tab = open_board(five_deals())
   tab.set_storage_full(true)
   edit_deal(tab, "Dock", "Amount in dollars", "1m")
   tab.click("Forecast")
@@ -19,11 +20,11 @@ test "an edit that there was no room for isn't lost without a question" {
 }
 
 test "whatever has been entered in a form isn't lost without a question" {
-  tab = open_team()
+  tab = open_board(five_deals())
   (button, field, text) = each(
     ("Add deal", "Name", "Forge"),
     ("Edit Dock", "Amount in dollars", "1"),
-    ("Edit Dock", "Closing date", "2027-03-20"),
+    ("Edit Dock", "Closing date", "2027-03-21"),
     ("Edit Dock", "Salesperson", "Cy"),
     ("Edit Dock", "Stage", "Won"),
     ("Save snapshot", "Note (optional)", "For the board"),
@@ -34,7 +35,7 @@ test "whatever has been entered in a form isn't lost without a question" {
 }
 
 test "a changed quota isn't lost without a question, in its form or for want of room" {
-  tab = open_team()
+  tab = open_board(five_deals())
   for control in ["Quotas", "Edit Bo's quota"] { tab.click(control) }
   tab.type("Amount in dollars", "1k")
   if each(false, true) {
@@ -48,7 +49,7 @@ test "a changed quota isn't lost without a question, in its form or for want of 
 }
 
 test "a new name isn't lost without a question, in its form or for want of room" {
-  tab = open_team()
+  tab = open_board(five_deals())
   for control in ["Forecast", "Rename Bo"] { tab.click(control) }
   tab.type("Name", "Abe")
   if each(false, true) {
@@ -62,7 +63,7 @@ test "a new name isn't lost without a question, in its form or for want of room"
 }
 
 test "Back asks too, since it closes a deal's form" {
-  tab = open_team()
+  tab = open_board(five_deals())
   for control in ["Forecast", "Board", "Edit Dock"] { tab.click(control) }
   tab.type("Name", "Pier")
   tab.back()
@@ -71,7 +72,7 @@ test "Back asks too, since it closes a deal's form" {
 }
 
 test "Back asks about a changed quota or name, and not about a form with nothing typed" {
-  tab = open_five_reviewed()
+  tab = open_reviewed(five_deals_and_quotas())
   for control in ["Quotas", "Edit Bo's quota"] { tab.click(control) }
   tab.type("Amount in dollars", "25k")
   tab.back()
@@ -90,7 +91,7 @@ test "Back asks about a changed quota or name, and not about a form with nothing
 }
 
 test "no save is cut short without a question" with Shelf = FakeShelf {} {
-  tab = open_team()
+  tab = open_board(five_deals())
   (controls, last): (List<Text>, Text) =
     each((["Save snapshot"], "Save"), (["Your data", "Load the sample"], "Replace everything"))
   for control in controls { tab.click(control) }
@@ -99,7 +100,7 @@ test "no save is cut short without a question" with Shelf = FakeShelf {} {
 }
 
 test "nothing is asked once everything is saved" {
-  tab = open_team()
+  tab = open_board(five_deals())
   for is_full in [true, false] {
     tab.set_storage_full(is_full)
     edit_deal(tab, "Dock", "Amount in dollars", if is_full { "1m" } else { "2m" })

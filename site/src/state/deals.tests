@@ -1,14 +1,13 @@
-import json
 import test_tabs { BrowserTab, css, open_tab, role, wait }
-import ../rules/examples { five_deals_and_quotas }
+import ../rules/examples { day, five_deals, five_deals_and_quotas }
 import ../rules/snapshot { Snapshot }
 import ../rules/stage { Stage }
-import ./screen { Screen }
-import ./workspace { Backup }
 import ../views/team {
   add_deal, add_quota, board_forecast, choose_file, drag_to, edit_deal, enter_odds, lane,
-  open_acme_and_dock, open_five_reviewed, open_pipeline, open_team, open_with,
+  open_board, open_reviewed, rename,
 }
+import ./screen { Screen }
+import ./workspace { Backup }
 
 with test_tabs
 
@@ -18,14 +17,14 @@ fn make_edit(tab: BrowserTab, kind: Edit) {
   match kind {
     :undo => tab.press("ctrl+z")
     :redo => tab.press("ctrl+shift+z")
-    :form => edit_deal(tab, "Farm", "Amount in dollars", "1")
+    :form => edit_deal(tab, "Birch", "Amount in dollars", "1")
     :addition => add_deal(tab, "Pier", "1k", "Bo")
     :move => {
       tab.press_in("Move Dock", "space")
       for key in ["right", "space"] { tab.press(key) }
     }
     :odds => enter_odds(tab, "Lead", "15")
-    :deletion => for control in ["Edit Farm", "Delete"] { tab.click(control) }
+    :deletion => for control in ["Edit Birch", "Delete"] { tab.click(control) }
     :spreadsheet => {
       tab.click("Your data")
       choose_file(tab, ".csv", "Name,Salesperson,Stage,Amount,Closing date\nA,Bo,Won,1,2027-03-02")
@@ -36,18 +35,18 @@ fn make_edit(tab: BrowserTab, kind: Edit) {
     }
     :name => {
       tab.click("Forecast")
-      team.rename(tab, "Bo", "Abe")
+      rename(tab, "Bo", "Abe")
     }
   }
 }
 
 test "no kind of edit erases another tab's work that this one hasn't heard of" {
   set_time_limit(120s)
-  tab = open_team()
+  tab = open_board(five_deals())
   for amount in ["1k", "2k"] { edit_deal(tab, "Dock", "Amount in dollars", amount) }
   tab.click("Undo")
   saved = tab.stored(:unsent, "pipeline") else panic("the edits were saved")
-  tab.store(:unsent, "pipeline", saved.replace("Mill", "Forge"), is_heard: false)
+  tab.store(:unsent, "pipeline", saved.replace("Acme", "Forge"), is_heard: false)
   make_edit(tab, each(Edit.all))
   expect tab.stored(:unsent, "pipeline")?.contains("Forge") == true
 }
@@ -55,7 +54,7 @@ test "no kind of edit erases another tab's work that this one hasn't heard of" {
 const warning = "Your saved deals couldn't be read."
 
 test "an edit doesn't hide that the saved deals are unreadable" {
-  tab = open_acme_and_dock()
+  tab = open_reviewed(five_deals())
   tab.store(:unsent, "pipeline", "damaged")
   tab.reload()
   make_edit(tab, :spreadsheet)
@@ -82,7 +81,7 @@ fn expect_refusal(tab: BrowserTab) {
 
 test "every kind of edit is refused, even if the tab hasn't heard that the deals are unreadable" {
   set_time_limit(120s)
-  tab = open_team()
+  tab = open_board(five_deals())
   for amount in ["1k", "2k"] { edit_deal(tab, "Dock", "Amount in dollars", amount) }
   tab.click("Undo")
   tab.store(:unsent, "pipeline", "damaged", is_heard: false)
@@ -92,7 +91,7 @@ test "every kind of edit is refused, even if the tab hasn't heard that the deals
 
 test "an import is the only edit on offer, and is refused, if the page opens on unreadable deals" {
   set_time_limit(120s)
-  tab = open_acme_and_dock()
+  tab = open_reviewed(five_deals())
   tab.store(:unsent, "pipeline", "damaged")
   tab.reload()
   for name in ["Board", "Forecast", "Quotas"] {
@@ -105,7 +104,7 @@ test "an import is the only edit on offer, and is refused, if the page opens on 
 }
 
 test "no snapshot is saved while the deals are unreadable" {
-  tab = open_acme_and_dock()
+  tab = open_reviewed(five_deals())
   wait(1m)  // The notice of the first snapshot goes.
   tab.click("Reviews")
   tab.store(:unsent, "pipeline", "damaged", is_heard: false)
@@ -117,9 +116,9 @@ test "no snapshot is saved while the deals are unreadable" {
 
 test "neither Undo on an empty board nor an edit that had no room replaces unreadable deals" {
   set_time_limit(120s)
-  tab = open_with([])
+  tab = open_board(Pipeline())
   tab.set_storage_full(each(false, true))
-  add_deal(tab, "Farm", "1k", "Bo")
+  add_deal(tab, "Birch", "1k", "Bo")
   last = each(Edit.undo, :odds)
   if last == :undo { make_edit(tab, :deletion) }
   tab.set_storage_full(false)
@@ -129,7 +128,7 @@ test "neither Undo on an empty board nor an edit that had no room replaces unrea
 }
 
 test "the unreadable text is downloaded exactly as it's stored" {
-  tab = open_team()
+  tab = open_board(five_deals())
   for at, text in ["", " \u{feff}Zoë\r\n\u{0}\n", `{"deals":[{"id":"a\n`, "null"] {
     tab.store(:unsent, "pipeline", text)
     tab.click("Download the unreadable text")
@@ -138,7 +137,7 @@ test "the unreadable text is downloaded exactly as it's stored" {
 }
 
 test "a restore, the sample or emptying the board ends the refusals, but only after a yes" {
-  tab = open_team()
+  tab = open_board(five_deals())
   for control in ["Your data", "Download a backup"] { tab.click(control) }
   tab.store(:unsent, "pipeline", "damaged")
   choose_file(tab, ".json", tab.downloads()[0].body)
@@ -167,7 +166,7 @@ fn dismiss_all(tab: BrowserTab) {
 
 test "every screen says that edits are unsaved until they're saved, and a backup has them" {
   set_time_limit(120s)
-  tab = open_five_reviewed()
+  tab = open_reviewed(five_deals_and_quotas())
   wait(1m)
   tab.set_storage_full(true)
   drag_to(tab, "Dock", "qualified")
@@ -193,7 +192,7 @@ test "every screen says that edits are unsaved until they're saved, and a backup
 
 test "a tab that can't save until it's reloaded says so" {
   set_time_limit(120s)
-  tab = open_five_reviewed()
+  tab = open_reviewed(five_deals_and_quotas())
   tab.set_storage_full(true)
   drag_to(tab, "Dock", "qualified")
   tab.set_storage_full(false)
@@ -207,7 +206,7 @@ test "a tab that can't save until it's reloaded says so" {
 
 test "every kind of edit that there's no room for brings the notice" {
   set_time_limit(120s)
-  tab = open_team()
+  tab = open_board(five_deals())
   for amount in ["1k", "2k"] { edit_deal(tab, "Dock", "Amount in dollars", amount) }
   tab.click("Undo")
   expect notices(tab).is_empty()
@@ -276,7 +275,7 @@ test "whatever happens, the notice is there just while something's unsaved, and 
 
 test "the notice stays in sight when the board is scrolled" {
   set_time_limit(120s)
-  tab = open_team()
+  tab = open_board(five_deals())
   tab.resize(each(390, 1280), 500)
   tab.set_storage_full(true)
   make_edit(tab, :odds)
@@ -288,7 +287,7 @@ test "the notice stays in sight when the board is scrolled" {
 
 // A test has only one version of the page, so a full storage stands in for the slot's refusal.
 test "a failed save over a later version's fields calls for a reload, and over an older one's doesn't" {
-  tab = open_team()
+  tab = open_board(five_deals())
   saved = tab.stored(:unsent, "pipeline") else panic("the team was saved")
   (quotas, notice) = each((`,"quotas":[],"later":1`, until_reload), ("", unsaved))
   expect saved.contains(`,"quotas":[]`)
@@ -299,7 +298,7 @@ test "a failed save over a later version's fields calls for a reload, and over a
 }
 
 test "a tab whose unsaved edits are all taken back catches up, and can save again" {
-  tab = open_team()
+  tab = open_board(five_deals())
   tab.set_storage_full(true)
   make_edit(tab, :odds)
   tab.set_storage_full(false)
@@ -319,7 +318,7 @@ fn damage_and_reload(tab: BrowserTab) {
 
 test "a page that opens on unreadable deals gives no figures for them, and still has the snapshots" {
   set_time_limit(120s)
-  tab = open_five_reviewed()
+  tab = open_reviewed(five_deals_and_quotas())
   drag_to(tab, "Acme", "won")
   wait(1m)
   for control in ["Save snapshot", "Save"] { tab.click(control) }
@@ -349,14 +348,14 @@ test "a page that opens on unreadable deals gives no figures for them, and still
 }
 
 test "with unreadable deals, one snapshot has nothing to be compared with" {
-  tab = open_five_reviewed()
+  tab = open_reviewed(five_deals_and_quotas())
   damage_and_reload(tab)
   tab.click(role(:link, "Changes"))
   expect tab.is_visible("There's nothing to compare yet") and not tab.screen().contains("$")
 }
 
 test "no dialog counts the deals that the page couldn't read" {
-  tab = open_five_reviewed()
+  tab = open_reviewed(five_deals_and_quotas())
   damage_and_reload(tab)
   tab.click("Save snapshot")
   expect tab.has_text(css("dialog"), "It keeps the whole team's deals, the odds")
@@ -368,7 +367,7 @@ test "no dialog counts the deals that the page couldn't read" {
 
 test "a tab that had read the deals before they were damaged still shows and exports them" {
   (board, forecast) = each((five_deals_and_quotas(), "$71,000.00"), (Pipeline(), "$0.00"))
-  tab = open_pipeline(board)
+  tab = open_board(board)
   for control in ["Save snapshot", "Save"] { tab.click(control) }
   tab.store(:unsent, "pipeline", "damaged")
   expect tab.has_text(css("main .alert"), warning) and board_forecast(tab) == forecast
@@ -380,11 +379,10 @@ test "a tab that had read the deals before they were damaged still shows and exp
 
 test "with unreadable deals, the screens follow another tab that deletes snapshots or mends the deals" {
   set_time_limit(120s)
-  tab = open_pipeline(five_deals_and_quotas())
-  for day in 1..=3 {
-    snapshot =
-      Snapshot("{day}", examples.day("2027-02-0{day}").start_of_day(), "", stored_board(tab))
-    tab.store_file("snapshots/{day}", json.encode(snapshot).bytes)
+  tab = open_board(five_deals_and_quotas())
+  for nth in 1..=3 {
+    snapshot = Snapshot("{nth}", day("2027-02-0{nth}").start_of_day(), "", stored_board(tab))
+    tab.store_file("snapshots/{nth}", json.encode(snapshot).bytes)
   }
 
   damage_and_reload(tab)
@@ -405,7 +403,7 @@ test "with unreadable deals, the screens follow another tab that deletes snapsho
 }
 
 test "once its deals are damaged, a tab doesn't call a quarter empty, and still counts and backs them up" {
-  tab = open_five_reviewed()
+  tab = open_reviewed(five_deals_and_quotas())
   tab.type("Quarter", "Q3 2027")
   expect tab.has_text(css("main"), "There are no deals here yet.")
   tab.store(:unsent, "pipeline", "damaged")

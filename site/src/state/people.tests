@@ -4,17 +4,18 @@ import ../rules/deal { Deal }
 import ../rules/examples {
   day, five_deals, pipeline_of, q1, renamed, two_quarters_of_quotas, with_quotas,
 }
+import ../rules/pipeline { Pipeline }
 import ../rules/snapshot { Snapshot }
 import ../views/team {
-  add_deal, choose_file, edit_deal, gaps, on_offer, open_pipeline, open_with, rename, review, rows,
+  add_deal, choose_file, edit_deal, gaps, on_offer, open_board, rename, review, rows,
 }
 import ./workspace
 
 with test_tabs
 
 // There's a snapshot that has Bo, who's chosen. Then another tab renames Bo to Abe.
-fn open_renamed() -> BrowserTab {
-  tab = open_pipeline(two_quarters_of_quotas())
+fn open_with_bo_renamed_elsewhere() -> BrowserTab {
+  tab = open_board(two_quarters_of_quotas())
   review(tab)
   tab.type("Whose deals", "Bo")
   tab.store(:unsent, "pipeline", json.encode(renamed(two_quarters_of_quotas(), "Bo", "Abe")))
@@ -22,7 +23,7 @@ fn open_renamed() -> BrowserTab {
 }
 
 test "someone who's renamed stays chosen, and their past figures follow them" {
-  tab = open_renamed()
+  tab = open_with_bo_renamed_elsewhere()
   expect on_offer(tab) == ["Abe", "Ana"] and tab.value("Whose deals") == "Abe"
   edit_deal(tab, "Dock", "Stage", "Qualified")
   expect tab.texts(css(".stats dd"))[..2] == ["$2,500.00", "+$1,500.00"]
@@ -46,14 +47,14 @@ test "someone who's renamed stays chosen, and their past figures follow them" {
 }
 
 test "an open tab keeps its names when the saved deals become unreadable" {
-  tab = open_renamed()
+  tab = open_with_bo_renamed_elsewhere()
   tab.store(:unsent, "pipeline", "damaged")
   expect on_offer(tab) == ["Abe", "Ana"] and tab.value("Whose deals") == "Abe"
 }
 
 test "a page that opens on unreadable deals has the last snapshot's names, and so has its backup" {
   set_time_limit(120s)
-  tab = open_renamed()
+  tab = open_with_bo_renamed_elsewhere()
   review(tab)
   tab.store(:unsent, "pipeline", "damaged")
   tab.visit("/?screen=reviews")
@@ -65,8 +66,8 @@ test "a page that opens on unreadable deals has the last snapshot's names, and s
 }
 
 // There's a snapshot that has Bo, who's then renamed to Abe in this tab.
-fn open_and_rename() -> BrowserTab {
-  tab = open_pipeline(two_quarters_of_quotas())
+fn open_and_rename_bo() -> BrowserTab {
+  tab = open_board(two_quarters_of_quotas())
   review(tab)
   tab.click("Forecast")
   rename(tab, "Bo", "Abe")
@@ -80,7 +81,7 @@ fn expect_no_change(tab: BrowserTab) {
 
 test "a rename alone is no change, even if it's undone after a snapshot" {
   set_time_limit(120s)
-  tab = open_and_rename()
+  tab = open_and_rename_bo()
   expect_no_change(tab)
   review(tab)
   expect_no_change(tab)
@@ -95,7 +96,7 @@ test "a rename alone is no change, even if it's undone after a snapshot" {
 
 test "two people can exchange names, and each keeps their own past" {
   set_time_limit(120s)
-  tab = open_and_rename()
+  tab = open_and_rename_bo()
   rename(tab, "Ana", "Bo")
   rename(tab, "Abe", "Ana")
   expect_no_change(tab)
@@ -106,7 +107,7 @@ test "two people can exchange names, and each keeps their own past" {
 
 test "a newcomer with an old name has none of its past, and isn't merged in by Undo" {
   set_time_limit(120s)
-  tab = open_and_rename()
+  tab = open_and_rename_bo()
   tab.click("Board")
   add_deal(tab, "Gum", "8k", "Bo")
   review(tab)
@@ -121,7 +122,7 @@ test "a newcomer with an old name has none of its past, and isn't merged in by U
 
 test "a snapshot keeps the names that it was saved with, and says who has been renamed" {
   set_time_limit(120s)
-  tab = open_and_rename()
+  tab = open_and_rename_bo()
 
   // On Forecast the pointer would be left on a tooltip, which makes the day's wait slow.
   tab.click("Changes")
@@ -139,11 +140,11 @@ test "a snapshot keeps the names that it was saved with, and says who has been r
 test "two people who were saved apart stay apart, though their names now match" {
   set_time_limit(120s)
   (one, other): (Text, Text) = ("Bo Lee", "Bo\u{a0}Lee")
-  theirs =
-    five_deals().map(deal => Deal { ..deal, owner: if deal.owner == "Ana" { one } else { other } })
+  theirs = five_deals().deals
+    .map(deal => Deal { ..deal, owner: if deal.owner == "Ana" { one } else { other } })
   board = with_quotas(pipeline_of(theirs), q1, [(one, 100_000_00), (other, 20_000_00)])
   snapshot = Snapshot("a", day("2027-03-01").start_of_day(), "", board)
-  tab = open_with([])
+  tab = open_board(Pipeline())
   for control in ["Quotas", "Your data"] { tab.click(control) }
   choose_file(tab, ".json", json.encode(workspace.Backup {
     pipeline: board,

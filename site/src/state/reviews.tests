@@ -1,8 +1,9 @@
 import tasks
 import test_tabs { BrowserTab, css, open_tab, wait }
-import ../rules/examples { a_deal, day, pipeline_of }
+import ../rules/examples { a_deal, day, five_deals, pipeline_of }
+import ../rules/pipeline { Pipeline }
 import ../rules/stage { Stage }
-import ../views/team { add_deal, choose_file, edit_deal, lane, open_team, open_with, review }
+import ../views/team { add_deal, choose_file, edit_deal, lane, open_board, review }
 import ./fake_shelf { FakeShelf }
 
 with test_tabs
@@ -14,8 +15,8 @@ const first_text = `{"id":"first","taken_at":"2027-02-22T09:00:00.000Z","note":"
   + `{"deals":[{"id":"Mill","name":"Mill","owner":"Ana","stage":"lead","amount":100000,`
   + `"closes":"2027-03-15"}],"odds":{"lead":12,"qualified":25,"proposal":50,"negotiation":75}}}`
 
-fn open_with_a_snapshot() -> BrowserTab {
-  tab = open_team()
+fn open_with_first_snapshot() -> BrowserTab {
+  tab = open_board(five_deals())
   tab.store_file(first_key, first_text.bytes)
   tab.reload()
   tab
@@ -23,7 +24,7 @@ fn open_with_a_snapshot() -> BrowserTab {
 
 test "no kind of edit changes a byte of a stored snapshot, or adds one" {
   set_time_limit(120s)
-  tab = open_with_a_snapshot()
+  tab = open_with_first_snapshot()
   for stage in Stage.all[1..] {
     tab.press_in("Move Dock", "space")
     tab.press("right")
@@ -34,15 +35,15 @@ test "no kind of edit changes a byte of a stored snapshot, or adds one" {
   add_deal(tab, "Forge", "4k", "Cy")
   for (field, text) in [
     ("Amount in dollars", "1"), ("Salesperson", "Bo"), ("Closing date", "2027-03-20"),
-    ("Stage", "Won"), ("Stage", "Lost"), ("Name", "Old Mill"),
+    ("Stage", "Won"), ("Stage", "Lost"), ("Name", "Old Acme"),
   ] {
-    edit_deal(tab, "Mill", field, text)
+    edit_deal(tab, "Acme", field, text)
   }
 
   tab.type("Odds for Lead", "90")
-  for control in ["Edit Old Mill", "Delete", "Undo", "Redo", "Your data"] { tab.click(control) }
-  choose_file(tab, ".csv", "Name,Salesperson,Stage,Amount,Closing date\nFarm,Bo,Lead,1,2027-03-02")
-  expect lane(tab, "lead") == ["Farm", "Forge"]
+  for control in ["Edit Old Acme", "Delete", "Undo", "Redo", "Your data"] { tab.click(control) }
+  choose_file(tab, ".csv", "Name,Salesperson,Stage,Amount,Closing date\nBirch,Bo,Lead,1,2027-03-02")
+  expect lane(tab, "lead") == ["Birch", "Forge"]
 
   wait(1h)
   expect tab.stored_file(first_key)?.text() == first_text
@@ -51,7 +52,7 @@ test "no kind of edit changes a byte of a stored snapshot, or adds one" {
 }
 
 test "a snapshot that there's no room for isn't called saved, and can be tried again" {
-  tab = open_with_a_snapshot()
+  tab = open_with_first_snapshot()
   tab.click("Reviews")
   tab.set_storage_full(true)
   tab.click("Save snapshot")
@@ -68,14 +69,14 @@ test "a snapshot that there's no room for isn't called saved, and can be tried a
 }
 
 test "a snapshot can be deleted to make room" {
-  tab = open_with_a_snapshot()
+  tab = open_with_first_snapshot()
   tab.set_storage_full(true)
   for control in ["Reviews", "Delete Feb 22, 2027, 9:00 AM", "Delete"] { tab.click(control) }
   expect tab.stored_file(first_key) is none
 }
 
 test "tabs that save and delete at the same time end up with the same snapshots" {
-  tabs = [open_with_a_snapshot(), open_tab("/"), open_tab("/")]
+  tabs = [open_with_first_snapshot(), open_tab("/"), open_tab("/")]
   for tab in tabs { tab.click("Reviews") }
   tabs[0].click("Delete Feb 22, 2027, 9:00 AM")
   for at in 1..3 {
@@ -90,7 +91,7 @@ test "tabs that save and delete at the same time end up with the same snapshots"
 }
 
 test "a snapshot that the browser won't erase is reported" with Shelf = FakeShelf {} {
-  tab = open_team()
+  tab = open_board(five_deals())
   review(tab)
   Shelf.erase.answer_next(:refused)
   for control in ["Reviews", "Delete Mar 1, 2027, 9:00 AM", "Delete"] { tab.click(control) }
@@ -104,8 +105,7 @@ fn text_with_acme_at(dollars: Int) -> Text {
 }
 
 test "a review shows whatever another tab has left under its id, with no reload" {
-  tab = open_with([])
-  tab.click("Reviews")
+  tab = open_board(Pipeline(), screen: "Reviews")
   versions: List<(Text, List<Text>)> = [
     (text_with_acme_at(80_000), ["Mar 1, 2027, 12:00 AM $41,000.00 No quota"]),
     (text_with_acme_at(60_000), ["Mar 1, 2027, 12:00 AM $31,000.00 No quota"]),

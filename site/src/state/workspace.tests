@@ -1,6 +1,6 @@
 import test_tabs { BrowserTab, becomes_true, css, open_blank_tab, open_tab }
-import ../rules/examples { a_deal, day, pipeline_of }
-import ../views/team { choose_file, edit_deal, lane, open_acme_and_dock, open_team, review }
+import ../rules/examples { a_deal, day, five_deals, pipeline_of }
+import ../views/team { choose_file, edit_deal, lane, open_board, open_reviewed }
 import ./fake_shelf { FakeShelf, overlap }
 import ./shelf { Shelf }
 import ./tab_lock { LockChoice }
@@ -9,15 +9,8 @@ with test_tabs
 
 const refusal = "Nothing was replaced. This browser's storage is full or turned off."
 
-// This is what `forecasts` gives after `open_reviewed`.
-const team_forecasts: List<Text> = ["$10,500.01 Mar 1", "$10,500.01 Now"]
-
-fn open_reviewed() -> BrowserTab {
-  tab = open_team()
-  review(tab)
-  tab.click("Reviews")
-  tab
-}
+// This is what `forecasts` gives for the five deals, with one snapshot of them.
+const unchanged: List<Text> = ["$71,000.00 Mar 1", "$71,000.00 Now"]
 
 fn forecasts(tab: BrowserTab) -> List<Text> { tab.texts(css(".chart .column")) }
 
@@ -45,27 +38,27 @@ fn small_backup() -> Backup {
 }
 
 test "a restore replaces everything in every tab, but only after a yes" {
-  tab = open_reviewed()
+  tab = open_reviewed(five_deals(), screen: "Reviews")
   other = open_tab("/?screen=reviews")
   restore(tab, small_backup(), answer: "Cancel")
   tab.reload()
-  expect forecasts(tab) == team_forecasts
+  expect forecasts(tab) == unchanged
   restore(tab, small_backup())
   expect not tab.is_visible(refusal)
   expect [tab, other].all(shown => forecasts(shown) == ["$1.00 Feb 1", "$9.00 Now"])
 }
 
 test "a restore that there's no room for changes nothing" {
-  tab = open_reviewed()
+  tab = open_reviewed(five_deals(), screen: "Reviews")
   tab.set_storage_full(true)
   restore(tab, each(small_backup(), Backup { ..small_backup(), snapshots: [] }))
-  expect tab.is_visible(refusal) and forecasts(tab) == team_forecasts
+  expect tab.is_visible(refusal) and forecasts(tab) == unchanged
   tab.reload()
-  expect forecasts(tab) == team_forecasts
+  expect forecasts(tab) == unchanged
 }
 
 test "a restore that was refused can be tried again" {
-  tab = open_reviewed()
+  tab = open_reviewed(five_deals(), screen: "Reviews")
   tab.set_storage_full(true)
   restore(tab, small_backup())
   tab.set_storage_full(false)
@@ -74,28 +67,28 @@ test "a restore that was refused can be tried again" {
 }
 
 test "a restore erases nothing if its deals need no room and its snapshots do" {
-  tab = open_reviewed()
+  tab = open_reviewed(five_deals(), screen: "Reviews")
   same_deals = json.decode<Pipeline>(tab.stored(:unsent, "pipeline") else "")
   tab.set_storage_full(true)
   restore(tab, Backup { ..small_backup(), pipeline: same_deals })
   expect tab.is_visible(refusal)
   tab.reload()
-  expect forecasts(tab) == team_forecasts
+  expect forecasts(tab) == unchanged
 }
 
 test "a restore is taken back if its snapshots fit and its deals don't" {
-  tab = open_reviewed()
+  tab = open_reviewed(five_deals(), screen: "Reviews")
 
   // Asking for a size moves the test to Chromium, which only has about 5 MB for the deals.
   _ = tab.bounding_box(css("main"))
   restore(tab, Backup { ..small_backup(), pipeline: too_large() })
-  expect tab.is_visible(refusal) and forecasts(tab) == team_forecasts
+  expect tab.is_visible(refusal) and forecasts(tab) == unchanged
   tab.reload()
-  expect forecasts(tab) == team_forecasts
+  expect forecasts(tab) == unchanged
 }
 
 test "a backup's snapshot takes the place of a different or damaged one that has its id" {
-  tab = open_reviewed()
+  tab = open_reviewed(five_deals(), screen: "Reviews")
   tab.store_file(
     "snapshots/a",
     each(json.encode(a_snapshot("a", "2027-02-01", 5)), "damaged").bytes,
@@ -106,14 +99,14 @@ test "a backup's snapshot takes the place of a different or damaged one that has
 }
 
 test "an edit that there's no room for is reported, and is saved with the next" {
-  tab = open_team()
+  tab = open_board(five_deals())
   tab.set_storage_full(true)
   edit_deal(tab, "Dock", "Name", "Pier")
   expect tab.has_text(css("body"), "Your changes couldn't be saved on this device.")
   tab.set_storage_full(false)
-  edit_deal(tab, "Mill", "Stage", "Lead")
+  edit_deal(tab, "Acme", "Stage", "Lead")
   tab.reload()
-  expect lane(tab, "lead") == ["Mill", "Pier"]
+  expect lane(tab, "lead") == ["Acme", "Pier"]
 }
 
 test "a first visit with no room says so, and the sample comes once there is" {
@@ -127,7 +120,7 @@ test "a first visit with no room says so, and the sample comes once there is" {
 }
 
 test "every snapshot in a backup is restored, even if some share an id" {
-  tab = open_reviewed()
+  tab = open_reviewed(five_deals(), screen: "Reviews")
   first = a_snapshot("a", "2027-02-01", 1)
   backup = Backup {
     pipeline: one_win(9),
@@ -144,10 +137,10 @@ test "every snapshot in a backup is restored, even if some share an id" {
 }
 
 test "a restore changes nothing if the browser won't list what's there" with Shelf = FakeShelf {} {
-  tab = open_reviewed()
+  tab = open_reviewed(five_deals(), screen: "Reviews")
   Shelf.list.answer_next(:refused)
   restore(tab, small_backup())
-  expect tab.is_visible(refusal) and forecasts(tab) == team_forecasts
+  expect tab.is_visible(refusal) and forecasts(tab) == unchanged
 }
 
 // Returns the forecasts that are left when both tabs have finished.
@@ -189,15 +182,15 @@ test "however two restores overlap, just the later one is left" with Shelf = Fak
 }
 
 test "a restore says so if an old snapshot is left among the new" with Shelf = FakeShelf {} {
-  tab = open_reviewed()
+  tab = open_reviewed(five_deals(), screen: "Reviews")
   Shelf.erase.answer_next(:refused)
   restore(tab, small_backup())
-  expect forecasts(tab) == ["$1.00 Feb 1", "$10,500.01 Mar 1", "$9.00 Now"]
+  expect forecasts(tab) == ["$1.00 Feb 1", "$71,000.00 Mar 1", "$9.00 Now"]
   expect tab.is_visible("This browser wouldn't erase 1 snapshot. Try again under Reviews.")
 }
 
 test "a restore that's refused leaves even unreadable deals as they were" {
-  tab = open_team()
+  tab = open_board(five_deals())
   _ = tab.bounding_box(css("main"))  // This moves the test to Chromium, for its limit.
   tab.store(:unsent, "pipeline", "damaged")
   tab.reload()
@@ -222,18 +215,18 @@ fn expect_to_empty_and_restore(tab: BrowserTab) {
   expect tab.stored(:unsent, "pipeline") == json.encode(Pipeline())
   restore(tab, json.decode<Backup>(tab.downloads()[0].text()))
   expect tab.count(css("dialog")) == 0
-  expect forecasts(tab) == ["$41,000.00 Mar 1", "$41,000.00 Now"]
+  expect forecasts(tab) == unchanged
 }
 
 test "emptying and restoring finish with no lock" with LockChoice = FixedLock { choice: none } {
-  expect_to_empty_and_restore(open_acme_and_dock())
+  expect_to_empty_and_restore(open_reviewed(five_deals()))
 }
 
 // A real browser refuses any lock whose name begins with a hyphen, but the simulated one doesn't.
 test "emptying and restoring finish if the lock is refused"
     with LockChoice = FixedLock { choice: "-reserved" } {
   set_time_limit(120s)
-  tab = open_acme_and_dock()
+  tab = open_reviewed(five_deals())
   _ = tab.bounding_box(css("main"))  // This moves the test to Chromium.
   expect_to_empty_and_restore(tab)
 }

@@ -1,6 +1,6 @@
 import test_tabs { BrowserTab, css }
-import ../rules/examples { two_quarters_of_quotas }
-import ./team { add_quota, edit_deal, edit_quota, open_pipeline, open_with_quotas, review }
+import ../rules/examples { five_deals, five_deals_and_quotas, two_quarters_of_quotas }
+import ./team { add_quota, edit_deal, edit_quota, open_board, open_reviewed_twice, review }
 
 with test_tabs
 
@@ -9,7 +9,7 @@ fn account(tab: BrowserTab) -> List<Text> {
 }
 
 test "the effects lead from one gap to the other, on the screen and in the copied text" {
-  tab = open_with_quotas()
+  tab = open_reviewed_twice(five_deals(), five_deals_and_quotas())
   edit_deal(tab, "Acme", "Salesperson", "Bo")
   edit_deal(tab, "Dock", "Stage", "Qualified")
   tab.click("Quotas")
@@ -43,7 +43,7 @@ test "the effects lead from one gap to the other, on the screen and in the copie
 }
 
 test "a raised quota moves the gap, and not the forecast or any deal" {
-  tab = open_with_quotas()
+  tab = open_reviewed_twice(five_deals(), five_deals_and_quotas())
   tab.click("Quotas")
   edit_quota(tab, "Bo", "25k")
   tab.click("Changes")
@@ -69,7 +69,7 @@ test "a raised quota moves the gap, and not the forecast or any deal" {
 }
 
 test "there's a section only if a side has a quota in view" {
-  tab = open_with_quotas()
+  tab = open_reviewed_twice(five_deals(), five_deals_and_quotas())
   tab.click("Quotas")
   edit_quota(tab, "Bo", "")
   tab.click("Changes")
@@ -83,8 +83,7 @@ test "there's a section only if a side has a quota in view" {
 }
 
 test "someone whose only quota is cleared and set again has one row" {
-  tab = open_pipeline(two_quarters_of_quotas())
-  tab.click("Quotas")
+  tab = open_board(two_quarters_of_quotas(), screen: "Quotas")
   add_quota(tab, "Cy", "15k")
   review(tab)
   edit_quota(tab, "Cy", "")

@@ -1,20 +1,17 @@
 import test_tabs { BrowserTab, css }
-import ../rules/examples { a_deal }
-import ./team {
-  add_deal, drag_to, edit_deal, open_acme_and_dock, open_five_reviewed, open_team, open_with,
-  review,
-}
+import ../rules/examples { a_deal, edge_deals, five_deals, five_deals_and_quotas, pipeline_of }
+import ./team { add_deal, drag_to, edit_deal, open_board, open_reviewed, review }
 
 with test_tabs
 
 // Q1 goes from $10,500.01 to 400 + 9,000 + 3,500 = $12,900, and Q2 from $6,000 to $2,000.
 fn after_a_busy_week() -> BrowserTab {
-  tab = open_team()
+  tab = open_board(edge_deals())
   review(tab)
   add_deal(tab, "Forge", "4k", "Cy")
   edit_deal(tab, "Mill", "Amount in dollars", "12k")
   edit_deal(tab, "Mill", "Stage", "Negotiation")
-  edit_deal(tab, "Dock", "Closing date", "2027-04-01")
+  edit_deal(tab, "Yard", "Closing date", "2027-04-01")
   tab.type("Quarter", "Q2 2027")
   edit_deal(tab, "Quay", "Stage", "Lost")
   tab.type("Quarter", "Q1 2027")
@@ -31,7 +28,7 @@ test "the listed changes add up to the difference, in each quarter" {
     "Forge Cy New $4,000 at Lead 10% +$400.00",
     "Mill Ana Advanced Proposal 50% → Negotiation 75% +$3,000.00",
     "Mill Ana Resized $10,000.01 → $12,000, at 50% +$999.99",
-    "Dock Bo Postponed Mar 31 → Apr 1, into Q2 2027 −$2,000.00",
+    "Yard Bo Postponed Mar 31 → Apr 1, into Q2 2027 −$2,000.00",
     "Sum of 4 changes +$2,399.99",
   ]
 
@@ -39,14 +36,14 @@ test "the listed changes add up to the difference, in each quarter" {
   tab.type("Whose deals", "Bo")
   expect headline(tab) == "Bo's Q2 2027 forecast fell by $4,000.00 to $2,000.00"
   expect tab.texts(css("tbody tr, .sum")) == [
-    "Dock Bo Postponed Mar 31 → Apr 1, into Q2 2027 +$2,000.00",
+    "Yard Bo Postponed Mar 31 → Apr 1, into Q2 2027 +$2,000.00",
     "Quay Bo Lost Was $8,000 at Negotiation 75% −$6,000.00",
     "Sum of 2 changes −$4,000.00",
   ]
 }
 
 test "a win, new odds and a deletion are accounted for too" {
-  tab = open_team()
+  tab = open_board(edge_deals())
   review(tab)
   tab.type("Odds for Lead", "5")
   edit_deal(tab, "Mill", "Stage", "Won")
@@ -55,25 +52,25 @@ test "a win, new odds and a deletion are accounted for too" {
   tab.click("Changes")
   expect tab.texts(css("tbody tr, .sum")) == [
     "Mill Ana Won Proposal 50% → Won 100% +$5,000.00",
-    "Dock Bo Odds changed Lead 10% → Lead 5% −$1,000.00",
+    "Yard Bo Odds changed Lead 10% → Lead 5% −$1,000.00",
     "Farm Ana Deleted $3,500 at Won 100% −$3,500.00",
     "Sum of 3 changes +$500.00",
   ]
 }
 
 test "a salesperson's account covers the deals that changed hands" {
-  tab = open_team()
+  tab = open_board(edge_deals())
   review(tab)
   tab.type("Quarter", "All quarters")
   edit_deal(tab, "Quay", "Closing date", "2027-03-30")
   edit_deal(tab, "Mill", "Salesperson", "Bo")
-  edit_deal(tab, "Dock", "Salesperson", "Ana")
-  edit_deal(tab, "Dock", "Stage", "Lost")
+  edit_deal(tab, "Yard", "Salesperson", "Ana")
+  edit_deal(tab, "Yard", "Stage", "Lost")
   tab.visit("/?screen=changes")
   tab.type("Whose deals", "Bo")
   expect tab.texts(css("tbody tr, .sum")) == [
     "Quay Bo Pulled in Apr 1 → Mar 30, into Q1 2027 +$6,000.00",
-    "Dock Bo Lost Was $20,000 at Lead 10% −$2,000.00",
+    "Yard Bo Lost Was $20,000 at Lead 10% −$2,000.00",
     "Mill Bo Reassigned Ana → Bo +$5,000.01",
     "Sum of 3 changes +$9,000.01",
   ]
@@ -88,7 +85,7 @@ test "the account can be copied as text" {
 
     Mar 1: $6,000.00
     Postponed: +$2,000.00
-      Dock: +$2,000.00 (Mar 31 → Apr 1, into Q2 2027)
+      Yard: +$2,000.00 (Mar 31 → Apr 1, into Q2 2027)
     Lost: −$6,000.00
       Quay: −$6,000.00 (Was $8,000 at Negotiation 75%)
     Now: $2,000.00
@@ -114,8 +111,7 @@ test "just after a review, it's compared with the one before, and any two can be
 }
 
 test "it says when there's no snapshot, and when nothing has changed" {
-  tab = open_team()
-  tab.click("Changes")
+  tab = open_board(edge_deals(), screen: "Changes")
   expect tab.is_visible("There's nothing to compare yet")
   review(tab)
   expect headline(tab) == "The Q1 2027 forecast held at $10,500.01"
@@ -140,7 +136,7 @@ test "the waterfall leads from one forecast to the other" {
 }
 
 test "a list that runs to a second page still adds up to the difference" {
-  tab = open_with(List.filled_by(30, at => a_deal("Deal {at}", :lead, 100_00)))
+  tab = open_board(pipeline_of(List.filled_by(30, at => a_deal("Deal {at}", :lead, 100_00))))
   review(tab)
   tab.type("Odds for Lead", "11")
   tab.click("Changes")
@@ -162,9 +158,9 @@ test "a reason that has no deals doesn't say that nothing changed" {
 
 test "a deal that's added and closed between two reviews is under Won or Lost" {
   set_time_limit(120s)
-  tab = open_acme_and_dock()
+  tab = open_reviewed(five_deals())
   for (name, stage, amount, date) in [
-    ("Birch", "Won", "30000", "2027-03-01"), ("Cedar", "Lost", "20000", "2027-03-20"),
+    ("Gum", "Won", "30000", "2027-03-01"), ("Cedar", "Lost", "20000", "2027-03-20"),
   ] {
     add_deal(tab, name, amount, "Bo")
     edit_deal(tab, name, "Closing date", date)
@@ -173,19 +169,19 @@ test "a deal that's added and closed between two reviews is under Won or Lost" {
 
   for control in ["Changes", "Copy as text"] { tab.click(control) }
   expect tab.texts(css("tbody tr, .sum")) == [
-    "Birch Bo Won New deal of $30,000 +$30,000.00",
+    "Gum Bo Won New deal of $30,000 +$30,000.00",
     "Cedar Bo Lost New deal of $20,000 $0.00",
     "Sum of 2 changes +$30,000.00",
   ]
   expect tab.copied() == """
-    The Q1 2027 forecast rose by $30,000.00 to $71,000.00.
+    The Q1 2027 forecast rose by $30,000.00 to $101,000.00.
 
-    Mar 1: $41,000.00
+    Mar 1: $71,000.00
     Won: +$30,000.00
-      Birch: +$30,000.00 (New deal of $30,000)
+      Gum: +$30,000.00 (New deal of $30,000)
     Lost: $0.00
       Cedar: $0.00 (New deal of $20,000)
-    Now: $71,000.00
+    Now: $101,000.00
     """
   tab.type("Whose deals", "Ana")
   expect tab.is_visible("Nothing changed.")
@@ -193,7 +189,7 @@ test "a deal that's added and closed between two reviews is under Won or Lost" {
 
 test "a deal that's dragged back is under Moved back, or under Reopened if it was closed" {
   set_time_limit(120s)
-  tab = open_five_reviewed()
+  tab = open_reviewed(five_deals_and_quotas())
   for (name, stage) in [("Acme", "lead"), ("Birch", "negotiation"), ("Elm", "qualified")] {
     drag_to(tab, name, stage)
   }

@@ -1,12 +1,13 @@
 import test_tabs { BrowserTab, css }
+import ../rules/examples { five_deals, five_deals_and_quotas }
 import ../state/fake_shelf { FakeShelf }
 import ../state/shelf { Entry, Shelf }
-import ./team { choose_file, lane, open_team, open_with_quotas, review, rows }
+import ./team { choose_file, lane, open_board, open_reviewed_twice, review, rows }
 
 with test_tabs
 
 test "a backup brings back the deals, the odds and the snapshots" {
-  tab = open_team()
+  tab = open_board(five_deals())
   review(tab, note: "Kept")
   tab.type("Odds for Lead", "20")
   tab.click("Your data")
@@ -22,12 +23,12 @@ test "a backup brings back the deals, the odds and the snapshots" {
   tab.click("Restore 5 deals and 1 snapshot")
   tab.click("Replace everything")
   tab.visit("/?screen=reviews")
-  expect tab.texts(css(".chart .column")) == ["$10,500.01 Mar 1", "$12,500.01 Now"]
+  expect tab.texts(css(".chart .column")) == ["$71,000.00 Mar 1", "$72,000.00 Now"]
 }
 
 test "emptying the board clears the quotas, and a backup brings them back" {
   set_time_limit(120s)
-  tab = open_with_quotas()
+  tab = open_reviewed_twice(five_deals(), five_deals_and_quotas())
   tab.click("Quotas")
   standings = rows(tab)
   expect standings[0].starts_with("Ana $100,000.00")
@@ -52,7 +53,7 @@ test "a backup from before quotas restores with none, and with the forecasts tha
   older =
     `{"deals":[` + acme + `],"odds":{"lead":10,"qualified":25,"proposal":50,"negotiation":75}}`
   snapshot = `{"id":"s","taken_at":"2027-02-22T09:00:00Z","note":"","pipeline":` + older + "}"
-  tab = open_with_quotas()
+  tab = open_reviewed_twice(five_deals(), five_deals_and_quotas())
   for control in ["Quotas", "Your data"] { tab.click(control) }
   choose_file(tab, ".json", `{"pipeline":` + older + `,"snapshots":[` + snapshot + "]}")
   for control in ["Restore 1 deal and 1 snapshot", "Replace everything"] { tab.click(control) }
@@ -62,7 +63,7 @@ test "a backup from before quotas restores with none, and with the forecasts tha
 }
 
 test "a file that isn't a backup erases nothing" {
-  tab = open_team()
+  tab = open_board(five_deals())
   tab.click("Your data")
   choose_file(tab, ".json", `{}`)
   expect tab.is_visible("That file isn't a backup that this page can read.")
@@ -71,7 +72,7 @@ test "a file that isn't a backup erases nothing" {
 }
 
 test "saved data that can't be read is reported, and isn't replaced by the sample" {
-  tab = open_team()
+  tab = open_board(five_deals())
   tab.store(:unsent, "pipeline", "damaged")
   tab.store_file("snapshots/first", "damaged".bytes)
   tab.reload()
@@ -81,7 +82,7 @@ test "saved data that can't be read is reported, and isn't replaced by the sampl
 }
 
 test "an edited export is imported as one step, and its deals keep their history" {
-  tab = open_team()
+  tab = open_board(five_deals())
   review(tab)
   tab.click("Changes")
   tab.click("Your data")
@@ -92,13 +93,13 @@ test "an edited export is imported as one step, and its deals keep their history
   expect tab.is_visible("Nothing was imported. Line 7: Write the amount as 12500.50.")
   choose_file(tab, ".csv", edited)
   expect tab.is_visible("Added 1 deal and updated 1.")
-  expect tab.texts(css("tbody .badge, .sum")) == ["New", "Won", "Sum of 2 changes +$18,400.00"]
+  expect tab.texts(css("tbody .badge, .sum")) == ["New", "Won", "Sum of 2 changes +$9,400.00"]
   tab.click("Undo")
   expect tab.is_visible("Nothing changed.")
 }
 
 test "an import that there's no room for says that it isn't saved" {
-  tab = open_team()
+  tab = open_board(five_deals())
   tab.set_storage_full(true)
   tab.click("Your data")
   choose_file(tab, ".csv", "Name,Salesperson,Stage,Amount,Closing date\nForge,Cy,Lead,1,2027-03-20")
@@ -106,7 +107,7 @@ test "an import that there's no room for says that it isn't saved" {
 }
 
 test "the question before erasing counts a snapshot that couldn't be read" {
-  tab = open_team()
+  tab = open_board(five_deals())
   tab.store_file("snapshots/first", "damaged".bytes)
   for control in ["Your data", "Empty the board"] { tab.click(control) }
   expect tab.has_text(css("dialog"), "It also erases 1 snapshot that couldn't be read.")
@@ -133,7 +134,7 @@ fn spoil(tab: BrowserTab, part: SavedPart) -> Text {
 }
 
 test "whatever can't be read is named before it's left out or erased" with Shelf = FakeShelf {} {
-  tab = open_team()
+  tab = open_board(five_deals())
   tab.click("Your data")
   expect tab.has_text(css("dialog"), "A backup has them all.")
   spoiled = spoil(tab, each(SavedPart.all))

@@ -1,17 +1,18 @@
 import test_tabs { css }
-import ./team { import_sheet, open_five_reviewed, open_team }
+import ../rules/examples { edge_deals, five_deals_and_quotas }
+import ./team { import_sheet, open_board, open_reviewed }
 
 with test_tabs
 
 test "a deal is found whichever quarter it's in" {
-  tab = open_team()
+  tab = open_board(edge_deals())
   tab.type("Find a deal", "qua")
   tab.press("enter")
   expect tab.value("Name") == "Quay"
 }
 
 test "the search ignores accents, lists the first 12 matches, and says when there are none" {
-  tab = open_five_reviewed()
+  tab = open_reviewed(five_deals_and_quotas())
   names = List.filled_by(13, at => "Café {at + 1}")
   rows = names.map(name => "{name},Bo,Lead,1,2027-03-25")
   import_sheet(tab, "Name,Salesperson,Stage,Amount,Closing date\n{rows.join("\n")}")

@@ -1,22 +1,20 @@
 import test_tabs { css, open_tab, role }
-import ../rules/examples { a_deal }
-import ./team {
-  add_deal, drag_to, edit_deal, import_sheet, lane, open_team, on_offer, open_with, review,
-}
+import ../rules/examples { a_deal, edge_deals, pipeline_of }
+import ./team { add_deal, edit_deal, import_sheet, lane, on_offer, open_board, review }
 
 with test_tabs
 
 test "a new deal goes on the board, under its salesperson's usual spelling" {
-  tab = open_team()
+  tab = open_board(edge_deals())
   add_deal(tab, " Forge ", "1.5k", "ana")
-  expect lane(tab, "lead") == ["Dock", "Forge"]
+  expect lane(tab, "lead") == ["Yard", "Forge"]
   expect tab.texts(css(".stage-lead .lane-total")) == ["$2,150.00"]
   tab.click("Edit Forge")
   expect tab.value("Salesperson") == "Ana" and tab.value("Closing date") == "2027-03-31"
 }
 
 test "the form says what a deal will count for, and Cancel keeps none of it" {
-  tab = open_team()
+  tab = open_board(edge_deals())
   tab.click("Edit Mill")
   expect tab.value("Amount in dollars") == "10000.01"
   tab.type("Stage", "Negotiation")
@@ -29,7 +27,7 @@ test "the form says what a deal will count for, and Cancel keeps none of it" {
 }
 
 test "a form that's half filled says what it needs" {
-  tab = open_team()
+  tab = open_board(edge_deals())
   add_deal(tab, " ", "12,50", "")
   expect tab.is_visible("Write the amount as 12500, 12,500.50 or 12.5k.")
   tab.type("Amount in dollars", "12.50")
@@ -42,38 +40,38 @@ test "a form that's half filled says what it needs" {
   tab.type("Closing date", "")
   expect tab.is_visible("Choose a closing date.")
   tab.press("escape")
-  expect lane(tab, "lead") == ["Dock"]
+  expect lane(tab, "lead") == ["Yard"]
 }
 
 test "a deal can be deleted" {
-  tab = open_team()
-  tab.click("Edit Dock")
+  tab = open_board(edge_deals())
+  tab.click("Edit Yard")
   tab.click("Delete")
-  expect lane(tab, "lead").is_empty() and tab.is_visible("Dock is deleted. Undo brings it back.")
+  expect lane(tab, "lead").is_empty() and tab.is_visible("Yard is deleted. Undo brings it back.")
 }
 
 test "a deal can be handed to a suggested salesperson" {
-  tab = open_team()
-  tab.click("Edit Dock")
+  tab = open_board(edge_deals())
+  tab.click("Edit Yard")
   tab.type("Salesperson", "an")
   tab.click(css("dialog [role=option]", text: "Ana"))
   tab.click("Save")
   tab.type("Whose deals", "Ana")
-  expect lane(tab, "lead") == ["Dock"]
+  expect lane(tab, "lead") == ["Yard"]
 }
 
 test "a click on a card opens it, and a drag doesn't" {
-  tab = open_team()
+  tab = open_board(edge_deals())
   tab.drag(css(".stage-lead .amount"), css(".stage-qualified ul"))
   expect tab.count(role(:dialog)) == 0
   tab.click(css(".stage-qualified .amount"))
-  expect tab.value("Name") == "Dock"
+  expect tab.value("Name") == "Yard"
 }
 
 test "two tabs that edit one deal keep each other's fields" {
-  tab = open_team()
-  tab.click("Edit Dock")
-  edit_deal(open_tab("/"), "Dock", "Stage", "Qualified")
+  tab = open_board(edge_deals())
+  tab.click("Edit Yard")
+  edit_deal(open_tab("/"), "Yard", "Stage", "Qualified")
   tab.type("Amount in dollars", "100")
   tab.click("Save")
   expect tab.texts(css(".stage-qualified .amount")) == ["$100"]
@@ -81,14 +79,14 @@ test "two tabs that edit one deal keep each other's fields" {
 
 test "the form and an import each take just the dates from 1900 on" {
   set_time_limit(120s)
-  tab = open_team()
+  tab = open_board(edge_deals())
   tab.type("Quarter", "All quarters")
   way = each("form", "import")
   for date in ["0001-01-01", "0202-06-30", "1899-12-31", "1900-01-01", "9999-12-31"] {
     if way == "form" {
-      edit_deal(tab, "Dock", "Closing date", date)
+      edit_deal(tab, "Yard", "Closing date", date)
     } else {
-      import_sheet(tab, "Name,Salesperson,Stage,Amount,Closing date\nDock,Bo,Lead,1,{date}")
+      import_sheet(tab, "Name,Salesperson,Stage,Amount,Closing date\nYard,Bo,Lead,1,{date}")
     }
 
     is_allowed = date >= "1900"
@@ -100,7 +98,7 @@ test "the form and an import each take just the dates from 1900 on" {
 }
 
 test "a deal and a snapshot that were saved with an earlier date still open" {
-  tab = open_with([a_deal("Acme", :proposal, 80_000_00, closes: "0027-03-15")])
+  tab = open_board(pipeline_of([a_deal("Acme", :proposal, 80_000_00, closes: "0027-03-15")]))
   review(tab)
   tab.visit("/?screen=reviews")
   tab.type("Quarter", "Q1 27")
@@ -109,7 +107,7 @@ test "a deal and a snapshot that were saved with an earlier date still open" {
 
 test "someone with nothing left keeps their spelling, if they're in a snapshot or still chosen" {
   set_time_limit(120s)
-  tab = open_with([a_deal("Mill", :lead, 1, owner: "McAdam")])
+  tab = open_board(pipeline_of([a_deal("Mill", :lead, 1, owner: "McAdam")]))
   if each(true, false) { review(tab) } else { tab.type("Whose deals", "McAdam") }
   for control in ["Edit Mill", "Delete"] { tab.click(control) }
   if each(true, false) {
@@ -122,14 +120,17 @@ test "someone with nothing left keeps their spelling, if they're in a snapshot o
 }
 
 test "editing a deal doesn't hand it to someone who has the other spelling of its name" {
-  tab = open_with([a_deal("Mill", :lead, 1, owner: "Cy"), a_deal("Dock", :lead, 1, owner: "cy")])
+  tab = open_board(pipeline_of([
+    a_deal("Mill", :lead, 1, owner: "Cy"),
+    a_deal("Dock", :lead, 1, owner: "cy"),
+  ]))
   edit_deal(tab, "Dock", "Amount in dollars", "2")
   tab.type("Whose deals", "cy")
   expect lane(tab, "lead") == ["Dock"]
 }
 
 test "the search and both of the form's names match any spelling" {
-  tab = open_with([a_deal("Macy’s Ltd", :lead, 1, owner: "Al O'Neil")])
+  tab = open_board(pipeline_of([a_deal("Macy’s Ltd", :lead, 1, owner: "Al O'Neil")]))
   tab.type("Find a deal", "macy's\u{a0}l")
   expect tab.texts(css("[role=option]")) == ["Macy’s Ltd Q1 2027"]
   for key in ["escape", "escape"] { tab.press(key) }
@@ -152,7 +153,7 @@ test "the search and both of the form's names match any spelling" {
 }
 
 test "a deal that was saved apart from one whose name matches can be edited, and keeps its name" {
-  tab = open_with([a_deal("Gum Ltd", :lead, 1), a_deal("Gum\u{a0}Ltd", :won, 1)])
+  tab = open_board(pipeline_of([a_deal("Gum Ltd", :lead, 1), a_deal("Gum\u{a0}Ltd", :won, 1)]))
   tab.click(css(".stage-won .deal-name"))
   tab.type("Amount in dollars", "2k")
   tab.click("Save")

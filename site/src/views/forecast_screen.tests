@@ -1,14 +1,15 @@
 import json
 import test_tabs { BrowserTab, css, in_row, open_tab }
-import ../rules/examples { a_deal, five_deals_and_quotas, q1, two_quarters_of_quotas, with_quotas }
+import ../rules/examples {
+  a_deal, edge_deals, five_deals_and_quotas, pipeline_of, q1, two_quarters_of_quotas, with_quotas,
+}
 import ../rules/pipeline { Pipeline }
-import ./team { open_pipeline, open_team, on_offer, open_with }
+import ./team { on_offer, open_board }
 
 with test_tabs
 
 test "the forecast is totaled by quarter and salesperson" {
-  tab = open_team()
-  tab.click("Forecast")
+  tab = open_board(edge_deals(), screen: "Forecast")
   expect tab.texts(css("tr")) == [
     "Salesperson Q1 2027 Q2 2027 All quarters",
     "Ana $8,500.01 $0.00 $8,500.01",
@@ -21,8 +22,7 @@ test "the forecast is totaled by quarter and salesperson" {
 }
 
 test "each quarter's column is stacked by stage, to one scale" {
-  tab = open_team()
-  tab.click("Forecast")
+  tab = open_board(edge_deals(), screen: "Forecast")
   expect tab.texts(css(".chart .column")) == ["$10,500.01 Q1 2027", "$6,000.00 Q2 2027"]
   expect tab.count(css(".part")) == 4
   expect tab.name_of(css(".part.stage-won")) == "Won: $3,500.00"
@@ -31,14 +31,15 @@ test "each quarter's column is stacked by stage, to one scale" {
 }
 
 test "with no deals, it says so" {
-  tab = open_with([])
-  tab.click("Forecast")
+  tab = open_board(Pipeline(), screen: "Forecast")
   expect tab.is_visible("There's nothing to forecast yet")
 }
 
 test "the whole team's row is on every page" {
-  tab = open_with(List.filled_by(30, at => a_deal("{at}", :lead, 1_000_00, owner: "Rep {at}")))
-  tab.click("Forecast")
+  tab = open_board(
+    pipeline_of(List.filled_by(30, at => a_deal("{at}", :lead, 1_000_00, owner: "Rep {at}"))),
+    screen: "Forecast",
+  )
   expect tab.texts(css("tbody tr"))[25..] == ["Whole team $3,000.00 $3,000.00"]
   tab.click("Next page")
   expect tab.texts(css("tbody tr"))[5..] == ["Whole team $3,000.00 $3,000.00"]
@@ -46,8 +47,10 @@ test "the whole team's row is on every page" {
 
 test "the chart marks the team's quota to the same scale, even in a quarter with no deals" {
   q3 = Quarter { year: 2027, number: 3 }
-  tab = open_pipeline(with_quotas(five_deals_and_quotas(), q3, [("Cy", 30_000_00)]))
-  tab.click("Forecast")
+  tab = open_board(
+    with_quotas(five_deals_and_quotas(), q3, [("Cy", 30_000_00)]),
+    screen: "Forecast",
+  )
   expect tab.texts(css(".chart .column")) == [
     "$71,000.00 Q1 2027 Quota $120,000.00",
     "$15,000.00 Q2 2027",
@@ -60,15 +63,14 @@ test "the chart marks the team's quota to the same scale, even in a quarter with
 }
 
 test "a quota of $0 is marked, even with nothing else to draw" {
-  tab = open_pipeline(with_quotas(Pipeline(), q1, [("Cy", 0)]))
-  tab.click("Forecast")
+  tab = open_board(with_quotas(Pipeline(), q1, [("Cy", 0)]), screen: "Forecast")
   expect tab.attribute(css(".mark"), "style") == "height: 0%;"
   expect tab.texts(css("tbody tr")) == ["Cy $0.00 $0.00", "Whole team $0.00 $0.00"]
 }
 
 test "Forecast and the pickers order names as Quotas does" {
   ordered: List<Text> = ["Bo", "bo", "de Vries", "Élise", "Rep 2", "Rep 10", "Zoe"]
-  tab = open_with(ordered.reversed().map(name => a_deal(name, :lead, 1, owner: name)))
+  tab = open_board(pipeline_of(ordered.reversed().map(name => a_deal(name, :lead, 1, owner: name))))
   expect on_offer(tab) == ordered
   tab.click("Add deal")
   tab.press_in("Salesperson", "down")
@@ -98,8 +100,7 @@ test "the sample's forecast is clear of its quota's line" {
 
 test "a forecast is clear of the line, whether the quota is below it, on it or above it" {
   set_time_limit(120s)
-  tab = open_with([])
-  tab.click("Forecast")
+  tab = open_board(Pipeline(), screen: "Forecast")
   for dollars in [0, 70_000, 71_000, 75_000, 9_000_000] {
     pipeline = with_quotas(five_deals_and_quotas(), q1, [("Ana", dollars * 100), ("Bo", 0)])
     tab.store(:unsent, "pipeline", json.encode(pipeline))
@@ -119,7 +120,7 @@ fn with_quotas_in(take pipeline: Pipeline, counts: [Int]) -> Pipeline {
 
 test "on a phone, the chart opens on today's quarter, or else on the nearest after or before it" {
   set_time_limit(120s)
-  tab = open_with([])
+  tab = open_board(Pipeline())
   tab.resize(390, 800)
   for (pipeline, label) in [
     (with_quotas_in(two_quarters_of_quotas(), [1, 2, 3, 4]), "Q1 2027"),

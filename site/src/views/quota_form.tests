@@ -1,18 +1,12 @@
 import json
-import test_tabs { BrowserTab, css, open_tab }
+import test_tabs { css, open_tab }
 import ../rules/examples { five_deals_and_quotas, q1, with_quotas }
-import ./team { add_deal, add_quota, edit_deal, edit_quota, import_sheet, open_pipeline, rows }
+import ./team { add_deal, add_quota, edit_deal, edit_quota, import_sheet, open_board, rows }
 
 with test_tabs
 
-fn open_quotas() -> BrowserTab {
-  tab = open_pipeline(five_deals_and_quotas())
-  tab.click("Quotas")
-  tab
-}
-
 test "a quota is changed, and blank clears it but $0 doesn't" {
-  tab = open_quotas()
+  tab = open_board(five_deals_and_quotas(), screen: "Quotas")
   for (typed, row) in [
     ("70k", "Ana $70,000.00 $30,000.00 42% $70,000.00 On quota 2.0×"),
     ("30000.01", "Ana $30,000.01 $30,000.00 99% $70,000.00 $39,999.99 over 8000000.0×"),
@@ -29,7 +23,7 @@ test "a quota is changed, and blank clears it but $0 doesn't" {
 }
 
 test "a bad amount or a missing name is refused with a reason, and changes nothing" {
-  tab = open_quotas()
+  tab = open_board(five_deals_and_quotas(), screen: "Quotas")
   saved = tab.stored(:unsent, "pipeline")
   for typed in ["-5", "12,50"] {
     edit_quota(tab, "Ana", typed)
@@ -43,7 +37,7 @@ test "a bad amount or a missing name is refused with a reason, and changes nothi
 }
 
 test "a new hire has a quota before any deal, and keeps its spelling through an import" {
-  tab = open_quotas()
+  tab = open_board(five_deals_and_quotas(), screen: "Quotas")
   add_quota(tab, "Cy", "15k")
   without_deals = "Cy $15,000.00 $0.00 0% $0.00 $15,000.00 short 0.0×"
   expect rows(tab)[2..]
@@ -57,7 +51,7 @@ test "a new hire has a quota before any deal, and keeps its spelling through an 
 }
 
 test "a new hire is offered in the deal's form, and either form keeps the first spelling" {
-  tab = open_quotas()
+  tab = open_board(five_deals_and_quotas(), screen: "Quotas")
   add_quota(tab, " Cy ", "15k")
   add_quota(tab, "BO", "1k")
   for control in ["Board", "Add deal"] { tab.click(control) }
@@ -73,14 +67,13 @@ test "a new hire is offered in the deal's form, and either form keeps the first 
 }
 
 test "a row's quota is its own, even if a backup brought two spellings of the name" {
-  tab = open_pipeline(with_quotas(five_deals_and_quotas(), q1, [("bo", 1)]))
-  tab.click("Quotas")
+  tab = open_board(with_quotas(five_deals_and_quotas(), q1, [("bo", 1)]), screen: "Quotas")
   edit_quota(tab, "bo", "")
   expect rows(tab).size == 3 and rows(tab)[1].starts_with("Bo $20,000.00")
 }
 
 test "two tabs keep each other's quotas, and a form that wasn't edited changes nothing" {
-  tab = open_quotas()
+  tab = open_board(five_deals_and_quotas(), screen: "Quotas")
   other = open_tab("/?screen=quotas")
   tab.click("Edit Ana's quota")
   edit_quota(other, "Ana", "1k")
@@ -97,7 +90,7 @@ test "two tabs keep each other's quotas, and a form that wasn't edited changes n
 }
 
 test "a name keeps the spelling that another tab gave it, even if this one hasn't heard" {
-  tab = open_quotas()
+  tab = open_board(five_deals_and_quotas(), screen: "Quotas")
   with_cy = with_quotas(five_deals_and_quotas(), q1, [("Cy", 1)])
   tab.store(:unsent, "pipeline", json.encode(with_cy), is_heard: false)
   add_quota(tab, "cy", "2k")
@@ -106,7 +99,7 @@ test "a name keeps the spelling that another tab gave it, even if this one hasn'
 
 test "what may be a decimal comma is refused in a deal, a quota and an import" {
   set_time_limit(120s)
-  tab = open_pipeline(five_deals_and_quotas())
+  tab = open_board(five_deals_and_quotas())
   saved = tab.stored(:unsent, "pipeline")
   typed = each("0,750m", "1,250m", "$0,500")
   refused: List<Text> = ["Write the amount as 12500, 12,500.50 or 12.5k."]

@@ -2,7 +2,7 @@ import json
 import test_tabs { css, open_tab }
 import ../rules/examples { a_deal, five_deals_and_quotas, pipeline_of, q1, with_quotas }
 import ../rules/pipeline { Pipeline }
-import ./team { edit_quota, open_pipeline, review, rows }
+import ./team { edit_quota, open_board, review, rows }
 
 with test_tabs
 
@@ -13,7 +13,7 @@ const first_rows: List<Text> = [
 ]
 
 test "everyone's standing is given for one quarter, whichever salesperson is chosen" {
-  tab = open_pipeline(five_deals_and_quotas())
+  tab = open_board(five_deals_and_quotas())
   tab.type("Whose deals", "Bo")
   tab.click("Quotas")
   expect rows(tab) == first_rows
@@ -29,7 +29,7 @@ test "everyone's standing is given for one quarter, whichever salesperson is cho
 }
 
 test "the next four quarters are on offer, and any with a quota, even in a snapshot" {
-  tab = open_pipeline(with_quotas(Pipeline(), Quarter { year: 2025, number: 3 }, [("Cy", 0)]))
+  tab = open_board(with_quotas(Pipeline(), Quarter { year: 2025, number: 3 }, [("Cy", 0)]))
   review(tab)
   later = with_quotas(Pipeline(), Quarter { year: 2030, number: 4 }, [("Di", 1)])
   tab.store(:unsent, "pipeline", json.encode(later))
@@ -42,8 +42,10 @@ test "the next four quarters are on offer, and any with a quota, even in a snaps
 test "the whole team's row is on every page" {
   names = List.filled_by(30, at => "Rep {at + 1}")
   leads = pipeline_of(names.map(name => a_deal(name, :lead, 1_000_00, owner: name)))
-  tab = open_pipeline(with_quotas(leads, q1, names.map(name => (name[..], some(1_000_00)))))
-  tab.click("Quotas")
+  tab = open_board(
+    with_quotas(leads, q1, names.map(name => (name[..], some(1_000_00)))),
+    screen: "Quotas",
+  )
   people = names.map(name => "{name} $1,000.00 $0.00 0% $100.00 $900.00 short 1.0×")
   team = "Whole team $30,000.00 $0.00 0% $3,000.00 $27,000.00 short 1.0×"
   expect rows(tab) == people[..25] + [team]
@@ -54,8 +56,7 @@ test "the whole team's row is on every page" {
 }
 
 test "copying from the quarter before fills in the missing quotas, as one step for Undo" {
-  tab = open_pipeline(five_deals_and_quotas())
-  tab.click("Quotas")
+  tab = open_board(five_deals_and_quotas(), screen: "Quotas")
   tab.type("Quarter", "Q2 2027")
   edit_quota(tab, "Bo", "40k")
   for _ in 0..2 { tab.click("Copy from the quarter before") }
@@ -72,8 +73,7 @@ test "copying from the quarter before fills in the missing quotas, as one step f
 
 test "a first quarter copies from the year before, and one Undo takes back all of them" {
   last_year = Quarter { year: 2026, number: 4 }
-  tab = open_pipeline(with_quotas(Pipeline(), last_year, [("Cy", 0), ("Di", 5_00)]))
-  tab.click("Quotas")
+  tab = open_board(with_quotas(Pipeline(), last_year, [("Cy", 0), ("Di", 5_00)]), screen: "Quotas")
   tab.type("Quarter", "All quarters")
   tab.click("Copy from the quarter before")
   expect tab.texts(css("tbody button.link")) == ["$0.00", "$5.00"]
@@ -82,8 +82,7 @@ test "a first quarter copies from the year before, and one Undo takes back all o
 }
 
 test "copying is refused while the saved deals are unreadable" {
-  tab = open_pipeline(five_deals_and_quotas())
-  tab.click("Quotas")
+  tab = open_board(five_deals_and_quotas(), screen: "Quotas")
   tab.type("Quarter", "Q2 2027")
   tab.store(:unsent, "pipeline", "damaged", is_heard: false)
   tab.click("Copy from the quarter before")

@@ -1,24 +1,18 @@
 import json
 import test_tabs { BrowserTab, css, open_tab }
-import ../rules/examples { q1, renamed, two_quarters_of_quotas, with_quotas }
+import ../rules/examples { five_deals_and_quotas, q1, renamed, two_quarters_of_quotas, with_quotas }
 import ./team {
-  add_deal, add_quota, choose_file, drag_to, edit_quota, gaps, import_sheet, on_offer,
-  open_five_reviewed, open_pipeline, rename, review, rows,
+  add_deal, add_quota, choose_file, drag_to, edit_quota, gaps, import_sheet, on_offer, open_board,
+  open_reviewed, rename, review, rows,
 }
 
 with test_tabs
-
-fn open_quotas() -> BrowserTab {
-  tab = open_pipeline(two_quarters_of_quotas())
-  tab.click("Quotas")
-  tab
-}
 
 fn listed(tab: BrowserTab) -> List<Text> { tab.texts(css("tbody .person")) }
 
 test "a new name goes on every deal and quota, as one step for Undo" {
   set_time_limit(120s)
-  tab = open_quotas()
+  tab = open_board(two_quarters_of_quotas(), screen: "Quotas")
   before = tab.stored(:unsent, "pipeline")
   rename(tab, "Bo", "  Abe Stone ")
   expect tab.is_focused("Rename Abe Stone")
@@ -43,7 +37,7 @@ test "a new name goes on every deal and quota, as one step for Undo" {
 
 test "a blank name or another's is refused, and new capitals are kept" {
   set_time_limit(120s)
-  tab = open_quotas()
+  tab = open_board(two_quarters_of_quotas(), screen: "Quotas")
   before = tab.stored(:unsent, "pipeline")
   for (typed, reason) in [
     (" ", "Give the salesperson a name."),
@@ -64,7 +58,7 @@ test "a blank name or another's is refused, and new capitals are kept" {
 }
 
 test "the name of someone who's only in a snapshot is refused too" {
-  tab = open_quotas()
+  tab = open_board(two_quarters_of_quotas(), screen: "Quotas")
   add_quota(tab, "Cy", "15k")
   review(tab)
   edit_quota(tab, "Cy", "")
@@ -73,7 +67,7 @@ test "the name of someone who's only in a snapshot is refused too" {
 }
 
 test "someone who's renamed on Forecast stays chosen, through Undo too" {
-  tab = open_pipeline(two_quarters_of_quotas())
+  tab = open_board(two_quarters_of_quotas())
   tab.type("Whose deals", "Bo")
   tab.click("Forecast")
   rename(tab, "Bo", "Abe")
@@ -86,7 +80,7 @@ test "someone who's renamed on Forecast stays chosen, through Undo too" {
 }
 
 test "the old name is free for a new salesperson" {
-  tab = open_quotas()
+  tab = open_board(two_quarters_of_quotas(), screen: "Quotas")
   rename(tab, "Bo", "Abe")
   import_sheet(tab, "Name,Salesperson,Stage,Amount,Closing date\nGum,bo,Qualified,8000,2027-03-25")
   expect listed(tab) == ["Abe", "Ana", "bo"] and rows(tab)[2] == "bo No quota $0.00 $2,000.00"
@@ -95,7 +89,7 @@ test "the old name is free for a new salesperson" {
 
 test "new names are put in order, and later edits leave their quotas alone" {
   set_time_limit(120s)
-  tab = open_quotas()
+  tab = open_board(two_quarters_of_quotas(), screen: "Quotas")
   rename(tab, "Ana", "de Vries")
   rename(tab, "Bo", "Zoe")
   tab.click("Forecast")
@@ -114,7 +108,7 @@ test "new names are put in order, and later edits leave their quotas alone" {
 
 test "someone with only a quota is renamed, and a backup keeps that" {
   set_time_limit(120s)
-  tab = open_quotas()
+  tab = open_board(two_quarters_of_quotas(), screen: "Quotas")
   add_quota(tab, "Cy", "15k")
   if each(false, true) { review(tab) }
   rename(tab, "Cy", "Cyrus")
@@ -140,7 +134,7 @@ fn rename_bo_to_abe(tab: BrowserTab, is_heard: Bool) {
 
 test "a form that's open while another tab renames its salesperson goes on being about them" {
   set_time_limit(120s)
-  tab = open_pipeline(two_quarters_of_quotas())
+  tab = open_board(two_quarters_of_quotas())
   tab.type("Whose deals", "Bo")
   (screen, button, name, gap) = each(
     ("Board", "Edit Dock", "Dock", "$17,000.00 short"),
@@ -157,7 +151,7 @@ test "a form that's open while another tab renames its salesperson goes on being
 
 test "when two tabs rename one person, the later name stays, unless it wasn't edited" {
   set_time_limit(120s)
-  tab = open_quotas()
+  tab = open_board(two_quarters_of_quotas(), screen: "Quotas")
   (typed, kept) = each(("Al", "Al"), ("Bo", "Abe"))
   other = open_tab("/?screen=forecast")
   tab.click("Rename Bo")
@@ -168,7 +162,7 @@ test "when two tabs rename one person, the later name stays, unless it wasn't ed
 }
 
 test "a name that another tab has just given out is refused, even if this one hasn't heard" {
-  tab = open_quotas()
+  tab = open_board(two_quarters_of_quotas(), screen: "Quotas")
   with_cy = json.encode(with_quotas(two_quarters_of_quotas(), q1, [("Cy", 1)]))
   tab.store(:unsent, "pipeline", with_cy, is_heard: false)
   rename(tab, "Bo", "Cy")
@@ -178,7 +172,7 @@ test "a name that another tab has just given out is refused, even if this one ha
 
 test "another spelling of someone's name is that person in an import, and is taken in a rename" {
   set_time_limit(120s)
-  tab = open_five_reviewed()
+  tab = open_reviewed(five_deals_and_quotas())
   (name, other) =
     each(("Bo Lee", "Bo\u{a0}Lee"), ("Bo Lee", "Bo Lee\u{200b}"), ("Ali Yılmaz", "ALİ YILMAZ"))
   tab.click("Quotas")
@@ -191,7 +185,7 @@ test "another spelling of someone's name is that person in an import, and is tak
 }
 
 test "a name with nothing visible is refused as blank" {
-  tab = open_quotas()
+  tab = open_board(two_quarters_of_quotas(), screen: "Quotas")
   rename(tab, "Ana", "\u{200b}")
   expect tab.texts(css("dialog .alert")) == ["Give the salesperson a name."]
 }

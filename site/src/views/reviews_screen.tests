@@ -1,18 +1,18 @@
 import json
 import test_tabs { css, in_row, open_tab, wait }
-import ../rules/examples { day, five_deals_and_quotas }
+import ../rules/examples { day, edge_deals, five_deals, five_deals_and_quotas }
 import ../rules/snapshot { Snapshot }
 import ../state/workspace { Backup }
 import ./team {
-  choose_file, edit_deal, edit_quota, open_five_reviewed, open_team, open_with_quotas, review, rows,
+  choose_file, edit_deal, edit_quota, open_board, open_reviewed, open_reviewed_twice, review, rows,
 }
 
 with test_tabs
 
 test "each review has its forecast, and the change from the one before" {
-  tab = open_team()
+  tab = open_board(edge_deals())
   review(tab, note: "First")
-  edit_deal(tab, "Dock", "Stage", "Lost")
+  edit_deal(tab, "Yard", "Stage", "Lost")
   review(tab)
   tab.click("Reviews")
   expect tab.texts(css("tbody tr")) == [
@@ -28,8 +28,8 @@ test "each review has its forecast, and the change from the one before" {
 }
 
 test "no edit, change of odds or Undo alters a snapshot" {
-  tab = open_team()
-  edit_deal(tab, "Dock", "Amount in dollars", "30k")
+  tab = open_board(edge_deals())
+  edit_deal(tab, "Yard", "Amount in dollars", "30k")
   review(tab)
   tab.click("Undo")
   tab.type("Odds for Proposal", "90")
@@ -44,13 +44,13 @@ test "no edit, change of odds or Undo alters a snapshot" {
     "Quay Bo Negotiation, 75% Apr 1, 2027 $8,000.00 $6,000.00",
     "Mill Ana Proposal, 50% Mar 15, 2027 $10,000.01 $5,000.01",
     "Farm Ana Won, 100% Feb 10, 2027 $3,500.00 $3,500.00",
-    "Dock Bo Lead, 10% Mar 31, 2027 $30,000.00 $3,000.00",
+    "Yard Bo Lead, 10% Mar 31, 2027 $30,000.00 $3,000.00",
     "Mine Bo Lost, 0% Mar 15, 2027 $50,000.00 $0.00",
   ]
 }
 
 test "two tabs keep each other's snapshots" {
-  tab = open_team()
+  tab = open_board(edge_deals())
   other = open_tab("/?screen=reviews")
   review(tab)
   review(other)
@@ -58,7 +58,7 @@ test "two tabs keep each other's snapshots" {
 }
 
 test "a snapshot is only deleted after a yes" {
-  tab = open_team()
+  tab = open_board(edge_deals())
   review(tab)
   tab.click("Reviews")
   for answer in ["Cancel", "Delete"] {
@@ -86,7 +86,7 @@ test "reviews stay in the order that they were saved in" {
 }
 
 test "someone who has no deals left still has their past reviews" {
-  tab = open_team()
+  tab = open_board(edge_deals())
   review(tab)
   for name in ["Mill", "Farm"] { edit_deal(tab, name, "Salesperson", "Bo") }
   tab.click("Reviews")
@@ -95,9 +95,9 @@ test "someone who has no deals left still has their past reviews" {
 }
 
 test "the keys can find a past review's total for each stage" {
-  tab = open_team()
+  tab = open_board(edge_deals())
   review(tab)
-  edit_deal(tab, "Dock", "Stage", "Lost")
+  edit_deal(tab, "Yard", "Stage", "Lost")
   tab.click("Reviews")
   tab.press_in("Whose deals", "tab")
   wait(1s)
@@ -105,7 +105,7 @@ test "the keys can find a past review's total for each stage" {
 }
 
 test "each review's gap is by its own quotas, which it lists, whatever has changed since" {
-  tab = open_with_quotas()
+  tab = open_reviewed_twice(five_deals(), five_deals_and_quotas())
   edit_deal(tab, "Acme", "Salesperson", "Bo")
   tab.click("Quotas")
   edit_quota(tab, "Ana", "60k")
@@ -123,7 +123,7 @@ test "each review's gap is by its own quotas, which it lists, whatever has chang
 }
 
 test "every review is listed, and the last 12 are charted" {
-  tab = open_five_reviewed()
+  tab = open_reviewed(five_deals_and_quotas())
   pipeline = five_deals_and_quotas()
   snapshots = List.filled_by(14, at => {
     Snapshot("{at}", day("2027-02-{(at + 1).zero_pad(2)}").start_of_day(), "", pipeline)

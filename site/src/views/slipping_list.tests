@@ -1,12 +1,13 @@
-import test_tabs { BrowserTab, css }
-import ./team { edit_deal, open_team, review }
+import test_tabs { css }
+import ../rules/examples { edge_deals }
+import ./team { edit_deal, open_board, review }
 
 with test_tabs
 
 const nothing_flagged = "No open deal has been postponed at two reviews."
 
 test "a deal is flagged at its second slip, even in the quarter that it has left" {
-  tab = open_team()
+  tab = open_board(edge_deals())
   for date in ["2027-03-16", "2027-04-05"] {
     expect tab.count(css(".deal .badge")) == 0
     review(tab)
@@ -35,7 +36,7 @@ test "a deal is flagged at its second slip, even in the quarter that it has left
 }
 
 test "two edits between reviews are one slip" {
-  tab = open_team()
+  tab = open_board(edge_deals())
   review(tab)
   for date in ["2027-03-16", "2027-03-17"] { edit_deal(tab, "Mill", "Closing date", date) }
   tab.click("Changes")

@@ -1,14 +1,17 @@
 import test_tabs { BrowserTab, css }
-import ./team { import_sheet, lane, open_acme_and_dock, open_five_reviewed }
+import ../rules/deal { Deal }
+import ../rules/examples { five_deals, five_deals_and_quotas, pipeline_of }
+import ../rules/pipeline { Pipeline }
+import ./team { import_sheet, lane, open_reviewed }
 
 with test_tabs
 
 const heading = "Name,Salesperson,Stage,Amount,Closing date"
 
-fn open_changes() -> BrowserTab {
-  tab = open_acme_and_dock()
-  tab.click("Changes")
-  tab
+// Q1 is forecast at 40,000 + 1,000 = $41,000. Unlike other boards', these ids aren't the names.
+fn acme_and_dock() -> Pipeline {
+  usual = five_deals().deals
+  pipeline_of([Deal { ..usual[0], id: "a1" }, Deal { ..usual[2], id: "d2" }])
 }
 
 fn exported(tab: BrowserTab) -> Text {
@@ -25,7 +28,7 @@ fn expect_refusal(tab: BrowserTab, sheet: [u8], problem: Str) {
 }
 
 test "a deal that's renamed in a sheet keeps its history, and counts once" {
-  tab = open_changes()
+  tab = open_reviewed(acme_and_dock(), screen: "Changes")
   import_sheet(tab, exported(tab).replace("Acme", "Acme renewal").replace("80000.00", "90000"))
   expect tab.texts(css(".headline")) == ["The Q1 2027 forecast rose by $5,000.00 to $46,000.00"]
   expect tab.is_visible("Added 0 deals and updated 1.")
@@ -38,7 +41,7 @@ test "a deal that's renamed in a sheet keeps its history, and counts once" {
 }
 
 test "two deals can swap names, but one can't take a name that the other keeps" {
-  tab = open_changes()
+  tab = open_reviewed(acme_and_dock(), screen: "Changes")
   sheet = exported(tab)
   just_acme = sheet.lines()[..2].join("\n")
   expect_refusal(tab, just_acme.replace("Acme", "dock"), "Line 2: Another deal has that name.")
@@ -49,7 +52,7 @@ test "two deals can swap names, but one can't take a name that the other keeps" 
 }
 
 test "a new row can have a renamed deal's old name, but not its Id" {
-  tab = open_changes()
+  tab = open_reviewed(acme_and_dock(), screen: "Changes")
   sheet = exported(tab).replace("Acme", "Acme 2026") + "Acme,Ana,Lead,5000,2027-03-30,"
   expect_refusal(tab, "{sheet}a1", "Line 4: An earlier line is for the same deal.")
   import_sheet(tab, sheet)
@@ -58,7 +61,7 @@ test "a new row can have a renamed deal's old name, but not its Id" {
 }
 
 test "a row with no Id, or an unknown one, is matched by name" {
-  tab = open_changes()
+  tab = open_reviewed(acme_and_dock(), screen: "Changes")
   row = "Acme,Ana,Negotiation,80000,2027-03-15"
   import_sheet(tab, each("{heading}\n{row}", "{heading},Id\n{row},zzz"))
   expect tab.texts(css("tbody tr"))
@@ -66,7 +69,7 @@ test "a row with no Id, or an unknown one, is matched by name" {
 }
 
 test "an import refuses a date before 1900" {
-  tab = open_changes()
+  tab = open_reviewed(acme_and_dock(), screen: "Changes")
   sheet = "{heading}\nAcme,Ana,Negotiation,80000,"
   for date in ["0027-03-15", "1899-12-31"] {
     expect_refusal(tab, "{sheet}{date}", "Line 2: The closing date is before 1900-01-01.")
@@ -79,8 +82,7 @@ test "an import refuses a date before 1900" {
 
 test "a deal that's imported again under another spelling counts once, unless an accent differs" {
   set_time_limit(120s)
-  tab = open_five_reviewed()
-  tab.click("Changes")
+  tab = open_reviewed(five_deals_and_quotas(), screen: "Changes")
   (first, second, added, forecast) = each(
     ("Gum Ltd", "Gum\u{a0}Ltd", 1, "$40,000.00 to $111,000.00"),
     ("Macy's", "Macy’s", 1, "$40,000.00 to $111,000.00"),
@@ -100,8 +102,7 @@ test "a deal that's imported again under another spelling counts once, unless an
 
 test "a file that can't be imported changes nothing, and is refused for its first fault" {
   set_time_limit(120s)
-  tab = open_five_reviewed()
-  tab.click("Changes")
+  tab = open_reviewed(five_deals_and_quotas(), screen: "Changes")
   expect_refusal(tab, heading, "The file has no deals.")
   no_stage = "{heading.replace("Stage,", "")}\nGum,Bo,1,2027-03-25"
   expect_refusal(tab, no_stage, "Line 1: There's no Stage column.")

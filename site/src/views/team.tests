@@ -1,54 +1,30 @@
 // The team that the page tests start with. Their clock starts on Monday, March 1, 2027.
 import json
 import test_tabs { BrowserTab, css, open_tab, wait }
-import ../rules/deal { Deal }
-import ../rules/examples { a_deal, five_deals, five_deals_and_quotas, pipeline_of }
 import ../rules/pipeline { Pipeline }
 
-pub fn open_with(deals: [Deal]) -> BrowserTab { open_pipeline(pipeline_of(deals)) }
-
-pub fn open_pipeline(pipeline: Pipeline) -> BrowserTab {
+// The board has no snapshots. `screen` is the label of the link to follow.
+pub fn open_board(board: Pipeline, screen: Str? = none) -> BrowserTab {
   tab = open_tab("/")
-  tab.click("Start with my own deals")
-  tab.click("Erase everything")
-  tab.store(:unsent, "pipeline", json.encode(pipeline))
+  for control in ["Start with my own deals", "Erase everything"] { tab.click(control) }
+  tab.store(:unsent, "pipeline", json.encode(board))
+  if screen is some(label) { tab.click(label) }
   tab
 }
 
-// Q1 is forecast at 5,000.01 + 2,000 + 3,500 = $10,500.01, and Q2 at $6,000.
-pub fn open_team() -> BrowserTab {
-  open_with([
-    a_deal("Mill", :proposal, 10_000_01),
-    a_deal("Dock", :lead, 20_000_00, closes: "2027-03-31", owner: "Bo"),
-    a_deal("Farm", :won, 3_500_00, closes: "2027-02-10"),
-    a_deal("Mine", :lost, 50_000_00, owner: "Bo"),
-    a_deal("Quay", :negotiation, 8_000_00, closes: "2027-04-01", owner: "Bo"),
-  ])
-}
-
-// Q1 is forecast at 40,000 + 1,000 = $41,000, and there's one snapshot of that.
-pub fn open_acme_and_dock() -> BrowserTab {
-  tab = open_with([
-    Deal { ..a_deal("Acme", :proposal, 80_000_00), id: "a1" },
-    Deal { ..a_deal("Dock", :lead, 10_000_00, closes: "2027-03-20", owner: "Bo"), id: "d2" },
-  ])
+// There's one snapshot of the board, and it's still March 1.
+pub fn open_reviewed(board: Pipeline, screen: Str? = none) -> BrowserTab {
+  tab = open_board(board, screen: screen)
   for control in ["Save snapshot", "Save"] { tab.click(control) }
   tab
 }
 
-// There's a snapshot from March 1 with no quotas, and one from March 2 with Ana's and Bo's for Q1.
-pub fn open_with_quotas() -> BrowserTab {
-  tab = open_with(five_deals())
+// There's a snapshot of `first` from March 1, and of `second` from March 2. It's now March 3.
+pub fn open_reviewed_twice(first: Pipeline, second: Pipeline) -> BrowserTab {
+  tab = open_board(first)
   review(tab)
-  tab.store(:unsent, "pipeline", json.encode(five_deals_and_quotas()))
+  tab.store(:unsent, "pipeline", json.encode(second))
   review(tab)
-  tab
-}
-
-// Q1 is forecast at $71,000 against quotas of $120,000, and there's one snapshot of that.
-pub fn open_five_reviewed() -> BrowserTab {
-  tab = open_pipeline(five_deals_and_quotas())
-  for control in ["Save snapshot", "Save"] { tab.click(control) }
   tab
 }
 

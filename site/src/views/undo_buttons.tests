@@ -1,14 +1,14 @@
 import json
 import test_tabs { css, open_tab }
-import ../rules/examples { a_deal, pipeline_of }
+import ../rules/examples { a_deal, five_deals, five_deals_and_quotas, pipeline_of }
 import ./team {
-  board_forecast, edit_deal, enter_odds, lane, on_offer, open_five_reviewed, open_team, rename,
+  board_forecast, edit_deal, enter_odds, lane, on_offer, open_board, open_reviewed, rename,
 }
 
 with test_tabs
 
 test "a deletion and a change of odds can be undone and redone" {
-  tab = open_team()
+  tab = open_board(five_deals())
   tab.type("Odds for Lead", "15")
   tab.click("Edit Dock")
   tab.click("Delete")
@@ -22,32 +22,32 @@ test "a deletion and a change of odds can be undone and redone" {
 }
 
 test "saving a deal unchanged leaves nothing to undo" {
-  tab = open_team()
+  tab = open_board(five_deals())
   edit_deal(tab, "Dock", "Name", "Dock")
   expect tab.is_disabled("Undo")
 }
 
 test "Undo can't erase another tab's work" {
-  tab = open_team()
+  tab = open_board(five_deals())
   edit_deal(tab, "Dock", "Name", "Pier")
-  edit_deal(open_tab("/"), "Mill", "Name", "Forge")
+  edit_deal(open_tab("/"), "Acme", "Name", "Forge")
   expect lane(tab, "proposal") == ["Forge"] and tab.is_disabled("Undo")
 }
 
 test "undoing an edit that there was no room for doesn't erase another tab's work" {
-  tab = open_team()
+  tab = open_board(five_deals())
   tab.set_storage_full(true)
   edit_deal(tab, "Dock", "Name", "Pier")
   tab.set_storage_full(false)
   other = open_tab("/")
-  edit_deal(other, "Mill", "Name", "Forge")
+  edit_deal(other, "Acme", "Name", "Forge")
   tab.click("Undo")
   expect lane(other, "proposal") == ["Forge"]
 }
 
 test "the keys undo odds that have just been entered, and only the typing of those that haven't" {
   set_time_limit(120s)
-  tab = open_five_reviewed()
+  tab = open_reviewed(five_deals_and_quotas())
   _ = tab.bounding_box(css("main"))  // This moves the test to Chromium, which has its own Undo.
   tab.click("Forecast")
   rename(tab, "Bo", "Abe")
@@ -72,7 +72,7 @@ test "the keys undo odds that have just been entered, and only the typing of tho
 }
 
 test "the browser's Undo in another field doesn't bring back the old odds" {
-  tab = open_five_reviewed()
+  tab = open_reviewed(five_deals_and_quotas())
   _ = tab.bounding_box(css("main"))  // This moves the test to Chromium.
   enter_odds(tab, "Proposal", "60")
   tab.press_in("Find a deal", "ctrl+z")
@@ -129,7 +129,7 @@ test "whatever keys are pressed, the field has what's being typed or else the od
 
 test "Undo covers the last 100 edits" {
   set_time_limit(120s)
-  tab = open_five_reviewed()
+  tab = open_reviewed(five_deals_and_quotas())
   for odds in 0..=100 { enter_odds(tab, "Lead", "{odds}") }
   expect board_forecast(tab) == "$80,000.00"
   for _ in 0..100 { tab.click("Undo") }
