@@ -1,5 +1,5 @@
 import test_tabs { css, open_blank_tab, open_tab, role }
-import ./views/team { review }
+import ./testing/steps { review }
 
 with test_tabs
 

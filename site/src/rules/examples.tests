@@ -9,6 +9,8 @@ import ./stage { Stage }
 pub const q1 = Quarter { year: 2027, number: 1 }
 pub const q2 = Quarter { year: 2027, number: 2 }
 
+pub const heading = "Name,Salesperson,Stage,Amount,Closing date"
+
 pub fn day(text: Str) -> Date { Date.parse(text) else panic("that isn't a date") }
 
 // The deal's name is also its id.

@@ -1,7 +1,7 @@
 // However a name is spelled, it's one deal or salesperson wherever it's matched. Any other name is
 // another.
 import ./deal { Deal }
-import ./examples { a_deal, pipeline_of }
+import ./examples { a_deal, heading, pipeline_of }
 import ./names { Refusal }
 import ./spreadsheet
 
@@ -47,7 +47,7 @@ fn spelled_twice(signs: Signs) -> (Text, Text) {
 
 fn expect_matching(saved: Str, typed: Str, is_same: Bool) {
   board = pipeline_of([a_deal(saved, :won, 1, owner: saved)])
-  sheet = "Name,Salesperson,Stage,Amount,Closing date\n{typed},{typed},Won,1,2027-03-25"
+  sheet = "{heading}\n{typed},{typed},Won,1,2027-03-25"
   imported = spreadsheet.read(sheet, board, "new")[0]
   expect (imported.id == saved) == is_same
   expect (imported.owner == saved) == is_same

@@ -1,6 +1,4 @@
-import ./examples { a_deal, day, pipeline_of }
-
-const heading = "Name,Salesperson,Stage,Amount,Closing date\n"
+import ./examples { a_deal, day, heading, pipeline_of }
 
 test "exported deals read back as they were, and a spreadsheet can't run their names" {
   pipeline =
@@ -32,7 +30,7 @@ test "a bad row is refused with its line" {
     "MILL,Bo,Lead,1,2027-03-15", "Dock,,Lead,1,2027-03-15", "Dock,Bo,Maybe,1,2027-03-15",
     "Dock,Bo,Lead,-1,2027-03-15", "Dock,Bo,Lead,1,3/4/27", "Dock,Bo",
   ] {
-    expect read("{heading}Mill,Bo,Lead,1,2027-03-15\n{row}", Pipeline(), "new") fails Problem {
+    expect read("{heading}\nMill,Bo,Lead,1,2027-03-15\n{row}", Pipeline(), "new") fails Problem {
       line: 3,
       ..,
     }
@@ -99,7 +97,7 @@ test "every sheet of up to three rows is matched as a plain model matches it" {
     sheets = sheets.flat_map(rows => choices.map(row => rows + [row]))
     for rows in sheets {
       lines = rows.map(row => "{row.id},{row.name.upper_ascii()},Bo,Won,1,2027-03-15")
-      text = "Id,{heading}{lines.join("\n")}"
+      text = "Id,{heading}\n{lines.join("\n")}"
       if plain_ids(rows, board) is some(ids) {
         expect read(text, pipeline, "new").map(deal => deal.id) == ids
       } else {
@@ -113,15 +111,15 @@ test "with no Id, each of two names that were saved apart is reached by its own 
   board = ["Gum Ltd", "Gum\u{a0}Ltd"].map(name => a_deal(name, :lead, 1, owner: name))
   for deal in board {
     rows = "{deal.name},{deal.owner},Lead,0.01,2027-03-15\nPier,{deal.owner},Lead,1,2027-03-15"
-    found = read("{heading}{rows}", pipeline_of(board), "new")
+    found = read("{heading}\n{rows}", pipeline_of(board), "new")
     expect found[0] == deal and found[1].owner == deal.owner
   }
 
-  either = "{heading}GUM LTD,Bo,Lead,1,2027-03-15"
+  either = "{heading}\nGUM LTD,Bo,Lead,1,2027-03-15"
   expect read(either, pipeline_of(board), "new") fails Problem { line: 2, .. }
 }
 
 test "a new salesperson has the spelling of their first row" {
-  text = "{heading}Mill,Cy\u{a0}Lee,Lead,1,2027-03-15\nDock,CY LEE,Lead,1,2027-03-15"
+  text = "{heading}\nMill,Cy\u{a0}Lee,Lead,1,2027-03-15\nDock,CY LEE,Lead,1,2027-03-15"
   expect read(text, Pipeline(), "new").map(deal => deal.owner) == ["Cy Lee", "Cy Lee"]
 }

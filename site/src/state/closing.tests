@@ -1,6 +1,7 @@
 import test_tabs { BrowserTab, css }
 import ../rules/examples { five_deals, five_deals_and_quotas }
-import ../views/team { edit_deal, open_board, open_reviewed, review }
+import ../testing/setup { open_board, open_reviewed }
+import ../testing/steps { edit_deal, review }
 import ./fake_shelf { FakeShelf, overlap }
 import ./shelf { Shelf }
 

@@ -2,9 +2,13 @@ import test_tabs { BrowserTab, css, open_tab, role, wait }
 import ../rules/examples { day, five_deals, five_deals_and_quotas }
 import ../rules/snapshot { Snapshot }
 import ../rules/stage { Stage }
-import ../views/team {
-  add_deal, add_quota, board_forecast, choose_file, drag_to, edit_deal, enter_odds, lane,
-  open_board, open_reviewed, rename,
+import ../testing/readings { board_forecast, lane }
+import ../testing/setup {
+  damage_deals, is_still_damaged, open_board, open_reviewed, store_board, store_text, stored_board,
+  stored_json,
+}
+import ../testing/steps {
+  add_deal, add_quota, choose_file, drag_to, edit_deal, enter_odds, import_rows, rename,
 }
 import ./screen { Screen }
 import ./workspace { Backup }
@@ -25,10 +29,7 @@ fn make_edit(tab: BrowserTab, kind: Edit) {
     }
     :odds => enter_odds(tab, "Lead", "15")
     :deletion => for control in ["Edit Birch", "Delete"] { tab.click(control) }
-    :spreadsheet => {
-      tab.click("Your data")
-      choose_file(tab, ".csv", "Name,Salesperson,Stage,Amount,Closing date\nA,Bo,Won,1,2027-03-02")
-    }
+    :spreadsheet => import_rows(tab, "A,Bo,Won,1,2027-03-02")
     :quota => {
       tab.click("Quotas")
       add_quota(tab, "Bo", "1k")
@@ -45,17 +46,17 @@ test "no kind of edit erases another tab's work that this one hasn't heard of" {
   tab = open_board(five_deals())
   for amount in ["1k", "2k"] { edit_deal(tab, "Dock", "Amount in dollars", amount) }
   tab.click("Undo")
-  saved = tab.stored(:unsent, "pipeline") else panic("the edits were saved")
-  tab.store(:unsent, "pipeline", saved.replace("Acme", "Forge"), is_heard: false)
+  saved = stored_json(tab)
+  store_text(tab, saved.replace("Acme", "Forge"), is_heard: false)
   make_edit(tab, each(Edit.all))
-  expect tab.stored(:unsent, "pipeline")?.contains("Forge") == true
+  expect stored_json(tab).contains("Forge")
 }
 
 const warning = "Your saved deals couldn't be read."
 
 test "an edit doesn't hide that the saved deals are unreadable" {
   tab = open_reviewed(five_deals())
-  tab.store(:unsent, "pipeline", "damaged")
+  damage_deals(tab)
   tab.reload()
   make_edit(tab, :spreadsheet)
   tab.reload()
@@ -71,7 +72,7 @@ test "an edit doesn't hide that the saved deals are unreadable" {
 }
 
 fn expect_refusal(tab: BrowserTab) {
-  expect tab.stored(:unsent, "pipeline") == "damaged"
+  expect is_still_damaged(tab)
   expect tab.has_text(css("body"), "That can't be done while your saved deals are unreadable.")
   expect tab.has_text(css("main .alert"), warning)
 
@@ -84,7 +85,7 @@ test "every kind of edit is refused, even if the tab hasn't heard that the deals
   tab = open_board(five_deals())
   for amount in ["1k", "2k"] { edit_deal(tab, "Dock", "Amount in dollars", amount) }
   tab.click("Undo")
-  tab.store(:unsent, "pipeline", "damaged", is_heard: false)
+  damage_deals(tab, is_heard: false)
   make_edit(tab, each(Edit.all))
   expect_refusal(tab)
 }
@@ -92,7 +93,7 @@ test "every kind of edit is refused, even if the tab hasn't heard that the deals
 test "an import is the only edit on offer, and is refused, if the page opens on unreadable deals" {
   set_time_limit(120s)
   tab = open_reviewed(five_deals())
-  tab.store(:unsent, "pipeline", "damaged")
+  damage_deals(tab)
   tab.reload()
   for name in ["Board", "Forecast", "Quotas"] {
     tab.click(role(:link, name))
@@ -107,7 +108,7 @@ test "no snapshot is saved while the deals are unreadable" {
   tab = open_reviewed(five_deals())
   wait(1m)  // The notice of the first snapshot goes.
   tab.click("Reviews")
-  tab.store(:unsent, "pipeline", "damaged", is_heard: false)
+  damage_deals(tab, is_heard: false)
   if each(true, false) { tab.reload() }
   for control in ["Save snapshot", "Save"] { tab.click(control) }
   expect tab.count(css("tbody tr")) == 1
@@ -122,15 +123,15 @@ test "neither Undo on an empty board nor an edit that had no room replaces unrea
   last = each(Edit.undo, :odds)
   if last == :undo { make_edit(tab, :deletion) }
   tab.set_storage_full(false)
-  tab.store(:unsent, "pipeline", "damaged", is_heard: false)
+  damage_deals(tab, is_heard: false)
   make_edit(tab, last)
-  expect tab.stored(:unsent, "pipeline") == "damaged"
+  expect is_still_damaged(tab)
 }
 
 test "the unreadable text is downloaded exactly as it's stored" {
   tab = open_board(five_deals())
   for at, text in ["", " \u{feff}Zoë\r\n\u{0}\n", `{"deals":[{"id":"a\n`, "null"] {
-    tab.store(:unsent, "pipeline", text)
+    store_text(tab, text)
     tab.click("Download the unreadable text")
     expect tab.downloads()[at].body == text.bytes
   }
@@ -139,7 +140,7 @@ test "the unreadable text is downloaded exactly as it's stored" {
 test "a restore, the sample or emptying the board ends the refusals, but only after a yes" {
   tab = open_board(five_deals())
   for control in ["Your data", "Download a backup"] { tab.click(control) }
-  tab.store(:unsent, "pipeline", "damaged")
+  damage_deals(tab)
   choose_file(tab, ".json", tab.downloads()[0].body)
   (button, yes) = each(
     ("Restore 5 deals and 0 snapshots", "Replace everything"),
@@ -147,7 +148,7 @@ test "a restore, the sample or emptying the board ends the refusals, but only af
     ("Empty the board", "Erase everything"),
   )
   for control in [button, "Cancel"] { tab.click(control) }
-  expect tab.stored(:unsent, "pipeline") == "damaged"
+  expect is_still_damaged(tab)
   for control in [button, yes] { tab.click(control) }
   make_edit(tab, :odds)
   expect tab.value("Odds for Lead") == "15" and not tab.has_text(css("main"), warning)
@@ -218,17 +219,13 @@ test "every kind of edit that there's no room for brings the notice" {
 type Event = odds(has_room: Bool) | undo(has_room: Bool) | other_tab(is_heard: Bool) | reload
 type Events = List<Event> where it.size <= 8
 
-fn stored_board(tab: BrowserTab) -> Pipeline {
-  json.decode<Pipeline>(tab.stored(:unsent, "pipeline") else "")
-}
-
 // This tab edits Lead's odds, and the other edits Proposal's.
 test "whatever happens, the notice is there just while something's unsaved, and is true" (
   events: Events,
 ) {
   set_time_limit(120s)
   tab = open_tab("/")
-  tab.store(:unsent, "pipeline", json.encode(five_deals_and_quotas()))
+  store_board(tab, five_deals_and_quotas())
   var needs_reload = false
   for at, event in events {
     was_saved = notices(tab).is_empty()
@@ -249,7 +246,7 @@ test "whatever happens, the notice is there just while something's unsaved, and 
         var board = stored_board(tab)
         board.set_odds(:proposal, 60 + at)
         tab.set_storage_full(false)
-        tab.store(:unsent, "pipeline", json.encode(board), is_heard: is_heard)
+        store_board(tab, board, is_heard: is_heard)
         needs_reload = not was_saved
 
         // A tab that hasn't heard finds out at its next edit.
@@ -288,10 +285,10 @@ test "the notice stays in sight when the board is scrolled" {
 // A test has only one version of the page, so a full storage stands in for the slot's refusal.
 test "a failed save over a later version's fields calls for a reload, and over an older one's doesn't" {
   tab = open_board(five_deals())
-  saved = tab.stored(:unsent, "pipeline") else panic("the team was saved")
+  saved = stored_json(tab)
   (quotas, notice) = each((`,"quotas":[],"later":1`, until_reload), ("", unsaved))
   expect saved.contains(`,"quotas":[]`)
-  tab.store(:unsent, "pipeline", saved.replace(`,"quotas":[]`, quotas))
+  store_text(tab, saved.replace(`,"quotas":[]`, quotas))
   tab.set_storage_full(true)
   make_edit(tab, :odds)
   expect notices(tab) == [notice]
@@ -312,7 +309,7 @@ test "a tab whose unsaved edits are all taken back catches up, and can save agai
 }
 
 fn damage_and_reload(tab: BrowserTab) {
-  tab.store(:unsent, "pipeline", "damaged")
+  damage_deals(tab)
   tab.reload()
 }
 
@@ -369,7 +366,7 @@ test "a tab that had read the deals before they were damaged still shows and exp
   (board, forecast) = each((five_deals_and_quotas(), "$71,000.00"), (Pipeline(), "$0.00"))
   tab = open_board(board)
   for control in ["Save snapshot", "Save"] { tab.click(control) }
-  tab.store(:unsent, "pipeline", "damaged")
+  damage_deals(tab)
   expect tab.has_text(css("main .alert"), warning) and board_forecast(tab) == forecast
   tab.click("Reviews")
   expect tab.texts(css(".chart .column")) == ["{forecast} Mar 1", "{forecast} Now"]
@@ -398,7 +395,7 @@ test "with unreadable deals, the screens follow another tab that deletes snapsho
   chart.click("Delete")
   expect tab.is_visible("There's nothing to compare yet")
   expect chart.texts(css(".chart .column")) == ["$71,000.00 Feb 1"]
-  tab.store(:unsent, "pipeline", json.encode(five_deals_and_quotas()))
+  store_board(tab, five_deals_and_quotas())
   expect tab.texts(css(".step.total")) == ["Feb 1 $71,000.00", "Now $71,000.00"]
 }
 
@@ -406,7 +403,7 @@ test "once its deals are damaged, a tab doesn't call a quarter empty, and still 
   tab = open_reviewed(five_deals_and_quotas())
   tab.type("Quarter", "Q3 2027")
   expect tab.has_text(css("main"), "There are no deals here yet.")
-  tab.store(:unsent, "pipeline", "damaged")
+  damage_deals(tab)
   expect not tab.has_text(css("main"), "There are no deals here yet.")
   expect tab.has_text(css("main .alert"), warning)
 

@@ -6,9 +6,9 @@ import ../rules/examples {
 }
 import ../rules/pipeline { Pipeline }
 import ../rules/snapshot { Snapshot }
-import ../views/team {
-  add_deal, choose_file, edit_deal, gaps, on_offer, open_board, rename, review, rows,
-}
+import ../testing/readings { gaps, on_offer, rows }
+import ../testing/setup { damage_deals, open_board, store_board }
+import ../testing/steps { add_deal, choose_file, edit_deal, rename, review }
 import ./workspace
 
 with test_tabs
@@ -18,7 +18,7 @@ fn open_with_bo_renamed_elsewhere() -> BrowserTab {
   tab = open_board(two_quarters_of_quotas())
   review(tab)
   tab.type("Whose deals", "Bo")
-  tab.store(:unsent, "pipeline", json.encode(renamed(two_quarters_of_quotas(), "Bo", "Abe")))
+  store_board(tab, renamed(two_quarters_of_quotas(), "Bo", "Abe"))
   tab
 }
 
@@ -48,7 +48,7 @@ test "someone who's renamed stays chosen, and their past figures follow them" {
 
 test "an open tab keeps its names when the saved deals become unreadable" {
   tab = open_with_bo_renamed_elsewhere()
-  tab.store(:unsent, "pipeline", "damaged")
+  damage_deals(tab)
   expect on_offer(tab) == ["Abe", "Ana"] and tab.value("Whose deals") == "Abe"
 }
 
@@ -56,7 +56,7 @@ test "a page that opens on unreadable deals has the last snapshot's names, and s
   set_time_limit(120s)
   tab = open_with_bo_renamed_elsewhere()
   review(tab)
-  tab.store(:unsent, "pipeline", "damaged")
+  damage_deals(tab)
   tab.visit("/?screen=reviews")
   expect on_offer(tab) == ["Abe", "Ana"]
   for control in ["Your data", "Download a backup"] { tab.click(control) }

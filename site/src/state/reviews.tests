@@ -3,7 +3,9 @@ import test_tabs { BrowserTab, css, open_tab, wait }
 import ../rules/examples { a_deal, day, five_deals, pipeline_of }
 import ../rules/pipeline { Pipeline }
 import ../rules/stage { Stage }
-import ../views/team { add_deal, choose_file, edit_deal, lane, open_board, review }
+import ../testing/readings { lane }
+import ../testing/setup { open_board }
+import ../testing/steps { add_deal, edit_deal, import_rows, review }
 import ./fake_shelf { FakeShelf }
 
 with test_tabs
@@ -41,8 +43,8 @@ test "no kind of edit changes a byte of a stored snapshot, or adds one" {
   }
 
   tab.type("Odds for Lead", "90")
-  for control in ["Edit Old Acme", "Delete", "Undo", "Redo", "Your data"] { tab.click(control) }
-  choose_file(tab, ".csv", "Name,Salesperson,Stage,Amount,Closing date\nBirch,Bo,Lead,1,2027-03-02")
+  for control in ["Edit Old Acme", "Delete", "Undo", "Redo"] { tab.click(control) }
+  import_rows(tab, "Birch,Bo,Lead,1,2027-03-02")
   expect lane(tab, "lead") == ["Birch", "Forge"]
 
   wait(1h)

@@ -1,6 +1,11 @@
 import test_tabs { BrowserTab, becomes_true, css, open_blank_tab, open_tab }
 import ../rules/examples { a_deal, day, five_deals, pipeline_of }
-import ../views/team { choose_file, edit_deal, lane, open_board, open_reviewed }
+import ../testing/readings { lane }
+import ../testing/setup {
+  damage_deals, is_still_damaged, open_board, open_reviewed, stored_board, stored_json,
+  use_chromium,
+}
+import ../testing/steps { choose_file, edit_deal }
 import ./fake_shelf { FakeShelf, overlap }
 import ./shelf { Shelf }
 import ./tab_lock { LockChoice }
@@ -68,7 +73,7 @@ test "a restore that was refused can be tried again" {
 
 test "a restore erases nothing if its deals need no room and its snapshots do" {
   tab = open_reviewed(five_deals(), screen: "Reviews")
-  same_deals = json.decode<Pipeline>(tab.stored(:unsent, "pipeline") else "")
+  same_deals = stored_board(tab)
   tab.set_storage_full(true)
   restore(tab, Backup { ..small_backup(), pipeline: same_deals })
   expect tab.is_visible(refusal)
@@ -79,8 +84,8 @@ test "a restore erases nothing if its deals need no room and its snapshots do" {
 test "a restore is taken back if its snapshots fit and its deals don't" {
   tab = open_reviewed(five_deals(), screen: "Reviews")
 
-  // Asking for a size moves the test to Chromium, which only has about 5 MB for the deals.
-  _ = tab.bounding_box(css("main"))
+  // Chromium only has about 5 MB for the deals.
+  use_chromium(tab)
   restore(tab, Backup { ..small_backup(), pipeline: too_large() })
   expect tab.is_visible(refusal) and forecasts(tab) == unchanged
   tab.reload()
@@ -191,11 +196,11 @@ test "a restore says so if an old snapshot is left among the new" with Shelf = F
 
 test "a restore that's refused leaves even unreadable deals as they were" {
   tab = open_board(five_deals())
-  _ = tab.bounding_box(css("main"))  // This moves the test to Chromium, for its limit.
-  tab.store(:unsent, "pipeline", "damaged")
+  use_chromium(tab)  // It limits the size of the deals.
+  damage_deals(tab)
   tab.reload()
   restore(tab, Backup { pipeline: too_large(), snapshots: [] })
-  expect tab.is_visible(refusal) and tab.stored(:unsent, "pipeline") == "damaged"
+  expect tab.is_visible(refusal) and is_still_damaged(tab)
 }
 
 data FixedLock { choice: Text? }
@@ -212,7 +217,7 @@ fn expect_to_empty_and_restore(tab: BrowserTab) {
   }
 
   expect tab.count(css("dialog")) == 0 and forecasts(tab).is_empty()
-  expect tab.stored(:unsent, "pipeline") == json.encode(Pipeline())
+  expect stored_json(tab) == json.encode(Pipeline())
   restore(tab, json.decode<Backup>(tab.downloads()[0].text()))
   expect tab.count(css("dialog")) == 0
   expect forecasts(tab) == unchanged
@@ -227,6 +232,6 @@ test "emptying and restoring finish if the lock is refused"
     with LockChoice = FixedLock { choice: "-reserved" } {
   set_time_limit(120s)
   tab = open_reviewed(five_deals())
-  _ = tab.bounding_box(css("main"))  // This moves the test to Chromium.
+  use_chromium(tab)
   expect_to_empty_and_restore(tab)
 }

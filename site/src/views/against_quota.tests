@@ -1,6 +1,7 @@
 import test_tabs { BrowserTab, css }
 import ../rules/examples { five_deals, five_deals_and_quotas, two_quarters_of_quotas }
-import ./team { add_quota, edit_deal, edit_quota, open_board, open_reviewed_twice, review }
+import ../testing/setup { open_board, open_reviewed_twice }
+import ../testing/steps { add_quota, edit_deal, edit_quota, review }
 
 with test_tabs
 

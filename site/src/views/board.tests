@@ -1,6 +1,8 @@
 import test_tabs { css, open_tab, wait }
 import ../rules/examples { edge_deals }
-import ./team { drag_to, edit_deal, lane, open_board, review }
+import ../testing/readings { lane }
+import ../testing/setup { open_board }
+import ../testing/steps { drag_to, edit_deal, review }
 
 with test_tabs
 

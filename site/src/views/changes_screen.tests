@@ -1,6 +1,7 @@
 import test_tabs { BrowserTab, css }
 import ../rules/examples { a_deal, edge_deals, five_deals, five_deals_and_quotas, pipeline_of }
-import ./team { add_deal, drag_to, edit_deal, open_board, open_reviewed, review }
+import ../testing/setup { open_board, open_reviewed }
+import ../testing/steps { add_deal, drag_to, edit_deal, review }
 
 with test_tabs
 

@@ -2,7 +2,9 @@ import test_tabs { BrowserTab, css }
 import ../rules/examples { five_deals, five_deals_and_quotas }
 import ../state/fake_shelf { FakeShelf }
 import ../state/shelf { Entry, Shelf }
-import ./team { choose_file, lane, open_board, open_reviewed_twice, review, rows }
+import ../testing/readings { lane, rows }
+import ../testing/setup { damage_deals, is_still_damaged, open_board, open_reviewed_twice }
+import ../testing/steps { choose_file, import_rows, review }
 
 with test_tabs
 
@@ -73,12 +75,12 @@ test "a file that isn't a backup erases nothing" {
 
 test "saved data that can't be read is reported, and isn't replaced by the sample" {
   tab = open_board(five_deals())
-  tab.store(:unsent, "pipeline", "damaged")
+  damage_deals(tab)
   tab.store_file("snapshots/first", "damaged".bytes)
   tab.reload()
   expect tab.has_text(css(".alert"), "Your saved deals couldn't be read.")
   expect tab.has_text(css(".alert"), "1 saved snapshot couldn't be read.")
-  expect tab.stored(:unsent, "pipeline") == "damaged"
+  expect is_still_damaged(tab)
 }
 
 test "an edited export is imported as one step, and its deals keep their history" {
@@ -101,8 +103,7 @@ test "an edited export is imported as one step, and its deals keep their history
 test "an import that there's no room for says that it isn't saved" {
   tab = open_board(five_deals())
   tab.set_storage_full(true)
-  tab.click("Your data")
-  choose_file(tab, ".csv", "Name,Salesperson,Stage,Amount,Closing date\nForge,Cy,Lead,1,2027-03-20")
+  import_rows(tab, "Forge,Cy,Lead,1,2027-03-20")
   expect tab.has_text(css("body"), "Added 1 deal and updated 0, but that isn't saved")
 }
 
@@ -119,7 +120,7 @@ type SavedPart = deals | one_snapshot | all_snapshots
 fn spoil(tab: BrowserTab, part: SavedPart) -> Text {
   match part {
     :deals => {
-      tab.store(:unsent, "pipeline", "damaged")
+      damage_deals(tab)
       "the deals"
     }
     :one_snapshot => {

@@ -1,6 +1,7 @@
 import test_tabs { css }
 import ../rules/examples { edge_deals, five_deals_and_quotas }
-import ./team { import_sheet, open_board, open_reviewed }
+import ../testing/setup { open_board, open_reviewed }
+import ../testing/steps { import_rows }
 
 with test_tabs
 
@@ -14,8 +15,7 @@ test "a deal is found whichever quarter it's in" {
 test "the search ignores accents, lists the first 12 matches, and says when there are none" {
   tab = open_reviewed(five_deals_and_quotas())
   names = List.filled_by(13, at => "Café {at + 1}")
-  rows = names.map(name => "{name},Bo,Lead,1,2027-03-25")
-  import_sheet(tab, "Name,Salesperson,Stage,Amount,Closing date\n{rows.join("\n")}")
+  import_rows(tab, names.map(name => "{name},Bo,Lead,1,2027-03-25").join("\n"))
   expect tab.is_visible("Added 13 deals and updated 0.")
   tab.type("Find a deal", "cafe")
   expect tab.texts(css("[role=option]")) == names[..12].map(name => "{name} Q1 2027")

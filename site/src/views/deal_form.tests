@@ -1,6 +1,8 @@
 import test_tabs { css, open_tab, role }
 import ../rules/examples { a_deal, edge_deals, pipeline_of }
-import ./team { add_deal, edit_deal, import_sheet, lane, on_offer, open_board, review }
+import ../testing/readings { lane, on_offer }
+import ../testing/setup { open_board, stored_json }
+import ../testing/steps { add_deal, edit_deal, import_rows, review }
 
 with test_tabs
 
@@ -86,11 +88,11 @@ test "the form and an import each take just the dates from 1900 on" {
     if way == "form" {
       edit_deal(tab, "Yard", "Closing date", date)
     } else {
-      import_sheet(tab, "Name,Salesperson,Stage,Amount,Closing date\nYard,Bo,Lead,1,{date}")
+      import_rows(tab, "Yard,Bo,Lead,1,{date}")
     }
 
     is_allowed = date >= "1900"
-    expect tab.stored(:unsent, "pipeline")?.contains(date) == is_allowed
+    expect stored_json(tab).contains(date) == is_allowed
     if not is_allowed {
       tab.click(if way == "form" { "Cancel" } else { "Close" })
     }
@@ -113,7 +115,7 @@ test "someone with nothing left keeps their spelling, if they're in a snapshot o
   if each(true, false) {
     add_deal(tab, "Gum", "1k", "mcadam")
   } else {
-    import_sheet(tab, "Name,Salesperson,Stage,Amount,Closing date\nGum,mcadam,Lead,1,2027-03-25")
+    import_rows(tab, "Gum,mcadam,Lead,1,2027-03-25")
   }
 
   expect on_offer(tab) == ["McAdam"] and lane(tab, "lead") == ["Gum"]

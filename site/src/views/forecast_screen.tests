@@ -1,10 +1,10 @@
-import json
 import test_tabs { BrowserTab, css, in_row, open_tab }
 import ../rules/examples {
   a_deal, edge_deals, five_deals_and_quotas, pipeline_of, q1, two_quarters_of_quotas, with_quotas,
 }
 import ../rules/pipeline { Pipeline }
-import ./team { on_offer, open_board }
+import ../testing/readings { on_offer }
+import ../testing/setup { open_board, store_board }
 
 with test_tabs
 
@@ -103,7 +103,7 @@ test "a forecast is clear of the line, whether the quota is below it, on it or a
   tab = open_board(Pipeline(), screen: "Forecast")
   for dollars in [0, 70_000, 71_000, 75_000, 9_000_000] {
     pipeline = with_quotas(five_deals_and_quotas(), q1, [("Ana", dollars * 100), ("Bo", 0)])
-    tab.store(:unsent, "pipeline", json.encode(pipeline))
+    store_board(tab, pipeline)
     expect_figure_clear_of_line(tab)
   }
 }
@@ -129,7 +129,7 @@ test "on a phone, the chart opens on today's quarter, or else on the nearest aft
     (with_quotas_in(Pipeline(), [-6, -5, -4, -3, -2]), "Q3 2026"),
   ] {
     tab.click("Board")
-    tab.store(:unsent, "pipeline", json.encode(pipeline))
+    store_board(tab, pipeline)
     tab.click("Forecast")
     for _ in 0..2 {
       frame = tab.bounding_box(css(".scroller"))

@@ -1,7 +1,8 @@
-import json
 import test_tabs { css, open_tab }
-import ../rules/examples { five_deals_and_quotas, q1, with_quotas }
-import ./team { add_deal, add_quota, edit_deal, edit_quota, import_sheet, open_board, rows }
+import ../rules/examples { five_deals_and_quotas, heading, q1, with_quotas }
+import ../testing/readings { rows }
+import ../testing/setup { open_board, store_board, stored_json }
+import ../testing/steps { add_deal, add_quota, edit_deal, edit_quota, import_rows, import_sheet }
 
 with test_tabs
 
@@ -24,7 +25,7 @@ test "a quota is changed, and blank clears it but $0 doesn't" {
 
 test "a bad amount or a missing name is refused with a reason, and changes nothing" {
   tab = open_board(five_deals_and_quotas(), screen: "Quotas")
-  saved = tab.stored(:unsent, "pipeline")
+  saved = stored_json(tab)
   for typed in ["-5", "12,50"] {
     edit_quota(tab, "Ana", typed)
     expect tab.is_visible("Write the amount as 12500, 12,500.50 or 12.5k.")
@@ -33,7 +34,7 @@ test "a bad amount or a missing name is refused with a reason, and changes nothi
 
   add_quota(tab, " ", "5k")
   expect tab.is_visible("Say whose quota it is.")
-  expect tab.stored(:unsent, "pipeline") == saved
+  expect stored_json(tab) == saved
 }
 
 test "a new hire has a quota before any deal, and keeps its spelling through an import" {
@@ -43,7 +44,7 @@ test "a new hire has a quota before any deal, and keeps its spelling through an 
   expect rows(tab)[2..]
     == [without_deals, "Whole team $135,000.00 $30,000.00 22% $71,000.00 $64,000.00 short 0.8×"]
 
-  import_sheet(tab, "Name,Salesperson,Stage,Amount,Closing date\nGum,cy,Qualified,8000,2027-03-25")
+  import_rows(tab, "Gum,cy,Qualified,8000,2027-03-25")
   expect rows(tab).size == 4
   expect rows(tab)[2] == "Cy $15,000.00 $0.00 0% $2,000.00 $13,000.00 short 0.5×"
   for control in ["Board", "Edit Gum", "Delete", "Quotas"] { tab.click(control) }
@@ -92,7 +93,7 @@ test "two tabs keep each other's quotas, and a form that wasn't edited changes n
 test "a name keeps the spelling that another tab gave it, even if this one hasn't heard" {
   tab = open_board(five_deals_and_quotas(), screen: "Quotas")
   with_cy = with_quotas(five_deals_and_quotas(), q1, [("Cy", 1)])
-  tab.store(:unsent, "pipeline", json.encode(with_cy), is_heard: false)
+  store_board(tab, with_cy, is_heard: false)
   add_quota(tab, "cy", "2k")
   expect rows(tab).size == 4 and rows(tab)[2].starts_with("Cy $2,000.00")
 }
@@ -100,7 +101,7 @@ test "a name keeps the spelling that another tab gave it, even if this one hasn'
 test "what may be a decimal comma is refused in a deal, a quota and an import" {
   set_time_limit(120s)
   tab = open_board(five_deals_and_quotas())
-  saved = tab.stored(:unsent, "pipeline")
+  saved = stored_json(tab)
   typed = each("0,750m", "1,250m", "$0,500")
   refused: List<Text> = ["Write the amount as 12500, 12,500.50 or 12.5k."]
   edit_deal(tab, "Dock", "Amount in dollars", typed)
@@ -109,7 +110,7 @@ test "what may be a decimal comma is refused in a deal, a quota and an import" {
   edit_quota(tab, "Bo", typed)
   expect tab.texts(css("dialog .alert")) == refused
   tab.click("Cancel")
-  import_sheet(tab, "Name;Salesperson;Stage;Amount;Closing date\nGum;Bo;Won;{typed};2027-03-25")
+  import_sheet(tab, "{heading.replace(",", ";")}\nGum;Bo;Won;{typed};2027-03-25")
   expect tab.is_visible("Nothing was imported. Line 2: Write the amount as 12500.50.")
-  expect tab.stored(:unsent, "pipeline") == saved
+  expect stored_json(tab) == saved
 }

@@ -1,8 +1,9 @@
-import json
 import test_tabs { css, open_tab }
 import ../rules/examples { a_deal, five_deals_and_quotas, pipeline_of, q1, with_quotas }
 import ../rules/pipeline { Pipeline }
-import ./team { edit_quota, open_board, review, rows }
+import ../testing/readings { rows }
+import ../testing/setup { damage_deals, is_still_damaged, open_board, store_board }
+import ../testing/steps { edit_quota, review }
 
 with test_tabs
 
@@ -32,7 +33,7 @@ test "the next four quarters are on offer, and any with a quota, even in a snaps
   tab = open_board(with_quotas(Pipeline(), Quarter { year: 2025, number: 3 }, [("Cy", 0)]))
   review(tab)
   later = with_quotas(Pipeline(), Quarter { year: 2030, number: 4 }, [("Di", 1)])
-  tab.store(:unsent, "pipeline", json.encode(later))
+  store_board(tab, later)
   expect tab.texts(css("select option")) == [
     "Q3 2025", "Q1 2027", "Q2 2027", "Q3 2027", "Q4 2027", "Q1 2028", "Q4 2030", "All quarters",
     "Whole team", "Cy", "Di",
@@ -84,10 +85,10 @@ test "a first quarter copies from the year before, and one Undo takes back all o
 test "copying is refused while the saved deals are unreadable" {
   tab = open_board(five_deals_and_quotas(), screen: "Quotas")
   tab.type("Quarter", "Q2 2027")
-  tab.store(:unsent, "pipeline", "damaged", is_heard: false)
+  damage_deals(tab, is_heard: false)
   tab.click("Copy from the quarter before")
   expect tab.count(css("[data-kind]:not([data-kind=error])")) == 0
-  expect tab.is_visible(deals.refusal) and tab.stored(:unsent, "pipeline") == "damaged"
+  expect tab.is_visible(deals.refusal) and is_still_damaged(tab)
   tab.reload()
   expect not tab.has_text(css("main"), "Nobody has a quota")
 }

@@ -1,9 +1,10 @@
 import json
 import test_tabs { BrowserTab, css, open_tab }
 import ../rules/examples { five_deals_and_quotas, q1, renamed, two_quarters_of_quotas, with_quotas }
-import ./team {
-  add_deal, add_quota, choose_file, drag_to, edit_quota, gaps, import_sheet, on_offer, open_board,
-  open_reviewed, rename, review, rows,
+import ../testing/readings { gaps, on_offer, rows }
+import ../testing/setup { open_board, open_reviewed, store_board, store_text, stored_json }
+import ../testing/steps {
+  add_deal, add_quota, choose_file, drag_to, edit_quota, import_rows, rename, review,
 }
 
 with test_tabs
@@ -13,7 +14,7 @@ fn listed(tab: BrowserTab) -> List<Text> { tab.texts(css("tbody .person")) }
 test "a new name goes on every deal and quota, as one step for Undo" {
   set_time_limit(120s)
   tab = open_board(two_quarters_of_quotas(), screen: "Quotas")
-  before = tab.stored(:unsent, "pipeline")
+  before = stored_json(tab)
   rename(tab, "Bo", "  Abe Stone ")
   expect tab.is_focused("Rename Abe Stone")
   expect listed(tab) == ["Abe Stone", "Ana"]
@@ -29,7 +30,7 @@ test "a new name goes on every deal and quota, as one step for Undo" {
   expect on_offer(tab) == ["Abe Stone", "Ana"]
 
   tab.click("Undo")
-  expect tab.stored(:unsent, "pipeline") == before and on_offer(tab) == ["Ana", "Bo"]
+  expect stored_json(tab) == before and on_offer(tab) == ["Ana", "Bo"]
   tab.click("Redo")
   tab.reload()
   expect on_offer(tab) == ["Abe Stone", "Ana"]
@@ -38,7 +39,7 @@ test "a new name goes on every deal and quota, as one step for Undo" {
 test "a blank name or another's is refused, and new capitals are kept" {
   set_time_limit(120s)
   tab = open_board(two_quarters_of_quotas(), screen: "Quotas")
-  before = tab.stored(:unsent, "pipeline")
+  before = stored_json(tab)
   for (typed, reason) in [
     (" ", "Give the salesperson a name."),
     ("bo", "Another salesperson is called Bo."),
@@ -49,7 +50,7 @@ test "a blank name or another's is refused, and new capitals are kept" {
   }
 
   for typed in ["Ana", " Ana "] { rename(tab, "Ana", typed) }
-  expect tab.stored(:unsent, "pipeline") == before and tab.is_disabled("Undo")
+  expect stored_json(tab) == before and tab.is_disabled("Undo")
   rename(tab, "Ana", "ANA")
   tab.click("Board")
   add_deal(tab, "Gum", "10k", "ana")
@@ -82,7 +83,7 @@ test "someone who's renamed on Forecast stays chosen, through Undo too" {
 test "the old name is free for a new salesperson" {
   tab = open_board(two_quarters_of_quotas(), screen: "Quotas")
   rename(tab, "Bo", "Abe")
-  import_sheet(tab, "Name,Salesperson,Stage,Amount,Closing date\nGum,bo,Qualified,8000,2027-03-25")
+  import_rows(tab, "Gum,bo,Qualified,8000,2027-03-25")
   expect listed(tab) == ["Abe", "Ana", "bo"] and rows(tab)[2] == "bo No quota $0.00 $2,000.00"
   expect gaps(tab) == ["$19,000.00 short", "$30,000.00 short", "$47,000.00 short"]
 }
@@ -128,8 +129,7 @@ test "someone with only a quota is renamed, and a backup keeps that" {
 
 // This happens in another tab.
 fn rename_bo_to_abe(tab: BrowserTab, is_heard: Bool) {
-  text = json.encode(renamed(two_quarters_of_quotas(), "Bo", "Abe"))
-  tab.store(:unsent, "pipeline", text, is_heard: is_heard)
+  store_board(tab, renamed(two_quarters_of_quotas(), "Bo", "Abe"), is_heard: is_heard)
 }
 
 test "a form that's open while another tab renames its salesperson goes on being about them" {
@@ -164,10 +164,10 @@ test "when two tabs rename one person, the later name stays, unless it wasn't ed
 test "a name that another tab has just given out is refused, even if this one hasn't heard" {
   tab = open_board(two_quarters_of_quotas(), screen: "Quotas")
   with_cy = json.encode(with_quotas(two_quarters_of_quotas(), q1, [("Cy", 1)]))
-  tab.store(:unsent, "pipeline", with_cy, is_heard: false)
+  store_text(tab, with_cy, is_heard: false)
   rename(tab, "Bo", "Cy")
   expect tab.is_visible("Another salesperson is called Cy.")
-  expect tab.stored(:unsent, "pipeline") == with_cy
+  expect stored_json(tab) == with_cy
 }
 
 test "another spelling of someone's name is that person in an import, and is taken in a rename" {
@@ -177,7 +177,7 @@ test "another spelling of someone's name is that person in an import, and is tak
     each(("Bo Lee", "Bo\u{a0}Lee"), ("Bo Lee", "Bo Lee\u{200b}"), ("Ali Yılmaz", "ALİ YILMAZ"))
   tab.click("Quotas")
   rename(tab, "Bo", name)
-  import_sheet(tab, "Name,Salesperson,Stage,Amount,Closing date\nGum,{other},Won,40000,2027-03-25")
+  import_rows(tab, "Gum,{other},Won,40000,2027-03-25")
   expect listed(tab).filter(shown => shown != "Ana") == [name]
   expect gaps(tab).sorted() == ["$21,000.00 over", "$30,000.00 short", "$9,000.00 short"]
   rename(tab, "Ana", other)

@@ -3,9 +3,9 @@ import test_tabs { css, in_row, open_tab, wait }
 import ../rules/examples { day, edge_deals, five_deals, five_deals_and_quotas }
 import ../rules/snapshot { Snapshot }
 import ../state/workspace { Backup }
-import ./team {
-  choose_file, edit_deal, edit_quota, open_board, open_reviewed, open_reviewed_twice, review, rows,
-}
+import ../testing/readings { rows }
+import ../testing/setup { open_board, open_reviewed, open_reviewed_twice }
+import ../testing/steps { choose_file, edit_deal, edit_quota, review }
 
 with test_tabs
 

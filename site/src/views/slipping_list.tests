@@ -1,6 +1,7 @@
 import test_tabs { css }
 import ../rules/examples { edge_deals }
-import ./team { edit_deal, open_board, review }
+import ../testing/setup { open_board }
+import ../testing/steps { edit_deal, review }
 
 with test_tabs
 

@@ -1,12 +1,12 @@
 import test_tabs { BrowserTab, css }
 import ../rules/deal { Deal }
-import ../rules/examples { five_deals, five_deals_and_quotas, pipeline_of }
+import ../rules/examples { five_deals, five_deals_and_quotas, heading, pipeline_of }
 import ../rules/pipeline { Pipeline }
-import ./team { import_sheet, lane, open_reviewed }
+import ../testing/readings { lane }
+import ../testing/setup { open_reviewed, stored_json }
+import ../testing/steps { import_rows, import_sheet }
 
 with test_tabs
-
-const heading = "Name,Salesperson,Stage,Amount,Closing date"
 
 // Q1 is forecast at 40,000 + 1,000 = $41,000. Unlike other boards', these ids aren't the names.
 fn acme_and_dock() -> Pipeline {
@@ -20,11 +20,11 @@ fn exported(tab: BrowserTab) -> Text {
 }
 
 fn expect_refusal(tab: BrowserTab, sheet: [u8], problem: Str) {
-  saved = tab.stored(:unsent, "pipeline")
+  saved = stored_json(tab)
   import_sheet(tab, sheet)
   expect tab.texts(css("dialog .alert")) == ["Nothing was imported. {problem}"]
   tab.click("Close")
-  expect tab.stored(:unsent, "pipeline") == saved and tab.is_visible("Nothing changed.")
+  expect stored_json(tab) == saved and tab.is_visible("Nothing changed.")
 }
 
 test "a deal that's renamed in a sheet keeps its history, and counts once" {
@@ -89,9 +89,7 @@ test "a deal that's imported again under another spelling counts once, unless an
     ("Işık Ltd", "IŞIK LTD", 1, "$40,000.00 to $111,000.00"),
     ("Cafe", "Café", 2, "$80,000.00 to $151,000.00"),
   )
-  for name in [first, second] {
-    import_sheet(tab, "{heading}\n{name},Bo,Won,40000,2027-03-25")
-  }
+  for name in [first, second] { import_rows(tab, "{name},Bo,Won,40000,2027-03-25") }
 
   expect tab.texts(css(".headline")) == ["The Q1 2027 forecast rose by {forecast}"]
   expect tab.texts(css(".wide tbody .signed")) == List.filled(added, "+$40,000.00")

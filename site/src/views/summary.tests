@@ -1,6 +1,6 @@
 import test_tabs { BrowserTab, css }
 import ../rules/examples { five_deals_and_quotas }
-import ./team { open_board }
+import ../testing/setup { open_board }
 
 with test_tabs
 

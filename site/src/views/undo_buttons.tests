@@ -1,9 +1,8 @@
-import json
 import test_tabs { css, open_tab }
 import ../rules/examples { a_deal, five_deals, five_deals_and_quotas, pipeline_of }
-import ./team {
-  board_forecast, edit_deal, enter_odds, lane, on_offer, open_board, open_reviewed, rename,
-}
+import ../testing/readings { board_forecast, lane, on_offer }
+import ../testing/setup { open_board, open_reviewed, store_board, use_chromium }
+import ../testing/steps { edit_deal, enter_odds, rename }
 
 with test_tabs
 
@@ -48,7 +47,7 @@ test "undoing an edit that there was no room for doesn't erase another tab's wor
 test "the keys undo odds that have just been entered, and only the typing of those that haven't" {
   set_time_limit(120s)
   tab = open_reviewed(five_deals_and_quotas())
-  _ = tab.bounding_box(css("main"))  // This moves the test to Chromium, which has its own Undo.
+  use_chromium(tab)  // It has its own Undo.
   tab.click("Forecast")
   rename(tab, "Bo", "Abe")
   tab.click("Board")
@@ -73,7 +72,7 @@ test "the keys undo odds that have just been entered, and only the typing of tho
 
 test "the browser's Undo in another field doesn't bring back the old odds" {
   tab = open_reviewed(five_deals_and_quotas())
-  _ = tab.bounding_box(css("main"))  // This moves the test to Chromium.
+  use_chromium(tab)
   enter_odds(tab, "Proposal", "60")
   tab.press_in("Find a deal", "ctrl+z")
   expect tab.value("Odds for Proposal") == "60" and board_forecast(tab) == "$79,000.00"
@@ -89,7 +88,7 @@ test "whatever keys are pressed, the field has what's being typed or else the od
   set_time_limit(120s)
   field = "Odds for Lead"
   tab = open_tab("/")
-  tab.store(:unsent, "pipeline", json.encode(pipeline_of([a_deal("Mill", :lead, 100_00)])))
+  store_board(tab, pipeline_of([a_deal("Mill", :lead, 100_00)]))
   var entered: List<Int> = [10], current = 0, typed: Int? = none, is_taken_back = false
   for at, key in keys {
     match key {
