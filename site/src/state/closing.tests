@@ -1,5 +1,6 @@
 import test_tabs { BrowserTab, css }
 import ../rules/examples { five_deals, five_deals_and_quotas }
+import ../testing/readings { salespeople }
 import ../testing/setup { open_board, open_reviewed }
 import ../testing/steps { edit_deal, review }
 import ./fake_shelf { FakeShelf, overlap }
@@ -56,7 +57,7 @@ test "a new name isn't lost without a question, in its form or for want of room"
   if each(false, true) {
     tab.set_storage_full(true)
     tab.click("Save")
-    expect tab.texts(css(".person")) == ["Abe", "Ana"]
+    expect salespeople(tab) == ["Abe", "Ana"]
     expect tab.has_text(css("body"), "Your changes couldn't be saved on this device.")
   }
 

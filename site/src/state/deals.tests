@@ -2,13 +2,14 @@ import test_tabs { BrowserTab, css, open_tab, role, wait }
 import ../rules/examples { day, five_deals, five_deals_and_quotas }
 import ../rules/snapshot { Snapshot }
 import ../rules/stage { Stage }
-import ../testing/readings { board_forecast, lane }
+import ../testing/readings { board_forecast, forecasts, lane }
 import ../testing/setup {
   damage_deals, is_still_damaged, open_board, open_reviewed, store_board, store_text, stored_board,
   stored_json,
 }
 import ../testing/steps {
-  add_deal, add_quota, choose_file, drag_to, edit_deal, enter_odds, import_rows, rename,
+  add_deal, add_quota, backed_up, drag_to, edit_deal, empty_board, enter_odds, exported,
+  import_rows, open_backup, rename, save_snapshot,
 }
 import ./screen { Screen }
 import ./workspace { Backup }
@@ -65,7 +66,7 @@ test "an edit doesn't hide that the saved deals are unreadable" {
   tab.click("Download the unreadable text")
   expect tab.downloads()[0].text() == "damaged"
 
-  for control in ["Your data", "Empty the board", "Erase everything"] { tab.click(control) }
+  empty_board(tab)
   expect not tab.has_text(css("main"), warning)
   add_deal(tab, "Forge", "1k", "Bo")
   expect lane(tab, "lead") == ["Forge"]
@@ -110,7 +111,7 @@ test "no snapshot is saved while the deals are unreadable" {
   tab.click("Reviews")
   damage_deals(tab, is_heard: false)
   if each(true, false) { tab.reload() }
-  for control in ["Save snapshot", "Save"] { tab.click(control) }
+  save_snapshot(tab)
   expect tab.count(css("tbody tr")) == 1
   expect_refusal(tab)
 }
@@ -139,9 +140,9 @@ test "the unreadable text is downloaded exactly as it's stored" {
 
 test "a restore, the sample or emptying the board ends the refusals, but only after a yes" {
   tab = open_board(five_deals())
-  for control in ["Your data", "Download a backup"] { tab.click(control) }
+  backup = backed_up(tab)
   damage_deals(tab)
-  choose_file(tab, ".json", tab.downloads()[0].body)
+  open_backup(tab, backup)
   (button, yes) = each(
     ("Restore 5 deals and 0 snapshots", "Replace everything"),
     ("Load the sample", "Replace everything"),
@@ -179,10 +180,8 @@ test "every screen says that edits are unsaved until they're saved, and a backup
     expect notices(tab) == [unsaved] and tab.count(css("main .alert button")) == 0
   }
 
-  for control in ["Your data", "Download a backup", "Close"] { tab.click(control) }
-  backed_up = json.decode<Backup>(tab.downloads()[0].text()).pipeline
-  expect backed_up.find("Dock")?.stage == Stage.qualified
-    and backed_up.find("Acme")?.stage == Stage.won
+  kept = json.decode<Backup>(backed_up(tab)).pipeline
+  expect kept.find("Dock")?.stage == Stage.qualified and kept.find("Acme")?.stage == Stage.won
 
   tab.set_storage_full(false)
   enter_odds(tab, "Qualified", "30")
@@ -318,7 +317,7 @@ test "a page that opens on unreadable deals gives no figures for them, and still
   tab = open_reviewed(five_deals_and_quotas())
   drag_to(tab, "Acme", "won")
   wait(1m)
-  for control in ["Save snapshot", "Save"] { tab.click(control) }
+  save_snapshot(tab)
   damage_and_reload(tab)
   for name in ["Board", "Forecast", "Quotas"] {
     tab.click(role(:link, name))
@@ -327,7 +326,7 @@ test "a page that opens on unreadable deals gives no figures for them, and still
   }
 
   tab.click(role(:link, "Reviews"))
-  expect tab.texts(css(".chart .column")) == ["$71,000.00 Mar 1", "$111,000.00 Mar 1"]
+  expect forecasts(tab) == ["$71,000.00 Mar 1", "$111,000.00 Mar 1"]
   tab.click(role(:link, "Changes"))
   expect not tab.has_text(css("main"), "Now")
   expect ["from", "to"].map(end => tab.texts(css("[aria-label='Compare {end}'] option")))
@@ -364,14 +363,12 @@ test "no dialog counts the deals that the page couldn't read" {
 
 test "a tab that had read the deals before they were damaged still shows and exports them" {
   (board, forecast) = each((five_deals_and_quotas(), "$71,000.00"), (Pipeline(), "$0.00"))
-  tab = open_board(board)
-  for control in ["Save snapshot", "Save"] { tab.click(control) }
+  tab = open_reviewed(board)
   damage_deals(tab)
   expect tab.has_text(css("main .alert"), warning) and board_forecast(tab) == forecast
   tab.click("Reviews")
-  expect tab.texts(css(".chart .column")) == ["{forecast} Mar 1", "{forecast} Now"]
-  for control in ["Your data", "Export CSV"] { tab.click(control) }
-  expect tab.downloads()[0].text().lines().size == 1 + board.deals.size
+  expect forecasts(tab) == ["{forecast} Mar 1", "{forecast} Now"]
+  expect exported(tab).lines().size == 1 + board.deals.size
 }
 
 test "with unreadable deals, the screens follow another tab that deletes snapshots or mends the deals" {
@@ -394,7 +391,7 @@ test "with unreadable deals, the screens follow another tab that deletes snapsho
   chart.click("Delete Feb 2, 2027, 12:00 AM")
   chart.click("Delete")
   expect tab.is_visible("There's nothing to compare yet")
-  expect chart.texts(css(".chart .column")) == ["$71,000.00 Feb 1"]
+  expect forecasts(chart) == ["$71,000.00 Feb 1"]
   store_board(tab, five_deals_and_quotas())
   expect tab.texts(css(".step.total")) == ["Feb 1 $71,000.00", "Now $71,000.00"]
 }
@@ -412,6 +409,6 @@ test "once its deals are damaged, a tab doesn't call a quarter empty, and still 
     "This erases 5 deals, 2 quotas and 1 snapshot, and can't be undone. "
       + "It also erases the deals that couldn't be read."
   )
-  for control in ["Cancel", "Download a backup"] { tab.click(control) }
-  expect json.decode<Backup>(tab.downloads()[0].text()).pipeline == five_deals_and_quotas()
+  for control in ["Cancel", "Close"] { tab.click(control) }
+  expect json.decode<Backup>(backed_up(tab)).pipeline == five_deals_and_quotas()
 }

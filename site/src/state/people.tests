@@ -6,10 +6,10 @@ import ../rules/examples {
 }
 import ../rules/pipeline { Pipeline }
 import ../rules/snapshot { Snapshot }
-import ../testing/readings { gaps, on_offer, rows }
+import ../testing/readings { forecasts, gaps, on_offer, rows, salespeople }
 import ../testing/setup { damage_deals, open_board, store_board }
-import ../testing/steps { add_deal, choose_file, edit_deal, rename, review }
-import ./workspace
+import ../testing/steps { add_deal, backed_up, edit_deal, rename, restore_file, review }
+import ./workspace { Backup }
 
 with test_tabs
 
@@ -29,7 +29,7 @@ test "someone who's renamed stays chosen, and their past figures follow them" {
   expect tab.texts(css(".stats dd"))[..2] == ["$2,500.00", "+$1,500.00"]
   tab.click("Reviews")
   expect rows(tab) == ["Mar 1, 2027, 9:00 AM $1,000.00 $19,000.00 short"]
-  expect tab.texts(css(".chart .column")) == ["$1,000.00 Mar 1", "$2,500.00 Now"]
+  expect forecasts(tab) == ["$1,000.00 Mar 1", "$2,500.00 Now"]
   for control in ["Changes", "Copy as text"] { tab.click(control) }
   expect tab.copied() == """
     Abe's Q1 2027 forecast rose by $1,500.00 to $2,500.00.
@@ -59,9 +59,7 @@ test "a page that opens on unreadable deals has the last snapshot's names, and s
   damage_deals(tab)
   tab.visit("/?screen=reviews")
   expect on_offer(tab) == ["Abe", "Ana"]
-  for control in ["Your data", "Download a backup"] { tab.click(control) }
-  choose_file(tab, ".json", tab.downloads()[0].body)
-  for control in ["Restore 0 deals and 2 snapshots", "Replace everything"] { tab.click(control) }
+  restore_file(tab, backed_up(tab), "0 deals and 2 snapshots")
   expect on_offer(tab) == ["Abe", "Ana"]
 }
 
@@ -114,10 +112,10 @@ test "a newcomer with an old name has none of its past, and isn't merged in by U
   tab.type("Whose deals", "Bo")
   tab.click("Reviews")
   newcomers: List<Text> = ["$0.00 Mar 1", "$800.00 Mar 2"]
-  expect tab.texts(css(".chart .column"))[..2] == newcomers
+  expect forecasts(tab)[..2] == newcomers
   for _ in 0..2 { tab.click("Undo") }
   expect on_offer(tab) == ["Ana", "Bo", "Bo (2)"] and tab.value("Whose deals") == "Bo (2)"
-  expect tab.texts(css(".chart .column"))[..2] == newcomers
+  expect forecasts(tab)[..2] == newcomers
 }
 
 test "a snapshot keeps the names that it was saved with, and says who has been renamed" {
@@ -132,8 +130,8 @@ test "a snapshot keeps the names that it was saved with, and says who has been r
   expect tab.texts(css(".quotas tbody tr"))[0] == "Bo Q2 2027 $40,000.00"
   for control in ["Close", "Mar 2, 2027, 9:00 AM"] { tab.click(control) }
   expect tab.count(css("dialog .notice")) == 0
-  for control in ["Close", "Your data", "Download a backup"] { tab.click(control) }
-  backup = json.decode<workspace.Backup>(tab.downloads()[0].text())
+  tab.click("Close")
+  backup = json.decode<Backup>(backed_up(tab))
   expect backup.snapshots[0].pipeline == two_quarters_of_quotas()
 }
 
@@ -144,17 +142,9 @@ test "two people who were saved apart stay apart, though their names now match" 
     .map(deal => Deal { ..deal, owner: if deal.owner == "Ana" { one } else { other } })
   board = with_quotas(pipeline_of(theirs), q1, [(one, 100_000_00), (other, 20_000_00)])
   snapshot = Snapshot("a", day("2027-03-01").start_of_day(), "", board)
-  tab = open_board(Pipeline())
-  for control in ["Quotas", "Your data"] { tab.click(control) }
-  choose_file(tab, ".json", json.encode(workspace.Backup {
-    pipeline: board,
-    snapshots: [snapshot],
-  }))
-
-  for control in ["Restore 5 deals, 2 quotas and 1 snapshot", "Replace everything"] {
-    tab.click(control)
-  }
-
+  tab = open_board(Pipeline(), screen: "Quotas")
+  backup = json.encode(Backup { pipeline: board, snapshots: [snapshot] })
+  restore_file(tab, backup, "5 deals, 2 quotas and 1 snapshot")
   expect gaps(tab) == ["$30,000.00 short", "$19,000.00 short", "$49,000.00 short"]
   expect_no_change(tab)
 
@@ -165,6 +155,6 @@ test "two people who were saved apart stay apart, though their names now match" 
   tab.click(css("tbody tr:nth-child(2) .person button"))
   tab.type("Name", "Abe")
   tab.click("Save")
-  expect tab.texts(css(".person")) == ["Abe", "Bo Lee"]
+  expect salespeople(tab) == ["Abe", "Bo Lee"]
   expect gaps(tab)[..2] == ["$18,000.00 short", "$30,000.00 short"]
 }

@@ -1,11 +1,11 @@
 import test_tabs { BrowserTab, becomes_true, css, open_blank_tab, open_tab }
 import ../rules/examples { a_deal, day, five_deals, pipeline_of }
-import ../testing/readings { lane }
+import ../testing/readings { forecasts, lane }
 import ../testing/setup {
   damage_deals, is_still_damaged, open_board, open_reviewed, stored_board, stored_json,
   use_chromium,
 }
-import ../testing/steps { choose_file, edit_deal }
+import ../testing/steps { ask_to_restore, backed_up, edit_deal, empty_board, restore, restore_file }
 import ./fake_shelf { FakeShelf, overlap }
 import ./shelf { Shelf }
 import ./tab_lock { LockChoice }
@@ -17,25 +17,12 @@ const refusal = "Nothing was replaced. This browser's storage is full or turned 
 // This is what `forecasts` gives for the five deals, with one snapshot of them.
 const unchanged: List<Text> = ["$71,000.00 Mar 1", "$71,000.00 Now"]
 
-fn forecasts(tab: BrowserTab) -> List<Text> { tab.texts(css(".chart .column")) }
-
 fn one_win(dollars: Int) -> Pipeline { pipeline_of([a_deal("Forge", :won, dollars * 100)]) }
 
 fn too_large() -> Pipeline { pipeline_of([a_deal("x".repeat(3_000_000), :won, 1)]) }
 
 fn a_snapshot(id: Str, date: Str, dollars: Int) -> Snapshot {
   Snapshot(id, day(date).start_of_day(), "", one_win(dollars))
-}
-
-fn ask_to_restore(tab: BrowserTab, backup: Backup) {
-  tab.click("Your data")
-  choose_file(tab, ".json", json.encode(backup))
-  tab.click("Restore {backup.contents()}")
-}
-
-fn restore(tab: BrowserTab, backup: Backup, answer: Str = "Replace everything") {
-  ask_to_restore(tab, backup)
-  tab.click(answer)
 }
 
 fn small_backup() -> Backup {
@@ -210,15 +197,12 @@ FixedLock is LockChoice {
 }
 
 fn expect_to_empty_and_restore(tab: BrowserTab) {
-  for control in [
-    "Reviews", "Your data", "Download a backup", "Empty the board", "Erase everything",
-  ] {
-    tab.click(control)
-  }
-
+  tab.click("Reviews")
+  backup = backed_up(tab)
+  empty_board(tab)
   expect tab.count(css("dialog")) == 0 and forecasts(tab).is_empty()
   expect stored_json(tab) == json.encode(Pipeline())
-  restore(tab, json.decode<Backup>(tab.downloads()[0].text()))
+  restore_file(tab, backup, "5 deals and 1 snapshot")
   expect tab.count(css("dialog")) == 0
   expect forecasts(tab) == unchanged
 }

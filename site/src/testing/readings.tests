@@ -16,3 +16,11 @@ pub fn on_offer(tab: BrowserTab) -> List<Text> {
 }
 
 pub fn rows(tab: BrowserTab) -> List<Text> { tab.texts(css("tbody tr")) }
+
+// The names in the rows of Forecast or Quotas.
+pub fn salespeople(tab: BrowserTab) -> List<Text> { tab.texts(css("tbody .person")) }
+
+// Each column of the chart on Forecast or Reviews.
+pub fn forecasts(tab: BrowserTab) -> List<Text> { tab.texts(css(".chart .column")) }
+
+pub fn dialog_alerts(tab: BrowserTab) -> List<Text> { tab.texts(css("dialog .alert")) }

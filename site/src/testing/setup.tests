@@ -3,7 +3,7 @@
 import json
 import test_tabs { BrowserTab, css, open_tab }
 import ../rules/pipeline { Pipeline }
-import ./steps { review }
+import ./steps { review, save_snapshot }
 
 // People's browsers have their deals under this key, so it isn't taken from the code.
 const slot_key = "pipeline"
@@ -20,7 +20,7 @@ pub fn open_board(board: Pipeline, screen: Str? = none) -> BrowserTab {
 // There's one snapshot of the board, and it's still March 1.
 pub fn open_reviewed(board: Pipeline, screen: Str? = none) -> BrowserTab {
   tab = open_board(board, screen: screen)
-  for control in ["Save snapshot", "Save"] { tab.click(control) }
+  save_snapshot(tab)
   tab
 }
 

@@ -1,6 +1,8 @@
 // What a person does on the page, for any page test to use.
+import json
 import test_tabs { BrowserTab, css, wait }
 import ../rules/examples { heading }
+import ../state/workspace { Backup }
 
 pub fn drag_to(tab: BrowserTab, name: Str, stage: Str) {
   tab.drag("Move {name}", css(".stage-{stage} ul"))
@@ -44,6 +46,10 @@ pub fn rename(tab: BrowserTab, from: Str, to: Str) {
   tab.click("Save")
 }
 
+pub fn save_snapshot(tab: BrowserTab) {
+  for control in ["Save snapshot", "Save"] { tab.click(control) }
+}
+
 // Saves a snapshot, and then lets a day go by.
 pub fn review(tab: BrowserTab, note: Str = "") {
   tab.click("Save snapshot")
@@ -64,3 +70,38 @@ pub fn import_sheet(tab: BrowserTab, text: [u8]) {
 
 // Each row has a line of its own, under the usual heading.
 pub fn import_rows(tab: BrowserTab, lines: Str) { import_sheet(tab, "{heading}\n{lines}") }
+
+pub fn exported(tab: BrowserTab) -> Text { download(tab, "Export CSV") }
+
+pub fn backed_up(tab: BrowserTab) -> Text { download(tab, "Download a backup") }
+
+fn download(tab: BrowserTab, button: Str) -> Text {
+  earlier = tab.downloads().size
+  for control in ["Your data", button, "Close"] { tab.click(control) }
+  tab.downloads().get(earlier)?.text() else panic("nothing was downloaded")
+}
+
+pub fn empty_board(tab: BrowserTab) {
+  for control in ["Your data", "Empty the board", "Erase everything"] { tab.click(control) }
+}
+
+pub fn open_backup(tab: BrowserTab, text: Str) {
+  tab.click("Your data")
+  choose_file(tab, ".json", text)
+}
+
+// `contents` is what the button has to say is in the file.
+pub fn restore_file(tab: BrowserTab, text: Str, contents: Str) {
+  open_backup(tab, text)
+  for control in ["Restore {contents}", "Replace everything"] { tab.click(control) }
+}
+
+pub fn ask_to_restore(tab: BrowserTab, backup: Backup) {
+  open_backup(tab, json.encode(backup))
+  tab.click("Restore {backup.contents()}")
+}
+
+pub fn restore(tab: BrowserTab, backup: Backup, answer: Str = "Replace everything") {
+  ask_to_restore(tab, backup)
+  tab.click(answer)
+}

@@ -2,9 +2,12 @@ import test_tabs { BrowserTab, css }
 import ../rules/examples { five_deals, five_deals_and_quotas }
 import ../state/fake_shelf { FakeShelf }
 import ../state/shelf { Entry, Shelf }
-import ../testing/readings { lane, rows }
+import ../testing/readings { forecasts, lane, rows }
 import ../testing/setup { damage_deals, is_still_damaged, open_board, open_reviewed_twice }
-import ../testing/steps { choose_file, import_rows, review }
+import ../testing/steps {
+  backed_up, choose_file, empty_board, exported, import_rows, import_sheet, open_backup,
+  restore_file, review,
+}
 
 with test_tabs
 
@@ -12,20 +15,15 @@ test "a backup brings back the deals, the odds and the snapshots" {
   tab = open_board(five_deals())
   review(tab, note: "Kept")
   tab.type("Odds for Lead", "20")
-  tab.click("Your data")
-  tab.click("Download a backup")
+  backup = backed_up(tab)
   if each(true, false) {
-    tab.click("Load the sample")
-    tab.click("Replace everything")
+    for control in ["Your data", "Load the sample", "Replace everything"] { tab.click(control) }
     expect lane(tab, "lost") == ["Foxglove Pharma"] and tab.is_disabled("Undo")
-    tab.click("Your data")
   }
 
-  choose_file(tab, ".json", tab.downloads()[0].body)
-  tab.click("Restore 5 deals and 1 snapshot")
-  tab.click("Replace everything")
+  restore_file(tab, backup, "5 deals and 1 snapshot")
   tab.visit("/?screen=reviews")
-  expect tab.texts(css(".chart .column")) == ["$71,000.00 Mar 1", "$72,000.00 Now"]
+  expect forecasts(tab) == ["$71,000.00 Mar 1", "$72,000.00 Now"]
 }
 
 test "emptying the board clears the quotas, and a backup brings them back" {
@@ -34,17 +32,10 @@ test "emptying the board clears the quotas, and a backup brings them back" {
   tab.click("Quotas")
   standings = rows(tab)
   expect standings[0].starts_with("Ana $100,000.00")
-  for control in ["Your data", "Download a backup", "Empty the board", "Erase everything"] {
-    tab.click(control)
-  }
-
+  backup = backed_up(tab)
+  empty_board(tab)
   expect tab.is_visible("Nobody has a quota or a deal in Q1 2027")
-  tab.click("Your data")
-  choose_file(tab, ".json", tab.downloads()[0].body)
-  for control in ["Restore 5 deals, 2 quotas and 2 snapshots", "Replace everything"] {
-    tab.click(control)
-  }
-
+  restore_file(tab, backup, "5 deals, 2 quotas and 2 snapshots")
   expect rows(tab) == standings
   for control in ["Reviews", "Mar 2, 2027, 9:00 AM"] { tab.click(control) }
   expect tab.texts(css(".quotas tbody tr")) == ["Ana Q1 2027 $100,000.00", "Bo Q1 2027 $20,000.00"]
@@ -56,9 +47,9 @@ test "a backup from before quotas restores with none, and with the forecasts tha
     `{"deals":[` + acme + `],"odds":{"lead":10,"qualified":25,"proposal":50,"negotiation":75}}`
   snapshot = `{"id":"s","taken_at":"2027-02-22T09:00:00Z","note":"","pipeline":` + older + "}"
   tab = open_reviewed_twice(five_deals(), five_deals_and_quotas())
-  for control in ["Quotas", "Your data"] { tab.click(control) }
-  choose_file(tab, ".json", `{"pipeline":` + older + `,"snapshots":[` + snapshot + "]}")
-  for control in ["Restore 1 deal and 1 snapshot", "Replace everything"] { tab.click(control) }
+  tab.click("Quotas")
+  backup = `{"pipeline":` + older + `,"snapshots":[` + snapshot + "]}"
+  restore_file(tab, backup, "1 deal and 1 snapshot")
   expect rows(tab) == ["Ana No quota $0.00 $40,000.00", "Whole team No quota $0.00 $40,000.00"]
   tab.click("Reviews")
   expect rows(tab) == ["Feb 22, 2027, 9:00 AM $40,000.00 No quota"]
@@ -66,8 +57,7 @@ test "a backup from before quotas restores with none, and with the forecasts tha
 
 test "a file that isn't a backup erases nothing" {
   tab = open_board(five_deals())
-  tab.click("Your data")
-  choose_file(tab, ".json", `{}`)
+  open_backup(tab, `{}`)
   expect tab.is_visible("That file isn't a backup that this page can read.")
   tab.click("Close")
   expect lane(tab, "lead") == ["Dock"]
@@ -87,11 +77,8 @@ test "an edited export is imported as one step, and its deals keep their history
   tab = open_board(five_deals())
   review(tab)
   tab.click("Changes")
-  tab.click("Your data")
-  tab.click("Export CSV")
-  edited = tab.downloads()[0].text().replace("Dock,Bo,Lead", "Dock,Bo,Won")
-    + "Forge,Cy,Lead,4k,2027-03-20,"
-  choose_file(tab, ".csv", edited.replace("4k", "soon"))
+  edited = exported(tab).replace("Dock,Bo,Lead", "Dock,Bo,Won") + "Forge,Cy,Lead,4k,2027-03-20,"
+  import_sheet(tab, edited.replace("4k", "soon"))
   expect tab.is_visible("Nothing was imported. Line 7: Write the amount as 12500.50.")
   choose_file(tab, ".csv", edited)
   expect tab.is_visible("Added 1 deal and updated 1.")

@@ -1,6 +1,6 @@
 import test_tabs { css, open_tab, role }
 import ../rules/examples { a_deal, edge_deals, pipeline_of }
-import ../testing/readings { lane, on_offer }
+import ../testing/readings { dialog_alerts, forecasts, lane, on_offer }
 import ../testing/setup { open_board, stored_json }
 import ../testing/steps { add_deal, edit_deal, import_rows, review }
 
@@ -104,7 +104,7 @@ test "a deal and a snapshot that were saved with an earlier date still open" {
   review(tab)
   tab.visit("/?screen=reviews")
   tab.type("Quarter", "Q1 27")
-  expect tab.texts(css(".chart .column")) == ["$40,000.00 Mar 1", "$40,000.00 Now"]
+  expect forecasts(tab) == ["$40,000.00 Mar 1", "$40,000.00 Now"]
 }
 
 test "someone with nothing left keeps their spelling, if they're in a snapshot or still chosen" {
@@ -146,7 +146,7 @@ test "the search and both of the form's names match any spelling" {
   ] {
     tab.type("Name", name)
     tab.click("Save")
-    expect tab.texts(css("dialog .alert")) == [problem]
+    expect dialog_alerts(tab) == [problem]
   }
 
   tab.type("Name", "Gum")

@@ -3,7 +3,7 @@ import ../rules/examples {
   a_deal, edge_deals, five_deals_and_quotas, pipeline_of, q1, two_quarters_of_quotas, with_quotas,
 }
 import ../rules/pipeline { Pipeline }
-import ../testing/readings { on_offer }
+import ../testing/readings { forecasts, on_offer, rows }
 import ../testing/setup { open_board, store_board }
 
 with test_tabs
@@ -23,7 +23,7 @@ test "the forecast is totaled by quarter and salesperson" {
 
 test "each quarter's column is stacked by stage, to one scale" {
   tab = open_board(edge_deals(), screen: "Forecast")
-  expect tab.texts(css(".chart .column")) == ["$10,500.01 Q1 2027", "$6,000.00 Q2 2027"]
+  expect forecasts(tab) == ["$10,500.01 Q1 2027", "$6,000.00 Q2 2027"]
   expect tab.count(css(".part")) == 4
   expect tab.name_of(css(".part.stage-won")) == "Won: $3,500.00"
   expect tab.attribute(css(".part.stage-won"), "style") == "height: 33.3%;"
@@ -40,9 +40,9 @@ test "the whole team's row is on every page" {
     pipeline_of(List.filled_by(30, at => a_deal("{at}", :lead, 1_000_00, owner: "Rep {at}"))),
     screen: "Forecast",
   )
-  expect tab.texts(css("tbody tr"))[25..] == ["Whole team $3,000.00 $3,000.00"]
+  expect rows(tab)[25..] == ["Whole team $3,000.00 $3,000.00"]
   tab.click("Next page")
-  expect tab.texts(css("tbody tr"))[5..] == ["Whole team $3,000.00 $3,000.00"]
+  expect rows(tab)[5..] == ["Whole team $3,000.00 $3,000.00"]
 }
 
 test "the chart marks the team's quota to the same scale, even in a quarter with no deals" {
@@ -51,7 +51,7 @@ test "the chart marks the team's quota to the same scale, even in a quarter with
     with_quotas(five_deals_and_quotas(), q3, [("Cy", 30_000_00)]),
     screen: "Forecast",
   )
-  expect tab.texts(css(".chart .column")) == [
+  expect forecasts(tab) == [
     "$71,000.00 Q1 2027 Quota $120,000.00",
     "$15,000.00 Q2 2027",
     "$0.00 Q3 2027 Quota $30,000.00",
@@ -65,7 +65,7 @@ test "the chart marks the team's quota to the same scale, even in a quarter with
 test "a quota of $0 is marked, even with nothing else to draw" {
   tab = open_board(with_quotas(Pipeline(), q1, [("Cy", 0)]), screen: "Forecast")
   expect tab.attribute(css(".mark"), "style") == "height: 0%;"
-  expect tab.texts(css("tbody tr")) == ["Cy $0.00 $0.00", "Whole team $0.00 $0.00"]
+  expect rows(tab) == ["Cy $0.00 $0.00", "Whole team $0.00 $0.00"]
 }
 
 test "Forecast and the pickers order names as Quotas does" {

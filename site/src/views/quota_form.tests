@@ -1,6 +1,6 @@
 import test_tabs { css, open_tab }
 import ../rules/examples { five_deals_and_quotas, heading, q1, with_quotas }
-import ../testing/readings { rows }
+import ../testing/readings { dialog_alerts, rows }
 import ../testing/setup { open_board, store_board, stored_json }
 import ../testing/steps { add_deal, add_quota, edit_deal, edit_quota, import_rows, import_sheet }
 
@@ -105,10 +105,10 @@ test "what may be a decimal comma is refused in a deal, a quota and an import" {
   typed = each("0,750m", "1,250m", "$0,500")
   refused: List<Text> = ["Write the amount as 12500, 12,500.50 or 12.5k."]
   edit_deal(tab, "Dock", "Amount in dollars", typed)
-  expect tab.texts(css("dialog .alert")) == refused
+  expect dialog_alerts(tab) == refused
   for control in ["Cancel", "Quotas"] { tab.click(control) }
   edit_quota(tab, "Bo", typed)
-  expect tab.texts(css("dialog .alert")) == refused
+  expect dialog_alerts(tab) == refused
   tab.click("Cancel")
   import_sheet(tab, "{heading.replace(",", ";")}\nGum;Bo;Won;{typed};2027-03-25")
   expect tab.is_visible("Nothing was imported. Line 2: Write the amount as 12500.50.")

@@ -1,15 +1,14 @@
 import json
 import test_tabs { BrowserTab, css, open_tab }
 import ../rules/examples { five_deals_and_quotas, q1, renamed, two_quarters_of_quotas, with_quotas }
-import ../testing/readings { gaps, on_offer, rows }
+import ../testing/readings { dialog_alerts, gaps, on_offer, rows, salespeople }
 import ../testing/setup { open_board, open_reviewed, store_board, store_text, stored_json }
 import ../testing/steps {
-  add_deal, add_quota, choose_file, drag_to, edit_quota, import_rows, rename, review,
+  add_deal, add_quota, backed_up, drag_to, edit_quota, empty_board, exported, import_rows, rename,
+  restore_file, review,
 }
 
 with test_tabs
-
-fn listed(tab: BrowserTab) -> List<Text> { tab.texts(css("tbody .person")) }
 
 test "a new name goes on every deal and quota, as one step for Undo" {
   set_time_limit(120s)
@@ -17,16 +16,16 @@ test "a new name goes on every deal and quota, as one step for Undo" {
   before = stored_json(tab)
   rename(tab, "Bo", "  Abe Stone ")
   expect tab.is_focused("Rename Abe Stone")
-  expect listed(tab) == ["Abe Stone", "Ana"]
+  expect salespeople(tab) == ["Abe Stone", "Ana"]
   expect gaps(tab) == ["$19,000.00 short", "$30,000.00 short", "$49,000.00 short"]
   tab.type("Quarter", "Q2 2027")
-  expect listed(tab) == ["Abe Stone"] and gaps(tab) == ["$25,000.00 short", "$25,000.00 short"]
-  for control in ["Your data", "Export CSV", "Close", "Board"] { tab.click(control) }
-  expect tab.downloads()[0].text().lines()[3..] == [
+  expect salespeople(tab) == ["Abe Stone"] and gaps(tab) == ["$25,000.00 short", "$25,000.00 short"]
+  expect exported(tab).lines()[3..] == [
     "Dock,Abe Stone,Lead,10000.00,2027-03-20,Dock",
     "Elm,Abe Stone,Lost,50000.00,2027-03-10,Elm",
     "Fir,Abe Stone,Negotiation,20000.00,2027-04-05,Fir",
   ]
+  tab.click("Board")
   expect on_offer(tab) == ["Abe Stone", "Ana"]
 
   tab.click("Undo")
@@ -45,7 +44,7 @@ test "a blank name or another's is refused, and new capitals are kept" {
     ("bo", "Another salesperson is called Bo."),
   ] {
     rename(tab, "Ana", typed)
-    expect tab.texts(css("dialog .alert")) == [reason]
+    expect dialog_alerts(tab) == [reason]
     tab.click("Cancel")
   }
 
@@ -55,7 +54,7 @@ test "a blank name or another's is refused, and new capitals are kept" {
   tab.click("Board")
   add_deal(tab, "Gum", "10k", "ana")
   tab.click("Quotas")
-  expect listed(tab) == ["ANA", "Bo"] and gaps(tab)[0] == "$29,000.00 short"
+  expect salespeople(tab) == ["ANA", "Bo"] and gaps(tab)[0] == "$29,000.00 short"
 }
 
 test "the name of someone who's only in a snapshot is refused too" {
@@ -84,7 +83,7 @@ test "the old name is free for a new salesperson" {
   tab = open_board(two_quarters_of_quotas(), screen: "Quotas")
   rename(tab, "Bo", "Abe")
   import_rows(tab, "Gum,bo,Qualified,8000,2027-03-25")
-  expect listed(tab) == ["Abe", "Ana", "bo"] and rows(tab)[2] == "bo No quota $0.00 $2,000.00"
+  expect salespeople(tab) == ["Abe", "Ana", "bo"] and rows(tab)[2] == "bo No quota $0.00 $2,000.00"
   expect gaps(tab) == ["$19,000.00 short", "$30,000.00 short", "$47,000.00 short"]
 }
 
@@ -94,7 +93,7 @@ test "new names are put in order, and later edits leave their quotas alone" {
   rename(tab, "Ana", "de Vries")
   rename(tab, "Bo", "Zoe")
   tab.click("Forecast")
-  expect listed(tab) == ["de Vries", "Zoe"]
+  expect salespeople(tab) == ["de Vries", "Zoe"]
   tab.click("Board")
   expect on_offer(tab) == ["de Vries", "Zoe"]
   drag_to(tab, "Dock", "qualified")
@@ -111,18 +110,14 @@ test "someone with only a quota is renamed, and a backup keeps that" {
   set_time_limit(120s)
   tab = open_board(two_quarters_of_quotas(), screen: "Quotas")
   add_quota(tab, "Cy", "15k")
-  if each(false, true) { review(tab) }
+  snapshots = each("0 snapshots", "1 snapshot")
+  if snapshots == "1 snapshot" { review(tab) }
   rename(tab, "Cy", "Cyrus")
-  for control in [
-    "Your data", "Download a backup", "Empty the board", "Erase everything", "Your data",
-  ] {
-    tab.click(control)
-  }
-
-  choose_file(tab, ".json", tab.downloads()[0].body)
-  tab.click(css("dialog button.primary"))
-  tab.click("Replace everything")
-  expect listed(tab)[2] == "Cyrus" and gaps(tab)[2..] == ["$15,000.00 short", "$64,000.00 short"]
+  backup = backed_up(tab)
+  empty_board(tab)
+  restore_file(tab, backup, "5 deals, 4 quotas and {snapshots}")
+  expect salespeople(tab)[2] == "Cyrus"
+    and gaps(tab)[2..] == ["$15,000.00 short", "$64,000.00 short"]
   tab.click("Board")
   expect on_offer(tab) == ["Ana", "Bo", "Cyrus"]
 }
@@ -146,7 +141,7 @@ test "a form that's open while another tab renames its salesperson goes on being
   tab.type("Amount in dollars", "30k")
   rename_bo_to_abe(tab, each(true, false))
   for control in ["Save", "Quotas"] { tab.click(control) }
-  expect listed(tab) == ["Abe", "Ana"] and gaps(tab)[0] == gap
+  expect salespeople(tab) == ["Abe", "Ana"] and gaps(tab)[0] == gap
 }
 
 test "when two tabs rename one person, the later name stays, unless it wasn't edited" {
@@ -158,7 +153,7 @@ test "when two tabs rename one person, the later name stays, unless it wasn't ed
   rename(other, "Bo", "Abe")
   tab.type("Name", typed)
   tab.click("Save")
-  expect [tab, other].all(shown => listed(shown) == [kept, "Ana"])
+  expect [tab, other].all(shown => salespeople(shown) == [kept, "Ana"])
 }
 
 test "a name that another tab has just given out is refused, even if this one hasn't heard" {
@@ -178,14 +173,14 @@ test "another spelling of someone's name is that person in an import, and is tak
   tab.click("Quotas")
   rename(tab, "Bo", name)
   import_rows(tab, "Gum,{other},Won,40000,2027-03-25")
-  expect listed(tab).filter(shown => shown != "Ana") == [name]
+  expect salespeople(tab).filter(shown => shown != "Ana") == [name]
   expect gaps(tab).sorted() == ["$21,000.00 over", "$30,000.00 short", "$9,000.00 short"]
   rename(tab, "Ana", other)
-  expect tab.texts(css("dialog .alert")) == ["Another salesperson is called {name}."]
+  expect dialog_alerts(tab) == ["Another salesperson is called {name}."]
 }
 
 test "a name with nothing visible is refused as blank" {
   tab = open_board(two_quarters_of_quotas(), screen: "Quotas")
   rename(tab, "Ana", "\u{200b}")
-  expect tab.texts(css("dialog .alert")) == ["Give the salesperson a name."]
+  expect dialog_alerts(tab) == ["Give the salesperson a name."]
 }

@@ -3,9 +3,9 @@ import test_tabs { css, in_row, open_tab, wait }
 import ../rules/examples { day, edge_deals, five_deals, five_deals_and_quotas }
 import ../rules/snapshot { Snapshot }
 import ../state/workspace { Backup }
-import ../testing/readings { rows }
+import ../testing/readings { forecasts, rows }
 import ../testing/setup { open_board, open_reviewed, open_reviewed_twice }
-import ../testing/steps { choose_file, edit_deal, edit_quota, review }
+import ../testing/steps { edit_deal, edit_quota, restore_file, review }
 
 with test_tabs
 
@@ -15,16 +15,15 @@ test "each review has its forecast, and the change from the one before" {
   edit_deal(tab, "Yard", "Stage", "Lost")
   review(tab)
   tab.click("Reviews")
-  expect tab.texts(css("tbody tr")) == [
+  expect rows(tab) == [
     "Mar 2, 2027, 9:00 AM $8,500.01 −$2,000.00 · Why? No quota",
     "Mar 1, 2027, 9:00 AM First $10,500.01 No quota",
   ]
 
-  expect tab.texts(css(".chart .column"))
-    == ["$10,500.01 Mar 1", "$8,500.01 Mar 2", "$8,500.01 Now"]
+  expect forecasts(tab) == ["$10,500.01 Mar 1", "$8,500.01 Mar 2", "$8,500.01 Now"]
   tab.type("Quarter", "Q2 2027")
-  expect tab.texts(css("tbody tr"))[0] == "Mar 2, 2027, 9:00 AM $6,000.00 $0.00 · Why? No quota"
-  expect tab.texts(css(".chart .column"))[0] == "$6,000.00 Mar 1"
+  expect rows(tab)[0] == "Mar 2, 2027, 9:00 AM $6,000.00 $0.00 · Why? No quota"
+  expect forecasts(tab)[0] == "$6,000.00 Mar 1"
 }
 
 test "no edit, change of odds or Undo alters a snapshot" {
@@ -91,7 +90,7 @@ test "someone who has no deals left still has their past reviews" {
   for name in ["Mill", "Farm"] { edit_deal(tab, name, "Salesperson", "Bo") }
   tab.click("Reviews")
   tab.type("Whose deals", "Ana")
-  expect tab.texts(css("tbody tr")) == ["Mar 1, 2027, 9:00 AM $8,500.01 No quota"]
+  expect rows(tab) == ["Mar 1, 2027, 9:00 AM $8,500.01 No quota"]
 }
 
 test "the keys can find a past review's total for each stage" {
@@ -123,20 +122,18 @@ test "each review's gap is by its own quotas, which it lists, whatever has chang
 }
 
 test "every review is listed, and the last 12 are charted" {
-  tab = open_reviewed(five_deals_and_quotas())
   pipeline = five_deals_and_quotas()
+  tab = open_reviewed(pipeline, screen: "Reviews")
   snapshots = List.filled_by(14, at => {
     Snapshot("{at}", day("2027-02-{(at + 1).zero_pad(2)}").start_of_day(), "", pipeline)
   })
 
-  for control in ["Reviews", "Your data"] { tab.click(control) }
-  choose_file(tab, ".json", json.encode(Backup { pipeline, snapshots }))
-  for control in ["Restore 5 deals, 2 quotas and 14 snapshots", "Replace everything"] {
-    tab.click(control)
-  }
-
+  restore_file(
+    tab,
+    json.encode(Backup { pipeline, snapshots }),
+    "5 deals, 2 quotas and 14 snapshots",
+  )
   expect tab.texts(css("tbody button.link"))
     == List.filled_by(14, at => "Feb {14 - at}, 2027, 12:00 AM")
-  expect tab.texts(css(".chart .column"))
-    == List.filled_by(12, at => "$71,000.00 Feb {at + 3}") + ["$71,000.00 Now"]
+  expect forecasts(tab) == List.filled_by(12, at => "$71,000.00 Feb {at + 3}") + ["$71,000.00 Now"]
 }

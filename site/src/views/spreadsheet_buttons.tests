@@ -2,9 +2,9 @@ import test_tabs { BrowserTab, css }
 import ../rules/deal { Deal }
 import ../rules/examples { five_deals, five_deals_and_quotas, heading, pipeline_of }
 import ../rules/pipeline { Pipeline }
-import ../testing/readings { lane }
+import ../testing/readings { dialog_alerts, lane, rows }
 import ../testing/setup { open_reviewed, stored_json }
-import ../testing/steps { import_rows, import_sheet }
+import ../testing/steps { exported, import_rows, import_sheet }
 
 with test_tabs
 
@@ -14,15 +14,10 @@ fn acme_and_dock() -> Pipeline {
   pipeline_of([Deal { ..usual[0], id: "a1" }, Deal { ..usual[2], id: "d2" }])
 }
 
-fn exported(tab: BrowserTab) -> Text {
-  for control in ["Your data", "Export CSV", "Close"] { tab.click(control) }
-  tab.downloads().last()?.text() else panic("nothing was exported")
-}
-
 fn expect_refusal(tab: BrowserTab, sheet: [u8], problem: Str) {
   saved = stored_json(tab)
   import_sheet(tab, sheet)
-  expect tab.texts(css("dialog .alert")) == ["Nothing was imported. {problem}"]
+  expect dialog_alerts(tab) == ["Nothing was imported. {problem}"]
   tab.click("Close")
   expect stored_json(tab) == saved and tab.is_visible("Nothing changed.")
 }
@@ -32,8 +27,7 @@ test "a deal that's renamed in a sheet keeps its history, and counts once" {
   import_sheet(tab, exported(tab).replace("Acme", "Acme renewal").replace("80000.00", "90000"))
   expect tab.texts(css(".headline")) == ["The Q1 2027 forecast rose by $5,000.00 to $46,000.00"]
   expect tab.is_visible("Added 0 deals and updated 1.")
-  expect tab.texts(css("tbody tr"))
-    == ["Acme renewal Ana Resized $80,000 → $90,000, at 50% +$5,000.00"]
+  expect rows(tab) == ["Acme renewal Ana Resized $80,000 → $90,000, at 50% +$5,000.00"]
   expect tab.texts(css(".step.total")) == ["Mar 1 $41,000.00", "Now $46,000.00"]
   for control in ["Undo", "Board"] { tab.click(control) }
   expect lane(tab, "proposal") == ["Acme"]
@@ -57,15 +51,14 @@ test "a new row can have a renamed deal's old name, but not its Id" {
   expect_refusal(tab, "{sheet}a1", "Line 4: An earlier line is for the same deal.")
   import_sheet(tab, sheet)
   expect tab.is_visible("Added 1 deal and updated 1.")
-  expect tab.texts(css("tbody tr")) == ["Acme Ana New $5,000 at Lead 10% +$500.00"]
+  expect rows(tab) == ["Acme Ana New $5,000 at Lead 10% +$500.00"]
 }
 
 test "a row with no Id, or an unknown one, is matched by name" {
   tab = open_reviewed(acme_and_dock(), screen: "Changes")
   row = "Acme,Ana,Negotiation,80000,2027-03-15"
   import_sheet(tab, each("{heading}\n{row}", "{heading},Id\n{row},zzz"))
-  expect tab.texts(css("tbody tr"))
-    == ["Acme Ana Advanced Proposal 50% → Negotiation 75% +$20,000.00"]
+  expect rows(tab) == ["Acme Ana Advanced Proposal 50% → Negotiation 75% +$20,000.00"]
 }
 
 test "an import refuses a date before 1900" {
@@ -76,8 +69,7 @@ test "an import refuses a date before 1900" {
   }
 
   import_sheet(tab, "{sheet}1900-01-01")
-  expect tab.texts(css("tbody tr"))
-    == ["Acme Ana Pulled in Mar 15 → Jan 1, into Q1 1900 −$40,000.00"]
+  expect rows(tab) == ["Acme Ana Pulled in Mar 15 → Jan 1, into Q1 1900 −$40,000.00"]
 }
 
 test "a deal that's imported again under another spelling counts once, unless an accent differs" {
