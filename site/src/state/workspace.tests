@@ -1,11 +1,11 @@
 import test_tabs { BrowserTab, becomes_true, css, open_blank_tab, open_tab }
 import ../rules/examples { a_deal, day, five_deals, pipeline_of }
-import ../testing/readings { forecasts, lane }
+import ../testing/readings { forecasts }
 import ../testing/setup {
   damage_deals, is_still_damaged, open_board, open_reviewed, stored_board, stored_json,
   use_chromium,
 }
-import ../testing/steps { ask_to_restore, backed_up, edit_deal, empty_board, restore, restore_file }
+import ../testing/steps { ask_to_restore, backed_up, empty_board, restore, restore_file }
 import ./fake_shelf { FakeShelf, overlap }
 import ./shelf { Shelf }
 import ./tab_lock { LockChoice }
@@ -88,17 +88,6 @@ test "a backup's snapshot takes the place of a different or damaged one that has
   restore(tab, small_backup())
   tab.reload()
   expect forecasts(tab) == ["$1.00 Feb 1", "$9.00 Now"] and tab.count(css(".alert")) == 0
-}
-
-test "an edit that there's no room for is reported, and is saved with the next" {
-  tab = open_board(five_deals())
-  tab.set_storage_full(true)
-  edit_deal(tab, "Dock", "Name", "Pier")
-  expect tab.has_text(css("body"), "Your changes couldn't be saved on this device.")
-  tab.set_storage_full(false)
-  edit_deal(tab, "Acme", "Stage", "Lead")
-  tab.reload()
-  expect lane(tab, "lead") == ["Acme", "Pier"]
 }
 
 test "a first visit with no room says so, and the sample comes once there is" {

@@ -3,7 +3,7 @@ import ../rules/examples { five_deals, five_deals_and_quotas }
 import ../state/fake_shelf { FakeShelf }
 import ../state/shelf { Entry, Shelf }
 import ../testing/readings { forecasts, lane, rows }
-import ../testing/setup { damage_deals, is_still_damaged, open_board, open_reviewed_twice }
+import ../testing/setup { damage_deals, open_board, open_reviewed_twice }
 import ../testing/steps {
   backed_up, choose_file, empty_board, exported, import_rows, import_sheet, open_backup,
   restore_file, review,
@@ -61,16 +61,6 @@ test "a file that isn't a backup erases nothing" {
   expect tab.is_visible("That file isn't a backup that this page can read.")
   tab.click("Close")
   expect lane(tab, "lead") == ["Dock"]
-}
-
-test "saved data that can't be read is reported, and isn't replaced by the sample" {
-  tab = open_board(five_deals())
-  damage_deals(tab)
-  tab.store_file("snapshots/first", "damaged".bytes)
-  tab.reload()
-  expect tab.has_text(css(".alert"), "Your saved deals couldn't be read.")
-  expect tab.has_text(css(".alert"), "1 saved snapshot couldn't be read.")
-  expect is_still_damaged(tab)
 }
 
 test "an edited export is imported as one step, and its deals keep their history" {

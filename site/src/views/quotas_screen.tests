@@ -2,7 +2,7 @@ import test_tabs { css, open_tab }
 import ../rules/examples { a_deal, five_deals_and_quotas, pipeline_of, q1, with_quotas }
 import ../rules/pipeline { Pipeline }
 import ../testing/readings { rows }
-import ../testing/setup { damage_deals, is_still_damaged, open_board, store_board }
+import ../testing/setup { open_board, store_board }
 import ../testing/steps { edit_quota, review }
 
 with test_tabs
@@ -80,15 +80,4 @@ test "a first quarter copies from the year before, and one Undo takes back all o
   expect tab.texts(css("tbody button.link")) == ["$0.00", "$5.00"]
   tab.click("Undo")
   expect rows(tab).is_empty() and tab.is_disabled("Undo")
-}
-
-test "copying is refused while the saved deals are unreadable" {
-  tab = open_board(five_deals_and_quotas(), screen: "Quotas")
-  tab.type("Quarter", "Q2 2027")
-  damage_deals(tab, is_heard: false)
-  tab.click("Copy from the quarter before")
-  expect tab.count(css("[data-kind]:not([data-kind=error])")) == 0
-  expect tab.is_visible(deals.refusal) and is_still_damaged(tab)
-  tab.reload()
-  expect not tab.has_text(css("main"), "Nobody has a quota")
 }

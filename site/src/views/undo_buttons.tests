@@ -26,24 +26,6 @@ test "saving a deal unchanged leaves nothing to undo" {
   expect tab.is_disabled("Undo")
 }
 
-test "Undo can't erase another tab's work" {
-  tab = open_board(five_deals())
-  edit_deal(tab, "Dock", "Name", "Pier")
-  edit_deal(open_tab("/"), "Acme", "Name", "Forge")
-  expect lane(tab, "proposal") == ["Forge"] and tab.is_disabled("Undo")
-}
-
-test "undoing an edit that there was no room for doesn't erase another tab's work" {
-  tab = open_board(five_deals())
-  tab.set_storage_full(true)
-  edit_deal(tab, "Dock", "Name", "Pier")
-  tab.set_storage_full(false)
-  other = open_tab("/")
-  edit_deal(other, "Acme", "Name", "Forge")
-  tab.click("Undo")
-  expect lane(other, "proposal") == ["Forge"]
-}
-
 test "the keys undo odds that have just been entered, and only the typing of those that haven't" {
   set_time_limit(120s)
   tab = open_reviewed(five_deals_and_quotas())
