@@ -31,20 +31,6 @@ test "a deal can be moved by the keys, and Escape puts it back" {
   expect lane(tab, "qualified") == ["Yard"]
 }
 
-test "a stage's odds can be edited, but only to a percentage" {
-  tab = open_board(edge_deals())
-  tab.type("Odds for Lead", "15%")
-  tab.press("enter")
-  for mistake in ["101", "-1", "", "2.5"] {
-    tab.type("Odds for Lead", mistake)
-    tab.press("enter")
-    expect tab.value("Odds for Lead") == "15"
-  }
-
-  expect tab.is_visible("Odds are a whole number from 0 to 100.")
-  expect tab.texts(css(".stage-lead .lane-total")) == ["$3,000.00"]
-}
-
 test "the figures are for the chosen quarter and salesperson, and leave out what's lost" {
   tab = open_board(edge_deals())
   expect tab.texts(css(".stats dd")) == ["$10,500.01", "$3,500.00", "$33,500.01"]

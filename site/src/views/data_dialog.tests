@@ -4,10 +4,7 @@ import ../state/fake_shelf { FakeShelf }
 import ../state/shelf { Entry, Shelf }
 import ../testing/readings { forecasts, lane, rows }
 import ../testing/setup { damage_deals, open_board, open_reviewed_twice }
-import ../testing/steps {
-  backed_up, choose_file, empty_board, exported, import_rows, import_sheet, open_backup,
-  restore_file, review,
-}
+import ../testing/steps { backed_up, empty_board, open_backup, restore_file, review }
 
 with test_tabs
 
@@ -61,27 +58,6 @@ test "a file that isn't a backup erases nothing" {
   expect tab.is_visible("That file isn't a backup that this page can read.")
   tab.click("Close")
   expect lane(tab, "lead") == ["Dock"]
-}
-
-test "an edited export is imported as one step, and its deals keep their history" {
-  tab = open_board(five_deals())
-  review(tab)
-  tab.click("Changes")
-  edited = exported(tab).replace("Dock,Bo,Lead", "Dock,Bo,Won") + "Forge,Cy,Lead,4k,2027-03-20,"
-  import_sheet(tab, edited.replace("4k", "soon"))
-  expect tab.is_visible("Nothing was imported. Line 7: Write the amount as 12500.50.")
-  choose_file(tab, ".csv", edited)
-  expect tab.is_visible("Added 1 deal and updated 1.")
-  expect tab.texts(css("tbody .badge, .sum")) == ["New", "Won", "Sum of 2 changes +$9,400.00"]
-  tab.click("Undo")
-  expect tab.is_visible("Nothing changed.")
-}
-
-test "an import that there's no room for says that it isn't saved" {
-  tab = open_board(five_deals())
-  tab.set_storage_full(true)
-  import_rows(tab, "Forge,Cy,Lead,1,2027-03-20")
-  expect tab.has_text(css("body"), "Added 1 deal and updated 0, but that isn't saved")
 }
 
 test "the question before erasing counts a snapshot that couldn't be read" {

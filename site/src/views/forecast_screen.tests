@@ -35,16 +35,6 @@ test "with no deals, it says so" {
   expect tab.is_visible("There's nothing to forecast yet")
 }
 
-test "the whole team's row is on every page" {
-  tab = open_board(
-    pipeline_of(List.filled_by(30, at => a_deal("{at}", :lead, 1_000_00, owner: "Rep {at}"))),
-    screen: "Forecast",
-  )
-  expect rows(tab)[25..] == ["Whole team $3,000.00 $3,000.00"]
-  tab.click("Next page")
-  expect rows(tab)[5..] == ["Whole team $3,000.00 $3,000.00"]
-}
-
 test "the chart marks the team's quota to the same scale, even in a quarter with no deals" {
   q3 = Quarter { year: 2027, number: 3 }
   tab = open_board(

@@ -17,7 +17,7 @@ pub view OddsField(stage: Stage, chance: Percent) {
   }
 
   fn enter() {
-    if @typed is some(typed) { enter_odds(stage, typed) }
+    if @typed is some(typed) { put_in_force(stage, typed) }
     @typing = none
   }
 
@@ -41,7 +41,7 @@ pub view OddsField(stage: Stage, chance: Percent) {
   />
 }
 
-fn enter_odds(stage: Stage, typed: Str) {
+fn put_in_force(stage: Stage, typed: Str) {
   if typed.replace("%", "").trim().to_int() is some(number) and Percent.of(number) is some(odds) {
     _ = edits.set_odds(stage, odds)
   } else {

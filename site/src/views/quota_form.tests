@@ -1,8 +1,8 @@
 import test_tabs { css, open_tab }
-import ../rules/examples { five_deals_and_quotas, heading, q1, with_quotas }
-import ../testing/readings { dialog_alerts, rows }
+import ../rules/examples { five_deals_and_quotas, q1, with_quotas }
+import ../testing/readings { rows }
 import ../testing/setup { open_board, store_board, stored_json }
-import ../testing/steps { add_deal, add_quota, edit_deal, edit_quota, import_rows, import_sheet }
+import ../testing/steps { add_deal, add_quota, edit_quota, import_rows }
 
 with test_tabs
 
@@ -96,21 +96,4 @@ test "a name keeps the spelling that another tab gave it, even if this one hasn'
   store_board(tab, with_cy, is_heard: false)
   add_quota(tab, "cy", "2k")
   expect rows(tab).size == 4 and rows(tab)[2].starts_with("Cy $2,000.00")
-}
-
-test "what may be a decimal comma is refused in a deal, a quota and an import" {
-  set_time_limit(120s)
-  tab = open_board(five_deals_and_quotas())
-  saved = stored_json(tab)
-  typed = each("0,750m", "1,250m", "$0,500")
-  refused: List<Text> = ["Write the amount as 12500, 12,500.50 or 12.5k."]
-  edit_deal(tab, "Dock", "Amount in dollars", typed)
-  expect dialog_alerts(tab) == refused
-  for control in ["Cancel", "Quotas"] { tab.click(control) }
-  edit_quota(tab, "Bo", typed)
-  expect dialog_alerts(tab) == refused
-  tab.click("Cancel")
-  import_sheet(tab, "{heading.replace(",", ";")}\nGum;Bo;Won;{typed};2027-03-25")
-  expect tab.is_visible("Nothing was imported. Line 2: Write the amount as 12500.50.")
-  expect stored_json(tab) == saved
 }

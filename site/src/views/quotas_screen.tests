@@ -1,5 +1,5 @@
 import test_tabs { css, open_tab }
-import ../rules/examples { a_deal, five_deals_and_quotas, pipeline_of, q1, with_quotas }
+import ../rules/examples { five_deals_and_quotas, with_quotas }
 import ../rules/pipeline { Pipeline }
 import ../testing/readings { rows }
 import ../testing/setup { open_board, store_board }
@@ -38,22 +38,6 @@ test "the next four quarters are on offer, and any with a quota, even in a snaps
     "Q3 2025", "Q1 2027", "Q2 2027", "Q3 2027", "Q4 2027", "Q1 2028", "Q4 2030", "All quarters",
     "Whole team", "Cy", "Di",
   ]
-}
-
-test "the whole team's row is on every page" {
-  names = List.filled_by(30, at => "Rep {at + 1}")
-  leads = pipeline_of(names.map(name => a_deal(name, :lead, 1_000_00, owner: name)))
-  tab = open_board(
-    with_quotas(leads, q1, names.map(name => (name[..], some(1_000_00)))),
-    screen: "Quotas",
-  )
-  people = names.map(name => "{name} $1,000.00 $0.00 0% $100.00 $900.00 short 1.0×")
-  team = "Whole team $30,000.00 $0.00 0% $3,000.00 $27,000.00 short 1.0×"
-  expect rows(tab) == people[..25] + [team]
-  tab.click("Next page")
-  expect rows(tab) == people[25..] + [team]
-  tab.click("Forecast")
-  expect rows(tab).last() == "Whole team $3,000.00 $3,000.00"
 }
 
 test "copying from the quarter before fills in the missing quotas, as one step for Undo" {

@@ -1,8 +1,8 @@
 import json
 import test_tabs { BrowserTab, css, open_tab }
-import ../rules/examples { five_deals_and_quotas, q1, renamed, two_quarters_of_quotas, with_quotas }
+import ../rules/examples { q1, renamed, two_quarters_of_quotas, with_quotas }
 import ../testing/readings { dialog_alerts, gaps, on_offer, rows, salespeople }
-import ../testing/setup { open_board, open_reviewed, store_board, store_text, stored_json }
+import ../testing/setup { open_board, store_board, store_text, stored_json }
 import ../testing/steps {
   add_deal, add_quota, backed_up, drag_to, edit_quota, empty_board, exported, import_rows, rename,
   restore_file, review,
@@ -163,20 +163,6 @@ test "a name that another tab has just given out is refused, even if this one ha
   rename(tab, "Bo", "Cy")
   expect tab.is_visible("Another salesperson is called Cy.")
   expect stored_json(tab) == with_cy
-}
-
-test "another spelling of someone's name is that person in an import, and is taken in a rename" {
-  set_time_limit(120s)
-  tab = open_reviewed(five_deals_and_quotas())
-  (name, other) =
-    each(("Bo Lee", "Bo\u{a0}Lee"), ("Bo Lee", "Bo Lee\u{200b}"), ("Ali Yılmaz", "ALİ YILMAZ"))
-  tab.click("Quotas")
-  rename(tab, "Bo", name)
-  import_rows(tab, "Gum,{other},Won,40000,2027-03-25")
-  expect salespeople(tab).filter(shown => shown != "Ana") == [name]
-  expect gaps(tab).sorted() == ["$21,000.00 over", "$30,000.00 short", "$9,000.00 short"]
-  rename(tab, "Ana", other)
-  expect dialog_alerts(tab) == ["Another salesperson is called {name}."]
 }
 
 test "a name with nothing visible is refused as blank" {

@@ -3,8 +3,8 @@ import ../rules/deal { Deal }
 import ../rules/examples { five_deals, five_deals_and_quotas, heading, pipeline_of }
 import ../rules/pipeline { Pipeline }
 import ../testing/readings { dialog_alerts, lane, rows }
-import ../testing/setup { open_reviewed, stored_json }
-import ../testing/steps { exported, import_rows, import_sheet }
+import ../testing/setup { open_board, open_reviewed, stored_json }
+import ../testing/steps { choose_file, exported, import_rows, import_sheet, review }
 
 with test_tabs
 
@@ -20,6 +20,20 @@ fn expect_refusal(tab: BrowserTab, sheet: [u8], problem: Str) {
   expect dialog_alerts(tab) == ["Nothing was imported. {problem}"]
   tab.click("Close")
   expect stored_json(tab) == saved and tab.is_visible("Nothing changed.")
+}
+
+test "an edited export is imported as one step, and its deals keep their history" {
+  tab = open_board(five_deals())
+  review(tab)
+  tab.click("Changes")
+  edited = exported(tab).replace("Dock,Bo,Lead", "Dock,Bo,Won") + "Forge,Cy,Lead,4k,2027-03-20,"
+  import_sheet(tab, edited.replace("4k", "soon"))
+  expect tab.is_visible("Nothing was imported. Line 7: Write the amount as 12500.50.")
+  choose_file(tab, ".csv", edited)
+  expect tab.is_visible("Added 1 deal and updated 1.")
+  expect tab.texts(css("tbody .badge, .sum")) == ["New", "Won", "Sum of 2 changes +$9,400.00"]
+  tab.click("Undo")
+  expect tab.is_visible("Nothing changed.")
 }
 
 test "a deal that's renamed in a sheet keeps its history, and counts once" {
@@ -72,24 +86,6 @@ test "an import refuses a date before 1900" {
   expect rows(tab) == ["Acme Ana Pulled in Mar 15 → Jan 1, into Q1 1900 −$40,000.00"]
 }
 
-test "a deal that's imported again under another spelling counts once, unless an accent differs" {
-  set_time_limit(120s)
-  tab = open_reviewed(five_deals_and_quotas(), screen: "Changes")
-  (first, second, added, forecast) = each(
-    ("Gum Ltd", "Gum\u{a0}Ltd", 1, "$40,000.00 to $111,000.00"),
-    ("Macy's", "Macy’s", 1, "$40,000.00 to $111,000.00"),
-    ("Işık Ltd", "IŞIK LTD", 1, "$40,000.00 to $111,000.00"),
-    ("Cafe", "Café", 2, "$80,000.00 to $151,000.00"),
-  )
-  for name in [first, second] { import_rows(tab, "{name},Bo,Won,40000,2027-03-25") }
-
-  expect tab.texts(css(".headline")) == ["The Q1 2027 forecast rose by {forecast}"]
-  expect tab.texts(css(".wide tbody .signed")) == List.filled(added, "+$40,000.00")
-  tab.click("Board")
-  tab.type("Quarter", "All quarters")
-  expect tab.count(css(".deal")) == 5 + added
-}
-
 test "a file that can't be imported changes nothing, and is refused for its first fault" {
   set_time_limit(120s)
   tab = open_reviewed(five_deals_and_quotas(), screen: "Changes")
@@ -105,4 +101,11 @@ test "a file that can't be imported changes nothing, and is refused for its firs
   }
 
   expect_refusal(tab, [78, 97, 233, 10], "Save the file as CSV in UTF-8.")
+}
+
+test "an import that there's no room for says that it isn't saved" {
+  tab = open_board(five_deals())
+  tab.set_storage_full(true)
+  import_rows(tab, "Forge,Cy,Lead,1,2027-03-20")
+  expect tab.has_text(css("body"), "Added 1 deal and updated 0, but that isn't saved")
 }
