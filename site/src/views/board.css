@@ -48,14 +48,6 @@ h2 {
   gap: 0.15rem;
 }
 
-.odds input {
-  width: 2.3rem;
-  height: 1.6rem;
-  min-height: 0;
-  padding: 0;
-  text-align: center;
-}
-
 .cards {
   flex: 1;
   padding: 0.4rem;

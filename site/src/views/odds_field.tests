@@ -101,3 +101,17 @@ test "whatever keys are pressed, the field has what's being typed or else the od
     expect board_forecast(tab) == "${entered[current]}.00" and tab.value(field) == "{shown}"
   }
 }
+
+test "the four fields are one small size, and clear of their columns' counts" {
+  set_time_limit(120s)
+  tab = open_tab("/")
+  for width in [390, 1024, 1360] {
+    tab.resize(width, 800)
+    for stage in Stage.all.filter(stage => stage.is_open()) {
+      field = tab.bounding_box("Odds for {stage.label}")
+      count = tab.bounding_box(css(".stage-{stage.name} .count"))
+      expect (field.width.round(), field.height.round()) == (37.0, 26.0)
+      expect field.x > count.x + count.width
+    }
+  }
+}
