@@ -6,7 +6,7 @@ import ../rules/stage { Stage }
 import ../testing/readings { lane }
 import ../testing/setup { open_board }
 import ../testing/steps { add_deal, edit_deal, import_rows, review }
-import ./fake_shelf { FakeShelf }
+import ./fake_shelf { FakeShelf, overlap }
 
 with test_tabs
 
@@ -90,6 +90,14 @@ test "tabs that save and delete at the same time end up with the same snapshots"
   for tab in tabs {
     expect tab.texts(css("tbody .wrap")).sorted() == ["Tab 1", "Tab 2"]
   }
+}
+
+test "a second Save, while the first is under way, adds no snapshot" with Shelf = FakeShelf {} {
+  tab = open_board(five_deals(), screen: "Reviews")
+  tab.click("Save snapshot")
+  overlap(() => tab.click("Save"), 500ms, () => tab.press_in("Note (optional)", "enter"))
+  wait(1m)
+  expect tab.count(css("tbody tr")) == 1 and tab.count(css("dialog")) == 0
 }
 
 test "a snapshot that the browser won't erase is reported" with Shelf = FakeShelf {} {

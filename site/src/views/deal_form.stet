@@ -1,7 +1,6 @@
 // The dialog for adding or editing a deal.
 import router
 import time { Date }
-import widgets/dialog
 import widgets/toasts
 import ../rules/deal { Deal }
 import ../rules/deal_names
@@ -11,6 +10,7 @@ import ../state/deals
 import ../state/edits
 import ../state/focus
 import ../state/people
+import ./form_dialog { FormDialog }
 import ./money
 import ./owner_field { OwnerField }
 import ./reminders
@@ -78,45 +78,39 @@ pub view DealForm(seen: Deal, odds: Odds, is_new: Bool, on.close) {
     on.close()
   }
 
-  // A stray click outside doesn't close an AlertDialog, so it can't lose what's been typed.
-  <dialog.AlertDialog aria-labelledby="deal-title" on.close={on.close()}>
-    <h2 id="deal-title">
-      if is_new { "New deal" } else { "Edit deal" }
-    </h2>
-    <form on.submit={save()}>
-      <label>"Name" <input autofocus autocomplete="off" value={edit @name}/></label>
-      <div class="pairs">
-        <label>"Amount in dollars" <input autocomplete="off" value={edit @amount}/></label>
-        <label>
-          "Closing date" <input type="date" min="{entry.earliest_date}" value={edit @closes}/>
-        </label>
-        <OwnerField owner={edit @owner}/>
-        <label>
-          "Stage"
-          <select value={edit @stage}>
-            for choice in Stage.all { <option value={choice.name}>{choice.label}</option> }
-          </select>
-        </label>
-      </div>
-      <p class="effect">
-        if @entered is some(deal) {
-          {effect_of(deal, odds)}
-        } else {
-          "Its weighted value will show here."
-        }
-      </p>
-      if @was_submitted and @problem is some(problem) {
-        <p class="alert danger" role="alert">{problem}</p>
+  <FormDialog
+    title={if is_new { "New deal" } else { "Edit deal" }}
+    problem={if @was_submitted { @problem } else { none }}
+    on.submit={save()}
+    on.close={on.close()}
+  >
+    <label>"Name" <input autofocus autocomplete="off" value={edit @name}/></label>
+    <div class="pairs">
+      <label>"Amount in dollars" <input autocomplete="off" value={edit @amount}/></label>
+      <label>
+        "Closing date" <input type="date" min="{entry.earliest_date}" value={edit @closes}/>
+      </label>
+      <OwnerField owner={edit @owner}/>
+      <label>
+        "Stage"
+        <select value={edit @stage}>
+          for choice in Stage.all { <option value={choice.name}>{choice.label}</option> }
+        </select>
+      </label>
+    </div>
+    <p class="effect">
+      if @entered is some(deal) {
+        {effect_of(deal, odds)}
+      } else {
+        "Its weighted value will show here."
       }
-      <footer>
-        if not is_new {
-          <button type="button" class="ghost delete" on.click={delete()}>"Delete"</button>
-        }
-        <button type="button" on.click={on.close()}>"Cancel"</button>
-        <button class="primary">"Save"</button>
-      </footer>
-    </form>
-  </dialog.AlertDialog>
+    </p>
+    view other_buttons() {
+      if not is_new {
+        <button type="button" class="ghost delete" on.click={delete()}>"Delete"</button>
+      }
+    }
+  </FormDialog>
 }
 
 fn problem_with(deal: Deal) -> Text? {

@@ -1,6 +1,5 @@
 // The dialog for setting, changing or clearing a quota.
 import router
-import widgets/dialog
 import ../rules/deal { Cents }
 import ../rules/entry
 import ../rules/names
@@ -10,6 +9,7 @@ import ../state/deals
 import ../state/edits
 import ../state/focus
 import ../state/people
+import ./form_dialog { FormDialog }
 import ./money
 import ./owner_field { OwnerField }
 
@@ -18,6 +18,7 @@ pub data Draft { quarter: Quarter, owner: Person? = none, seen: Cents? = none }
 
 pub view QuotaForm(draft: Draft, on.close) {
   live seen_amount = draft.seen.map(cents => money.to_edit(cents)) else ""
+  live whose = if draft.owner is some(owner) { "{people.name_of(owner)}'s" } else { "A" }
 
   var name = ""
   var amount = @seen_amount
@@ -46,27 +47,19 @@ pub view QuotaForm(draft: Draft, on.close) {
     if is_untouched or save_quota(draft, @name, @amount) { on.close() }
   }
 
-  <dialog.AlertDialog aria-labelledby="quota-title" on.close={on.close()}>
-    <h2 id="quota-title">
-      if draft.owner is some(owner) { "{people.name_of(owner)}'s quota" } else { "A quota" }
-      " for {draft.quarter.label()}"
-    </h2>
-    <form on.submit={save()}>
-      if draft.owner is none { <OwnerField owner={edit @name}/> }
-      <label>
-        "Amount in dollars"
-        <input autofocus={draft.owner is not none} autocomplete="off" value={edit @amount}/>
-      </label>
-      <p class="caption">"Leave it blank to clear the quota."</p>
-      if @was_submitted and @problem is some(problem) {
-        <p class="alert danger" role="alert">{problem}</p>
-      }
-      <footer>
-        <button type="button" on.click={on.close()}>"Cancel"</button>
-        <button class="primary">"Save"</button>
-      </footer>
-    </form>
-  </dialog.AlertDialog>
+  <FormDialog
+    title="{@whose} quota for {draft.quarter.label()}"
+    problem={if @was_submitted { @problem } else { none }}
+    on.submit={save()}
+    on.close={on.close()}
+  >
+    if draft.owner is none { <OwnerField owner={edit @name}/> }
+    <label>
+      "Amount in dollars"
+      <input autofocus={draft.owner is not none} autocomplete="off" value={edit @amount}/>
+    </label>
+    <p class="caption">"Leave it blank to clear the quota."</p>
+  </FormDialog>
 }
 
 // This is a function of its own so that a claim in app.stet can name it.

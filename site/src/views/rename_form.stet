@@ -1,19 +1,19 @@
 // The dialog for renaming a salesperson.
 import router
-import widgets/dialog
 import ../rules/names
 import ../rules/naming { Person }
 import ../state/deals
 import ../state/edits
 import ../state/focus
 import ../state/people
+import ./form_dialog { FormDialog }
 
 pub view RenameForm(person: Person, on.close) {
   var seen = people.name_of(person)
   var typed = people.name_of(person)
   var was_submitted = false
 
-  live refusal = names.refusal(people.name_of(person), names.tidy(@typed), focus.owners)
+  live problem = problem_with(people.name_of(person), names.tidy(@typed))
 
   task guard_entries {
     run while @typed != @seen
@@ -26,28 +26,25 @@ pub view RenameForm(person: Person, on.close) {
     if @typed == @seen { return on.close() }
     @was_submitted = true
     deals.read_again()
-    if @refusal is none and save_name(person, @typed) { on.close() }
+    if @problem is none and save_name(person, @typed) { on.close() }
   }
 
-  <dialog.AlertDialog aria-labelledby="rename-title" on.close={on.close()}>
-    <h2 id="rename-title">"Rename {people.name_of(person)}"</h2>
-    <form on.submit={save()}>
-      <label>"Name" <input autofocus autocomplete="off" value={edit @typed}/></label>
-      <p class="caption">"Their deals, quotas and past figures all go with them."</p>
-      if @was_submitted and @refusal is some(refusal) {
-        <p class="alert danger" role="alert">
-          match refusal {
-            :blank => "Give the salesperson a name."
-            :taken(other) => "Another salesperson is called {other}."
-          }
-        </p>
-      }
-      <footer>
-        <button type="button" on.click={on.close()}>"Cancel"</button>
-        <button class="primary">"Save"</button>
-      </footer>
-    </form>
-  </dialog.AlertDialog>
+  <FormDialog
+    title="Rename {people.name_of(person)}"
+    problem={if @was_submitted { @problem } else { none }}
+    on.submit={save()}
+    on.close={on.close()}
+  >
+    <label>"Name" <input autofocus autocomplete="off" value={edit @typed}/></label>
+    <p class="caption">"Their deals, quotas and past figures all go with them."</p>
+  </FormDialog>
+}
+
+fn problem_with(from: Str, to: Str) -> Text? {
+  match try names.refusal(from, to, focus.owners) {
+    :blank => "Give the salesperson a name."
+    :taken(other) => "Another salesperson is called {other}."
+  }
 }
 
 // This is a function of its own so that a claim in app.stet can name it.

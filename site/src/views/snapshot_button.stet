@@ -1,11 +1,11 @@
 // The button that saves a snapshot, and the dialog that it opens.
 import icons { Icon }
-import widgets/dialog
 import widgets/toasts
 import ../rules/names
 import ../state/closing
 import ../state/deals
 import ../state/reviews
+import ./form_dialog { FormDialog }
 
 pub view SnapshotButton() {
   var is_open = false
@@ -27,30 +27,29 @@ view SnapshotForm(on.close) {
 
   fn save() {
     if await save_snapshot(@note) { return await on.close() }
-    @problem = if deals.is_unreadable {
+    reason = if deals.is_unreadable {
       deals.refusal
     } else {
       "This browser's storage is full or turned off."
     }
+
+    @problem = "The snapshot wasn't saved. {reason}"
   }
 
-  <dialog.AlertDialog aria-labelledby="snapshot-title" on.close={on.close()}>
-    <h2 id="snapshot-title">"Save a snapshot"</h2>
-    <p>
-      "It keeps the whole team's {@kept}, "
-      "the odds and the quotas as they are now. Later edits won't change it."
-    </p>
-    <form on.submit={await save()}>
-      <label>"Note (optional)" <input autofocus autocomplete="off" value={edit @note}/></label>
-      if @problem is some(problem) {
-        <p class="alert danger" role="alert">"The snapshot wasn't saved. {problem}"</p>
-      }
-      <footer>
-        <button type="button" on.click={on.close()}>"Cancel"</button>
-        <button class="primary">"Save"</button>
-      </footer>
-    </form>
-  </dialog.AlertDialog>
+  <FormDialog
+    title="Save a snapshot"
+    problem={@problem}
+    on.submit={await save()}
+    on.close={on.close()}
+  >
+    view intro() {
+      <p>
+        "It keeps the whole team's {@kept}, "
+        "the odds and the quotas as they are now. Later edits won't change it."
+      </p>
+    }
+    <label>"Note (optional)" <input autofocus autocomplete="off" value={edit @note}/></label>
+  </FormDialog>
 }
 
 fn save_snapshot(note: Str) -> Bool {
