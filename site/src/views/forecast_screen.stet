@@ -1,9 +1,6 @@
 // The weighted forecast for each quarter and salesperson.
-import fields
 import icons { Icon }
-import extra/data_table
 import ../rules/forecast { Scope, total }
-import ../rules/naming { Person }
 import ../rules/pipeline { Pipeline }
 import ../rules/quarter { Quarter }
 import ../rules/standing { quota_of }
@@ -12,13 +9,8 @@ import ../state/deals
 import ../state/focus
 import ../state/screen { Screen }
 import ./money
-import ./rename_form { RenameForm }
 import ./stage_chart { Column, StageChart }
-import ./team_table { Name, TeamTable, row_id }
-
-// The row with no owner is the whole team's.
-data Row { owner: Text? }
-Row is fields.Fields
+import ./team_table { TeamTable, figure }
 
 pub view ForecastScreen(pipeline: Pipeline) {
   live quarters = Set.of(forecast.quarters(pipeline) + pipeline.quota_quarters()).keys().sorted()
@@ -48,32 +40,15 @@ pub view ForecastScreen(pipeline: Pipeline) {
 }
 
 view BySalesperson(pipeline: Pipeline, quarters: [Quarter]) {
-  var renaming: Person? = none
-
-  live rows = deals.owners.map(owner => Row { owner })
   live periods = quarters.map(quarter => quarter.label()) + ["All quarters"]
-  live columns = [data_table.column("owner", "Salesperson", sortable: false)]
-    + @periods.map(period => data_table.column(period, period, numeric: true, has_data: false))
-  live table = data_table.table(@rows, row => row_id(row.owner), @columns)
+  live figures = @periods.map(period => figure(period, period))
 
-  <TeamTable table={@table} team={Row { owner: none }} label="Forecast by salesperson">
-    view cell(row, field) {
-      if field != "owner" {
-        <Figure
-          pipeline={pipeline}
-          scope={Scope {
-            owner: row.owner,
-            quarter: quarters.first_where(quarter => quarter.label() == field),
-          }}
-        />
-      } else {
-        <Name owner={row.owner} on.rename={@renaming = value}/>
-      }
+  <TeamTable owners={deals.owners} figures={@figures} label="Forecast by salesperson">
+    view cell(owner, period) {
+      quarter = quarters.first_where(one => one.label() == period)
+      <Figure pipeline={pipeline} scope={Scope { owner, quarter }}/>
     }
   </TeamTable>
-  if @renaming is some(person) {
-    <RenameForm person={person} on.close={@renaming = none}/>
-  }
 }
 
 view Figure(pipeline: Pipeline, scope: Scope) {

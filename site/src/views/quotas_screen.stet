@@ -1,11 +1,8 @@
 // Where each salesperson and the team stand against a quarter's quotas.
-import fields
 import icons { Icon }
 import locale
-import extra/data_table
 import widgets/toasts
 import ../rules/forecast { Scope }
-import ../rules/naming { Person }
 import ../rules/pipeline { Pipeline }
 import ../rules/quarter { Quarter }
 import ../rules/standing { Standing, people_in }
@@ -18,12 +15,7 @@ import ./gap { Gap }
 import ./money
 import ./pickers { QuarterPicker }
 import ./quota_form { Draft, QuotaForm }
-import ./rename_form { RenameForm }
-import ./team_table { Name, TeamTable, row_id }
-
-// The row with no owner is the whole team's.
-data Row { owner: Text?, standing: Standing }
-Row is fields.Fields
+import ./team_table { TeamTable, figure }
 
 pub view QuotasScreen(pipeline: Pipeline) {
   var draft: Draft? = none
@@ -67,13 +59,10 @@ fn copy_quotas(from: Quarter, to: Quarter) {
 }
 
 view Standings(pipeline: Pipeline, quarter: Quarter, owners: [Text], on.pick: Draft) {
-  var renaming: Person? = none
-
-  live rows = owners.map(owner => row_of(pipeline, owner, quarter))
-  live team = row_of(pipeline, none, quarter)
-  live short = @rows.filter(row => row.standing.gap is some(cents) and cents < 0)
-  live columns = [
-    data_table.column("owner", "Salesperson", sortable: false),
+  live team = Standing(pipeline, Scope { quarter })
+  live standings = Map.of(owners, owner => (owner, Standing(pipeline, Scope { quarter, owner })))
+  live short = owners.filter(owner => @standings.get(owner)?.gap is some(cents) and cents < 0)
+  live figures = [
     figure("quota", "Quota"),
     figure("won", "Won"),
     figure("attainment", "Attainment"),
@@ -81,21 +70,19 @@ view Standings(pipeline: Pipeline, quarter: Quarter, owners: [Text], on.pick: Dr
     figure("gap", "Gap", cell_class: "card-top"),
     figure("coverage", "Coverage"),
   ]
-  live table = data_table.table(@rows, row => row_id(row.owner), @columns)
 
-  if @team.standing.gap is some(cents) {
+  if @team.gap is some(cents) {
     <div class="card verdict">
       <h2>"Whole team: " <Gap cents={cents}/></h2>
-      <p>{who_is_short(@short.filter_map(row => row.owner))}</p>
+      <p>{who_is_short(@short)}</p>
     </div>
   }
-  <TeamTable table={@table} team={@team} label="Quotas by salesperson">
-    view cell(row, field) {
-      standing = row.standing
+  <TeamTable owners={owners} figures={@figures} label="Quotas by salesperson">
+    view cell(whose, field) {
+      standing = (if whose is some(owner) { @standings.get(owner) } else { @team }) else return
       quota = standing.quota.map(cents => money.exact(cents)) else gap.no_quota
       match field {
-        "owner" => <Name owner={row.owner} on.rename={@renaming = value}/>
-        "quota" => if row.owner is some(owner) {
+        "quota" => if whose is some(owner) {
           <button
             class="link"
             aria-label="Edit {owner}'s quota"
@@ -122,17 +109,6 @@ view Standings(pipeline: Pipeline, quarter: Quarter, owners: [Text], on.pick: Dr
     "Pick a quota to change it. Attainment is won ÷ quota, the gap is the forecast against the "
     "quota, and coverage is the open deals' full amounts ÷ what's left to win."
   </p>
-  if @renaming is some(person) {
-    <RenameForm person={person} on.close={@renaming = none}/>
-  }
-}
-
-fn row_of(pipeline: Pipeline, owner: Text?, quarter: Quarter) -> Row {
-  Row { owner, standing: Standing(pipeline, Scope { quarter, owner }) }
-}
-
-fn figure(field: Str, label: Str, cell_class: HtmlName? = none) -> data_table.Column {
-  data_table.column(field, label, numeric: true, cell_class: cell_class, has_data: false)
 }
 
 // This names those on later pages of the table too.
