@@ -35,14 +35,6 @@
   margin-top: 1.25rem;
 }
 
-/* This stays in sight under the bar, which is 3.25rem high, however far the page is scrolled. */
-.unsaved {
-  position: sticky;
-  top: 3.25rem;
-  z-index: 9;
-  max-width: none;
-}
-
 .headline {
   flex: 1 1 18rem;
   font-size: 1.35rem;

@@ -1,5 +1,4 @@
 // Quartermaster is a board of sales deals that forecasts the quarter, and says why that moved.
-import browser
 import site
 import widgets/dialog
 import widgets/toasts
@@ -15,6 +14,7 @@ import ./state/workspace
 import ./views/board { BoardScreen }
 import ./views/changes_screen { ChangesScreen }
 import ./views/forecast_screen { ForecastScreen }
+import ./views/notices { NoFigures, Notices }
 import ./views/quota_form
 import ./views/quotas_screen { QuotasScreen }
 import ./views/rename_form
@@ -77,9 +77,7 @@ view Page() {
   <div class="shell" on.keydown={hear_key(event)}>
     <TopBar/>
     <main class="flow">
-      if deals.saving != :saved { <UnsavedNotice/> }
-      if workspace.is_sample { <SampleNotice/> }
-      <DamageNotices/>
+      <Notices/>
       if not reviews.is_loading {
         match screen.current {
           :board if deals.shown is some(pipeline) => <BoardScreen pipeline={pipeline}/>
@@ -95,61 +93,4 @@ view Page() {
     <toasts.ToastList/>
     <tooltips.Tooltips/>
   </div>
-}
-
-view SampleNotice() {
-  <p class="notice">
-    <span>"This is a sample team. Drag a deal, then look under Changes."</span>
-    <button class="link" on.click={_ = await workspace.empty_if_sure()}>
-      "Start with my own deals"
-    </button>
-  </p>
-}
-
-view UnsavedNotice() {
-  <p class="alert danger unsaved" role="alert">
-    <span>
-      "Your changes couldn't be saved on this device. A reload would lose your edits. "
-      "A backup keeps them, so download one under Your data."
-      if deals.saving == :stranded {
-        <strong>" This tab can't save again until it's reloaded."</strong>
-      }
-    </span>
-  </p>
-}
-
-view DamageNotices() {
-  if deals.is_unreadable {
-    <p class="alert danger" role="alert">
-      <span>
-        "Your saved deals couldn't be read. Edits, imports and new snapshots are refused until you "
-        "restore a backup, load the sample or empty the board, under Your data. "
-        <button class="link" on.click={download_unreadable()}>
-          "Download the unreadable text"
-        </button>
-      </span>
-    </p>
-  }
-  if reviews.is_unavailable {
-    <p class="alert danger" role="alert">"This browser wouldn't open your saved snapshots."</p>
-  }
-  if reviews.unreadable_count > 0 {
-    count = reviews.unreadable_count.with_noun("saved snapshot", "saved snapshots")
-    <p class="alert danger" role="alert">
-      "{count} couldn't be read. If you have a backup, restore it under Your data."
-    </p>
-  }
-}
-
-view NoFigures() {
-  <header><h1>{screen.current.label}</h1></header>
-  <div class="empty">
-    <h2>"There are no figures to show"</h2>
-    <p>"They come from your saved deals. Any snapshots are still under Changes and Reviews."</p>
-  </div>
-}
-
-fn download_unreadable() {
-  text = deals.stored_text() else return
-  Files.download(File([text], "unreadable-deals.txt"))
 }
