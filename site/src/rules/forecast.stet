@@ -1,5 +1,6 @@
 // The forecast: which deals count, and what they add up to.
 import ./deal { Cents, Deal }
+import ./lists { once_each, parts_add_up }
 import ./pipeline { Pipeline }
 import ./quarter { Quarter }
 import ./stage { Odds, Stage }
@@ -65,20 +66,8 @@ pub fn quarters(pipeline: Pipeline) -> List<Quarter> {
     deal.stage == :lost or result.count(quarter => quarter == deal.quarter()) == 1
   }
 
-  var found = List<Quarter>()
-  for at, deal in pipeline.deals {
-    invariant every done in pipeline.deals[..at] {
-      done.stage == :lost or found.has(done.quarter())
-    }
-
-    invariant every one: Quarter {
-      found.count(quarter => quarter == one) == if found.has(one) { 1 } else { 0 }
-    }
-
-    if deal.stage != :lost and not found.has(deal.quarter()) { found.push(deal.quarter()) }
-  }
-
-  found.sorted()
+  counted = pipeline.deals.filter(deal => deal.stage != :lost)
+  once_each(counted.map(deal => deal.quarter())).sorted()
 }
 
 // A deal counts in the quarter of its closing date and in no other, and a lost deal counts in none.
@@ -100,7 +89,13 @@ pub proof fn owners_add_up(pipeline: Pipeline, quarter: Quarter?) {
   claim worth_by_owner(pipeline.deals, pipeline.odds, pipeline.owners(), quarter)
     == worth(pipeline.deals, pipeline.odds, Scope { quarter })
 
-  deals_split_by_owner(pipeline.deals, pipeline.odds, pipeline.owners(), quarter)
+  parts_add_up(
+    pipeline.deals,
+    deal => Scope { quarter }.value_of(deal, pipeline.odds),
+    deal => deal.owner,
+    pipeline.owners(),
+    owner => worth(pipeline.deals, pipeline.odds, Scope { quarter, owner }),
+  )
 }
 
 // No money is counted twice or left out when the forecast is split by quarter.
@@ -108,62 +103,19 @@ pub proof fn quarters_add_up(pipeline: Pipeline, owner: Text?) {
   claim worth_by_quarter(pipeline.deals, pipeline.odds, quarters(pipeline), owner)
     == worth(pipeline.deals, pipeline.odds, Scope { owner })
 
-  deals_split(pipeline.deals, pipeline.odds, quarters(pipeline), owner)
+  parts_add_up(
+    pipeline.deals,
+    deal => Scope { owner }.value_of(deal, pipeline.odds),
+    deal => deal.quarter(),
+    quarters(pipeline),
+    quarter => worth(pipeline.deals, pipeline.odds, Scope { quarter, owner }),
+  )
 }
 
 spec fn worth_by_quarter(deals: [Deal], odds: Odds, listed: [Quarter], owner: Text?) -> Int {
   listed.sum(quarter => worth(deals, odds, Scope { quarter, owner }))
 }
 
-proof fn deals_split(deals: [Deal], odds: Odds, listed: [Quarter], owner: Text?) {
-  require every deal in deals {
-    deal.stage == :lost or listed.count(quarter => quarter == deal.quarter()) == 1
-  }
-
-  claim worth_by_quarter(deals, odds, listed, owner) == worth(deals, odds, Scope { owner })
-
-  if deals.size > 0 {
-    deals_split(deals[1..], odds, listed, owner)
-    first_deal_splits(deals, odds, listed, owner)
-  }
-}
-
-// The first deal adds its value once for each time that its quarter is listed.
-proof fn first_deal_splits(deals: [Deal], odds: Odds, listed: [Quarter], owner: Text?) {
-  require deals.size > 0
-
-  spec times = listed.count(quarter => quarter == deals[0].quarter())
-  claim worth_by_quarter(deals, odds, listed, owner)
-    == worth_by_quarter(deals[1..], odds, listed, owner)
-      + times * Scope { owner }.value_of(deals[0], odds)
-
-  if listed.size > 0 { first_deal_splits(deals, odds, listed[1..], owner) }
-}
-
 spec fn worth_by_owner(deals: [Deal], odds: Odds, listed: [Text], quarter: Quarter?) -> Int {
   listed.sum(owner => worth(deals, odds, Scope { quarter, owner }))
-}
-
-proof fn deals_split_by_owner(deals: [Deal], odds: Odds, listed: [Text], quarter: Quarter?) {
-  require every deal in deals { listed.count(owner => owner == deal.owner) == 1 }
-  claim worth_by_owner(deals, odds, listed, quarter) == worth(deals, odds, Scope { quarter })
-
-  if deals.size > 0 {
-    deals_split_by_owner(deals[1..], odds, listed, quarter)
-    first_deal_splits_by_owner(deals, odds, listed, quarter)
-  }
-}
-
-// The first deal adds its value once for each time that its salesperson is listed.
-proof fn first_deal_splits_by_owner(deals: [Deal], odds: Odds, listed: [Text], quarter: Quarter?) {
-  require deals.size > 0
-
-  spec times = listed.count(owner => owner == deals[0].owner)
-  claim worth_by_owner(deals, odds, listed, quarter)
-    == worth_by_owner(deals[1..], odds, listed, quarter)
-      + times * Scope { quarter }.value_of(deals[0], odds)
-
-  if listed.size > 0 {
-    first_deal_splits_by_owner(deals, odds, listed[1..], quarter)
-  }
 }

@@ -1,6 +1,7 @@
 // Leads from one gap to quota to another, with a line for each salesperson who moved it.
 import ./deal { Cents }
 import ./forecast { Scope, total, worth }
+import ./lists { parts_add_up }
 import ./pipeline { Pipeline }
 import ./standing { gap_of, is_in_view, people_in, quota_of, quota_sum, takes_part }
 
@@ -138,31 +139,30 @@ proof fn people_add_up(pipeline: Pipeline, scope: Scope, people: [Text]) {
   claim gaps_of(people, pipeline, scope)
     == worth(pipeline.deals, pipeline.odds, scope) - quota_sum(pipeline.quotas, scope)
 
-  each_time_listed(pipeline, scope, people)
-  sum_same(
-    pipeline.quotas.entry_list(),
-    entry => if entry.key.quarter == scope.quarter {
-      people.count(one => one == entry.key.owner) * entry.value
-    } else {
-      0
-    },
-    entry => if is_in_view(entry.key, scope) { entry.value } else { 0 },
+  prove every name in people { people.count(one => one == name) > 0 }
+  prove every name in people { scope.owner is none or scope.owner == name }
+
+  prove every deal in pipeline.deals {
+    if scope.counts(deal) { takes_part(deal.owner, pipeline, scope) }
+  }
+
+  parts_add_up(
+    pipeline.deals,
+    deal => scope.value_of(deal, pipeline.odds),
+    deal => deal.owner,
+    people,
+    owner => worth(pipeline.deals, pipeline.odds, Scope { ..scope, owner }),
   )
-}
 
-// A deal or a quota counts once for each time that its salesperson is listed.
-proof fn each_time_listed(pipeline: Pipeline, scope: Scope, people: [Text]) {
-  claim people.sum(owner => worth(pipeline.deals, pipeline.odds, Scope { ..scope, owner }))
-    == pipeline.deals.sum(
-      deal => people.count(one => one == deal.owner)
-        * Scope { ..scope, owner: none }.value_of(deal, pipeline.odds)
-    )
-  claim people.sum(owner => quota_sum(pipeline.quotas, Scope { ..scope, owner }))
-    == pipeline.quotas.entry_list().sum(entry => if entry.key.quarter == scope.quarter {
-      people.count(one => one == entry.key.owner) * entry.value
-    } else {
-      0
-    })
+  prove every entry in pipeline.quotas.entry_list() {
+    if is_in_view(entry.key, scope) { takes_part(entry.key.owner, pipeline, scope) }
+  }
 
-  if people.size > 0 { each_time_listed(pipeline, scope, people[1..]) }
+  parts_add_up(
+    pipeline.quotas.entry_list(),
+    entry => if is_in_view(entry.key, scope) { entry.value } else { 0 },
+    entry => entry.key.owner,
+    people,
+    owner => quota_sum(pipeline.quotas, Scope { ..scope, owner }),
+  )
 }

@@ -1,8 +1,9 @@
-// The deals on the board, in their order, together with the odds that weigh them and the quotas
-// that they're held against. A copy of it gives the same forecast, and the same gap to quota, for
-// good.
+// The deals on the board, in their order, together with the odds that weigh them, the quotas that
+// they're held against, and the naming that says who each salesperson's name stands for. A copy of
+// it gives the same forecast and the same gap to quota for good, whoever is renamed later.
 import json { Json }
 import ./deal { Amount, Deal }
+import ./lists { once_each }
 import ./names
 import ./naming { Naming }
 import ./quarter { Quarter }
@@ -82,19 +83,6 @@ pub fn Pipeline.owners(self) -> List<Text> {
   }
 
   once_each(@deals.map(deal => deal.owner) + @quotas.keys().map(seat => seat.owner)).sorted()
-}
-
-pub fn once_each(names: [Text]) -> List<Text> {
-  claim every name: Text {
-    result.count(found => found == name) == if names.has(name) { 1 } else { 0 }
-  }
-
-  var kept = List<Text>()
-  for next in names {
-    if not kept.has(next) { kept.push(next) }
-  }
-
-  kept
 }
 
 pub fn Pipeline.quota_quarters(self) -> List<Quarter> {

@@ -2,8 +2,9 @@
 import json { Json }
 import ./pipeline { Pipeline }
 
-// A snapshot has its own copy of the deals and the odds. No other file can write its fields, and
-// this one has no function that does.
+// A snapshot has its own copy of the deals, the odds, the quotas and the names, with the time and
+// the note of its review. No other file can write its fields, and this one has no function that
+// does.
 pub type Snapshot {
   pub readonly id: Text,
   pub readonly taken_at: Moment,

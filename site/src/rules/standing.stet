@@ -1,8 +1,9 @@
 // Where a salesperson or the team stands against a quarter's quota.
 import ./deal { Cents }
 import ./forecast { Scope, best_case, total, total_at, worth, worth_at }
+import ./lists { once_each }
 import ./names { in_order }
-import ./pipeline { Pipeline, once_each }
+import ./pipeline { Pipeline }
 import ./quota { Quotas, Seat }
 
 // A quota is for one quarter, so all the quarters together have none.
