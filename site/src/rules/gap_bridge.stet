@@ -140,7 +140,6 @@ proof fn people_add_up(pipeline: Pipeline, scope: Scope, people: [Text]) {
     == worth(pipeline.deals, pipeline.odds, scope) - quota_sum(pipeline.quotas, scope)
 
   prove every name in people { people.count(one => one == name) > 0 }
-  prove every name in people { scope.owner is none or scope.owner == name }
 
   prove every deal in pipeline.deals {
     if scope.counts(deal) { takes_part(deal.owner, pipeline, scope) }

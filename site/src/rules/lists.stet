@@ -32,7 +32,6 @@ pub proof fn parts_add_up<T: Exact, K: Exact + Equal>(
   claim keys.sum(part) == items.sum(value)
 
   each_time_listed(items, value, key_of, keys, part)
-  sum_same(items, item => keys.count(key => key == key_of(item)) * value(item), value)
 }
 
 // An item counts once for each time that its key is listed.
