@@ -1,7 +1,47 @@
 import test_tabs { css, open_blank_tab, open_tab, role }
-import ./testing/steps { review }
+import ./testing/readings { board_forecast }
+import ./testing/steps { drag_to, edit_deal, review, save_snapshot }
 
 with test_tabs
+
+test "README.md's example runs as shown" {
+  set_time_limit(120s)
+  tab = open_tab("/")
+  for control in ["Start with my own deals", "Erase everything"] { tab.click(control) }
+  for (name, amount, date, owner, stage) in [
+    ("Acme", "80,000", "2027-03-15", "Ana", "Proposal"),
+    ("Dock", "10,000", "2027-03-20", "Bo", "Lead"),
+    ("Fir", "20,000", "2027-03-25", "Bo", "Negotiation"),
+  ] {
+    tab.click("Add deal")
+    tab.type("Name", name)
+    tab.type("Amount in dollars", amount)
+    tab.type("Closing date", date)
+    tab.type("Salesperson", owner)
+    tab.type("Stage", stage)
+    tab.click("Save")
+  }
+
+  tab.type("Quarter", "Q1 2027")
+  expect board_forecast(tab) == "$56,000.00"
+  save_snapshot(tab)
+  drag_to(tab, "Acme", "won")
+  edit_deal(tab, "Dock", "Amount in dollars", "30k")
+  edit_deal(tab, "Fir", "Closing date", "2027-04-05")
+  for control in ["Changes", "Copy as text"] { tab.click(control) }
+  expect tab.copied() == """
+    The Q1 2027 forecast rose by $27,000.00 to $83,000.00.
+
+    Mar 1: $56,000.00
+    Resized: +$2,000.00
+      Dock: +$2,000.00 ($10,000 → $30,000, at 10%)
+    Postponed: −$15,000.00
+      Fir: −$15,000.00 (Mar 25 → Apr 5, into Q2 2027)
+    Won: +$40,000.00
+      Acme: +$40,000.00 (Proposal 50% → Won 100%)
+    Now: $83,000.00
+    """
+}
 
 test "the sample is only erased after a yes, and then doesn't come back" {
   tab = open_tab("/")
